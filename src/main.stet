@@ -1,0 +1,24 @@
+// waking-hours --listen HOST:PORT
+//
+// A UDP server that tells villagers when a solar wireless relay expects to be on.
+import cli
+import io
+import net
+import serving
+import tasks
+import ./server
+
+data Options is cli.Cli {
+  listen: net.Address,  // where phones send their requests
+}
+
+// The exit code is 2 for a bad option, and 1 for any other failure.
+fn main() -> u8 {
+  options = cli.read<Options>("waking-hours")
+  _serving = serving.begin()
+  socket = net.listen_udp(options.listen.host, options.listen.port)
+  Console.line("listening on {options.listen}")
+  was_told_to_stop =
+    tasks.cancel_when(() => server.serve(socket), () => { _ = Signal.wait_for_term() })
+  if was_told_to_stop { 0 } else { io.report(1, "waking-hours: the socket failed") }
+}
