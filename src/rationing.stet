@@ -1,0 +1,141 @@
+// Decides which slots the relay is on for. It wakes for a need only if the battery could then get
+// through the rest of the plan with no more sunshine, serving every higher need on the way.
+import ./battery { Battery, Energy }
+
+part proofs/rationing
+
+// A need's place in the village's list, where 0 matters most. A slot that nobody needs has none.
+pub type Rank = Size
+
+// One slot of a plan, and the battery's level as it begins.
+pub data Step { level: Energy, is_on: Bool }
+
+// The level that it takes to wake for a need of this rank, given the needs of the later slots.
+pub fn wake_level(battery: Battery, rank: Rank, later: [Rank?]) -> Int {
+  claim result == battery.reserve + battery.awake_cost + upkeep(battery, rank, later)
+
+  kept_back = later.sum(need => Int(battery.cost(need is some(other) and other < rank)))
+  battery.reserve + battery.awake_cost + kept_back
+}
+
+// Plans a step for each slot, from its need and the sunshine that's expected in it.
+pub fn ration(battery: Battery, level: Energy, needs: [Rank?], sun: [Energy]) -> List<Step> {
+  require level <= battery.capacity and sun.size == needs.size
+  claim follows_rule(battery, level, needs, sun, result)
+
+  // Once the relay has woken, the level stays at the reserve or above to the end of the plan.
+  claim every woken in 0..needs.size {
+    every at in woken..needs.size {
+      if result[woken].is_on { lowest_point(battery, result[at]) >= battery.reserve }
+    }
+  } by {
+    waking_is_safe(battery, level, needs, sun, result, woken, at)
+  }
+
+  // If a need is served, then so is every later slot of a higher need, whatever the sun does.
+  claim every woken in 0..needs.size {
+    every at in woken..needs.size {
+      if result[woken].is_on and needs[woken] is some(rank) and outranks(needs[at], rank) {
+        result[at].is_on
+      }
+    }
+  } by {
+    waking_is_safe(battery, level, needs, sun, result, woken, at)
+  }
+
+  var steps = List<Step>(), current = level
+  for at, need in needs {
+    invariant steps.size == at and current <= battery.capacity
+    invariant current == level_at(battery, level, sun, steps, at)
+    invariant every done in 0..at { step_follows_rule(battery, level, needs, sun, steps, done) }
+
+    is_on = need is some(rank) and current >= wake_level(battery, rank, needs[at + 1..])
+    steps.push(Step { level: current, is_on })
+    current = battery.level_after(current, is_on, sun[at])
+  }
+
+  steps
+}
+
+// Lower needs never displace higher ones: add, move or remove the needs from `rank` down as you
+// like, and those above it get exactly the same slots.
+pub proof fn lower_needs_change_nothing(
+  battery: Battery,
+  level: Energy,
+  needs: List<Rank?>,
+  changed: List<Rank?>,
+  sun: List<Energy>,
+  rank: Rank,
+  at: Size,
+) {
+  require level <= battery.capacity, sun.size == needs.size, at < needs.size
+  require agree_above(rank, needs, changed), outranks(needs[at], rank)
+  claim ration(battery, level, needs, sun)[at].is_on
+    == ration(battery, level, changed, sun)[at].is_on
+
+  plans_agree(
+    battery,
+    level,
+    sun,
+    rank,
+    needs,
+    ration(battery, level, needs, sun),
+    changed,
+    ration(battery, level, changed, sun),
+    0,
+    at,
+  )
+}
+
+// ## The terms that the claims use
+
+pub spec fn outranks(need: Rank?, rank: Int) -> Bool { need is some(other) and other < rank }
+
+pub spec fn agree_above(rank: Int, needs: [Rank?], others: [Rank?]) -> Bool {
+  needs.size == others.size and every at in 0..needs.size {
+    if outranks(needs[at], rank) or outranks(others[at], rank) { needs[at] == others[at] }
+  }
+}
+
+// What these slots use if the relay is on for just the needs that are above `rank`.
+pub spec fn upkeep(battery: Battery, rank: Int, needs: [Rank?]) -> Int {
+  needs.sum(need => if outranks(need, rank) { battery.awake_cost } else { battery.asleep_cost })
+}
+
+// The level once a step's cost is paid, and before any of its sunshine. It may be negative.
+pub spec fn lowest_point(battery: Battery, step: Step) -> Int {
+  step.level - if step.is_on { battery.awake_cost } else { battery.asleep_cost }
+}
+
+pub spec fn level_at(battery: Battery, start: Int, sun: [Energy], steps: [Step], at: Int) -> Int {
+  if at == 0 { return start }
+  min(max(lowest_point(battery, steps[at - 1]), 0) + sun[at - 1], battery.capacity)
+}
+
+pub spec fn step_follows_rule(
+  battery: Battery,
+  start: Int,
+  needs: [Rank?],
+  sun: [Energy],
+  steps: [Step],
+  at: Int,
+) -> Bool {
+  steps[at].level == level_at(battery, start, sun, steps, at)
+    and steps[at].is_on
+      == (needs[at] is some(rank)
+        and steps[at].level
+          >= battery.reserve + battery.awake_cost + upkeep(battery, rank, needs[at + 1..]))
+}
+
+pub spec fn follows_rule(
+  battery: Battery,
+  start: Int,
+  needs: [Rank?],
+  sun: [Energy],
+  steps: [Step],
+) -> Bool {
+  start <= battery.capacity
+    and steps.size == needs.size
+    and sun.size == needs.size
+    and every at in 0..needs.size { step_follows_rule(battery, start, needs, sun, steps, at) }
+}

@@ -1,0 +1,64 @@
+const small: Battery = Battery { capacity: 100, reserve: 20, awake_cost: 10, asleep_cost: 0 }
+
+// Each character of `needs` is a slot's rank, or a dot. Draws the slots that are on as #.
+fn drawn(battery: Battery, level: Energy, needs: Str, sun: [Energy] = []) -> Text {
+  ranks: List<Rank?> = needs.bytes.map(c => if c == '.' { none } else { Rank.of(Int(c) - '0') })
+  var all_sun = copy sun
+  all_sun.grow_to(needs.size, 0)
+  ration(battery, level, ranks, all_sun).map(step => if step.is_on { "#" } else { "." }).join("")
+}
+
+test "the relay is on only when it's needed" { expect drawn(small, 100, "0.1.2") == "#.#.#" }
+
+test "the level may reach the reserve, but not pass it" {
+  expect drawn(small, 40, "000") == "##."
+  expect drawn(small, 39, "000") == "#.."
+  expect drawn(small, 5, "000") == "..."
+}
+
+test "a short battery goes to the highest needs, and then to the earliest slots" {
+  expect drawn(small, 40, "221100") == "....##"
+  expect drawn(small, 50, "221100") == "..#.##"
+  expect drawn(small, 70, "221100") == "#.####"
+}
+
+test "a lower need doesn't gamble a higher one on sunshine that hasn't come yet" {
+  expect drawn(small, 30, "1.10", sun: [0, 50]) == "..##"
+}
+
+test "sleep is paid for to the end of the plan" {
+  draining = Battery { ..small, asleep_cost: 1 }
+  expect drawn(draining, 33, "0...") == "#..."
+  expect drawn(draining, 32, "0...") == "...."
+}
+
+test "a full battery wastes its sunshine" {
+  expect drawn(small, 100, ".000000000", sun: [500]) == ".########."
+}
+
+test "an empty plan has no steps" { expect drawn(small, 50, "") == "" }
+
+type FewRanks = Int where 0 <= it <= 2
+type Little = Int where 0 <= it <= 30
+
+// The model tries each waking out, by walking through the rest of the plan in the dark.
+test "the plan matches a plain model" (start: Little, slots: List<(FewRanks?, Little)>) {
+  battery = Battery { capacity: 30, reserve: 4, awake_cost: 5, asleep_cost: 1 }
+  needs: List<Rank?> = slots.map(slot => Rank.of(try slot.0))
+  sun: List<Energy> = slots.map(slot => Energy(slot.1 / 4))
+  var level: Int = start
+  for at, step in ration(battery, start, needs, sun) {
+    var is_on = false
+    if needs[at] is some(rank) {
+      var left = level - 5
+      for later in needs[at + 1..] {
+        left -= if (later else rank) < rank { 5 } else { 1 }
+      }
+
+      is_on = left >= 4
+    }
+
+    expect step.level == level and step.is_on == is_on
+    level = min(max(level - if is_on { 5 } else { 1 }, 0) + sun[at], 30)
+  }
+}
