@@ -1,0 +1,46 @@
+// Time in slots. They're numbered from the village's midnight on 1970-01-01.
+
+pub const seconds_per_slot = 900
+pub const slots_per_hour = 4
+pub const slots_per_day = 96
+pub const slots_per_week = 672
+
+// Minutes ahead of UTC.
+pub type UtcOffset = Int
+  where -720 <= it <= 840 and it % 15 == 0, "must be a time zone's offset in minutes, such as 345"
+
+pub type Weekday = sun | mon | tue | wed | thu | fri | sat
+
+pub fn slot_at(moment: Moment, offset: UtcOffset) -> Int {
+  (moment.seconds() + offset * 60).floor_div(seconds_per_slot)
+}
+
+pub fn seconds_into_slot(moment: Moment) -> Int { moment.seconds().floor_mod(seconds_per_slot) }
+
+// Counts from the start of Sunday.
+pub fn slot_of_week(slot: Int) -> Size {
+  (slot + Int(Weekday.thu) * slots_per_day).floor_mod(slots_per_week)
+}
+
+// A time of day on the quarter hour, from 00:00 to 24:00.
+pub type ClockTime { pub readonly slots: Size } where slots <= slots_per_day
+
+pub ClockTime is Shown {
+  fn text(self) -> Text {
+    "{(@slots / slots_per_hour).zero_pad(2)}:{(@slots % slots_per_hour * 15).zero_pad(2)}"
+  }
+}
+
+pub ClockTime is FromText {
+  misfit = "must be a time on the quarter hour, such as 09:45"
+
+  fn read(text: Str) -> ClockTime? {
+    (hour_text, rest) = text.cut(':')
+    if hour_text.size != 2 { return none }
+    hour = try hour_text.parse_digits(10)
+    minute_text = try rest
+    quarter = try ["00", "15", "30", "45"].find_where(each => each == minute_text)
+    slots = hour * slots_per_hour + quarter
+    if slots <= slots_per_day { ClockTime { slots } } else { none }
+  }
+}
