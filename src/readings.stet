@@ -1,0 +1,85 @@
+// The log that the charge controller appends to. Each line is `TIME LEVEL CHARGING`.
+import io
+import time
+import ./battery { Energy }
+import ./calendar { UtcOffset, slots_per_day, slots_per_hour }
+
+// Only the end of the log is read, so it can grow for years.
+const tail_size = 1 << 20
+
+// The forecast is made from this much history.
+const recent = 72h
+
+pub data Reading {
+  at: Moment,
+  level: Energy,
+  charging: Energy,  // what the panel would add in one slot, at its present rate
+}
+
+pub data History { readings: List<Reading>, bad_lines: Size }
+
+// What the plan needs from the log.
+pub data Outlook { latest: Reading, sun_by_hour: [Energy; 24] }
+
+pub fn load(path: Path, capacity: Energy) -> History {
+  file = io.open(path)
+  size = file.size()
+  var tail = List.filled(min(size, tail_size), u8(0))
+  tail.truncate(file.read_at(size - tail.size, edit tail))
+
+  // The tail probably begins partway through a line.
+  parse(if size > tail_size { tail.cut('\n').1 else [] } else { tail }, capacity)
+}
+
+// A power cut can leave a damaged line anywhere, so those are counted and skipped. A last line with
+// no newline is ignored, since the controller may still be writing it.
+pub fn parse(log: [u8], capacity: Energy) -> History {
+  var history = History { readings: [], bad_lines: 0 }
+  end = log.find_last('\n') else return history
+  for line in log[..end].split('\n') {
+    if parse_line(line) is some(reading) and reading.level <= capacity {
+      history.readings.push(reading)
+    } else if not line.trim().is_empty() {
+      history.bad_lines += 1
+    }
+  }
+
+  history
+}
+
+fn parse_line(line: [u8]) -> Reading? {
+  [at, level, charging] = line.words().list()[..] else return none
+  Reading {
+    at: try time.parse(at),
+    level: try parse_energy(level),
+    charging: try parse_energy(charging),
+  }
+}
+
+fn parse_energy(digits: [u8]) -> Energy? { Energy.of(try digits.parse_digits(10)) }
+
+// Readings from the future don't count. The latest is the last of the others in the log, since
+// that order stays true when the controller's clock is corrected.
+pub fn History.outlook(self, now: Moment, offset: UtcOffset) -> Outlook? {
+  latest = try @readings.last_where(reading => reading.at <= now)
+  var totals = [0; 24], counts = [0; 24]
+  for reading in @readings {
+    if now - recent < reading.at <= now {
+      hour = hour_of(calendar.slot_at(reading.at, offset))
+      totals[hour] += reading.charging
+      counts[hour] += 1
+    }
+  }
+
+  var sun_by_hour = [Energy(0); 24]
+  for hour, count in counts {
+    if count > 0 { sun_by_hour[hour] = totals[hour] / count }
+  }
+
+  Outlook { latest, sun_by_hour }
+}
+
+// The forecast for a slot is the recent average for its hour of the day.
+pub fn Outlook.sun_in(self, slot: Int) -> Energy { @sun_by_hour[hour_of(slot)] }
+
+fn hour_of(slot: Int) -> Size { slot.floor_mod(slots_per_day) / slots_per_hour }
