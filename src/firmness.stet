@@ -1,0 +1,134 @@
+// Decides which planned slots can be promised.
+//
+// The plan is made afresh as readings arrive, and the relay wakes for a slot if the battery is then
+// at that slot's wake level. So a slot is firm if the battery is sure to be that high, whatever
+// happens first. A slot that nobody needs has no wake level.
+import ./battery { Battery, Energy }
+import ./rationing { Step }
+
+pub type Mark = off | sunshine | firm
+
+// The least that the battery can hold after a slot, if it holds at least `level` before it. Pure
+// darkness isn't always the worst case: a little sun can wake the relay, and cost more than it
+// gave.
+pub fn worst_after(battery: Battery, level: Energy, wake_level: Int?) -> Energy {
+  asleep = level - battery.asleep_cost
+  awake = max(level, wake_level else return max(asleep, 0)) - battery.awake_cost
+  max(min(asleep, awake), 0)
+}
+
+// A reading that's taken late in a slot is lower by up to that slot's cost. A firm slot has that
+// much in hand, so that such a reading can't cut it short.
+fn is_sure(battery: Battery, worst_level: Energy, wake_level: Int?) -> Bool {
+  wake_level is some(needed) and worst_level - battery.awake_cost >= needed
+}
+
+pub fn mark(battery: Battery, level: Energy, steps: [Step], wake_levels: [Int?]) -> List<Mark> {
+  require wake_levels.size == steps.size
+  proved require leave_the_reserve(battery, wake_levels)
+  claim result.size == steps.size
+  claim every at in 0..steps.size { (result[at] is not :off) == steps[at].is_on }
+  claim every at in 0..steps.size {
+    (result[at] is :firm)
+      == (steps[at].is_on
+        and is_sure(battery, worst_at(battery, level, wake_levels, at), wake_levels[at]))
+  }
+
+  // With no further sunshine, the battery can pay for all the firm slots, and for sleep in the
+  // rest.
+  claim if result.has(:firm) { level - firm_cost(battery, result) >= battery.reserve }
+
+  var marks = List<Mark>(), worst = level
+  for at, step in steps {
+    invariant marks.size == at and worst == worst_at(battery, level, wake_levels, at)
+    invariant worst <= max(level - firm_cost(battery, marks), 0)
+    invariant if marks.has(:firm) {
+      level - firm_cost(battery, marks) >= battery.reserve + battery.asleep_cost * (steps.size - at)
+    }
+
+    marks.push(
+      if not step.is_on {
+        :off
+      } else if is_sure(battery, worst, wake_levels[at]) {
+        :firm
+      } else {
+        :sunshine
+      }
+    )
+    worst = worst_after(battery, worst, wake_levels[at])
+  }
+
+  marks
+}
+
+// What really happens in a slot. `spent` is what the relay uses, and any sunshine comes on top.
+pub data Outcome { level: Energy, spent: Energy }
+
+// However the weather turns out, the battery is at the wake level all through a firm slot.
+pub proof fn firm_slots_are_kept(
+  battery: Battery,
+  level: Energy,
+  steps: List<Step>,
+  wake_levels: List<Int?>,
+  outcomes: List<Outcome>,
+  at: Size,
+) {
+  require wake_levels.size == steps.size, leave_the_reserve(battery, wake_levels), at < steps.size
+  require could_happen(battery, level, wake_levels, outcomes)
+  claim if mark(battery, level, steps, wake_levels)[at] is :firm {
+    wake_levels[at] is some(needed) and outcomes[at].level - outcomes[at].spent >= needed
+  }
+
+  never_worse(battery, level, wake_levels, outcomes, at)
+}
+
+proof fn never_worse(
+  battery: Battery,
+  level: Energy,
+  wake_levels: [Int?],
+  outcomes: [Outcome],
+  at: Int,
+) {
+  require could_happen(battery, level, wake_levels, outcomes), 0 <= at < outcomes.size
+  claim outcomes[at].level >= worst_at(battery, level, wake_levels, at)
+  decreases at
+
+  if at > 0 { never_worse(battery, level, wake_levels, outcomes, at - 1) }
+}
+
+// ## The terms that the claims use
+
+pub spec fn firm_cost(battery: Battery, marks: [Mark]) -> Int {
+  marks.sum(each => if each is :firm { battery.awake_cost } else { battery.asleep_cost })
+}
+
+// Each wake level covers the reserve, its own slot, and sleep in the later ones.
+pub spec fn leave_the_reserve(battery: Battery, wake_levels: [Int?]) -> Bool {
+  every at in 0..wake_levels.size {
+    if wake_levels[at] is some(needed) {
+      needed
+        >= battery.reserve + battery.awake_cost + battery.asleep_cost * (wake_levels.size - at - 1)
+    }
+  }
+}
+
+spec fn worst_at(battery: Battery, level: Energy, wake_levels: [Int?], at: Int) -> Energy {
+  if not 0 < at <= wake_levels.size { return level }
+  worst_after(battery, worst_at(battery, level, wake_levels, at - 1), wake_levels[at - 1])
+}
+
+// The relay wakes only at a slot's wake level, uses no more than its costs, and nothing else drains
+// the battery.
+pub spec fn could_happen(
+  battery: Battery,
+  level: Int,
+  wake_levels: [Int?],
+  outcomes: [Outcome],
+) -> Bool {
+  outcomes.size == wake_levels.size and every at in 0..outcomes.size {
+    may_wake = wake_levels[at] is some(needed) and outcomes[at].level >= needed
+    least = if at == 0 { level } else { outcomes[at - 1].level - outcomes[at - 1].spent }
+    outcomes[at].level >= least
+      and outcomes[at].spent <= if may_wake { battery.awake_cost } else { battery.asleep_cost }
+  }
+}
