@@ -1,0 +1,86 @@
+// Makes the plan for the coming days, from the village's needs and the latest readings.
+import ./battery { Battery, Energy }
+import ./calendar { UtcOffset, slots_per_day }
+import ./firmness { Mark, firm_cost }
+import ./rationing { Rank, Step, follows_rule }
+import ./readings { Outlook }
+import ./timetable { Timetable }
+
+// How many whole days are planned after the rest of today.
+pub type DaysAhead = Int where 1 <= it <= 7
+
+pub data Village {
+  battery: Battery,
+  timetable: Timetable,
+  offset: UtcOffset,
+  days_ahead: DaysAhead,
+}
+
+// The lists have an item for each slot, beginning with the one that's under way.
+pub data Plan { first_slot: Int, steps: List<Step>, marks: List<Mark> }
+
+// Returns none if the latest reading is too old to plan from.
+pub fn plan(village: Village, outlook: Outlook, now: Moment) -> Plan? {
+  slot = calendar.slot_at(now, village.offset)
+  level = try village.level_at(slot, outlook.latest)
+
+  // The level may already include some of this slot's sunshine, so no more is counted on.
+  sun: List<Energy> = List.filled_by(village.slots_planned(slot), at => if at == 0 {
+    0
+  } else {
+    outlook.sun_in(slot + at)
+  })
+
+  plan_from(village, slot, level, sun)
+}
+
+fn plan_from(village: Village, slot: Int, level: Energy, sun: [Energy]) -> Plan {
+  require level <= village.battery.capacity and sun.size == village.slots_planned(slot)
+  claim follows_rule(village.battery, level, village.needs_from(slot), sun, result.steps)
+  claim result.marks.size == result.steps.size
+  claim every at in 0..result.steps.size {
+    (result.marks[at] is not :off) == result.steps[at].is_on
+  }
+
+  claim if result.marks.has(:firm) {
+    level - firm_cost(village.battery, result.marks) >= village.battery.reserve
+  }
+
+  steps = rationing.ration(village.battery, level, village.needs_from(slot), sun)
+  wake_levels = List.filled_by(steps.size, at => village.wake_level(slot + at))
+  Plan { first_slot: slot, steps, marks: firmness.mark(village.battery, level, steps, wake_levels) }
+}
+
+// How many slots a plan has if it's made during `slot`. It always ends at a midnight.
+fn Village.slots_planned(self, slot: Int) -> Size {
+  (@days_ahead + 1) * slots_per_day - slot.floor_mod(slots_per_day)
+}
+
+fn Village.needs_from(self, slot: Int) -> List<Rank?> {
+  List.filled_by(@slots_planned(slot), at => @timetable.need_at(slot + at))
+}
+
+// The level that it will take to wake for a slot when it comes. For a slot on a later day, that
+// includes days that today's plan doesn't reach.
+fn Village.wake_level(self, slot: Int) -> Int? {
+  claim if result is some(needed) {
+    needed
+      >= @battery.reserve + @battery.awake_cost + @battery.asleep_cost * (@slots_planned(slot) - 1)
+  }
+
+  rank = try @timetable.need_at(slot)
+  rationing.wake_level(@battery, rank, @needs_from(slot)[1..])
+}
+
+// The least that the battery can hold at `slot`, given an earlier reading. A reading is good for as
+// long as the plan that was made from it, so firm windows are kept even if the log stops.
+fn Village.level_at(self, slot: Int, reading: readings.Reading) -> Energy? {
+  read_in = calendar.slot_at(reading.at, @offset)
+  if not read_in <= slot < read_in + @slots_planned(read_in) { return none }
+  var level = reading.level
+  for past in read_in..slot {
+    level = firmness.worst_after(@battery, level, @wake_level(past))
+  }
+
+  level
+}

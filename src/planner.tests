@@ -1,0 +1,113 @@
+import ./calendar { ClockTime }
+import ./readings { Reading }
+import ./timetable { Need, Period }
+
+fn daily(from: Str, to: Str) -> Need {
+  [some(start), some(end)] = [ClockTime.read(from), ClockTime.read(to)] else panic("not a time")
+  Need { name: "need", times: [Period { from: start, to: end }] }
+}
+
+// Plans today and tomorrow. Clinic calls cost 40 a day, lessons 80 and family calls 40.
+fn village(asleep_cost: Energy = 0) -> Village {
+  Village {
+    battery: Battery { capacity: 1000, reserve: 100, awake_cost: 10, asleep_cost },
+    timetable: Timetable([
+      daily("14:00", "15:00"),
+      daily("10:00", "12:00"),
+      daily("06:00", "07:00"),
+    ]),
+    offset: 0,
+    days_ahead: 1,
+  }
+}
+
+fn start_of(slot: Int) -> Moment { Moment.from_seconds(slot * 900) }
+
+fn outlook(slot: Int, level: Energy, sun: Energy = 0) -> Outlook {
+  Outlook { latest: Reading { at: start_of(slot), level, charging: 0 }, sun_by_hour: [sun; 24] }
+}
+
+// Draws the slots that have a need, a day at a time: F is firm, s needs sunshine, and a dot is off.
+fn drawn(level: Energy, sun: Energy) -> Text {
+  made = plan(village(), outlook(0, level, sun), start_of(0)) else panic("the reading is fresh")
+  letters: List<Str> = made.marks.map(mark => match mark {
+    :firm => "F"
+    :sunshine => "s"
+    :off => "."
+  })
+
+  letters.chunks(96)
+    .map(day => [day[24..28], day[40..48], day[56..60]].map(slots => slots.join("")).join(" "))
+    .join(" | ")
+}
+
+test "a full battery makes everything firm" {
+  expect drawn(1000, sun: 0) == "FFFF FFFFFFFF FFFF | FFFF FFFFFFFF FFFF"
+}
+
+test "in the dark, a short battery goes to the clinic first, and then to lessons" {
+  expect drawn(100, sun: 0) == ".... ........ .... | .... ........ ...."
+  expect drawn(180, sun: 0) == ".... ........ FFFF | .... ........ FFFs"
+  expect drawn(220, sun: 0) == ".... FFFs.... FFFF | .... ........ FFFs"
+}
+
+test "forecast sunshine adds slots, but none of them is firm" {
+  expect drawn(180, sun: 10) == "ssss ssssssss FFFF | ssss ssssssss FFFs"
+  expect drawn(0, sun: 4) == ".... ........ ssss | ssss ssssssss ssss"
+}
+
+test "a slot isn't firm if a day that's planned later would take its energy" {
+  // This covers both days' clinic calls and lessons, but tomorrow has to look after the day after.
+  expect drawn(340, sun: 0) == ".... FFFFFFFF FFFF | .... FFFsssss FFFF"
+}
+
+test "an old reading is charged for what may have been used since" {
+  level_at = plan(village(asleep_cost: 1), outlook(0, 1000, sun: 50), start_of(48))?.steps[0].level
+  expect level_at == 1000 - 12 * 10 - 36
+}
+
+test "a reading lasts until the end of the days that were planned from it" {
+  expect plan(village(), outlook(50, 1000), start_of(191)) is not none
+  expect plan(village(), outlook(50, 1000), start_of(each(49, 192, 100_000_000))) is none
+}
+
+type Level = Int where 0 <= it <= 1000
+type Little = Int where 0 <= it <= 12
+type SleepCost = Int where 0 <= it <= 2
+data Weather { sun: Little, is_logged: Bool }
+
+// Runs a relay that obeys each new plan, through the weather over and over. Its battery is read as
+// each slot begins, and again as it ends.
+test "a relay that obeys the plans keeps every firm promise" (
+  start: Level,
+  asleep_cost: SleepCost,
+  forecast: Little,
+  weather: List<Weather>,
+) {
+  set_time_limit(120s)
+  here = village(asleep_cost)
+  var level: Int = start, seen = outlook(20, start, forecast), promised = Set<Int>()
+  for slot in 20..192 {
+    today = if weather.is_empty() {
+      Weather { sun: 0, is_logged: true }
+    } else {
+      weather[slot % weather.size]
+    }
+
+    if today.is_logged { seen = outlook(slot, level, forecast) }
+    made = plan(here, seen, start_of(slot)) else panic("the reading is recent")
+    for at, mark in made.marks {
+      if mark is :firm { promised.add(slot + at) }
+    }
+
+    is_on = made.marks[0] is not :off
+    level = max(level - if is_on { 10 } else { asleep_cost }, 0)
+    if is_on { expect level >= 100 }
+    if today.is_logged { seen = outlook(slot, level, forecast) }
+    if promised.has(slot) {
+      expect is_on and plan(here, seen, start_of(slot) + 899s)?.steps[0].is_on == true
+    }
+
+    level = min(level + today.sun, 1000)
+  }
+}
