@@ -2,7 +2,7 @@
 import ./battery { Battery, Energy }
 import ./calendar { UtcOffset, slots_per_day }
 import ./firmness { Mark, firm_cost }
-import ./rationing { Rank, Step, follows_rule }
+import ./rationing { Budget, Rank, Step, follows_rule }
 import ./readings { Outlook }
 import ./timetable { Timetable }
 
@@ -36,7 +36,7 @@ pub fn plan(village: Village, outlook: Outlook, now: Moment) -> Plan? {
 
 fn plan_from(village: Village, slot: Int, level: Energy, sun: [Energy]) -> Plan {
   require level <= village.battery.capacity and sun.size == village.slots_planned(slot)
-  claim follows_rule(village.battery, level, village.needs_from(slot), sun, result.steps)
+  claim follows_rule(village.budget(), level, village.needs_from(slot), sun, result.steps)
   claim result.marks.size == result.steps.size
   claim every at in 0..result.steps.size {
     (result.marks[at] is not :off) == result.steps[at].is_on
@@ -46,9 +46,18 @@ fn plan_from(village: Village, slot: Int, level: Energy, sun: [Energy]) -> Plan 
     level - firm_cost(village.battery, result.marks) >= village.battery.reserve
   }
 
-  steps = rationing.ration(village.battery, level, village.needs_from(slot), sun)
+  steps = rationing.ration(village.budget(), level, village.needs_from(slot), sun)
   wake_levels = List.filled_by(steps.size, at => village.wake_level(slot + at))
   Plan { first_slot: slot, steps, marks: firmness.mark(village.battery, level, steps, wake_levels) }
+}
+
+// The cushion keeps the highest need's slots firm when a lower need is served. It's the slot's cost
+// that a firm slot has in hand, and sleep on the days that later plans will add.
+fn Village.budget(self) -> Budget {
+  Budget {
+    battery: @battery,
+    cushion: @battery.awake_cost + @battery.asleep_cost * @days_ahead * slots_per_day,
+  }
 }
 
 // How many slots a plan has if it's made during `slot`. It always ends at a midnight.
@@ -69,7 +78,7 @@ fn Village.wake_level(self, slot: Int) -> Int? {
   }
 
   rank = try @timetable.need_at(slot)
-  rationing.wake_level(@battery, rank, @needs_from(slot)[1..])
+  rationing.wake_level(@budget(), rank, @needs_from(slot)[1..])
 }
 
 // The least that the battery can hold at `slot`, given an earlier reading. A reading is good for as

@@ -48,7 +48,7 @@ test "a full battery makes everything firm" {
 test "in the dark, a short battery goes to the clinic first, and then to lessons" {
   expect drawn(100, sun: 0) == ".... ........ .... | .... ........ ...."
   expect drawn(180, sun: 0) == ".... ........ FFFF | .... ........ FFFs"
-  expect drawn(220, sun: 0) == ".... FFFs.... FFFF | .... ........ FFFs"
+  expect drawn(220, sun: 0) == ".... FFs..... FFFF | .... ........ FFFF"
 }
 
 test "forecast sunshine adds slots, but none of them is firm" {
@@ -58,7 +58,7 @@ test "forecast sunshine adds slots, but none of them is firm" {
 
 test "a slot isn't firm if a day that's planned later would take its energy" {
   // This covers both days' clinic calls and lessons, but tomorrow has to look after the day after.
-  expect drawn(340, sun: 0) == ".... FFFFFFFF FFFF | .... FFFsssss FFFF"
+  expect drawn(350, sun: 0) == ".... FFFFFFFF FFFF | .... FFFsssss FFFF"
 }
 
 test "an old reading is charged for what may have been used since" {
@@ -109,5 +109,22 @@ test "a relay that obeys the plans keeps every firm promise" (
     }
 
     level = min(level + today.sun, 1000)
+  }
+}
+
+test "lower needs don't change which of the top need's slots are firm" (
+  level: Level,
+  asleep_cost: SleepCost,
+  sun: Little,
+  slot: u8,
+  days_ahead: DaysAhead,
+) {
+  all = Village { ..village(asleep_cost), days_ahead }
+  clinic = Village { ..all, timetable: Timetable([daily("14:00", "15:00")]) }
+  [some(shared), some(alone)] = [all, clinic].map(
+    each => plan(each, outlook(slot, level, sun), start_of(slot))
+  ) else panic("the reading is fresh")
+  for at, mark in alone.marks {
+    if clinic.timetable.need_at(slot + at) is not none { expect shared.marks[at] == mark }
   }
 }

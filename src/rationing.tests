@@ -1,11 +1,19 @@
 const small: Battery = Battery { capacity: 100, reserve: 20, awake_cost: 10, asleep_cost: 0 }
 
 // Each character of `needs` is a slot's rank, or a dot. Draws the slots that are on as #.
-fn drawn(battery: Battery, level: Energy, needs: Str, sun: [Energy] = []) -> Text {
+fn drawn(
+  battery: Battery,
+  level: Energy,
+  needs: Str,
+  sun: [Energy] = [],
+  cushion: Size = 0,
+) -> Text {
   ranks: List<Rank?> = needs.bytes.map(c => if c == '.' { none } else { Rank.of(Int(c) - '0') })
   var all_sun = copy sun
   all_sun.grow_to(needs.size, 0)
-  ration(battery, level, ranks, all_sun).map(step => if step.is_on { "#" } else { "." }).join("")
+  ration(Budget { battery, cushion }, level, ranks, all_sun)
+    .map(step => if step.is_on { "#" } else { "." })
+    .join("")
 }
 
 test "the relay is on only when it's needed" { expect drawn(small, 100, "0.1.2") == "#.#.#" }
@@ -32,6 +40,12 @@ test "sleep is paid for to the end of the plan" {
   expect drawn(draining, 32, "0...") == "...."
 }
 
+test "only the highest need may use the cushion" {
+  expect drawn(small, 45, "10", cushion: 5) == "##"
+  expect drawn(small, 44, "10", cushion: 5) == ".#"
+  expect drawn(small, 30, "10", cushion: 5) == ".#"
+}
+
 test "a full battery wastes its sunshine" {
   expect drawn(small, 100, ".000000000", sun: [500]) == ".########."
 }
@@ -47,7 +61,7 @@ test "the plan matches a plain model" (start: Little, slots: List<(FewRanks?, Li
   needs: List<Rank?> = slots.map(slot => Rank.of(try slot.0))
   sun: List<Energy> = slots.map(slot => Energy(slot.1 / 4))
   var level: Int = start
-  for at, step in ration(battery, start, needs, sun) {
+  for at, step in ration(Budget { battery, cushion: 2 }, start, needs, sun) {
     var is_on = false
     if needs[at] is some(rank) {
       var left = level - 5
@@ -55,7 +69,7 @@ test "the plan matches a plain model" (start: Little, slots: List<(FewRanks?, Li
         left -= if (later else rank) < rank { 5 } else { 1 }
       }
 
-      is_on = left >= 4
+      is_on = left >= if rank == 0 { 4 } else { 6 }
     }
 
     expect step.level == level and step.is_on == is_on
