@@ -1,4 +1,4 @@
-// waking-hours --listen HOST:PORT
+// waking-hours --listen HOST:PORT --config FILE
 //
 // A UDP server that tells villagers when a solar wireless relay expects to be on.
 import cli
@@ -6,15 +6,18 @@ import io
 import net
 import serving
 import tasks
+import ./config
 import ./server
 
 data Options is cli.Cli {
   listen: net.Address,  // where phones send their requests
+  config: cli.File,     // the village's battery and needs, in JSON
 }
 
-// The exit code is 2 for a bad option, and 1 for any other failure.
+// The exit code is 2 for a bad option or config, and 1 for any other failure.
 fn main() -> u8 {
   options = cli.read<Options>("waking-hours")
+  _village = config.load(options.config.path())
   _serving = serving.begin()
   socket = net.listen_udp(options.listen.host, options.listen.port)
   Console.line("listening on {options.listen}")

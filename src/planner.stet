@@ -1,6 +1,6 @@
 // Makes the plan for the coming days, from the village's needs and the latest readings.
 import ./battery { Battery, Energy }
-import ./calendar { UtcOffset, slots_per_day }
+import ./calendar { UtcOffset, slots_per_day, slots_per_week }
 import ./firmness { Mark, firm_cost }
 import ./rationing { Budget, Rank, Step, follows_rule }
 import ./readings { Outlook }
@@ -49,6 +49,16 @@ fn plan_from(village: Village, slot: Int, level: Energy, sun: [Energy]) -> Plan 
   steps = rationing.ration(village.budget(), level, village.needs_from(slot), sun)
   wake_levels = List.filled_by(steps.size, at => village.wake_level(slot + at))
   Plan { first_slot: slot, steps, marks: firmness.mark(village.battery, level, steps, wake_levels) }
+}
+
+// False if higher needs have all of this need's hours, or keep back more than the battery holds.
+pub fn Village.can_ever_wake_for(self, rank: Rank) -> Bool {
+  for slot in 0..slots_per_week {
+    if @timetable.need_at(slot) != rank { continue }
+    if @wake_level(slot) is some(needed) and needed <= @battery.capacity { return true }
+  }
+
+  false
 }
 
 // The cushion keeps the highest need's slots firm when a lower need is served. It's the slot's cost

@@ -1,0 +1,32 @@
+// The village's config file. example/village.json is one.
+import json { Json }
+import settings
+import ./battery { Battery }
+import ./calendar { UtcOffset }
+import ./planner { DaysAhead, Village }
+import ./timetable { Need, Timetable }
+
+data Config is Json {
+  utc_offset_minutes: UtcOffset = 345,  // Nepal's
+  days_ahead: DaysAhead = 2,
+  battery: Battery,
+  needs: List<Need>,  // the most important first
+}
+
+pub fn load(path: Path) -> Village {
+  config = settings.json_file<Config>(path)
+  village = Village {
+    battery: config.battery,
+    timetable: Timetable(config.needs),
+    offset: config.utc_offset_minutes,
+    days_ahead: config.days_ahead,
+  }
+
+  for rank, need in config.needs {
+    if not village.can_ever_wake_for(rank) {
+      Log.line("even a full battery won't wake the relay for {need.name}")
+    }
+  }
+
+  village
+}
