@@ -1,4 +1,4 @@
-// waking-hours --listen HOST:PORT --config FILE
+// waking-hours --listen HOST:PORT --config FILE --readings FILE
 //
 // A UDP server that tells villagers when a solar wireless relay expects to be on.
 import cli
@@ -12,16 +12,19 @@ import ./server
 data Options is cli.Cli {
   listen: net.Address,  // where phones send their requests
   config: cli.File,     // the village's battery and needs, in JSON
+  readings: cli.File,   // the charge controller's log
 }
 
 // The exit code is 2 for a bad option or config, and 1 for any other failure.
 fn main() -> u8 {
   options = cli.read<Options>("waking-hours")
-  _village = config.load(options.config.path())
+  village = config.load(options.config.path())
   _serving = serving.begin()
   socket = net.listen_udp(options.listen.host, options.listen.port)
   Console.line("listening on {options.listen}")
-  was_told_to_stop =
-    tasks.cancel_when(() => server.serve(socket), () => { _ = Signal.wait_for_term() })
+  was_told_to_stop = tasks.cancel_when(
+    () => server.serve(socket, village, options.readings.path()),
+    () => { _ = Signal.wait_for_term() },
+  )
   if was_told_to_stop { 0 } else { io.report(1, "waking-hours: the socket failed") }
 }

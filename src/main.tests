@@ -1,5 +1,10 @@
 // These tests run the real main on a simulated network and clock.
-import server/scenarios { checkpoint, run_command, send_sigterm, udp_connect_to, write_bytes }
+import tasks
+import time
+import server/scenarios {
+  checkpoint, move_clock, remove_file, run_command, send_sigterm, udp_connect_to, wait, write_bytes,
+  write_file,
+}
 
 with scenarios
 
@@ -14,10 +19,14 @@ const village = """
   }
   """
 
-const arguments = "--listen 127.0.0.1:8090 --config village.json"
+const arguments = "--listen 127.0.0.1:8090 --config village.json --readings readings.log"
 
+// The scenario begins on a Thursday, just after 09:00 in Nepal.
 fn with_server(config: Str = village, scenario: fn()) {
   scenarios.run(main, settings: arguments.words().list(), files: [("village.json", config)], () => {
+    move_clock(
+      (time.parse("2027-01-07T09:00:00.001+05:45") else panic("it's a time")) - Clock.now()
+    )
     udp_connect_to("phone", 8090)
     scenario()
   })
@@ -34,6 +43,103 @@ fn request(id: u16, minutes: u16) -> List<u8> {
 // Returns the reply, which is empty if none came.
 fn send(datagram: [u8], phone: Str = "phone") -> List<u8> {
   write_bytes(phone, datagram, 100ms).bytes()
+}
+
+// Returns each window's local time, its minutes and its mark, as a phone would show them.
+fn ask(minutes: u16, phone: Str = "phone") -> List<Text> {
+  asked_at = Clock.now()
+  reply = send(request(7, minutes), phone)
+  if reply == ['W', '-', 0, 7] { return ["no plan"] }
+  expect reply.starts_with(['W', '+', 0, 7]) and reply.size <= 32
+  reply[4..].chunks(7).map(window => {
+    (some(seconds), some(length)) = (window.be32(0), window.be16(4)) else panic("it's cut short")
+    local = time.format(asked_at + Duration.from_seconds(seconds) + 345m)
+    "{local[8..16]} {length} {Char(window[6])}"
+  })
+}
+
+fn log_level(level: Int) {
+  write_file("readings.log", "{time.format(Clock.now())} {level} 0\n")
+}
+
+test "a reply gives each window's start, length and mark" {
+  with_server(() => {
+    log_level(1000)
+    expect send(request(0x0102, 90)) == ['W', '+', 1, 2, 0, 0, 0x0e, 0x10, 0, 120, 'F']
+    expect ask(60) == ["07T10:00 120 F", "07T14:00 60 F", "08T14:00 60 F"]
+    expect ask(each(121, 65535)).is_empty()
+  })
+}
+
+test "windows that need the forecast sun are marked" {
+  with_server(() => {
+    write_file(
+      "readings.log",
+      "2027-01-06T11:30:00+05:45 120 20\n2027-01-07T08:59:00+05:45 150 0\n",
+    )
+    expect ask(15) == ["07T11:45 15 S", "07T14:00 60 F", "08T14:00 60 S"]
+  })
+}
+
+test "a window that's under way starts now, and is offered until too little is left" {
+  with_server(() => {
+    move_clock(2h + 30m + 30s)
+    log_level(1000)
+    expect ask(29)[0] == "07T11:30 29 F"
+    expect ask(30)[0] == "07T14:00 60 F"
+  })
+}
+
+test "a new reading counts within five seconds, and at once when a slot begins" {
+  with_server(() => {
+    log_level(1000)
+    expect ask(120) == ["07T10:00 120 F"]
+    log_level(100)
+    wait(5s)
+    expect ask(0).is_empty()
+    log_level(1000)
+    move_clock(15m)
+    expect ask(120) == ["07T10:00 120 F"]
+  })
+}
+
+test "firm windows outlast the log, until its last reading is too old" {
+  with_server(() => {
+    log_level(1000)
+    expect ask(60).has("08T14:00 60 F")
+    if each(true, false) { remove_file("readings.log") } else { write_file("readings.log", "") }
+    move_clock(28h)
+    expect ask(60)[0] == "08T14:00 60 F"
+    move_clock(11h)
+    expect ask(60) == ["no plan"]
+  })
+}
+
+test "a problem with the log is reported once" {
+  with_server(() => {
+    since = checkpoint()
+    for _ in 0..3 {
+      expect ask(15) == ["no plan"]
+      wait(6s)
+    }
+
+    log_level(1000)
+    expect ask(15).size == 3
+    expect since.log_lines().count(line => line.contains("readings:")) == 2
+    expect since.was_logged("no such file") and since.was_logged("back to normal")
+  })
+}
+
+test "phones that ask at once each get their own answer" {
+  with_server(() => {
+    log_level(1000)
+    for phone in 0..3 { udp_connect_to("phone-{phone}", 8090) }
+    counts = simulate(
+      only: [],
+      () => tasks.map_index(3, phone => ask(u16(60 * (phone + 1)), "phone-{phone}").size),
+    )
+    expect counts == [3, 1, 0]
+  })
 }
 
 test "a phone is told when there's no plan" {

@@ -1,17 +1,32 @@
 // Receives each datagram, and replies if it's a request.
 import net
 import tasks
+import ./planner { Village }
 import ./protocol
+import ./snapshot { Snapshot }
 
 data Datagram { sender: net.Peer, bytes: List<u8> }
 
+shared port Latest = Holder { get, set }
+
+type Holder { snapshot: Frozen<Snapshot> }
+
+fn Holder.get(self) -> Frozen<Snapshot> { @snapshot }
+
+fn Holder.set(edit self, take snapshot: Frozen<Snapshot>) { @snapshot = snapshot }
+
 // Returns true if it was canceled, and false if the socket failed.
-pub fn serve(socket: net.Socket) -> Bool {
-  tasks.workers<Datagram>(
-    limits: tasks.request_limits,
-    () => next_datagram(socket),
-    datagram => handle_datagram(socket, datagram),
-  )
+pub fn serve(socket: net.Socket, village: Village, log: Path) -> Bool {
+  with Latest = Holder { snapshot: Frozen.of(Snapshot()) } {
+    // Requests are answered one at a time, so a flood fills only the socket's buffer.
+    tasks.workers<Datagram>(
+      max_tasks: 1,
+      limits: tasks.request_limits,
+      () => next_datagram(socket),
+      datagram => handle_datagram(socket, village, log, datagram),
+    )
+  }
+
   tasks.is_canceled()
 }
 
@@ -24,9 +39,15 @@ fn next_datagram(socket: net.Socket) -> tasks.Next<Datagram> {
   }
 }
 
-fn handle_datagram(socket: net.Socket, datagram: Datagram) {
+fn handle_datagram(socket: net.Socket, village: Village, log: Path, datagram: Datagram) {
   request = protocol.parse_request(datagram.bytes) else return
+  now = Clock.now()
+  var latest = Latest.get()
+  if not latest.is_fresh(village, now) {
+    latest = Frozen.of(latest.refreshed(village, log, now))
+    Latest.set(latest)
+  }
 
   // If the reply is lost, the phone asks again.
-  _ = Udp.reply(socket, datagram.sender, protocol.no_plan_reply(request.id))
+  _ = Udp.reply(socket, datagram.sender, protocol.reply(request, latest.plan, now))
 }
