@@ -58,10 +58,14 @@ fn parse_line(line: [u8]) -> Reading? {
 
 fn parse_energy(digits: [u8]) -> Energy? { Energy.of(try digits.parse_digits(10)) }
 
-// Readings from the future don't count. The latest is the last of the others in the log, since
-// that order stays true when the controller's clock is corrected.
+// The latest reading is the last in the log that isn't dated in the future, since that order stays
+// true when the controller's clock is corrected. If its clock is fast, the lines after that one are
+// really newer, so they can lower the level, though not raise it.
 pub fn History.outlook(self, now: Moment, offset: UtcOffset) -> Outlook? {
-  latest = try @readings.last_where(reading => reading.at <= now)
+  last = try @readings.find_last_where(reading => reading.at <= now)
+  var latest = @readings[last]
+  for newer in @readings[last + 1..] { latest.level = min(latest.level, newer.level) }
+
   var totals = [0; 24], counts = [0; 24]
   for reading in @readings {
     if now - recent < reading.at <= now {

@@ -53,6 +53,11 @@ test "the latest reading is the last in the log that isn't from the future" {
   expect outlook?.latest.level == 600
 }
 
+test "a controller whose clock is fast can't hide a falling level" {
+  outlook = outlook_at_noon(["2027-01-07T12:00:00+05:45 700 0", "2027-01-07T13:00:00+05:45 660 0"])
+  expect outlook?.latest.level == 660
+}
+
 test "the forecast is each hour's average over the last three days, rounded down" {
   outlook = outlook_at_noon([
     "2027-01-04T10:00:00+05:45 500 900",
