@@ -38,6 +38,15 @@ pub fn ration(budget: Budget, level: Energy, needs: [Rank?], sun: [Energy]) -> L
     waking_is_safe(budget, level, needs, sun, result, woken, at)
   }
 
+  // It's never below the reserve at all, if the relay could sleep through the plan in the dark.
+  claim every at in 0..needs.size {
+    if level - budget.battery.asleep_cost * needs.size >= budget.battery.reserve {
+      lowest_point(budget.battery, result[at]) >= budget.battery.reserve
+    }
+  } by {
+    sleep_is_safe(budget, level, needs, sun, result, at)
+  }
+
   // If a need is served, then so is every later slot of a higher need, whatever the sun does.
   claim every woken in 0..needs.size {
     every at in woken..needs.size {

@@ -40,6 +40,12 @@ fn next_datagram(socket: net.Socket) -> tasks.Next<Datagram> {
 }
 
 fn handle_datagram(socket: net.Socket, village: Village, log: Path, datagram: Datagram) {
+  // The relay can't multiply a flood, or be set talking to another relay forever.
+  claim Udp.reply.calls.size <= 1
+  claim before Udp.reply(_, _, bytes) {
+    bytes.size <= datagram.bytes.size and protocol.parse_request(bytes) is none
+  }
+
   request = protocol.parse_request(datagram.bytes) else return
   now = Clock.now()
   var latest = Latest.get()

@@ -97,6 +97,27 @@ proof fn waking_is_safe(
   }
 }
 
+proof fn sleep_is_safe(
+  budget: Budget,
+  start: Int,
+  needs: [Rank?],
+  sun: [Energy],
+  steps: [Step],
+  at: Int,
+) {
+  require follows_rule(budget, start, needs, sun, steps), 0 <= at < needs.size
+  claim if start - budget.battery.asleep_cost * needs.size >= budget.battery.reserve {
+    lowest_point(budget.battery, steps[at]) >= budget.battery.reserve
+  }
+
+  prove step_follows_rule(budget, start, needs, sun, steps, 0)
+  prove upkeep(budget, 0, needs) == budget.battery.asleep_cost * needs.size
+
+  if start - budget.battery.asleep_cost * needs.size >= budget.battery.reserve {
+    stays_covered(budget, start, needs, sun, steps, 0, 0, at)
+  }
+}
+
 proof fn same_upkeep(
   budget: Budget,
   rank: Int,
