@@ -8,16 +8,16 @@ import server/scenarios {
 
 with scenarios
 
-const village = """
-  \{
+const village = `
+  {
     "days_ahead": 1,
-    "battery": \{ "capacity": 1000, "reserve": 100, "awake_cost": 10, "asleep_cost": 0 },
+    "battery": { "capacity": 1000, "reserve": 100, "awake_cost": 10, "asleep_cost": 0 },
     "needs": [
-      \{ "name": "clinic calls", "times": [\{ "from": "14:00", "to": "15:00" }] },
-      \{ "name": "lessons", "times": [\{ "from": "10:00", "to": "12:00", "days": ["thu"] }] }
+      { "name": "clinic calls", "times": [{ "from": "14:00", "to": "15:00" }] },
+      { "name": "lessons", "times": [{ "from": "10:00", "to": "12:00", "days": ["thu"] }] }
     ]
   }
-  """
+  `
 
 const arguments = "--listen 127.0.0.1:8090 --config village.json --readings readings.log"
 

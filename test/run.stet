@@ -1,0 +1,94 @@
+// Tries the built server on real sockets, with the longest plan, the largest energies, a long log
+// and a flood of junk.
+import exec
+import io
+import net
+import settings
+import tasks
+import time
+
+const config = `
+  {
+    "days_ahead": 7,
+    "battery": {"capacity": 1000000000000, "reserve": 1, "awake_cost": 1000000, "asleep_cost": 1},
+    "needs": [
+      {"name": "clinic calls", "times": [{"from": "09:00", "to": "11:00"}]},
+      {"name": "anything else", "times": [{"from": "00:00", "to": "24:00"}]}
+    ]
+  }
+  `
+
+fn request(id: u16, minutes: u16) -> List<u8> {
+  var bytes: List<u8> = ['W', '?']
+  bytes.put_be16(id)
+  bytes.put_be16(minutes)
+  bytes.grow_to(32, 0)
+  bytes
+}
+
+// Asks again if there's no reply, as a phone does, and skips late replies to earlier requests.
+fn ask(socket: net.Socket, id: u16, minutes: u16) -> List<u8> {
+  for _ in 0..20 {
+    _ = Udp.write(socket, request(id, minutes))
+    loop {
+      var reply = List<u8>()
+      if tasks.limit_waits(500ms, () => Udp.receive(socket, edit reply, 1500)) is not :ok(_, _) {
+        break
+      }
+
+      if reply.be16(2) == id { return reply }
+    }
+  }
+
+  panic("the server didn't reply")
+}
+
+// A year of readings, one a minute. They stopped six days ago, which leaves the most to work out.
+fn write_log() {
+  var log = ""
+  end = Clock.now() - 24h * 6
+  for minutes in reverse 0..365 * 24 * 60 {
+    log.add("{time.format(end - 1m * minutes)} 1000000000000 1000000000000\n")
+  }
+
+  io.save("readings.log", log)
+}
+
+fn main() {
+  program = Env.get("PROGRAM") else panic("PROGRAM isn't set")
+  port = settings.port("PORT") else panic("PORT isn't set")
+  io.save("village.json", config)
+  write_log()
+
+  command = exec.any_program(program, [
+    "--listen",
+    "127.0.0.1:{port}",
+    "--config",
+    "village.json",
+    "--readings",
+    "readings.log",
+  ])
+  :started(server) = exec.start(command, exec.Start { output: :pipe, error: :inherit })
+    else panic("the server didn't start")
+  if Exec.stream(server, :output)?.next() is none { panic("the server didn't start") }
+  :ok(socket) = Udp.connect("127.0.0.1", port) else panic("no socket")
+
+  // The battery is huge, so there's one firm window, from now to the end of the plan.
+  week: u16 = 7 * 24 * 60
+  for id in 0..5000 {
+    reply = ask(socket, u16(id), week)
+    is_long = reply.be16(8) is some(minutes) and week <= minutes <= week + 24 * 60
+    if not (reply.size == 11 and reply.be32(4) == 0 and is_long and reply[10] == 'F') {
+      panic("wrong reply: {reply}")
+    }
+  }
+
+  junk = List.filled(65_000, u8('W'))
+  for count in 0..10_000 {
+    _ = Udp.write(socket, junk[..[1, 32, 33, 65_000][count % 4]])
+  }
+
+  if ask(socket, 0xffff, 0xffff) != ['W', '+', 0xff, 0xff] { panic("wrong reply after the flood") }
+
+  if exec.stop(server, :term, 10s) is not :exited(0) { panic("the server didn't stop cleanly") }
+}
