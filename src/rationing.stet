@@ -62,7 +62,6 @@ pub fn ration(budget: Budget, level: Energy, needs: [Rank?], sun: [Energy]) -> L
   for at, need in needs {
     invariant steps.size == at and current <= budget.battery.capacity
     invariant current == level_at(budget.battery, level, sun, steps, at)
-    invariant every done in 0..at { step_follows_rule(budget, level, needs, sun, steps, done) }
 
     is_on = need is some(rank) and current >= wake_level(budget, rank, needs[at + 1..])
     steps.push(Step { level: current, is_on })

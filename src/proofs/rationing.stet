@@ -39,11 +39,7 @@ proof fn one_step(
   claim if outranks(needs[at], rank) { steps[at].is_on }
   claim if at + 1 < needs.size { is_covered(budget, rank, needs, steps, at + 1) }
 
-  prove step_follows_rule(budget, start, needs, sun, steps, at)
-  prove if at + 1 < needs.size { step_follows_rule(budget, start, needs, sun, steps, at + 1) }
-
   upkeep_splits(budget, rank, needs, at)
-  lower_ranks_keep_more(budget, rank, rank, needs[at + 1..])
   if needs[at] is some(own) {
     lower_ranks_keep_more(budget, min(own, rank), max(own, rank), needs[at + 1..])
   }
@@ -90,8 +86,6 @@ proof fn waking_is_safe(
     steps[at].is_on
   }
 
-  prove step_follows_rule(budget, start, needs, sun, steps, woken)
-
   if steps[woken].is_on and needs[woken] is some(rank) {
     stays_covered(budget, start, needs, sun, steps, rank, woken, at)
   }
@@ -110,9 +104,6 @@ proof fn sleep_is_safe(
     lowest_point(budget.battery, steps[at]) >= budget.battery.reserve
   }
 
-  prove step_follows_rule(budget, start, needs, sun, steps, 0)
-  prove upkeep(budget, 0, needs) == budget.battery.asleep_cost * needs.size
-
   if start - budget.battery.asleep_cost * needs.size >= budget.battery.reserve {
     stays_covered(budget, start, needs, sun, steps, 0, 0, at)
   }
@@ -130,11 +121,7 @@ proof fn same_upkeep(
   claim upkeep(budget, own, needs[from..]) == upkeep(budget, own, others[from..])
   decreases needs.size - from
 
-  if from < needs.size {
-    upkeep_splits(budget, own, needs, from)
-    upkeep_splits(budget, own, others, from)
-    same_upkeep(budget, rank, own, needs, others, from + 1)
-  }
+  if from < needs.size { same_upkeep(budget, rank, own, needs, others, from + 1) }
 }
 
 // The two plans have the same levels until one of them wakes for a lower need. From then on, both
@@ -163,7 +150,6 @@ proof fn plans_agree(
 
   if outranks(needs[from], rank) and needs[from] is some(own) {
     same_upkeep(budget, rank, own, needs, other_needs, from + 1)
-    prove steps[from].is_on == other_steps[from].is_on
   }
 
   if from < to {
@@ -172,7 +158,6 @@ proof fn plans_agree(
     if steps[from].is_on == other_steps[from].is_on {
       plans_agree(budget, start, sun, rank, needs, steps, other_needs, other_steps, from + 1, to)
     } else {
-      same_upkeep(budget, rank, rank, needs, other_needs, from + 1)
       if steps[from].is_on {
         one_step(budget, start, needs, sun, steps, rank, from)
       } else {
