@@ -21,7 +21,7 @@ The answer depends on the time of day. It looks like this:
     Thu 17:00 for 60 minutes, firm
     Fri 09:00 for 120 minutes, firm
 
-The server doesn't switch the relay. Have the power switch ask for 0 minutes each time a quarter hour begins, and turn the relay on if the first window starts in 0 seconds.
+The server doesn't switch the relay. Have the power switch ask for 0 minutes every few seconds, and keep the relay on while the first window starts in 0 seconds.
 
 ## The config
 
@@ -63,7 +63,7 @@ These hold for any level, needs and forecast that the planner is given.
 
 - **The reserve.** Once a plan wakes the relay, its level never falls below the reserve. It never does at all, if the relay could sleep through the plan in the dark.
 - **Firm fits.** If anything is firm, the battery can pay for all of the firm quarter hours, and for sleep in the rest, with no sunshine and without using the reserve.
-- **Firm is kept.** Whatever the sun does, the battery is high enough to wake the relay all through a firm quarter hour. That assumes that the relay wakes only at those levels and uses no more than its costs, and that nothing else drains the battery.
+- **Firm is kept.** Given the level that it will take to wake for each quarter hour, the battery is at least that high all through a firm one, whatever the sun does. That assumes that the relay wakes only at those levels and uses no more than its costs, and that nothing else drains the battery. That later plans use those same levels is only tested.
 - **Priority.** Adding, moving or removing lower needs doesn't change which quarter hours of a plan the higher needs get. And a needed quarter hour is left off only when the rule above, with the cushion in NOTES.md, calls for it.
 - **Windows.** A window is at least as long as was asked, the relay is planned to be on for all of it, and a firm one is firm throughout.
 - **Floods.** A datagram gets at most one reply, which is no larger than it, and isn't itself a request.
@@ -73,4 +73,4 @@ These hold for any level, needs and forecast that the planner is given.
 - Reading the config and the log, the timetable, the forecast, and the level that's worked out from an old reading.
 - That a relay that follows each new plan is on for every firm window that earlier plans promised, even when readings come late or stop.
 - That lower needs don't change which of the highest need's hours are firm.
-- That no window is missed, and that the reply's bytes match the windows.
+- That hours which could be firm are marked so, that no window is missed, and that the reply's bytes match the windows.
