@@ -21,12 +21,10 @@ const village = `
 
 const arguments = "--listen 127.0.0.1:8090 --config village.json --readings readings.log"
 
-// The scenario begins on a Thursday, just after 09:00 in Nepal.
-fn with_server(config: Str = village, scenario: fn()) {
+// The scenario begins on a Thursday, by default just after 09:00 in Nepal.
+fn with_server(config: Str = village, start: Str = "09:00:00.001+05:45", scenario: fn()) {
   scenarios.run(main, settings: arguments.words().list(), files: [("village.json", config)], () => {
-    move_clock(
-      (time.parse("2027-01-07T09:00:00.001+05:45") else panic("it's a time")) - Clock.now()
-    )
+    move_clock((time.parse("2027-01-07T{start}") else panic("it's a time")) - Clock.now())
     udp_connect_to("phone", 8090)
     scenario()
   })
@@ -46,14 +44,14 @@ fn send(datagram: [u8], phone: Str = "phone") -> List<u8> {
 }
 
 // Returns each window's local time, its minutes and its mark, as a phone would show them.
-fn ask(minutes: u16, phone: Str = "phone") -> List<Text> {
+fn ask(minutes: u16, phone: Str = "phone", offset: Duration = 345m) -> List<Text> {
   asked_at = Clock.now()
   reply = send(request(7, minutes), phone)
   if reply == ['W', '-', 0, 7] { return ["no plan"] }
   expect reply.starts_with(['W', '+', 0, 7]) and reply.size <= 32
   reply[4..].chunks(7).map(window => {
     (some(seconds), some(length)) = (window.be32(0), window.be16(4)) else panic("it's cut short")
-    local = time.format(asked_at + Duration.from_seconds(seconds) + 345m)
+    local = time.format(asked_at + Duration.from_seconds(seconds) + offset)
     "{local[8..16]} {length} {Char(window[6])}"
   })
 }
@@ -198,4 +196,87 @@ test "the operator is told of a need that could never be served" {
     log = scenarios.Checkpoint {}
     expect log.was_logged("lessons") == is_warned and not log.was_logged("clinic")
   })
+}
+
+// ## A village with three daily needs, from midnight, in time zone 0
+
+const three_needs = `
+  {
+    "utc_offset_minutes": 0,
+    "days_ahead": 1,
+    "battery": { "capacity": 1000, "reserve": 100, "awake_cost": 10, "asleep_cost": 0 },
+    "needs": [
+      { "name": "clinic calls", "times": [{ "from": "14:00", "to": "15:00" }] },
+      { "name": "lessons", "times": [{ "from": "10:00", "to": "12:00" }] },
+      { "name": "family calls", "times": [{ "from": "06:00", "to": "07:00" }] }
+    ]
+  }
+  `
+
+// The log has a fresh reading of `level`, and this charging rate in each hour of three days.
+fn from_midnight(level: Int, rate: Int = 0, config: Str = three_needs, scenario: fn()) {
+  with_server(config, "00:00:00.001Z", () => {
+    var log = ""
+    for hours in reverse 0..72 {
+      log.add("{time.format(Clock.now() - 1h * hours)} {level} {rate}\n")
+    }
+
+    write_file("readings.log", log)
+    scenario()
+  })
+}
+
+fn offered(minutes: u16) -> List<Text> { ask(minutes, offset: 0s) }
+
+// Runs a relay that obeys the server for two dark days, and is read as each slot begins. Returns
+// when each stretch that it was on for began, and its minutes.
+fn run_on(start: Int) -> List<Text> {
+  midnight = Clock.now()
+  var level = start, stretches = List<Text>(), slots_on = 0
+  for slot in 0..192 {
+    move_clock(midnight + 15m * slot - Clock.now())
+    log_level(level)
+    if send(request(7, 0)).be32(4) == 0 {
+      level -= 10
+      slots_on += 1
+    } else if slots_on > 0 {
+      stretches.push("{time.format(midnight + 15m * (slot - slots_on))[8..16]} {15 * slots_on}")
+      slots_on = 0
+    }
+  }
+
+  stretches
+}
+
+test "tomorrow's lessons are offered only for as long as they'll last" {
+  from_midnight(350, () => {
+    expect offered(120) == ["07T10:00 120 F"]
+    expect offered(60) == ["07T10:00 120 F", "07T14:00 60 F", "08T10:00 60 S", "08T14:00 60 F"]
+    expect run_on(350) == ["07T10:00 120", "07T14:00 60", "08T10:00 60", "08T14:00 60"]
+  })
+}
+
+test "a need that a full battery can't serve isn't offered, however sunny it is" {
+  from_midnight(199, rate: 50, config: three_needs.replace("1000", "199"), () => {
+    log = scenarios.Checkpoint {}
+    expect log.was_logged("lessons") and log.was_logged("family") and not log.was_logged("clinic")
+    expect offered(120).is_empty()
+    expect offered(60) == ["07T14:00 60 F", "08T14:00 60 F"]
+  })
+}
+
+test "a full battery serves every need" {
+  from_midnight(1000, () => {
+    expect offered(60) == ["07T06:00 60 F", "07T10:00 120 F", "07T14:00 60 F", "08T06:00 60 F"]
+  })
+}
+
+test "a battery at its reserve offers what the forecast will pay for" {
+  from_midnight(100, rate: 50, () => {
+    expect offered(120) == ["07T10:00 120 S", "08T10:00 120 S"]
+  })
+}
+
+test "the highest need may use all that's above the reserve" {
+  from_midnight(180, () => { expect offered(60) == ["07T14:00 60 F", "08T14:00 60 S"] })
 }
