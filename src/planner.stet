@@ -42,8 +42,13 @@ fn plan_from(village: Village, slot: Int, level: Energy, sun: [Energy]) -> Plan 
     (result.marks[at] is not :off) == result.steps[at].is_on
   }
 
-  // The relay is on now exactly when it's at the wake level that earlier plans counted on.
-  claim result.steps[0].is_on == (village.wake_level(slot) is some(needed) and level >= needed)
+  // Every plan has the relay on for a slot at the same levels, including the plan that it obeys
+  // when the slot comes.
+  claim every at in 0..result.steps.size {
+    result.steps[at].is_on
+      == (village.wake_level(slot + at) is some(needed) and result.steps[at].level >= needed)
+  }
+
   claim if result.marks.has(:firm) {
     level - firm_cost(village.battery, result.marks) >= village.battery.reserve
   }

@@ -1,4 +1,5 @@
-import ./calendar { ClockTime }
+import random
+import ./calendar { ClockTime, Weekday }
 import ./readings { Reading }
 import ./timetable { Need, Period }
 
@@ -126,5 +127,58 @@ test "lower needs don't change which of the top need's slots are firm" (
   ) else panic("the reading is fresh")
   for at, mark in alone.marks {
     if clinic.timetable.need_at(slot + at) is not none { expect shared.marks[at] == mark }
+  }
+}
+
+// ## Villages of every shape
+
+// Up to five needs, which may overlap, run past midnight and skip days. The battery is often short.
+fn random_village(edit rng: random.Rng) -> Village {
+  var needs = List<Need>()
+  for _ in 0..=rng.below(5) {
+    from = rng.below(96)
+    var days = List<Weekday>()
+    for day in Weekday.all {
+      if rng.below(4) > 0 or day is :mon { days.push(day) }
+    }
+
+    period = Period { from: clock_time(from), to: clock_time((from + 1 + rng.below(8)) % 96), days }
+    needs.push(Need { name: "need", times: [period] })
+  }
+
+  Village {
+    battery: Battery {
+      capacity: 100 + rng.below(1500),
+      reserve: 100,
+      awake_cost: 10,
+      asleep_cost: rng.below(2),
+    },
+    timetable: Timetable(needs),
+    offset: 0,
+    days_ahead: 1 + rng.below(2),
+  }
+}
+
+fn clock_time(slots: Int) -> ClockTime {
+  ClockTime.read("{(slots / 4).zero_pad(2)}:{(slots % 4 * 15).zero_pad(2)}")
+    else panic("not a time")
+}
+
+test "in the weather that a plan counted on, the relay does just what was planned" (seed: u32) {
+  set_time_limit(120s)
+  var rng = random.new(seed)
+  here = random_village(edit rng)
+  (start, forecast) = (rng.below(672), rng.below(3))
+  var level = rng.below(here.battery.capacity + 1)
+  first = plan(here, outlook(start, level, forecast), start_of(start)) else panic("it's fresh")
+  for at, mark in first.marks {
+    slot = start + at
+    is_on = plan(here, outlook(slot, level, forecast), start_of(slot))?.marks[0] != :off
+    expect is_on == (mark is not :off)
+    if is_on {
+      expect here.timetable.need_at(slot) is some(rank) and here.can_ever_wake_for(rank)
+    }
+
+    level = here.battery.level_after(level, is_on, if at == 0 { 0 } else { forecast })
   }
 }
