@@ -4,7 +4,7 @@
 // at that slot's wake level. So a slot is firm if the battery is sure to be that high, whatever
 // happens first. A slot that nobody needs has no wake level.
 import ./battery { Battery, Energy }
-import ./rationing { Step }
+import ./rationing { Step, leave_the_reserve }
 
 pub type Mark = off | sunshine | firm
 
@@ -100,16 +100,6 @@ proof fn never_worse(
 
 pub spec fn firm_cost(battery: Battery, marks: [Mark]) -> Int {
   marks.sum(each => if each is :firm { battery.awake_cost } else { battery.asleep_cost })
-}
-
-// Each wake level covers the reserve, its own slot, and sleep in the later ones.
-pub spec fn leave_the_reserve(battery: Battery, wake_levels: [Int?]) -> Bool {
-  every at in 0..wake_levels.size {
-    if wake_levels[at] is some(needed) {
-      needed
-        >= battery.reserve + battery.awake_cost + battery.asleep_cost * (wake_levels.size - at - 1)
-    }
-  }
 }
 
 spec fn worst_at(battery: Battery, level: Energy, wake_levels: [Int?], at: Int) -> Energy {

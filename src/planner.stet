@@ -2,7 +2,7 @@
 import ./battery { Battery, Energy }
 import ./calendar { UtcOffset, slots_per_day, slots_per_week }
 import ./firmness { Mark, firm_cost }
-import ./rationing { Budget, Rank, Step, follows_rule }
+import ./rationing { Budget, Rank, Step, follows_rule, outranks }
 import ./readings { Outlook }
 import ./timetable { Timetable }
 
@@ -36,7 +36,7 @@ pub fn plan(village: Village, outlook: Outlook, now: Moment) -> Plan? {
 
 fn plan_from(village: Village, slot: Int, level: Energy, sun: [Energy]) -> Plan {
   require level <= village.battery.capacity and sun.size == village.slots_planned(slot)
-  claim follows_rule(village.budget(), level, village.needs_from(slot), sun, result.steps)
+  claim follows_rule(village.battery, level, village.wake_levels_from(slot), sun, result.steps)
   claim result.marks.size == result.steps.size
   claim every at in 0..result.steps.size {
     (result.marks[at] is not :off) == result.steps[at].is_on
@@ -53,9 +53,37 @@ fn plan_from(village: Village, slot: Int, level: Energy, sun: [Energy]) -> Plan 
     level - firm_cost(village.battery, result.marks) >= village.battery.reserve
   }
 
-  steps = rationing.ration(village.budget(), level, village.needs_from(slot), sun)
-  wake_levels = List.filled_by(steps.size, at => village.wake_level(slot + at))
+  // If a need is served, then so is every later slot of a higher need, whatever the sun does.
+  claim every woken in 0..sun.size {
+    every at in woken..sun.size {
+      if result.steps[woken].is_on
+          and village.timetable.need_at(slot + woken) is some(rank)
+          and outranks(village.timetable.need_at(slot + at), rank) {
+        result.steps[at].is_on
+      }
+    }
+  }
+
+  wake_levels = village.wake_levels_from(slot)
+  steps = rationing.ration(village.battery, level, wake_levels, sun)
   Plan { first_slot: slot, steps, marks: firmness.mark(village.battery, level, steps, wake_levels) }
+}
+
+// Lower needs never displace higher ones: add, move or remove the needs from `rank` down as you
+// like, and those above it get exactly the same slots.
+pub proof fn lower_needs_change_nothing(
+  village: Village,
+  changed: Village,
+  rank: Rank,
+  slot: Int,
+  level: Energy,
+  sun: List<Energy>,
+  at: Size,
+) {
+  require level <= village.battery.capacity, sun.size == village.slots_planned(slot), at < sun.size
+  require agree_above(rank, village, changed), outranks(village.timetable.need_at(slot + at), rank)
+  claim plan_from(village, slot, level, sun).steps[at].is_on
+    == plan_from(changed, slot, level, sun).steps[at].is_on
 }
 
 // False if higher needs have all of this need's hours, or keep back more than the battery holds.
@@ -86,6 +114,10 @@ fn Village.needs_from(self, slot: Int) -> List<Rank?> {
   List.filled_by(@slots_planned(slot), at => @timetable.need_at(slot + at))
 }
 
+fn Village.wake_levels_from(self, slot: Int) -> List<Int?> {
+  List.filled_by(@slots_planned(slot), at => @wake_level(slot + at))
+}
+
 // The level that it will take to wake for a slot when it comes. For a slot on a later day, that
 // includes days that today's plan doesn't reach.
 fn Village.wake_level(self, slot: Int) -> Int? {
@@ -109,4 +141,16 @@ fn Village.level_at(self, slot: Int, reading: readings.Reading) -> Energy? {
   }
 
   level
+}
+
+// ## The terms that the claims use
+
+// The villages differ only in their needs from `rank` down.
+pub spec fn agree_above(rank: Int, village: Village, other: Village) -> Bool {
+  village.battery == other.battery
+    and village.days_ahead == other.days_ahead
+    and every slot in 0..slots_per_week {
+      (need, other_need) = (village.timetable.need_at(slot), other.timetable.need_at(slot))
+      if outranks(need, rank) or outranks(other_need, rank) { need == other_need }
+    }
 }

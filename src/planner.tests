@@ -57,9 +57,9 @@ test "forecast sunshine adds slots, but none of them is firm" {
   expect drawn(0, sun: 4) == ".... ........ ssss | ssss ssssssss ssss"
 }
 
-test "a slot isn't firm if a day that's planned later would take its energy" {
+test "a slot is left off if a day that's planned later would take its energy" {
   // This covers both days' clinic calls and lessons, but tomorrow has to look after the day after.
-  expect drawn(350, sun: 0) == ".... FFFFFFFF FFFF | .... FFFsssss FFFF"
+  expect drawn(350, sun: 0) == ".... FFFFFFFF FFFF | .... FFFs.... FFFF"
 }
 
 test "an old reading is charged for what may have been used since" {

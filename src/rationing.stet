@@ -22,91 +22,55 @@ pub fn wake_level(budget: Budget, rank: Rank, later: [Rank?]) -> Int {
   battery.reserve + battery.awake_cost + kept_back + if rank > 0 { budget.cushion } else { 0 }
 }
 
-// Plans a step for each slot, from its need and the sunshine that's expected in it.
-pub fn ration(budget: Budget, level: Energy, needs: [Rank?], sun: [Energy]) -> List<Step> {
-  require level <= budget.battery.capacity and sun.size == needs.size
-  claim follows_rule(budget, level, needs, sun, result)
+// Plans a step for each slot, from its wake level and the sunshine that's expected in it. A slot
+// that nobody needs has no wake level.
+pub fn ration(battery: Battery, level: Energy, wake_levels: [Int?], sun: [Energy]) -> List<Step> {
+  require level <= battery.capacity and sun.size == wake_levels.size
+  proved require leave_the_reserve(battery, wake_levels)
+  claim follows_rule(battery, level, wake_levels, sun, result)
 
   // Once the relay has woken, the level stays at the reserve or above to the end of the plan.
-  claim every woken in 0..needs.size {
-    every at in woken..needs.size {
-      if result[woken].is_on {
-        lowest_point(budget.battery, result[at]) >= budget.battery.reserve
-      }
+  claim every woken in 0..sun.size {
+    every at in woken..sun.size {
+      if result[woken].is_on { lowest_point(battery, result[at]) >= battery.reserve }
     }
   } by {
-    waking_is_safe(budget, level, needs, sun, result, woken, at)
+    reserve_is_kept(battery, level, wake_levels, sun, result, woken, at)
   }
 
   // It's never below the reserve at all, if the relay could sleep through the plan in the dark.
-  claim every at in 0..needs.size {
-    if level - budget.battery.asleep_cost * needs.size >= budget.battery.reserve {
-      lowest_point(budget.battery, result[at]) >= budget.battery.reserve
+  claim every at in 0..sun.size {
+    if level - battery.asleep_cost * sun.size >= battery.reserve {
+      lowest_point(battery, result[at]) >= battery.reserve
     }
   } by {
-    sleep_is_safe(budget, level, needs, sun, result, at)
-  }
-
-  // If a need is served, then so is every later slot of a higher need, whatever the sun does.
-  claim every woken in 0..needs.size {
-    every at in woken..needs.size {
-      if result[woken].is_on and needs[woken] is some(rank) and outranks(needs[at], rank) {
-        result[at].is_on
-      }
-    }
-  } by {
-    waking_is_safe(budget, level, needs, sun, result, woken, at)
+    reserve_is_kept(battery, level, wake_levels, sun, result, 0, at)
   }
 
   var steps = List<Step>(), current = level
-  for at, need in needs {
-    invariant steps.size == at and current <= budget.battery.capacity
-    invariant current == level_at(budget.battery, level, sun, steps, at)
+  for at, threshold in wake_levels {
+    invariant steps.size == at and current <= battery.capacity
+    invariant current == level_at(battery, level, sun, steps, at)
 
-    is_on = need is some(rank) and current >= wake_level(budget, rank, needs[at + 1..])
+    is_on = threshold is some(needed) and current >= needed
     steps.push(Step { level: current, is_on })
-    current = budget.battery.level_after(current, is_on, sun[at])
+    current = battery.level_after(current, is_on, sun[at])
   }
 
   steps
-}
-
-// Lower needs never displace higher ones: add, move or remove the needs from `rank` down as you
-// like, and those above it get exactly the same slots.
-pub proof fn lower_needs_change_nothing(
-  budget: Budget,
-  level: Energy,
-  needs: List<Rank?>,
-  changed: List<Rank?>,
-  sun: List<Energy>,
-  rank: Rank,
-  at: Size,
-) {
-  require level <= budget.battery.capacity, sun.size == needs.size, at < needs.size
-  require agree_above(rank, needs, changed), outranks(needs[at], rank)
-  claim ration(budget, level, needs, sun)[at].is_on == ration(budget, level, changed, sun)[at].is_on
-
-  plans_agree(
-    budget,
-    level,
-    sun,
-    rank,
-    needs,
-    ration(budget, level, needs, sun),
-    changed,
-    ration(budget, level, changed, sun),
-    0,
-    at,
-  )
 }
 
 // ## The terms that the claims use
 
 pub spec fn outranks(need: Rank?, rank: Int) -> Bool { need is some(other) and other < rank }
 
-pub spec fn agree_above(rank: Int, needs: [Rank?], others: [Rank?]) -> Bool {
-  needs.size == others.size and every at in 0..needs.size {
-    if outranks(needs[at], rank) or outranks(others[at], rank) { needs[at] == others[at] }
+// Each wake level covers the reserve, its own slot, and sleep in the later ones.
+pub spec fn leave_the_reserve(battery: Battery, wake_levels: [Int?]) -> Bool {
+  every at in 0..wake_levels.size {
+    if wake_levels[at] is some(needed) {
+      needed
+        >= battery.reserve + battery.awake_cost + battery.asleep_cost * (wake_levels.size - at - 1)
+    }
   }
 }
 
@@ -130,31 +94,28 @@ pub spec fn level_at(battery: Battery, start: Int, sun: [Energy], steps: [Step],
 }
 
 pub spec fn step_follows_rule(
-  budget: Budget,
+  battery: Battery,
   start: Int,
-  needs: [Rank?],
+  wake_levels: [Int?],
   sun: [Energy],
   steps: [Step],
   at: Int,
 ) -> Bool {
-  steps[at].level == level_at(budget.battery, start, sun, steps, at)
-    and steps[at].is_on
-      == (needs[at] is some(rank)
-        and steps[at].level
-          >= budget.battery.reserve
-            + budget.battery.awake_cost
-            + upkeep(budget, rank, needs[at + 1..]))
+  steps[at].level == level_at(battery, start, sun, steps, at)
+    and steps[at].is_on == (wake_levels[at] is some(needed) and steps[at].level >= needed)
 }
 
 pub spec fn follows_rule(
-  budget: Budget,
+  battery: Battery,
   start: Int,
-  needs: [Rank?],
+  wake_levels: [Int?],
   sun: [Energy],
   steps: [Step],
 ) -> Bool {
-  start <= budget.battery.capacity
-    and steps.size == needs.size
-    and sun.size == needs.size
-    and every at in 0..needs.size { step_follows_rule(budget, start, needs, sun, steps, at) }
+  start <= battery.capacity
+    and steps.size == wake_levels.size
+    and sun.size == wake_levels.size
+    and every at in 0..steps.size {
+      step_follows_rule(battery, start, wake_levels, sun, steps, at)
+    }
 }

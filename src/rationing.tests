@@ -1,5 +1,12 @@
 const small: Battery = Battery { capacity: 100, reserve: 20, awake_cost: 10, asleep_cost: 0 }
 
+// Plans these slots as if there were none after them.
+fn planned(budget: Budget, level: Energy, needs: [Rank?], sun: [Energy]) -> List<Step> {
+  wake_levels: List<Int?> =
+    List.filled_by(needs.size, at => wake_level(budget, try needs[at], needs[at + 1..]))
+  ration(budget.battery, level, wake_levels, sun)
+}
+
 // Each character of `needs` is a slot's rank, or a dot. Draws the slots that are on as #.
 fn drawn(
   battery: Battery,
@@ -11,7 +18,7 @@ fn drawn(
   ranks: List<Rank?> = needs.bytes.map(c => if c == '.' { none } else { Rank.of(Int(c) - '0') })
   var all_sun = copy sun
   all_sun.grow_to(needs.size, 0)
-  ration(Budget { battery, cushion }, level, ranks, all_sun)
+  planned(Budget { battery, cushion }, level, ranks, all_sun)
     .map(step => if step.is_on { "#" } else { "." })
     .join("")
 }
@@ -61,7 +68,7 @@ test "the plan matches a plain model" (start: Little, slots: List<(FewRanks?, Li
   needs: List<Rank?> = slots.map(slot => Rank.of(try slot.0))
   sun: List<Energy> = slots.map(slot => Energy(slot.1 / 4))
   var level: Int = start
-  for at, step in ration(Budget { battery, cushion: 2 }, start, needs, sun) {
+  for at, step in planned(Budget { battery, cushion: 2 }, start, needs, sun) {
     var is_on = false
     if needs[at] is some(rank) {
       var left = level - 5
