@@ -256,6 +256,13 @@ test "tomorrow's lessons are offered only for as long as they'll last" {
   })
 }
 
+test "family calls don't take tomorrow's lessons" {
+  from_midnight(390, () => {
+    expect offered(0) == ["07T10:00 120 F", "07T14:00 60 F", "08T10:00 105 F", "08T11:45 15 S"]
+    expect run_on(390) == ["07T10:00 120", "07T14:00 60", "08T10:00 120", "08T14:00 60"]
+  })
+}
+
 test "a need that a full battery can't serve isn't offered, however sunny it is" {
   from_midnight(199, rate: 50, config: three_needs.replace("1000", "199"), () => {
     log = scenarios.Checkpoint {}
