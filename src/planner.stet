@@ -64,6 +64,15 @@ fn plan_from(village: Village, slot: Int, level: Energy, sun: [Energy]) -> Plan 
     }
   }
 
+  // Once the relay wakes for a need, no weather can take a planned slot from a higher one.
+  claim every at in 0..sun.size {
+    if result.steps[0].is_on
+        and village.timetable.need_at(slot) is some(rank)
+        and outranks(village.timetable.need_at(slot + at), rank) {
+      result.marks[at] is :firm
+    }
+  }
+
   wake_levels = village.wake_levels_from(slot)
   steps = rationing.ration(village.battery, level, wake_levels, sun)
   Plan { first_slot: slot, steps, marks: firmness.mark(village.battery, level, steps, wake_levels) }

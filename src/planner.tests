@@ -182,3 +182,33 @@ test "in the weather that a plan counted on, the relay does just what was planne
     level = here.battery.level_after(level, is_on, if at == 0 { 0 } else { forecast })
   }
 }
+
+// The battery may be read as a slot begins, and again as it ends. The relay obeys each new plan.
+test "once the relay wakes for a need, it's on all through the planned slots of higher ones" (
+  seed: u32,
+) {
+  set_time_limit(120s)
+  var rng = random.new(seed)
+  here = random_village(edit rng)
+  (start, forecast, brightest) = (rng.below(672), rng.below(12), rng.below(4))
+  var level = rng.below(here.battery.capacity + 1), seen = outlook(start, level, forecast)
+  var owed = Set<Int>()
+  for slot in start..start + 4 * 96 {
+    if rng.below(2) == 0 { seen = outlook(slot, level, forecast) }
+    made = plan(here, seen, start_of(slot)) else panic("the reading is recent")
+    is_on = made.marks[0] is not :off
+    if is_on and here.timetable.need_at(slot) is some(rank) {
+      for later in slot..slot + made.marks.size {
+        if here.timetable.need_at(later) is some(other) and other < rank { owed.add(later) }
+      }
+    }
+
+    level = max(level - here.battery.cost(is_on), 0)
+    if rng.below(2) == 0 { seen = outlook(slot, level, forecast) }
+    if owed.has(slot) {
+      expect is_on and plan(here, seen, start_of(slot) + 899s)?.steps[0].is_on == true
+    }
+
+    level = min(level + rng.below(brightest + 1), here.battery.capacity)
+  }
+}
