@@ -9,6 +9,9 @@ pub const slots_per_week = 672
 pub type UtcOffset = Int
   where -720 <= it <= 840 and it % 15 == 0, "must be a time zone's offset in minutes, such as 345"
 
+// How many whole days are planned after the rest of today.
+pub type DaysAhead = Int where 1 <= it <= 7
+
 pub type Weekday = sun | mon | tue | wed | thu | fri | sat
 
 pub fn slot_at(moment: Moment, offset: UtcOffset) -> Int {
@@ -20,6 +23,11 @@ pub fn seconds_into_slot(moment: Moment) -> Int { moment.seconds().floor_mod(sec
 // Counts from the start of Sunday.
 pub fn slot_of_week(slot: Int) -> Size {
   (slot + Int(Weekday.thu) * slots_per_day).floor_mod(slots_per_week)
+}
+
+// How many slots a plan has if it's made during `slot`. It always ends at a midnight.
+pub fn slots_planned(days_ahead: DaysAhead, slot: Int) -> Size {
+  (days_ahead + 1) * slots_per_day - slot.floor_mod(slots_per_day)
 }
 
 // A time of day on the quarter hour, from 00:00 to 24:00.

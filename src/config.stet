@@ -2,8 +2,8 @@
 import json { Json }
 import settings
 import ./battery { Battery }
-import ./calendar { UtcOffset }
-import ./planner { DaysAhead, Village }
+import ./calendar { DaysAhead, UtcOffset }
+import ./planner { Village }
 import ./timetable { Need, Timetable }
 
 data Config is Json {
@@ -15,12 +15,8 @@ data Config is Json {
 
 pub fn load(path: Path) -> Village {
   config = settings.json_file<Config>(path)
-  village = Village {
-    battery: config.battery,
-    timetable: Timetable(config.needs),
-    offset: config.utc_offset_minutes,
-    days_ahead: config.days_ahead,
-  }
+  village =
+    Village(config.battery, Timetable(config.needs), config.utc_offset_minutes, config.days_ahead)
 
   for rank, need in config.needs {
     if not village.can_ever_wake_for(rank) {

@@ -198,6 +198,21 @@ test "the operator is told of a need that could never be served" {
   })
 }
 
+const example: Str = embed "../example/village.json"
+
+test "a full battery serves all four needs of the example village" {
+  with_server(example, () => {
+    expect not scenarios.Checkpoint {}.was_logged("even a full battery")
+    for start in ["07T09:00", "07T12:00", "07T19:00", "07T22:00"] {
+      move_clock(
+        (time.parse("2027-01-{start}:00.001+05:45") else panic("it's a time")) - Clock.now()
+      )
+      log_level(120_000)
+      expect ask(60)[0].starts_with(start)
+    }
+  })
+}
+
 // ## A village with three daily needs, from midnight, in time zone 0
 
 const three_needs = `
@@ -261,6 +276,14 @@ test "family calls don't take tomorrow's lessons" {
     expect offered(0) == ["07T10:00 120 F", "07T14:00 60 F", "08T10:00 105 F", "08T11:45 15 S"]
     expect run_on(390) == ["07T10:00 120", "07T14:00 60", "08T10:00 120", "08T14:00 60"]
   })
+}
+
+test "family calls begin at the level that leaves all of tomorrow's lessons firm" {
+  (level, expected) = each(
+    (409, ["07T10:00 120 F", "07T14:00 60 F", "08T10:00 120 F", "08T14:00 60 F"]),
+    (410, ["07T06:00 15 S", "07T10:00 120 F", "07T14:00 60 F", "08T10:00 120 F"]),
+  )
+  from_midnight(level, () => { expect offered(0).join(", ") == expected.join(", ") })
 }
 
 test "a need that a full battery can't serve isn't offered, however sunny it is" {

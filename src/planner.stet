@@ -1,19 +1,28 @@
 // Makes the plan for the coming days, from the village's needs and the latest readings.
 import ./battery { Battery, Energy }
-import ./calendar { UtcOffset, slots_per_day, slots_per_week }
+import ./calendar { DaysAhead, UtcOffset, slots_per_day, slots_per_week }
 import ./firmness { Mark, firm_cost }
-import ./rationing { Budget, Rank, Step, follows_rule, outranks }
+import ./priority { Budget, Demand, outranks }
+import ./rationing { Step, follows_rule }
 import ./readings { Outlook }
-import ./timetable { Timetable }
+import ./timetable { Rank, Timetable }
 
-// How many whole days are planned after the rest of today.
-pub type DaysAhead = Int where 1 <= it <= 7
+pub type Village {
+  pub readonly battery: Battery,
+  pub readonly timetable: Timetable,
+  pub readonly offset: UtcOffset,
+  pub readonly days_ahead: DaysAhead,
+  week: List<Demand?>,  // worked out from the rest
+} where week.size == slots_per_week
 
-pub data Village {
+pub fn Village.new(
   battery: Battery,
-  timetable: Timetable,
+  take timetable: Timetable,
   offset: UtcOffset,
   days_ahead: DaysAhead,
+) -> Village {
+  week = priority.weekly_demands(budget(battery, days_ahead), timetable, days_ahead)
+  Village { battery, timetable, offset, days_ahead, week }
 }
 
 // The lists have an item for each slot, beginning with the one that's under way.
@@ -107,21 +116,11 @@ pub fn Village.can_ever_wake_for(self, rank: Rank) -> Bool {
 
 // The cushion keeps the highest need's slots firm when a lower need is served. It's the slot's cost
 // that a firm slot has in hand, and sleep on the days that later plans will add.
-fn Village.budget(self) -> Budget {
-  Budget {
-    battery: @battery,
-    cushion: @battery.awake_cost + @battery.asleep_cost * @days_ahead * slots_per_day,
-  }
+fn budget(battery: Battery, days_ahead: DaysAhead) -> Budget {
+  Budget { battery, cushion: battery.awake_cost + battery.asleep_cost * days_ahead * slots_per_day }
 }
 
-// How many slots a plan has if it's made during `slot`. It always ends at a midnight.
-fn Village.slots_planned(self, slot: Int) -> Size {
-  (@days_ahead + 1) * slots_per_day - slot.floor_mod(slots_per_day)
-}
-
-fn Village.needs_from(self, slot: Int) -> List<Rank?> {
-  List.filled_by(@slots_planned(slot), at => @timetable.need_at(slot + at))
-}
+fn Village.slots_planned(self, slot: Int) -> Size { calendar.slots_planned(@days_ahead, slot) }
 
 fn Village.wake_levels_from(self, slot: Int) -> List<Int?> {
   List.filled_by(@slots_planned(slot), at => @wake_level(slot + at))
@@ -135,8 +134,7 @@ fn Village.wake_level(self, slot: Int) -> Int? {
       >= @battery.reserve + @battery.awake_cost + @battery.asleep_cost * (@slots_planned(slot) - 1)
   }
 
-  rank = try @timetable.need_at(slot)
-  rationing.wake_level(@budget(), rank, @needs_from(slot)[1..])
+  @week[slot.floor_mod(slots_per_week)]?.wake_level
 }
 
 // The least that the battery can hold at `slot`, given an earlier reading. A reading is good for as

@@ -9,17 +9,10 @@ fn daily(from: Str, to: Str) -> Need {
 }
 
 // Plans today and tomorrow. Clinic calls cost 40 a day, lessons 80 and family calls 40.
-fn village(asleep_cost: Energy = 0) -> Village {
-  Village {
-    battery: Battery { capacity: 1000, reserve: 100, awake_cost: 10, asleep_cost },
-    timetable: Timetable([
-      daily("14:00", "15:00"),
-      daily("10:00", "12:00"),
-      daily("06:00", "07:00"),
-    ]),
-    offset: 0,
-    days_ahead: 1,
-  }
+fn village(asleep_cost: Energy = 0, days_ahead: DaysAhead = 1) -> Village {
+  battery = Battery { capacity: 1000, reserve: 100, awake_cost: 10, asleep_cost }
+  needs = [daily("14:00", "15:00"), daily("10:00", "12:00"), daily("06:00", "07:00")]
+  Village(battery, Timetable(needs), 0, days_ahead)
 }
 
 fn start_of(slot: Int) -> Moment { Moment.from_seconds(slot * 900) }
@@ -120,8 +113,8 @@ test "lower needs don't change which of the top need's slots are firm" (
   slot: u8,
   days_ahead: DaysAhead,
 ) {
-  all = Village { ..village(asleep_cost), days_ahead }
-  clinic = Village { ..all, timetable: Timetable([daily("14:00", "15:00")]) }
+  all = village(asleep_cost, days_ahead)
+  clinic = Village(all.battery, Timetable([daily("14:00", "15:00")]), 0, days_ahead)
   [some(shared), some(alone)] = [all, clinic].map(
     each => plan(each, outlook(slot, level, sun), start_of(slot))
   ) else panic("the reading is fresh")
@@ -146,17 +139,9 @@ fn random_village(edit rng: random.Rng) -> Village {
     needs.push(Need { name: "need", times: [period] })
   }
 
-  Village {
-    battery: Battery {
-      capacity: 100 + rng.below(1500),
-      reserve: 100,
-      awake_cost: 10,
-      asleep_cost: rng.below(2),
-    },
-    timetable: Timetable(needs),
-    offset: 0,
-    days_ahead: 1 + rng.below(2),
-  }
+  capacity = 100 + rng.below(1500)
+  battery = Battery { capacity, reserve: 100, awake_cost: 10, asleep_cost: rng.below(2) }
+  Village(battery, Timetable(needs), 0, 1 + rng.below(2))
 }
 
 fn clock_time(slots: Int) -> ClockTime {
@@ -211,4 +196,33 @@ test "once the relay wakes for a need, it's on all through the planned slots of 
 
     level = min(level + rng.below(brightest + 1), here.battery.capacity)
   }
+}
+
+// Supposes that the relay wakes for this slot, and walks through its planned days in the dark.
+fn could_afford(here: Village, slot: Int, rank: Rank, level: Int) -> Bool {
+  asleep_cost = here.battery.asleep_cost
+  var left = level - 10
+  for later in slot + 1..(slot / 96 + 1 + here.days_ahead) * 96 {
+    is_higher = (here.timetable.need_at(later) else rank) < rank
+    left -= if is_higher { 10 } else { asleep_cost }
+    if is_higher and here.wake_level(later) is some(needed) and left < needed { return false }
+  }
+
+  left >= 100 + if rank == 0 { 0 } else { 10 + asleep_cost * 96 * here.days_ahead }
+}
+
+test "no need is held back more than it has to be" (seed: u32) {
+  var rng = random.new(seed)
+  here = random_village(edit rng)
+  var served = Set<Rank>()
+  for slot in 672..2 * 672 {
+    rank = here.timetable.need_at(slot) else continue
+    needed = here.wake_level(slot) else panic("a need has a wake level")
+    expect could_afford(here, slot, rank, needed) and not could_afford(here, slot, rank, needed - 1)
+    full = plan(here, outlook(slot, here.battery.capacity), start_of(slot))
+    if full?.steps[0].is_on == true { served.add(rank) }
+  }
+
+  // The warning at startup names just the needs that a full battery never woke for.
+  for rank in 0..5 { expect here.can_ever_wake_for(rank) == served.has(rank) }
 }

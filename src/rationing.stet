@@ -1,26 +1,10 @@
-// Decides which slots the relay is on for. It wakes for a need only if the battery could then get
-// through the rest of the plan with no more sunshine, serving every higher need on the way.
+// Decides which slots the relay is on for. It wakes for one if the battery is at its wake level.
 import ./battery { Battery, Energy }
 
 part proofs/rationing
 
-// A need's place in the village's list, where 0 matters most. A slot that nobody needs has none.
-pub type Rank = Size
-
-// Every need but the highest leaves `cushion` in the battery, on top of what higher needs use.
-pub data Budget { battery: Battery, cushion: Size }
-
 // One slot of a plan, and the battery's level as it begins.
 pub data Step { level: Energy, is_on: Bool }
-
-// The level that it takes to wake for a need of this rank, given the needs of the later slots.
-pub fn wake_level(budget: Budget, rank: Rank, later: [Rank?]) -> Int {
-  claim result == budget.battery.reserve + budget.battery.awake_cost + upkeep(budget, rank, later)
-
-  battery = budget.battery
-  kept_back = later.sum(need => Int(battery.cost(need is some(other) and other < rank)))
-  battery.reserve + battery.awake_cost + kept_back + if rank > 0 { budget.cushion } else { 0 }
-}
 
 // Plans a step for each slot, from its wake level and the sunshine that's expected in it. A slot
 // that nobody needs has no wake level.
@@ -48,11 +32,11 @@ pub fn ration(battery: Battery, level: Energy, wake_levels: [Int?], sun: [Energy
   }
 
   var steps = List<Step>(), current = level
-  for at, threshold in wake_levels {
+  for at, wake_level in wake_levels {
     invariant steps.size == at and current <= battery.capacity
     invariant current == level_at(battery, level, sun, steps, at)
 
-    is_on = threshold is some(needed) and current >= needed
+    is_on = wake_level is some(needed) and current >= needed
     steps.push(Step { level: current, is_on })
     current = battery.level_after(current, is_on, sun[at])
   }
@@ -62,8 +46,6 @@ pub fn ration(battery: Battery, level: Energy, wake_levels: [Int?], sun: [Energy
 
 // ## The terms that the claims use
 
-pub spec fn outranks(need: Rank?, rank: Int) -> Bool { need is some(other) and other < rank }
-
 // Each wake level covers the reserve, its own slot, and sleep in the later ones.
 pub spec fn leave_the_reserve(battery: Battery, wake_levels: [Int?]) -> Bool {
   every at in 0..wake_levels.size {
@@ -72,15 +54,6 @@ pub spec fn leave_the_reserve(battery: Battery, wake_levels: [Int?]) -> Bool {
         >= battery.reserve + battery.awake_cost + battery.asleep_cost * (wake_levels.size - at - 1)
     }
   }
-}
-
-// What a need of this rank leaves for these slots: its cushion, and what they use if the relay is
-// on for just the needs above it.
-pub spec fn upkeep(budget: Budget, rank: Int, needs: [Rank?]) -> Int {
-  battery = budget.battery
-  used =
-    needs.sum(need => if outranks(need, rank) { battery.awake_cost } else { battery.asleep_cost })
-  used + if rank > 0 { budget.cushion } else { 0 }
 }
 
 // The level once a step's cost is paid, and before any of its sunshine. It may be negative.

@@ -1,10 +1,17 @@
+import ./priority { Budget, Demand }
+import ./timetable { Rank }
+
 const small: Battery = Battery { capacity: 100, reserve: 20, awake_cost: 10, asleep_cost: 0 }
 
 // Plans these slots as if there were none after them.
 fn planned(budget: Budget, level: Energy, needs: [Rank?], sun: [Energy]) -> List<Step> {
-  wake_levels: List<Int?> =
-    List.filled_by(needs.size, at => wake_level(budget, try needs[at], needs[at + 1..]))
-  ration(budget.battery, level, wake_levels, sun)
+  var demands = List<Demand?>.filled(needs.size, none)
+  for at, need in reverse needs {
+    rank = need else continue
+    demands[at] = Demand { rank, wake_level: priority.wake_level(budget, rank, demands[at + 1..]) }
+  }
+
+  ration(budget.battery, level, demands.map(demand => demand?.wake_level), sun)
 }
 
 // Each character of `needs` is a slot's rank, or a dot. Draws the slots that are on as #.
@@ -33,8 +40,13 @@ test "the level may reach the reserve, but not pass it" {
 
 test "a short battery goes to the highest needs, and then to the earliest slots" {
   expect drawn(small, 40, "221100") == "....##"
-  expect drawn(small, 50, "221100") == "..#.##"
-  expect drawn(small, 70, "221100") == "#.####"
+  expect drawn(small, 60, "221100") == "..#.##"
+  expect drawn(small, 90, "221100") == "#.####"
+}
+
+test "a lower need leaves a higher one a slot's cost in hand" {
+  expect drawn(small, 50, "10") == "##"
+  expect drawn(small, 49, "10") == ".#"
 }
 
 test "a lower need doesn't gamble a higher one on sunshine that hasn't come yet" {
@@ -48,9 +60,9 @@ test "sleep is paid for to the end of the plan" {
 }
 
 test "only the highest need may use the cushion" {
-  expect drawn(small, 45, "10", cushion: 5) == "##"
-  expect drawn(small, 44, "10", cushion: 5) == ".#"
-  expect drawn(small, 30, "10", cushion: 5) == ".#"
+  expect drawn(small, 55, "10", cushion: 15) == "##"
+  expect drawn(small, 54, "10", cushion: 15) == ".#"
+  expect drawn(small, 30, "10", cushion: 15) == ".#"
 }
 
 test "a full battery wastes its sunshine" {
@@ -62,23 +74,27 @@ test "an empty plan has no steps" { expect drawn(small, 50, "") == "" }
 type FewRanks = Int where 0 <= it <= 2
 type Little = Int where 0 <= it <= 30
 
-// The model tries each waking out, by walking through the rest of the plan in the dark.
+// The model tries each waking out, by walking through the rest of the plan in the dark. Each higher
+// need on the way has to stay awake even once its slot is paid for.
+fn would_wake(level: Int, needs: [Rank?]) -> Bool {
+  rank = needs[0] else return false
+  var left = level - 5
+  for at in 1..needs.size {
+    is_higher = (needs[at] else rank) < rank
+    left -= if is_higher { 5 } else { 1 }
+    if is_higher and not would_wake(left, needs[at..]) { return false }
+  }
+
+  left >= if rank == 0 { 4 } else { 6 }
+}
+
 test "the plan matches a plain model" (start: Little, slots: List<(FewRanks?, Little)>) {
   battery = Battery { capacity: 30, reserve: 4, awake_cost: 5, asleep_cost: 1 }
   needs: List<Rank?> = slots.map(slot => Rank.of(try slot.0))
   sun: List<Energy> = slots.map(slot => Energy(slot.1 / 4))
   var level: Int = start
   for at, step in planned(Budget { battery, cushion: 2 }, start, needs, sun) {
-    var is_on = false
-    if needs[at] is some(rank) {
-      var left = level - 5
-      for later in needs[at + 1..] {
-        left -= if (later else rank) < rank { 5 } else { 1 }
-      }
-
-      is_on = left >= if rank == 0 { 4 } else { 6 }
-    }
-
+    is_on = would_wake(level, needs[at..])
     expect step.level == level and step.is_on == is_on
     level = min(max(level - if is_on { 5 } else { 1 }, 0) + sun[at], 30)
   }

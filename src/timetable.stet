@@ -1,6 +1,8 @@
 // The village's ranked needs, laid out over a week.
 import ./calendar { ClockTime, Weekday, slots_per_day, slots_per_week }
-import ./rationing { Rank }
+
+// A need's place in the village's list, where 0 matters most. A slot that nobody needs has none.
+pub type Rank = Size
 
 // A period that ends earlier than it begins runs past midnight. `days` are those that it begins on.
 pub data Period { from: ClockTime, to: ClockTime, days: List<Weekday> = Weekday.all }
