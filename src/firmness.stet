@@ -102,7 +102,7 @@ pub spec fn firm_cost(battery: Battery, marks: [Mark]) -> Int {
   marks.sum(each => if each is :firm { battery.awake_cost } else { battery.asleep_cost })
 }
 
-spec fn worst_at(battery: Battery, level: Energy, wake_levels: [Int?], at: Int) -> Energy {
+pub spec fn worst_at(battery: Battery, level: Energy, wake_levels: [Int?], at: Int) -> Energy {
   if not 0 < at <= wake_levels.size { return level }
   worst_after(battery, worst_at(battery, level, wake_levels, at - 1), wake_levels[at - 1])
 }

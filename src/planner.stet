@@ -1,11 +1,13 @@
 // Makes the plan for the coming days, from the village's needs and the latest readings.
 import ./battery { Battery, Energy }
 import ./calendar { DaysAhead, UtcOffset, slots_per_day, slots_per_week }
-import ./firmness { Mark, firm_cost }
-import ./priority { Budget, Demand, outranks }
+import ./firmness { Mark, firm_cost, worst_at }
+import ./priority { Budget, Demand, demand_at, is_weekly, outranks, plan_of }
 import ./rationing { Step, follows_rule }
 import ./readings { Outlook }
 import ./timetable { Rank, Timetable }
+
+part proofs/planner
 
 pub type Village {
   pub readonly battery: Battery,
@@ -13,7 +15,8 @@ pub type Village {
   pub readonly offset: UtcOffset,
   pub readonly days_ahead: DaysAhead,
   week: List<Demand?>,  // worked out from the rest
-} where week.size == slots_per_week
+}
+  claim is_weekly(budget(@battery, @days_ahead), @timetable, @days_ahead, @week)
 
 pub fn Village.new(
   battery: Battery,
@@ -46,6 +49,8 @@ pub fn plan(village: Village, outlook: Outlook, now: Moment) -> Plan? {
 fn plan_from(village: Village, slot: Int, level: Energy, sun: [Energy]) -> Plan {
   require level <= village.battery.capacity and sun.size == village.slots_planned(slot)
   claim follows_rule(village.battery, level, village.wake_levels_from(slot), sun, result.steps)
+  claim result.marks
+    == firmness.mark(village.battery, level, result.steps, village.wake_levels_from(slot))
   claim result.marks.size == result.steps.size
   claim every at in 0..result.steps.size {
     (result.marks[at] is not :off) == result.steps[at].is_on
@@ -71,6 +76,8 @@ fn plan_from(village: Village, slot: Int, level: Energy, sun: [Energy]) -> Plan 
         result.steps[at].is_on
       }
     }
+  } by {
+    waking_is_safe(village, slot, level, sun, result.steps, woken, at)
   }
 
   // Once the relay wakes for a need, no weather can take a planned slot from a higher one.
@@ -80,6 +87,18 @@ fn plan_from(village: Village, slot: Int, level: Energy, sun: [Energy]) -> Plan 
         and outranks(village.timetable.need_at(slot + at), rank) {
       result.marks[at] is :firm
     }
+  } by {
+    waking_is_safe(village, slot, level, sun, result.steps, 0, at)
+  }
+
+  // A need that the operator was warned of is never planned.
+  claim every at in 0..sun.size {
+    if result.steps[at].is_on {
+      village.timetable.need_at(slot + at) is some(rank) and village.can_ever_wake_for(rank)
+    }
+  } by {
+    weeks_repeat(village, slot + at)
+    prove result.steps[at].level <= village.battery.capacity
   }
 
   wake_levels = village.wake_levels_from(slot)
@@ -102,10 +121,37 @@ pub proof fn lower_needs_change_nothing(
   require agree_above(rank, village, changed), outranks(village.timetable.need_at(slot + at), rank)
   claim plan_from(village, slot, level, sun).steps[at].is_on
     == plan_from(changed, slot, level, sun).steps[at].is_on
+
+  rules = budget(village.battery, village.days_ahead)
+  wake_levels = village.wake_levels_from(slot)
+  other_levels = changed.wake_levels_from(slot)
+  priority.same_demands(rules, village.days_ahead, village.week, changed.week, rank)
+  priority.plan_is_sound(rules, village.days_ahead, village.week, slot, wake_levels)
+  priority.plan_is_sound(rules, village.days_ahead, changed.week, slot, other_levels)
+  priority.plans_agree(
+    rules,
+    level,
+    sun,
+    rank,
+    plan_of(village.week, village.days_ahead, slot),
+    wake_levels,
+    plan_from(village, slot, level, sun).steps,
+    plan_of(changed.week, village.days_ahead, slot),
+    other_levels,
+    plan_from(changed, slot, level, sun).steps,
+    0,
+    at,
+  )
 }
 
 // False if higher needs have all of this need's hours, or keep back more than the battery holds.
 pub fn Village.can_ever_wake_for(self, rank: Rank) -> Bool {
+  claim result == any slot in 0..slots_per_week {
+    @timetable.need_at(slot) == rank
+      and @wake_level(slot) is some(needed)
+      and needed <= @battery.capacity
+  }
+
   for slot in 0..slots_per_week {
     if @timetable.need_at(slot) != rank { continue }
     if @wake_level(slot) is some(needed) and needed <= @battery.capacity { return true }

@@ -3,9 +3,13 @@
 // The relay wakes for a need only if, with no more sunshine, every planned slot of a higher need
 // would then be firm. When such a slot comes, it looks ahead over its own planned days, which may
 // reach further. So each need's wake levels are built on those of the needs above it.
-import ./battery { Battery }
+import ./battery { Battery, Energy }
 import ./calendar { DaysAhead, slots_per_week, slots_planned }
+import ./firmness { worst_at }
+import ./rationing { Step, follows_rule, step_follows_rule }
 import ./timetable { Rank, Timetable }
+
+part proofs/priority
 
 // Every need but the highest leaves `cushion` in the battery at the end of the planned days.
 pub data Budget { battery: Battery, cushion: Size }
@@ -19,15 +23,34 @@ pub fn weekly_demands(
   timetable: Timetable,
   days_ahead: DaysAhead,
 ) -> List<Demand?> {
+  claim is_weekly(budget, timetable, days_ahead, result)
+
   needs = List.filled_by(slots_per_week, slot => timetable.need_at(slot))
   lowest = needs.map(need => need else 0).max() else 0
   var week = List<Demand?>.filled(slots_per_week, none)
   for rank in 0..lowest + 1 {
-    week = List.filled_by(slots_per_week, slot => if needs[slot] == rank {
+    invariant week.size == slots_per_week and is_settled(budget, days_ahead, week)
+    invariant every slot in 0..slots_per_week {
+      week[slot]?.rank == if outranks(needs[slot], rank) { needs[slot] } else { none }
+    }
+
+    next: List<Demand?> = List.filled_by(slots_per_week, slot => if needs[slot] == rank {
       Demand { rank, wake_level: wake_level(budget, rank, planned(week, days_ahead, slot)[1..]) }
     } else {
       week[slot]
     })
+
+    prove every slot in 0..slots_per_week {
+      if next[slot] is some(demand) {
+        demand.wake_level == wake_level_in(budget, days_ahead, next, demand.rank, slot)
+      }
+    } by {
+      if next[slot] is some(demand) {
+        same_wake_level(budget, days_ahead, week, next, demand.rank, slot)
+      }
+    }
+
+    week = next
   }
 
   week
@@ -36,15 +59,20 @@ pub fn weekly_demands(
 // The demands of the slots that a plan has if it's made during `slot`.
 pub fn planned(week: [Demand?], days_ahead: DaysAhead, slot: Int) -> List<Demand?> {
   require week.size == slots_per_week
+  claim result == plan_of(week, days_ahead, slot)
 
   List.filled_by(slots_planned(days_ahead, slot), at => week[(slot + at).floor_mod(slots_per_week)])
 }
 
 // The level that it takes to wake for a need of this rank, given the later slots of its plan.
 pub fn wake_level(budget: Budget, rank: Rank, later: [Demand?]) -> Int {
+  claim result == budget.battery.awake_cost + upkeep(budget, rank, later)
+
   battery = budget.battery
   var kept_back: Int = battery.reserve + if rank > 0 { budget.cushion } else { 0 }
-  for _, demand in reverse later {
+  for at, demand in reverse later {
+    invariant kept_back == upkeep(budget, rank, later[at..])
+
     if demand is some(higher) and higher.rank < rank {
       // To be firm, it needs its own cost in hand on top of its wake level.
       kept_back = max(kept_back, higher.wake_level) + battery.awake_cost
@@ -59,3 +87,58 @@ pub fn wake_level(budget: Budget, rank: Rank, later: [Demand?]) -> Int {
 // ## The terms that the claims use
 
 pub spec fn outranks(need: Rank?, rank: Int) -> Bool { need is some(other) and other < rank }
+
+// What a need of this rank leaves in the battery for these slots.
+pub spec fn upkeep(budget: Budget, rank: Int, demands: [Demand?]) -> Int {
+  claim result >= budget.battery.reserve + budget.battery.asleep_cost * demands.size
+
+  battery = budget.battery
+  if demands.size == 0 {
+    return battery.reserve + if rank > 0 { budget.cushion } else { 0 }
+  }
+
+  rest = upkeep(budget, rank, demands[1..])
+  if demands[0] is some(higher) and higher.rank < rank {
+    max(rest, higher.wake_level) + battery.awake_cost
+  } else {
+    rest + battery.asleep_cost
+  }
+}
+
+pub spec fn demand_at(week: [Demand?], slot: Int) -> Demand? {
+  if week.size == slots_per_week { week[slot.floor_mod(slots_per_week)] } else { none }
+}
+
+pub spec fn plan_of(week: [Demand?], days_ahead: DaysAhead, slot: Int) -> [Demand?] {
+  size = (days_ahead + 1) * 96 - slot.floor_mod(96)
+  range_list(0, size).map(at => demand_at(week, slot + at))
+}
+
+pub spec fn wake_level_in(
+  budget: Budget,
+  days_ahead: DaysAhead,
+  week: [Demand?],
+  rank: Int,
+  slot: Int,
+) -> Int {
+  budget.battery.awake_cost + upkeep(budget, rank, plan_of(week, days_ahead, slot)[1..])
+}
+
+// Each wake level is just what the week's others call for.
+pub spec fn is_settled(budget: Budget, days_ahead: DaysAhead, week: [Demand?]) -> Bool {
+  week.size == slots_per_week and every slot in 0..slots_per_week {
+    if week[slot] is some(demand) {
+      demand.wake_level == wake_level_in(budget, days_ahead, week, demand.rank, slot)
+    }
+  }
+}
+
+pub spec fn is_weekly(
+  budget: Budget,
+  timetable: Timetable,
+  days_ahead: DaysAhead,
+  week: [Demand?],
+) -> Bool {
+  is_settled(budget, days_ahead, week)
+    and every slot in 0..slots_per_week { week[slot]?.rank == timetable.need_at(slot) }
+}

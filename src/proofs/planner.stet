@@ -1,0 +1,50 @@
+part of planner
+
+// Once a plan wakes for a need, it serves the later slots of higher ones. If that's in its first
+// slot, the battery is sure to be high enough for them, with their cost in hand.
+proof fn waking_is_safe(
+  village: Village,
+  slot: Int,
+  level: Energy,
+  sun: [Energy],
+  steps: [Step],
+  woken: Int,
+  at: Int,
+) {
+  require follows_rule(village.battery, level, village.wake_levels_from(slot), sun, steps)
+  require 0 <= woken <= at < sun.size
+  claim if steps[woken].is_on
+      and demand_at(village.week, slot + woken) is some(own)
+      and demand_at(village.week, slot + at) is some(higher)
+      and higher.rank < own.rank {
+    steps[at].is_on
+      and if woken == 0 {
+        worst_at(village.battery, level, village.wake_levels_from(slot), at)
+            - village.battery.awake_cost
+          >= higher.wake_level
+      }
+  }
+
+  rules = budget(village.battery, village.days_ahead)
+  wake_levels = village.wake_levels_from(slot)
+  demands = plan_of(village.week, village.days_ahead, slot)
+  priority.plan_is_sound(rules, village.days_ahead, village.week, slot, wake_levels)
+  prove rationing.step_follows_rule(village.battery, level, wake_levels, sun, steps, woken)
+  if steps[woken].is_on and demands[woken] is some(own) {
+    priority.stays_covered(rules, demands, wake_levels, level, sun, steps, own.rank, woken, at)
+    if woken == 0 {
+      priority.worst_stays_covered(rules, demands, wake_levels, level, own.rank, at)
+    }
+  }
+}
+
+// The warning looks at one week, which stands for them all.
+proof fn weeks_repeat(village: Village, slot: Int) {
+  claim if village.wake_level(slot) is some(needed) and needed <= village.battery.capacity {
+    village.timetable.need_at(slot) is some(rank) and village.can_ever_wake_for(rank)
+  }
+
+  in_week = slot.floor_mod(slots_per_week)
+  prove village.timetable.need_at(in_week) == village.timetable.need_at(slot)
+  prove village.wake_level(in_week) == village.wake_level(slot)
+}

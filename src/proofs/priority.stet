@@ -1,0 +1,269 @@
+part of priority
+
+// The two lists have the same demands for the needs above `rank`.
+pub spec fn match_above(rank: Int, demands: [Demand?], others: [Demand?]) -> Bool {
+  demands.size == others.size and every at in 0..demands.size {
+    if outranks(demands[at]?.rank, rank) or outranks(others[at]?.rank, rank) {
+      demands[at] == others[at]
+    }
+  }
+}
+
+// A lower need, or a longer plan, leaves at least as much.
+proof fn leaves_more(budget: Budget, rank: Int, demands: [Demand?], lower: Int, longer: [Demand?]) {
+  require rank <= lower, demands.size <= longer.size
+  require every at in 0..demands.size {
+    if outranks(demands[at]?.rank, rank) { demands[at] == longer[at] }
+  }
+
+  claim upkeep(budget, rank, demands) <= upkeep(budget, lower, longer)
+  decreases longer.size
+
+  if demands.size > 0 {
+    leaves_more(budget, rank, demands[1..], lower, longer[1..])
+  } else if longer.size > 0 {
+    leaves_more(budget, rank, demands, lower, longer[1..])
+  }
+}
+
+proof fn same_wake_level(
+  budget: Budget,
+  days_ahead: DaysAhead,
+  week: [Demand?],
+  other: [Demand?],
+  rank: Int,
+  slot: Int,
+) {
+  require match_above(rank, week, other)
+  claim wake_level_in(budget, days_ahead, week, rank, slot)
+    == wake_level_in(budget, days_ahead, other, rank, slot)
+
+  later = plan_of(week, days_ahead, slot)[1..]
+  other_later = plan_of(other, days_ahead, slot)[1..]
+  leaves_more(budget, rank, later, rank, other_later)
+  leaves_more(budget, rank, other_later, rank, later)
+}
+
+// The wake levels of the needs above `rank` don't depend on the other needs.
+pub proof fn same_demands(
+  budget: Budget,
+  days_ahead: DaysAhead,
+  week: [Demand?],
+  other: [Demand?],
+  rank: Int,
+) {
+  require is_settled(budget, days_ahead, week), is_settled(budget, days_ahead, other)
+  require every slot in 0..slots_per_week {
+    if outranks(week[slot]?.rank, rank) or outranks(other[slot]?.rank, rank) {
+      week[slot]?.rank == other[slot]?.rank
+    }
+  }
+
+  claim match_above(rank, week, other)
+  decreases max(rank, 0)
+
+  if rank > 0 {
+    same_demands(budget, days_ahead, week, other, rank - 1)
+    prove every slot in 0..slots_per_week {
+      if week[slot]?.rank == rank - 1 { week[slot] == other[slot] }
+    } by {
+      same_wake_level(budget, days_ahead, week, other, rank - 1, slot)
+    }
+  }
+}
+
+// Each slot leaves enough for the rest of this plan, and these are their wake levels.
+pub spec fn is_sound(budget: Budget, demands: [Demand?], wake_levels: [Int?]) -> Bool {
+  wake_levels.size == demands.size and every at in 0..demands.size {
+    wake_levels[at] == demands[at]?.wake_level
+      and if demands[at] is some(demand) {
+        demand.wake_level
+          >= budget.battery.awake_cost + upkeep(budget, demand.rank, demands[at + 1..])
+      }
+  }
+}
+
+// A slot's own plan reaches at least as far as any earlier plan that has the slot.
+pub proof fn plan_is_sound(
+  budget: Budget,
+  days_ahead: DaysAhead,
+  week: [Demand?],
+  slot: Int,
+  wake_levels: [Int?],
+) {
+  require is_settled(budget, days_ahead, week)
+  require wake_levels.size == plan_of(week, days_ahead, slot).size
+  require every at in 0..wake_levels.size {
+    wake_levels[at] == demand_at(week, slot + at)?.wake_level
+  }
+
+  claim is_sound(budget, plan_of(week, days_ahead, slot), wake_levels)
+
+  demands = plan_of(week, days_ahead, slot)
+  prove every at in 0..demands.size {
+    if demands[at] is some(demand) {
+      demand.wake_level
+        >= budget.battery.awake_cost + upkeep(budget, demand.rank, demands[at + 1..])
+    }
+  } by {
+    if demands[at] is some(demand) {
+      own_plan = plan_of(week, days_ahead, (slot + at).floor_mod(slots_per_week))
+      leaves_more(budget, demand.rank, demands[at + 1..], demand.rank, own_plan[1..])
+    }
+  }
+}
+
+// From this level, the needs above `rank` are safe from slot `at` on: it's enough for them, or it
+// wakes the relay for a need that isn't above `rank`.
+spec fn is_covered(budget: Budget, rank: Int, demands: [Demand?], at: Int, level: Int) -> Bool {
+  level >= upkeep(budget, rank, demands[at..])
+    or (demands[at] is some(demand) and demand.rank >= rank and level >= demand.wake_level)
+}
+
+// A slot that begins covered ends covered, at worst, and is sure if its need is above `rank`.
+proof fn one_step(
+  budget: Budget,
+  demands: [Demand?],
+  wake_levels: [Int?],
+  rank: Int,
+  at: Int,
+  level: Energy,
+) {
+  require is_sound(budget, demands, wake_levels), 0 <= at < demands.size
+  require is_covered(budget, rank, demands, at, level)
+  claim if demands[at] is some(demand) and demand.rank < rank {
+    level - budget.battery.awake_cost >= demand.wake_level
+  }
+
+  claim firmness.worst_after(budget.battery, level, wake_levels[at])
+    >= upkeep(budget, rank, demands[at + 1..])
+
+  if demands[at] is some(demand) and demand.rank >= rank {
+    leaves_more(budget, rank, demands[at + 1..], demand.rank, demands[at + 1..])
+  }
+}
+
+// If the relay wakes for the first slot, no weather can take a later one from a higher need.
+pub proof fn worst_stays_covered(
+  budget: Budget,
+  demands: [Demand?],
+  wake_levels: [Int?],
+  start: Energy,
+  rank: Int,
+  at: Int,
+) {
+  require is_sound(budget, demands, wake_levels), 0 <= at < demands.size
+  require demands[0] is some(first) and first.rank == rank and start >= first.wake_level
+  claim if demands[at] is some(demand) and demand.rank < rank {
+    worst_at(budget.battery, start, wake_levels, at) - budget.battery.awake_cost
+      >= demand.wake_level
+  }
+
+  claim worst_at(budget.battery, start, wake_levels, at + 1)
+    >= upkeep(budget, rank, demands[at + 1..])
+  decreases at
+
+  if at > 0 {
+    worst_stays_covered(budget, demands, wake_levels, start, rank, at - 1)
+  }
+
+  one_step(budget, demands, wake_levels, rank, at, worst_at(budget.battery, start, wake_levels, at))
+}
+
+// The same holds of a plan's own levels, from any slot that's covered.
+pub proof fn stays_covered(
+  budget: Budget,
+  demands: [Demand?],
+  wake_levels: [Int?],
+  start: Int,
+  sun: [Energy],
+  steps: [Step],
+  rank: Int,
+  from: Int,
+  to: Int,
+) {
+  require is_sound(budget, demands, wake_levels), 0 <= from <= to < demands.size
+  require follows_rule(budget.battery, start, wake_levels, sun, steps)
+  require is_covered(budget, rank, demands, from, steps[from].level)
+  claim if outranks(demands[to]?.rank, rank) { steps[to].is_on }
+  decreases to - from
+
+  prove step_follows_rule(budget.battery, start, wake_levels, sun, steps, from)
+
+  one_step(budget, demands, wake_levels, rank, from, steps[from].level)
+  if from < to {
+    prove step_follows_rule(budget.battery, start, wake_levels, sun, steps, from + 1)
+    stays_covered(budget, demands, wake_levels, start, sun, steps, rank, from + 1, to)
+  }
+}
+
+// The two plans have the same levels until one of them wakes for a lower need. That level covers
+// both.
+pub proof fn plans_agree(
+  budget: Budget,
+  start: Int,
+  sun: [Energy],
+  rank: Int,
+  demands: [Demand?],
+  wake_levels: [Int?],
+  steps: [Step],
+  other_demands: [Demand?],
+  other_levels: [Int?],
+  other_steps: [Step],
+  from: Int,
+  to: Int,
+) {
+  require is_sound(budget, demands, wake_levels), is_sound(budget, other_demands, other_levels)
+  require follows_rule(budget.battery, start, wake_levels, sun, steps)
+  require follows_rule(budget.battery, start, other_levels, sun, other_steps)
+  require match_above(rank, demands, other_demands), 0 <= from <= to < demands.size
+  require outranks(demands[to]?.rank, rank),
+    from == 0 or steps[from].level == other_steps[from].level
+  claim steps[to].is_on == other_steps[to].is_on
+  decreases to - from
+
+  prove step_follows_rule(budget.battery, start, wake_levels, sun, steps, from)
+  prove step_follows_rule(budget.battery, start, other_levels, sun, other_steps, from)
+
+  if from < to {
+    prove step_follows_rule(budget.battery, start, wake_levels, sun, steps, from + 1)
+    prove step_follows_rule(budget.battery, start, other_levels, sun, other_steps, from + 1)
+    if steps[from].is_on == other_steps[from].is_on {
+      plans_agree(
+        budget,
+        start,
+        sun,
+        rank,
+        demands,
+        wake_levels,
+        steps,
+        other_demands,
+        other_levels,
+        other_steps,
+        from + 1,
+        to,
+      )
+    } else {
+      leaves_more(budget, rank, demands[from + 1..], rank, other_demands[from + 1..])
+      leaves_more(budget, rank, other_demands[from + 1..], rank, demands[from + 1..])
+      if steps[from].is_on {
+        one_step(budget, demands, wake_levels, rank, from, steps[from].level)
+      } else {
+        one_step(budget, other_demands, other_levels, rank, from, steps[from].level)
+      }
+
+      stays_covered(budget, demands, wake_levels, start, sun, steps, rank, from + 1, to)
+      stays_covered(
+        budget,
+        other_demands,
+        other_levels,
+        start,
+        sun,
+        other_steps,
+        rank,
+        from + 1,
+        to,
+      )
+    }
+  }
+}
