@@ -6,7 +6,7 @@
 import ./battery { Battery, Energy }
 import ./calendar { DaysAhead, slots_per_week, slots_planned }
 import ./firmness { worst_at }
-import ./rationing { Step, follows_rule, step_follows_rule }
+import ./rationing { Step, follows_rule }
 import ./timetable { Rank, Timetable }
 
 part proofs/priority
@@ -29,7 +29,8 @@ pub fn weekly_demands(
   lowest = needs.map(need => need else 0).max() else 0
   var week = List<Demand?>.filled(slots_per_week, none)
   for rank in 0..lowest + 1 {
-    invariant week.size == slots_per_week and is_settled(budget, days_ahead, week)
+    // The needs above this rank have their final wake levels, and the rest have none yet.
+    invariant is_settled(budget, days_ahead, week)
     invariant every slot in 0..slots_per_week {
       week[slot]?.rank == if outranks(needs[slot], rank) { needs[slot] } else { none }
     }
@@ -70,9 +71,7 @@ pub fn wake_level(budget: Budget, rank: Rank, later: [Demand?]) -> Int {
 
   battery = budget.battery
   var kept_back: Int = battery.reserve + if rank > 0 { budget.cushion } else { 0 }
-  for at, demand in reverse later {
-    invariant kept_back == upkeep(budget, rank, later[at..])
-
+  for demand in reverse later {
     if demand is some(higher) and higher.rank < rank {
       // To be firm, it needs its own cost in hand on top of its wake level.
       kept_back = max(kept_back, higher.wake_level) + battery.awake_cost

@@ -33,9 +33,6 @@ pub fn ration(battery: Battery, level: Energy, wake_levels: [Int?], sun: [Energy
 
   var steps = List<Step>(), current = level
   for at, wake_level in wake_levels {
-    invariant steps.size == at and current <= battery.capacity
-    invariant current == level_at(battery, level, sun, steps, at)
-
     is_on = wake_level is some(needed) and current >= needed
     steps.push(Step { level: current, is_on })
     current = battery.level_after(current, is_on, sun[at])

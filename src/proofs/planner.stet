@@ -29,7 +29,6 @@ proof fn waking_is_safe(
   wake_levels = village.wake_levels_from(slot)
   demands = plan_of(village.week, village.days_ahead, slot)
   priority.plan_is_sound(rules, village.days_ahead, village.week, slot, wake_levels)
-  prove rationing.step_follows_rule(village.battery, level, wake_levels, sun, steps, woken)
   if steps[woken].is_on and demands[woken] is some(own) {
     priority.stays_covered(rules, demands, wake_levels, level, sun, steps, own.rank, woken, at)
     if woken == 0 {
@@ -45,6 +44,5 @@ proof fn weeks_repeat(village: Village, slot: Int) {
   }
 
   in_week = slot.floor_mod(slots_per_week)
-  prove village.timetable.need_at(in_week) == village.timetable.need_at(slot)
   prove village.wake_level(in_week) == village.wake_level(slot)
 }

@@ -40,6 +40,8 @@ proof fn same_wake_level(
 
   later = plan_of(week, days_ahead, slot)[1..]
   other_later = plan_of(other, days_ahead, slot)[1..]
+
+  // Each leaves at least as much as the other.
   leaves_more(budget, rank, later, rank, other_later)
   leaves_more(budget, rank, other_later, rank, later)
 }
@@ -188,11 +190,8 @@ pub proof fn stays_covered(
   claim if outranks(demands[to]?.rank, rank) { steps[to].is_on }
   decreases to - from
 
-  prove step_follows_rule(budget.battery, start, wake_levels, sun, steps, from)
-
   one_step(budget, demands, wake_levels, rank, from, steps[from].level)
   if from < to {
-    prove step_follows_rule(budget.battery, start, wake_levels, sun, steps, from + 1)
     stays_covered(budget, demands, wake_levels, start, sun, steps, rank, from + 1, to)
   }
 }
@@ -222,12 +221,7 @@ pub proof fn plans_agree(
   claim steps[to].is_on == other_steps[to].is_on
   decreases to - from
 
-  prove step_follows_rule(budget.battery, start, wake_levels, sun, steps, from)
-  prove step_follows_rule(budget.battery, start, other_levels, sun, other_steps, from)
-
   if from < to {
-    prove step_follows_rule(budget.battery, start, wake_levels, sun, steps, from + 1)
-    prove step_follows_rule(budget.battery, start, other_levels, sun, other_steps, from + 1)
     if steps[from].is_on == other_steps[from].is_on {
       plans_agree(
         budget,
@@ -245,7 +239,6 @@ pub proof fn plans_agree(
       )
     } else {
       leaves_more(budget, rank, demands[from + 1..], rank, other_demands[from + 1..])
-      leaves_more(budget, rank, other_demands[from + 1..], rank, demands[from + 1..])
       if steps[from].is_on {
         one_step(budget, demands, wake_levels, rank, from, steps[from].level)
       } else {

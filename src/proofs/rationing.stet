@@ -21,10 +21,7 @@ proof fn reserve_is_kept(
 
   decreases to - from
 
-  prove step_follows_rule(battery, start, wake_levels, sun, steps, to)
-
   if from < to {
     reserve_is_kept(battery, start, wake_levels, sun, steps, from, to - 1)
-    prove step_follows_rule(battery, start, wake_levels, sun, steps, to - 1)
   }
 }
