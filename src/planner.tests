@@ -226,3 +226,21 @@ test "no need is held back more than it has to be" (seed: u32) {
   // The warning at startup names just the needs that a full battery never woke for.
   for rank in 0..5 { expect here.can_ever_wake_for(rank) == served.has(rank) }
 }
+
+test "the most ranks, with the largest costs and the longest plan, don't overflow" {
+  needs = List.filled_by(672, slot => Need {
+    name: "need",
+    times: [
+      Period {
+        from: clock_time(slot % 96),
+        to: clock_time(slot % 96 + 1),
+        days: [Weekday.all[slot / 96]],
+      },
+    ],
+  })
+
+  most: Energy = 1_000_000_000_000
+  battery = Battery { capacity: most, reserve: most, awake_cost: most, asleep_cost: most }
+  here = Village(battery, Timetable(needs), 0, 7)
+  expect plan(here, outlook(0, most), start_of(0))?.marks.all(mark => mark is :off) == true
+}

@@ -1,5 +1,5 @@
-// Tries the built server on real sockets, with the longest plan, the largest energies, a long log
-// and a flood of junk.
+// Tries the built server on real sockets, with the longest plan, the largest energies, the most
+// ranks, a long log and a flood of junk.
 import exec
 import io
 import net
@@ -17,6 +17,21 @@ const config = `
     ]
   }
   `
+
+// Each quarter hour of the week is a need of its own, whose wake level is built on all those above.
+fn config_with_most_ranks() -> Text {
+  var needs = ""
+  for day in ["sun", "mon", "tue", "wed", "thu", "fri", "sat"] {
+    for slot in 0..96 {
+      period = `"days": ["` + day + `"], "from": "` + clock(slot) + `", "to": "` + clock(slot + 1)
+      needs.add(`{"name": "a call", "times": [{` + period + `"}]},`)
+    }
+  }
+
+  config.replace(`"needs": [`, `"needs": [` + needs)
+}
+
+fn clock(slot: Int) -> Text { "{(slot / 4).zero_pad(2)}:{(slot % 4 * 15).zero_pad(2)}" }
 
 fn request(id: u16, minutes: u16) -> List<u8> {
   var bytes: List<u8> = ['W', '?']
@@ -55,10 +70,15 @@ fn write_log() {
 }
 
 fn main() {
+  write_log()
+  try_server(config)
+  try_server(config_with_most_ranks())
+}
+
+fn try_server(village: Str) {
   program = Env.get("PROGRAM") else panic("PROGRAM isn't set")
   port = settings.port("PORT") else panic("PORT isn't set")
-  io.save("village.json", config)
-  write_log()
+  io.save("village.json", village)
 
   command = exec.any_program(program, [
     "--listen",
