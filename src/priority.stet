@@ -58,7 +58,7 @@ pub fn weekly_demands(
 }
 
 // The demands of the slots that a plan has if it's made during `slot`.
-pub fn planned(week: [Demand?], days_ahead: DaysAhead, slot: Int) -> List<Demand?> {
+fn planned(week: [Demand?], days_ahead: DaysAhead, slot: Int) -> List<Demand?> {
   require week.size == slots_per_week
   claim result == plan_of(week, days_ahead, slot)
 
