@@ -19,11 +19,19 @@ pub fn worst_after(battery: Battery, level: Energy, wake_level: Int?) -> Energy 
 
 // A reading that's taken late in a slot is lower by up to that slot's cost. A firm slot has that
 // much in hand, so that such a reading can't cut it short.
-fn is_sure(battery: Battery, worst_level: Energy, wake_level: Int?) -> Bool {
+pub fn is_sure(battery: Battery, worst_level: Energy, wake_level: Int?) -> Bool {
   wake_level is some(needed) and worst_level - battery.awake_cost >= needed
 }
 
-pub fn mark(battery: Battery, level: Energy, steps: [Step], wake_levels: [Int?]) -> List<Mark> {
+// Only the first `good_for` slots can be firm. After those, the reading will be too old to plan
+// from, and the relay will sleep unless another has come.
+pub fn mark(
+  battery: Battery,
+  level: Energy,
+  steps: [Step],
+  wake_levels: [Int?],
+  good_for: Int,
+) -> List<Mark> {
   require wake_levels.size == steps.size
   proved require leave_the_reserve(battery, wake_levels)
   claim result.size == steps.size
@@ -31,6 +39,7 @@ pub fn mark(battery: Battery, level: Energy, steps: [Step], wake_levels: [Int?])
   claim every at in 0..steps.size {
     (result[at] is :firm)
       == (steps[at].is_on
+        and at < good_for
         and is_sure(battery, worst_at(battery, level, wake_levels, at), wake_levels[at]))
   }
 
@@ -49,7 +58,7 @@ pub fn mark(battery: Battery, level: Energy, steps: [Step], wake_levels: [Int?])
     marks.push(
       if not step.is_on {
         :off
-      } else if is_sure(battery, worst, wake_levels[at]) {
+      } else if at < good_for and is_sure(battery, worst, wake_levels[at]) {
         :firm
       } else {
         :sunshine
@@ -70,12 +79,13 @@ pub proof fn firm_slots_are_kept(
   level: Energy,
   steps: List<Step>,
   wake_levels: List<Int?>,
+  good_for: Int,
   outcomes: List<Outcome>,
   at: Size,
 ) {
   require wake_levels.size == steps.size, leave_the_reserve(battery, wake_levels), at < steps.size
   require could_happen(battery, level, wake_levels, outcomes)
-  claim if mark(battery, level, steps, wake_levels)[at] is :firm {
+  claim if mark(battery, level, steps, wake_levels, good_for)[at] is :firm {
     wake_levels[at] is some(needed) and outcomes[at].level - outcomes[at].spent >= needed
   }
 

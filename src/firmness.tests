@@ -1,8 +1,9 @@
 const small: Battery = Battery { capacity: 100, reserve: 20, awake_cost: 10, asleep_cost: 0 }
 
 // Marks a plan that's on for every slot that has a wake level.
-fn marks(level: Energy, wake_levels: [Int?]) -> List<Mark> {
-  mark(small, level, wake_levels.map(each => Step { level, is_on: each is not none }), wake_levels)
+fn marks(level: Energy, wake_levels: [Int?], good_for: Int = 96) -> List<Mark> {
+  steps = wake_levels.map(each => Step { level, is_on: each is not none })
+  mark(small, level, steps, wake_levels, good_for)
 }
 
 test "a firm slot has one slot's cost in hand" {
@@ -11,7 +12,11 @@ test "a firm slot has one slot's cost in hand" {
 }
 
 test "a slot that the plan leaves off is never firm" {
-  expect mark(small, 100, [Step { level: 100, is_on: false }], [30]) == [:off]
+  expect mark(small, 100, [Step { level: 100, is_on: false }], [30], good_for: 1) == [:off]
+}
+
+test "nothing is firm once the reading has expired" {
+  expect marks(100, [30, 30, 30, none], good_for: 2) == [:firm, :firm, :sunshine, :off]
 }
 
 test "a little sun can leave the battery lower than none would" {

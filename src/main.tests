@@ -113,6 +113,19 @@ test "firm windows outlast the log, until its last reading is too old" {
   })
 }
 
+test "a window isn't firm if it would outlast the reading that it rests on" {
+  with_server(() => {
+    log_level(1000)
+    move_clock(28h)
+
+    // If the log stays silent, there will be no plan on the 9th, and the relay will sleep.
+    expect ask(60) == ["08T14:00 60 F", "09T14:00 60 S"]
+    log_level(920)
+    wait(5s)
+    expect ask(60) == ["08T14:00 60 F", "09T14:00 60 F"]
+  })
+}
+
 test "a problem with the log is reported once" {
   with_server(() => {
     since = checkpoint()

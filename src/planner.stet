@@ -4,7 +4,7 @@ import ./calendar { DaysAhead, UtcOffset, slots_per_day, slots_per_week }
 import ./firmness { Mark, firm_cost, worst_at }
 import ./priority { Budget, Demand, demand_at, is_weekly, outranks, plan_of }
 import ./rationing { Step, follows_rule }
-import ./readings { Outlook }
+import ./readings { Outlook, Reading }
 import ./timetable { Rank, Timetable }
 
 part proofs/planner
@@ -43,14 +43,15 @@ pub fn plan(village: Village, outlook: Outlook, now: Moment) -> Plan? {
     outlook.sun_in(slot + at)
   })
 
-  plan_from(village, slot, level, sun)
+  plan_from(village, slot, level, sun, good_for: village.expiry(outlook.latest) - slot)
 }
 
-fn plan_from(village: Village, slot: Int, level: Energy, sun: [Energy]) -> Plan {
+// `good_for` is how many more slots the reading can be planned from.
+fn plan_from(village: Village, slot: Int, level: Energy, sun: [Energy], good_for: Int) -> Plan {
   require level <= village.battery.capacity and sun.size == village.slots_planned(slot)
   claim follows_rule(village.battery, level, village.wake_levels_from(slot), sun, result.steps)
   claim result.marks
-    == firmness.mark(village.battery, level, result.steps, village.wake_levels_from(slot))
+    == firmness.mark(village.battery, level, result.steps, village.wake_levels_from(slot), good_for)
   claim result.marks.size == result.steps.size
   claim every at in 0..result.steps.size {
     (result.marks[at] is not :off) == result.steps[at].is_on
@@ -85,7 +86,11 @@ fn plan_from(village: Village, slot: Int, level: Energy, sun: [Energy]) -> Plan 
     if result.steps[0].is_on
         and village.timetable.need_at(slot) is some(rank)
         and outranks(village.timetable.need_at(slot + at), rank) {
-      result.marks[at] is :firm
+      firmness.is_sure(
+        village.battery,
+        worst_at(village.battery, level, village.wake_levels_from(slot), at),
+        village.wake_level(slot + at),
+      ) and (result.marks[at] is :firm) == (at < good_for)
     }
   } by {
     waking_is_safe(village, slot, level, sun, result.steps, 0, at)
@@ -103,7 +108,8 @@ fn plan_from(village: Village, slot: Int, level: Energy, sun: [Energy]) -> Plan 
 
   wake_levels = village.wake_levels_from(slot)
   steps = rationing.ration(village.battery, level, wake_levels, sun)
-  Plan { first_slot: slot, steps, marks: firmness.mark(village.battery, level, steps, wake_levels) }
+  marks = firmness.mark(village.battery, level, steps, wake_levels, good_for)
+  Plan { first_slot: slot, steps, marks }
 }
 
 // Lower needs never displace higher ones: add, move or remove the needs from `rank` down as you
@@ -115,12 +121,13 @@ pub proof fn lower_needs_change_nothing(
   slot: Int,
   level: Energy,
   sun: List<Energy>,
+  good_for: Int,
   at: Size,
 ) {
   require level <= village.battery.capacity, sun.size == village.slots_planned(slot), at < sun.size
   require agree_above(rank, village, changed), outranks(village.timetable.need_at(slot + at), rank)
-  claim plan_from(village, slot, level, sun).steps[at].is_on
-    == plan_from(changed, slot, level, sun).steps[at].is_on
+  claim plan_from(village, slot, level, sun, good_for).steps[at].is_on
+    == plan_from(changed, slot, level, sun, good_for).steps[at].is_on
 
   rules = budget(village.battery, village.days_ahead)
   wake_levels = village.wake_levels_from(slot)
@@ -135,10 +142,10 @@ pub proof fn lower_needs_change_nothing(
     rank,
     plan_of(village.week, village.days_ahead, slot),
     wake_levels,
-    plan_from(village, slot, level, sun).steps,
+    plan_from(village, slot, level, sun, good_for).steps,
     plan_of(changed.week, village.days_ahead, slot),
     other_levels,
-    plan_from(changed, slot, level, sun).steps,
+    plan_from(changed, slot, level, sun, good_for).steps,
     0,
     at,
   )
@@ -183,11 +190,17 @@ fn Village.wake_level(self, slot: Int) -> Int? {
   @week[slot.floor_mod(slots_per_week)]?.wake_level
 }
 
-// The least that the battery can hold at `slot`, given an earlier reading. A reading is good for as
-// long as the plan that was made from it, so firm windows are kept even if the log stops.
-fn Village.level_at(self, slot: Int, reading: readings.Reading) -> Energy? {
+// The first slot that a reading is too old for. It's good for as long as the plan that was made
+// when it was taken, so firm windows are kept even if the log stops.
+fn Village.expiry(self, reading: Reading) -> Int {
   read_in = calendar.slot_at(reading.at, @offset)
-  if not read_in <= slot < read_in + @slots_planned(read_in) { return none }
+  read_in + @slots_planned(read_in)
+}
+
+// The least that the battery can hold at `slot`, given an earlier reading.
+fn Village.level_at(self, slot: Int, reading: Reading) -> Energy? {
+  read_in = calendar.slot_at(reading.at, @offset)
+  if not read_in <= slot < @expiry(reading) { return none }
   var level = reading.level
   for past in read_in..slot {
     level = firmness.worst_after(@battery, level, @wake_level(past))

@@ -1,6 +1,5 @@
 import random
 import ./calendar { ClockTime, Weekday }
-import ./readings { Reading }
 import ./timetable { Need, Period }
 
 fn daily(from: Str, to: Str) -> Need {
@@ -63,6 +62,11 @@ test "an old reading is charged for what may have been used since" {
 test "a reading lasts until the end of the days that were planned from it" {
   expect plan(village(), outlook(50, 1000), start_of(191)) is not none
   expect plan(village(), outlook(50, 1000), start_of(each(49, 192, 100_000_000))) is none
+}
+
+test "a plan from yesterday's reading promises nothing on its last day" {
+  made = plan(village(), outlook(95, 1000), start_of(96)) else panic("the reading is recent")
+  expect made.marks[56] is :firm and made.marks[96 + 56] is :sunshine
 }
 
 type Level = Int where 0 <= it <= 1000
