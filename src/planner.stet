@@ -211,6 +211,9 @@ fn Village.level_at(self, slot: Int, reading: Reading) -> Energy? {
 
 // ## The terms that the claims use
 
+// The plan has the relay on for the slot that's under way.
+pub spec fn Plan.is_on(self) -> Bool { @marks.size > 0 and @marks[0] is not :off }
+
 // The villages differ only in their needs from `rank` down.
 pub spec fn agree_above(rank: Int, village: Village, other: Village) -> Bool {
   village.battery == other.battery

@@ -1,7 +1,7 @@
 // The datagrams that a phone and the server exchange. README.md shows their layout.
 import ./calendar
 import ./planner { Plan }
-import ./windows { Query }
+import ./windows { Query, Window }
 
 // A request is padded to the size of the largest reply. A sender's address can be forged, so a
 // larger reply would let someone use the relay to multiply a flood.
@@ -13,7 +13,11 @@ pub data Request {
 }
 
 pub fn parse_request(datagram: [u8]) -> Request? {
-  claim if result is not none { datagram.size == request_size }
+  claim (result is not none)
+    == (datagram.size == 32 and datagram[..2] == "W?" and every byte in datagram[6..] { byte == 0 })
+  claim if result is some(request) {
+    request.id == big_endian(datagram[2..4]) and request.minutes == big_endian(datagram[4..6])
+  }
 
   if datagram.size != request_size or not datagram.starts_with("W?") { return none }
   if datagram[6..].any(byte => byte != 0) { return none }
@@ -25,13 +29,37 @@ pub fn parse_request(datagram: [u8]) -> Request? {
 pub fn reply(request: Request, plan: Plan?, now: Moment) -> List<u8> {
   claim result.size <= request_size
   claim parse_request(result) is none
+  claim result.size >= 4 and result[0] == 'W' and big_endian(result[2..4]) == request.id
+  claim if plan is none { result[1] == '-' and result.size == 4 } else { result[1] == '+' }
+
+  // The rest is exactly the plan's next windows.
+  claim if plan is some(known) {
+    elapsed = now.seconds().floor_mod(900)
+    chosen = windows.next(known.marks, Query { minutes: request.minutes, elapsed })
+    result.size == 4 + 7 * chosen.size
+      and every at, window in chosen { describes(offer_at(result, at), window, elapsed) }
+  }
+
+  // A phone isn't misled about any second that it's offered.
+  claim every at in 0..offer_count(result) {
+    offer = offer_at(result, at)
+    offer.minutes >= request.minutes and plan is some(known) and is_planned(offer, known, now)
+  }
+
+  // The power switch asks for 0 minutes, and is told to do what the plan does.
+  claim if request.minutes == 0 { says_on(result) == (plan is some(known) and known.is_on()) }
 
   var bytes: List<u8> = ['W', if plan is none { '-' } else { '+' }]
   bytes.put_be16(request.id)
   known = plan else return bytes
   query = Query { minutes: request.minutes, elapsed: calendar.seconds_into_slot(now) }
-  for at, window in windows.next(known.marks, query) {
+  chosen = windows.next(known.marks, query)
+  for at, window in chosen {
     invariant bytes.size == 4 + 7 * at and bytes[1] == '+'
+    invariant bytes[0] == 'W' and big_endian(bytes[2..4]) == request.id
+    invariant every done in 0..at {
+      describes(offer_at(bytes, done), chosen[done], query.elapsed)
+    }
 
     bytes.put_be32(u32(window.seconds_until(query)))
     bytes.put_be16(u16(window.minutes(query)))
@@ -39,4 +67,44 @@ pub fn reply(request: Request, plan: Plan?, now: Moment) -> List<u8> {
   }
 
   bytes
+}
+
+// ## The terms that the claims use
+
+// A window, as a phone reads it from a reply.
+pub spec data Offer { seconds: Int, minutes: Int, mark: u8 }
+
+pub spec fn offer_count(bytes: [u8]) -> Int { max(bytes.size - 4, 0) / 7 }
+
+pub spec fn offer_at(bytes: [u8], at: Int) -> Offer {
+  require 0 <= at < offer_count(bytes)
+
+  start = 4 + 7 * at
+  Offer {
+    seconds: big_endian(bytes[start..start + 4]),
+    minutes: big_endian(bytes[start + 4..start + 6]),
+    mark: bytes[start + 6],
+  }
+}
+
+// The power switch keeps the relay on while the first window starts in 0 seconds.
+pub spec fn says_on(bytes: [u8]) -> Bool {
+  offer_count(bytes) > 0 and offer_at(bytes, 0).seconds == 0
+}
+
+spec fn describes(offer: Offer, window: Window, elapsed: Int) -> Bool {
+  start = max(window.from * 900, elapsed)
+  offer.seconds == start - elapsed
+    and offer.minutes == (window.to * 900 - start) / 60
+    and offer.mark == if window.is_firm { 'F' } else { 'S' }
+}
+
+// Each of the offer's seconds is in a slot that the plan is on for, and that's firm if the offer
+// is.
+pub spec fn is_planned(offer: Offer, plan: Plan, now: Moment) -> Bool {
+  every wait in offer.seconds..offer.seconds + 60 * offer.minutes {
+    at = (now.seconds().floor_mod(900) + wait) / 900
+    0 <= at < plan.marks.size
+      and if offer.mark == 'F' { plan.marks[at] is :firm } else { plan.marks[at] is not :off }
+  }
 }

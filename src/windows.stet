@@ -50,6 +50,13 @@ pub fn next(marks: [Mark], query: Query) -> List<Window> {
     }
   }
 
+  // Whoever asks for 0 minutes is told if the relay is on now.
+  claim if query.minutes == 0 and marks.size > 0 and marks[0] is not :off {
+    result.size > 0 and result[0].from == 0
+  } by {
+    prove is_honest(Window { from: 0, to: 1, is_firm: false }, marks, query)
+  }
+
   all = all_windows(marks, query)
   var chosen = copy all.first_items(max_windows)
   if all.find_where(window => window.is_firm) is some(first) and first >= max_windows {
