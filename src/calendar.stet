@@ -15,6 +15,9 @@ pub type DaysAhead = Int where 1 <= it <= 7
 pub type Weekday = sun | mon | tue | wed | thu | fri | sat
 
 pub fn slot_at(moment: Moment, offset: UtcOffset) -> Int {
+  // In every time zone, slots begin on the quarter hours of UTC.
+  claim result * 900 + moment.seconds().floor_mod(900) == moment.seconds() + offset * 60
+
   (moment.seconds() + offset * 60).floor_div(seconds_per_slot)
 }
 
@@ -27,6 +30,8 @@ pub fn slot_of_week(slot: Int) -> Size {
 
 // How many slots a plan has if it's made during `slot`. It always ends at a midnight.
 pub fn slots_planned(days_ahead: DaysAhead, slot: Int) -> Size {
+  claim slot + result == (slot.floor_div(96) + 1 + days_ahead) * 96
+
   (days_ahead + 1) * slots_per_day - slot.floor_mod(slots_per_day)
 }
 

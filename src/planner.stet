@@ -3,7 +3,7 @@ import ./battery { Battery, Energy }
 import ./calendar { DaysAhead, UtcOffset, slots_per_day, slots_per_week }
 import ./firmness { Mark, firm_cost, worst_at }
 import ./priority { Budget, Demand, demand_at, is_weekly, outranks, plan_of }
-import ./rationing { Step, follows_rule }
+import ./rationing { Step, follows_rule, lowest_point }
 import ./readings { Outlook, Reading }
 import ./timetable { Rank, Timetable }
 
@@ -33,6 +33,33 @@ pub data Plan { first_slot: Int, steps: List<Step>, marks: List<Mark> }
 
 // Returns none if the latest reading is too old to plan from.
 pub fn plan(village: Village, outlook: Outlook, now: Moment) -> Plan? {
+  claim is_answer(village, outlook, calendar.slot_at(now, village.offset), result)
+
+  // Once the relay has woken, the level stays at the reserve or above to the end of the plan.
+  claim if result is some(made) {
+    every woken in 0..made.steps.size {
+      every at in woken..made.steps.size {
+        if made.steps[woken].is_on {
+          lowest_point(village.battery, made.steps[at]) >= village.battery.reserve
+        }
+      }
+    }
+  }
+
+  claim if result is some(made) and made.marks.has(:firm) {
+    made.steps[0].level - firm_cost(village.battery, made.marks) >= village.battery.reserve
+  }
+
+  // A need that the operator was warned of is never planned.
+  claim if result is some(made) {
+    every at, step in made.steps {
+      if step.is_on {
+        village.timetable.need_at(made.first_slot + at) is some(rank)
+          and village.can_ever_wake_for(rank)
+      }
+    }
+  }
+
   slot = calendar.slot_at(now, village.offset)
   level = try village.level_at(slot, outlook.latest)
 
@@ -43,12 +70,23 @@ pub fn plan(village: Village, outlook: Outlook, now: Moment) -> Plan? {
     outlook.sun_in(slot + at)
   })
 
-  plan_from(village, slot, level, sun, good_for: village.expiry(outlook.latest) - slot)
+  made = plan_from(village, slot, level, sun, good_for: village.expiry(outlook.latest) - slot)
+  prove every at in 0..sun.size {
+    worst_at(village.battery, level, village.wake_levels_from(slot), at)
+      == village.least_level(outlook.latest, slot + at)
+  } by {
+    worst_is_least(village, outlook.latest, slot, at)
+  }
+
+  made
 }
 
 // `good_for` is how many more slots the reading can be planned from.
 fn plan_from(village: Village, slot: Int, level: Energy, sun: [Energy], good_for: Int) -> Plan {
   require level <= village.battery.capacity and sun.size == village.slots_planned(slot)
+  claim result.first_slot == slot
+  claim result.steps
+    == rationing.ration(village.battery, level, village.wake_levels_from(slot), sun)
   claim follows_rule(village.battery, level, village.wake_levels_from(slot), sun, result.steps)
   claim result.marks
     == firmness.mark(village.battery, level, result.steps, village.wake_levels_from(slot), good_for)
@@ -79,6 +117,8 @@ fn plan_from(village: Village, slot: Int, level: Energy, sun: [Energy], good_for
     }
   } by {
     waking_is_safe(village, slot, level, sun, result.steps, woken, at)
+    ranks_match(village, slot + woken)
+    ranks_match(village, slot + at)
   }
 
   // Once the relay wakes for a need, no weather can take a planned slot from a higher one.
@@ -94,6 +134,9 @@ fn plan_from(village: Village, slot: Int, level: Energy, sun: [Energy], good_for
     }
   } by {
     waking_is_safe(village, slot, level, sun, result.steps, 0, at)
+    ranks_match(village, slot)
+    ranks_match(village, slot + at)
+    prove village.wake_levels_from(slot)[at] == village.needed_for(slot + at)
   }
 
   // A need that the operator was warned of is never planned.
@@ -199,10 +242,17 @@ fn Village.expiry(self, reading: Reading) -> Int {
 
 // The least that the battery can hold at `slot`, given an earlier reading.
 fn Village.level_at(self, slot: Int, reading: Reading) -> Energy? {
+  claim (result is not none) == @is_good_for(reading, slot)
+  claim if result is some(level) {
+    level == @least_level(reading, slot) and level <= reading.level
+  }
+
   read_in = calendar.slot_at(reading.at, @offset)
   if not read_in <= slot < @expiry(reading) { return none }
   var level = reading.level
   for past in read_in..slot {
+    invariant level == @least_level(reading, past) and level <= reading.level
+
     level = firmness.worst_after(@battery, level, @wake_level(past))
   }
 
@@ -210,6 +260,81 @@ fn Village.level_at(self, slot: Int, reading: Reading) -> Energy? {
 }
 
 // ## The terms that the claims use
+
+// There's a plan exactly when the latest reading is good for the slot.
+pub spec fn is_answer(village: Village, outlook: Outlook, slot: Int, answer: Plan?) -> Bool {
+  if answer is some(made) {
+    is_plan_for(village, outlook, slot, made)
+  } else {
+    not village.is_good_for(outlook.latest, slot)
+  }
+}
+
+// The one plan that follows from this outlook during `slot`.
+pub spec fn is_plan_for(village: Village, outlook: Outlook, slot: Int, made: Plan) -> Bool {
+  made.first_slot == slot
+    and village.is_good_for(outlook.latest, slot)
+    and made.steps.size == village.end_of_plan(slot) - slot
+    and made.marks.size == made.steps.size
+    and (every at in 0..made.steps.size { step_is_right(village, outlook, made, at) })
+    and every at in 0..made.steps.size { mark_is_right(village, outlook.latest, made, at) }
+}
+
+pub spec fn step_is_right(village: Village, outlook: Outlook, made: Plan, at: Int) -> Bool {
+  step = made.steps[at]
+  level = if at == 0 {
+    village.least_level(outlook.latest, made.first_slot)
+  } else {
+    left = max(lowest_point(village.battery, made.steps[at - 1]), 0)
+    min(left + sun_counted_on(outlook, made.first_slot, at - 1), village.battery.capacity)
+  }
+
+  step.level == level and step.is_on == village.wakes_at(made.first_slot + at, level)
+}
+
+pub spec fn mark_is_right(village: Village, reading: Reading, made: Plan, at: Int) -> Bool {
+  slot = made.first_slot + at
+  (made.marks[at] is not :off) == made.steps[at].is_on
+    and (made.marks[at] is :firm)
+      == (made.steps[at].is_on
+        and village.is_good_for(reading, slot)
+        and village.is_sure_of(reading, slot))
+}
+
+// The forecast for a slot's hour of the day, except in the slot that's under way.
+pub spec fn sun_counted_on(outlook: Outlook, first_slot: Int, at: Int) -> Int {
+  if at == 0 { 0 } else { outlook.sun_by_hour[(first_slot + at).floor_mod(96) / 4] }
+}
+
+// The midnight that ends a plan that's made during `slot`.
+pub spec fn Village.end_of_plan(self, slot: Int) -> Int {
+  (slot.floor_div(96) + 1 + @days_ahead) * 96
+}
+
+pub spec fn Village.is_good_for(self, reading: Reading, slot: Int) -> Bool {
+  read_in = calendar.slot_at(reading.at, @offset)
+  read_in <= slot < @end_of_plan(read_in)
+}
+
+pub spec fn Village.needed_for(self, slot: Int) -> Int? { demand_at(@week, slot)?.wake_level }
+
+pub spec fn Village.wakes_at(self, slot: Int, level: Int) -> Bool {
+  @needed_for(slot) is some(needed) and level >= needed
+}
+
+// The level that a reading is taken to leave as `slot` begins, if each slot since went at its
+// worst.
+pub spec fn Village.least_level(self, reading: Reading, slot: Int) -> Energy {
+  decreases max(slot - calendar.slot_at(reading.at, @offset), 0)
+
+  if slot <= calendar.slot_at(reading.at, @offset) { return reading.level }
+  firmness.worst_after(@battery, @least_level(reading, slot - 1), @needed_for(slot - 1))
+}
+
+// Even that level would wake the relay, with the slot's cost in hand.
+pub spec fn Village.is_sure_of(self, reading: Reading, slot: Int) -> Bool {
+  @wakes_at(slot, @least_level(reading, slot) - @battery.awake_cost)
+}
 
 // The plan has the relay on for the slot that's under way.
 pub spec fn Plan.is_on(self) -> Bool { @marks.size > 0 and @marks[0] is not :off }

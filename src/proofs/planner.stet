@@ -46,3 +46,21 @@ proof fn weeks_repeat(village: Village, slot: Int) {
   in_week = slot.floor_mod(slots_per_week)
   prove village.wake_level(in_week) == village.wake_level(slot)
 }
+
+// A plan's worst case carries on from the one that led up to its first slot.
+proof fn worst_is_least(village: Village, reading: Reading, slot: Int, at: Int) {
+  require village.is_good_for(reading, slot), 0 <= at < village.slots_planned(slot)
+  claim worst_at(
+    village.battery,
+    village.least_level(reading, slot),
+    village.wake_levels_from(slot),
+    at,
+  ) == village.least_level(reading, slot + at)
+  decreases at
+
+  if at > 0 { worst_is_least(village, reading, slot, at - 1) }
+}
+
+proof fn ranks_match(village: Village, slot: Int) {
+  claim demand_at(village.week, slot)?.rank == village.timetable.need_at(slot)
+}
