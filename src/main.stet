@@ -9,6 +9,9 @@ import tasks
 import ./config
 import ./server
 
+// Nothing is sent except by the function whose claims rule out floods.
+claim never uses network except [net.listen_udp, Udp.receive, server.handle_datagram]
+
 data Options is cli.Cli {
   listen: net.Address,  // where phones send their requests
   config: cli.File,     // the village's battery and needs, in JSON

@@ -7,22 +7,35 @@ import ./readings { Outlook }
 const max_age = 5s
 
 pub type Snapshot {
+  village: Frozen<Village>,
   made: (MonotonicTime, Int)? = none,  // when, and in which slot
   outlook: Outlook? = none,
   problem: Text? = none,
   pub readonly plan: Plan? = none,
 }
+  claim if @made is some((_, slot)) { is_current(@village, @outlook, slot, @plan) }
 
-pub fn Snapshot.new() -> Snapshot { Snapshot {} }
+pub fn Snapshot.new(take village: Village) -> Snapshot { Snapshot { village: Frozen.of(village) } }
 
-pub fn Snapshot.is_fresh(self, village: Village, now: Moment) -> Bool {
+pub fn Snapshot.is_fresh(self, now: Moment) -> Bool {
+  claim if result { @is_for(now) }
+
   (at, slot) = @made else return false
-  slot == calendar.slot_at(now, village.offset) and Clock.monotonic() - at < max_age
+  slot == calendar.slot_at(now, @village.offset) and Clock.monotonic() - at < max_age
 }
 
 // If the log has nothing to offer, as when it's just been rotated, the last outlook stays in use
 // until it's too old.
-pub fn Snapshot.refreshed(self, village: Village, log: Path, now: Moment) -> Snapshot {
+pub fn Snapshot.refreshed(self, log: Path, now: Moment) -> Snapshot {
+  claim result.is_for(now) and identical(result.village, @village)
+  claim readings.load(log, _) called
+  claim every readings.load(_, _) returned history {
+    result.outlook == (history.outlook(now, @village.offset) else @outlook)
+  }
+
+  claim if not readings.load returned _ { result.outlook == @outlook }
+
+  village = @village
   var outlook = @outlook, problem: Text? = none
   {
     history = readings.load(log, village.battery.capacity)
@@ -40,9 +53,21 @@ pub fn Snapshot.refreshed(self, village: Village, log: Path, now: Moment) -> Sna
   // Logging only the changes keeps callers from filling the disk.
   if problem != @problem { Log.line("readings: {problem else "back to normal"}") }
   Snapshot {
+    village,
     made: (Clock.monotonic(), calendar.slot_at(now, village.offset)),
     outlook,
     problem,
     plan,
   }
+}
+
+// ## The terms that the claims use
+
+// Its plan is the one for its outlook, and begins with the slot that `now` is in.
+pub spec fn Snapshot.is_for(self, now: Moment) -> Bool {
+  is_current(@village, @outlook, calendar.slot_at(now, @village.offset), @plan)
+}
+
+spec fn is_current(village: Village, outlook: Outlook?, slot: Int, plan: Plan?) -> Bool {
+  if outlook is some(seen) { planner.is_answer(village, seen, slot, plan) } else { plan is none }
 }
