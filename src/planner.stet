@@ -30,6 +30,7 @@ pub fn Village.new(
 
 // The lists have an item for each slot, beginning with the one that's under way.
 pub data Plan { first_slot: Int, steps: List<Step>, marks: List<Mark> }
+  where marks.size <= 8 * slots_per_day  // so a window's start and length fit in a reply
 
 // Returns none if the latest reading is too old to plan from.
 pub fn plan(village: Village, outlook: Outlook, now: Moment) -> Plan? {

@@ -27,6 +27,7 @@ pub fn parse_request(datagram: [u8]) -> Request? {
 // `plan` is none if the server doesn't know the battery's level. Otherwise it begins with the slot
 // that `now` is in.
 pub fn reply(request: Request, plan: Plan?, now: Moment) -> List<u8> {
+  claim never panics
   claim result.size <= request_size
   claim parse_request(result) is none
   claim result.size >= 4 and result[0] == 'W' and big_endian(result[2..4]) == request.id

@@ -64,3 +64,12 @@ proof fn worst_is_least(village: Village, reading: Reading, slot: Int, at: Int) 
 proof fn ranks_match(village: Village, slot: Int) {
   claim demand_at(village.week, slot)?.rank == village.timetable.need_at(slot)
 }
+
+pub proof fn wake_level_covers_the_reserve(village: Village, slot: Int) {
+  claim if village.needed_for(slot) is some(needed) {
+    needed
+      >= village.battery.reserve
+        + village.battery.awake_cost
+        + village.battery.asleep_cost * (village.end_of_plan(slot) - slot - 1)
+  }
+}

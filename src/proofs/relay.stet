@@ -1,0 +1,71 @@
+part of relay
+
+// The battery really holds what a reading is taken to leave: when it's read, and as each later slot
+// begins.
+proof fn holds_the_least(village: Village, run: Run, reading: Reading, slot: Int) {
+  require could_happen(village, run), was_taken(village, run, reading)
+  require run.has(slot), slot_of(village, reading.at) <= slot
+  claim run.quarter(slot).levels[known_at(village, reading, slot)]
+    >= village.least_level(reading, slot)
+  decreases slot - run.first_slot
+
+  if slot > slot_of(village, reading.at) {
+    holds_the_least(village, run, reading, slot - 1)
+    prove obeys(village, run, slot - 1) and keeps_to_its_costs(village, run, slot - 1)
+
+    // The relay may have been woken by another reading, which wasn't overrated either.
+    if run.quarter(slot - 1).woken_by is some(answer) {
+      holds_the_least(village, run, answer.outlook.latest, slot - 1)
+      prove village.wakes_at(slot - 1, village.least_level(answer.outlook.latest, slot - 1))
+    }
+  }
+}
+
+spec fn known_at(village: Village, reading: Reading, slot: Int) -> Int {
+  if slot == slot_of(village, reading.at) { second_of(reading.at) } else { 0 }
+}
+
+// A reading that's taken late in a slot is charged for that slot again, but that's all that a newer
+// reading can lose.
+proof fn newer_loses_one_slot(
+  village: Village,
+  run: Run,
+  older: Reading,
+  newer: Reading,
+  slot: Int,
+) {
+  require could_happen(village, run), was_taken(village, run, older), was_taken(village, run, newer)
+  require older.at <= newer.at, slot_of(village, newer.at) <= slot
+  claim village.least_level(newer, slot)
+    >= village.least_level(older, slot) - village.battery.awake_cost
+  decreases slot - slot_of(village, newer.at)
+
+  if slot > slot_of(village, newer.at) {
+    newer_loses_one_slot(village, run, older, newer, slot - 1)
+  } else {
+    holds_the_least(village, run, older, slot)
+    prove keeps_to_its_costs(village, run, slot)
+    prove known_at(village, older, slot) <= second_of(newer.at)
+  }
+}
+
+// If one reading makes sure of a slot, any newer one that's still good wakes the relay for it.
+proof fn sure_slots_come(village: Village, run: Run, earlier: Answer, later: Answer) {
+  require could_happen(village, run), are_in_turn(village, run, earlier, later)
+  claim if village.is_good_for(earlier.outlook.latest, slot_of(village, later.now)) {
+    later.plan is not none
+  }
+
+  claim if village.is_sure_of(earlier.outlook.latest, slot_of(village, later.now))
+      and later.plan is not none {
+    later.is_on()
+  }
+
+  newer_loses_one_slot(
+    village,
+    run,
+    earlier.outlook.latest,
+    later.outlook.latest,
+    slot_of(village, later.now),
+  )
+}

@@ -1,0 +1,163 @@
+// What really happens to a relay that obeys the server, from one plan to the next. This is only a
+// model for proofs. Its sunshine is whatever you like, and its battery may be read at any seconds,
+// or not at all.
+import ./battery { Energy }
+import ./calendar
+import ./planner { Plan, Village }
+import ./protocol { Request, offer_at, offer_count, reply, says_on }
+import ./readings { Outlook, Reading }
+
+part proofs/relay
+
+// The battery never holds less than a plan takes it to, however old the plan's reading is.
+pub proof fn level_is_never_overrated(village: Village, run: Run, answer: Answer) {
+  require could_happen(village, run), was_given(village, run, answer)
+  claim if answer.plan is some(made)
+      and made.first_slot > slot_of(village, answer.outlook.latest.at) {
+    run.quarter(made.first_slot).levels[0] >= made.steps[0].level
+  }
+
+  if answer.plan is some(made) {
+    holds_the_least(village, run, answer.outlook.latest, made.first_slot)
+  }
+}
+
+// A slot that the relay really wakes for ends with the reserve, and enough to sleep through the
+// planned days.
+pub proof fn waking_leaves_the_reserve(village: Village, run: Run, slot: Int) {
+  require could_happen(village, run), run.has(slot), run.has(slot + 1)
+  claim if run.quarter(slot).woken_by is not none {
+    run.quarter(slot + 1).levels[0]
+      >= village.battery.reserve
+        + village.battery.asleep_cost * (village.end_of_plan(slot) - slot - 1)
+  }
+
+  if run.quarter(slot).woken_by is some(answer) {
+    holds_the_least(village, run, answer.outlook.latest, slot)
+    planner.wake_level_covers_the_reserve(village, slot)
+  }
+}
+
+// If a phone is offered a firm window, then whenever the power switch asks during it, it's told to
+// have the relay on.
+pub proof fn firm_windows_come(
+  village: Village,
+  run: Run,
+  request: Request,
+  promise: Answer,
+  window: Size,
+  switch_id: u16,
+  later: Answer,
+) {
+  require could_happen(village, run), are_in_turn(village, run, promise, later)
+  claim if reply(request, promise.plan, promise.now) returns bytes and window < offer_count(bytes) {
+    offer = offer_at(bytes, window)
+    wait = later.now.seconds() - promise.now.seconds()
+    if offer.mark == 'F' and offer.seconds <= wait < offer.seconds + 60 * offer.minutes {
+      says_on(reply(Request { id: switch_id, minutes: 0 }, later.plan, later.now))
+    }
+  }
+
+  firm_slots_come(village, run, promise, later)
+}
+
+// The same holds for all of every firm slot, whether or not a phone was told of it.
+pub proof fn firm_slots_come(village: Village, run: Run, promise: Answer, later: Answer) {
+  require could_happen(village, run), are_in_turn(village, run, promise, later)
+  claim if promise.plan is some(made)
+      and made.marks.get(slot_of(village, later.now) - made.first_slot) == :firm {
+    later.is_on()
+  }
+
+  sure_slots_come(village, run, promise, later)
+}
+
+// The rules above aren't empty. A relay can be woken by any answer from a fresh reading, and spend
+// its whole cost.
+pub proof fn runs_can_happen(village: Village, answer: Answer, run: Run, left: Energy) {
+  require run.first_slot == slot_of(village, answer.now), answer.outlook.latest.at == answer.now
+  require planner.is_answer(village, answer.outlook, run.first_slot, answer.plan), answer.is_on()
+  require left == answer.outlook.latest.level - village.battery.awake_cost
+  require run.quarters == [
+    Quarter { levels: range_list(0, 900).map(_ => answer.outlook.latest.level), woken_by: answer },
+    Quarter { levels: range_list(0, 900).map(_ => left), woken_by: none },
+  ]
+  claim could_happen(village, run) and are_in_turn(village, run, answer, answer)
+}
+
+// ## The terms that the claims use
+
+// What the server had in hand when it replied.
+pub spec data Answer { now: Moment, outlook: Outlook, plan: Plan? }
+
+// One slot of a run. It has the battery's level at each second, and if the relay was on for any of
+// them, an answer that it was obeying.
+pub spec data Quarter { levels: [Energy], woken_by: Answer? }
+
+pub spec data Run { first_slot: Int, quarters: [Quarter] }
+
+// The relay wakes only when it's told to, it uses no more than its costs, and nothing else drains
+// the battery.
+pub spec fn could_happen(village: Village, run: Run) -> Bool {
+  (every quarter in run.quarters { quarter.levels.size == 900 })
+    and every slot in run.first_slot..run.first_slot + run.quarters.size {
+      obeys(village, run, slot) and keeps_to_its_costs(village, run, slot)
+    }
+}
+
+spec fn obeys(village: Village, run: Run, slot: Int) -> Bool {
+  if run.quarter(slot).woken_by is some(answer) {
+    was_given(village, run, answer) and slot_of(village, answer.now) == slot and answer.is_on()
+  } else {
+    true
+  }
+}
+
+// From any second of a slot, the level falls by no more than the slot's cost until the next begins.
+spec fn keeps_to_its_costs(village: Village, run: Run, slot: Int) -> Bool {
+  quarter = run.quarter(slot)
+  cost = if quarter.woken_by is none {
+    village.battery.asleep_cost
+  } else {
+    village.battery.awake_cost
+  }
+
+  every second, level in quarter.levels {
+    (every later in second..quarter.levels.size { quarter.levels[later] >= level - cost })
+      and if run.has(slot + 1) { run.quarter(slot + 1).levels[0] >= level - cost }
+  }
+}
+
+// It's the server's answer, from a true reading that had been taken by then.
+pub spec fn was_given(village: Village, run: Run, answer: Answer) -> Bool {
+  run.has(slot_of(village, answer.now))
+    and was_taken(village, run, answer.outlook.latest)
+    and answer.outlook.latest.at <= answer.now
+    and planner.is_answer(village, answer.outlook, slot_of(village, answer.now), answer.plan)
+}
+
+spec fn was_taken(village: Village, run: Run, reading: Reading) -> Bool {
+  run.quarter(slot_of(village, reading.at)).levels.get(second_of(reading.at)) == reading.level
+}
+
+// Both were given, and the later one is from the same reading or a newer one.
+pub spec fn are_in_turn(village: Village, run: Run, earlier: Answer, later: Answer) -> Bool {
+  was_given(village, run, earlier)
+    and was_given(village, run, later)
+    and earlier.now <= later.now
+    and earlier.outlook.latest.at <= later.outlook.latest.at
+}
+
+pub spec fn Answer.is_on(self) -> Bool { @plan is some(made) and made.is_on() }
+
+pub spec fn Run.has(self, slot: Int) -> Bool { 0 <= slot - @first_slot < @quarters.size }
+
+pub spec fn Run.quarter(self, slot: Int) -> Quarter {
+  if @has(slot) { @quarters[slot - @first_slot] } else { Quarter { levels: [], woken_by: none } }
+}
+
+spec fn slot_of(village: Village, moment: Moment) -> Int {
+  calendar.slot_at(moment, village.offset)
+}
+
+spec fn second_of(moment: Moment) -> Int { moment.seconds().floor_mod(900) }
