@@ -76,7 +76,7 @@ pub fn plan(village: Village, outlook: Outlook, now: Moment) -> Plan? {
     worst_at(village.battery, level, village.wake_levels_from(slot), at)
       == village.least_level(outlook.latest, slot + at)
   } by {
-    worst_is_least(village, outlook.latest, slot, at)
+    worst_is_least(village, outlook.latest, slot, village.wake_levels_from(slot), at)
   }
 
   made

@@ -88,6 +88,11 @@ pub spec fn offer_at(bytes: [u8], at: Int) -> Offer {
   }
 }
 
+// The offer was made at `asked`, and `moment` is in it, counting in whole seconds.
+pub spec fn Offer.covers(self, asked: Moment, moment: Moment) -> Bool {
+  @seconds <= moment.seconds() - asked.seconds() < @seconds + 60 * @minutes
+}
+
 // The power switch keeps the relay on while the first window starts in 0 seconds.
 pub spec fn says_on(bytes: [u8]) -> Bool {
   offer_count(bytes) > 0 and offer_at(bytes, 0).seconds == 0

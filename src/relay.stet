@@ -4,6 +4,7 @@
 import ./battery { Energy }
 import ./calendar
 import ./planner { Plan, Village }
+import ./priority { outranks }
 import ./protocol { Request, offer_at, offer_count, reply, says_on }
 import ./readings { Outlook, Reading }
 
@@ -52,8 +53,7 @@ pub proof fn firm_windows_come(
   require could_happen(village, run), are_in_turn(village, run, promise, later)
   claim if reply(request, promise.plan, promise.now) returns bytes and window < offer_count(bytes) {
     offer = offer_at(bytes, window)
-    wait = later.now.seconds() - promise.now.seconds()
-    if offer.mark == 'F' and offer.seconds <= wait < offer.seconds + 60 * offer.minutes {
+    if offer.mark == 'F' and offer.covers(promise.now, later.now) {
       says_on(reply(Request { id: switch_id, minutes: 0 }, later.plan, later.now))
     }
   }
@@ -70,6 +70,57 @@ pub proof fn firm_slots_come(village: Village, run: Run, promise: Answer, later:
   }
 
   sure_slots_come(village, run, promise, later)
+}
+
+// Once the relay wakes for a need, it's on all through each planned slot of a higher one. Only a
+// log that's been silent for too long can stop that, and then there's no plan at all.
+pub proof fn higher_needs_keep_their_hours(
+  village: Village,
+  run: Run,
+  waking: Answer,
+  later: Answer,
+) {
+  require could_happen(village, run), are_in_turn(village, run, waking, later), waking.is_on()
+  require village.timetable.need_at(slot_of(village, waking.now)) is some(rank)
+    and outranks(village.timetable.need_at(slot_of(village, later.now)), rank)
+  require slot_of(village, later.now) < village.end_of_plan(slot_of(village, waking.now))
+  claim if village.is_good_for(later.outlook.latest, slot_of(village, later.now)) { later.is_on() }
+
+  planner.waking_makes_sure(
+    village,
+    waking.outlook.latest,
+    slot_of(village, waking.now),
+    slot_of(village, later.now),
+  )
+  sure_slots_come(village, run, waking, later)
+}
+
+// If all goes as a plan counted on, the relay is on for exactly the slots that were planned.
+pub proof fn plans_come_true(village: Village, first: Plan, answers: [Answer], at: Size) {
+  require goes_as_counted_on(village, first, answers), at < answers.size
+  claim answers[at].is_on() == (first.marks[at] is not :off)
+
+  levels_are_as_planned(village, first, answers, at)
+}
+
+// So then the power switch is told to have the relay on all through every window that was offered.
+pub proof fn offered_windows_come(
+  village: Village,
+  first: Plan,
+  answers: [Answer],
+  request: Request,
+  window: Size,
+  switch_id: u16,
+  at: Size,
+) {
+  require goes_as_counted_on(village, first, answers), at < answers.size
+  claim if reply(request, first, answers[0].now) returns bytes and window < offer_count(bytes) {
+    if offer_at(bytes, window).covers(answers[0].now, answers[at].now) {
+      says_on(reply(Request { id: switch_id, minutes: 0 }, answers[at].plan, answers[at].now))
+    }
+  }
+
+  plans_come_true(village, first, answers, at)
 }
 
 // The rules above aren't empty. A relay can be woken by any answer from a fresh reading, and spend
@@ -146,6 +197,29 @@ pub spec fn are_in_turn(village: Village, run: Run, earlier: Answer, later: Answ
     and was_given(village, run, later)
     and earlier.now <= later.now
     and earlier.outlook.latest.at <= later.outlook.latest.at
+}
+
+// There's an answer for each slot from the start of `first`, at any time in it, from a reading of
+// the level that it began with. The relay obeys them and uses just its costs, and the sun is what
+// `first` counted on. The later forecasts may be anything.
+pub spec fn goes_as_counted_on(village: Village, first: Plan, answers: [Answer]) -> Bool {
+  0 < answers.size <= first.marks.size
+    and answers[0].plan == first
+    and every at in 0..answers.size { is_as_counted_on(village, first.first_slot, answers, at) }
+}
+
+spec fn is_as_counted_on(village: Village, first_slot: Int, answers: [Answer], at: Int) -> Bool {
+  answer = answers[at]
+  slot_of(village, answer.now) == first_slot + at
+    and slot_of(village, answer.outlook.latest.at) == first_slot + at
+    and planner.is_answer(village, answer.outlook, first_slot + at, answer.plan)
+    and if at > 0 {
+      previous = answers[at - 1]
+      cost = if previous.is_on() { village.battery.awake_cost } else { village.battery.asleep_cost }
+      sun = planner.sun_counted_on(answers[0].outlook, first_slot, at - 1)
+      answer.outlook.latest.level
+        == min(max(previous.outlook.latest.level - cost, 0) + sun, village.battery.capacity)
+    }
 }
 
 pub spec fn Answer.is_on(self) -> Bool { @plan is some(made) and made.is_on() }

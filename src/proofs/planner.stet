@@ -48,17 +48,20 @@ proof fn weeks_repeat(village: Village, slot: Int) {
 }
 
 // A plan's worst case carries on from the one that led up to its first slot.
-proof fn worst_is_least(village: Village, reading: Reading, slot: Int, at: Int) {
-  require village.is_good_for(reading, slot), 0 <= at < village.slots_planned(slot)
-  claim worst_at(
-    village.battery,
-    village.least_level(reading, slot),
-    village.wake_levels_from(slot),
-    at,
-  ) == village.least_level(reading, slot + at)
+proof fn worst_is_least(
+  village: Village,
+  reading: Reading,
+  slot: Int,
+  wake_levels: [Int?],
+  at: Int,
+) {
+  require village.is_good_for(reading, slot), 0 <= at < wake_levels.size
+  require every each in 0..wake_levels.size { wake_levels[each] == village.needed_for(slot + each) }
+  claim worst_at(village.battery, village.least_level(reading, slot), wake_levels, at)
+    == village.least_level(reading, slot + at)
   decreases at
 
-  if at > 0 { worst_is_least(village, reading, slot, at - 1) }
+  if at > 0 { worst_is_least(village, reading, slot, wake_levels, at - 1) }
 }
 
 proof fn ranks_match(village: Village, slot: Int) {
@@ -71,5 +74,26 @@ pub proof fn wake_level_covers_the_reserve(village: Village, slot: Int) {
       >= village.battery.reserve
         + village.battery.awake_cost
         + village.battery.asleep_cost * (village.end_of_plan(slot) - slot - 1)
+  }
+}
+
+// A reading that wakes the relay for a need makes sure of the planned slots of higher ones.
+pub proof fn waking_makes_sure(village: Village, reading: Reading, slot: Int, later: Int) {
+  require village.is_good_for(reading, slot), slot <= later < village.end_of_plan(slot)
+  require village.wakes_at(slot, village.least_level(reading, slot))
+  require village.timetable.need_at(slot) is some(rank)
+    and outranks(village.timetable.need_at(later), rank)
+  claim village.is_sure_of(reading, later)
+
+  rules = budget(village.battery, village.days_ahead)
+  demands = plan_of(village.week, village.days_ahead, slot)
+  wake_levels = demands.map(demand => demand?.wake_level)
+  level = village.least_level(reading, slot)
+  ranks_match(village, slot)
+  ranks_match(village, later)
+  priority.plan_is_sound(rules, village.days_ahead, village.week, slot, wake_levels)
+  worst_is_least(village, reading, slot, wake_levels, later - slot)
+  if demands[0] is some(own) {
+    priority.worst_stays_covered(rules, demands, wake_levels, level, own.rank, later - slot)
   }
 }

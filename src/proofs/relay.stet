@@ -69,3 +69,17 @@ proof fn sure_slots_come(village: Village, run: Run, earlier: Answer, later: Ans
     slot_of(village, later.now),
   )
 }
+
+proof fn levels_are_as_planned(village: Village, first: Plan, answers: [Answer], at: Int) {
+  require goes_as_counted_on(village, first, answers), 0 <= at < answers.size
+  claim at < first.steps.size and answers[at].outlook.latest.level == first.steps[at].level
+  claim answers[at].is_on() == first.steps[at].is_on
+  claim first.steps[at].is_on == (first.marks[at] is not :off)
+  decreases at
+
+  prove is_as_counted_on(village, first.first_slot, answers, 0)
+  prove is_as_counted_on(village, first.first_slot, answers, at)
+  prove planner.step_is_right(village, answers[0].outlook, first, at)
+
+  if at > 0 { levels_are_as_planned(village, first, answers, at - 1) }
+}
