@@ -34,6 +34,8 @@ pub data Plan { first_slot: Int, steps: List<Step>, marks: List<Mark> }
 
 // Returns none if the latest reading is too old to plan from.
 pub fn plan(village: Village, outlook: Outlook, now: Moment) -> Plan? {
+  proved require outlook.latest.level <= village.battery.capacity
+  claim never panics
   claim is_answer(village, outlook, calendar.slot_at(now, village.offset), result)
 
   // Once the relay has woken, the level stays at the reserve or above to the end of the plan.

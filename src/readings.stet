@@ -22,6 +22,10 @@ pub data History { readings: List<Reading>, bad_lines: Size }
 pub data Outlook { latest: Reading, sun_by_hour: [Energy; 24] }
 
 pub fn load(path: Path, capacity: Energy) -> History {
+  claim if succeeds {
+    every reading in result.readings { reading.level <= capacity }
+  }
+
   file = io.open(path)
   size = file.size()
   var tail = List.filled(min(size, tail_size), u8(0))
@@ -34,6 +38,8 @@ pub fn load(path: Path, capacity: Energy) -> History {
 // A power cut can leave a damaged line anywhere, so those are counted and skipped. A last line with
 // no newline is ignored, since the controller may still be writing it.
 pub fn parse(log: [u8], capacity: Energy) -> History {
+  claim every reading in result.readings { reading.level <= capacity }
+
   var history = History { readings: [], bad_lines: 0 }
   end = log.find_last('\n') else return history
   for line in log[..end].split('\n') {
@@ -62,9 +68,15 @@ fn parse_energy(digits: [u8]) -> Energy? { Energy.of(try digits.parse_digits(10)
 // true when the controller's clock is corrected. If its clock is fast, the lines after that one are
 // really newer, so they can lower the level, though not raise it.
 pub fn History.outlook(self, now: Moment, offset: UtcOffset) -> Outlook? {
+  claim (result is none) == every reading in @readings { reading.at > now }
+  claim if result is some(outlook) {
+    any at in 0..@readings.size { is_latest(outlook.latest, @readings[at..], now) }
+  }
+
   last = try @readings.find_last_where(reading => reading.at <= now)
   var latest = @readings[last]
   for newer in @readings[last + 1..] { latest.level = min(latest.level, newer.level) }
+  prove is_latest(latest, @readings[last..], now)
 
   var totals = [0; 24], counts = [0; 24]
   for reading in @readings {
@@ -87,3 +99,16 @@ pub fn History.outlook(self, now: Moment, offset: UtcOffset) -> Outlook? {
 pub fn Outlook.sun_in(self, slot: Int) -> Energy { @sun_by_hour[hour_of(slot)] }
 
 fn hour_of(slot: Int) -> Size { slot.floor_mod(slots_per_day) / slots_per_hour }
+
+// ## The terms that the claims use
+
+// Only the first of these last lines isn't dated in the future. `latest` has that line's time, and
+// the lowest level of them all.
+spec fn is_latest(latest: Reading, lines: [Reading], now: Moment) -> Bool {
+  lines.size > 0
+    and latest.at == lines[0].at
+    and latest.at <= now
+    and (every line in lines[1..] { line.at > now })
+    and (every line in lines { latest.level <= line.level })
+    and any line in lines { latest.level == line.level }
+}

@@ -14,6 +14,7 @@ pub type Snapshot {
   pub readonly plan: Plan? = none,
 }
   claim if @made is some((_, slot)) { is_current(@village, @outlook, slot, @plan) }
+  claim if @outlook is some(seen) { seen.latest.level <= @village.battery.capacity }
 
 pub fn Snapshot.new(take village: Village) -> Snapshot { Snapshot { village: Frozen.of(village) } }
 
