@@ -16,19 +16,65 @@ pub type Timetable { week: List<Rank?> } where week.size == slots_per_week
 
 // `needs` has the most important first. A slot that several of them want has the highest's rank.
 pub fn Timetable.new(needs: [Need]) -> Timetable {
+  claim every slot in 0..slots_per_week { is_first_need(result.week[slot], needs, slot) }
+
   var week = List<Rank?>.filled(slots_per_week, none)
   for rank, need in needs {
-    for period in need.times {
-      for day in period.days {
-        start = Int(day) * slots_per_day + period.from.slots
-        for slot in start..start + period.slot_count() {
-          if week[slot % slots_per_week] is none { week[slot % slots_per_week] = rank }
-        }
+    invariant week.size == slots_per_week
+    invariant every slot in 0..slots_per_week { is_first_need(week[slot], needs[..rank], slot) }
+
+    spec higher = week
+    for at, period in need.times {
+      invariant week.size == slots_per_week
+      invariant every slot in 0..slots_per_week {
+        week[slot]
+          == if higher[slot] is none and wants(need.times[..at], slot) {
+            rank
+          } else {
+            higher[slot]
+          }
       }
+
+      period.fill(edit week, rank)
     }
   }
 
   Timetable { week }
+}
+
+// Gives `rank` each slot of this period that's still free.
+fn Period.fill(self, edit week: [Rank?], rank: Rank) {
+  require week.size == slots_per_week
+  claim every slot in 0..slots_per_week {
+    week[slot]
+      == if (old week)[slot] is none and @covers(@days, slot) { rank } else { (old week)[slot] }
+  }
+
+  for at, day in @days {
+    invariant every slot in 0..slots_per_week {
+      week[slot]
+        == if (old week)[slot] is none and @covers(@days[..at], slot) {
+          rank
+        } else {
+          (old week)[slot]
+        }
+    }
+
+    spec earlier = week
+    start = Int(day) * slots_per_day + @from.slots
+    for slot in start..start + @slot_count() {
+      invariant every each in 0..slots_per_week {
+        week[each]
+          == if earlier[each] is none and (start <= each < slot or each + 672 < slot) {
+            rank
+          } else {
+            earlier[each]
+          }
+      }
+
+      if week[slot % slots_per_week] is none { week[slot % slots_per_week] = rank }
+    }
+  }
 }
 
 fn Period.slot_count(self) -> Int {
@@ -36,3 +82,27 @@ fn Period.slot_count(self) -> Int {
 }
 
 pub fn Timetable.need_at(self, slot: Int) -> Rank? { @week[calendar.slot_of_week(slot)] }
+
+// ## The terms that the claims use
+//
+// Their slots count from the start of Sunday.
+
+spec fn is_first_need(found: Rank?, needs: [Need], slot: Int) -> Bool {
+  (if found is some(rank) { rank < needs.size and wants(needs[rank].times, slot) } else { true })
+    and every higher in 0..(found else needs.size) { not wants(needs[higher].times, slot) }
+}
+
+spec fn wants(times: [Period], slot: Int) -> Bool {
+  any period in times { period.covers(period.days, slot) }
+}
+
+// If the period begins on these days, the slot is in it.
+spec fn Period.covers(self, days: [Weekday], slot: Int) -> Bool {
+  any day in days { @covers_from(day, slot) }
+}
+
+spec fn Period.covers_from(self, day: Weekday, slot: Int) -> Bool {
+  (today, time) = (slot / 96, slot % 96)
+  if @from.slots < @to.slots { return today == Int(day) and @from.slots <= time < @to.slots }
+  (today == Int(day) and time >= @from.slots) or (today == (Int(day) + 1) % 7 and time < @to.slots)
+}
