@@ -129,23 +129,47 @@ test "lower needs don't change which of the top need's slots are firm" (
 
 // ## Villages of every shape
 
-// Up to five needs, which may overlap, run past midnight and skip days. The battery is often short.
+// Up to five needs, each with up to three periods, which may overlap, run past midnight and skip
+// days. The battery is often short.
 fn random_village(edit rng: random.Rng) -> Village {
   var needs = List<Need>()
   for _ in 0..=rng.below(5) {
-    from = rng.below(96)
-    var days = List<Weekday>()
-    for day in Weekday.all {
-      if rng.below(4) > 0 or day is :mon { days.push(day) }
-    }
-
-    period = Period { from: clock_time(from), to: clock_time((from + 1 + rng.below(8)) % 96), days }
-    needs.push(Need { name: "need", times: [period] })
+    var times = List<Period>()
+    for _ in 0..=rng.below(3) { times.push(random_period(edit rng)) }
+    needs.push(Need { name: "need", times })
   }
 
-  capacity = 100 + rng.below(1500)
-  battery = Battery { capacity, reserve: 100, awake_cost: 10, asleep_cost: rng.below(2) }
-  Village(battery, Timetable(needs), 0, 1 + rng.below(2))
+  days_ahead: DaysAhead = 1 + rng.below(if rng.below(2) == 0 { 2 } else { 7 })
+  (reserve, awake_cost) = (rng.below(200), 2 + rng.below(19))
+  capacity = reserve + rng.below(150 * awake_cost * days_ahead)
+  battery = Battery { capacity, reserve, awake_cost, asleep_cost: rng.below(2 + awake_cost / 10) }
+  Village(battery, Timetable(needs), 15 * rng.below(105) - 720, days_ahead)
+}
+
+fn random_period(edit rng: random.Rng) -> Period {
+  var days = List<Weekday>()
+  for day in Weekday.all {
+    if rng.below(4) > 0 or day is :mon { days.push(day) }
+  }
+
+  from = rng.below(96)
+  length = 1 + rng.below(if rng.below(8) == 0 { 95 } else { 8 })
+  Period { from: clock_time(from), to: clock_time((from + length) % 96), days }
+}
+
+// Each hour has its own sunshine, and about half of them have none.
+fn random_forecast(edit rng: random.Rng, brightest: Int) -> [Energy; 24] {
+  var sun_by_hour = [Energy(0); 24]
+  for edit sun in sun_by_hour { sun = rng.below(2) * rng.below(brightest + 1) }
+  sun_by_hour
+}
+
+fn Village.time_in(self, slot: Int, second: Int = 0) -> Moment {
+  Moment.from_seconds(slot * 900 + second - @offset * 60)
+}
+
+fn read_at(at: Moment, level: Energy, sun_by_hour: [Energy; 24] = [0; 24]) -> Outlook {
+  Outlook { latest: Reading { at, level, charging: 0 }, sun_by_hour }
 }
 
 fn clock_time(slots: Int) -> ClockTime {
@@ -157,18 +181,22 @@ test "in the weather that a plan counted on, the relay does just what was planne
   set_time_limit(120s)
   var rng = random.new(seed)
   here = random_village(edit rng)
-  (start, forecast) = (rng.below(672), rng.below(3))
+  (start, brightest) = (rng.below(672), rng.below(12))
+  forecast = random_forecast(edit rng, brightest)
   var level = rng.below(here.battery.capacity + 1)
-  first = plan(here, outlook(start, level, forecast), start_of(start)) else panic("it's fresh")
+  first = plan(here, read_at(here.time_in(start), level, forecast), here.time_in(start))
+    else panic("it's fresh")
   for at, mark in first.marks {
     slot = start + at
-    is_on = plan(here, outlook(slot, level, forecast), start_of(slot))?.marks[0] != :off
+    now = here.time_in(slot)
+    is_on = plan(here, read_at(now, level, forecast), now)?.marks[0] != :off
     expect is_on == (mark is not :off)
     if is_on {
       expect here.timetable.need_at(slot) is some(rank) and here.can_ever_wake_for(rank)
     }
 
-    level = here.battery.level_after(level, is_on, if at == 0 { 0 } else { forecast })
+    level =
+      here.battery.level_after(level, is_on, if at == 0 { 0 } else { forecast[slot % 96 / 4] })
   }
 }
 
@@ -179,12 +207,12 @@ test "once the relay wakes for a need, it's on all through the planned slots of 
   set_time_limit(120s)
   var rng = random.new(seed)
   here = random_village(edit rng)
-  (start, forecast, brightest) = (rng.below(672), rng.below(12), rng.below(4))
-  var level = rng.below(here.battery.capacity + 1), seen = outlook(start, level, forecast)
-  var owed = Set<Int>()
-  for slot in start..start + 4 * 96 {
-    if rng.below(2) == 0 { seen = outlook(slot, level, forecast) }
-    made = plan(here, seen, start_of(slot)) else panic("the reading is recent")
+  (start, forecast, brightest) = (rng.below(672), random_forecast(edit rng, 24), rng.below(4))
+  var level = rng.below(here.battery.capacity + 1)
+  var seen = read_at(here.time_in(start), level, forecast), owed = Set<Int>()
+  for slot in start..start + (here.days_ahead + 3) * 96 {
+    if rng.below(2) == 0 { seen = read_at(here.time_in(slot), level, forecast) }
+    made = plan(here, seen, here.time_in(slot)) else panic("the reading is recent")
     is_on = made.marks[0] is not :off
     if is_on and here.timetable.need_at(slot) is some(rank) {
       for later in slot..slot + made.marks.size {
@@ -193,29 +221,75 @@ test "once the relay wakes for a need, it's on all through the planned slots of 
     }
 
     level = max(level - here.battery.cost(is_on), 0)
-    if rng.below(2) == 0 { seen = outlook(slot, level, forecast) }
+    if rng.below(2) == 0 { seen = read_at(here.time_in(slot, 899), level, forecast) }
     if owed.has(slot) {
-      expect is_on and plan(here, seen, start_of(slot) + 899s)?.steps[0].is_on == true
+      expect is_on and plan(here, seen, here.time_in(slot, 899))?.steps[0].is_on == true
     }
 
     level = min(level + rng.below(brightest + 1), here.battery.capacity)
   }
 }
 
+// The relay obeys each new plan, and sleeps if there's none. Its battery is read at any second, and
+// the log may stop for days.
+test "in any village, a relay that obeys the plans keeps every firm promise" (seed: u32) {
+  set_time_limit(120s)
+  var rng = random.new(seed)
+  here = random_village(edit rng)
+  battery = here.battery
+  (start, forecast, brightest) = (rng.below(672), random_forecast(edit rng, 24), rng.below(4))
+  run_size = (here.days_ahead + 3) * 96
+  silent_from = start + rng.below(run_size)
+  silent_to = silent_from + rng.below(2) * run_size + rng.below(96)
+  var level = rng.below(battery.capacity + 1)
+  var seen = read_at(here.time_in(start), level, forecast), promised = Set<Int>()
+  for slot in start..start + run_size {
+    begins_with = level
+    var has_woken = false
+    for second in [0, 1 + rng.below(899)] {
+      now = here.time_in(slot, second)
+      if not silent_from <= slot < silent_to and rng.below(2) == 0 {
+        seen = read_at(now, level, forecast)
+      }
+
+      made = plan(here, seen, now)
+      marks = made?.marks else []
+      for at, mark in marks {
+        if mark is :firm { promised.add(slot + at) }
+      }
+
+      is_on = (marks.first() else :off) is not :off
+      expect is_on or not promised.has(slot)
+      if seen.latest.at < here.time_in(slot) { expect (made?.steps[0].level else 0) <= begins_with }
+
+      // The worst time to spend a slot's cost is as soon as it can be.
+      if second == 0 { level = max(level - battery.asleep_cost, 0) }
+      if is_on and not has_woken {
+        level -= battery.awake_cost - battery.asleep_cost
+        expect level >= battery.reserve
+        has_woken = true
+      }
+
+      level = min(level + rng.below(brightest + 1) * rng.below(2), battery.capacity)
+    }
+  }
+}
+
 // Supposes that the relay wakes for this slot, and walks through its planned days in the dark.
 fn could_afford(here: Village, slot: Int, rank: Rank, level: Int) -> Bool {
-  asleep_cost = here.battery.asleep_cost
-  var left = level - 10
+  Battery { reserve, awake_cost, asleep_cost, .. } = here.battery
+  var left = level - awake_cost
   for later in slot + 1..(slot / 96 + 1 + here.days_ahead) * 96 {
     is_higher = (here.timetable.need_at(later) else rank) < rank
-    left -= if is_higher { 10 } else { asleep_cost }
+    left -= if is_higher { awake_cost } else { asleep_cost }
     if is_higher and here.wake_level(later) is some(needed) and left < needed { return false }
   }
 
-  left >= 100 + if rank == 0 { 0 } else { 10 + asleep_cost * 96 * here.days_ahead }
+  left >= reserve + if rank == 0 { 0 } else { awake_cost + asleep_cost * 96 * here.days_ahead }
 }
 
 test "no need is held back more than it has to be" (seed: u32) {
+  set_time_limit(120s)
   var rng = random.new(seed)
   here = random_village(edit rng)
   var served = Set<Rank>()
@@ -223,7 +297,7 @@ test "no need is held back more than it has to be" (seed: u32) {
     rank = here.timetable.need_at(slot) else continue
     needed = here.wake_level(slot) else panic("a need has a wake level")
     expect could_afford(here, slot, rank, needed) and not could_afford(here, slot, rank, needed - 1)
-    full = plan(here, outlook(slot, here.battery.capacity), start_of(slot))
+    full = plan(here, read_at(here.time_in(slot), here.battery.capacity), here.time_in(slot))
     if full?.steps[0].is_on == true { served.add(rank) }
   }
 
