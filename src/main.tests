@@ -1,4 +1,5 @@
 // These tests run the real main on a simulated network and clock.
+import random
 import tasks
 import time
 import server/scenarios {
@@ -138,6 +139,19 @@ test "a problem with the log is reported once" {
     expect ask(15).size == 3
     expect since.log_lines().count(line => line.contains("readings:")) == 2
     expect since.was_logged("no such file") and since.was_logged("back to normal")
+  })
+}
+
+test "a damaged line is reported, and the reading before it is used" {
+  with_server(() => {
+    since = checkpoint()
+    damaged = each("1001 0", "100")
+    write_file(
+      "readings.log",
+      "2027-01-07T08:50:00+05:45 1000 0\n2027-01-07T08:59:00+05:45 {damaged}\n",
+    )
+    expect ask(120) == ["07T10:00 120 F"]
+    expect since.was_logged("skipping lines")
   })
 }
 
@@ -322,4 +336,54 @@ test "a battery at its reserve offers what the forecast will pay for" {
 
 test "the highest need may use all that's above the reserve" {
   from_midnight(180, () => { expect offered(60) == ["07T14:00 60 F", "08T14:00 60 S"] })
+}
+
+// ## The same village, in any time zone and weather
+
+// The stretches of time that a reply calls firm.
+fn firm_stretches(minutes: u16) -> List<(Moment, Moment)> {
+  asked_at = Clock.now().round_down(1s)
+  var stretches = List<(Moment, Moment)>()
+  for window in send(request(7, minutes))[4..].chunks(7) {
+    (some(seconds), some(length)) = (window.be32(0), window.be16(4)) else panic("it's cut short")
+    expect length >= minutes
+    start = asked_at + Duration.from_seconds(seconds)
+    if window[6] == 'F' { stretches.push((start, start + 1m * length)) }
+  }
+
+  stretches
+}
+
+// The log is written at some time in each slot, until it stops for good. The power switch and a
+// phone ask some time after that.
+test "the power switch is on for every firm window that a phone was told of" (seed: u16) {
+  set_time_limit(120s)
+  var rng = random.new(seed)
+  (offset, days_ahead) = (15 * rng.below(105) - 720, 1 + rng.below(7))
+  config = three_needs
+    .replace(`"utc_offset_minutes": 0`, `"utc_offset_minutes": ` + "{offset}")
+    .replace(`"days_ahead": 1`, `"days_ahead": ` + "{days_ahead}")
+  with_server(config, "00:00:00.001Z", () => {
+    (midnight, last_logged) = (Clock.now(), rng.below(2 * 96))
+    var level = 100 + rng.below(901), promised = List<(Moment, Moment)>()
+    for slot in 0..last_logged + (days_ahead + 2) * 96 {
+      move_clock(midnight + 15m * slot + 1s * rng.below(400) - Clock.now())
+      if slot <= last_logged { log_level(level) }
+      move_clock(1s * rng.below(400))
+      for stretch in firm_stretches(u16(rng.below(70))) { promised.push_unique(stretch) }
+
+      now = Clock.now()
+      if send(request(7, 0)).be32(4) == 0 {
+        level -= 10
+        local_hour = (slot * 15 + offset).floor_mod(24 * 60) / 60
+        expect level >= 100 and local_hour is 6 | 10 | 11 | 14
+      } else {
+        expect not promised.any(((from, to)) => from <= now < to)
+      }
+
+      level = min(level + rng.below(3), 1000)
+    }
+
+    expect ask(0) == ["no plan"]
+  })
 }

@@ -69,6 +69,20 @@ test "the forecast is each hour's average over the last three days, rounded down
   expect [39, 40, 43, 44, 52, 96 + 40].map(slot => outlook.sun_in(slot)) == [0, 15, 15, 0, 8, 15]
 }
 
+type HoursAgo = Int where -2 <= it <= 75
+type Zone = Int where -48 <= it <= 56
+
+test "the forecast goes by the village's own clock" (zone: Zone, rates: List<(HoursAgo, Energy)>) {
+  now = at("2027-01-07T00:10:00Z")
+  readings = rates.map(((hours, charging)) => Reading { at: now - 1h * hours, level: 0, charging })
+  outlook = History { readings, bad_lines: 0 }.outlook(now, zone * 15) else return
+  for hours in 0..24 {
+    same_hour = rates.filter(rate => 0 <= rate.0 < 72 and rate.0 % 24 == hours)
+    expected = if same_hour.is_empty() { 0 } else { same_hour.sum(rate => rate.1) / same_hour.size }
+    expect outlook.sun_in(zone - 4 * hours) == expected
+  }
+}
+
 test "only the end of a long log is read" with Fs, Disk, FileInfo, FileControl = FakeDisk.new() {
   line = "2027-01-07T05:00:00Z 300 0\n"
   io.save("log", "{line.repeat(40_000)}2027-01-07T06:00:00Z 400 0\n")
