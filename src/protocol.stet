@@ -57,7 +57,6 @@ pub fn reply(request: Request, plan: Plan?, now: Moment) -> List<u8> {
   chosen = windows.next(known.marks, query)
   for at, window in chosen {
     invariant bytes.size == 4 + 7 * at and bytes[1] == '+'
-    invariant bytes[0] == 'W' and big_endian(bytes[2..4]) == request.id
     invariant every done in 0..at {
       describes(offer_at(bytes, done), chosen[done], query.elapsed)
     }

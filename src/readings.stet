@@ -76,7 +76,6 @@ pub fn History.outlook(self, now: Moment, offset: UtcOffset) -> Outlook? {
   last = try @readings.find_last_where(reading => reading.at <= now)
   var latest = @readings[last]
   for newer in @readings[last + 1..] { latest.level = min(latest.level, newer.level) }
-  prove is_latest(latest, @readings[last..], now)
 
   var totals = [0; 24], counts = [0; 24]
   for reading in @readings {

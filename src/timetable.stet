@@ -20,12 +20,11 @@ pub fn Timetable.new(needs: [Need]) -> Timetable {
 
   var week = List<Rank?>.filled(slots_per_week, none)
   for rank, need in needs {
-    invariant week.size == slots_per_week
+    // The needs above this rank have all their slots, and the rest have none yet.
     invariant every slot in 0..slots_per_week { is_first_need(week[slot], needs[..rank], slot) }
 
     spec higher = week
     for at, period in need.times {
-      invariant week.size == slots_per_week
       invariant every slot in 0..slots_per_week {
         week[slot]
           == if higher[slot] is none and wants(need.times[..at], slot) {
@@ -50,16 +49,7 @@ fn Period.fill(self, edit week: [Rank?], rank: Rank) {
       == if (old week)[slot] is none and @covers(@days, slot) { rank } else { (old week)[slot] }
   }
 
-  for at, day in @days {
-    invariant every slot in 0..slots_per_week {
-      week[slot]
-        == if (old week)[slot] is none and @covers(@days[..at], slot) {
-          rank
-        } else {
-          (old week)[slot]
-        }
-    }
-
+  for day in @days {
     spec earlier = week
     start = Int(day) * slots_per_day + @from.slots
     for slot in start..start + @slot_count() {

@@ -90,7 +90,6 @@ pub proof fn waking_makes_sure(village: Village, reading: Reading, slot: Int, la
   wake_levels = demands.map(demand => demand?.wake_level)
   level = village.least_level(reading, slot)
   ranks_match(village, slot)
-  ranks_match(village, later)
   priority.plan_is_sound(rules, village.days_ahead, village.week, slot, wake_levels)
   worst_is_least(village, reading, slot, wake_levels, later - slot)
   if demands[0] is some(own) {

@@ -11,7 +11,6 @@ proof fn holds_the_least(village: Village, run: Run, reading: Reading, slot: Int
 
   if slot > slot_of(village, reading.at) {
     holds_the_least(village, run, reading, slot - 1)
-    prove obeys(village, run, slot - 1) and keeps_to_its_costs(village, run, slot - 1)
 
     // The relay may have been woken by another reading, which wasn't overrated either.
     if run.quarter(slot - 1).woken_by is some(answer) {
@@ -44,8 +43,6 @@ proof fn newer_loses_one_slot(
     newer_loses_one_slot(village, run, older, newer, slot - 1)
   } else {
     holds_the_least(village, run, older, slot)
-    prove keeps_to_its_costs(village, run, slot)
-    prove known_at(village, older, slot) <= second_of(newer.at)
   }
 }
 
@@ -77,7 +74,6 @@ proof fn levels_are_as_planned(village: Village, first: Plan, answers: [Answer],
   claim first.steps[at].is_on == (first.marks[at] is not :off)
   decreases at
 
-  prove is_as_counted_on(village, first.first_slot, answers, 0)
   prove is_as_counted_on(village, first.first_slot, answers, at)
   prove planner.step_is_right(village, answers[0].outlook, first, at)
 
