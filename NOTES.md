@@ -2,6 +2,7 @@
 
 ## Open questions
 - **How should a window be offered if it comes after the latest reading expires?** That's the last planned day, when there has been no reading yet today. It can't be firm, since the relay sleeps once there's no plan. It's marked as dependent on sunshine, though what it needs is another reading. It could be left out instead, or a reading could last longer.
+- **Does a firm window have to survive a wrong clock in the controller?** It's taken not to. A future-dated line lowers the level, which is then also charged for the time since the line before. With a clock that's ten minutes fast, that can turn the relay off for ten minutes of a firm quarter hour that had nothing to spare. Not charging it would risk the reserve instead, so the reserve comes first.
 - **Does priority have to hold when a reading comes partway through a quarter hour?** It's taken to, since a controller can log at any time. So a lower need leaves the higher ones' planned hours firm, with one quarter hour's energy in hand for each rank. If readings only ever came as a quarter hour begins, it could wake that much lower.
 - **Should a plan count on sun in the quarter hour that's under way?** It counts on none, since the reading may already include it. Any sun beyond what was counted on can wake the relay earlier, and so cost a later sunshine window of the same need or a lower one.
 

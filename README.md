@@ -59,22 +59,48 @@ Times count from the reply, so a phone's clock can be wrong. If any firm window 
 
 ## What's proved
 
-These hold for any level, needs and forecast that the planner is given.
+### Of each plan
 
+These hold for any village, reading and forecast.
+
+- **There is one** exactly when the latest reading hasn't expired, and making it can't panic.
 - **The reserve.** Once a plan wakes the relay, its level never falls below the reserve. It never does at all, if the relay could sleep through the plan in the dark.
-- **Firm fits.** If anything is firm, the battery can pay for all of the firm quarter hours, and for sleep in the rest, with no sunshine and without using the reserve.
-- **A plan is what the relay will do.** Each quarter hour has one wake level, and every plan has the relay on for it exactly when the planned battery is that high. That includes the plan that the relay obeys when the time comes.
-- **Firm is kept.** The battery is at a firm quarter hour's wake level or above all through it, whatever the sun does. That assumes that the relay wakes only at those levels and uses no more than its costs, and that nothing else drains the battery.
-- **Priority.** When the relay wakes for a need, every later quarter hour of a higher need in that plan is firm. Adding, moving or removing lower needs doesn't change which quarter hours of a plan the higher needs get. And a needed quarter hour is left off only when the rule above, with the cushion and the energy in hand that NOTES.md gives, calls for it.
+- **Firm fits.** If anything is firm, the battery can pay for all of the firm quarter hours, and for sleep in the rest, with no sunshine and without using the reserve. A planned quarter hour is firm exactly when the worst weather would leave enough to wake for it, with its cost in hand, and the reading will still be good.
+- **Priority.** Each quarter hour counts as the highest need that wants it. From the same level, adding, moving or removing lower needs doesn't change which quarter hours of a plan the higher needs get. And a needed quarter hour is left off only when the rule at the top, with the cushion and the energy in hand that NOTES.md gives, calls for it.
 - **Needs that can't be served.** A need counts as one exactly when a full battery wouldn't wake the relay for any of its quarter hours, and then no plan wakes for it.
-- **Windows.** A window is at least as long as was asked, the relay is planned to be on for all of it, and a firm one is firm throughout.
-- **Floods.** A datagram gets at most one reply, which is no larger than it, and isn't itself a request.
+
+### Of each reply
+
+- **It's from the right plan.** A request that the server handles is answered, to its sender, from a plan that begins with the quarter hour in which it's handled. That includes a plan that was cached. The plan's reading is the last that wasn't dated in the future when the log was read, lowered by any that follow it. If the log had none, it's the one from before.
+- **Its bytes say what's planned.** Each window's start, length and mark are the plan's. It's at least as long as was asked, the relay is planned to be on for all of it, and a firm one is firm throughout. Times are in whole seconds, so a window's start and end can be given up to a second late.
+- **Nothing is missed.** The windows are in order, don't overlap and aren't cut short. Any time at which the connection would fit overlaps one of them, unless the reply is full and that time comes after them all, or after the first three if the fourth is firm. The first firm window is always there.
+- **The power switch** is told that a window starts in 0 seconds exactly when the plan has the relay on.
+- **Floods.** A datagram gets at most one reply, which is no larger than it, and isn't itself a request. Nothing else is ever sent.
+
+### From one plan to the next
+
+These are in [src/relay.stet](src/relay.stet). The first four hold in any weather, however late the readings come, and even if they stop.
+
+- **An old reading is never overrated.** As a later quarter hour begins, the battery holds at least what its plan starts from.
+- **The real reserve.** A quarter hour that the relay wakes for ends with the reserve, and enough to sleep through the planned days.
+- **Firm windows come.** If a reply calls a window firm, the power switch is told to be on whenever it asks during that window.
+- **Higher needs keep their hours.** Once the relay wakes for a need, it's on all through the higher needs' hours in the days that were then planned, for as long as there's a reading that hasn't expired.
+- **Plans come true.** If the sun and the relay's use are what a plan counted on, and the battery is read as each quarter hour begins, the relay is on for exactly what was planned, and so for every window that was offered.
+
+They assume these things, which the server can't check:
+
+- The relay is on only in a quarter hour in which it was told to be. It uses no more than its costs, and nothing else drains the battery.
+- Each reading is true, and dated by a clock that agrees with the server's. A clock that's fast or slow can cut a firm window short (see NOTES.md).
+- The clock doesn't go back, the config stays the same, and the server never goes back to an older reading or loses its latest, as it would if it restarted with no log.
 
 ## What's only tested
 
-- Reading the config and the log, the timetable, the forecast, and the level that's worked out from an old reading.
-- That a relay that follows each new plan is on for every firm window that earlier plans promised, even when readings come late or stop, and for the higher needs' hours once it has woken for a lower one.
-- That such a relay, read as each quarter hour begins, does just what was planned in the weather that was counted on.
+- Reading the config, parsing the log's lines, the forecast, and which day of the week a date is.
+- That the server keeps receiving datagrams, and that a new reading counts within five seconds.
 - That the warning at startup prints the needs that can't be served.
-- That lower needs don't change which of the highest need's hours are firm.
-- That hours which could be firm are marked so, that no window is missed, and that the reply's bytes match the windows.
+- That the cushion is the size that NOTES.md gives, so that lower needs don't change which of the highest need's hours are firm.
+- That the whole program, from its config and log to its datagrams, behaves as the relay in the proofs does. One test runs it for days in any time zone. Others run the planner in drawn villages of every shape, up to seven days ahead.
+
+## What's checked as it runs
+
+A config or a line of the log is refused if its numbers are out of range. Working out the wake levels at startup stops the server if a sum overflows, and a test shows that none does with the most ranks and the largest costs.
