@@ -59,26 +59,43 @@ fn ask(socket: net.Socket, id: u16, minutes: u16) -> List<u8> {
 }
 
 // A year of readings, one a minute. They stopped six days ago, which leaves the most to work out.
-fn write_log() {
+fn old_log() -> Text {
   var log = ""
   end = Clock.now() - 24h * 6
   for minutes in reverse 0..365 * 24 * 60 {
     log.add("{time.format(end - 1m * minutes)} 1000000000000 1000000000000\n")
   }
 
-  io.save("readings.log", log)
+  log
+}
+
+// Picks a time zone in which it's about noon, so that midnight can't pass during the test.
+fn at_noon(village: Str) -> Text {
+  offset = 720 - Clock.now().seconds() % 86_400 / 900 * 15
+  village.replace(`"days_ahead"`, `"utc_offset_minutes": ` + "{offset}" + `, "days_ahead"`)
+}
+
+// The battery is huge, so a week's connection gets one window, from now to the end of the plan.
+fn ask_for_a_week(socket: net.Socket, id: u16, mark: u8) {
+  week: u16 = 7 * 24 * 60
+  reply = ask(socket, id, week)
+  is_long = reply.be16(8) is some(minutes) and week <= minutes <= week + 24 * 60
+  if not (reply.size == 11 and reply.be32(4) == 0 and is_long and reply[10] == mark) {
+    panic("wrong reply: {reply}")
+  }
 }
 
 fn main() {
-  write_log()
-  try_server(config)
-  try_server(config_with_most_ranks())
+  log = old_log()
+  try_server(config, log)
+  try_server(config_with_most_ranks(), log)
 }
 
-fn try_server(village: Str) {
+fn try_server(village: Str, log: Str) {
   program = Env.get("PROGRAM") else panic("PROGRAM isn't set")
   port = settings.port("PORT") else panic("PORT isn't set")
-  io.save("village.json", village)
+  io.save("village.json", at_noon(village))
+  io.save("readings.log", log)
 
   command = exec.any_program(program, [
     "--listen",
@@ -93,15 +110,17 @@ fn try_server(village: Str) {
   if Exec.stream(server, :output)?.next() is none { panic("the server didn't start") }
   :ok(socket) = Udp.connect("127.0.0.1", port) else panic("no socket")
 
-  // The battery is huge, so there's one firm window, from now to the end of the plan.
-  week: u16 = 7 * 24 * 60
-  for id in 0..5000 {
-    reply = ask(socket, u16(id), week)
-    is_long = reply.be16(8) is some(minutes) and week <= minutes <= week + 24 * 60
-    if not (reply.size == 11 and reply.be32(4) == 0 and is_long and reply[10] == 'F') {
-      panic("wrong reply: {reply}")
-    }
+  // The last reading will have expired for the plan's last six days, so those aren't firm.
+  for id in 0..5000 { ask_for_a_week(socket, u16(id), 'S') }
+  split = ask(socket, 5000, 60)
+  is_firm_now = split.size == 18 and split.be32(4) == 0 and split[10] == 'F'
+  if not (is_firm_now and split.be16(15) == 6 * 24 * 60 and split[17] == 'S') {
+    panic("wrong reply: {split}")
   }
+
+  io.save("readings.log", "{log}{time.format(Clock.now())} 1000000000000 0\n")
+  _ = tasks.sleep(5100ms)
+  ask_for_a_week(socket, 5001, 'F')
 
   junk = List.filled(65_000, u8('W'))
   for count in 0..10_000 {
