@@ -155,6 +155,16 @@ test "a damaged line is reported, and the reading before it is used" {
   })
 }
 
+test "a damaged line doesn't hide that the log has gone silent" {
+  with_server(() => {
+    write_file("readings.log", "damaged\n2027-01-07T08:59:00+05:45 1000 0\n")
+    expect ask(120) == ["07T10:00 120 F"]
+    since = checkpoint()
+    move_clock(48h)
+    expect ask(0) == ["no plan"] and since.was_logged("no recent one")
+  })
+}
+
 test "phones that ask at once each get their own answer" {
   with_server(() => {
     log_level(1000)
