@@ -3,8 +3,8 @@ import random
 import tasks
 import time
 import server/scenarios {
-  checkpoint, move_clock, remove_file, run_command, send_sigterm, udp_connect_to, wait, write_bytes,
-  write_file,
+  checkpoint, move_clock, read_file, remove_file, run_command, send_sigterm, udp_connect_to, wait,
+  write_bytes, write_file,
 }
 
 with scenarios
@@ -162,6 +162,34 @@ test "a damaged line doesn't hide that the log has gone silent" {
     since = checkpoint()
     move_clock(48h)
     expect ask(0) == ["no plan"] and since.was_logged("no recent one")
+  })
+}
+
+type LogState = missing | clean | damaged
+data Spell { log: LogState, is_silent: Bool }
+
+// Each spell begins three days after the last, so an earlier reading has expired by then.
+test "the operator's latest report names every problem, and no others" (spells: [Spell; 4]) {
+  with_server(() => {
+    since = checkpoint()
+    for spell in spells {
+      move_clock(72h)
+      if not spell.is_silent { log_level(1000) } else { write_file("readings.log", "") }
+      match spell.log {
+        :missing => remove_file("readings.log")
+        :clean => {}
+        :damaged => write_file("readings.log", "damaged\n{read_file("readings.log") else ""}")
+      }
+
+      has_no_plan = ask(0) == ["no plan"]
+      reports = since.log_lines().filter(line => line.contains("readings:"))
+      report = reports.last() else ""
+      expect has_no_plan == (spell.is_silent or spell.log is :missing)
+      expect report.contains("no recent one") == has_no_plan
+      expect report.contains("no such file") == (spell.log is :missing)
+      expect report.contains("damaged") == (spell.log is :damaged)
+      for at in 1..reports.size { expect reports[at] != reports[at - 1] }
+    }
   })
 }
 
