@@ -28,5 +28,6 @@
 - A new reading counts within five seconds. The config is read only at startup.
 - An old reading is charged for all that the relay may have used since, with no credit for sun. It's good until the end of the days that were planned from it, even if the log disappears while the server runs. After that there's no plan, so nothing later is marked firm.
 - A line of the log is skipped if it's damaged, unfinished or over the capacity. The latest reading is the last in the file that isn't dated in the future. Future-dated lines after it can lower the level, but not raise it.
+- Whenever the problems with the log change, the server prints all that it then has, including that there's no plan.
 - Only the last MiB of the log is read, which holds three days at one line every ten seconds. An hour with no recent readings is forecast to have no sun.
 - The time zone is a fixed offset, with no daylight saving.

@@ -10,7 +10,7 @@ pub type Snapshot {
   village: Frozen<Village>,
   made: (MonotonicTime, Int)? = none,  // when, and in which slot
   outlook: Outlook? = none,
-  problem: Text? = none,
+  problems: List<Text> = [],
   pub readonly plan: Plan? = none,
 }
   claim if @made is some((_, slot)) { is_current(@village, @outlook, slot, @plan) }
@@ -37,27 +37,30 @@ pub fn Snapshot.refreshed(self, log: Path, now: Moment) -> Snapshot {
   claim if not readings.load returned _ { result.outlook == @outlook }
 
   village = @village
-  var outlook = @outlook, problem: Text? = none
+  var outlook = @outlook, problems = List<Text>()
   {
     history = readings.load(log, village.battery.capacity)
     outlook = history.outlook(now, village.offset) else outlook
     if history.bad_lines > 0 {
-      problem = "skipping lines that are damaged or over the capacity"
+      problems.push("skipping lines that are damaged or over the capacity")
     }
   } catch e {
-    problem = "{e}"
+    problems.push("{e}")
   }
 
   plan = if outlook is some(seen) { planner.plan(village, seen, now) } else { none }
-  if plan is none { problem = problem else "there's no recent one" }
+  if plan is none { problems.push("there's no recent one") }
 
   // Logging only the changes keeps callers from filling the disk.
-  if problem != @problem { Log.line("readings: {problem else "back to normal"}") }
+  if problems != @problems {
+    Log.line("readings: {if problems.is_empty() { "back to normal" } else { problems.join("; ") }}")
+  }
+
   Snapshot {
     village,
     made: (Clock.monotonic(), calendar.slot_at(now, village.offset)),
     outlook,
-    problem,
+    problems,
     plan,
   }
 }
