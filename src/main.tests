@@ -3,8 +3,8 @@ import random
 import tasks
 import time
 import server/scenarios {
-  checkpoint, move_clock, read_file, remove_file, run_command, send_sigterm, udp_connect_to, wait,
-  write_bytes, write_file,
+  checkpoint, kill, move_clock, read_file, remove_file, run_command, send_sigterm, start,
+  udp_connect_to, wait, write_bytes, write_file,
 }
 
 with scenarios
@@ -423,5 +423,53 @@ test "the power switch is on for every firm window that a phone was told of" (se
     }
 
     expect ask(0) == ["no plan"]
+  })
+}
+
+// ## A controller whose clock is wrong, in a village that always wants the relay on
+
+const always = `
+  {
+    "days_ahead": 1,
+    "battery": { "capacity": 1000, "reserve": 100, "awake_cost": 10, "asleep_cost": 0 },
+    "needs": [{ "name": "calls", "times": [{ "from": "00:00", "to": "24:00" }] }]
+  }
+  `
+
+fn append_to_log(text: Str) {
+  write_file("readings.log", "{read_file("readings.log") else ""}{text}")
+}
+
+// `skew` is how fast the controller's clock is.
+fn append_level(level: Int, skew: Duration = 0s) {
+  append_to_log("{time.format(Clock.now() + skew)} {level} 0\n")
+}
+
+fn is_told_on() -> Bool { send(request(7, 0)).be32(4) == 0 }
+
+test "a reading from a fast clock isn't taken for a new one when its date comes" {
+  with_server(always, () => {
+    append_level(200)
+    append_level(200, skew: 2h)
+    expect ask(15)[0] == "07T09:00 135 F"
+
+    // The relay uses 80 while the log is silent, and that leaves two quarter hours.
+    move_clock(2h)
+    if each(false, true) {
+      kill()
+      start([])
+    }
+
+    expect ask(15) == ["07T11:00 15 F", "07T11:15 15 S"]
+  })
+}
+
+test "a fast clock doesn't cut a firm window short" {
+  with_server(always, () => {
+    append_level(130)
+    expect ask(15)[0] == "07T09:00 30 F"
+    move_clock(22m)
+    append_level(115, skew: each(1s, 10m, 345m))
+    expect is_told_on()
   })
 }
