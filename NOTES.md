@@ -2,7 +2,6 @@
 
 ## Open questions
 - **How should a window be offered if it comes after the latest reading expires?** That's the last planned day, when there has been no reading yet today. It can't be firm, since the relay sleeps once there's no plan. It's marked as dependent on sunshine, though what it needs is another reading. It could be left out instead, or a reading could last longer.
-- **Does a firm window have to survive a wrong clock in the controller?** It's taken not to. A future-dated line lowers the level, which is then also charged for the time since the line before. With a clock that's ten minutes fast, that can turn the relay off for ten minutes of a firm quarter hour that had nothing to spare. Not charging it would risk the reserve instead, so the reserve comes first.
 - **Does priority have to hold when a reading comes partway through a quarter hour?** It's taken to, since a controller can log at any time. So a lower need leaves the higher ones' planned hours firm, with one quarter hour's energy in hand for each rank. If readings only ever came as a quarter hour begins, it could wake that much lower.
 - **Should a plan count on sun in the quarter hour that's under way?** It counts on none, since the reading may already include it. Any sun beyond what was counted on can wake the relay earlier, and so cost a later sunshine window of the same need or a lower one.
 
@@ -27,7 +26,9 @@
 - A window that's under way starts in 0 seconds, and only what's left of it counts.
 - A new reading counts within five seconds. The config is read only at startup.
 - An old reading is charged for all that the relay may have used since, with no credit for sun. It's good until the end of the days that were planned from it, even if the log disappears while the server runs. After that there's no plan, so nothing later is marked firm.
-- A line of the log is skipped if it's damaged, unfinished or over the capacity. The latest reading is the last in the file that isn't dated in the future. Future-dated lines after it can lower the level, but not raise it.
+- A line of the log is skipped if it's damaged, unfinished or over the capacity.
+- The latest reading is the last in the file. If it's dated after the file was written, it counts as taken when that was, give or take two seconds. The server warns of a date that's more than a quarter hour from the file's time.
+- If the file itself is dated in the future, the latest reading is the last that isn't. The lines after it can lower the level, but not raise it.
 - Whenever the problems with the log change, the server prints all that it then has, including that there's no plan.
 - Only the last MiB of the log is read, which holds three days at one line every ten seconds. An hour with no recent readings is forecast to have no sun.
 - The time zone is a fixed offset, with no daylight saving.

@@ -474,6 +474,25 @@ test "a fast clock doesn't cut a firm window short" {
   })
 }
 
+test "the operator is told of a clock that's off by more than a quarter hour" {
+  (skew, is_told) = each((-16m, true), (-14m, false), (14m, false), (16m, true))
+  with_server(always, () => {
+    since = checkpoint()
+    append_level(200, skew)
+    expect is_told_on() and since.was_logged("controller's clock") == is_told
+  })
+}
+
+test "a log that's dated in the future isn't taken for a fresh one" {
+  with_server(always, () => {
+    append_level(200)
+    move_clock(-24h)
+    expect ask(0) == ["no plan"]
+    move_clock(24h)
+    expect ask(15)[0] == "07T09:00 135 F"
+  })
+}
+
 // Runs a relay that obeys the server. Its controller's clock is off by one of `skews`, and is set
 // to another now and then. The log stops for good at some time, though it may still get junk.
 fn keeps_its_word(seed: u16, skews: [Duration]) {

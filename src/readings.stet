@@ -18,21 +18,26 @@ pub data Reading {
 
 pub data History { readings: List<Reading>, bad_lines: Size }
 
+// The end of the log, and when the file was last written.
+pub data Tail { history: History, modified: Moment }
+
 // What the plan needs from the log.
 pub data Outlook { latest: Reading, sun_by_hour: [Energy; 24] }
 
-pub fn load(path: Path, capacity: Energy) -> History {
+pub fn load(path: Path, capacity: Energy) -> Tail {
   claim if succeeds {
-    every reading in result.readings { reading.level <= capacity }
+    every reading in result.history.readings { reading.level <= capacity }
   }
 
   file = io.open(path)
-  size = file.size()
+  stat = file.stat()
+  size = stat.size
   var tail = List.filled(min(size, tail_size), u8(0))
   tail.truncate(file.read_at(size - tail.size, edit tail))
 
   // The tail probably begins partway through a line.
-  parse(if size > tail_size { tail.cut('\n').1 else [] } else { tail }, capacity)
+  history = parse(if size > tail_size { tail.cut('\n').1 else [] } else { tail }, capacity)
+  Tail { history, modified: stat.modified.moment() }
 }
 
 // A power cut can leave a damaged line anywhere, so those are counted and skipped. A last line with
@@ -65,8 +70,8 @@ fn parse_line(line: [u8]) -> Reading? {
 fn parse_energy(digits: [u8]) -> Energy? { Energy.of(try digits.parse_digits(10)) }
 
 // The latest reading is the last in the log that isn't dated in the future, since that order stays
-// true when the controller's clock is corrected. If its clock is fast, the lines after that one are
-// really newer, so they can lower the level, though not raise it.
+// true when the controller's clock is corrected. Any lines after that one are really newer, so they
+// can lower the level, though not raise it.
 pub fn History.outlook(self, now: Moment, offset: UtcOffset) -> Outlook? {
   claim (result is none) == every reading in @readings { reading.at > now }
   claim if result is some(outlook) {

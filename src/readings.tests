@@ -86,7 +86,7 @@ test "the forecast goes by the village's own clock" (zone: Zone, rates: List<(Ho
 test "only the end of a long log is read" with Fs, Disk, FileInfo, FileControl = FakeDisk.new() {
   line = "2027-01-07T05:00:00Z 300 0\n"
   io.save("log", "{line.repeat(40_000)}2027-01-07T06:00:00Z 400 0\n")
-  history = load("log", 1000)
+  history = load("log", 1000).history
   expect history.bad_lines == 0 and history.readings.size == tail_size / line.size
   expect history.readings.last()?.level == 400
 }

@@ -3,18 +3,19 @@
 import ./calendar
 import ./planner { Plan, Village }
 import ./readings { Outlook }
+import ./tracker { Tracker }
 
 const max_age = 5s
 
 pub type Snapshot {
   village: Frozen<Village>,
   made: (MonotonicTime, Int)? = none,  // when, and in which slot
-  outlook: Outlook? = none,
+  tracker: Tracker = Tracker(),
   problems: List<Text> = [],
   pub readonly plan: Plan? = none,
 }
-  claim if @made is some((_, slot)) { is_current(@village, @outlook, slot, @plan) }
-  claim if @outlook is some(seen) { seen.latest.level <= @village.battery.capacity }
+  claim if @made is some((_, slot)) { is_current(@village, @tracker.outlook, slot, @plan) }
+  claim @tracker.fits(@village)
 
 pub fn Snapshot.new(take village: Village) -> Snapshot { Snapshot { village: Frozen.of(village) } }
 
@@ -25,30 +26,30 @@ pub fn Snapshot.is_fresh(self, now: Moment) -> Bool {
   slot == calendar.slot_at(now, @village.offset) and Clock.monotonic() - at < max_age
 }
 
-// If the log has nothing to offer, as when it's just been rotated, the last outlook stays in use
-// until it's too old.
+// If the log can't be read, the last outlook stays in use until it's too old.
 pub fn Snapshot.refreshed(self, log: Path, now: Moment) -> Snapshot {
   claim result.is_for(now) and identical(result.village, @village)
   claim readings.load(log, _) called
-  claim every readings.load(_, _) returned history {
-    result.outlook == (history.outlook(now, @village.offset) else @outlook)
+  claim every readings.load(_, _) returned tail {
+    result.tracker == @tracker.after(@village, tail, now)
   }
 
-  claim if not readings.load returned _ { result.outlook == @outlook }
+  claim if not readings.load returned _ { result.tracker == @tracker }
 
   village = @village
-  var outlook = @outlook, problems = List<Text>()
+  var tracked = @tracker, problems = List<Text>()
   {
-    history = readings.load(log, village.battery.capacity)
-    outlook = history.outlook(now, village.offset) else outlook
-    if history.bad_lines > 0 {
+    tail = readings.load(log, village.battery.capacity)
+    tracked = tracked.after(village, tail, now)
+    if tail.history.bad_lines > 0 {
       problems.push("skipping lines that are damaged or over the capacity")
     }
   } catch e {
     problems.push("{e}")
   }
 
-  plan = if outlook is some(seen) { planner.plan(village, seen, now) } else { none }
+  if tracked.clocks_disagree() { problems.push("the controller's clock seems to be wrong") }
+  plan = if tracked.outlook is some(seen) { planner.plan(village, seen, now) } else { none }
   if plan is none { problems.push("there's no recent one") }
 
   // Logging only the changes keeps callers from filling the disk.
@@ -59,7 +60,7 @@ pub fn Snapshot.refreshed(self, log: Path, now: Moment) -> Snapshot {
   Snapshot {
     village,
     made: (Clock.monotonic(), calendar.slot_at(now, village.offset)),
-    outlook,
+    tracker: tracked,
     problems,
     plan,
   }
@@ -69,7 +70,7 @@ pub fn Snapshot.refreshed(self, log: Path, now: Moment) -> Snapshot {
 
 // Its plan is the one for its outlook, and begins with the slot that `now` is in.
 pub spec fn Snapshot.is_for(self, now: Moment) -> Bool {
-  is_current(@village, @outlook, calendar.slot_at(now, @village.offset), @plan)
+  is_current(@village, @tracker.outlook, calendar.slot_at(now, @village.offset), @plan)
 }
 
 spec fn is_current(village: Village, outlook: Outlook?, slot: Int, plan: Plan?) -> Bool {

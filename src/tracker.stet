@@ -1,0 +1,72 @@
+// Follows the log from one look to the next, and decides which reading to plan from. The
+// controller's clock may be wrong, but the file's own time comes from the server's.
+import ./planner { Village }
+import ./readings { History, Outlook, Reading, Tail }
+
+// A file's time can be this much earlier than its last write, as on a FAT disk.
+const disk_tick = 2s
+
+// The log's last reading, as the controller dated it, and a time by which it had been written.
+data Sighting { line: Reading, written: Moment }
+
+pub type Tracker { last: Sighting? = none, pub readonly outlook: Outlook? = none }
+
+pub fn Tracker.new() -> Tracker { Tracker {} }
+
+// If the log has nothing to offer, as when it's just been rotated, the outlook stays as it was.
+pub fn Tracker.after(self, village: Village, tail: Tail, now: Moment) -> Tracker {
+  proved require @fits(village)
+  proved require every reading in tail.history.readings {
+    reading.level <= village.battery.capacity
+  }
+
+  claim result.fits(village)
+  claim if tail.history.readings.is_empty() { result.outlook == @outlook }
+
+  // A new line counts at once, and never as newer than it is, however fast the clock that dated it.
+  claim if @new_line(tail) is some(line) and tail.modified <= now {
+    result.outlook is some(seen)
+      and seen.latest.level == line.level
+      and min(line.at, tail.modified) <= seen.latest.at <= min(line.at, now)
+      and seen.latest.at <= tail.modified + 2s
+  }
+
+  // Nor does it grow newer later, even if junk is added to the file.
+  claim if @last is some(known) and tail.history.readings.last() == known.line {
+    result.last == known
+      and if known.written <= now {
+        result.outlook is some(seen) and seen.latest.at <= known.written
+      }
+  }
+
+  line = tail.history.readings.last() else return self
+  last = if @last is some(known) and known.line == line { known } else { sight(line, tail, now) }
+  var history: History = tail.history
+  history.readings[history.readings.size - 1].at = min(line.at, last.written)
+  Tracker { last, outlook: history.outlook(now, village.offset) else @outlook }
+}
+
+// A file that's dated in the future tells us nothing of how old its last line is.
+fn sight(line: Reading, tail: Tail, now: Moment) -> Sighting {
+  written = tail.modified + disk_tick
+  Sighting {
+    line,
+    written: if tail.modified <= now + disk_tick { min(written, now) } else { written },
+  }
+}
+
+// The last line's date is more than a quarter hour from when it was written.
+pub fn Tracker.clocks_disagree(self) -> Bool {
+  @last is some(known) and not known.written - 15m <= known.line.at <= known.written + 15m
+}
+
+// ## The terms that the claims use
+
+pub spec fn Tracker.fits(self, village: Village) -> Bool {
+  if @outlook is some(seen) { seen.latest.level <= village.battery.capacity } else { true }
+}
+
+// The log's last reading, unless it was also the last at the previous look.
+spec fn Tracker.new_line(self, tail: Tail) -> Reading? {
+  if tail.history.readings.last() == @last?.line { none } else { tail.history.readings.last() }
+}
