@@ -474,6 +474,16 @@ test "a fast clock doesn't cut a firm window short" {
   })
 }
 
+test "a clock that's set back doesn't turn the relay off in a firm window" {
+  with_server(always, () => {
+    append_level(200)
+    expect ask(15)[0] == "07T09:00 135 F"
+    move_clock(1h)
+    append_level(160, skew: each(-3h, -24h * 365 * 27))
+    expect ask(15) == ["07T10:00 75 F", "07T11:15 15 S"]
+  })
+}
+
 test "the operator is told of a clock that's off by more than a quarter hour" {
   (skew, is_told) = each((-16m, true), (-14m, false), (14m, false), (16m, true))
   with_server(always, () => {
