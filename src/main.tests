@@ -545,3 +545,8 @@ test "the reserve and firm windows are kept, however fast the controller's clock
   set_time_limit(120s)
   keeps_its_word(seed, [0s, 1s, 20s, 10m, 1h, 345m, 24h * 365])
 }
+
+test "they're also kept if its clock is slow, or is reset" (seed: u16) {
+  set_time_limit(120s)
+  keeps_its_word(seed, [0s, 10m, 345m, -1s, -20s, -10m, -1h, -345m, -24h, -24h * 365 * 27])
+}
