@@ -28,6 +28,7 @@
 - An old reading is charged for all that the relay may have used since, with no credit for sun. It's good until the end of the days that were planned from it, even if the log disappears while the server runs. After that there's no plan, so nothing later is marked firm.
 - A line of the log is skipped if it's damaged, unfinished or over the capacity.
 - The latest reading is the last in the file. If it's dated after the file was written, it counts as taken when that was, give or take two seconds. The server warns of a date that's more than a quarter hour from the file's time.
+- A line that's dated before the quarter hour in which it was written may come from a slow clock. The reading in use stays, unless it has expired, or the line leaves at least as much for at least as long, or shows a level that's lower than the relay's costs could explain.
 - If the file itself is dated in the future, the latest reading is the last that isn't. The lines after it can lower the level, but not raise it.
 - Whenever the problems with the log change, the server prints all that it then has, including that there's no plan.
 - Only the last MiB of the log is read, which holds three days at one line every ten seconds. An hour with no recent readings is forecast to have no sun.

@@ -484,6 +484,41 @@ test "a clock that's set back doesn't turn the relay off in a firm window" {
   })
 }
 
+test "a line that shows an unexpected drain counts, whatever its date" {
+  (skew, expected) = each((-15m, "07T10:00 30 F"), (-24h * 365, "no plan"))
+  with_server(always, () => {
+    append_level(200)
+    expect is_told_on()
+    move_clock(1h)
+    append_level(149, skew)
+    expect ask(15)[0] == expected
+  })
+}
+
+test "a slow clock's reading counts if it leaves more than the one in use" {
+  with_server(always, () => {
+    append_level(200)
+    expect is_told_on()
+    move_clock(1h)
+    append_level(300, skew: -15m)
+    expect ask(15)[0] == "07T10:00 270 F"
+  })
+}
+
+test "a slow clock's reading takes over when the one in use expires" {
+  with_server(always, () => {
+    append_level(200)
+    expect is_told_on()
+    move_clock(38h)
+    append_level(95, skew: -15m)
+    expect ask(0).is_empty()
+    move_clock(1h)
+    expect ask(0).is_empty()
+    move_clock(24h)
+    expect ask(0) == ["no plan"]
+  })
+}
+
 test "the operator is told of a clock that's off by more than a quarter hour" {
   (skew, is_told) = each((-16m, true), (-14m, false), (14m, false), (16m, true))
   with_server(always, () => {

@@ -213,6 +213,40 @@ pub fn Village.can_ever_wake_for(self, rank: Rank) -> Bool {
   false
 }
 
+// Chooses between the reading that's in use and a newer one, which arrived in `slot` with an
+// earlier date. If its clock is slow, it would be charged for slots that it has already paid for.
+pub fn Village.better_reading(self, held: Reading, late: Reading, slot: Int) -> Reading {
+  claim result == held or result == late
+
+  // It takes back nothing that was promised, unless something else has drained the battery.
+  claim if @is_consistent(held, late, slot) {
+    every later in slot..@end_of_plan(calendar.slot_at(held.at, @offset)) {
+      @is_good_for(result, later) and @least_level(result, later) >= @least_level(held, later)
+    }
+  } else {
+    result == late
+  }
+
+  // Good news isn't ignored.
+  claim if held.at <= late.at
+      and @is_good_for(late, slot)
+      and @least_level(late, slot) >= @least_level(held, slot) {
+    result == late
+  }
+
+  least = @level_at(slot, held) else return late
+  if late.level < least - @battery.awake_cost { return late }
+  level = @level_at(slot, late) else return held
+  if level < least or @expiry(late) < @expiry(held) { return held }
+  prove every later in slot..@expiry(held) {
+    @least_level(late, later) >= @least_level(held, later)
+  } by {
+    stays_ahead(self, held, late, slot, later)
+  }
+
+  late
+}
+
 // The cushion keeps the highest need's slots firm when a lower need is served. It's the slot's cost
 // that a firm slot has in hand, and sleep on the days that later plans will add.
 fn budget(battery: Battery, days_ahead: DaysAhead) -> Budget {
@@ -238,7 +272,7 @@ fn Village.wake_level(self, slot: Int) -> Int? {
 
 // The first slot that a reading is too old for. It's good for as long as the plan that was made
 // when it was taken, so firm windows are kept even if the log stops.
-fn Village.expiry(self, reading: Reading) -> Int {
+pub fn Village.expiry(self, reading: Reading) -> Int {
   read_in = calendar.slot_at(reading.at, @offset)
   read_in + @slots_planned(read_in)
 }
@@ -332,6 +366,12 @@ pub spec fn Village.least_level(self, reading: Reading, slot: Int) -> Energy {
 
   if slot <= calendar.slot_at(reading.at, @offset) { return reading.level }
   firmness.worst_after(@battery, @least_level(reading, slot - 1), @needed_for(slot - 1))
+}
+
+// The earlier reading is still good, and the other's level could have followed from it by the end
+// of the slot.
+pub spec fn Village.is_consistent(self, earlier: Reading, other: Reading, slot: Int) -> Bool {
+  @is_good_for(earlier, slot) and other.level >= @least_level(earlier, slot) - @battery.awake_cost
 }
 
 // Even that level would wake the relay, with the slot's cost in hand.

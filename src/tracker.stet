@@ -1,5 +1,6 @@
 // Follows the log from one look to the next, and decides which reading to plan from. The
 // controller's clock may be wrong, but the file's own time comes from the server's.
+import ./calendar
 import ./planner { Village }
 import ./readings { History, Outlook, Reading, Tail }
 
@@ -23,19 +24,35 @@ pub fn Tracker.after(self, village: Village, tail: Tail, now: Moment) -> Tracker
   claim result.fits(village)
   claim if tail.history.readings.is_empty() { result.outlook == @outlook }
 
-  // A new line counts at once, and never as newer than it is, however fast the clock that dated it.
+  // A new line never counts as newer than it is, however fast the clock that dated it. It counts at
+  // once, unless it's dated before the slot in which it was written.
   claim if @new_line(tail) is some(line) and tail.modified <= now {
     result.outlook is some(seen)
-      and seen.latest.level == line.level
-      and min(line.at, tail.modified) <= seen.latest.at <= min(line.at, now)
-      and seen.latest.at <= tail.modified + 2s
+      and (is_dated_fairly(seen.latest, line, tail.modified, now)
+        or (seen.latest == @outlook?.latest
+          and calendar.slot_at(line.at, village.offset)
+            < calendar.slot_at(min(tail.modified + 2s, now), village.offset)))
   }
 
-  // Nor does it grow newer later, even if junk is added to the file.
+  // However slow that clock, a plausible line takes back nothing that was promised.
+  claim if @new_line(tail) is some(line) and tail.modified <= now and @outlook is some(held) {
+    slot = calendar.slot_at(min(tail.modified + 2s, now), village.offset)
+    if calendar.slot_at(line.at, village.offset) < slot
+        and village.is_consistent(held.latest, line, slot) {
+      result.outlook is some(seen)
+        and every later in calendar.slot_at(now, village.offset)..village.expiry(held.latest) {
+          village.is_good_for(seen.latest, later)
+            and village.least_level(seen.latest, later) >= village.least_level(held.latest, later)
+        }
+    }
+  }
+
+  // A line doesn't grow newer, even if junk is added to the file.
   claim if @last is some(known) and tail.history.readings.last() == known.line {
     result.last == known
       and if known.written <= now {
-        result.outlook is some(seen) and seen.latest.at <= known.written
+        result.outlook is some(seen)
+          and (seen.latest.at <= known.written or seen.latest == @outlook?.latest)
       }
   }
 
@@ -43,7 +60,17 @@ pub fn Tracker.after(self, village: Village, tail: Tail, now: Moment) -> Tracker
   last = if @last is some(known) and known.line == line { known } else { sight(line, tail, now) }
   var history: History = tail.history
   history.readings[history.readings.size - 1].at = min(line.at, last.written)
-  Tracker { last, outlook: history.outlook(now, village.offset) else @outlook }
+  var outlook = history.outlook(now, village.offset) else return Tracker { last, outlook: @outlook }
+
+  arrived_in = calendar.slot_at(last.written, village.offset)
+  is_late = last.written <= now and calendar.slot_at(line.at, village.offset) < arrived_in
+  if is_late
+      and @outlook is some(held)
+      and calendar.slot_at(now, village.offset) < village.expiry(held.latest) {
+    outlook.latest = village.better_reading(held.latest, outlook.latest, arrived_in)
+  }
+
+  Tracker { last, outlook }
 }
 
 // A file that's dated in the future tells us nothing of how old its last line is.
@@ -64,6 +91,12 @@ pub fn Tracker.clocks_disagree(self) -> Bool {
 
 pub spec fn Tracker.fits(self, village: Village) -> Bool {
   if @outlook is some(seen) { seen.latest.level <= village.battery.capacity } else { true }
+}
+
+// It has the line's level. It has its date too, unless the line had been written before then.
+spec fn is_dated_fairly(reading: Reading, line: Reading, modified: Moment, now: Moment) -> Bool {
+  reading.level == line.level
+    and min(line.at, modified) <= reading.at <= min(line.at, min(modified + 2s, now))
 }
 
 // The log's last reading, unless it was also the last at the previous look.
