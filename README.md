@@ -65,7 +65,7 @@ These hold for any village, reading and forecast.
 
 - **There is one** exactly when the latest reading hasn't expired, and making it can't panic.
 - **The reserve.** Once a plan wakes the relay, its level never falls below the reserve. It never does at all, if the relay could sleep through the plan in the dark.
-- **Firm fits.** If anything is firm, the battery can pay for all of the firm quarter hours, and for sleep in the rest, with no sunshine and without using the reserve. A planned quarter hour is firm exactly when the worst weather would leave enough to wake for it, with its cost in hand, and the reading will still be good.
+- **Firm fits.** If anything is firm, the battery can pay for all of the firm quarter hours, and for sleep in the rest, with no sunshine and without using the reserve. A planned quarter hour is firm exactly when the worst case would leave enough to wake for it, with its cost in hand, and the reading will still be good. That case supposes that sun could wake the relay for any needed quarter hour, even at night or for a need that a full battery can't serve.
 - **Priority.** Each quarter hour counts as the highest need that wants it. From the same level, adding, moving or removing lower needs doesn't change which quarter hours of a plan the higher needs get. And a needed quarter hour is left off only when the rule at the top, with the cushion and the energy in hand that NOTES.md gives, calls for it.
 - **Needs that can't be served.** A need counts as one exactly when a full battery wouldn't wake the relay for any of its quarter hours, and then no plan wakes for it.
 

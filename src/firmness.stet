@@ -12,6 +12,16 @@ pub type Mark = off | sunshine | firm
 // darkness isn't always the worst case: a little sun can wake the relay, and cost more than it
 // gave.
 pub fn worst_after(battery: Battery, level: Energy, wake_level: Int?) -> Energy {
+  // No start leaves less, and some start leaves just that. It may be one that's over the capacity.
+  claim every start: Int {
+    if start >= level { left_after(battery, start, wake_level) >= result }
+  }
+
+  claim result == left_after(battery, level, wake_level)
+    or (wake_level is some(needed)
+      and needed > level
+      and result == left_after(battery, needed, wake_level))
+
   asleep = level - battery.asleep_cost
   awake = max(level, wake_level else return max(asleep, 0)) - battery.awake_cost
   max(min(asleep, awake), 0)
@@ -110,6 +120,12 @@ proof fn never_worse(
 
 pub spec fn firm_cost(battery: Battery, marks: [Mark]) -> Int {
   marks.sum(each => if each is :firm { battery.awake_cost } else { battery.asleep_cost })
+}
+
+// What a slot with no sun leaves, if the relay wakes for it when it should.
+spec fn left_after(battery: Battery, start: Int, wake_level: Int?) -> Int {
+  wakes = wake_level is some(needed) and start >= needed
+  max(start - if wakes { battery.awake_cost } else { battery.asleep_cost }, 0)
 }
 
 pub spec fn worst_at(battery: Battery, level: Energy, wake_levels: [Int?], at: Int) -> Energy {
