@@ -1,5 +1,5 @@
 // Tries the built server on real sockets, with the longest plan, the largest energies, the most
-// ranks, a long log and a flood of junk.
+// ranks, a long log, a flood of junk and a fast clock.
 import exec
 import io
 import net
@@ -128,6 +128,11 @@ fn try_server(village: Str, log: Str) {
   }
 
   if ask(socket, 0xffff, 0xffff) != ['W', '+', 0xff, 0xff] { panic("wrong reply after the flood") }
+
+  // A real file's time dates this line, whose clock is fast.
+  io.save("readings.log", "{time.format(Clock.now() + 345m)} 0 0\n")
+  _ = tasks.sleep(5100ms)
+  if ask(socket, 5002, 0).size != 4 { panic("an empty battery was offered") }
 
   if exec.stop(server, :term, 10s) is not :exited(0) { panic("the server didn't stop cleanly") }
 }
