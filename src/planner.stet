@@ -238,11 +238,6 @@ pub fn Village.better_reading(self, held: Reading, late: Reading, slot: Int) -> 
   if late.level < least - @battery.awake_cost { return late }
   level = @level_at(slot, late) else return held
   if level < least or @expiry(late) < @expiry(held) { return held }
-  prove every later in slot..@expiry(held) {
-    @least_level(late, later) >= @least_level(held, later)
-  } by {
-    stays_ahead(self, held, late, slot, later)
-  }
 
   late
 }

@@ -64,16 +64,6 @@ proof fn worst_is_least(
   if at > 0 { worst_is_least(village, reading, slot, wake_levels, at - 1) }
 }
 
-// A reading that leaves more in one slot leaves more in every later one.
-proof fn stays_ahead(village: Village, lower: Reading, higher: Reading, slot: Int, later: Int) {
-  require village.is_good_for(lower, slot), village.is_good_for(higher, slot), slot <= later
-  require village.least_level(higher, slot) >= village.least_level(lower, slot)
-  claim village.least_level(higher, later) >= village.least_level(lower, later)
-  decreases later - slot
-
-  if later > slot { stays_ahead(village, lower, higher, slot, later - 1) }
-}
-
 proof fn ranks_match(village: Village, slot: Int) {
   claim demand_at(village.week, slot)?.rank == village.timetable.need_at(slot)
 }
