@@ -30,14 +30,14 @@ pub fn load(path: Path, capacity: Energy) -> Tail {
   }
 
   file = io.open(path)
-  stat = file.stat()
-  size = stat.size
+  size = file.size()
+  modified = file.stat().modified.moment()
   var tail = List.filled(min(size, tail_size), u8(0))
   tail.truncate(file.read_at(size - tail.size, edit tail))
 
   // The tail probably begins partway through a line.
   history = parse(if size > tail_size { tail.cut('\n').1 else [] } else { tail }, capacity)
-  Tail { history, modified: stat.modified.moment() }
+  Tail { history, modified }
 }
 
 // A power cut can leave a damaged line anywhere, so those are counted and skipped. A last line with
