@@ -1,6 +1,11 @@
 # Notes
 
 ## Open questions
+- **Does priority have to reach past the planned days?** It's taken not to. With the default of two days ahead, a full battery and no sun, an all-day lower need that starts on Thursday can leave a Monday clinic one of its eight quarter hours. With `days_ahead` at 7 it gets them all. The default could be 7, which leaves less for lower needs.
+- **May sleep take the planned level below the reserve?** It's taken to, since the relay can do no less than sleep, and a long enough dark spell then plans an empty battery. Keeping the reserve would take a way to cut the power altogether.
+- **When a line is dated before the log was written, which time is right?** The line's is taken to be, since the log may have been copied in late, and that protects the reserve. So a slow clock gets fewer hours. One that's been reset gets no plan once the last good reading expires, and a restart forgets that reading, which can cut a firm window short. Trusting the file's time would mend both, but would take a copied log for a fresh one.
+- **Should the server remember its reading across a restart?** It saves nothing. So if it restarts while the log is missing or empty, the relay is off until the next line, even in a firm window.
+- **Should the power switch have a port of its own?** It shares the phones' port, so a flood can delay its replies. Each takes about 0.1 ms with the longest plan.
 - **How should a window be offered if it comes after the latest reading expires?** That's the last planned day, when there has been no reading yet today. It can't be firm, since the relay sleeps once there's no plan. It's marked as dependent on sunshine, though what it needs is another reading. It could be left out instead, or a reading could last longer.
 - **Does priority have to hold when a reading comes partway through a quarter hour?** It's taken to, since a controller can log at any time. So a lower need leaves the higher ones' planned hours firm, with one quarter hour's energy in hand for each rank. If readings only ever came as a quarter hour begins, it could wake that much lower.
 - **Should a plan count on sun in the quarter hour that's under way?** It counts on none, since the reading may already include it. Any sun beyond what was counted on can wake the relay earlier, and so cost a later sunshine window of the same need or a lower one.
@@ -27,7 +32,7 @@
 - A new reading counts within five seconds. The config is read only at startup.
 - An old reading is charged for all that the relay may have used since, with no credit for sun. It's good until the end of the days that were planned from it, even if the log disappears while the server runs. After that there's no plan, so nothing later is marked firm.
 - A line of the log is skipped if it's damaged, unfinished or over the capacity.
-- The latest reading is the last in the file. If it's dated after the file was written, it counts as taken when that was, give or take two seconds. The server warns of a date that's more than a quarter hour from the file's time.
+- The latest reading is the last in the file. If it's dated after the file was written, it counts as taken when that was, give or take two seconds. It's dated when the server first sees it, so junk that's added later makes it newer only after a restart. The server warns of a date that's more than a quarter hour from the file's time.
 - A line that's dated before the quarter hour in which it was written may come from a slow clock. The reading in use stays, unless it has expired, or the line leaves at least as much for at least as long, or shows a level that's lower than the relay's costs could explain.
 - If the file itself is dated in the future, the latest reading is the last that isn't. The lines after it can lower the level, but not raise it.
 - Whenever the problems with the log change, the server prints all that it then has, including that there's no plan.

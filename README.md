@@ -44,6 +44,8 @@ The charge controller appends a line to a file, at least once a quarter hour for
 
 That's the time, the battery's level, and what the panel would add in a quarter hour at its present rate. The forecast for each hour of the day is its average over the last three days.
 
+The file's own time is used to check the controller's clock, so keep the log on a disk whose times come from the server's clock. If you copy it, keep its time, as `cp -p` does.
+
 ## The protocol
 
 Numbers are unsigned and big-endian. A phone that gets no reply asks again. Anything that isn't a request is ignored.
@@ -71,7 +73,8 @@ These hold for any village, reading and forecast.
 
 ### Of each reply
 
-- **It's from the right plan.** A request that the server handles is answered, to its sender, from a plan that begins with the quarter hour in which it's handled. That includes a plan that was cached. The plan's reading is the last that wasn't dated in the future when the log was read, lowered by any that follow it. If the log had none, it's the one from before.
+- **It's from the right plan.** A request that the server handles is answered, to its sender, from a plan that begins with the quarter hour in which it's handled. That includes a plan that was cached.
+- **It's from the right reading.** If the log has none, the one from before stays. Otherwise, so long as the file isn't dated in the future, a new last line counts at once, and is dated no more than two seconds after the file was written, however fast the controller's clock is. The exception is a line that's dated before the quarter hour in which it was written. That can't lower the level that's counted on, or bring its expiry forward, unless it shows less than the relay's costs could explain.
 - **Its bytes say what's planned.** Each window's start, length and mark are the plan's. It's at least as long as was asked, the relay is planned to be on for all of it, and a firm one is firm throughout. Times are in whole seconds, so a window's start and end can be given up to a second late.
 - **Nothing is missed.** The windows are in order, don't overlap and aren't cut short. Any time at which the connection would fit overlaps one of them, unless the reply is full and that time comes after them all, or after the first three if the fourth is firm. The first firm window is always there.
 - **The power switch** is told that a window starts in 0 seconds exactly when the plan has the relay on.
@@ -90,13 +93,15 @@ These are in [src/relay.stet](src/relay.stet). The first four hold in any weathe
 They assume these things, which the server can't check:
 
 - The relay is on only in a quarter hour in which it was told to be. It uses no more than its costs, and nothing else drains the battery.
-- Each reading is true, and dated by a clock that agrees with the server's. A clock that's fast or slow can cut a firm window short (see NOTES.md).
+- Each reading is true, and so is the date that the server gives it. What happens over time with a wrong clock in the controller is only tested.
 - The clock doesn't go back, the config stays the same, and the server never goes back to an older reading or loses its latest, as it would if it restarted with no log.
 
 ## What's only tested
 
 - Reading the config, parsing the log's lines, the forecast, and which day of the week a date is.
-- That the server keeps receiving datagrams, and that a new reading counts within five seconds.
+- That the server keeps receiving datagrams, keeps its reading from one to the next, and counts a new reading within five seconds.
+- That the reserve and firm windows are kept while the controller's clock is fast, slow or reset. NOTES.md has what a restart can then lose.
+- That the operator is told of each problem with the log.
 - That the warning at startup prints the needs that can't be served.
 - That the cushion is the size that NOTES.md gives, so that lower needs don't change which of the highest need's hours are firm.
 - That the whole program, from its config and log to its datagrams, behaves as the relay in the proofs does. One test runs it for days in any time zone. Others run the planner in drawn villages of every shape, up to seven days ahead.
