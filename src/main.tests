@@ -170,6 +170,7 @@ data Spell { log: LogState, is_silent: Bool }
 
 // Each spell begins three days after the last, so an earlier reading has expired by then.
 test "the operator's latest report names every problem, and no others" (spells: [Spell; 4]) {
+  set_time_limit(120s)
   with_server(() => {
     since = checkpoint()
     for spell in spells {
