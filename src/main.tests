@@ -586,3 +586,45 @@ test "they're also kept if its clock is slow, or is reset" (seed: u16) {
   set_time_limit(120s)
   keeps_its_word(seed, [0s, 10m, 345m, -1s, -20s, -10m, -1h, -345m, -24h, -24h * 365 * 27])
 }
+
+// ## A village with a weekly clinic, and a lower need that wants the relay all day
+
+const weekly_clinic = `
+  {
+    "utc_offset_minutes": 0,
+    "battery": { "capacity": 10000, "reserve": 1000, "awake_cost": 100, "asleep_cost": 1 },
+    "needs": [
+      { "name": "clinic", "times": [{ "from": "09:00", "to": "11:00", "days": ["mon"] }] },
+      { "name": "anything", "times": [{ "from": "00:00", "to": "24:00" }] }
+    ]
+  }
+  `
+
+// Returns each window's seconds until it starts, its minutes and its mark.
+fn windows_for(minutes: u16) -> List<(Int, Int, Char)> {
+  reply = send(request(7, minutes))
+  expect reply.starts_with(['W', '+', 0, 7])
+  reply[4..].chunks(7).map(window => {
+    (some(seconds), some(length)) = (window.be32(0), window.be16(4)) else panic("it's cut short")
+    (Int(seconds), Int(length), Char(window[6]))
+  })
+}
+
+test "an all-day need on Thursday leaves Monday's clinic all of its hours" {
+  with_server(weekly_clinic, "00:00:00.001Z", () => {
+    (midnight, clinic_opens) = (Clock.now(), 4 * 96 + 9 * 4)
+    var level = 10_000, clinic_marks = "", other_slots = 0
+    for slot in 0..5 * 96 {
+      move_clock(midnight + 15m * slot - Clock.now())
+      log_level(level)
+      if windows_for(15).first() is some((0, _, mark)) {
+        level -= 100
+        if 0 <= slot - clinic_opens < 8 { clinic_marks.push_char(mark) } else { other_slots += 1 }
+      } else {
+        level -= 1
+      }
+    }
+
+    expect (clinic_marks, other_slots) == ("FFFFFFFF", 75)
+  })
+}
