@@ -12,6 +12,9 @@ pub type UtcOffset = Int
 // How many whole days are planned after the rest of today.
 pub type DaysAhead = Int where 1 <= it <= 7
 
+// A number of whole days after the rest of today, up to the most that can be protected.
+pub type Days = Int where 1 <= it <= 14
+
 pub type Weekday = sun | mon | tue | wed | thu | fri | sat
 
 pub fn slot_at(moment: Moment, offset: UtcOffset) -> Int {

@@ -238,6 +238,11 @@ test "a bad config stops the server from starting, and says why" {
     (`"reserve": 100`, `"reserv": 100`, "reserv"),
     (`"asleep_cost": 0`, `"asleep_cost": 11`, "more than awake_cost"),
     (`"days_ahead": 1`, `"days_ahead": 8`, "days_ahead"),
+    (`"days_ahead": 1`, `"protect_days": 0`, "protect_days"),
+    (`"days_ahead": 1`, `"protect_days": 15`, "protect_days"),
+    (`"days_ahead": 1`, `"protect_days": 2.5`, "protect_days"),
+    (`"days_ahead": 1`, `"protect_days": "7"`, "protect_days"),
+    (`"days_ahead": 1`, `"protect_days": null`, "protect_days"),
     (`"days_ahead": 1`, `"utc_offset_minutes": 350`, "time zone"),
     ("14:00", "14:10", "quarter hour"),
     ("14:00", "15:00", "can't end when it begins"),

@@ -1,6 +1,6 @@
 // Makes the plan for the coming days, from the village's needs and the latest readings.
 import ./battery { Battery, Energy }
-import ./calendar { DaysAhead, UtcOffset, slots_per_day, slots_per_week }
+import ./calendar { Days, DaysAhead, UtcOffset, slots_per_day, slots_per_week }
 import ./firmness { Mark, firm_cost, worst_at }
 import ./priority { Budget, Demand, demand_at, is_weekly, outranks, plan_of }
 import ./rationing { Step, follows_rule, lowest_point }
@@ -14,6 +14,7 @@ pub type Village {
   pub readonly timetable: Timetable,
   pub readonly offset: UtcOffset,
   pub readonly days_ahead: DaysAhead,
+  pub readonly protect_days: Days,
   week: List<Demand?>,  // worked out from the rest
 }
   claim is_weekly(budget(@battery, @days_ahead), @timetable, @days_ahead, @week)
@@ -23,9 +24,10 @@ pub fn Village.new(
   take timetable: Timetable,
   offset: UtcOffset,
   days_ahead: DaysAhead,
+  protect_days: Days,
 ) -> Village {
   week = priority.weekly_demands(budget(battery, days_ahead), timetable, days_ahead)
-  Village { battery, timetable, offset, days_ahead, week }
+  Village { battery, timetable, offset, days_ahead, protect_days, week }
 }
 
 // The lists have an item for each slot, beginning with the one that's under way.

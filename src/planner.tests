@@ -8,10 +8,10 @@ fn daily(from: Str, to: Str) -> Need {
 }
 
 // Plans today and tomorrow. Clinic calls cost 40 a day, lessons 80 and family calls 40.
-fn village(asleep_cost: Energy = 0, days_ahead: DaysAhead = 1) -> Village {
+fn village(asleep_cost: Energy = 0, days_ahead: DaysAhead = 1, protect_days: Days = 1) -> Village {
   battery = Battery { capacity: 1000, reserve: 100, awake_cost: 10, asleep_cost }
   needs = [daily("14:00", "15:00"), daily("10:00", "12:00"), daily("06:00", "07:00")]
-  Village(battery, Timetable(needs), 0, days_ahead)
+  Village(battery, Timetable(needs), 0, days_ahead, protect_days)
 }
 
 fn start_of(slot: Int) -> Moment { Moment.from_seconds(slot * 900) }
@@ -116,9 +116,10 @@ test "lower needs don't change which of the top need's slots are firm" (
   sun: Little,
   slot: u8,
   days_ahead: DaysAhead,
+  protect_days: Days,
 ) {
-  all = village(asleep_cost, days_ahead)
-  clinic = Village(all.battery, Timetable([daily("14:00", "15:00")]), 0, days_ahead)
+  all = village(asleep_cost, days_ahead, protect_days)
+  clinic = Village(all.battery, Timetable([daily("14:00", "15:00")]), 0, days_ahead, protect_days)
   [some(shared), some(alone)] = [all, clinic].map(
     each => plan(each, outlook(slot, level, sun), start_of(slot))
   ) else panic("the reading is fresh")
@@ -140,10 +141,11 @@ fn random_village(edit rng: random.Rng) -> Village {
   }
 
   days_ahead: DaysAhead = 1 + rng.below(if rng.below(2) == 0 { 2 } else { 7 })
+  protect_days: Days = 1 + rng.below(if rng.below(2) == 0 { 4 } else { 14 })
   (reserve, awake_cost) = (rng.below(200), 2 + rng.below(19))
   capacity = reserve + rng.below(150 * awake_cost * days_ahead)
   battery = Battery { capacity, reserve, awake_cost, asleep_cost: rng.below(2 + awake_cost / 10) }
-  Village(battery, Timetable(needs), 15 * rng.below(105) - 720, days_ahead)
+  Village(battery, Timetable(needs), 15 * rng.below(105) - 720, days_ahead, protect_days)
 }
 
 fn random_period(edit rng: random.Rng) -> Period {
@@ -319,6 +321,6 @@ test "the most ranks, with the largest costs and the longest plan, don't overflo
 
   most: Energy = 1_000_000_000_000
   battery = Battery { capacity: most, reserve: most, awake_cost: most, asleep_cost: most }
-  here = Village(battery, Timetable(needs), 0, 7)
+  here = Village(battery, Timetable(needs), 0, 7, 14)
   expect plan(here, outlook(0, most), start_of(0))?.marks.all(mark => mark is :off) == true
 }
