@@ -345,6 +345,11 @@ pub spec fn Village.end_of_plan(self, slot: Int) -> Int {
   (slot.floor_div(96) + 1 + @days_ahead) * 96
 }
 
+// The midnight that ends the days that are protected during `slot`.
+pub spec fn Village.end_of_protection(self, slot: Int) -> Int {
+  (slot.floor_div(96) + 1 + @protect_days) * 96
+}
+
 pub spec fn Village.is_good_for(self, reading: Reading, slot: Int) -> Bool {
   read_in = calendar.slot_at(reading.at, @offset)
   read_in <= slot < @end_of_plan(read_in)

@@ -203,7 +203,7 @@ test "in the weather that a plan counted on, the relay does just what was planne
 }
 
 // The battery may be read as a slot begins, and again as it ends. The relay obeys each new plan.
-test "once the relay wakes for a need, it's on all through the planned slots of higher ones" (
+test "once the relay wakes for a need, higher ones get all their planned and protected slots" (
   seed: u32,
 ) {
   set_time_limit(120s)
@@ -212,13 +212,17 @@ test "once the relay wakes for a need, it's on all through the planned slots of 
   (start, forecast, brightest) = (rng.below(672), random_forecast(edit rng, 24), rng.below(4))
   var level = rng.below(here.battery.capacity + 1)
   var seen = read_at(here.time_in(start), level, forecast), owed = Set<Int>()
-  for slot in start..start + (here.days_ahead + 3) * 96 {
+  for slot in start..start + (max(here.days_ahead, here.protect_days) + 3) * 96 {
     if rng.below(2) == 0 { seen = read_at(here.time_in(slot), level, forecast) }
     made = plan(here, seen, here.time_in(slot)) else panic("the reading is recent")
     is_on = made.marks[0] is not :off
     if is_on and here.timetable.need_at(slot) is some(rank) {
       for later in slot..slot + made.marks.size {
         if here.timetable.need_at(later) is some(other) and other < rank { owed.add(later) }
+      }
+
+      for later in slot..(slot / 96 + 1 + here.protect_days) * 96 {
+        if rank > 0 and here.timetable.need_at(later) == 0 { owed.add(later) }
       }
     }
 

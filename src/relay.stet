@@ -95,6 +95,18 @@ pub proof fn higher_needs_keep_their_hours(
   sure_slots_come(village, run, waking, later)
 }
 
+// Once the relay wakes for a lower need, it's on all through each of the highest need's slots in
+// the protected days, so long as readings keep coming.
+pub proof fn highest_need_is_protected(village: Village, run: Run, waking: Answer, later: Answer) {
+  require could_happen(village, run), are_in_turn(village, run, waking, later), waking.is_on()
+  require village.timetable.need_at(slot_of(village, waking.now)) != 0
+  require village.timetable.need_at(slot_of(village, later.now)) == 0
+  require slot_of(village, later.now) < village.end_of_protection(slot_of(village, waking.now))
+  claim if village.is_good_for(later.outlook.latest, slot_of(village, later.now)) { later.is_on() }
+
+  sure_slots_come(village, run, waking, later)
+}
+
 // If all goes as a plan counted on, the relay is on for exactly the slots that were planned.
 pub proof fn plans_come_true(village: Village, first: Plan, answers: [Answer], at: Size) {
   require goes_as_counted_on(village, first, answers), at < answers.size
