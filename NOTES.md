@@ -1,7 +1,6 @@
 # Notes
 
 ## Open questions
-- **Does priority have to reach past the planned days?** It's taken not to. With the default of two days ahead, a full battery and no sun, an all-day lower need that starts on Thursday can leave a Monday clinic one of its eight quarter hours. With `days_ahead` at 7 it gets them all. The default could be 7, which leaves less for lower needs.
 - **May sleep take the planned level below the reserve?** It's taken to, since the relay can do no less than sleep, and a long enough dark spell then plans an empty battery. Keeping the reserve would take a way to cut the power altogether.
 - **When a line is dated before the log was written, which time is right?** The line's is taken to be, since the log may have been copied in late, and that protects the reserve. So a slow clock gets fewer hours. One that's been reset gets no plan once the last good reading expires, and a restart forgets that reading, which can cut a firm window short. Trusting the file's time would mend both, but would take a copied log for a fresh one.
 - **Should the server remember its reading across a restart?** It saves nothing. So if it restarts while the log is missing or empty, the relay is off until the next line, even in a firm window.
@@ -19,11 +18,13 @@
 6. Nobody can use the relay to flood someone else: a reply is never larger than its request, and a reply is never answered.
 7. If the sun and the relay's use are what the plan counted on, and the battery is read as each quarter hour begins, the relay is on for exactly what was planned. So every window that I was offered comes, whole.
 8. A need that even a full battery wouldn't wake the relay for is never offered, and the warning at startup names exactly those needs.
+9. Waking for a lower need never costs the highest need an hour in the protected days, whatever the weather, so long as readings keep coming.
 
 ## Other rules
-- Priority reaches over the days that are planned when the relay wakes, and no further.
+- Priority reaches over the days that are planned when the relay wakes. For the highest need it also reaches over the protected days, which end at the midnight that ends `protect_days` days after today.
+- A lower need leaves each of the highest need's protected quarter hours the same energy in hand as one in the planned days. Nothing more is held back for the protected days: no cushion, and no sleep after the last of those hours beyond what that hour keeps itself.
 - If the battery is under the reserve, or sleep alone would take it there, the relay stays asleep, even for the highest need.
-- If even a full battery wouldn't wake the relay for some hour of a need, no lower need is served while that hour is still to come in the plan.
+- If even a full battery wouldn't wake the relay for some hour of a need, no lower need is served while that hour is still to come in the plan, or in the protected days if it's the highest need's.
 - Within one need, earlier hours are served first. Where needs overlap, the hour counts as the higher one's, so a need that's left with no hours of its own is warned of too.
 - Every need but the highest leaves a cushion in the battery: one quarter hour awake, and `days_ahead` days asleep. That keeps the highest need's hours firm.
 - A firm quarter hour has one more quarter hour's energy in hand, so that a reading taken partway through can't cut it short. So the last quarter hour that the battery can pay for is marked as dependent on sunshine.

@@ -2,7 +2,7 @@
 
 A UDP server that tells villagers when a solar wireless relay expects to be on. It reads the battery's level and recent charging, and plans the coming days in quarter hours, around the village's ranked needs. A phone asks for a connection of some length, and gets the next windows, each marked as firm or as dependent on sunshine.
 
-The relay wakes for a need only if the battery could then get through the rest of the plan with no more sun, serving every higher need and staying at the emergency reserve or above. So a lower need can use sunshine that has arrived, but never borrows against a forecast. A higher need's hour tomorrow will in turn keep energy back for the days that are planned then, so a lower need leaves enough for that too.
+The relay wakes for a need only if the battery could then get through the rest of the plan with no more sun, serving every higher need and staying at the emergency reserve or above. So a lower need can use sunshine that has arrived, but never borrows against a forecast. A higher need's hour tomorrow will in turn keep energy back for the days that are planned then, so a lower need leaves enough for that too. For the highest need, it looks further: by default, a lower need leaves enough for all of its hours in the coming week.
 
 ## Running it
 
@@ -34,7 +34,12 @@ See [example/village.json](example/village.json). Energy is in whole units of an
 | `needs` | The most important first. Each has a `name` and `times`. The relay sleeps when nothing needs it |
 | `times` | Each has `from` and `to`, on the quarter hour, and optionally `days`. It may run past midnight |
 | `days_ahead` | Days to plan after today: 1 to 7, and 2 by default. More days protect higher needs for longer, and leave less for lower ones, since each rank down looks that many days further ahead |
+| `protect_days` | Days after today in which the highest need's hours are kept from lower needs: 1 to 14, and 7 by default |
 | `utc_offset_minutes` | The village's time zone. The default is Nepal's 345 |
+
+`days_ahead` sets how far ahead windows are offered, how long a reading lasts, the size of the cushion, and how far every need is protected from those below it. `protect_days` does one thing: it keeps energy back for the first need in the list. A value no greater than `days_ahead` changes nothing.
+
+Protection costs lower needs hours, since it counts on no sun in all of those days. In the example village, Thursday's lessons take a level of 68230 with the default, and 40030 with `protect_days` at 2. At 10 or more, even a full battery won't wake the relay for "anything else". The server warns of such a need when it starts.
 
 ## The readings
 
@@ -68,7 +73,7 @@ These hold for any village, reading and forecast.
 - **There is one** exactly when the latest reading hasn't expired, and making it can't panic.
 - **The reserve.** Once a plan wakes the relay, its level never falls below the reserve. It never does at all, if the relay could sleep through the plan in the dark.
 - **Firm fits.** If anything is firm, the battery can pay for all of the firm quarter hours, and for sleep in the rest, with no sunshine and without using the reserve. A planned quarter hour is firm exactly when the worst case would leave enough to wake for it, with its cost in hand, and the reading will still be good. That case supposes that sun could wake the relay for any needed quarter hour, even at night or for a need that a full battery can't serve.
-- **Priority.** Each quarter hour counts as the highest need that wants it. From the same level, adding, moving or removing lower needs doesn't change which quarter hours of a plan the higher needs get. And a needed quarter hour is left off only when the rule at the top, with the cushion and the energy in hand that NOTES.md gives, calls for it.
+- **Priority.** Each quarter hour counts as the highest need that wants it. From the same level, adding, moving or removing lower needs doesn't change which quarter hours of a plan the higher needs get. And a needed quarter hour is left off only when the rule at the top, with the cushion and the energy in hand that NOTES.md gives, calls for it. Protecting no more days than are planned holds nothing more back.
 - **Needs that can't be served.** A need counts as one exactly when a full battery wouldn't wake the relay for any of its quarter hours, and then no plan wakes for it.
 
 ### Of each reply
@@ -82,12 +87,13 @@ These hold for any village, reading and forecast.
 
 ### From one plan to the next
 
-These are in [src/relay.stet](src/relay.stet). The first four hold in any weather, however late the readings come, and even if they stop.
+These are in [src/relay.stet](src/relay.stet). The first five hold in any weather, however late the readings come, and even if they stop.
 
 - **An old reading is never overrated.** As a later quarter hour begins, the battery holds at least what its plan starts from.
 - **The real reserve.** A quarter hour that the relay wakes for ends with the reserve, and enough to sleep through the planned days.
 - **Firm windows come.** If a reply calls a window firm, the power switch is told to be on whenever it asks during that window.
 - **Higher needs keep their hours.** Once the relay wakes for a need, it's on all through the higher needs' hours in the days that were then planned, for as long as there's a reading that hasn't expired.
+- **The highest need keeps its protected days.** Once the relay wakes for a lower need, it's on all through the highest need's hours in the days that were then protected, whenever there's a reading that hasn't expired.
 - **Plans come true.** If the sun and the relay's use are what a plan counted on, and the battery is read as each quarter hour begins, the relay is on for exactly what was planned, and so for every window that was offered.
 
 They assume these things, which the server can't check:
@@ -104,7 +110,7 @@ They assume these things, which the server can't check:
 - That the operator is told of each problem with the log.
 - That the warning at startup prints the needs that can't be served.
 - That the cushion is the size that NOTES.md gives, so that lower needs don't change which of the highest need's hours are firm.
-- That the whole program, from its config and log to its datagrams, behaves as the relay in the proofs does. One test runs it for days in any time zone. Others run the planner in drawn villages of every shape, up to seven days ahead.
+- That the whole program, from its config and log to its datagrams, behaves as the relay in the proofs does. One test runs it for days in any time zone. Others run the planner in drawn villages of every shape, up to seven days ahead and fourteen protected.
 
 ## What's checked as it runs
 

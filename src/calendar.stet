@@ -31,11 +31,11 @@ pub fn slot_of_week(slot: Int) -> Size {
   (slot + Int(Weekday.thu) * slots_per_day).floor_mod(slots_per_week)
 }
 
-// How many slots a plan has if it's made during `slot`. It always ends at a midnight.
-pub fn slots_planned(days_ahead: DaysAhead, slot: Int) -> Size {
-  claim slot + result == (slot.floor_div(96) + 1 + days_ahead) * 96
+// How many slots there are from `slot` to the midnight that ends this many days after its own.
+pub fn slots_through(days: Days, slot: Int) -> Size {
+  claim slot + result == (slot.floor_div(96) + 1 + days) * 96
 
-  (days_ahead + 1) * slots_per_day - slot.floor_mod(slots_per_day)
+  (days + 1) * slots_per_day - slot.floor_mod(slots_per_day)
 }
 
 // A time of day on the quarter hour, from 00:00 to 24:00.

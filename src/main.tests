@@ -12,6 +12,7 @@ with scenarios
 const village = `
   {
     "days_ahead": 1,
+    "protect_days": 1,
     "battery": { "capacity": 1000, "reserve": 100, "awake_cost": 10, "asleep_cost": 0 },
     "needs": [
       { "name": "clinic calls", "times": [{ "from": "14:00", "to": "15:00" }] },
@@ -238,11 +239,11 @@ test "a bad config stops the server from starting, and says why" {
     (`"reserve": 100`, `"reserv": 100`, "reserv"),
     (`"asleep_cost": 0`, `"asleep_cost": 11`, "more than awake_cost"),
     (`"days_ahead": 1`, `"days_ahead": 8`, "days_ahead"),
-    (`"days_ahead": 1`, `"protect_days": 0`, "protect_days"),
-    (`"days_ahead": 1`, `"protect_days": 15`, "protect_days"),
-    (`"days_ahead": 1`, `"protect_days": 2.5`, "protect_days"),
-    (`"days_ahead": 1`, `"protect_days": "7"`, "protect_days"),
-    (`"days_ahead": 1`, `"protect_days": null`, "protect_days"),
+    (`"protect_days": 1`, `"protect_days": 0`, "protect_days"),
+    (`"protect_days": 1`, `"protect_days": 15`, "protect_days"),
+    (`"protect_days": 1`, `"protect_days": 2.5`, "protect_days"),
+    (`"protect_days": 1`, `"protect_days": "7"`, "protect_days"),
+    (`"protect_days": 1`, `"protect_days": null`, "protect_days"),
     (`"days_ahead": 1`, `"utc_offset_minutes": 350`, "time zone"),
     ("14:00", "14:10", "quarter hour"),
     ("14:00", "15:00", "can't end when it begins"),
@@ -290,6 +291,7 @@ const three_needs = `
   {
     "utc_offset_minutes": 0,
     "days_ahead": 1,
+    "protect_days": 1,
     "battery": { "capacity": 1000, "reserve": 100, "awake_cost": 10, "asleep_cost": 0 },
     "needs": [
       { "name": "clinic calls", "times": [{ "from": "14:00", "to": "15:00" }] },
@@ -407,6 +409,7 @@ test "the power switch is on for every firm window that a phone was told of" (se
   config = three_needs
     .replace(`"utc_offset_minutes": 0`, `"utc_offset_minutes": ` + "{offset}")
     .replace(`"days_ahead": 1`, `"days_ahead": ` + "{days_ahead}")
+    .replace(`"protect_days": 1`, `"protect_days": ` + "{1 + rng.below(14)}")
   with_server(config, "00:00:00.001Z", () => {
     (midnight, last_logged) = (Clock.now(), rng.below(2 * 96))
     var level = 100 + rng.below(901), promised = List<(Moment, Moment)>()
@@ -615,9 +618,12 @@ fn windows_for(minutes: u16) -> List<(Int, Int, Char)> {
   })
 }
 
-test "an all-day need on Thursday leaves Monday's clinic all of its hours" {
-  with_server(weekly_clinic, "00:00:00.001Z", () => {
-    (midnight, clinic_opens) = (Clock.now(), 4 * 96 + 9 * 4)
+test "an all-day need on Thursday leaves Monday's clinic all of its hours, if they're protected" {
+  (config, expected): (Text, (Text, Int)) =
+    each((weekly_clinic, ("FFFFFFFF", 75)), (protecting(2), ("", 85)))
+  with_server(config, "00:00:00.001Z", () => {
+    // The clock moves by whole milliseconds, so aiming at a slot's very start would fall short.
+    (midnight, clinic_opens) = (Clock.now() + 10ms, 4 * 96 + 9 * 4)
     var level = 10_000, clinic_marks = "", other_slots = 0
     for slot in 0..5 * 96 {
       move_clock(midnight + 15m * slot - Clock.now())
@@ -630,6 +636,54 @@ test "an all-day need on Thursday leaves Monday's clinic all of its hours" {
       }
     }
 
-    expect (clinic_marks, other_slots) == ("FFFFFFFF", 75)
+    expect (clinic_marks, other_slots) == expected
+  })
+}
+
+fn protecting(days: Int, config: Str = weekly_clinic) -> Text {
+  config.replace(`"battery"`, `"protect_days": ` + "{days}" + `, "battery"`)
+}
+
+// Checks what a phone is offered as Thursday begins.
+fn expect_windows(config: Str, level: Int, expected: [(Int, Int, Char)]) {
+  with_server(config, "00:00:00.001Z", () => {
+    log_level(level)
+    expect windows_for(15) == expected
+  })
+}
+
+const leaving_monday: List<(Int, Int, Char)> = [(0, 1110, 'F'), (66_600, 15, 'S')]
+
+test "a lower need may use all that the clinic's protected hours leave" {
+  config: Text = each(weekly_clinic, protecting(4), protecting(10))
+  expect_windows(config, 10_000, leaving_monday)
+  expect_windows(config, 2663, [(0, 15, 'S')])
+  expect_windows(config, 2662, [])
+}
+
+test "nothing is kept back for a clinic that's past the protected days" {
+  expect_windows(protecting(each(1, 2, 3)), 10_000, [(0, 1260, 'F'), (75_600, 15, 'S')])
+}
+
+test "eleven days protect a second Monday" {
+  expect_windows(protecting(11), 4127, [(0, 15, 'S')])
+  expect_windows(protecting(11), 4126, [])
+}
+
+test "the example village's lessons leave a week of clinic calls" {
+  (config, least): (Text, Int) = each((example, 68_230), (protecting(2, example), 40_030))
+  short_by = each(0, 1)
+  with_server(config, "12:00:00.001+05:45", () => {
+    log_level(least - short_by)
+    expect is_told_on() == (short_by == 0)
+  })
+}
+
+test "the operator is told of a need that the protected days shut out" {
+  small = weekly_clinic.replace("10000", "2200")
+  (config, is_warned) = each((small, true), (protecting(2, small), false))
+  with_server(config, () => {
+    log = scenarios.Checkpoint {}
+    expect log.was_logged("anything") == is_warned and not log.was_logged("clinic")
   })
 }

@@ -17,7 +17,7 @@ pub type Village {
   pub readonly protect_days: Days,
   week: List<Demand?>,  // worked out from the rest
 }
-  claim is_weekly(budget(@battery, @days_ahead), @timetable, @days_ahead, @week)
+  claim is_weekly(budget(@battery, @days_ahead, @protect_days), @timetable, @days_ahead, @week)
 
 pub fn Village.new(
   battery: Battery,
@@ -26,7 +26,7 @@ pub fn Village.new(
   days_ahead: DaysAhead,
   protect_days: Days,
 ) -> Village {
-  week = priority.weekly_demands(budget(battery, days_ahead), timetable, days_ahead)
+  week = priority.weekly_demands(budget(battery, days_ahead, protect_days), timetable, days_ahead)
   Village { battery, timetable, offset, days_ahead, protect_days, week }
 }
 
@@ -177,7 +177,7 @@ pub proof fn lower_needs_change_nothing(
   claim plan_from(village, slot, level, sun, good_for).steps[at].is_on
     == plan_from(changed, slot, level, sun, good_for).steps[at].is_on
 
-  rules = budget(village.battery, village.days_ahead)
+  rules = budget(village.battery, village.days_ahead, village.protect_days)
   wake_levels = village.wake_levels_from(slot)
   other_levels = changed.wake_levels_from(slot)
   priority.same_demands(rules, village.days_ahead, village.week, changed.week, rank)
@@ -246,11 +246,12 @@ pub fn Village.better_reading(self, held: Reading, late: Reading, slot: Int) -> 
 
 // The cushion keeps the highest need's slots firm when a lower need is served. It's the slot's cost
 // that a firm slot has in hand, and sleep on the days that later plans will add.
-fn budget(battery: Battery, days_ahead: DaysAhead) -> Budget {
-  Budget { battery, cushion: battery.awake_cost + battery.asleep_cost * days_ahead * slots_per_day }
+fn budget(battery: Battery, days_ahead: DaysAhead, protect_days: Days) -> Budget {
+  cushion = battery.awake_cost + battery.asleep_cost * days_ahead * slots_per_day
+  Budget { battery, cushion, protect_days }
 }
 
-fn Village.slots_planned(self, slot: Int) -> Size { calendar.slots_planned(@days_ahead, slot) }
+fn Village.slots_planned(self, slot: Int) -> Size { calendar.slots_through(@days_ahead, slot) }
 
 fn Village.wake_levels_from(self, slot: Int) -> List<Int?> {
   List.filled_by(@slots_planned(slot), at => @wake_level(slot + at))
@@ -388,6 +389,7 @@ pub spec fn Plan.is_on(self) -> Bool { @marks.size > 0 and @marks[0] is not :off
 pub spec fn agree_above(rank: Int, village: Village, other: Village) -> Bool {
   village.battery == other.battery
     and village.days_ahead == other.days_ahead
+    and village.protect_days == other.protect_days
     and every slot in 0..slots_per_week {
       (need, other_need) = (village.timetable.need_at(slot), other.timetable.need_at(slot))
       if outranks(need, rank) or outranks(other_need, rank) { need == other_need }

@@ -281,17 +281,22 @@ test "in any village, a relay that obeys the plans keeps every firm promise" (se
   }
 }
 
-// Supposes that the relay wakes for this slot, and walks through its planned days in the dark.
+// Supposes that the relay wakes for this slot, and walks through its planned and protected days in
+// the dark. After the planned days, only the highest need is served.
 fn could_afford(here: Village, slot: Int, rank: Rank, level: Int) -> Bool {
   Battery { reserve, awake_cost, asleep_cost, .. } = here.battery
+  cushion = if rank == 0 { 0 } else { awake_cost + asleep_cost * 96 * here.days_ahead }
+  plan_ends = (slot / 96 + 1 + here.days_ahead) * 96
   var left = level - awake_cost
-  for later in slot + 1..(slot / 96 + 1 + here.days_ahead) * 96 {
-    is_higher = (here.timetable.need_at(later) else rank) < rank
-    left -= if is_higher { awake_cost } else { asleep_cost }
-    if is_higher and here.wake_level(later) is some(needed) and left < needed { return false }
+  for later in slot + 1..max(plan_ends, (slot / 96 + 1 + here.protect_days) * 96) {
+    need = here.timetable.need_at(later) else rank
+    is_served = need < rank and (later < plan_ends or need == 0)
+    left -= if is_served { awake_cost } else { asleep_cost }
+    if is_served and here.wake_level(later) is some(needed) and left < needed { return false }
+    if later == plan_ends - 1 and left < reserve + cushion { return false }
   }
 
-  left >= reserve + if rank == 0 { 0 } else { awake_cost + asleep_cost * 96 * here.days_ahead }
+  true
 }
 
 test "no need is held back more than it has to be" (seed: u32) {

@@ -3,16 +3,19 @@
 // The relay wakes for a need only if, with no more sunshine, every planned slot of a higher need
 // would then be firm. When such a slot comes, it looks ahead over its own planned days, which may
 // reach further. So each need's wake levels are built on those of the needs above it.
+//
+// The same goes for the highest need's slots in the protected days, which may reach past the plan.
 import ./battery { Battery, Energy }
-import ./calendar { DaysAhead, slots_per_week, slots_planned }
+import ./calendar { Days, DaysAhead, slots_per_week, slots_through }
 import ./firmness { worst_at }
 import ./rationing { Step, follows_rule }
 import ./timetable { Rank, Timetable }
 
 part proofs/priority
 
-// Every need but the highest leaves `cushion` in the battery at the end of the planned days.
-pub data Budget { battery: Battery, cushion: Size }
+// Every need but the highest leaves `cushion` in the battery at the end of the planned days, and
+// enough for the highest need's slots in the protected days.
+pub data Budget { battery: Battery, cushion: Size, protect_days: Days }
 
 // A slot's need, and the level that it takes to wake for it. A slot that nobody needs has none.
 pub data Demand { rank: Rank, wake_level: Int }
@@ -36,7 +39,9 @@ pub fn weekly_demands(
     }
 
     next: List<Demand?> = List.filled_by(slots_per_week, slot => if needs[slot] == rank {
-      Demand { rank, wake_level: wake_level(budget, rank, planned(week, days_ahead, slot)[1..]) }
+      planned = demands_through(week, days_ahead, slot)[1..]
+      protected = demands_through(week, budget.protect_days, slot)[1..]
+      Demand { rank, wake_level: wake_level(budget, rank, planned, protected) }
     } else {
       week[slot]
     })
@@ -57,17 +62,26 @@ pub fn weekly_demands(
   week
 }
 
-// The demands of the slots that a plan has if it's made during `slot`.
-fn planned(week: [Demand?], days_ahead: DaysAhead, slot: Int) -> List<Demand?> {
+// The demands from `slot` to the midnight that ends this many days after its own.
+fn demands_through(week: [Demand?], days: Days, slot: Int) -> List<Demand?> {
   require week.size == slots_per_week
-  claim result == plan_of(week, days_ahead, slot)
+  claim result == plan_of(week, days, slot)
 
-  List.filled_by(slots_planned(days_ahead, slot), at => week[(slot + at).floor_mod(slots_per_week)])
+  List.filled_by(slots_through(days, slot), at => week[(slot + at).floor_mod(slots_per_week)])
 }
 
-// The level that it takes to wake for a need of this rank, given the later slots of its plan.
-pub fn wake_level(budget: Budget, rank: Rank, later: [Demand?]) -> Int {
-  claim result == budget.battery.awake_cost + upkeep(budget, rank, later)
+// The level that it takes to wake for a need of this rank, given the later slots of its planned
+// days and of its protected days.
+pub fn wake_level(budget: Budget, rank: Rank, planned: [Demand?], protected: [Demand?]) -> Int {
+  kept_back = max(
+    kept_for_plan(budget, rank, planned),
+    if rank > 0 { kept_for_highest(budget.battery, protected) } else { 0 },
+  )
+  kept_back + budget.battery.awake_cost
+}
+
+fn kept_for_plan(budget: Budget, rank: Rank, later: [Demand?]) -> Int {
+  claim result == upkeep(budget, rank, later)
 
   battery = budget.battery
   var kept_back: Int = battery.reserve + if rank > 0 { budget.cushion } else { 0 }
@@ -80,7 +94,42 @@ pub fn wake_level(budget: Budget, rank: Rank, later: [Demand?]) -> Int {
     }
   }
 
-  kept_back + battery.awake_cost
+  kept_back
+}
+
+// Nothing is kept back for the time after the highest need's last slot, beyond what that slot's own
+// wake level has.
+fn kept_for_highest(battery: Battery, later: [Demand?]) -> Int {
+  claim result == protection(battery, later)
+
+  var kept_back = 0
+  for demand in reverse later {
+    if demand is some(highest) and highest.rank == 0 {
+      kept_back = max(kept_back, highest.wake_level) + battery.awake_cost
+    } else if kept_back > 0 {
+      kept_back += battery.asleep_cost
+    }
+  }
+
+  kept_back
+}
+
+// Protecting no more days than are planned holds nothing more back.
+pub proof fn few_protected_days_change_nothing(
+  budget: Budget,
+  days_ahead: DaysAhead,
+  week: [Demand?],
+  rank: Rank,
+  slot: Int,
+) {
+  require budget.protect_days <= days_ahead
+  claim wake_level_in(budget, days_ahead, week, rank, slot)
+    == budget.battery.awake_cost + upkeep(budget, rank, plan_of(week, days_ahead, slot)[1..])
+
+  if rank > 0 {
+    protected = plan_of(week, budget.protect_days, slot)[1..]
+    plan_covers_protection(budget, rank, protected, plan_of(week, days_ahead, slot)[1..])
+  }
 }
 
 // ## The terms that the claims use
@@ -104,12 +153,27 @@ pub spec fn upkeep(budget: Budget, rank: Int, demands: [Demand?]) -> Int {
   }
 }
 
+// What makes the highest need's slots among these firm, if the relay sleeps through the others.
+pub spec fn protection(battery: Battery, demands: [Demand?]) -> Int {
+  claim result >= 0
+
+  if demands.size == 0 { return 0 }
+  rest = protection(battery, demands[1..])
+  if demands[0] is some(highest) and highest.rank == 0 {
+    max(rest, highest.wake_level) + battery.awake_cost
+  } else if rest > 0 {
+    rest + battery.asleep_cost
+  } else {
+    0
+  }
+}
+
 pub spec fn demand_at(week: [Demand?], slot: Int) -> Demand? {
   if week.size == slots_per_week { week[slot.floor_mod(slots_per_week)] } else { none }
 }
 
-pub spec fn plan_of(week: [Demand?], days_ahead: DaysAhead, slot: Int) -> [Demand?] {
-  size = (days_ahead + 1) * 96 - slot.floor_mod(96)
+pub spec fn plan_of(week: [Demand?], days: Days, slot: Int) -> [Demand?] {
+  size = (days + 1) * 96 - slot.floor_mod(96)
   range_list(0, size).map(at => demand_at(week, slot + at))
 }
 
@@ -120,7 +184,9 @@ pub spec fn wake_level_in(
   rank: Int,
   slot: Int,
 ) -> Int {
-  budget.battery.awake_cost + upkeep(budget, rank, plan_of(week, days_ahead, slot)[1..])
+  for_plan = upkeep(budget, rank, plan_of(week, days_ahead, slot)[1..])
+  for_highest = protection(budget.battery, plan_of(week, budget.protect_days, slot)[1..])
+  budget.battery.awake_cost + if rank > 0 { max(for_plan, for_highest) } else { for_plan }
 }
 
 // Each wake level is just what the week's others call for.

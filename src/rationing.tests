@@ -8,7 +8,8 @@ fn planned(budget: Budget, level: Energy, needs: [Rank?], sun: [Energy]) -> List
   var demands = List<Demand?>.filled(needs.size, none)
   for at, need in reverse needs {
     rank = need else continue
-    demands[at] = Demand { rank, wake_level: priority.wake_level(budget, rank, demands[at + 1..]) }
+    later = demands[at + 1..]
+    demands[at] = Demand { rank, wake_level: priority.wake_level(budget, rank, later, later) }
   }
 
   ration(budget.battery, level, demands.map(demand => demand?.wake_level), sun)
@@ -25,7 +26,7 @@ fn drawn(
   ranks: List<Rank?> = needs.bytes.map(c => if c == '.' { none } else { Rank.of(Int(c) - '0') })
   var all_sun = copy sun
   all_sun.grow_to(needs.size, 0)
-  planned(Budget { battery, cushion }, level, ranks, all_sun)
+  planned(Budget { battery, cushion, protect_days: 1 }, level, ranks, all_sun)
     .map(step => if step.is_on { "#" } else { "." })
     .join("")
 }
@@ -93,7 +94,7 @@ test "the plan matches a plain model" (start: Little, slots: List<(FewRanks?, Li
   needs: List<Rank?> = slots.map(slot => Rank.of(try slot.0))
   sun: List<Energy> = slots.map(slot => Energy(slot.1 / 4))
   var level: Int = start
-  for at, step in planned(Budget { battery, cushion: 2 }, start, needs, sun) {
+  for at, step in planned(Budget { battery, cushion: 2, protect_days: 1 }, start, needs, sun) {
     is_on = would_wake(level, needs[at..])
     expect step.level == level and step.is_on == is_on
     level = min(max(level - if is_on { 5 } else { 1 }, 0) + sun[at], 30)

@@ -104,6 +104,12 @@ pub proof fn highest_need_is_protected(village: Village, run: Run, waking: Answe
   require slot_of(village, later.now) < village.end_of_protection(slot_of(village, waking.now))
   claim if village.is_good_for(later.outlook.latest, slot_of(village, later.now)) { later.is_on() }
 
+  planner.waking_protects(
+    village,
+    waking.outlook.latest,
+    slot_of(village, waking.now),
+    slot_of(village, later.now),
+  )
   sure_slots_come(village, run, waking, later)
 }
 

@@ -1,5 +1,5 @@
-// Tries the built server on real sockets, with the longest plan, the largest energies, the most
-// ranks, a long log, a flood of junk and a fast clock.
+// Tries the built server on real sockets, with the longest plan and protection, the largest
+// energies, the most ranks, a long log, a flood of junk and a fast clock.
 import exec
 import io
 import net
@@ -10,6 +10,7 @@ import time
 const config = `
   {
     "days_ahead": 7,
+    "protect_days": 14,
     "battery": {"capacity": 1000000000000, "reserve": 1, "awake_cost": 1000000, "asleep_cost": 1},
     "needs": [
       {"name": "clinic calls", "times": [{"from": "09:00", "to": "11:00"}]},

@@ -25,7 +25,7 @@ proof fn waking_is_safe(
       }
   }
 
-  rules = budget(village.battery, village.days_ahead)
+  rules = budget(village.battery, village.days_ahead, village.protect_days)
   wake_levels = village.wake_levels_from(slot)
   demands = plan_of(village.week, village.days_ahead, slot)
   priority.plan_is_sound(rules, village.days_ahead, village.week, slot, wake_levels)
@@ -85,7 +85,7 @@ pub proof fn waking_makes_sure(village: Village, reading: Reading, slot: Int, la
     and outranks(village.timetable.need_at(later), rank)
   claim village.is_sure_of(reading, later)
 
-  rules = budget(village.battery, village.days_ahead)
+  rules = budget(village.battery, village.days_ahead, village.protect_days)
   demands = plan_of(village.week, village.days_ahead, slot)
   wake_levels = demands.map(demand => demand?.wake_level)
   level = village.least_level(reading, slot)
@@ -95,4 +95,31 @@ pub proof fn waking_makes_sure(village: Village, reading: Reading, slot: Int, la
   if demands[0] is some(own) {
     priority.worst_stays_covered(rules, demands, wake_levels, level, own.rank, later - slot)
   }
+}
+
+// A reading that wakes the relay for a lower need makes sure of the highest need's protected slots.
+pub proof fn waking_protects(village: Village, reading: Reading, slot: Int, later: Int) {
+  require village.is_good_for(reading, slot), slot <= later < village.end_of_protection(slot)
+  require village.wakes_at(slot, village.least_level(reading, slot))
+  require village.timetable.need_at(slot) != 0, village.timetable.need_at(later) == 0
+  claim village.is_sure_of(reading, later)
+
+  ranks_match(village, slot)
+  ranks_match(village, later)
+  if slot < later { stays_protected(village, reading, slot, later - slot) }
+}
+
+// As each later slot of the protected days begins, the worst case still has enough for the rest.
+proof fn stays_protected(village: Village, reading: Reading, slot: Int, at: Int) {
+  require village.is_good_for(reading, slot), 0 < at < village.end_of_protection(slot) - slot
+  require village.wakes_at(slot, village.least_level(reading, slot))
+  require demand_at(village.week, slot)?.rank != 0
+  claim village.least_level(reading, slot + at)
+    >= priority.protection(village.battery, plan_of(village.week, village.protect_days, slot)[at..])
+  decreases at
+
+  rules = budget(village.battery, village.days_ahead, village.protect_days)
+  rest = plan_of(village.week, village.protect_days, slot)[at..]
+  priority.lower_need_protects(rules, village.days_ahead, village.week, slot + at - 1, rest)
+  if at > 1 { stays_protected(village, reading, slot, at - 1) }
 }

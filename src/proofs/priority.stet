@@ -26,6 +26,36 @@ proof fn leaves_more(budget: Budget, rank: Int, demands: [Demand?], lower: Int, 
   }
 }
 
+// More days keep back at least as much for the highest need.
+proof fn protects_more(battery: Battery, demands: [Demand?], longer: [Demand?]) {
+  require demands.size <= longer.size
+  require every at in 0..demands.size {
+    if demands[at]?.rank == 0 { demands[at] == longer[at] }
+  }
+
+  claim protection(battery, demands) <= protection(battery, longer)
+  decreases demands.size
+
+  if demands.size > 0 { protects_more(battery, demands[1..], longer[1..]) }
+}
+
+// Over the same days or fewer, the highest need's protection asks no more than the plan does.
+proof fn plan_covers_protection(
+  budget: Budget,
+  rank: Int,
+  protected: [Demand?],
+  planned: [Demand?],
+) {
+  require rank > 0, protected.size <= planned.size
+  require every at in 0..protected.size { protected[at] == planned[at] }
+  claim protection(budget.battery, protected) <= upkeep(budget, rank, planned)
+  decreases protected.size
+
+  if protected.size > 0 {
+    plan_covers_protection(budget, rank, protected[1..], planned[1..])
+  }
+}
+
 proof fn same_wake_level(
   budget: Budget,
   days_ahead: DaysAhead,
@@ -44,6 +74,12 @@ proof fn same_wake_level(
   // Each leaves at least as much as the other.
   leaves_more(budget, rank, later, rank, other_later)
   leaves_more(budget, rank, other_later, rank, later)
+  if rank > 0 {
+    protected = plan_of(week, budget.protect_days, slot)[1..]
+    other_protected = plan_of(other, budget.protect_days, slot)[1..]
+    protects_more(budget.battery, protected, other_protected)
+    protects_more(budget.battery, other_protected, protected)
+  }
 }
 
 // The wake levels of the needs above `rank` don't depend on the other needs.
@@ -113,6 +149,26 @@ pub proof fn plan_is_sound(
       leaves_more(budget, demand.rank, demands[at + 1..], demand.rank, own_plan[1..])
     }
   }
+}
+
+// A lower need's slot leaves enough for the highest need's among `later`, since its own protected
+// days reach at least as far.
+pub proof fn lower_need_protects(
+  budget: Budget,
+  days_ahead: DaysAhead,
+  week: [Demand?],
+  slot: Int,
+  later: [Demand?],
+) {
+  require is_settled(budget, days_ahead, week)
+  require later.size < plan_of(week, budget.protect_days, slot).size
+  require every at in 0..later.size { later[at] == demand_at(week, slot + 1 + at) }
+  claim if demand_at(week, slot) is some(demand) and demand.rank > 0 {
+    demand.wake_level >= budget.battery.awake_cost + protection(budget.battery, later)
+  }
+
+  own = plan_of(week, budget.protect_days, slot.floor_mod(slots_per_week))
+  protects_more(budget.battery, later, own[1..])
 }
 
 // From this level, the needs above `rank` are safe from slot `at` on: it's enough for them, or it
