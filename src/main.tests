@@ -687,3 +687,39 @@ test "the operator is told of a need that the protected days shut out" {
     expect log.was_logged("anything") == is_warned and not log.was_logged("clinic")
   })
 }
+
+// ## A controller whose clock has been reset
+
+const reset_line = "1970-01-01T00:05:00Z 10000 0\n"
+
+test "a reset clock's line counts as taken when it was written" {
+  with_server(weekly_clinic, "00:00:00.001Z", () => {
+    since = checkpoint()
+    write_file("readings.log", "{each("", "2027-01-06T23:45:00Z 3000 0\n")}{reset_line}")
+    expect windows_for(15) == leaving_monday and since.was_logged("controller's clock")
+
+    // It lasts as long as any reading from Thursday.
+    move_clock(72h - 1s)
+    expect ask(15) != ["no plan"]
+    move_clock(1s)
+    expect ask(15) == ["no plan"]
+  })
+}
+
+test "a clock is taken for reset only if it's over 365 days behind" {
+  (behind, is_reset) =
+    each((24h * 364, false), (24h * 365 - 1s, false), (24h * 365 + 1s, true), (24h * 366, true))
+  with_server(weekly_clinic, "00:00:00.001Z", () => {
+    append_level(10_000, skew: -behind)
+    if is_reset { expect windows_for(15) == leaving_monday } else { expect ask(15) == ["no plan"] }
+  })
+}
+
+test "a log that stopped two years ago isn't taken for a reset clock's" {
+  with_server(weekly_clinic, "00:00:00.001Z", () => {
+    move_clock(-24h * 730)
+    write_file("readings.log", "2025-01-07T00:00:00Z 10000 0\n")
+    move_clock(24h * 730)
+    expect ask(15) == ["no plan"]
+  })
+}
