@@ -723,3 +723,39 @@ test "a log that stopped two years ago isn't taken for a reset clock's" {
     expect ask(15) == ["no plan"]
   })
 }
+
+// The controller logs in every slot, for longer than a reading lasts. Its clock is reset now and
+// then, and is sometimes put right. The server may restart at any time.
+test "while a reset clock keeps logging, there's a plan, and it's kept" (seed: u16) {
+  set_time_limit(120s)
+  var rng = random.new(seed)
+  with_server(always, () => {
+    began = Clock.now()
+    var level = 100 + rng.below(300), skew = 0s, promised = List<(Moment, Moment)>()
+    for slot in 0..3 * 96 {
+      move_clock(began + 15m * slot + 1s * (1 + rng.below(400)) - Clock.now())
+      if rng.below(48) == 0 {
+        skew = [Moment.epoch() - Clock.now(), -24h * 365 * 27, -24h * 366, 0s][rng.below(4)]
+      }
+
+      append_level(level, skew)
+      move_clock(1s * rng.below(400))
+      if rng.below(48) == 0 {
+        kill()
+        start([])
+      }
+
+      expect ask(0) != ["no plan"]
+      for stretch in firm_stretches(0) { promised.push_unique(stretch) }
+      now = Clock.now()
+      if is_told_on() {
+        level -= 10
+        expect level >= 100
+      } else {
+        expect level < 110 and not promised.any(((from, to)) => from <= now < to)
+      }
+
+      if rng.below(8) == 0 { level = min(level + rng.below(150), 1000) }
+    }
+  })
+}

@@ -34,6 +34,15 @@ pub fn Tracker.after(self, village: Village, tail: Tail, now: Moment) -> Tracker
             < calendar.slot_at(min(tail.modified + 2s, now), village.offset)))
   }
 
+  // A reset clock's new line counts at once, as taken when the file was written.
+  claim if @new_line(tail) is some(line)
+      and tail.modified <= now
+      and is_from_reset_clock(line, tail) {
+    result.outlook is some(seen)
+      and seen.latest.level == line.level
+      and tail.modified <= seen.latest.at <= min(tail.modified + 2s, now)
+  }
+
   // However slow that clock, a plausible line takes back nothing that was promised.
   claim if @new_line(tail) is some(line) and tail.modified <= now and @outlook is some(held) {
     slot = calendar.slot_at(min(tail.modified + 2s, now), village.offset)
@@ -91,6 +100,10 @@ pub fn Tracker.clocks_disagree(self) -> Bool {
 
 pub spec fn Tracker.fits(self, village: Village) -> Bool {
   if @outlook is some(seen) { seen.latest.level <= village.battery.capacity } else { true }
+}
+
+spec fn is_from_reset_clock(line: Reading, tail: Tail) -> Bool {
+  tail.modified.micros() - line.at.micros() > 365 * 86_400 * 1_000_000
 }
 
 // It has the line's level. It has its date too, unless the line had been written before then.
