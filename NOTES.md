@@ -2,7 +2,6 @@
 
 ## Open questions
 - **May sleep take the planned level below the reserve?** It's taken to, since the relay can do no less than sleep, and a long enough dark spell then plans an empty battery. Keeping the reserve would take a way to cut the power altogether.
-- **When a line is dated before the log was written, which time is right?** The line's is taken to be, since the log may have been copied in late, and that protects the reserve. So a slow clock gets fewer hours. One that's been reset gets no plan once the last good reading expires, and a restart forgets that reading, which can cut a firm window short. Trusting the file's time would mend both, but would take a copied log for a fresh one.
 - **Should the server remember its reading across a restart?** It saves nothing. So if it restarts while the log is missing or empty, the relay is off until the next line, even in a firm window.
 - **Should the power switch have a port of its own?** It shares the phones' port, so a flood can delay its replies. Each takes about 0.1 ms with the longest plan.
 - **How should a window be offered if it comes after the latest reading expires?** That's the last planned day, when there has been no reading yet today. It can't be firm, since the relay sleeps once there's no plan. It's marked as dependent on sunshine, though what it needs is another reading. It could be left out instead, or a reading could last longer.
@@ -19,6 +18,7 @@
 7. If the sun and the relay's use are what the plan counted on, and the battery is read as each quarter hour begins, the relay is on for exactly what was planned. So every window that I was offered comes, whole.
 8. A need that even a full battery wouldn't wake the relay for is never offered, and the warning at startup names exactly those needs.
 9. Waking for a lower need never costs the highest need an hour in the protected days, whatever the weather, so long as readings keep coming.
+10. While a controller with a reset clock keeps logging, there's a plan, and the reserve and firm windows are kept.
 
 ## Other rules
 - Priority reaches over the days that are planned when the relay wakes. For the highest need it also reaches over the protected days, which end at the midnight that ends `protect_days` days after today.
@@ -33,9 +33,9 @@
 - A new reading counts within five seconds. The config is read only at startup.
 - An old reading is charged for all that the relay may have used since, with no credit for sun. It's good until the end of the days that were planned from it, even if the log disappears while the server runs. After that there's no plan, so nothing later is marked firm.
 - A line of the log is skipped if it's damaged, unfinished or over the capacity.
-- The latest reading is the last in the file. If it's dated after the file was written, it counts as taken when that was, give or take two seconds. It's dated when the server first sees it, so junk that's added later makes it newer only after a restart. The server warns of a date that's more than a quarter hour from the file's time.
-- A line that's dated before the quarter hour in which it was written may come from a slow clock. The reading in use stays, unless it has expired, or the line leaves at least as much for at least as long, or shows a level that's lower than the relay's costs could explain.
-- If the file itself is dated in the future, the latest reading is the last that isn't. The lines after it can lower the level, but not raise it.
+- The latest reading is the last in the file. If it's dated after the file was written, or more than 365 days before, it counts as taken when that was, give or take two seconds. It's dated when the server first sees it, so junk that's added later makes it newer only after a restart. The server warns of a date that's more than a quarter hour from the file's time.
+- Any other line that's dated before the quarter hour in which it was written keeps its date, though it may come from a slow clock. The reading in use stays, unless it has expired, or the line leaves at least as much for at least as long, or shows a level that's lower than the relay's costs could explain. A restart forgets that reading, so a slow clock can then cut a firm window short.
+- If the file itself is dated in the future, the latest reading is the last that isn't. The lines after it can lower the level, but not raise it. The 365 days then count back from now, and a reset clock's earlier lines are treated as a slow clock's.
 - Whenever the problems with the log change, the server prints all that it then has, including that there's no plan.
 - Only the last MiB of the log is read, which holds three days at one line every ten seconds. An hour with no recent readings is forecast to have no sun.
 - The time zone is a fixed offset, with no daylight saving.

@@ -51,6 +51,11 @@ That's the time, the battery's level, and what the panel would add in a quarter 
 
 The file's own time is used to check the controller's clock, so keep the log on a disk whose times come from the server's clock. If you copy it, keep its time, as `cp -p` does.
 
+If the controller's clock is reset, the relay keeps working, and the server warns about the clock. A last line that's dated more than 365 days before the file was written counts as taken when the file was written. That has limits:
+
+- A log that's over a year old, and is copied without its time, looks fresh. So does one from a reset clock.
+- The earlier lines from a reset clock add nothing to the forecast, so fewer sunshine windows are offered until the clock is set.
+
 ## The protocol
 
 Numbers are unsigned and big-endian. A phone that gets no reply asks again. Anything that isn't a request is ignored.
@@ -79,7 +84,7 @@ These hold for any village, reading and forecast.
 ### Of each reply
 
 - **It's from the right plan.** A request that the server handles is answered, to its sender, from a plan that begins with the quarter hour in which it's handled. That includes a plan that was cached.
-- **It's from the right reading.** If the log has none, the one from before stays. Otherwise, so long as the file isn't dated in the future, a new last line counts at once, and is dated no more than two seconds after the file was written, however fast the controller's clock is. The exception is a line that's dated before the quarter hour in which it was written. That can't lower the level that's counted on, or bring its expiry forward, unless it shows less than the relay's costs could explain.
+- **It's from the right reading.** If the log has none, the one from before stays. Otherwise, so long as the file isn't dated in the future, a new last line counts at once, and is dated no more than two seconds after the file was written, however fast the controller's clock is. One that's dated more than 365 days before the file was written counts as taken when it was, or up to two seconds later. The exception is any other line that's dated before the quarter hour in which it was written. That can't lower the level that's counted on, or bring its expiry forward, unless it shows less than the relay's costs could explain.
 - **Its bytes say what's planned.** Each window's start, length and mark are the plan's. It's at least as long as was asked, the relay is planned to be on for all of it, and a firm one is firm throughout. Times are in whole seconds, so a window's start and end can be given up to a second late.
 - **Nothing is missed.** The windows are in order, don't overlap and aren't cut short. Any time at which the connection would fit overlaps one of them, unless the reply is full and that time comes after them all, or after the first three if the fourth is firm. The first firm window is always there.
 - **The power switch** is told that a window starts in 0 seconds exactly when the plan has the relay on.
@@ -107,6 +112,7 @@ They assume these things, which the server can't check:
 - Reading the config, parsing the log's lines, the forecast, and which day of the week a date is.
 - That the server keeps receiving datagrams, keeps its reading from one to the next, and counts a new reading within five seconds.
 - That the reserve and firm windows are kept while the controller's clock is fast, slow or reset. NOTES.md has what a restart can then lose.
+- That there's always a plan while a reset clock keeps logging, even across a restart.
 - That the operator is told of each problem with the log.
 - That the warning at startup prints the needs that can't be served.
 - That the cushion is the size that NOTES.md gives, so that lower needs don't change which of the highest need's hours are firm.

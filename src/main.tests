@@ -494,7 +494,8 @@ test "a clock that's set back doesn't turn the relay off in a firm window" {
 }
 
 test "a line that shows an unexpected drain counts, whatever its date" {
-  (skew, expected) = each((-15m, "07T10:00 30 F"), (-24h * 365, "no plan"))
+  (skew, expected) =
+    each((-15m, "07T10:00 30 F"), (-24h * 365, "no plan"), (-24h * 366, "07T10:00 45 F"))
   with_server(always, () => {
     append_level(200)
     expect is_told_on()
@@ -708,7 +709,7 @@ test "a reset clock's line counts as taken when it was written" {
 
 test "a clock is taken for reset only if it's over 365 days behind" {
   (behind, is_reset) =
-    each((24h * 364, false), (24h * 365 - 1s, false), (24h * 365 + 1s, true), (24h * 366, true))
+    each((24h * 364, false), (24h * 365, false), (24h * 365 + 1s, true), (24h * 366, true))
   with_server(weekly_clinic, "00:00:00.001Z", () => {
     append_level(10_000, skew: -behind)
     if is_reset { expect windows_for(15) == leaving_monday } else { expect ask(15) == ["no plan"] }
@@ -721,6 +722,36 @@ test "a log that stopped two years ago isn't taken for a reset clock's" {
     write_file("readings.log", "2025-01-07T00:00:00Z 10000 0\n")
     move_clock(24h * 730)
     expect ask(15) == ["no plan"]
+  })
+}
+
+test "a reset clock's line doesn't grow newer when junk is added" {
+  with_server(always, () => {
+    append_to_log("1970-01-01T00:05:00+05:45 200 0\n")
+    expect ask(15)[0] == "07T09:00 135 F"
+    move_clock(2h)
+    append_to_log("junk\n")
+    expect ask(15) == ["07T11:00 15 F", "07T11:15 15 S"]
+  })
+}
+
+test "a reset clock's firm window is kept while the file is dated in the future" {
+  with_server(always, () => {
+    append_to_log("1970-01-01T00:05:00Z 200 0\n")
+    expect ask(15)[0] == "07T09:00 135 F"
+    move_clock(1h + 1m)
+    append_to_log("1970-01-01T01:06:00Z 160 0\n")
+    move_clock(-1m)
+    expect ask(15)[0] == "07T10:00 75 F"
+  })
+}
+
+test "a file that's dated years ahead doesn't make a right clock look reset" {
+  with_server(always, () => {
+    move_clock(24h * 730)
+    append_level(200, skew: -24h * 730 - 1s)
+    move_clock(-24h * 730 + 15m)
+    expect is_told_on()
   })
 }
 

@@ -7,8 +7,11 @@ import ./readings { History, Outlook, Reading, Tail }
 // A file's time can be this much earlier than its last write, as on a FAT disk.
 const disk_tick = 2s
 
+// A clock that's further behind than this is taken to have been reset.
+const most_behind = 24h * 365
+
 // The log's last reading, as the controller dated it, and a time by which it had been written.
-data Sighting { line: Reading, written: Moment }
+data Sighting { line: Reading, written: Moment, is_reset: Bool }
 
 pub type Tracker { last: Sighting? = none, pub readonly outlook: Outlook? = none }
 
@@ -24,16 +27,6 @@ pub fn Tracker.after(self, village: Village, tail: Tail, now: Moment) -> Tracker
   claim result.fits(village)
   claim if tail.history.readings.is_empty() { result.outlook == @outlook }
 
-  // A new line never counts as newer than it is, however fast the clock that dated it. It counts at
-  // once, unless it's dated before the slot in which it was written.
-  claim if @new_line(tail) is some(line) and tail.modified <= now {
-    result.outlook is some(seen)
-      and (is_dated_fairly(seen.latest, line, tail.modified, now)
-        or (seen.latest == @outlook?.latest
-          and calendar.slot_at(line.at, village.offset)
-            < calendar.slot_at(min(tail.modified + 2s, now), village.offset)))
-  }
-
   // A reset clock's new line counts at once, as taken when the file was written.
   claim if @new_line(tail) is some(line)
       and tail.modified <= now
@@ -43,10 +36,23 @@ pub fn Tracker.after(self, village: Village, tail: Tail, now: Moment) -> Tracker
       and tail.modified <= seen.latest.at <= min(tail.modified + 2s, now)
   }
 
+  // Any other new line never counts as newer than it is, however fast the clock that dated it. It
+  // counts at once, unless it's dated before the slot in which it was written.
+  claim if @new_line(tail) is some(line)
+      and tail.modified <= now
+      and not is_from_reset_clock(line, tail) {
+    result.outlook is some(seen)
+      and (is_dated_fairly(seen.latest, line, tail.modified, now)
+        or (seen.latest == @outlook?.latest
+          and calendar.slot_at(line.at, village.offset)
+            < calendar.slot_at(min(tail.modified + 2s, now), village.offset)))
+  }
+
   // However slow that clock, a plausible line takes back nothing that was promised.
   claim if @new_line(tail) is some(line) and tail.modified <= now and @outlook is some(held) {
     slot = calendar.slot_at(min(tail.modified + 2s, now), village.offset)
     if calendar.slot_at(line.at, village.offset) < slot
+        and not is_from_reset_clock(line, tail)
         and village.is_consistent(held.latest, line, slot) {
       result.outlook is some(seen)
         and every later in calendar.slot_at(now, village.offset)..village.expiry(held.latest) {
@@ -68,11 +74,17 @@ pub fn Tracker.after(self, village: Village, tail: Tail, now: Moment) -> Tracker
   line = tail.history.readings.last() else return self
   last = if @last is some(known) and known.line == line { known } else { sight(line, tail, now) }
   var history: History = tail.history
-  history.readings[history.readings.size - 1].at = min(line.at, last.written)
+  history.readings[history.readings.size - 1].at = last.taken()
   var outlook = history.outlook(now, village.offset) else return Tracker { last, outlook: @outlook }
 
-  arrived_in = calendar.slot_at(last.written, village.offset)
-  is_late = last.written <= now and calendar.slot_at(line.at, village.offset) < arrived_in
+  // Until a reset clock's last line counts, the latest would be an earlier one from that clock.
+  arrived_in = calendar.slot_at(min(last.written, now), village.offset)
+  is_late = if last.written <= now {
+    calendar.slot_at(last.taken(), village.offset) < arrived_in
+  } else {
+    last.is_reset
+  }
+
   if is_late
       and @outlook is some(held)
       and calendar.slot_at(now, village.offset) < village.expiry(held.latest) {
@@ -88,7 +100,13 @@ fn sight(line: Reading, tail: Tail, now: Moment) -> Sighting {
   Sighting {
     line,
     written: if tail.modified <= now + disk_tick { min(written, now) } else { written },
+    is_reset: min(tail.modified, now) - line.at > most_behind,
   }
+}
+
+// When the line counts as taken.
+fn Sighting.taken(self) -> Moment {
+  if @is_reset { @written } else { min(@line.at, @written) }
 }
 
 // The last line's date is more than a quarter hour from when it was written.
