@@ -735,6 +735,17 @@ test "a reset clock's line doesn't grow newer when junk is added" {
   })
 }
 
+test "a clock that's stuck in 1970 keeps the relay on, though its lines are all alike" {
+  with_server(always, () => {
+    for hour in 0..72 {
+      if hour == 12 { write_file("readings.log", "") }  // The log is rotated.
+      append_to_log("1970-01-01T00:00:00Z 1000 0\n")
+      expect is_told_on()
+      move_clock(1h)
+    }
+  })
+}
+
 test "a reset clock's firm window is kept while the file is dated in the future" {
   with_server(always, () => {
     append_to_log("1970-01-01T00:05:00Z 200 0\n")
