@@ -767,20 +767,27 @@ test "a file that's dated years ahead doesn't make a right clock look reset" {
 }
 
 // The controller logs in every slot, for longer than a reading lasts. Its clock is reset now and
-// then, and is sometimes put right. The server may restart at any time.
+// then, may stop there, and is sometimes put right. The server may restart at any time.
 test "while a reset clock keeps logging, there's a plan, and it's kept" (seed: u16) {
   set_time_limit(120s)
   var rng = random.new(seed)
   with_server(always, () => {
     began = Clock.now()
     var level = 100 + rng.below(300), skew = 0s, promised = List<(Moment, Moment)>()
+    var is_stuck = false
     for slot in 0..3 * 96 {
       move_clock(began + 15m * slot + 1s * (1 + rng.below(400)) - Clock.now())
       if rng.below(48) == 0 {
         skew = [Moment.epoch() - Clock.now(), -24h * 365 * 27, -24h * 366, 0s][rng.below(4)]
+        is_stuck = rng.below(4) == 0
       }
 
-      append_level(level, skew)
+      if is_stuck {
+        append_to_log("{Moment.epoch()} {level} 0\n")
+      } else {
+        append_level(level, skew)
+      }
+
       move_clock(1s * rng.below(400))
       if rng.below(48) == 0 {
         kill()
@@ -797,7 +804,8 @@ test "while a reset clock keeps logging, there's a plan, and it's kept" (seed: u
         expect level < 110 and not promised.any(((from, to)) => from <= now < to)
       }
 
-      if rng.below(8) == 0 { level = min(level + rng.below(150), 1000) }
+      // The sun often pays for just the slot, so that a line is like the one before.
+      level = min(level + if rng.below(16) == 0 { rng.below(100) } else { 10 * rng.below(2) }, 1000)
     }
   })
 }
