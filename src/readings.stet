@@ -16,7 +16,11 @@ pub data Reading {
   charging: Energy,  // what the panel would add in one slot, at its present rate
 }
 
-pub data History { readings: List<Reading>, bad_lines: Size }
+pub data History {
+  readings: List<Reading>,
+  bad_lines: Size,
+  end: Int = 0,  // how many bytes into the log the last reading ends
+}
 
 // The end of the log, and when the file was last written.
 pub data Tail { history: History, modified: Moment }
@@ -32,11 +36,14 @@ pub fn load(path: Path, capacity: Energy) -> Tail {
   file = io.open(path)
   size = file.size()
   modified = file.stat().modified.moment()
-  var tail = List.filled(min(size, tail_size), u8(0))
-  tail.truncate(file.read_at(size - tail.size, edit tail))
+  start = max(size - tail_size, 0)
+  var tail = List.filled(size - start, u8(0))
+  tail.truncate(file.read_at(start, edit tail))
 
   // The tail probably begins partway through a line.
-  history = parse(if size > tail_size { tail.cut('\n').1 else [] } else { tail }, capacity)
+  lines = if start > 0 { tail.cut('\n').1 else [] } else { tail[..] }
+  var history = parse(lines, capacity)
+  history.end += start + tail.size - lines.size
   Tail { history, modified }
 }
 
@@ -45,11 +52,13 @@ pub fn load(path: Path, capacity: Energy) -> Tail {
 pub fn parse(log: [u8], capacity: Energy) -> History {
   claim every reading in result.readings { reading.level <= capacity }
 
-  var history = History { readings: [], bad_lines: 0 }
+  var history = History { readings: [], bad_lines: 0 }, offset = 0
   end = log.find_last('\n') else return history
   for line in log[..end].split('\n') {
+    offset += line.size + 1
     if parse_line(line) is some(reading) and reading.level <= capacity {
       history.readings.push(reading)
+      history.end = offset
     } else if not line.trim().is_empty() {
       history.bad_lines += 1
     }

@@ -7,14 +7,12 @@ fn outlook_at_noon(lines: [Str]) -> Outlook? {
 }
 
 test "a line has a time, a level and a rate of charging" {
-  expect parse(
-    each("2027-01-07T06:15:00Z 1000 7\n", "\n2027-01-07T12:00:00+05:45\t1000  7\r\n"),
-    1000,
-  )
-    == History {
-      readings: [Reading { at: at("2027-01-07T06:15:00Z"), level: 1000, charging: 7 }],
-      bad_lines: 0,
-    }
+  log = each("2027-01-07T06:15:00Z 1000 7\n", "\n2027-01-07T12:00:00+05:45\t1000  7\r\n")
+  expect parse(log, 1000) == History {
+    readings: [Reading { at: at("2027-01-07T06:15:00Z"), level: 1000, charging: 7 }],
+    bad_lines: 0,
+    end: log.size,
+  }
 }
 
 test "a damaged line is counted and skipped" {
@@ -31,6 +29,7 @@ test "a damaged line is counted and skipped" {
   )
   history = parse("2027-01-07T05:00:00Z 300 0\n{damaged}\n", 1000)
   expect history.readings.map(reading => reading.level) == [300] and history.bad_lines == 1
+  expect history.end == "2027-01-07T05:00:00Z 300 0\n".size
 }
 
 test "a line that's still being written is ignored" {
@@ -88,5 +87,5 @@ test "only the end of a long log is read" with Fs, Disk, FileInfo, FileControl =
   io.save("log", "{line.repeat(40_000)}2027-01-07T06:00:00Z 400 0\n")
   history = load("log", 1000).history
   expect history.bad_lines == 0 and history.readings.size == tail_size / line.size
-  expect history.readings.last()?.level == 400
+  expect history.readings.last()?.level == 400 and history.end == 40_001 * line.size
 }

@@ -13,7 +13,11 @@ const most_behind = 24h * 365
 // The log's last reading, as the controller dated it, and a time by which it had been written.
 data Sighting { line: Reading, written: Moment, is_reset: Bool }
 
-pub type Tracker { last: Sighting? = none, pub readonly outlook: Outlook? = none }
+pub type Tracker {
+  last: Sighting? = none,
+  end: Int = 0,  // where that line ended in the file, at the previous look
+  pub readonly outlook: Outlook? = none,
+}
 
 pub fn Tracker.new() -> Tracker { Tracker {} }
 
@@ -63,7 +67,9 @@ pub fn Tracker.after(self, village: Village, tail: Tail, now: Moment) -> Tracker
   }
 
   // A line doesn't grow newer, even if junk is added to the file.
-  claim if @last is some(known) and tail.history.readings.last() == known.line {
+  claim if @last is some(known)
+      and not tail.history.readings.is_empty()
+      and @new_line(tail) is none {
     result.last == known
       and if known.written <= now {
         result.outlook is some(seen)
@@ -72,10 +78,19 @@ pub fn Tracker.after(self, village: Village, tail: Tail, now: Moment) -> Tracker
   }
 
   line = tail.history.readings.last() else return self
-  last = if @last is some(known) and known.line == line { known } else { sight(line, tail, now) }
+  end = tail.history.end
+
+  // A reset clock may have stopped, and then only its place tells a new line from the one before.
+  last = if @last is some(known) and known.line == line and not (known.is_reset and end > @end) {
+    known
+  } else {
+    sight(line, tail, now)
+  }
+
   var history: History = tail.history
   history.readings[history.readings.size - 1].at = last.taken()
-  var outlook = history.outlook(now, village.offset) else return Tracker { last, outlook: @outlook }
+  var outlook = history.outlook(now, village.offset)
+    else return Tracker { last, end, outlook: @outlook }
 
   // Until a reset clock's last line counts, the latest would be an earlier one from that clock.
   arrived_in = calendar.slot_at(min(last.written, now), village.offset)
@@ -91,7 +106,7 @@ pub fn Tracker.after(self, village: Village, tail: Tail, now: Moment) -> Tracker
     outlook.latest = village.better_reading(held.latest, outlook.latest, arrived_in)
   }
 
-  Tracker { last, outlook }
+  Tracker { last, end, outlook }
 }
 
 // A file that's dated in the future tells us nothing of how old its last line is.
@@ -130,7 +145,10 @@ spec fn is_dated_fairly(reading: Reading, line: Reading, modified: Moment, now: 
     and min(line.at, modified) <= reading.at <= min(line.at, min(modified + 2s, now))
 }
 
-// The log's last reading, unless it was also the last at the previous look.
+// The log's last reading, unless it was also the last at the previous look. A reset clock's is new
+// if it has been added again.
 spec fn Tracker.new_line(self, tail: Tail) -> Reading? {
-  if tail.history.readings.last() == @last?.line { none } else { tail.history.readings.last() }
+  line = tail.history.readings.last()
+  is_added_again = @last?.is_reset == true and tail.history.end > @end
+  if line == @last?.line and not is_added_again { none } else { line }
 }
