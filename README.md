@@ -113,7 +113,7 @@ They assume these things, which the server can't check:
 - That the server keeps receiving datagrams, keeps its reading from one to the next, and counts a new reading within five seconds.
 - That the reserve and firm windows are kept while the controller's clock is fast, slow or reset. NOTES.md has what a restart can then lose.
 - That there's always a plan while a reset clock keeps logging, even across a restart.
-- That the operator is told of each problem with the log.
+- That the operator is told of each problem with the log. A log that's a pipe is tried on the built server.
 - That the warning at startup prints the needs that can't be served.
 - That the cushion is the size that NOTES.md gives, so that lower needs don't change which of the highest need's hours are firm.
 - That the whole program, from its config and log to its datagrams, behaves as the relay in the proofs does. One test runs it for days in any time zone. Others run the planner in drawn villages of every shape, up to seven days ahead and fourteen protected.

@@ -34,7 +34,7 @@ pub fn load(path: Path, capacity: Energy) -> Tail {
   }
 
   file = io.open(path)
-  size = file.size()
+  size = file.size()  // This refuses a pipe, which stat would take for an empty file.
   modified = file.stat().modified.moment()
   start = max(size - tail_size, 0)
   var tail = List.filled(size - start, u8(0))

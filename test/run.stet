@@ -1,5 +1,5 @@
 // Tries the built server on real sockets, with the longest plan and protection, the largest
-// energies, the most ranks, a long log, a flood of junk and a fast clock.
+// energies, the most ranks, a long log, a flood of junk, a fast clock and a log that's a pipe.
 import exec
 import io
 import net
@@ -87,29 +87,48 @@ fn ask_for_a_week(socket: net.Socket, id: u16, mark: u8) {
 }
 
 fn main() {
+  try_a_pipe()
   log = old_log()
   try_server(config, log)
   try_server(config_with_most_ranks(), log)
 }
 
-fn try_server(village: Str, log: Str) {
+// Starts the server on village.json and this log, and connects to it.
+fn start_server(log: Str, error: exec.Stdio) -> (exec.Child, net.Socket) {
   program = Env.get("PROGRAM") else panic("PROGRAM isn't set")
   port = settings.port("PORT") else panic("PORT isn't set")
-  io.save("village.json", at_noon(village))
-  io.save("readings.log", log)
-
   command = exec.any_program(program, [
     "--listen",
     "127.0.0.1:{port}",
     "--config",
     "village.json",
     "--readings",
-    "readings.log",
+    log,
   ])
-  :started(server) = exec.start(command, exec.Start { output: :pipe, error: :inherit })
-    else panic("the server didn't start")
+  :started(server) =
+    exec.start(command, exec.Start { output: :pipe, error }) else panic("the server didn't start")
   if Exec.stream(server, :output)?.next() is none { panic("the server didn't start") }
   :ok(socket) = Udp.connect("127.0.0.1", port) else panic("no socket")
+  (server, socket)
+}
+
+// This needs a real pipe, since the fake disk gives one a size.
+fn try_a_pipe() {
+  io.save("village.json", config)
+  if exec.run(exec.any_program("mkfifo", ["readings.fifo"])).code() != 0 { panic("no pipe") }
+  (server, socket) = start_server("readings.fifo", :file("errors.txt", :truncate))
+  if ask(socket, 1, 15) != ['W', '-', 0, 1] { panic("there was a plan from a pipe") }
+  if exec.stop(server, :term, 10s) is not :exited(0) { panic("the server didn't stop cleanly") }
+
+  report = io.read("errors.txt")
+  if not report.contains("readings.fifo (a pipe") { panic("the pipe wasn't reported") }
+  if not report.contains("there's no recent one") { panic("the lack of a reading wasn't reported") }
+}
+
+fn try_server(village: Str, log: Str) {
+  io.save("village.json", at_noon(village))
+  io.save("readings.log", log)
+  (server, socket) = start_server("readings.log", :inherit)
 
   // The last reading will have expired for the plan's last six days, so those aren't firm.
   for id in 0..5000 { ask_for_a_week(socket, u16(id), 'S') }
