@@ -1,5 +1,6 @@
 // Tries the built server on real sockets, with the longest plan and protection, the largest
-// energies, the most ranks, a long log, a flood of junk, a fast clock and a log that's a pipe.
+// energies, the most ranks, a long log, a flood of junk, a fast clock, a reset one and a log that's
+// a pipe.
 import exec
 import io
 import net
@@ -153,6 +154,11 @@ fn try_server(village: Str, log: Str) {
   io.save("readings.log", "{time.format(Clock.now() + 345m)} 0 0\n")
   _ = tasks.sleep(5100ms)
   if ask(socket, 5002, 0).size != 4 { panic("an empty battery was offered") }
+
+  // It dates this one too, whose clock was reset.
+  io.save("readings.log", "{log}1970-01-01T00:05:00Z 1000000000000 0\n")
+  _ = tasks.sleep(5100ms)
+  ask_for_a_week(socket, 5003, 'F')
 
   if exec.stop(server, :term, 10s) is not :exited(0) { panic("the server didn't stop cleanly") }
 }
