@@ -1,12 +1,7 @@
 # Notes
 
 ## Open questions
-- **May sleep take the planned level below the reserve?** It's taken to, since the relay can do no less than sleep, and a long enough dark spell then plans an empty battery. Keeping the reserve would take a way to cut the power altogether.
-- **Should the server remember its reading across a restart?** It saves nothing. So if it restarts while the log is missing or empty, the relay is off until the next line, even in a firm window.
-- **Should the power switch have a port of its own?** It shares the phones' port, so a flood can delay its replies. Each takes about 0.1 ms with the longest plan.
-- **How should a window be offered if it comes after the latest reading expires?** That's the last planned day, when there has been no reading yet today. It can't be firm, since the relay sleeps once there's no plan. It's marked as dependent on sunshine, though what it needs is another reading. It could be left out instead, or a reading could last longer.
-- **Does priority have to hold when a reading comes partway through a quarter hour?** It's taken to, since a controller can log at any time. So a lower need leaves the higher ones' planned hours firm, with one quarter hour's energy in hand for each rank. If readings only ever came as a quarter hour begins, it could wake that much lower.
-- **Should a plan count on sun in the quarter hour that's under way?** It counts on none, since the reading may already include it. Any sun beyond what was counted on can wake the relay earlier, and so cost a later sunshine window of the same need or a lower one.
+- **Should a reset clock's last line count if junk follows it when the server first sees it?** It's taken to, as a fast clock's does, since refusing it would turn the relay off over one damaged line. But the file's time is then the junk's. So if the controller has written only junk for hours and the server restarts, an old level looks fresh, and the relay could run into the reserve.
 
 ## Rules that must always hold
 1. Waking the relay never takes the planned battery level below the emergency reserve, counted in whole units.
@@ -22,14 +17,20 @@
 
 ## Other rules
 - Priority reaches over the days that are planned when the relay wakes. For the highest need it also reaches over the protected days, which end at the midnight that ends `protect_days` days after today.
+- Priority holds when a reading comes partway through a quarter hour. So a lower need leaves the higher ones' planned hours firm, with one quarter hour's energy in hand for each rank.
 - A lower need leaves each of the highest need's protected quarter hours the same energy in hand as one in the planned days. Nothing more is held back for the protected days: no cushion, and no sleep after the last of those hours beyond what that hour keeps itself.
 - If the battery is under the reserve, or sleep alone would take it there, the relay stays asleep, even for the highest need.
+- Sleep alone may take the level under the reserve, and a long enough dark spell plans an empty battery.
 - If even a full battery wouldn't wake the relay for some hour of a need, no lower need is served while that hour is still to come in the plan, or in the protected days if it's the highest need's.
 - Within one need, earlier hours are served first. Where needs overlap, the hour counts as the higher one's, so a need that's left with no hours of its own is warned of too.
 - Every need but the highest leaves a cushion in the battery: one quarter hour awake, and `days_ahead` days asleep. That keeps the highest need's hours firm.
 - A firm quarter hour has one more quarter hour's energy in hand, so that a reading taken partway through can't cut it short. So the last quarter hour that the battery can pay for is marked as dependent on sunshine.
 - A stretch of firm time that's long enough is a window by itself. A shorter one is offered only as part of a longer window that depends on sunshine. A window ends where the plan does.
 - A window that's under way starts in 0 seconds, and only what's left of it counts.
+- A window that comes after the latest reading expires is marked as dependent on sunshine, though what it needs is another reading.
+- A plan counts on no sun in the quarter hour that's under way. Sun beyond what was counted on can wake the relay earlier, and so cost a later sunshine window of the same need or a lower one.
+- The power switch shares the phones' port, so a flood can delay its replies.
+- The server saves nothing across a restart. If it restarts while the log is missing or empty, the relay is off until the next line, even in a firm window.
 - A new reading counts within five seconds. The config is read only at startup.
 - An old reading is charged for all that the relay may have used since, with no credit for sun. It's good until the end of the days that were planned from it, even if the log disappears while the server runs. After that there's no plan, so nothing later is marked firm.
 - A line of the log is skipped if it's damaged, unfinished or over the capacity.
