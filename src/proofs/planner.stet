@@ -104,8 +104,6 @@ pub proof fn waking_protects(village: Village, reading: Reading, slot: Int, late
   require village.timetable.need_at(slot) != 0, village.timetable.need_at(later) == 0
   claim village.is_sure_of(reading, later)
 
-  ranks_match(village, slot)
-  ranks_match(village, later)
   if slot < later { stays_protected(village, reading, slot, later - slot) }
 }
 

@@ -77,6 +77,8 @@ proof fn same_wake_level(
   if rank > 0 {
     protected = plan_of(week, budget.protect_days, slot)[1..]
     other_protected = plan_of(other, budget.protect_days, slot)[1..]
+
+    // Likewise, each keeps back at least as much for the highest need.
     protects_more(budget.battery, protected, other_protected)
     protects_more(budget.battery, other_protected, protected)
   }
