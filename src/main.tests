@@ -725,6 +725,15 @@ test "a log that stopped two years ago isn't taken for a reset clock's" {
   })
 }
 
+test "a reset clock's earlier lines add nothing to the forecast" {
+  (skew, expects_sun) = each((0s, true), (-24h * 366, false))
+  with_server(always, () => {
+    for hours in reverse 1..24 { append_to_log("{Clock.now() + skew - 1h * hours} 100 50\n") }
+    append_level(100, skew)
+    expect ask(15) != ["no plan"] and ask(15).is_empty() != expects_sun
+  })
+}
+
 test "a reset clock's line doesn't grow newer when junk is added" {
   with_server(always, () => {
     append_to_log("1970-01-01T00:05:00+05:45 200 0\n")
