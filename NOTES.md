@@ -1,19 +1,22 @@
 # Notes
 
 ## Open questions
-- **Should a reset clock's last line count if junk follows it when the server first sees it?** It's taken to, as a fast clock's does, since refusing it would turn the relay off over one damaged line. But the file's time is then the junk's. So if the controller has written only junk for hours and the server restarts, an old level looks fresh, and the relay could run into the reserve.
+None.
 
 ## Rules that must always hold
 1. Waking the relay never takes the planned battery level below the emergency reserve, counted in whole units.
 2. A window that I'm told is firm fits in the battery with no further sunshine.
 3. When a firm window comes, the relay is on, whatever the weather has done since I asked.
-4. Within the planned days, waking for a lower need never costs a higher need an hour, whatever the weather. Nor do lower needs change which quarter hours of a plan the higher ones get.
+4. From one change of the dates to the next, and within the planned days, waking for a lower need never costs a higher need an hour, whatever the weather. Nor do lower needs change which quarter hours of a plan the higher ones get.
 5. A window that I'm offered is as long as I asked for, and the relay is planned to be on for all of it.
 6. Nobody can use the relay to flood someone else: a reply is never larger than its request, and a reply is never answered.
-7. If the sun and the relay's use are what the plan counted on, and the battery is read as each quarter hour begins, the relay is on for exactly what was planned. So every window that I was offered comes, whole.
-8. A need that even a full battery wouldn't wake the relay for is never offered, and the warning at startup names exactly those needs.
-9. Waking for a lower need never costs the highest need an hour in the protected days, whatever the weather, so long as readings keep coming.
+7. If the sun and the relay's use are what the plan counted on, the battery is read as each quarter hour begins, and the dates don't change, the relay is on for exactly what was planned. So every window that I was offered comes, whole.
+8. The warning at startup names exactly the needs that even a full battery wouldn't wake the relay for in the ordinary week. Such a need is never offered, unless the dates make room.
+9. Waking for a lower need never costs the highest need an hour in the protected days, whatever the weather, so long as readings keep coming and the dates don't change.
 10. While a controller with a reset clock keeps logging, there's a plan, and the reserve and firm windows are kept.
+11. While the server runs, no change of the dates, good or bad, takes back a firm window or lets waking use the reserve.
+12. Between changes, dated hours have every promise that weekly ones have, and the relay wakes only for a quarter hour that's wanted or kept.
+13. A mistake in the dates file never turns the relay off.
 
 ## Other rules
 - Priority reaches over the days that are planned when the relay wakes. For the highest need it also reaches over the protected days, which end at the midnight that ends `protect_days` days after today.
@@ -35,9 +38,22 @@
 - An old reading is charged for all that the relay may have used since, with no credit for sun. It's good until the end of the days that were planned from it, even if the log disappears while the server runs. After that there's no plan, so nothing later is marked firm.
 - A line of the log is skipped if it's damaged, unfinished or over the capacity.
 - The latest reading is the last in the file. If it's dated after the file was written, or more than 365 days before, it counts as taken when that was, give or take two seconds. It's dated when the server first sees it, so junk that's added later makes it newer only after a restart. The server warns of a date that's more than a quarter hour from the file's time.
+- A reset clock's last line counts even if junk follows it.
 - A reset clock's line is new each time that it's added to the file, even if it's just like the one before.
 - Any other line that's dated before the quarter hour in which it was written keeps its date, though it may come from a slow clock. The reading in use stays, unless it has expired, or the line leaves at least as much for at least as long, or shows a level that's lower than the relay's costs could explain. A restart forgets that reading, so a slow clock can then cut a firm window short.
 - If the file itself is dated in the future, the latest reading is the last that isn't. The lines after it can lower the level, but not raise it. The 365 days then count back from now, and a reset clock's earlier lines are treated as a slow clock's.
 - Whenever the problems with the log change, the server prints all that it then has, including that there's no plan.
 - Only the last MiB of the log is read, which holds three days at one line every ten seconds. An hour with no recent readings is forecast to have no sun.
 - The time zone is a fixed offset, with no daylight saving.
+
+### The dates
+- Extra hours and days off go by the date on which a period begins, even if it runs past midnight. Extra hours stand on a day off, and freed hours go to the next need that wants them.
+- Rank, the reserve, firmness and the protected days treat dated hours as weekly ones. The highest need is the first in the config, even while it's off.
+- A change is taken within five seconds, whether or not anyone asks, and applies from the quarter hour after the one in which it's taken. That one and the earlier ones stay as they were.
+- Saving the same entries again is no change, even in another order or layout.
+- At a change, each later quarter hour that any plan has marked firm is kept, through any further changes. A plan is made only when a phone or the power switch asks. Sunshine windows aren't kept.
+- Kept quarter hours rank above every need. The relay wakes for one if that leaves the reserve and sleep through its planned days. Every need leaves them firm, and the highest still leaves no cushion.
+- A lower need counts the cost of the kept quarter hours when it saves for the highest need's protected days.
+- A file that's missing, unreadable or partly wrong is refused whole, and the dates in force stay. The operator is told of its first mistake, once, and again when the file is right. Entries are numbered from 1.
+- A name that two of the config's needs share is a mistake in an entry, and so is a null. `"off": false` is the same as leaving `off` out.
+- A restart forgets what was kept, and applies the file to all times.
