@@ -54,6 +54,6 @@ None.
 - At a change, each later quarter hour that any plan has marked firm is kept, through any further changes. A plan is made only when a phone or the power switch asks. Sunshine windows aren't kept.
 - Kept quarter hours rank above every need. The relay wakes for one if that leaves the reserve and sleep through its planned days. Every need leaves them firm, and the highest still leaves no cushion.
 - A lower need counts the cost of the kept quarter hours when it saves for the highest need's protected days.
-- A file that's missing, unreadable or partly wrong is refused whole, and the dates in force stay. The operator is told of its first mistake, once, and again when the file is right. Entries are numbered from 1.
+- A file that's missing, unreadable or partly wrong is refused whole, and the dates in force stay. The operator is told of one mistake at a time, once, and again when the file is right. Entries are numbered from 1, and broken JSON is given by its line.
 - A name that two of the config's needs share is a mistake in an entry, and so is a null. `"off": false` is the same as leaving `off` out.
 - A restart forgets what was kept, and applies the file to all times.

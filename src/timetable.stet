@@ -12,6 +12,10 @@ pub data Period { from: ClockTime, to: ClockTime, days: List<Weekday> = Weekday.
 
 pub data Need { name: Text, times: List<Period> }
 
+// Extra hours for a need, beginning on each of these days. With no hours, it cancels the need's
+// weekly periods that begin on them. Days are numbered from 1970-01-01.
+pub data Entry { rank: Size, first_day: Int, last_day: Int, hours: Period? }
+
 pub type Timetable { week: List<Rank?> } where week.size == slots_per_week
 
 // `needs` has the most important first. A slot that several of them want has the highest's rank.

@@ -1,0 +1,103 @@
+// The operator's file of extra hours and days off. example/dates.json is one.
+import io
+import json { Json }
+import time { Date }
+import ./calendar { ClockTime, Weekday, slots_per_day }
+import ./timetable { Entry, Need, Period }
+
+const max_entries = 200
+
+// An entry as it's written in the file.
+data Written {
+  need: Text,
+  date: Date,
+  until: Date? = none,
+  from: ClockTime? = none,
+  to: ClockTime? = none,
+  off: Bool = false,
+}
+
+Written is Json { null_is_none = false }
+
+// Entries are numbered from 1. A mistake in the file as a whole has no number.
+pub data Mistake { entry: Int?, reason: LogLine }
+
+pub Mistake is Shown {
+  fn text(self) -> LogLine {
+    if @entry is some(number) { "entry {number}: {@reason}" } else { @reason }
+  }
+}
+
+pub fn load(path: Path, needs: [Need]) -> List<Entry> {
+  file = io.open(path)
+  _ = file.size()  // This refuses a pipe, which could keep the server waiting.
+  parse(file.read_all(), needs)
+}
+
+// The entries are sorted, so files with the same ones give equal lists.
+pub fn parse(text: [u8], needs: [Need]) -> List<Entry> {
+  items = json.decode_strict<List<Written>>(text) catch e { fail json_mistake(e, text) }
+  if items.size > max_entries {
+    fail Mistake { entry: none, reason: "there are more than {max_entries} entries" }
+  }
+
+  var entries = List<Entry>()
+  for at, item in items {
+    entries.push(item.checked(needs) catch e { fail Mistake { entry: at + 1, reason: e.message } })
+  }
+
+  entries.sorted_by(
+    entry => (
+      entry.rank,
+      entry.first_day,
+      entry.last_day,
+      entry.hours?.from.slots else 0,
+      entry.hours?.to.slots else 0,
+    )
+  )
+}
+
+// An error's path is like [0].date if it's in an entry. A syntax error has only an offset.
+fn json_mistake(error: json.Error, text: [u8]) -> Mistake {
+  (index, rest) = error.path.trim_prefix("[").cut(']')
+  field = (rest else "").trim_prefix(".")
+  reason: LogLine = if not field.is_empty() {
+    "{field}: {error.reason}"
+  } else if error.cause is :not_json and error.offset is some(offset) {
+    "line {text.first_items(offset).count(byte => byte == '\n') + 1}: {error.reason}"
+  } else {
+    error.reason
+  }
+
+  Mistake { entry: index.to_int().map(at => at + 1), reason }
+}
+
+table Problem   | message: LogLine {
+  unknown_need  | "the config has no need with that name"
+  shared_name   | "the config has more than one need with that name"
+  ends_too_soon | "until can't be before date"
+  hours_and_off | "it can't have both times and off"
+  no_hours      | "it needs either from and to, or off"
+  begins_at_24  | "a period can't begin at 24:00"
+  has_no_length | "a period can't end when it begins, and a whole day is 00:00 to 24:00"
+}
+
+fn Written.checked(self, needs: [Need]) -> Entry {
+  rank = needs.find_where(need => need.name == @need) else fail Problem.unknown_need
+  if needs.count(need => need.name == @need) > 1 { fail Problem.shared_name }
+  until = @until else @date
+  if until < @date { fail Problem.ends_too_soon }
+  Entry { rank, first_day: @date.day_number(), last_day: until.day_number(), hours: @hours() }
+}
+
+fn Written.hours(self) -> Period? {
+  if @off {
+    if @from is not none or @to is not none { fail Problem.hours_and_off }
+    return none
+  }
+
+  (some(from), some(to)) = (@from, @to) else fail Problem.no_hours
+  if from.slots == slots_per_day { fail Problem.begins_at_24 }
+  if from == to { fail Problem.has_no_length }
+  Period { from, to }
+}
