@@ -31,6 +31,11 @@ pub fn slot_of_week(slot: Int) -> Size {
   (slot + Int(Weekday.thu) * slots_per_day).floor_mod(slots_per_week)
 }
 
+// Days are numbered from 1970-01-01, as slots are.
+pub fn day_of(slot: Int) -> Int { slot.floor_div(slots_per_day) }
+
+pub fn weekday_of(day: Int) -> Weekday { Weekday.all[(day + Int(Weekday.thu)).floor_mod(7)] }
+
 // How many slots there are from `slot` to the midnight that ends this many days after its own.
 pub fn slots_through(days: Days, slot: Int) -> Size {
   claim slot + result == (slot.floor_div(96) + 1 + days) * 96

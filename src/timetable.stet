@@ -1,4 +1,4 @@
-// The village's ranked needs, laid out over a week.
+// The village's ranked needs, laid out over a week, or over some dates.
 import ./calendar { ClockTime, Weekday, slots_per_day, slots_per_week }
 
 // A need's place in the village's list, where 0 matters most. A slot that nobody needs has none.
@@ -13,7 +13,7 @@ pub data Period { from: ClockTime, to: ClockTime, days: List<Weekday> = Weekday.
 pub data Need { name: Text, times: List<Period> }
 
 // Extra hours for a need, beginning on each of these days. With no hours, it cancels the need's
-// weekly periods that begin on them. Days are numbered from 1970-01-01.
+// weekly periods that begin on them.
 pub data Entry { rank: Size, first_day: Int, last_day: Int, hours: Period? }
 
 pub type Timetable { week: List<Rank?> } where week.size == slots_per_week
@@ -77,7 +77,82 @@ fn Period.slot_count(self) -> Int {
 
 pub fn Timetable.need_at(self, slot: Int) -> Rank? { @week[calendar.slot_of_week(slot)] }
 
+// The highest need that wants each slot of these days, given the entries.
+pub fn lay_out(needs: [Need], entries: [Entry], first_day: Int, days: Size) -> List<Rank?> {
+  claim result.size == days * 96
+  claim every at in 0..result.size {
+    is_first_dated_need(result[at], needs, entries, first_day * 96 + at)
+  }
+
+  var slots = List<Rank?>.filled(days * slots_per_day, none)
+  for rank, need in needs {
+    own = entries.filter(entry => entry.rank == rank)
+
+    // A period that begins the day before may run past midnight.
+    for day in first_day - 1..first_day + days {
+      for period in need.periods_on(day, own) {
+        start = (day - first_day) * slots_per_day + period.from.slots
+        for at in max(start, 0)..min(start + period.slot_count(), slots.size) {
+          if slots[at] is none { slots[at] = rank }
+        }
+      }
+    }
+  }
+
+  slots
+}
+
+// The periods that begin on this day, given the need's own entries.
+fn Need.periods_on(self, day: Int, entries: [Entry]) -> List<Period> {
+  extra = entries.filter_map(entry => if entry.is_for(day) { entry.hours } else { none })
+  if entries.any(entry => entry.is_for(day) and entry.hours is none) { return extra }
+  extra + @times.filter(period => period.days.has(calendar.weekday_of(day)))
+}
+
+fn Entry.is_for(self, day: Int) -> Bool { @first_day <= day <= @last_day }
+
 // ## The terms that the claims use
+
+pub spec fn is_first_dated_need(found: Rank?, needs: [Need], entries: [Entry], slot: Int) -> Bool {
+  (if found is some(rank) {
+    0 <= rank < needs.size and has(needs, entries, rank, slot)
+  } else {
+    true
+  }) and every higher in 0..(found else needs.size) { not has(needs, entries, higher, slot) }
+}
+
+// The slot is in one of the need's periods, which began that day or the day before.
+spec fn has(needs: [Need], entries: [Entry], rank: Int, slot: Int) -> Bool {
+  day = slot.floor_div(96)
+  0 <= rank < needs.size
+    and (has_from(needs[rank], entries, rank, day, slot)
+      or has_from(needs[rank], entries, rank, day - 1, slot))
+}
+
+spec fn has_from(need: Need, entries: [Entry], rank: Int, day: Int, slot: Int) -> Bool {
+  is_extra = any entry in entries {
+    applies(entry, rank, day) and entry.hours is some(period) and period.reaches(day, slot)
+  }
+
+  is_off = any entry in entries { applies(entry, rank, day) and entry.hours is none }
+  is_weekly = any period in need.times {
+    period.days.has(Weekday.all[(day + 4).floor_mod(7)]) and period.reaches(day, slot)
+  }
+
+  is_extra or (is_weekly and not is_off)
+}
+
+spec fn applies(entry: Entry, rank: Int, day: Int) -> Bool {
+  entry.rank == rank and entry.first_day <= day <= entry.last_day
+}
+
+// If the period begins on this day, the slot is in it.
+spec fn Period.reaches(self, day: Int, slot: Int) -> Bool {
+  last_day = if @to.slots < @from.slots { day + 1 } else { day }
+  day * 96 + @from.slots <= slot < last_day * 96 + @to.slots
+}
+
+// ## The terms that the claims about the week use
 //
 // Their slots count from the start of Sunday.
 

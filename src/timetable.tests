@@ -33,3 +33,40 @@ test "a slot has the first need that covers it" (needs: List<Need>, day: Weekday
 
   expect Timetable(needs).need_at(sunday + Int(day) * 96 + slot) == expected
 }
+
+// ## Dates. Day 0 is a Thursday.
+
+fn extra(rank: Size, day: Int, from: Str, to: Str) -> Entry {
+  Entry { rank, first_day: day, last_day: day, hours: need(from, to).times[0] }
+}
+
+fn off(rank: Size, first_day: Int, last_day: Int) -> Entry {
+  Entry { rank, first_day, last_day, hours: none }
+}
+
+test "a day off frees a need's hours for the next, but its extra hours stand" {
+  needs = [need("09:00", "10:00"), need("00:00", "24:00")]
+  entries = [off(0, 0, 0), extra(0, 0, "14:00", "15:00")]
+  slots = lay_out(needs, each(entries[..], entries.reversed()), first_day: 0, days: 2)
+  expect [36, 56, 96 + 36, 96 + 56].map(at => slots[at]) == [1, 0, 0, 1]
+}
+
+test "a night belongs to the date on which it begins" {
+  slots = lay_out([need("23:00", "01:00")], [off(0, 0, 1)], first_day: 0, days: 3)
+  expect [0, 95, 96, 191, 192, 287].map(at => slots[at]) == [0, none, none, none, none, 0]
+  late = lay_out([need("09:00", "10:00")], [extra(0, -1, "23:00", "01:00")], first_day: 0, days: 2)
+  expect [3, 4, 95, 96].map(at => late[at]) == [0, none, none, none]
+}
+
+test "extra hours don't take a higher need's" {
+  needs = [need("09:00", "10:00"), need("20:00", "21:00")]
+  slots = lay_out(needs, [extra(1, 0, "08:00", "11:00")], first_day: 0, days: 1)
+  expect [32, 36, 40].map(at => slots[at]) == [1, 0, 1]
+}
+
+test "with no entries, any date is as in the ordinary week" (needs: List<Need>, first_day: i16) {
+  timetable = Timetable(needs)
+  for at, found in lay_out(needs, [], first_day, days: 2) {
+    expect found == timetable.need_at(Int(first_day) * 96 + at)
+  }
+}
