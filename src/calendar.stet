@@ -15,6 +15,9 @@ pub type DaysAhead = Int where 1 <= it <= 7
 // A number of whole days after the rest of today, up to the most that can be protected.
 pub type Days = Int where 1 <= it <= 14
 
+// A slot's number, with room for any date that a clock can give.
+pub type Slot = Int where -1_000_000_000 <= it <= 1_000_000_000
+
 pub type Weekday = sun | mon | tue | wed | thu | fri | sat
 
 pub fn slot_at(moment: Moment, offset: UtcOffset) -> Int {

@@ -1,23 +1,29 @@
 // Makes the plan for the coming days, from the village's needs and the latest readings.
 import ./battery { Battery, Energy }
-import ./calendar { Days, DaysAhead, UtcOffset, slots_per_day, slots_per_week }
+import ./calendar { Days, DaysAhead, Slot, UtcOffset, slots_per_day, slots_per_week }
 import ./firmness { Mark, firm_cost, worst_at }
-import ./priority { Budget, Demand, demand_at, is_weekly, outranks, plan_of }
+import ./priority { Budget, Schedule, demand_at, is_settled, is_weekly, outranks, plan_of }
 import ./rationing { Step, follows_rule, lowest_point }
 import ./readings { Outlook, Reading }
-import ./timetable { Rank, Timetable }
+import ./timetable { Entry, Rank, Timetable }
 
 part proofs/planner
 
 pub type Village {
   pub readonly battery: Battery,
-  pub readonly timetable: Timetable,
+  pub readonly timetable: Timetable,  // the ordinary week
   pub readonly offset: UtcOffset,
   pub readonly days_ahead: DaysAhead,
   pub readonly protect_days: Days,
-  week: List<Demand?>,  // worked out from the rest
+  schedule: Schedule,  // worked out from the rest, and from any dates
 }
-  claim is_weekly(budget(@battery, @days_ahead, @protect_days), @timetable, @days_ahead, @week)
+  claim is_weekly(
+    budget(@battery, @days_ahead, @protect_days),
+    @timetable,
+    @days_ahead,
+    @schedule.week,
+  )
+  claim is_settled(budget(@battery, @days_ahead, @protect_days), @days_ahead, @schedule)
 
 pub fn Village.new(
   battery: Battery,
@@ -27,7 +33,39 @@ pub fn Village.new(
   protect_days: Days,
 ) -> Village {
   week = priority.weekly_demands(budget(battery, days_ahead, protect_days), timetable, days_ahead)
-  Village { battery, timetable, offset, days_ahead, protect_days, week }
+  Village { battery, timetable, offset, days_ahead, protect_days, schedule: Schedule { week } }
+}
+
+// The village with these dates, for planning on the day that `slot` is in. Entries may run for
+// centuries, so only the days that matter to that day's plans are laid out.
+pub fn Village.with_dates(self, entries: [Entry], slot: Slot) -> Village {
+  first_day = calendar.day_of(slot) - @days_ahead  // An earlier reading would have expired.
+  start: Slot = first_day * slots_per_day
+  var needs = timetable.lay_out(@timetable.needs, entries, first_day, @days_laid_out())
+
+  // After the last slot that's out of the ordinary, the week's wake levels will do.
+  while not needs.is_empty()
+      and needs[needs.size - 1] == @timetable.need_at(start + needs.size - 1) {
+    _ = needs.pop()
+  }
+
+  rules = budget(@battery, @days_ahead, @protect_days)
+  dated = priority.dated_demands(rules, @days_ahead, @schedule.week, start, needs)
+  Village {
+    battery: @battery,
+    timetable: @timetable,
+    offset: @offset,
+    days_ahead: @days_ahead,
+    protect_days: @protect_days,
+    schedule: Schedule { week: @schedule.week, start, dated },
+  }
+}
+
+// These are the days of an old reading, today, and the days that today's plans make promises about.
+// From those, each rank looks `days_ahead` further, and then over the protected days.
+fn Village.days_laid_out(self) -> Size {
+  promised = max(@days_ahead, @protect_days)
+  @days_ahead + 1 + promised + @timetable.needs.size * @days_ahead + @protect_days
 }
 
 // The lists have an item for each slot, beginning with the one that's under way.
@@ -55,12 +93,13 @@ pub fn plan(village: Village, outlook: Outlook, now: Moment) -> Plan? {
     made.steps[0].level - firm_cost(village.battery, made.marks) >= village.battery.reserve
   }
 
-  // A need that the operator was warned of is never planned.
+  // Only a slot that's needed is planned, and in an ordinary week not for a need that the operator
+  // was warned of.
   claim if result is some(made) {
     every at, step in made.steps {
       if step.is_on {
-        village.timetable.need_at(made.first_slot + at) is some(rank)
-          and village.can_ever_wake_for(rank)
+        village.need_at(made.first_slot + at) is some(rank)
+          and if village.is_ordinary() { village.can_ever_wake_for(rank) }
       }
     }
   }
@@ -115,22 +154,22 @@ fn plan_from(village: Village, slot: Int, level: Energy, sun: [Energy], good_for
   claim every woken in 0..sun.size {
     every at in woken..sun.size {
       if result.steps[woken].is_on
-          and village.timetable.need_at(slot + woken) is some(rank)
-          and outranks(village.timetable.need_at(slot + at), rank) {
+          and village.is_in_force(slot + woken)
+          and village.need_at(slot + woken) is some(rank)
+          and outranks(village.need_at(slot + at), rank) {
         result.steps[at].is_on
       }
     }
   } by {
     waking_is_safe(village, slot, level, sun, result.steps, woken, at)
-    ranks_match(village, slot + woken)
-    ranks_match(village, slot + at)
   }
 
   // Once the relay wakes for a need, no weather can take a planned slot from a higher one.
   claim every at in 0..sun.size {
     if result.steps[0].is_on
-        and village.timetable.need_at(slot) is some(rank)
-        and outranks(village.timetable.need_at(slot + at), rank) {
+        and village.is_in_force(slot)
+        and village.need_at(slot) is some(rank)
+        and outranks(village.need_at(slot + at), rank) {
       firmness.is_sure(
         village.battery,
         worst_at(village.battery, level, village.wake_levels_from(slot), at),
@@ -139,15 +178,14 @@ fn plan_from(village: Village, slot: Int, level: Energy, sun: [Energy], good_for
     }
   } by {
     waking_is_safe(village, slot, level, sun, result.steps, 0, at)
-    ranks_match(village, slot)
-    ranks_match(village, slot + at)
     prove village.wake_levels_from(slot)[at] == village.needed_for(slot + at)
   }
 
-  // A need that the operator was warned of is never planned.
+  // In an ordinary week, a need that the operator was warned of is never planned.
   claim every at in 0..sun.size {
     if result.steps[at].is_on {
-      village.timetable.need_at(slot + at) is some(rank) and village.can_ever_wake_for(rank)
+      village.need_at(slot + at) is some(rank)
+        and if village.is_ordinary() { village.can_ever_wake_for(rank) }
     }
   } by {
     weeks_repeat(village, slot + at)
@@ -173,25 +211,25 @@ pub proof fn lower_needs_change_nothing(
   at: Size,
 ) {
   require level <= village.battery.capacity, sun.size == village.slots_planned(slot), at < sun.size
-  require agree_above(rank, village, changed), outranks(village.timetable.need_at(slot + at), rank)
+  require village.is_in_force(slot), changed.is_in_force(slot)
+  require agree_above(rank, village, changed, slot), outranks(village.need_at(slot + at), rank)
   claim plan_from(village, slot, level, sun, good_for).steps[at].is_on
     == plan_from(changed, slot, level, sun, good_for).steps[at].is_on
 
   rules = budget(village.battery, village.days_ahead, village.protect_days)
   wake_levels = village.wake_levels_from(slot)
   other_levels = changed.wake_levels_from(slot)
-  priority.same_demands(rules, village.days_ahead, village.week, changed.week, rank)
-  priority.plan_is_sound(rules, village.days_ahead, village.week, slot, wake_levels)
-  priority.plan_is_sound(rules, village.days_ahead, changed.week, slot, other_levels)
+  priority.plan_is_sound(rules, village.days_ahead, village.schedule, slot, wake_levels)
+  priority.plan_is_sound(rules, village.days_ahead, changed.schedule, slot, other_levels)
   priority.plans_agree(
     rules,
     level,
     sun,
     rank,
-    plan_of(village.week, village.days_ahead, slot),
+    plan_of(village.schedule, village.days_ahead, slot),
     wake_levels,
     plan_from(village, slot, level, sun, good_for).steps,
-    plan_of(changed.week, village.days_ahead, slot),
+    plan_of(changed.schedule, village.days_ahead, slot),
     other_levels,
     plan_from(changed, slot, level, sun, good_for).steps,
     0,
@@ -199,17 +237,20 @@ pub proof fn lower_needs_change_nothing(
   )
 }
 
-// False if higher needs have all of this need's hours, or keep back more than the battery holds.
+// False if, in the ordinary week, higher needs have all of this need's hours, or keep back more
+// than the battery holds.
 pub fn Village.can_ever_wake_for(self, rank: Rank) -> Bool {
   claim result == any slot in 0..slots_per_week {
     @timetable.need_at(slot) == rank
-      and @wake_level(slot) is some(needed)
+      and @schedule.week[slot]?.wake_level is some(needed)
       and needed <= @battery.capacity
   }
 
   for slot in 0..slots_per_week {
     if @timetable.need_at(slot) != rank { continue }
-    if @wake_level(slot) is some(needed) and needed <= @battery.capacity { return true }
+    if @schedule.week[slot]?.wake_level is some(needed) and needed <= @battery.capacity {
+      return true
+    }
   }
 
   false
@@ -265,7 +306,7 @@ fn Village.wake_level(self, slot: Int) -> Int? {
       >= @battery.reserve + @battery.awake_cost + @battery.asleep_cost * (@slots_planned(slot) - 1)
   }
 
-  @week[slot.floor_mod(slots_per_week)]?.wake_level
+  @schedule.demand(slot)?.wake_level
 }
 
 // The first slot that a reading is too old for. It's good for as long as the plan that was made
@@ -356,7 +397,15 @@ pub spec fn Village.is_good_for(self, reading: Reading, slot: Int) -> Bool {
   read_in <= slot < @end_of_plan(read_in)
 }
 
-pub spec fn Village.needed_for(self, slot: Int) -> Int? { demand_at(@week, slot)?.wake_level }
+pub spec fn Village.need_at(self, slot: Int) -> Rank? { demand_at(@schedule, slot)?.rank }
+
+pub spec fn Village.needed_for(self, slot: Int) -> Int? { demand_at(@schedule, slot)?.wake_level }
+
+// No slot is dated.
+pub spec fn Village.is_ordinary(self) -> Bool { @schedule.dated.is_empty() }
+
+// The village's dates, if it has any, apply from this slot on.
+pub spec fn Village.is_in_force(self, slot: Int) -> Bool { @schedule.applies_from(slot) }
 
 pub spec fn Village.wakes_at(self, slot: Int, level: Int) -> Bool {
   @needed_for(slot) is some(needed) and level >= needed
@@ -385,13 +434,14 @@ pub spec fn Village.is_sure_of(self, reading: Reading, slot: Int) -> Bool {
 // The plan has the relay on for the slot that's under way.
 pub spec fn Plan.is_on(self) -> Bool { @marks.size > 0 and @marks[0] is not :off }
 
-// The villages differ only in their needs from `rank` down.
-pub spec fn agree_above(rank: Int, village: Village, other: Village) -> Bool {
+// As far as a plan in `first` can look, the villages differ only in their needs from `rank` down.
+pub spec fn agree_above(rank: Int, village: Village, other: Village, first: Int) -> Bool {
   village.battery == other.battery
     and village.days_ahead == other.days_ahead
     and village.protect_days == other.protect_days
-    and every slot in 0..slots_per_week {
-      (need, other_need) = (village.timetable.need_at(slot), other.timetable.need_at(slot))
-      if outranks(need, rank) or outranks(other_need, rank) { need == other_need }
-    }
+    and every slot in first
+        ..village.end_of_plan(first) + (rank * village.days_ahead + village.protect_days) * 96 {
+          (need, other_need) = (village.need_at(slot), other.need_at(slot))
+          if outranks(need, rank) or outranks(other_need, rank) { need == other_need }
+        }
 }

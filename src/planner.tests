@@ -166,6 +166,8 @@ fn random_forecast(edit rng: random.Rng, brightest: Int) -> [Energy; 24] {
   sun_by_hour
 }
 
+fn Village.rank_at(self, slot: Int) -> Rank? { @schedule.demand(slot)?.rank }
+
 fn Village.time_in(self, slot: Int, second: Int = 0) -> Moment {
   Moment.from_seconds(slot * 900 + second - @offset * 60)
 }
@@ -289,7 +291,7 @@ fn could_afford(here: Village, slot: Int, rank: Rank, level: Int) -> Bool {
   plan_ends = (slot / 96 + 1 + here.days_ahead) * 96
   var left = level - awake_cost
   for later in slot + 1..max(plan_ends, (slot / 96 + 1 + here.protect_days) * 96) {
-    need = here.timetable.need_at(later) else rank
+    need = here.rank_at(later) else rank
     is_served = need < rank and (later < plan_ends or need == 0)
     left -= if is_served { awake_cost } else { asleep_cost }
     if is_served and here.wake_level(later) is some(needed) and left < needed { return false }
@@ -330,6 +332,89 @@ test "the most ranks, with the largest costs and the longest plan, don't overflo
 
   most: Energy = 1_000_000_000_000
   battery = Battery { capacity: most, reserve: most, awake_cost: most, asleep_cost: most }
-  here = Village(battery, Timetable(needs), 0, 7, 14)
+  weekly = Village(battery, Timetable(needs), 0, 7, 14)
+  visit = Entry { rank: 0, first_day: 1, last_day: 30, hours: needs[95].times[0] }
+  here = if each(false, true) { weekly.with_dates([visit], 0) } else { weekly }
   expect plan(here, outlook(0, most), start_of(0))?.marks.all(mark => mark is :off) == true
+}
+
+// ## Villages of every shape, with dates
+
+// Up to five entries, from a little before this slot's day. Some run for centuries.
+fn random_entries(edit rng: random.Rng, here: Village, slot: Int) -> List<Entry> {
+  var entries = List<Entry>()
+  for _ in 0..rng.below(6) {
+    first_day = slot / 96 - 2 + rng.below(if rng.below(3) == 0 { 60 } else { 5 })
+    last_day = first_day + [0, 0, 1, rng.below(20), 100_000][rng.below(5)]
+    period = random_period(edit rng)
+    hours = if rng.below(2) == 0 { Period { from: period.from, to: period.to } } else { none }
+    entries.push(Entry { rank: rng.below(here.timetable.needs.size), first_day, last_day, hours })
+  }
+
+  entries
+}
+
+// Looks back from the slot for a period that's still running, need by need.
+fn first_to_want(here: Village, entries: [Entry], slot: Int) -> Rank? {
+  for rank, need in here.timetable.needs {
+    for day in [slot.floor_div(96), slot.floor_div(96) - 1] {
+      own = entries.filter(entry => entry.rank == rank and entry.first_day <= day <= entry.last_day)
+      weekday = Weekday.all[(day + 4).floor_mod(7)]
+      is_off = own.any(entry => entry.hours is none)
+      weekly = need.times.filter(period => period.days.has(weekday) and not is_off)
+      for period in weekly + own.filter_map(entry => entry.hours) {
+        length = (period.to.slots - period.from.slots + 95) % 96 + 1
+        if 0 <= slot - day * 96 - period.from.slots < length { return rank }
+      }
+    }
+  }
+
+  none
+}
+
+test "a dated slot goes to the first need that wants it, and holds back just enough" (seed: u32) {
+  set_time_limit(120s)
+  var rng = random.new(seed)
+  (weekly, today) = (random_village(edit rng), 672 + rng.below(672))
+  entries = random_entries(edit rng, weekly, today)
+  here = weekly.with_dates(entries, today)
+  for slot in today - weekly.days_ahead * 96..today + here.slots_planned(today) {
+    expect here.rank_at(slot) == first_to_want(weekly, entries, slot)
+    rank = here.rank_at(slot) else continue
+    needed = here.wake_level(slot) else panic("a need has a wake level")
+    expect could_afford(here, slot, rank, needed) and not could_afford(here, slot, rank, needed - 1)
+  }
+}
+
+test "hours that are given by date wake the relay just as weekly ones do" (seed: u32) {
+  set_time_limit(120s)
+  var rng = random.new(seed)
+  (here, today) = (random_village(edit rng), rng.below(672))
+  var needs = copy here.timetable.needs, entries = List<Entry>()
+
+  // Each need's hours are cancelled for centuries, and its first period is then given every day.
+  for rank, edit need in needs {
+    need.times = [Period { from: need.times[0].from, to: need.times[0].to }]
+    off = Entry { rank, first_day: -100_000, last_day: 100_000, hours: none }
+    entries.extend([off, Entry { ..off, hours: need.times[0] }])
+  }
+
+  dated = here.with_dates(entries, today)
+  weekly = Village(here.battery, Timetable(needs), here.offset, here.days_ahead, here.protect_days)
+  for slot in today - here.days_ahead * 96
+      ..today + calendar.slots_through(max(here.days_ahead, here.protect_days), today) {
+    expect dated.wake_level(slot) == weekly.wake_level(slot)
+  }
+}
+
+test "a visit weeks away can matter today, through each rank's look ahead" {
+  // Each need looks a week ahead, to the next need up. Only the visit's date differs.
+  battery = Battery { capacity: 1000, reserve: 100, awake_cost: 10, asleep_cost: 0 }
+  needs = List.filled(4, Need { name: "need", times: [] })
+  weekly = Village(battery, Timetable(needs), 0, days_ahead: 7, protect_days: 14)
+  (visit_on, expected) = each((28, 170), (29, 160))
+  (days, hours) = ([visit_on, 14, 7, 0], daily("09:00", "09:15").times[0])
+  entries =
+    List.filled_by(4, rank => Entry { rank, first_day: days[rank], last_day: days[rank], hours })
+  expect weekly.with_dates(entries, 0).wake_level(36) == expected
 }

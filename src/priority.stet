@@ -1,4 +1,4 @@
-// Works out the level that it takes to wake for each slot of the week.
+// Works out the level that it takes to wake for each slot.
 //
 // The relay wakes for a need only if, with no more sunshine, every planned slot of a higher need
 // would then be firm. When such a slot comes, it looks ahead over its own planned days, which may
@@ -6,7 +6,7 @@
 //
 // The same goes for the highest need's slots in the protected days, which may reach past the plan.
 import ./battery { Battery, Energy }
-import ./calendar { Days, DaysAhead, slots_per_week, slots_through }
+import ./calendar { Days, DaysAhead, Slot, slots_per_day, slots_per_week, slots_through }
 import ./firmness { worst_at }
 import ./rationing { Step, follows_rule }
 import ./timetable { Rank, Timetable }
@@ -20,7 +20,21 @@ pub data Budget { battery: Battery, cushion: Size, protect_days: Days }
 // A slot's need, and the level that it takes to wake for it. A slot that nobody needs has none.
 pub data Demand { rank: Rank, wake_level: Int }
 
-// A demand for each slot of the week that begins with slot 0. Every week is the same.
+// The demand for every slot. Those that aren't dated are as in the ordinary week.
+pub data Schedule {
+  week: List<Demand?>,  // begins with slot 0
+  start: Slot = 0,
+  dated: List<Demand?> = [],  // begins with `start`
+} where week.size == slots_per_week
+
+pub fn Schedule.demand(self, slot: Int) -> Demand? {
+  claim result == demand_at(self, slot)
+
+  if @start <= slot < @start + @dated.size { return @dated[slot - @start] }
+  @week[slot.floor_mod(slots_per_week)]
+}
+
+// A demand for each slot of the ordinary week.
 pub fn weekly_demands(
   budget: Budget,
   timetable: Timetable,
@@ -33,7 +47,7 @@ pub fn weekly_demands(
   var week = List<Demand?>.filled(slots_per_week, none)
   for rank in 0..lowest + 1 {
     // The needs above this rank have their final wake levels, and the rest have none yet.
-    invariant is_settled(budget, days_ahead, week)
+    invariant is_settled_week(budget, days_ahead, week)
     invariant every slot in 0..slots_per_week {
       week[slot]?.rank == if outranks(needs[slot], rank) { needs[slot] } else { none }
     }
@@ -48,11 +62,19 @@ pub fn weekly_demands(
 
     prove every slot in 0..slots_per_week {
       if next[slot] is some(demand) {
-        demand.wake_level == wake_level_in(budget, days_ahead, next, demand.rank, slot)
+        demand.wake_level
+          == wake_level_in(budget, days_ahead, Schedule { week: next }, demand.rank, slot)
       }
     } by {
       if next[slot] is some(demand) {
-        same_wake_level(budget, days_ahead, week, next, demand.rank, slot)
+        same_wake_level(
+          budget,
+          days_ahead,
+          Schedule { week },
+          Schedule { week: next },
+          demand.rank,
+          slot,
+        )
       }
     }
 
@@ -63,11 +85,40 @@ pub fn weekly_demands(
 }
 
 // The demands from `slot` to the midnight that ends this many days after its own.
-fn demands_through(week: [Demand?], days: Days, slot: Int) -> List<Demand?> {
+fn demands_through(week: List<Demand?>, days: Days, slot: Int) -> List<Demand?> {
   require week.size == slots_per_week
-  claim result == plan_of(week, days, slot)
+  claim result == plan_of(Schedule { week }, days, slot)
 
   List.filled_by(slots_through(days, slot), at => week[(slot + at).floor_mod(slots_per_week)])
+}
+
+// The demands for these needs, which begin with `start`. The ordinary week follows them.
+pub fn dated_demands(
+  budget: Budget,
+  days_ahead: DaysAhead,
+  week: List<Demand?>,
+  start: Slot,
+  needs: [Rank?],
+) -> List<Demand?> {
+  require week.size == slots_per_week
+
+  // A slot's wake level is built on later slots alone, so they're worked out from the last one
+  // back.
+  looked_at = (max(days_ahead, budget.protect_days) + 1) * slots_per_day
+  var demands =
+    List.filled_by(needs.size + looked_at, at => week[(start + at).floor_mod(slots_per_week)])
+  for at, need in reverse needs {
+    demands[at] = if need is some(rank) {
+      planned = demands[at + 1..at + slots_through(days_ahead, start + at)]
+      protected = demands[at + 1..at + slots_through(budget.protect_days, start + at)]
+      Demand { rank, wake_level: wake_level(budget, rank, planned, protected) }
+    } else {
+      none
+    }
+  }
+
+  demands.truncate(needs.size)
+  demands
 }
 
 // The level that it takes to wake for a need of this rank, given the later slots of its planned
@@ -118,17 +169,17 @@ fn kept_for_highest(battery: Battery, later: [Demand?]) -> Int {
 pub proof fn few_protected_days_change_nothing(
   budget: Budget,
   days_ahead: DaysAhead,
-  week: [Demand?],
+  schedule: Schedule,
   rank: Rank,
   slot: Int,
 ) {
   require budget.protect_days <= days_ahead
-  claim wake_level_in(budget, days_ahead, week, rank, slot)
-    == budget.battery.awake_cost + upkeep(budget, rank, plan_of(week, days_ahead, slot)[1..])
+  claim wake_level_in(budget, days_ahead, schedule, rank, slot)
+    == budget.battery.awake_cost + upkeep(budget, rank, plan_of(schedule, days_ahead, slot)[1..])
 
   if rank > 0 {
-    protected = plan_of(week, budget.protect_days, slot)[1..]
-    plan_covers_protection(budget, rank, protected, plan_of(week, days_ahead, slot)[1..])
+    protected = plan_of(schedule, budget.protect_days, slot)[1..]
+    plan_covers_protection(budget, rank, protected, plan_of(schedule, days_ahead, slot)[1..])
   }
 }
 
@@ -168,42 +219,65 @@ pub spec fn protection(battery: Battery, demands: [Demand?]) -> Int {
   }
 }
 
-pub spec fn demand_at(week: [Demand?], slot: Int) -> Demand? {
-  if week.size == slots_per_week { week[slot.floor_mod(slots_per_week)] } else { none }
+pub spec fn demand_at(schedule: Schedule, slot: Int) -> Demand? {
+  at = slot - schedule.start
+  if 0 <= at < schedule.dated.size { return schedule.dated[at] }
+  schedule.week[slot.floor_mod(slots_per_week)]
 }
 
-pub spec fn plan_of(week: [Demand?], days: Days, slot: Int) -> [Demand?] {
+pub spec fn plan_of(schedule: Schedule, days: Days, slot: Int) -> [Demand?] {
   size = (days + 1) * 96 - slot.floor_mod(96)
-  range_list(0, size).map(at => demand_at(week, slot + at))
+  range_list(0, size).map(at => demand_at(schedule, slot + at))
 }
 
 pub spec fn wake_level_in(
   budget: Budget,
   days_ahead: DaysAhead,
-  week: [Demand?],
+  schedule: Schedule,
   rank: Int,
   slot: Int,
 ) -> Int {
-  for_plan = upkeep(budget, rank, plan_of(week, days_ahead, slot)[1..])
-  for_highest = protection(budget.battery, plan_of(week, budget.protect_days, slot)[1..])
+  for_plan = upkeep(budget, rank, plan_of(schedule, days_ahead, slot)[1..])
+  for_highest = protection(budget.battery, plan_of(schedule, budget.protect_days, slot)[1..])
   budget.battery.awake_cost + if rank > 0 { max(for_plan, for_highest) } else { for_plan }
 }
 
-// Each wake level is just what the week's others call for.
-pub spec fn is_settled(budget: Budget, days_ahead: DaysAhead, week: [Demand?]) -> Bool {
-  week.size == slots_per_week and every slot in 0..slots_per_week {
-    if week[slot] is some(demand) {
-      demand.wake_level == wake_level_in(budget, days_ahead, week, demand.rank, slot)
-    }
+// The slot's wake level is just what the later slots call for.
+pub spec fn is_settled_at(
+  budget: Budget,
+  days_ahead: DaysAhead,
+  schedule: Schedule,
+  slot: Int,
+) -> Bool {
+  if demand_at(schedule, slot) is some(demand) {
+    demand.wake_level == wake_level_in(budget, days_ahead, schedule, demand.rank, slot)
+  } else {
+    true
   }
 }
+
+pub spec fn is_settled_week(budget: Budget, days_ahead: DaysAhead, week: List<Demand?>) -> Bool {
+  week.size == slots_per_week and every slot in 0..slots_per_week {
+    is_settled_at(budget, days_ahead, Schedule { week }, slot)
+  }
+}
+
+pub spec fn is_settled(budget: Budget, days_ahead: DaysAhead, schedule: Schedule) -> Bool {
+  is_settled_week(budget, days_ahead, schedule.week)
+    and every slot in schedule.start..schedule.start + schedule.dated.size {
+      is_settled_at(budget, days_ahead, schedule, slot)
+    }
+}
+
+// Earlier slots weren't worked out with the dated ones in mind.
+pub spec fn Schedule.applies_from(self, slot: Int) -> Bool { slot >= @start or @dated.is_empty() }
 
 pub spec fn is_weekly(
   budget: Budget,
   timetable: Timetable,
   days_ahead: DaysAhead,
-  week: [Demand?],
+  week: List<Demand?>,
 ) -> Bool {
-  is_settled(budget, days_ahead, week)
+  is_settled_week(budget, days_ahead, week)
     and every slot in 0..slots_per_week { week[slot]?.rank == timetable.need_at(slot) }
 }

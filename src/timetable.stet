@@ -16,7 +16,8 @@ pub data Need { name: Text, times: List<Period> }
 // weekly periods that begin on them.
 pub data Entry { rank: Size, first_day: Int, last_day: Int, hours: Period? }
 
-pub type Timetable { week: List<Rank?> } where week.size == slots_per_week
+pub type Timetable { pub readonly needs: List<Need>, week: List<Rank?> }
+  where week.size == slots_per_week
 
 // `needs` has the most important first. A slot that several of them want has the highest's rank.
 pub fn Timetable.new(needs: [Need]) -> Timetable {
@@ -42,7 +43,7 @@ pub fn Timetable.new(needs: [Need]) -> Timetable {
     }
   }
 
-  Timetable { week }
+  Timetable { needs, week }
 }
 
 // Gives `rank` each slot of this period that's still free.

@@ -14,8 +14,9 @@ proof fn waking_is_safe(
   require follows_rule(village.battery, level, village.wake_levels_from(slot), sun, steps)
   require 0 <= woken <= at < sun.size
   claim if steps[woken].is_on
-      and demand_at(village.week, slot + woken) is some(own)
-      and demand_at(village.week, slot + at) is some(higher)
+      and village.is_in_force(slot + woken)
+      and demand_at(village.schedule, slot + woken) is some(own)
+      and demand_at(village.schedule, slot + at) is some(higher)
       and higher.rank < own.rank {
     steps[at].is_on
       and if woken == 0 {
@@ -27,8 +28,8 @@ proof fn waking_is_safe(
 
   rules = budget(village.battery, village.days_ahead, village.protect_days)
   wake_levels = village.wake_levels_from(slot)
-  demands = plan_of(village.week, village.days_ahead, slot)
-  priority.plan_is_sound(rules, village.days_ahead, village.week, slot, wake_levels)
+  demands = plan_of(village.schedule, village.days_ahead, slot)
+  priority.plan_is_sound(rules, village.days_ahead, village.schedule, slot, wake_levels)
   if steps[woken].is_on and demands[woken] is some(own) {
     priority.stays_covered(rules, demands, wake_levels, level, sun, steps, own.rank, woken, at)
     if woken == 0 {
@@ -40,11 +41,12 @@ proof fn waking_is_safe(
 // The warning looks at one week, which stands for them all.
 proof fn weeks_repeat(village: Village, slot: Int) {
   claim if village.wake_level(slot) is some(needed) and needed <= village.battery.capacity {
-    village.timetable.need_at(slot) is some(rank) and village.can_ever_wake_for(rank)
+    village.need_at(slot) is some(rank)
+      and if village.is_ordinary() { village.can_ever_wake_for(rank) }
   }
 
   in_week = slot.floor_mod(slots_per_week)
-  prove village.wake_level(in_week) == village.wake_level(slot)
+  prove village.timetable.need_at(in_week) == village.schedule.week[in_week]?.rank
 }
 
 // A plan's worst case carries on from the one that led up to its first slot.
@@ -64,10 +66,6 @@ proof fn worst_is_least(
   if at > 0 { worst_is_least(village, reading, slot, wake_levels, at - 1) }
 }
 
-proof fn ranks_match(village: Village, slot: Int) {
-  claim demand_at(village.week, slot)?.rank == village.timetable.need_at(slot)
-}
-
 pub proof fn wake_level_covers_the_reserve(village: Village, slot: Int) {
   claim if village.needed_for(slot) is some(needed) {
     needed
@@ -80,17 +78,15 @@ pub proof fn wake_level_covers_the_reserve(village: Village, slot: Int) {
 // A reading that wakes the relay for a need makes sure of the planned slots of higher ones.
 pub proof fn waking_makes_sure(village: Village, reading: Reading, slot: Int, later: Int) {
   require village.is_good_for(reading, slot), slot <= later < village.end_of_plan(slot)
-  require village.wakes_at(slot, village.least_level(reading, slot))
-  require village.timetable.need_at(slot) is some(rank)
-    and outranks(village.timetable.need_at(later), rank)
+  require village.is_in_force(slot), village.wakes_at(slot, village.least_level(reading, slot))
+  require village.need_at(slot) is some(rank) and outranks(village.need_at(later), rank)
   claim village.is_sure_of(reading, later)
 
   rules = budget(village.battery, village.days_ahead, village.protect_days)
-  demands = plan_of(village.week, village.days_ahead, slot)
+  demands = plan_of(village.schedule, village.days_ahead, slot)
   wake_levels = demands.map(demand => demand?.wake_level)
   level = village.least_level(reading, slot)
-  ranks_match(village, slot)
-  priority.plan_is_sound(rules, village.days_ahead, village.week, slot, wake_levels)
+  priority.plan_is_sound(rules, village.days_ahead, village.schedule, slot, wake_levels)
   worst_is_least(village, reading, slot, wake_levels, later - slot)
   if demands[0] is some(own) {
     priority.worst_stays_covered(rules, demands, wake_levels, level, own.rank, later - slot)
@@ -100,8 +96,8 @@ pub proof fn waking_makes_sure(village: Village, reading: Reading, slot: Int, la
 // A reading that wakes the relay for a lower need makes sure of the highest need's protected slots.
 pub proof fn waking_protects(village: Village, reading: Reading, slot: Int, later: Int) {
   require village.is_good_for(reading, slot), slot <= later < village.end_of_protection(slot)
-  require village.wakes_at(slot, village.least_level(reading, slot))
-  require village.timetable.need_at(slot) != 0, village.timetable.need_at(later) == 0
+  require village.is_in_force(slot), village.wakes_at(slot, village.least_level(reading, slot))
+  require village.need_at(slot) != 0, village.need_at(later) == 0
   claim village.is_sure_of(reading, later)
 
   if slot < later { stays_protected(village, reading, slot, later - slot) }
@@ -110,14 +106,16 @@ pub proof fn waking_protects(village: Village, reading: Reading, slot: Int, late
 // As each later slot of the protected days begins, the worst case still has enough for the rest.
 proof fn stays_protected(village: Village, reading: Reading, slot: Int, at: Int) {
   require village.is_good_for(reading, slot), 0 < at < village.end_of_protection(slot) - slot
-  require village.wakes_at(slot, village.least_level(reading, slot))
-  require demand_at(village.week, slot)?.rank != 0
-  claim village.least_level(reading, slot + at)
-    >= priority.protection(village.battery, plan_of(village.week, village.protect_days, slot)[at..])
+  require village.is_in_force(slot), village.wakes_at(slot, village.least_level(reading, slot))
+  require demand_at(village.schedule, slot)?.rank != 0
+  claim village.least_level(reading, slot + at) >= priority.protection(
+    village.battery,
+    plan_of(village.schedule, village.protect_days, slot)[at..],
+  )
   decreases at
 
   rules = budget(village.battery, village.days_ahead, village.protect_days)
-  rest = plan_of(village.week, village.protect_days, slot)[at..]
-  priority.lower_need_protects(rules, village.days_ahead, village.week, slot + at - 1, rest)
+  rest = plan_of(village.schedule, village.protect_days, slot)[at..]
+  priority.lower_need_protects(rules, village.days_ahead, village.schedule, slot + at - 1, rest)
   if at > 1 { stays_protected(village, reading, slot, at - 1) }
 }

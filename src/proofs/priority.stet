@@ -59,23 +59,35 @@ proof fn plan_covers_protection(
 proof fn same_wake_level(
   budget: Budget,
   days_ahead: DaysAhead,
-  week: [Demand?],
-  other: [Demand?],
+  schedule: Schedule,
+  other: Schedule,
   rank: Int,
   slot: Int,
 ) {
-  require match_above(rank, week, other)
-  claim wake_level_in(budget, days_ahead, week, rank, slot)
+  require match_above(
+    rank,
+    plan_of(schedule, days_ahead, slot)[1..],
+    plan_of(other, days_ahead, slot)[1..],
+  )
+  require if rank > 0 {
+    match_above(
+      1,
+      plan_of(schedule, budget.protect_days, slot)[1..],
+      plan_of(other, budget.protect_days, slot)[1..],
+    )
+  }
+
+  claim wake_level_in(budget, days_ahead, schedule, rank, slot)
     == wake_level_in(budget, days_ahead, other, rank, slot)
 
-  later = plan_of(week, days_ahead, slot)[1..]
+  later = plan_of(schedule, days_ahead, slot)[1..]
   other_later = plan_of(other, days_ahead, slot)[1..]
 
   // Each leaves at least as much as the other.
   leaves_more(budget, rank, later, rank, other_later)
   leaves_more(budget, rank, other_later, rank, later)
   if rank > 0 {
-    protected = plan_of(week, budget.protect_days, slot)[1..]
+    protected = plan_of(schedule, budget.protect_days, slot)[1..]
     other_protected = plan_of(other, budget.protect_days, slot)[1..]
 
     // Likewise, each keeps back at least as much for the highest need.
@@ -84,32 +96,35 @@ proof fn same_wake_level(
   }
 }
 
-// The wake levels of the needs above `rank` don't depend on the other needs.
-pub proof fn same_demands(
+// Past its dated slots, a schedule is as settled as the ordinary week.
+pub proof fn stays_settled(budget: Budget, days_ahead: DaysAhead, schedule: Schedule, slot: Int) {
+  require is_settled(budget, days_ahead, schedule), schedule.applies_from(slot)
+  claim is_settled_at(budget, days_ahead, schedule, slot)
+}
+
+// The last day whose needs can affect the wake level of a slot that has this rank.
+pub spec fn last_day_for(budget: Budget, days_ahead: DaysAhead, rank: Int, slot: Int) -> Int {
+  slot.floor_div(96) + (rank + 1) * days_ahead + if rank > 0 { budget.protect_days } else { 0 }
+}
+
+// A wake level depends only on the needs above it, and only on those in so many days.
+pub proof fn same_demand(
   budget: Budget,
   days_ahead: DaysAhead,
-  week: [Demand?],
-  other: [Demand?],
+  schedule: Schedule,
+  other: Schedule,
   rank: Int,
+  slot: Int,
 ) {
-  require is_settled(budget, days_ahead, week), is_settled(budget, days_ahead, other)
-  require every slot in 0..slots_per_week {
-    if outranks(week[slot]?.rank, rank) or outranks(other[slot]?.rank, rank) {
-      week[slot]?.rank == other[slot]?.rank
-    }
+  require is_settled(budget, days_ahead, schedule), schedule.applies_from(slot)
+  require is_settled(budget, days_ahead, other), other.applies_from(slot)
+  require every later in slot..(last_day_for(budget, days_ahead, rank, slot) + 1) * 96 {
+    (need, other_need) = (demand_at(schedule, later)?.rank, demand_at(other, later)?.rank)
+    if outranks(need, rank + 1) or outranks(other_need, rank + 1) { need == other_need }
   }
 
-  claim match_above(rank, week, other)
-  decreases max(rank, 0)
-
-  if rank > 0 {
-    same_demands(budget, days_ahead, week, other, rank - 1)
-    prove every slot in 0..slots_per_week {
-      if week[slot]?.rank == rank - 1 { week[slot] == other[slot] }
-    } by {
-      same_wake_level(budget, days_ahead, week, other, rank - 1, slot)
-    }
-  }
+  require demand_at(schedule, slot)?.rank == rank
+  claim demand_at(schedule, slot) == demand_at(other, slot)
 }
 
 // Each slot leaves enough for the rest of this plan, and these are their wake levels.
@@ -127,19 +142,19 @@ pub spec fn is_sound(budget: Budget, demands: [Demand?], wake_levels: [Int?]) ->
 pub proof fn plan_is_sound(
   budget: Budget,
   days_ahead: DaysAhead,
-  week: [Demand?],
+  schedule: Schedule,
   slot: Int,
   wake_levels: [Int?],
 ) {
-  require is_settled(budget, days_ahead, week)
-  require wake_levels.size == plan_of(week, days_ahead, slot).size
+  require is_settled(budget, days_ahead, schedule), schedule.applies_from(slot)
+  require wake_levels.size == plan_of(schedule, days_ahead, slot).size
   require every at in 0..wake_levels.size {
-    wake_levels[at] == demand_at(week, slot + at)?.wake_level
+    wake_levels[at] == demand_at(schedule, slot + at)?.wake_level
   }
 
-  claim is_sound(budget, plan_of(week, days_ahead, slot), wake_levels)
+  claim is_sound(budget, plan_of(schedule, days_ahead, slot), wake_levels)
 
-  demands = plan_of(week, days_ahead, slot)
+  demands = plan_of(schedule, days_ahead, slot)
   prove every at in 0..demands.size {
     if demands[at] is some(demand) {
       demand.wake_level
@@ -147,7 +162,8 @@ pub proof fn plan_is_sound(
     }
   } by {
     if demands[at] is some(demand) {
-      own_plan = plan_of(week, days_ahead, (slot + at).floor_mod(slots_per_week))
+      stays_settled(budget, days_ahead, schedule, slot + at)
+      own_plan = plan_of(schedule, days_ahead, slot + at)
       leaves_more(budget, demand.rank, demands[at + 1..], demand.rank, own_plan[1..])
     }
   }
@@ -158,18 +174,19 @@ pub proof fn plan_is_sound(
 pub proof fn lower_need_protects(
   budget: Budget,
   days_ahead: DaysAhead,
-  week: [Demand?],
+  schedule: Schedule,
   slot: Int,
   later: [Demand?],
 ) {
-  require is_settled(budget, days_ahead, week)
-  require later.size < plan_of(week, budget.protect_days, slot).size
-  require every at in 0..later.size { later[at] == demand_at(week, slot + 1 + at) }
-  claim if demand_at(week, slot) is some(demand) and demand.rank > 0 {
+  require is_settled(budget, days_ahead, schedule), schedule.applies_from(slot)
+  require later.size < plan_of(schedule, budget.protect_days, slot).size
+  require every at in 0..later.size { later[at] == demand_at(schedule, slot + 1 + at) }
+  claim if demand_at(schedule, slot) is some(demand) and demand.rank > 0 {
     demand.wake_level >= budget.battery.awake_cost + protection(budget.battery, later)
   }
 
-  own = plan_of(week, budget.protect_days, slot.floor_mod(slots_per_week))
+  stays_settled(budget, days_ahead, schedule, slot)
+  own = plan_of(schedule, budget.protect_days, slot)
   protects_more(budget.battery, later, own[1..])
 }
 
