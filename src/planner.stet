@@ -5,7 +5,7 @@ import ./firmness { Mark, firm_cost, worst_at }
 import ./priority { Budget, Schedule, demand_at, is_settled, is_weekly, outranks, plan_of }
 import ./rationing { Step, follows_rule, lowest_point }
 import ./readings { Outlook, Reading }
-import ./timetable { Entry, Rank, Timetable }
+import ./timetable { Entry, Rank, Timetable, kept_rank }
 
 part proofs/planner
 
@@ -36,12 +36,29 @@ pub fn Village.new(
   Village { battery, timetable, offset, days_ahead, protect_days, schedule: Schedule { week } }
 }
 
+// The operator's entries, and what was settled when they last changed.
+pub data Dates {
+  entries: List<Entry> = [],
+  kept: Set<Int> = Set(),  // the later slots that had been marked firm
+  since: Int? = none,      // the first slot that they apply to, unless they were there at startup
+}
+
 // The village with these dates, for planning on the day that `slot` is in. Entries may run for
 // centuries, so only the days that matter to that day's plans are laid out.
-pub fn Village.with_dates(self, entries: [Entry], slot: Slot) -> Village {
+pub fn Village.with_dates(self, dates: Dates, slot: Slot) -> Village {
   first_day = calendar.day_of(slot) - @days_ahead  // An earlier reading would have expired.
-  start: Slot = first_day * slots_per_day
-  var needs = timetable.lay_out(@timetable.needs, entries, first_day, @days_laid_out())
+  first = first_day * slots_per_day
+
+  // Slots from before the change stay as they were. It's later than `slot + 1` only if the clock
+  // has gone back.
+  start: Slot = (dates.since else first).clamp(first, slot + 1)
+  past = List.filled_by(start - first, at => @schedule.demand(first + at))
+
+  wanted = timetable.lay_out(@timetable.needs, dates.entries, first_day, @days_laid_out())
+  var needs: List<Rank?> = List.filled_by(
+    wanted.size - past.size,
+    at => if dates.kept.has(start + at) { kept_rank } else { wanted[past.size + at] },
+  )
 
   // After the last slot that's out of the ordinary, the week's wake levels will do.
   while not needs.is_empty()
@@ -57,7 +74,7 @@ pub fn Village.with_dates(self, entries: [Entry], slot: Slot) -> Village {
     offset: @offset,
     days_ahead: @days_ahead,
     protect_days: @protect_days,
-    schedule: Schedule { week: @schedule.week, start, dated },
+    schedule: Schedule { week: @schedule.week, start, past, dated },
   }
 }
 
@@ -402,7 +419,7 @@ pub spec fn Village.need_at(self, slot: Int) -> Rank? { demand_at(@schedule, slo
 pub spec fn Village.needed_for(self, slot: Int) -> Int? { demand_at(@schedule, slot)?.wake_level }
 
 // No slot is dated.
-pub spec fn Village.is_ordinary(self) -> Bool { @schedule.dated.is_empty() }
+pub spec fn Village.is_ordinary(self) -> Bool { @schedule.is_ordinary() }
 
 // The village's dates, if it has any, apply from this slot on.
 pub spec fn Village.is_in_force(self, slot: Int) -> Bool { @schedule.applies_from(slot) }

@@ -5,6 +5,7 @@
 // reach further. So each need's wake levels are built on those of the needs above it.
 //
 // The same goes for the highest need's slots in the protected days, which may reach past the plan.
+// Kept slots rank above them all, so the highest need leaves those firm.
 import ./battery { Battery, Energy }
 import ./calendar { Days, DaysAhead, Slot, slots_per_day, slots_per_week, slots_through }
 import ./firmness { worst_at }
@@ -20,16 +21,18 @@ pub data Budget { battery: Battery, cushion: Size, protect_days: Days }
 // A slot's need, and the level that it takes to wake for it. A slot that nobody needs has none.
 pub data Demand { rank: Rank, wake_level: Int }
 
-// The demand for every slot. Those that aren't dated are as in the ordinary week.
+// The demand for every slot. Those that aren't in `past` or `dated` are as in the ordinary week.
 pub data Schedule {
   week: List<Demand?>,  // begins with slot 0
   start: Slot = 0,
+  past: List<Demand?> = [],   // ends before `start`, and is from before the dates last changed
   dated: List<Demand?> = [],  // begins with `start`
 } where week.size == slots_per_week
 
 pub fn Schedule.demand(self, slot: Int) -> Demand? {
   claim result == demand_at(self, slot)
 
+  if @start - @past.size <= slot < @start { return @past[@past.size + slot - @start] }
   if @start <= slot < @start + @dated.size { return @dated[slot - @start] }
   @week[slot.floor_mod(slots_per_week)]
 }
@@ -149,13 +152,13 @@ fn kept_for_plan(budget: Budget, rank: Rank, later: [Demand?]) -> Int {
 }
 
 // Nothing is kept back for the time after the highest need's last slot, beyond what that slot's own
-// wake level has.
+// wake level has. Kept slots count as its own, since the relay will wake for them on the way.
 fn kept_for_highest(battery: Battery, later: [Demand?]) -> Int {
   claim result == protection(battery, later)
 
   var kept_back = 0
   for demand in reverse later {
-    if demand is some(highest) and highest.rank == 0 {
+    if demand is some(highest) and highest.rank <= 0 {
       kept_back = max(kept_back, highest.wake_level) + battery.awake_cost
     } else if kept_back > 0 {
       kept_back += battery.asleep_cost
@@ -204,13 +207,13 @@ pub spec fn upkeep(budget: Budget, rank: Int, demands: [Demand?]) -> Int {
   }
 }
 
-// What makes the highest need's slots among these firm, if the relay sleeps through the others.
+// What makes the kept slots and the highest need's firm, if the relay sleeps through the others.
 pub spec fn protection(battery: Battery, demands: [Demand?]) -> Int {
   claim result >= 0
 
   if demands.size == 0 { return 0 }
   rest = protection(battery, demands[1..])
-  if demands[0] is some(highest) and highest.rank == 0 {
+  if demands[0] is some(highest) and highest.rank <= 0 {
     max(rest, highest.wake_level) + battery.awake_cost
   } else if rest > 0 {
     rest + battery.asleep_cost
@@ -221,6 +224,7 @@ pub spec fn protection(battery: Battery, demands: [Demand?]) -> Int {
 
 pub spec fn demand_at(schedule: Schedule, slot: Int) -> Demand? {
   at = slot - schedule.start
+  if -schedule.past.size <= at < 0 { return schedule.past[schedule.past.size + at] }
   if 0 <= at < schedule.dated.size { return schedule.dated[at] }
   schedule.week[slot.floor_mod(slots_per_week)]
 }
@@ -270,7 +274,9 @@ pub spec fn is_settled(budget: Budget, days_ahead: DaysAhead, schedule: Schedule
 }
 
 // Earlier slots weren't worked out with the dated ones in mind.
-pub spec fn Schedule.applies_from(self, slot: Int) -> Bool { slot >= @start or @dated.is_empty() }
+pub spec fn Schedule.applies_from(self, slot: Int) -> Bool { slot >= @start or @is_ordinary() }
+
+pub spec fn Schedule.is_ordinary(self) -> Bool { @past.is_empty() and @dated.is_empty() }
 
 pub spec fn is_weekly(
   budget: Budget,

@@ -2,7 +2,10 @@
 import ./calendar { ClockTime, Weekday, slots_per_day, slots_per_week }
 
 // A need's place in the village's list, where 0 matters most. A slot that nobody needs has none.
-pub type Rank = Size
+pub type Rank = Int where -1 <= it <= 1 << 56
+
+// A slot that was promised before the dates changed ranks above every need.
+pub const kept_rank: Rank = -1
 
 // A period that ends earlier than it begins runs past midnight. `days` are those that it begins on.
 pub data Period { from: ClockTime, to: ClockTime, days: List<Weekday> = Weekday.all }

@@ -30,7 +30,7 @@ proof fn leaves_more(budget: Budget, rank: Int, demands: [Demand?], lower: Int, 
 proof fn protects_more(battery: Battery, demands: [Demand?], longer: [Demand?]) {
   require demands.size <= longer.size
   require every at in 0..demands.size {
-    if demands[at]?.rank == 0 { demands[at] == longer[at] }
+    if outranks(demands[at]?.rank, 1) { demands[at] == longer[at] }
   }
 
   claim protection(battery, demands) <= protection(battery, longer)
