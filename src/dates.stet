@@ -31,6 +31,12 @@ pub Mistake is Shown {
 pub fn load(path: Path, needs: [Need]) -> List<Entry> {
   file = io.open(path)
   _ = file.size()  // This refuses a pipe, which could keep the server waiting.
+
+  // A slip in the path could name years of log, so a file that's plainly no list isn't read whole.
+  if file.read_exact(0, 4096) is some(head) and not head.has('[') and not head.trim().is_empty() {
+    fail Mistake { entry: none, reason: "must be a list" }
+  }
+
   parse(file.read_all(), needs)
 }
 

@@ -818,3 +818,229 @@ test "while a reset clock keeps logging, there's a plan, and it's kept" (seed: u
     }
   })
 }
+
+// ## Dates, in the village with the weekly clinic
+
+type Windows = List<(Int, Int, Char)>
+
+const visit = `{"need": "clinic", "date": "2027-01-09", "from": "14:00", "to": "16:00"}`
+const monday_off = `{"need": "clinic", "date": "2027-01-11", "off": true}`
+
+const leaving_the_visit: Windows = [(0, 990, 'F'), (59_400, 15, 'S'), (223_200, 120, 'F')]
+const a_minute_later: Windows = [(0, 989, 'F'), (59_340, 15, 'S'), (223_140, 120, 'F')]
+const kept_and_the_visit: Windows = [(0, 1109, 'F'), (223_140, 120, 'F')]
+
+fn list_of(entries: [Str]) -> Text { "[{entries.join(", ")}]" }
+
+fn go_to(when: Str) {
+  move_clock((time.parse(when) else panic("it's a time")) + 1ms - Clock.now())
+}
+
+// The server starts at `when`, with a fresh reading. The dates file is missing if `dates` is none.
+fn with_dates(
+  dates: Str?,
+  level: Int = 10_000,
+  config: Str = weekly_clinic,
+  when: Str = "2027-01-07T00:00:00Z",
+  scenario: fn(),
+) {
+  options = "{arguments} --dates dates.json"
+  scenarios.run(
+    main,
+    autostart: false,
+    settings: options.words().list(),
+    files: [("village.json", config)],
+    () => {
+      go_to(when)
+      if dates is some(text) { write_file("dates.json", text) }
+      log_level(level)
+      start([])
+      udp_connect_to("phone", 8090)
+      scenario()
+    },
+  )
+}
+
+// Saves the file, gives the server its five seconds, and goes on to 00:01.
+fn change_to(dates: Str?) {
+  if dates is some(text) { write_file("dates.json", text) } else { remove_file("dates.json") }
+  wait(5s)
+  go_to("2027-01-07T00:01:00Z")
+}
+
+fn restart() {
+  now = Clock.now()
+  kill()
+  start([])
+  move_clock(now - Clock.now())
+}
+
+fn reports_since(since: scenarios.Checkpoint) -> List<Text> {
+  since.log_lines().filter(line => line.contains("dates:"))
+}
+
+test "a lower need saves for a visit" {
+  (level, expected): (Int, Windows) = each(
+    (10_000, leaving_the_visit),
+    (3455, [(0, 15, 'S'), (223_200, 120, 'F')]),
+    (3454, [(223_200, 120, 'F')]),
+  )
+  with_dates(list_of([visit]), level, () => {
+    expect windows_for(15) == expected
+    expect scenarios.Checkpoint {}.was_logged("1 entry taken, and 0 quarter hours kept")
+  })
+}
+
+test "a visit counts through the last protected day, and not once it's past" {
+  (date, expected): (Text, Windows) = each(
+    ("2027-01-14", [(0, 945, 'F'), (56_700, 15, 'S')]),
+    ("2027-01-15", leaving_monday),
+    ("2027-01-06", leaving_monday),
+  )
+  with_dates(list_of([visit.replace("2027-01-09", date)]), () => {
+    expect windows_for(15) == expected
+  })
+}
+
+test "nothing is saved for cancelled hours" {
+  with_dates(list_of([monday_off]), () => {
+    expect windows_for(15) == [(0, 1260, 'F'), (75_600, 15, 'S')]
+  })
+}
+
+test "a day off frees the weekly hours, but extra ones stand" {
+  extra = visit.replace("01-09", "01-11")
+  (dates, level, expected): (Text, Int, Windows) = each(
+    (list_of([monday_off]), 10_000, [(0, 1065, 'F'), (63_900, 15, 'S')]),
+    (list_of([monday_off]), 2200, []),
+    ("[]", 2200, [(0, 120, 'F')]),
+    (list_of([monday_off, extra]), 2200, [(18_000, 120, 'F')]),
+    (list_of([extra, monday_off]), 2200, [(18_000, 120, 'F')]),
+  )
+  with_dates(dates, level, when: "2027-01-11T09:00:00Z", () => {
+    expect windows_for(15) == expected
+  })
+}
+
+test "days off are local dates, and leave the end of the night before" {
+  config = `
+    {
+      "utc_offset_minutes": 345,
+      "battery": { "capacity": 10000, "reserve": 1000, "awake_cost": 100, "asleep_cost": 1 },
+      "needs": [{ "name": "night", "times": [{ "from": "23:00", "to": "01:00" }] }]
+    }
+    `
+  dates = `[{"need": "night", "date": "2027-01-07", "until": "2027-01-08", "off": true}]`
+  with_dates(dates, config: config, when: "2027-01-07T00:00:00+05:45", () => {
+    expect windows_for(15) == [(0, 60, 'F'), (255_600, 60, 'F')]
+  })
+}
+
+test "a visit that's added takes back nothing firm, and then comes" {
+  with_dates(each(some("[]"), none), () => {
+    expect windows_for(15) == leaving_monday
+    since = checkpoint()
+    change_to(list_of([visit]))
+    expect windows_for(15) == kept_and_the_visit
+    [report] = reports_since(since)[..] else panic("there's one report")
+    expect report.contains("1 entry taken, and 73 quarter hours kept")
+
+    midnight = Clock.now().round_down(15m) + 10ms
+    var level = 9900, slots_on: List<Int> = [0]
+    for slot in 1..3 * 96 {
+      move_clock(midnight + 15m * slot - Clock.now())
+      log_level(level)
+      is_on = is_told_on()
+      if is_on { slots_on.push(slot) }
+      level -= if is_on { 100 } else { 1 }
+    }
+
+    expect slots_on == List.filled_by(74, at => at) + List.filled_by(8, at => 2 * 96 + 56 + at)
+  })
+}
+
+test "firm hours are kept though their need is off, until a restart" {
+  off = `{"need": "anything", "date": "2027-01-07", "until": "2027-01-09", "off": true}`
+  (entry, running, restarted): (Text, Windows, Windows) =
+    each((visit, kept_and_the_visit, a_minute_later), (off, [(0, 1109, 'F')], []))
+  with_dates("[]", () => {
+    expect windows_for(15) == leaving_monday
+    change_to(list_of([entry]))
+    expect windows_for(15) == running
+    restart()
+    expect windows_for(15) == restarted
+  })
+}
+
+test "an old reading is still charged for hours that have since been moved" {
+  early = `[{"need": "clinic", "date": "2027-01-07", "from": "00:00", "to": "02:00"}]`
+  with_dates(early, level: 3000, () => {
+    expect windows_for(15) == [(0, 120, 'F')]
+    go_to("2027-01-07T02:59:50Z")
+    write_file("dates.json", early.replace("00:00", "06:00").replace("02:00", "12:00"))
+    wait(each(0s, 5s))
+    go_to("2027-01-07T03:00:00Z")
+    expect windows_for(15) == [(10_800, 120, 'F'), (18_000, 15, 'S')]
+  })
+}
+
+test "a file with a mistake is refused whole, and reported once" {
+  (good, bad) = each(
+    ("clinic", "dentist"),
+    ("01-09", "02-30"),
+    (`"from"`, `"until": "2027-01-08", "from"`),
+    ("14:00", "14:10"),
+    ("14:00", "16:00"),
+    (`"from"`, `"off": true, "from"`),
+    (`, "from": "14:00", "to": "16:00"`, ""),
+    (`"from"`, `"room": 3, "from"`),
+  )
+  expect_refusal(list_of([each(visit, monday_off), visit.replace(good, bad)]), "entry 2")
+}
+
+test "so is one that's missing, empty, cut off, too long or not a list" {
+  (dates, reason): (Text?, Text) = each(
+    (none, "no such file"),
+    ("", "empty"),
+    (list_of([monday_off, visit])[..70], "ends too soon"),
+    (list_of(List.filled(201, monday_off)), "more than 200"),
+    ("2027-01-07T00:00:00Z 10000 0\n".repeat(1000), "must be a list"),
+  )
+  expect_refusal(dates, reason)
+}
+
+fn expect_refusal(dates: Str?, reason: Str) {
+  with_dates(list_of([visit]), () => {
+    expect windows_for(15) == leaving_the_visit
+    since = checkpoint()
+    for _ in 0..3 {
+      change_to(dates)
+      expect windows_for(15) == a_minute_later
+    }
+
+    [report] = reports_since(since)[..] else panic("there's one report")
+    expect report.contains(reason)
+
+    // Putting it right is no change, and the same mistake is then news again.
+    change_to(list_of([visit]))
+    expect since.was_logged("back to normal") and not since.was_logged("taken")
+    change_to(dates)
+    expect reports_since(since).size == 3
+  })
+}
+
+test "a file of 200 entries is taken" {
+  with_dates("[]", () => {
+    expect windows_for(15) == leaving_monday
+    change_to(" ".repeat(each(0, 5000)) + list_of(List.filled(200, visit)))
+    expect windows_for(15) == kept_and_the_visit
+    expect scenarios.Checkpoint {}.was_logged("200 entries taken")
+  })
+}
+
+test "a file that's missing at startup is reported, and the server runs on" {
+  with_dates(none, () => {
+    [report] = reports_since(scenarios.Checkpoint {})[..] else panic("there's one report")
+    expect report.contains("no such file") and windows_for(15) == leaving_monday
+  })
+}

@@ -70,11 +70,11 @@ pub fn Village.with_dates(self, dates: Dates, slot: Slot) -> Village {
   dated = priority.dated_demands(rules, @days_ahead, @schedule.week, start, needs)
   Village {
     battery: @battery,
-    timetable: @timetable,
+    timetable: copy @timetable,
     offset: @offset,
     days_ahead: @days_ahead,
     protect_days: @protect_days,
-    schedule: Schedule { week: @schedule.week, start, past, dated },
+    schedule: Schedule { week: copy @schedule.week, start, past, dated },
   }
 }
 

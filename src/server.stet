@@ -1,7 +1,7 @@
 // Receives each datagram, and replies if it's a request.
 import net
 import tasks
-import ./planner { Village }
+import ./diary
 import ./protocol
 import ./snapshot { Snapshot }
 
@@ -16,25 +16,32 @@ fn Holder.get(self) -> Frozen<Snapshot> { @snapshot }
 fn Holder.set(edit self, take snapshot: Frozen<Snapshot>) { @snapshot = snapshot }
 
 // Returns true if it was canceled, and false if the socket failed.
-pub fn serve(socket: net.Socket, village: Village, log: Path) -> Bool {
-  with Latest = Holder { snapshot: Frozen.of(Snapshot(village)) } {
-    // Requests are answered one at a time, so a flood fills only the socket's buffer.
-    tasks.workers<Datagram>(
+pub fn serve(socket: net.Socket, take first: Snapshot, log: Path) -> Bool {
+  has_dates = first.has_dates()
+  patience = if has_dates { diary.look_interval } else { forever }
+  with Latest = Holder { snapshot: Frozen.of(first) } {
+    // Requests are answered one at a time, so a flood fills only the socket's buffer. The same task
+    // looks at the dates, so a change can't come between a plan and its reply.
+    tasks.workers<Datagram?>(
       max_tasks: 1,
       limits: tasks.request_limits,
-      () => next_datagram(socket),
-      datagram => handle_datagram(socket, log, datagram),
+      () => next_datagram(socket, patience),
+      received => {
+        if received is some(datagram) { handle_datagram(socket, log, datagram) }
+        if has_dates { _ = follow_dates(Clock.now()) }
+      },
     )
   }
 
   tasks.is_canceled()
 }
 
-fn next_datagram(socket: net.Socket) -> tasks.Next<Datagram> {
+// The item is none if no datagram came in that time.
+fn next_datagram(socket: net.Socket, patience: Duration) -> tasks.Next<Datagram?> {
   var bytes = List<u8>()
-  match Udp.receive(socket, edit bytes, protocol.request_size) {
+  match tasks.limit_waits(patience, () => Udp.receive(socket, edit bytes, protocol.request_size)) {
     :ok(_, sender) => :ok(Datagram { sender, bytes })
-    :refused | :timed_out => :not_yet
+    :refused | :timed_out => :ok(none)
     :closed | :canceled | :malformed => :done
   }
 }
@@ -70,9 +77,19 @@ fn handle_datagram(socket: net.Socket, log: Path, datagram: Datagram) {
 fn snapshot_for(log: Path, now: Moment) -> Frozen<Snapshot> {
   claim result.is_for(now)
 
-  var latest = Latest.get()
+  var latest = follow_dates(now)
   if not latest.is_fresh(now) {
     latest = Frozen.of(latest.refreshed(log, now))
+    Latest.set(latest)
+  }
+
+  latest
+}
+
+fn follow_dates(now: Moment) -> Frozen<Snapshot> {
+  var latest = Latest.get()
+  if latest.are_dates_due(now) {
+    latest = Frozen.of(latest.with_latest_dates(now))
     Latest.set(latest)
   }
 

@@ -1,6 +1,7 @@
 // Keeps the plan up to date. It's remade when a phone asks, so an idle server does no work, but
 // not for every request, so a busy one does little.
 import ./calendar
+import ./diary { Diary }
 import ./planner { Plan, Village }
 import ./readings { Outlook }
 import ./tracker { Tracker }
@@ -9,6 +10,7 @@ const max_age = 5s
 
 pub type Snapshot {
   village: Frozen<Village>,
+  diary: Diary?,                       // none if there's no dates file
   made: (MonotonicTime, Int)? = none,  // when, and in which slot
   tracker: Tracker = Tracker(),
   problems: List<Text> = [],
@@ -17,7 +19,29 @@ pub type Snapshot {
   claim if @made is some((_, slot)) { is_current(@village, @tracker.outlook, slot, @plan) }
   claim @tracker.fits(@village)
 
-pub fn Snapshot.new(take village: Village) -> Snapshot { Snapshot { village: Frozen.of(village) } }
+pub fn Snapshot.new(take village: Village, take dates: Path?) -> Snapshot {
+  path = dates else return Snapshot { village: Frozen.of(village), diary: none }
+  Snapshot { village: Frozen.of(village), diary: Diary(path) }.with_latest_dates(Clock.now())
+}
+
+pub fn Snapshot.has_dates(self) -> Bool { @diary is not none }
+
+pub fn Snapshot.are_dates_due(self, now: Moment) -> Bool {
+  @diary is some(known) and known.is_due(calendar.slot_at(now, @village.offset))
+}
+
+// This makes no plan, so nothing is promised that nobody asked for.
+pub fn Snapshot.with_latest_dates(self, now: Moment) -> Snapshot {
+  claim result.tracker == @tracker
+
+  var next = copy self
+  slot = calendar.slot_at(now, @village.offset)
+  if edit next.diary is some(known) and known.look(@village, slot) is some(village) {
+    return Snapshot { ..next, village: Frozen.of(village), made: none, plan: none }
+  }
+
+  next
+}
 
 pub fn Snapshot.is_fresh(self, now: Moment) -> Bool {
   claim if result { @is_for(now) }
@@ -51,6 +75,8 @@ pub fn Snapshot.refreshed(self, log: Path, now: Moment) -> Snapshot {
   if tracked.clocks_disagree() { problems.push("the controller's clock seems to be wrong") }
   plan = if tracked.outlook is some(seen) { planner.plan(village, seen, now) } else { none }
   if plan is none { problems.push("there's no recent one") }
+  var followed = copy @diary
+  if edit followed is some(known) and plan is some(made) { known.remember(made) }
 
   // Logging only the changes keeps callers from filling the disk.
   if problems != @problems {
@@ -59,6 +85,7 @@ pub fn Snapshot.refreshed(self, log: Path, now: Moment) -> Snapshot {
 
   Snapshot {
     village,
+    diary: followed,
     made: (Clock.monotonic(), calendar.slot_at(now, village.offset)),
     tracker: tracked,
     problems,

@@ -1,0 +1,95 @@
+// Follows the dates file from one look to the next, and remembers which slots have been promised.
+import system
+import ./calendar { Slot }
+import ./dates
+import ./planner { Dates, Plan, Village }
+import ./timetable { Entry }
+
+// A look may come up to this late too, and a change has to be taken within five seconds.
+pub const look_interval = 2s
+
+pub type Diary {
+  path: Path,
+  looked: (MonotonicTime, Int)? = none,  // when, and in which slot
+  in_force: Dates = Dates {},
+  promised: Set<Int> = Set(),  // the slots to come that any plan has marked firm
+  problem: LogLine? = none,
+}
+
+pub fn Diary.new(take path: Path) -> Diary { Diary { path } }
+
+pub fn Diary.is_due(self, slot: Int) -> Bool {
+  (at, looked_in) = @looked else return true
+  slot != looked_in or Clock.monotonic() - at >= look_interval
+}
+
+// Returns the village to plan with from now on, or none if this one will still do.
+pub fn Diary.look(edit self, village: Village, slot: Slot) -> Village? {
+  (_, looked_in) = replace(edit @looked, (Clock.monotonic(), slot)) else {
+    // At startup, the dates apply to all times.
+    @in_force = Dates { entries: try @load(village) }
+    @report()
+    return village.with_dates(@in_force, slot)
+  }
+
+  // This comes first, so that a change finds the earlier slots laid out.
+  is_new_day = calendar.day_of(slot) != calendar.day_of(looked_in)
+  todays = if is_new_day { village.with_dates(@in_force, slot) } else { none }
+
+  was_refused = @problem is not none
+  entries = @load(village) else return todays
+  if entries == @in_force.entries {
+    if was_refused { Log.line("dates: back to normal, with the same entries") }
+    return todays
+  }
+
+  @change(entries, slot)
+  @report()
+  (todays else village).with_dates(@in_force, slot)
+}
+
+// Returns none if the file is refused. The operator is told unless it's for the same reason again.
+fn Diary.load(edit self, village: Village) -> List<Entry>? {
+  entries = dates.load(@path, village.timetable.needs) catch e {
+    problem: LogLine = "{e}"
+    if problem != @problem { Log.line("dates: refused, so nothing changes: {problem}") }
+    @problem = problem
+    return none
+  }
+
+  @problem = none
+  entries
+}
+
+fn Diary.change(edit self, take entries: List<Entry>, slot: Slot) {
+  claim @in_force.entries == entries and @in_force.since == slot + 1
+  claim every each: Int {
+    @in_force.kept.has(each) == (each > slot and (old @promised).has(each))
+  }
+
+  claim every each: Int { @promised.has(each) == @in_force.kept.has(each) }
+
+  @promised.retain(each => each > slot)
+  @in_force = Dates { entries, kept: @promised, since: slot + 1 }
+}
+
+fn Diary.report(self) {
+  taken = @in_force.entries.size.with_noun("entry", "entries")
+  kept = @in_force.kept.size.with_noun("quarter hour", "quarter hours")
+  Log.line("dates: {system.unquoted_line(taken)} taken, and {system.unquoted_line(kept)} kept")
+}
+
+// Every plan has to come through here before anyone is told of it.
+pub fn Diary.remember(edit self, plan: Plan) {
+  claim every each: Int {
+    @promised.has(each)
+      == (each > plan.first_slot
+        and ((old @promised).has(each) or plan.marks.get(each - plan.first_slot) == :firm))
+  }
+
+  for at, mark in plan.marks {
+    if mark is :firm { @promised.add(plan.first_slot + at) }
+  }
+
+  @promised.retain(each => each > plan.first_slot)
+}
