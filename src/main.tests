@@ -1,5 +1,6 @@
 // These tests run the real main on a simulated network and clock.
 import random
+import sim
 import tasks
 import time
 import server/scenarios {
@@ -1042,5 +1043,182 @@ test "a file that's missing at startup is reported, and the server runs on" {
   with_dates(none, () => {
     [report] = reports_since(scenarios.Checkpoint {})[..] else panic("there's one report")
     expect report.contains("no such file") and windows_for(15) == leaving_monday
+  })
+}
+
+test "a change is taken though nobody asks, and applies from the next quarter hour" {
+  today = `{"need": "clinic", "date": "2027-01-07", "from": "00:00", "to": "01:00"}`
+  is_added = each(true, false)
+  (before, after): (Text, Text) = if is_added { ("[]", "[{today}]") } else { ("[{today}]", "[]") }
+  with_dates(before, level: 2200, () => {
+    since = checkpoint()
+    go_to("2027-01-07T00:14:50Z")
+    write_file("dates.json", after)
+    wait(5s)
+    expect since.was_logged("taken, and 0 quarter hours kept")
+    asks_now = each(true, false)
+    if asks_now { expect is_told_on() == not is_added }
+    go_to("2027-01-07T00:15:00Z")
+    expect is_told_on() == is_added
+  })
+}
+
+test "junk doesn't keep a change from being taken" {
+  junk = List.filled(each(1, 33), u8('W'))
+  with_dates("[]", () => {
+    since = checkpoint()
+    write_file("dates.json", list_of([visit]))
+    for _ in 0..50 { expect send(junk).is_empty() }  // Each waits a tenth of a second.
+    expect since.was_logged("1 entry taken")
+  })
+}
+
+test "saving the same entries again is no change, and an empty list clears them" {
+  long_ago = visit.replace("2027", "2020")
+  with_dates(list_of([visit, long_ago]), () => {
+    expect windows_for(15) == leaving_the_visit
+    since = checkpoint()
+    change_to(" " + list_of([long_ago, visit]))
+    expect windows_for(15) == a_minute_later and reports_since(since).is_empty()
+
+    // The visit was firm, so it's kept, and other needs still save for it.
+    change_to("[]")
+    expect since.was_logged("0 entries taken, and 73 quarter hours kept")
+    expect windows_for(15) == a_minute_later
+  })
+}
+
+test "what any plan marked firm is kept through further changes, but sunshine isn't" {
+  off = `{"need": "anything", "date": "2027-01-07", "until": "2027-01-09", "off": true}`
+  with_dates("[]", () => {
+    expect windows_for(15) == leaving_monday
+
+    // The relay has paid for this quarter hour, and is charged again, so 18:15 is no longer firm.
+    log_level(9900)
+    wait(5s)
+    expect windows_for(15).map(window => (window.1, window.2)) == [(1094, 'F'), (15, 'S')]
+    since = checkpoint()
+    for entries in [list_of([off]), list_of([off, monday_off]), list_of([off])] {
+      change_to(entries)
+      expect windows_for(15) == [(0, 1109, 'F')]
+    }
+
+    expect reports_since(since).count(line => line.contains("73 quarter hours kept")) == 3
+  })
+}
+
+test "a visit that's months away is saved for when its time nears" {
+  with_dates(list_of([visit.replace("01-09", "07-10")]), () => {
+    expect windows_for(15) == leaving_monday
+    go_to("2027-07-08T00:00:00Z")
+    log_level(10_000)
+    expect windows_for(15) == leaving_the_visit
+  })
+}
+
+test "a need that's warned of is served when the dates make room" {
+  small = weekly_clinic.replace("10000", "2200")
+  with_dates(list_of([monday_off]), level: 2200, config: small, () => {
+    expect scenarios.Checkpoint {}.was_logged("won't wake the relay for anything") and is_told_on()
+  })
+}
+
+test "phones that ask while the file changes all keep what they're told" {
+  off = `[{"need": "anything", "date": "2027-01-07", "off": true}]`
+  with_dates("[]", () => {
+    expect windows_for(15) == leaving_monday
+    for phone in 0..3 { udp_connect_to("phone-{phone}", 8090) }
+    go_to("2027-01-07T00:00:01Z")  // From here, 1109 whole minutes are left for the next minute.
+    sim.set_max_delay(5ms)         // A phone waits only 100 ms for its reply.
+    _ = simulate(only: [], () => tasks.map_index(4, phone => {
+      for turn in 0..4 {
+        if phone == 3 {
+          write_file("dates.json", [off, "[", list_of([visit]), off][turn])
+        } else {
+          reply = send(request(7, 15), "phone-{phone}")
+          expect reply.be32(4) == 0 and reply.be16(8) == 1109 and reply[10] == 'F'
+        }
+
+        _ = tasks.sleep(2s)
+      }
+    }))
+  })
+}
+
+// Returns a few entries, and the quarter hours from Thursday's start that are wanted with them.
+fn random_dates(edit rng: random.Rng) -> (Text, List<Bool>) {
+  var entries = List<Text>(), is_off = Set<(Int, Int)>(), is_wanted = List.filled(5 * 96, false)
+  for _ in 0..rng.below(5) {
+    (rank, day, from, hours) = (rng.below(3), rng.below(3), rng.below(24), 1 + rng.below(6))
+    start =
+      `{"need": "` + ["clinic calls", "lessons", "family calls"][rank] + `", "date": "2027-01-0`
+    if rng.below(2) == 0 {
+      entries.push(start + "{7 + day}" + `", "off": true}`)
+      is_off.add((rank, day))
+    } else {
+      times =
+        `", "from": "` + from.zero_pad(2) + `:00", "to": "` + ((from + hours) % 24).zero_pad(2)
+      entries.push(start + "{7 + day}" + times + `:00"}`)
+      for slot in from * 4..(from + hours) * 4 { is_wanted[day * 96 + slot] = true }
+    }
+  }
+
+  for slot, edit wanted in is_wanted {
+    rank = match slot % 96 / 4 {
+      14 => 0
+      10 | 11 => 1
+      6 => 2
+      else => continue
+    }
+
+    if not is_off.has((rank, slot / 96)) { wanted = true }
+  }
+
+  ("[{entries.join(", ")}]", is_wanted)
+}
+
+// The file is changed, spoiled or removed now and then. The log skips slots, and may stop for good.
+test "no change of the dates takes back a firm window, or uses the reserve" (seed: u16) {
+  set_time_limit(120s)
+  var rng = random.new(seed)
+  config = three_needs
+    .replace(`"asleep_cost": 0`, `"asleep_cost": 1`)
+    .replace(`"protect_days": 1`, `"protect_days": ` + "{1 + rng.below(3)}")
+  (first, wanted_at_first) = random_dates(edit rng)
+  start_level = 300 + rng.below(701)
+  with_dates(first, start_level, config, () => {
+    (midnight, last_logged) = (Clock.now(), rng.below(4 * 96))
+    var level = start_level
+    var promised = List<(Moment, Moment)>()
+    var was_ever_wanted = copy wanted_at_first
+    for slot in 0..3 * 96 {
+      move_clock(midnight + 15m * slot + 1s * (1 + rng.below(400)) - Clock.now())
+      if rng.below(12) == 0 {
+        (dates, wanted) = random_dates(edit rng)
+        match rng.below(6) {
+          0 => remove_file("dates.json")
+          1 => write_file("dates.json", dates[..dates.size - 1])
+          else => {
+            write_file("dates.json", dates)
+            for later in slot + 1..wanted.size {
+              if wanted[later] { was_ever_wanted[later] = true }
+            }
+          }
+        }
+
+        wait(5s)
+      }
+
+      // The reading may come before the slot is paid for, or after.
+      if slot <= last_logged and rng.below(2) == 0 { log_level(level) }
+      for stretch in firm_stretches(u16(rng.below(70))) { promised.push_unique(stretch) }
+      was_promised = promised.any(((from, to)) => from <= Clock.now() < to)
+      is_on = is_told_on()
+      expect if is_on { was_ever_wanted[slot] } else { not was_promised }
+      level = max(level - if is_on { 10 } else { 1 }, 0)
+      if is_on { expect level >= 100 }
+      if slot <= last_logged and rng.below(2) == 0 { log_level(level) }
+      level = min(level + rng.below(4), 1000)
+    }
   })
 }

@@ -463,3 +463,58 @@ test "a change leaves the slot that's under way, and those that an old reading i
     expect not could_afford(changed, slot, rank, needed - 1)
   }
 }
+
+// The dates change now and then, and are laid out afresh each day. The battery may be read as a
+// slot begins, and again as it ends. The relay obeys each new plan.
+test "through any changes, firm slots come, and between them so do higher needs'" (seed: u32) {
+  set_time_limit(120s)
+  var rng = random.new(seed)
+  weekly = random_village(edit rng)
+  (start, forecast, brightest) = (672 + rng.below(672), random_forecast(edit rng, 24), rng.below(4))
+  var dates = Dates { entries: random_entries(edit rng, weekly, start) }
+  var here = weekly.with_dates(dates, start), level = rng.below(weekly.battery.capacity + 1)
+  var seen = read_at(here.time_in(start), level, forecast), promised = Set<Int>(), owed = Set<Int>()
+  change_every = [8, 96, 1000][rng.below(3)]
+  for slot in start..start + (max(here.days_ahead, here.protect_days) + 2) * 96 {
+    if slot % 96 == 0 { here = here.with_dates(dates, slot) }
+    if rng.below(2) == 0 { seen = read_at(here.time_in(slot), level, forecast) }
+    made = plan(here, seen, here.time_in(slot)) else panic("the reading is recent")
+    for at, mark in made.marks {
+      if mark is :firm { promised.add(slot + at) }
+    }
+
+    is_on = made.marks[0] is not :off
+    level = max(level - here.battery.cost(is_on), 0)
+    if is_on {
+      expect level >= here.battery.reserve
+      rank = if dates.kept.has(slot) {
+        kept_rank
+      } else {
+        first_to_want(weekly, dates.entries, slot)
+      }
+
+      expect rank is not none and rank == here.rank_at(slot)
+      for later in slot
+          ..slot + calendar.slots_through(max(here.days_ahead, here.protect_days), slot) {
+        other = here.rank_at(later) else continue
+        is_planned = later < slot + made.marks.size
+        is_protected = other == 0 and later / 96 <= slot / 96 + here.protect_days
+        if other < (rank else other) and (is_planned or is_protected) { owed.add(later) }
+      }
+    }
+
+    if rng.below(change_every) == 0 {
+      kept = promised.filter(each => each > slot)
+      dates = Dates { entries: random_entries(edit rng, weekly, slot), kept, since: slot + 1 }
+      here = here.with_dates(dates, slot)
+      owed.retain(each => each <= slot)
+    }
+
+    if rng.below(2) == 0 { seen = read_at(here.time_in(slot, 899), level, forecast) }
+    if promised.has(slot) or owed.has(slot) {
+      expect is_on and plan(here, seen, here.time_in(slot, 899))?.steps[0].is_on == true
+    }
+
+    level = min(level + rng.below(brightest + 1), here.battery.capacity)
+  }
+}
