@@ -88,6 +88,11 @@ pub fn Diary.remember(edit self, plan: Plan) {
   }
 
   for at, mark in plan.marks {
+    invariant every each: Int {
+      @promised.has(each)
+        == ((old @promised).has(each) or plan.marks[..at].get(each - plan.first_slot) == :firm)
+    }
+
     if mark is :firm { @promised.add(plan.first_slot + at) }
   }
 

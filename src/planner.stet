@@ -24,6 +24,9 @@ pub type Village {
     @schedule.week,
   )
   claim is_settled(budget(@battery, @days_ahead, @protect_days), @days_ahead, @schedule)
+  claim every slot in @schedule.start - @schedule.past.size..@schedule.start {
+    covers_the_reserve(@battery, @days_ahead, @schedule, slot)
+  }
 
 pub fn Village.new(
   battery: Battery,
@@ -67,14 +70,20 @@ pub fn Village.with_dates(self, dates: Dates, slot: Slot) -> Village {
   }
 
   rules = budget(@battery, @days_ahead, @protect_days)
-  dated = priority.dated_demands(rules, @days_ahead, @schedule.week, start, needs)
+  schedule = priority.dated_schedule(rules, @days_ahead, copy @schedule.week, past, start, needs)
+  prove every each in first..start {
+    covers_the_reserve(@battery, @days_ahead, schedule, each)
+  } by {
+    wake_level_covers_the_reserve(self, each)
+  }
+
   Village {
     battery: @battery,
     timetable: copy @timetable,
     offset: @offset,
     days_ahead: @days_ahead,
     protect_days: @protect_days,
-    schedule: Schedule { week: copy @schedule.week, start, past, dated },
+    schedule,
   }
 }
 
@@ -236,8 +245,9 @@ pub proof fn lower_needs_change_nothing(
   rules = budget(village.battery, village.days_ahead, village.protect_days)
   wake_levels = village.wake_levels_from(slot)
   other_levels = changed.wake_levels_from(slot)
-  priority.plan_is_sound(rules, village.days_ahead, village.schedule, slot, wake_levels)
-  priority.plan_is_sound(rules, village.days_ahead, changed.schedule, slot, other_levels)
+  priority.plan_is_sound(rules, village.days_ahead, village.schedule, slot, wake_levels, 0)
+  priority.plan_is_sound(rules, village.days_ahead, changed.schedule, slot, other_levels, 0)
+  plans_match_above(village, changed, rank, slot)
   priority.plans_agree(
     rules,
     level,
@@ -323,6 +333,7 @@ fn Village.wake_level(self, slot: Int) -> Int? {
       >= @battery.reserve + @battery.awake_cost + @battery.asleep_cost * (@slots_planned(slot) - 1)
   }
 
+  proof wake_level_covers_the_reserve(self, slot)
   @schedule.demand(slot)?.wake_level
 }
 
@@ -417,6 +428,21 @@ pub spec fn Village.is_good_for(self, reading: Reading, slot: Int) -> Bool {
 pub spec fn Village.need_at(self, slot: Int) -> Rank? { demand_at(@schedule, slot)?.rank }
 
 pub spec fn Village.needed_for(self, slot: Int) -> Int? { demand_at(@schedule, slot)?.wake_level }
+
+// The slot's wake level has its own cost, the reserve, and sleep through its planned days.
+pub spec fn covers_the_reserve(
+  battery: Battery,
+  days_ahead: DaysAhead,
+  schedule: Schedule,
+  slot: Int,
+) -> Bool {
+  later_slots = (days_ahead + 1) * 96 - slot.floor_mod(96) - 1
+  if demand_at(schedule, slot) is some(demand) {
+    demand.wake_level >= battery.reserve + battery.awake_cost + battery.asleep_cost * later_slots
+  } else {
+    true
+  }
+}
 
 // No slot is dated.
 pub spec fn Village.is_ordinary(self) -> Bool { @schedule.is_ordinary() }

@@ -95,15 +95,20 @@ fn demands_through(week: List<Demand?>, days: Days, slot: Int) -> List<Demand?> 
   List.filled_by(slots_through(days, slot), at => week[(slot + at).floor_mod(slots_per_week)])
 }
 
-// The demands for these needs, which begin with `start`. The ordinary week follows them.
-pub fn dated_demands(
+// The schedule for these needs, which begin with `start`. The ordinary week follows them.
+pub fn dated_schedule(
   budget: Budget,
   days_ahead: DaysAhead,
-  week: List<Demand?>,
+  take week: List<Demand?>,
+  take past: List<Demand?>,
   start: Slot,
   needs: [Rank?],
-) -> List<Demand?> {
+) -> Schedule {
   require week.size == slots_per_week
+  claim result.week == week and result.past == past and result.start == start
+  claim result.dated.size == needs.size
+  claim every at in 0..needs.size { result.dated[at]?.rank == needs[at] }
+  claim every slot in start..start + needs.size { is_settled_at(budget, days_ahead, result, slot) }
 
   // A slot's wake level is built on later slots alone, so they're worked out from the last one
   // back.
@@ -111,6 +116,16 @@ pub fn dated_demands(
   var demands =
     List.filled_by(needs.size + looked_at, at => week[(start + at).floor_mod(slots_per_week)])
   for at, need in reverse needs {
+    invariant demands.size == needs.size + looked_at
+    invariant every later in needs.size..demands.size {
+      demands[later] == week[(start + later).floor_mod(slots_per_week)]
+    }
+
+    invariant every later in at..needs.size {
+      demands[later]?.rank == needs[later]
+        and follows_from(budget, days_ahead, demands, start, later)
+    }
+
     demands[at] = if need is some(rank) {
       planned = demands[at + 1..at + slots_through(days_ahead, start + at)]
       protected = demands[at + 1..at + slots_through(budget.protect_days, start + at)]
@@ -120,8 +135,16 @@ pub fn dated_demands(
     }
   }
 
+  spec with_the_week = demands
   demands.truncate(needs.size)
-  demands
+  schedule = Schedule { week, start, past, dated: demands }
+  prove every slot in start..start + needs.size {
+    is_settled_at(budget, days_ahead, schedule, slot)
+  } by {
+    settles(budget, days_ahead, schedule, with_the_week, slot - start)
+  }
+
+  schedule
 }
 
 // The level that it takes to wake for a need of this rank, given the later slots of its planned
@@ -258,6 +281,27 @@ pub spec fn is_settled_at(
   } else {
     true
   }
+}
+
+// The same, of a list that begins with `start`.
+spec fn follows_from(
+  budget: Budget,
+  days_ahead: DaysAhead,
+  demands: [Demand?],
+  start: Int,
+  at: Int,
+) -> Bool {
+  today_ends = at + 96 - (start + at).floor_mod(96)
+  0 <= at
+    and today_ends + max(days_ahead, budget.protect_days) * 96 <= demands.size
+    and if demands[at] is some(demand) {
+      for_plan = upkeep(budget, demand.rank, demands[at + 1..today_ends + days_ahead * 96])
+      for_highest =
+        protection(budget.battery, demands[at + 1..today_ends + budget.protect_days * 96])
+      demand.wake_level
+        == budget.battery.awake_cost
+          + if demand.rank > 0 { max(for_plan, for_highest) } else { for_plan }
+    }
 }
 
 pub spec fn is_settled_week(budget: Budget, days_ahead: DaysAhead, week: List<Demand?>) -> Bool {

@@ -101,7 +101,7 @@ pub proof fn higher_needs_keep_their_hours(
 pub proof fn highest_need_is_protected(village: Village, run: Run, waking: Answer, later: Answer) {
   require could_happen(village, run), are_in_turn(village, run, waking, later), waking.is_on()
   require village.is_in_force(slot_of(village, waking.now))
-  require village.need_at(slot_of(village, waking.now)) != 0
+  require village.need_at(slot_of(village, waking.now)) is some(rank) and rank > 0
   require village.need_at(slot_of(village, later.now)) == 0
   require slot_of(village, later.now) < village.end_of_protection(slot_of(village, waking.now))
   claim if village.is_good_for(later.outlook.latest, slot_of(village, later.now)) { later.is_on() }

@@ -21,6 +21,7 @@ pub data Entry { rank: Size, first_day: Int, last_day: Int, hours: Period? }
 
 pub type Timetable { pub readonly needs: List<Need>, week: List<Rank?> }
   where week.size == slots_per_week
+  claim every need in @week { need != kept_rank }
 
 // `needs` has the most important first. A slot that several of them want has the highest's rank.
 pub fn Timetable.new(needs: [Need]) -> Timetable {
@@ -90,20 +91,69 @@ pub fn lay_out(needs: [Need], entries: [Entry], first_day: Int, days: Size) -> L
 
   var slots = List<Rank?>.filled(days * slots_per_day, none)
   for rank, need in needs {
+    // The needs above this rank have all their slots, and the rest have none yet.
+    invariant slots.size == days * 96 and every at in 0..slots.size {
+      is_first_dated_need(slots[at], needs[..rank], entries, first_day * 96 + at)
+    }
+
+    spec higher = slots
     own = entries.filter(entry => entry.rank == rank)
 
     // A period that begins the day before may run past midnight.
     for day in first_day - 1..first_day + days {
-      for period in need.periods_on(day, own) {
-        start = (day - first_day) * slots_per_day + period.from.slots
-        for at in max(start, 0)..min(start + period.slot_count(), slots.size) {
-          if slots[at] is none { slots[at] = rank }
-        }
+      invariant slots.size == days * 96 and every at in 0..slots.size {
+        slot = first_day * 96 + at
+        today = slot.floor_div(96)
+        is_filled = (today < day and has_from(need, entries, rank, today, slot))
+          or (today - 1 < day and has_from(need, entries, rank, today - 1, slot))
+        slots[at] == if higher[at] is none and is_filled { rank } else { higher[at] }
       }
+
+      periods = need.periods_on(day, own)
+      prove every at in 0..slots.size {
+        any_reaches(periods, day, first_day * 96 + at)
+          == has_from(need, entries, rank, day, first_day * 96 + at)
+      }
+
+      fill_day(edit slots, first_day, periods, day, rank)
     }
   }
 
   slots
+}
+
+// Gives `rank` each free slot of these periods, which begin on `day`.
+fn fill_day(edit slots: [Rank?], first_day: Int, periods: [Period], day: Int, rank: Rank) {
+  claim every at in 0..slots.size {
+    slots[at]
+      == if (old slots)[at] is none and any_reaches(periods, day, first_day * 96 + at) {
+        rank
+      } else {
+        (old slots)[at]
+      }
+  }
+
+  for done, period in periods {
+    invariant every at in 0..slots.size {
+      slots[at]
+        == if (old slots)[at] is none and any_reaches(periods[..done], day, first_day * 96 + at) {
+          rank
+        } else {
+          (old slots)[at]
+        }
+    }
+
+    spec earlier = slots
+    start = (day - first_day) * slots_per_day + period.from.slots
+    for at in max(start, 0)..min(start + period.slot_count(), slots.size) {
+      invariant every each in 0..slots.size {
+        slots[each]
+          == if earlier[each] is none and start <= each < at { rank } else { earlier[each] }
+      }
+
+      if slots[at] is none { slots[at] = rank }
+    }
+  }
 }
 
 // The periods that begin on this day, given the need's own entries.
@@ -144,6 +194,10 @@ spec fn has_from(need: Need, entries: [Entry], rank: Int, day: Int, slot: Int) -
   }
 
   is_extra or (is_weekly and not is_off)
+}
+
+spec fn any_reaches(periods: [Period], day: Int, slot: Int) -> Bool {
+  any period in periods { period.reaches(day, slot) }
 }
 
 spec fn applies(entry: Entry, rank: Int, day: Int) -> Bool {

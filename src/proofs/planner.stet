@@ -29,8 +29,8 @@ proof fn waking_is_safe(
   rules = budget(village.battery, village.days_ahead, village.protect_days)
   wake_levels = village.wake_levels_from(slot)
   demands = plan_of(village.schedule, village.days_ahead, slot)
-  priority.plan_is_sound(rules, village.days_ahead, village.schedule, slot, wake_levels)
-  if steps[woken].is_on and demands[woken] is some(own) {
+  if steps[woken].is_on and village.is_in_force(slot + woken) and demands[woken] is some(own) {
+    priority.plan_is_sound(rules, village.days_ahead, village.schedule, slot, wake_levels, woken)
     priority.stays_covered(rules, demands, wake_levels, level, sun, steps, own.rank, woken, at)
     if woken == 0 {
       priority.worst_stays_covered(rules, demands, wake_levels, level, own.rank, at)
@@ -67,11 +67,18 @@ proof fn worst_is_least(
 }
 
 pub proof fn wake_level_covers_the_reserve(village: Village, slot: Int) {
-  claim if village.needed_for(slot) is some(needed) {
-    needed
-      >= village.battery.reserve
-        + village.battery.awake_cost
-        + village.battery.asleep_cost * (village.end_of_plan(slot) - slot - 1)
+  claim covers_the_reserve(village.battery, village.days_ahead, village.schedule, slot)
+
+  rules = budget(village.battery, village.days_ahead, village.protect_days)
+  if village.is_in_force(slot) {
+    priority.stays_settled(rules, village.days_ahead, village.schedule, slot)
+  } else if slot < village.schedule.start - village.schedule.past.size {
+    prove priority.is_settled_at(
+      rules,
+      village.days_ahead,
+      Schedule { week: village.schedule.week },
+      slot.floor_mod(672),
+    )
   }
 }
 
@@ -86,7 +93,7 @@ pub proof fn waking_makes_sure(village: Village, reading: Reading, slot: Int, la
   demands = plan_of(village.schedule, village.days_ahead, slot)
   wake_levels = demands.map(demand => demand?.wake_level)
   level = village.least_level(reading, slot)
-  priority.plan_is_sound(rules, village.days_ahead, village.schedule, slot, wake_levels)
+  priority.plan_is_sound(rules, village.days_ahead, village.schedule, slot, wake_levels, 0)
   worst_is_least(village, reading, slot, wake_levels, later - slot)
   if demands[0] is some(own) {
     priority.worst_stays_covered(rules, demands, wake_levels, level, own.rank, later - slot)
@@ -97,7 +104,7 @@ pub proof fn waking_makes_sure(village: Village, reading: Reading, slot: Int, la
 pub proof fn waking_protects(village: Village, reading: Reading, slot: Int, later: Int) {
   require village.is_good_for(reading, slot), slot <= later < village.end_of_protection(slot)
   require village.is_in_force(slot), village.wakes_at(slot, village.least_level(reading, slot))
-  require village.need_at(slot) != 0, village.need_at(later) == 0
+  require village.need_at(slot) is some(rank) and rank > 0, village.need_at(later) == 0
   claim village.is_sure_of(reading, later)
 
   if slot < later { stays_protected(village, reading, slot, later - slot) }
@@ -107,7 +114,7 @@ pub proof fn waking_protects(village: Village, reading: Reading, slot: Int, late
 proof fn stays_protected(village: Village, reading: Reading, slot: Int, at: Int) {
   require village.is_good_for(reading, slot), 0 < at < village.end_of_protection(slot) - slot
   require village.is_in_force(slot), village.wakes_at(slot, village.least_level(reading, slot))
-  require demand_at(village.schedule, slot)?.rank != 0
+  require village.need_at(slot) is some(rank) and rank > 0
   claim village.least_level(reading, slot + at) >= priority.protection(
     village.battery,
     plan_of(village.schedule, village.protect_days, slot)[at..],
@@ -118,4 +125,37 @@ proof fn stays_protected(village: Village, reading: Reading, slot: Int, at: Int)
   rest = plan_of(village.schedule, village.protect_days, slot)[at..]
   priority.lower_need_protects(rules, village.days_ahead, village.schedule, slot + at - 1, rest)
   if at > 1 { stays_protected(village, reading, slot, at - 1) }
+}
+
+proof fn plans_match_above(village: Village, other: Village, rank: Int, slot: Int) {
+  require agree_above(rank, village, other, slot),
+    village.is_in_force(slot),
+    other.is_in_force(slot)
+  claim priority.match_above(
+    rank,
+    plan_of(village.schedule, village.days_ahead, slot),
+    plan_of(other.schedule, village.days_ahead, slot),
+  )
+
+  rules = budget(village.battery, village.days_ahead, village.protect_days)
+  demands = plan_of(village.schedule, village.days_ahead, slot)
+  others = plan_of(other.schedule, village.days_ahead, slot)
+  prove every at in 0..demands.size {
+    if outranks(demands[at]?.rank, rank) or outranks(others[at]?.rank, rank) {
+      demands[at] == others[at]
+    }
+  } by {
+    prove village.need_at(slot + at) == other.need_at(slot + at)
+    if demands[at] is some(higher) {
+      prove (higher.rank + 1) * village.days_ahead <= rank * village.days_ahead
+      priority.same_demand(
+        rules,
+        village.days_ahead,
+        village.schedule,
+        other.schedule,
+        higher.rank,
+        slot + at,
+      )
+    }
+  }
 }

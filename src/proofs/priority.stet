@@ -96,10 +96,66 @@ proof fn same_wake_level(
   }
 }
 
+// A list of a schedule's demands can stand for the schedule.
+proof fn settles(
+  budget: Budget,
+  days_ahead: DaysAhead,
+  schedule: Schedule,
+  demands: [Demand?],
+  at: Int,
+) {
+  require every each in 0..demands.size {
+    demands[each] == demand_at(schedule, schedule.start + each)
+  }
+
+  require follows_from(budget, days_ahead, demands, schedule.start, at)
+  claim is_settled_at(budget, days_ahead, schedule, schedule.start + at)
+
+  slot = schedule.start + at
+  today_ends = at + 96 - slot.floor_mod(96)
+  prove plan_of(schedule, days_ahead, slot)[1..] == demands[at + 1..today_ends + days_ahead * 96]
+  prove plan_of(schedule, budget.protect_days, slot)[1..]
+    == demands[at + 1..today_ends + budget.protect_days * 96]
+}
+
+// The same later slots call for the same wake level.
+pub proof fn settles_alike(
+  budget: Budget,
+  days_ahead: DaysAhead,
+  schedule: Schedule,
+  slot: Int,
+  other: Schedule,
+  other_slot: Int,
+) {
+  require slot.floor_mod(96) == other_slot.floor_mod(96)
+  require every at in 0..15 * 96 {
+    demand_at(schedule, slot + at) == demand_at(other, other_slot + at)
+  }
+
+  claim is_settled_at(budget, days_ahead, schedule, slot)
+    == is_settled_at(budget, days_ahead, other, other_slot)
+
+  prove plan_of(schedule, days_ahead, slot) == plan_of(other, days_ahead, other_slot)
+  prove plan_of(schedule, budget.protect_days, slot)
+    == plan_of(other, budget.protect_days, other_slot)
+  prove demand_at(schedule, slot + 0) == demand_at(other, other_slot + 0)
+}
+
 // Past its dated slots, a schedule is as settled as the ordinary week.
 pub proof fn stays_settled(budget: Budget, days_ahead: DaysAhead, schedule: Schedule, slot: Int) {
   require is_settled(budget, days_ahead, schedule), schedule.applies_from(slot)
   claim is_settled_at(budget, days_ahead, schedule, slot)
+
+  if not schedule.start <= slot < schedule.start + schedule.dated.size {
+    settles_alike(
+      budget,
+      days_ahead,
+      schedule,
+      slot,
+      Schedule { week: schedule.week },
+      slot.floor_mod(672),
+    )
+  }
 }
 
 // The last day whose needs can affect the wake level of a slot that has this rank.
@@ -125,13 +181,48 @@ pub proof fn same_demand(
 
   require demand_at(schedule, slot)?.rank == rank
   claim demand_at(schedule, slot) == demand_at(other, slot)
+  decreases max(rank + 1, 0)
+
+  planned = plan_of(schedule, days_ahead, slot)
+  other_planned = plan_of(other, days_ahead, slot)
+  prove every at in 1..planned.size {
+    if outranks(planned[at]?.rank, rank) or outranks(other_planned[at]?.rank, rank) {
+      planned[at] == other_planned[at]
+    }
+  } by {
+    prove planned[at]?.rank == other_planned[at]?.rank
+    if planned[at] is some(higher) {
+      prove last_day_for(budget, days_ahead, higher.rank, slot + at)
+        <= last_day_for(budget, days_ahead, rank, slot)
+      same_demand(budget, days_ahead, schedule, other, higher.rank, slot + at)
+    }
+  }
+
+  if rank > 0 {
+    protected = plan_of(schedule, budget.protect_days, slot)
+    other_protected = plan_of(other, budget.protect_days, slot)
+    prove every at in 1..protected.size {
+      if outranks(protected[at]?.rank, 1) or outranks(other_protected[at]?.rank, 1) {
+        protected[at] == other_protected[at]
+      }
+    } by {
+      prove protected[at]?.rank == other_protected[at]?.rank
+      if protected[at] is some(higher) {
+        same_demand(budget, days_ahead, schedule, other, higher.rank, slot + at)
+      }
+    }
+  }
+
+  stays_settled(budget, days_ahead, schedule, slot)
+  stays_settled(budget, days_ahead, other, slot)
+  same_wake_level(budget, days_ahead, schedule, other, rank, slot)
 }
 
-// Each slot leaves enough for the rest of this plan, and these are their wake levels.
-pub spec fn is_sound(budget: Budget, demands: [Demand?], wake_levels: [Int?]) -> Bool {
+// These are the slots' wake levels, and each slot from `first` on leaves enough for the rest.
+pub spec fn is_sound(budget: Budget, demands: [Demand?], wake_levels: [Int?], first: Int) -> Bool {
   wake_levels.size == demands.size and every at in 0..demands.size {
     wake_levels[at] == demands[at]?.wake_level
-      and if demands[at] is some(demand) {
+      and if at >= first and demands[at] is some(demand) {
         demand.wake_level
           >= budget.battery.awake_cost + upkeep(budget, demand.rank, demands[at + 1..])
       }
@@ -145,18 +236,19 @@ pub proof fn plan_is_sound(
   schedule: Schedule,
   slot: Int,
   wake_levels: [Int?],
+  first: Int,
 ) {
-  require is_settled(budget, days_ahead, schedule), schedule.applies_from(slot)
+  require is_settled(budget, days_ahead, schedule), schedule.applies_from(slot + first)
   require wake_levels.size == plan_of(schedule, days_ahead, slot).size
   require every at in 0..wake_levels.size {
     wake_levels[at] == demand_at(schedule, slot + at)?.wake_level
   }
 
-  claim is_sound(budget, plan_of(schedule, days_ahead, slot), wake_levels)
+  claim is_sound(budget, plan_of(schedule, days_ahead, slot), wake_levels, first)
 
   demands = plan_of(schedule, days_ahead, slot)
   prove every at in 0..demands.size {
-    if demands[at] is some(demand) {
+    if at >= first and demands[at] is some(demand) {
       demand.wake_level
         >= budget.battery.awake_cost + upkeep(budget, demand.rank, demands[at + 1..])
     }
@@ -206,7 +298,7 @@ proof fn one_step(
   at: Int,
   level: Energy,
 ) {
-  require is_sound(budget, demands, wake_levels), 0 <= at < demands.size
+  require is_sound(budget, demands, wake_levels, at), 0 <= at < demands.size
   require is_covered(budget, rank, demands, at, level)
   claim if demands[at] is some(demand) and demand.rank < rank {
     level - budget.battery.awake_cost >= demand.wake_level
@@ -229,7 +321,7 @@ pub proof fn worst_stays_covered(
   rank: Int,
   at: Int,
 ) {
-  require is_sound(budget, demands, wake_levels), 0 <= at < demands.size
+  require is_sound(budget, demands, wake_levels, 0), 0 <= at < demands.size
   require demands[0] is some(first) and first.rank == rank and start >= first.wake_level
   claim if demands[at] is some(demand) and demand.rank < rank {
     worst_at(budget.battery, start, wake_levels, at) - budget.battery.awake_cost
@@ -259,7 +351,7 @@ pub proof fn stays_covered(
   from: Int,
   to: Int,
 ) {
-  require is_sound(budget, demands, wake_levels), 0 <= from <= to < demands.size
+  require is_sound(budget, demands, wake_levels, from), 0 <= from <= to < demands.size
   require follows_rule(budget.battery, start, wake_levels, sun, steps)
   require is_covered(budget, rank, demands, from, steps[from].level)
   claim if outranks(demands[to]?.rank, rank) { steps[to].is_on }
@@ -287,7 +379,8 @@ pub proof fn plans_agree(
   from: Int,
   to: Int,
 ) {
-  require is_sound(budget, demands, wake_levels), is_sound(budget, other_demands, other_levels)
+  require is_sound(budget, demands, wake_levels, 0),
+    is_sound(budget, other_demands, other_levels, 0)
   require follows_rule(budget.battery, start, wake_levels, sun, steps)
   require follows_rule(budget.battery, start, other_levels, sun, other_steps)
   require match_above(rank, demands, other_demands), 0 <= from <= to < demands.size
