@@ -35,6 +35,9 @@ pub fn Village.new(
   days_ahead: DaysAhead,
   protect_days: Days,
 ) -> Village {
+  claim result.is_ordinary()
+    and every slot: Slot { result.need_at(slot) == timetable.need_at(slot) }
+
   week = priority.weekly_demands(budget(battery, days_ahead, protect_days), timetable, days_ahead)
   Village { battery, timetable, offset, days_ahead, protect_days, schedule: Schedule { week } }
 }
@@ -49,6 +52,13 @@ pub data Dates {
 // The village with these dates, for planning on the day that `slot` is in. Entries may run for
 // centuries, so only the days that matter to that day's plans are laid out.
 pub fn Village.with_dates(self, dates: Dates, slot: Slot) -> Village {
+  claim result.is_like(self) and result.has_dates(dates, slot)
+
+  // The slot that's under way and the earlier ones stay as they were.
+  claim every earlier in @earliest_reading(slot)..@start_of(dates, slot) {
+    result.needed_for(earlier) == @needed_for(earlier)
+  }
+
   first_day = calendar.day_of(slot) - @days_ahead  // An earlier reading would have expired.
   first = first_day * slots_per_day
 
@@ -63,14 +73,24 @@ pub fn Village.with_dates(self, dates: Dates, slot: Slot) -> Village {
     at => if dates.kept.has(start + at) { kept_rank } else { wanted[past.size + at] },
   )
 
+  spec all_needs = needs
+
   // After the last slot that's out of the ordinary, the week's wake levels will do.
   while not needs.is_empty()
       and needs[needs.size - 1] == @timetable.need_at(start + needs.size - 1) {
+    invariant needs.size <= all_needs.size and every at in 0..all_needs.size {
+      all_needs[at] == if at < needs.size { needs[at] } else { @timetable.need_at(start + at) }
+    }
+
     _ = needs.pop()
   }
 
   rules = budget(@battery, @days_ahead, @protect_days)
   schedule = priority.dated_schedule(rules, @days_ahead, copy @schedule.week, past, start, needs)
+  prove every each in start..start + all_needs.size {
+    demand_at(schedule, each)?.rank == all_needs[each - start]
+  }
+
   prove every each in first..start {
     covers_the_reserve(@battery, @days_ahead, schedule, each)
   } by {
@@ -264,6 +284,57 @@ pub proof fn lower_needs_change_nothing(
   )
 }
 
+// Laying the same dates out on a later day changes no slot that a plan has made a promise about. So
+// the dates that are too far off to be laid out make no difference.
+pub proof fn a_new_day_changes_nothing(
+  village: Village,
+  renewed: Village,
+  dates: Dates,
+  slot: Int,
+  later: Int,
+  at: Int,
+) {
+  require village.has_dates(dates, slot), renewed.has_dates(dates, later), village.is_like(renewed)
+  require slot <= later, renewed.start_of(dates, later) <= at < village.end_of_promises(slot)
+  claim village.need_at(at) == renewed.need_at(at)
+    and village.needed_for(at) == renewed.needed_for(at)
+
+  rules = budget(village.battery, village.days_ahead, village.protect_days)
+  end = village.end_of_promises(slot)
+    + (village.timetable.needs.size * village.days_ahead + village.protect_days) * 96
+  prove every each in at..end { village.need_at(each) == renewed.need_at(each) } by {
+    if not dates.kept.has(each) {
+      timetable.only_one_is_first(
+        village.need_at(each),
+        renewed.need_at(each),
+        village.timetable.needs,
+        dates.entries,
+        each,
+      )
+    }
+  }
+
+  if village.need_at(at) is some(rank) {
+    prove rank + 1 <= village.timetable.needs.size
+    prove (rank + 1) * village.days_ahead <= village.timetable.needs.size * village.days_ahead
+    priority.same_demand(rules, village.days_ahead, village.schedule, renewed.schedule, rank, at)
+  }
+}
+
+// The relay wakes for a kept slot if that leaves the reserve, and sleep through its planned days.
+pub proof fn kept_slots_hold_nothing_back(village: Village, slot: Int) {
+  require village.is_in_force(slot), village.need_at(slot) == kept_rank
+  claim village.needed_for(slot) is some(needed)
+    and needed
+      == village.battery.reserve
+        + village.battery.awake_cost
+        + village.battery.asleep_cost * (village.end_of_plan(slot) - slot - 1)
+
+  rules = budget(village.battery, village.days_ahead, village.protect_days)
+  priority.stays_settled(rules, village.days_ahead, village.schedule, slot)
+  priority.nothing_outranks_kept(rules, plan_of(village.schedule, village.days_ahead, slot)[1..])
+}
+
 // False if, in the ordinary week, higher needs have all of this need's hours, or keep back more
 // than the battery holds.
 pub fn Village.can_ever_wake_for(self, rank: Rank) -> Bool {
@@ -441,6 +512,48 @@ pub spec fn covers_the_reserve(
     demand.wake_level >= battery.reserve + battery.awake_cost + battery.asleep_cost * later_slots
   } else {
     true
+  }
+}
+
+// They have the same config.
+pub spec fn Village.is_like(self, other: Village) -> Bool {
+  @battery == other.battery
+    and @offset == other.offset
+    and @days_ahead == other.days_ahead
+    and @protect_days == other.protect_days
+    and @timetable == other.timetable
+}
+
+// They wake the relay at the same levels in the slots `from..to`.
+pub spec fn Village.agrees_with(self, other: Village, from: Int, to: Int) -> Bool {
+  @is_like(other) and every slot in from..to { @needed_for(slot) == other.needed_for(slot) }
+}
+
+// The first slot whose reading is still good during `slot`.
+pub spec fn Village.earliest_reading(self, slot: Int) -> Int {
+  (slot.floor_div(96) - @days_ahead) * 96
+}
+
+// The first of those that the dates apply to.
+pub spec fn Village.start_of(self, dates: Dates, slot: Int) -> Int {
+  first = @earliest_reading(slot)
+  if dates.since is some(since) { max(first, min(since, slot + 1)) } else { first }
+}
+
+// The midnight that ends the days that a plan in `slot` makes any promise about.
+pub spec fn Village.end_of_promises(self, slot: Int) -> Int {
+  max(@end_of_plan(slot), @end_of_protection(slot))
+}
+
+// As far ahead as matters during `slot`, each slot is kept or has the highest need that wants it.
+pub spec fn Village.has_dates(self, dates: Dates, slot: Int) -> Bool {
+  end = @end_of_promises(slot) + (@timetable.needs.size * @days_ahead + @protect_days) * 96
+  @is_in_force(@start_of(dates, slot)) and every later in @start_of(dates, slot)..end {
+    if dates.kept.has(later) {
+      @need_at(later) == kept_rank
+    } else {
+      timetable.is_first_dated_need(@need_at(later), @timetable.needs, dates.entries, later)
+    }
   }
 }
 

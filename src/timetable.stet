@@ -165,6 +165,18 @@ fn Need.periods_on(self, day: Int, entries: [Entry]) -> List<Period> {
 
 fn Entry.is_for(self, day: Int) -> Bool { @first_day <= day <= @last_day }
 
+pub proof fn only_one_is_first(
+  found: Rank?,
+  other: Rank?,
+  needs: [Need],
+  entries: [Entry],
+  slot: Int,
+) {
+  require is_first_dated_need(found, needs, entries, slot),
+    is_first_dated_need(other, needs, entries, slot)
+  claim found == other
+}
+
 // ## The terms that the claims use
 
 pub spec fn is_first_dated_need(found: Rank?, needs: [Need], entries: [Entry], slot: Int) -> Bool {

@@ -26,6 +26,11 @@ proof fn leaves_more(budget: Budget, rank: Int, demands: [Demand?], lower: Int, 
   }
 }
 
+pub proof fn nothing_outranks_kept(budget: Budget, demands: [Demand?]) {
+  claim upkeep(budget, timetable.kept_rank, demands)
+    == budget.battery.reserve + budget.battery.asleep_cost * demands.size
+}
+
 // More days keep back at least as much for the highest need.
 proof fn protects_more(battery: Battery, demands: [Demand?], longer: [Demand?]) {
   require demands.size <= longer.size
