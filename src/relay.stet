@@ -1,6 +1,9 @@
 // What really happens to a relay that obeys the server, from one plan to the next. This is only a
 // model for proofs. Its sunshine is whatever you like, and its battery may be read at any seconds,
 // or not at all.
+//
+// The dates may change as it runs. So each answer has the village that the server then had, and
+// `village` has each slot's wake level as it stood when that slot was under way.
 import ./battery { Energy }
 import ./calendar
 import ./planner { Plan, Village }
@@ -19,6 +22,7 @@ pub proof fn level_is_never_overrated(village: Village, run: Run, answer: Answer
   }
 
   if answer.plan is some(made) {
+    answer_is_right(village, run, answer)
     holds_the_least(village, run, answer.outlook.latest, made.first_slot)
   }
 }
@@ -34,13 +38,14 @@ pub proof fn waking_leaves_the_reserve(village: Village, run: Run, slot: Int) {
   }
 
   if run.quarter(slot).woken_by is some(answer) {
+    answer_is_right(village, run, answer)
     holds_the_least(village, run, answer.outlook.latest, slot)
     planner.wake_level_covers_the_reserve(village, slot)
   }
 }
 
 // If a phone is offered a firm window, then whenever the power switch asks during it, it's told to
-// have the relay on.
+// have the relay on. This is while the dates don't change.
 pub proof fn firm_windows_come(
   village: Village,
   run: Run,
@@ -51,6 +56,7 @@ pub proof fn firm_windows_come(
   later: Answer,
 ) {
   require could_happen(village, run), are_in_turn(village, run, promise, later)
+  require has_not_changed(village, promise, later)
   claim if reply(request, promise.plan, promise.now) returns bytes and window < offer_count(bytes) {
     offer = offer_at(bytes, window)
     if offer.mark == 'F' and offer.covers(promise.now, later.now) {
@@ -64,16 +70,18 @@ pub proof fn firm_windows_come(
 // The same holds for all of every firm slot, whether or not a phone was told of it.
 pub proof fn firm_slots_come(village: Village, run: Run, promise: Answer, later: Answer) {
   require could_happen(village, run), are_in_turn(village, run, promise, later)
+  require has_not_changed(village, promise, later)
   claim if promise.plan is some(made)
       and made.marks.get(slot_of(village, later.now) - made.first_slot) == :firm {
     later.is_on()
   }
 
-  sure_slots_come(village, run, promise, later)
+  stays_sure(village, run, promise, later)
+  sure_slots_come(village, run, promise.outlook.latest, later)
 }
 
 // Once the relay wakes for a need, it's on all through each planned slot of a higher one. Only a
-// log that's been silent for too long can stop that, and then there's no plan at all.
+// change of the dates can stop that, or a log that's been silent until there's no plan at all.
 pub proof fn higher_needs_keep_their_hours(
   village: Village,
   run: Run,
@@ -81,38 +89,42 @@ pub proof fn higher_needs_keep_their_hours(
   later: Answer,
 ) {
   require could_happen(village, run), are_in_turn(village, run, waking, later), waking.is_on()
-  require village.is_in_force(slot_of(village, waking.now))
-  require village.need_at(slot_of(village, waking.now)) is some(rank)
-    and outranks(village.need_at(slot_of(village, later.now)), rank)
+  require waking.village.is_in_force(slot_of(village, waking.now))
+  require has_not_changed(village, waking, later)
+  require waking.village.need_at(slot_of(village, waking.now)) is some(rank)
+    and outranks(waking.village.need_at(slot_of(village, later.now)), rank)
   require slot_of(village, later.now) < village.end_of_plan(slot_of(village, waking.now))
   claim if village.is_good_for(later.outlook.latest, slot_of(village, later.now)) { later.is_on() }
 
   planner.waking_makes_sure(
-    village,
+    waking.village,
     waking.outlook.latest,
     slot_of(village, waking.now),
     slot_of(village, later.now),
   )
-  sure_slots_come(village, run, waking, later)
+  stays_sure(village, run, waking, later)
+  sure_slots_come(village, run, waking.outlook.latest, later)
 }
 
 // Once the relay wakes for a lower need, it's on all through each of the highest need's slots in
-// the protected days, so long as readings keep coming.
+// the protected days, so long as readings keep coming and the dates don't change.
 pub proof fn highest_need_is_protected(village: Village, run: Run, waking: Answer, later: Answer) {
   require could_happen(village, run), are_in_turn(village, run, waking, later), waking.is_on()
-  require village.is_in_force(slot_of(village, waking.now))
-  require village.need_at(slot_of(village, waking.now)) is some(rank) and rank > 0
-  require village.need_at(slot_of(village, later.now)) == 0
+  require waking.village.is_in_force(slot_of(village, waking.now))
+  require has_not_changed(village, waking, later)
+  require waking.village.need_at(slot_of(village, waking.now)) is some(rank) and rank > 0
+  require waking.village.need_at(slot_of(village, later.now)) == 0
   require slot_of(village, later.now) < village.end_of_protection(slot_of(village, waking.now))
   claim if village.is_good_for(later.outlook.latest, slot_of(village, later.now)) { later.is_on() }
 
   planner.waking_protects(
-    village,
+    waking.village,
     waking.outlook.latest,
     slot_of(village, waking.now),
     slot_of(village, later.now),
   )
-  sure_slots_come(village, run, waking, later)
+  stays_sure(village, run, waking, later)
+  sure_slots_come(village, run, waking.outlook.latest, later)
 }
 
 // If all goes as a plan counted on, the relay is on for exactly the slots that were planned.
@@ -146,6 +158,7 @@ pub proof fn offered_windows_come(
 // The rules above aren't empty. A relay can be woken by any answer from a fresh reading, and spend
 // its whole cost.
 pub proof fn runs_can_happen(village: Village, answer: Answer, run: Run, left: Energy) {
+  require identical(answer.village, village)
   require run.first_slot == slot_of(village, answer.now), answer.outlook.latest.at == answer.now
   require planner.is_answer(village, answer.outlook, run.first_slot, answer.plan), answer.is_on()
   require left == answer.outlook.latest.level - village.battery.awake_cost
@@ -154,12 +167,13 @@ pub proof fn runs_can_happen(village: Village, answer: Answer, run: Run, left: E
     Quarter { levels: range_list(0, 900).map(_ => left), woken_by: none },
   ]
   claim could_happen(village, run) and are_in_turn(village, run, answer, answer)
+  claim has_not_changed(village, answer, answer)
 }
 
 // ## The terms that the claims use
 
 // What the server had in hand when it replied.
-pub spec data Answer { now: Moment, outlook: Outlook, plan: Plan? }
+pub spec data Answer { now: Moment, village: Village, outlook: Outlook, plan: Plan? }
 
 // One slot of a run. It has the battery's level at each second, and if the relay was on for any of
 // them, an answer that it was obeying.
@@ -201,10 +215,12 @@ spec fn keeps_to_its_costs(village: Village, run: Run, slot: Int) -> Bool {
 
 // It's the server's answer, from a true reading that had been taken by then.
 pub spec fn was_given(village: Village, run: Run, answer: Answer) -> Bool {
-  run.has(slot_of(village, answer.now))
+  slot = slot_of(village, answer.now)
+  run.has(slot)
     and was_taken(village, run, answer.outlook.latest)
     and answer.outlook.latest.at <= answer.now
-    and planner.is_answer(village, answer.outlook, slot_of(village, answer.now), answer.plan)
+    and planner.is_answer(answer.village, answer.outlook, slot, answer.plan)
+    and answer.village.agrees_with(village, village.earliest_reading(slot), slot + 1)
 }
 
 spec fn was_taken(village: Village, run: Run, reading: Reading) -> Bool {
@@ -219,12 +235,22 @@ pub spec fn are_in_turn(village: Village, run: Run, earlier: Answer, later: Answ
     and earlier.outlook.latest.at <= later.outlook.latest.at
 }
 
+// The wake levels that the earlier answer counted on have held until the later one.
+pub spec fn has_not_changed(village: Village, earlier: Answer, later: Answer) -> Bool {
+  earlier.village.agrees_with(
+    village,
+    slot_of(village, earlier.now),
+    slot_of(village, later.now) + 1,
+  )
+}
+
 // There's an answer for each slot from the start of `first`, at any time in it, from a reading of
 // the level that it began with. The relay obeys them and uses just its costs, and the sun is what
-// `first` counted on. The later forecasts may be anything.
+// `first` counted on. The later forecasts may be anything, but the dates don't change.
 pub spec fn goes_as_counted_on(village: Village, first: Plan, answers: [Answer]) -> Bool {
   0 < answers.size <= first.marks.size
     and answers[0].plan == first
+    and identical(answers[0].village, village)
     and every at in 0..answers.size { is_as_counted_on(village, first.first_slot, answers, at) }
 }
 
@@ -232,7 +258,8 @@ spec fn is_as_counted_on(village: Village, first_slot: Int, answers: [Answer], a
   answer = answers[at]
   slot_of(village, answer.now) == first_slot + at
     and slot_of(village, answer.outlook.latest.at) == first_slot + at
-    and planner.is_answer(village, answer.outlook, first_slot + at, answer.plan)
+    and planner.is_answer(answer.village, answer.outlook, first_slot + at, answer.plan)
+    and answer.village.agrees_with(village, first_slot + at, first_slot + at + 1)
     and if at > 0 {
       previous = answers[at - 1]
       cost = if previous.is_on() { village.battery.awake_cost } else { village.battery.asleep_cost }

@@ -1,5 +1,44 @@
 part of relay
 
+// An answer does what the wake levels that really applied call for.
+proof fn answer_is_right(village: Village, run: Run, answer: Answer) {
+  require was_given(village, run, answer)
+  claim (answer.plan is not none)
+    == village.is_good_for(answer.outlook.latest, slot_of(village, answer.now))
+  claim if answer.plan is some(made) {
+    level = village.least_level(answer.outlook.latest, slot_of(village, answer.now))
+    made.steps[0].level == level
+      and answer.is_on() == village.wakes_at(slot_of(village, answer.now), level)
+  }
+
+  if answer.plan is some(made) {
+    same_least(answer.village, village, answer.outlook.latest, slot_of(village, answer.now))
+    prove planner.step_is_right(answer.village, answer.outlook, made, 0)
+    prove planner.mark_is_right(answer.village, answer.outlook.latest, made, 0)
+  }
+}
+
+proof fn same_least(village: Village, other: Village, reading: Reading, slot: Int) {
+  require village.agrees_with(other, slot_of(village, reading.at), slot)
+  claim village.least_level(reading, slot) == other.least_level(reading, slot)
+  decreases max(slot - slot_of(village, reading.at), 0)
+
+  if slot > slot_of(village, reading.at) { same_least(village, other, reading, slot - 1) }
+}
+
+// While the dates don't change, what an answer made sure of stays sure.
+proof fn stays_sure(village: Village, run: Run, earlier: Answer, later: Answer) {
+  require are_in_turn(village, run, earlier, later), has_not_changed(village, earlier, later)
+  claim if earlier.plan is not none {
+    earlier.village.is_sure_of(earlier.outlook.latest, slot_of(village, later.now))
+      == village.is_sure_of(earlier.outlook.latest, slot_of(village, later.now))
+  }
+
+  if earlier.plan is not none {
+    same_least(earlier.village, village, earlier.outlook.latest, slot_of(village, later.now))
+  }
+}
+
 // The battery really holds what a reading is taken to leave: when it's read, and as each later slot
 // begins.
 proof fn holds_the_least(village: Village, run: Run, reading: Reading, slot: Int) {
@@ -14,6 +53,7 @@ proof fn holds_the_least(village: Village, run: Run, reading: Reading, slot: Int
 
     // The relay may have been woken by another reading, which wasn't overrated either.
     if run.quarter(slot - 1).woken_by is some(answer) {
+      answer_is_right(village, run, answer)
       holds_the_least(village, run, answer.outlook.latest, slot - 1)
       prove village.wakes_at(slot - 1, village.least_level(answer.outlook.latest, slot - 1))
     }
@@ -47,24 +87,18 @@ proof fn newer_loses_one_slot(
 }
 
 // If one reading makes sure of a slot, any newer one that's still good wakes the relay for it.
-proof fn sure_slots_come(village: Village, run: Run, earlier: Answer, later: Answer) {
-  require could_happen(village, run), are_in_turn(village, run, earlier, later)
-  claim if village.is_good_for(earlier.outlook.latest, slot_of(village, later.now)) {
-    later.plan is not none
-  }
-
-  claim if village.is_sure_of(earlier.outlook.latest, slot_of(village, later.now))
-      and later.plan is not none {
+proof fn sure_slots_come(village: Village, run: Run, earlier: Reading, later: Answer) {
+  require could_happen(village, run),
+    was_taken(village, run, earlier),
+    was_given(village, run, later)
+  require earlier.at <= later.outlook.latest.at
+  claim if village.is_good_for(earlier, slot_of(village, later.now)) { later.plan is not none }
+  claim if village.is_sure_of(earlier, slot_of(village, later.now)) and later.plan is not none {
     later.is_on()
   }
 
-  newer_loses_one_slot(
-    village,
-    run,
-    earlier.outlook.latest,
-    later.outlook.latest,
-    slot_of(village, later.now),
-  )
+  answer_is_right(village, run, later)
+  newer_loses_one_slot(village, run, earlier, later.outlook.latest, slot_of(village, later.now))
 }
 
 proof fn levels_are_as_planned(village: Village, first: Plan, answers: [Answer], at: Int) {
