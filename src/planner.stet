@@ -576,6 +576,18 @@ pub spec fn Village.least_level(self, reading: Reading, slot: Int) -> Energy {
   firmness.worst_after(@battery, @least_level(reading, slot - 1), @needed_for(slot - 1))
 }
 
+// The same, from a level that the slot `from` begins with.
+pub spec fn Village.worst_from(self, level: Energy, from: Int, slot: Int) -> Energy {
+  decreases max(slot - from, 0)
+
+  if slot <= from { return level }
+  firmness.worst_after(@battery, @worst_from(level, from, slot - 1), @needed_for(slot - 1))
+}
+
+pub spec fn Village.is_sure_from(self, level: Energy, from: Int, slot: Int) -> Bool {
+  @wakes_at(slot, @worst_from(level, from, slot) - @battery.awake_cost)
+}
+
 // The earlier reading is still good, and the other's level could have followed from it by the end
 // of the slot.
 pub spec fn Village.is_consistent(self, earlier: Reading, other: Reading, slot: Int) -> Bool {

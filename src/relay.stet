@@ -6,12 +6,13 @@
 // `village` has each slot's wake level as it stood when that slot was under way.
 import ./battery { Energy }
 import ./calendar
-import ./planner { Plan, Village }
+import ./planner { Dates, Plan, Village }
 import ./priority { outranks }
 import ./protocol { Request, offer_at, offer_count, reply, says_on }
 import ./readings { Outlook, Reading }
+import ./timetable
 
-part proofs/relay
+part proofs/relay, proofs/changes
 
 // The battery never holds less than a plan takes it to, however old the plan's reading is.
 pub proof fn level_is_never_overrated(village: Village, run: Run, answer: Answer) {
@@ -78,6 +79,64 @@ pub proof fn firm_slots_come(village: Village, run: Run, promise: Answer, later:
 
   stays_sure(village, run, promise, later)
   sure_slots_come(village, run, promise.outlook.latest, later)
+}
+
+// However the dates change, the relay is on for all of each slot that any plan has marked firm.
+pub proof fn firm_slots_outlast_changes(village: Village, run: Run, looks: [Look], at: Size) {
+  require could_happen(village, run), is_history(village, run, looks), at < looks.size
+  claim if was_promised(looks, at, looks[at].slot()) { looks[at].answer.is_on() }
+
+  if was_promised(looks, at, looks[at].slot()) {
+    best_is_true(village, run, looks, at)
+    promises_stay_sure(village, run, looks, at, looks[at].slot())
+    answer_is_right(village, run, looks[at].answer)
+    sure_slots_come(village, run, best_reading(village, looks, at), looks[at].answer)
+  }
+}
+
+// So the power switch is told to have the relay on whenever it asks during a firm window.
+pub proof fn firm_windows_outlast_changes(
+  village: Village,
+  run: Run,
+  looks: [Look],
+  asked: Size,
+  request: Request,
+  window: Size,
+  at: Size,
+  switch_id: u16,
+) {
+  require could_happen(village, run), is_history(village, run, looks)
+  require asked <= at < looks.size, looks[asked].was_asked
+
+  spec promise = looks[asked].answer
+  spec later = looks[at].answer
+  claim if reply(request, promise.plan, promise.now) returns bytes and window < offer_count(bytes) {
+    offer = offer_at(bytes, window)
+    if offer.mark == 'F' and offer.covers(promise.now, later.now) {
+      says_on(reply(Request { id: switch_id, minutes: 0 }, later.plan, later.now))
+    }
+  }
+
+  best_is_true(village, run, looks, asked)
+  best_is_true(village, run, looks, at)
+  promises_last(looks, asked, at, looks[at].slot())
+  firm_slots_outlast_changes(village, run, looks, at)
+}
+
+// The relay wakes only for a slot that's kept, or that a need wants under the dates in force.
+pub proof fn wakes_only_if_wanted_or_kept(look: Look) {
+  require look.answer.village.has_dates(look.dates, look.slot())
+  require planner.is_answer(look.answer.village, look.answer.outlook, look.slot(), look.answer.plan)
+  require (look.dates.since else look.slot()) <= look.slot()
+  claim if look.answer.is_on() and not look.dates.kept.has(look.slot()) {
+    look.answer.village.need_at(look.slot()) is some(rank)
+      and timetable.is_first_dated_need(
+        rank,
+        look.answer.village.timetable.needs,
+        look.dates.entries,
+        look.slot(),
+      )
+  }
 }
 
 // Once the relay wakes for a need, it's on all through each planned slot of a higher one. Only a
@@ -242,6 +301,49 @@ pub spec fn has_not_changed(village: Village, earlier: Answer, later: Answer) ->
     slot_of(village, earlier.now),
     slot_of(village, later.now) + 1,
   )
+}
+
+// The dates that the server had at some time, and what it answered. If nobody was asking, that's
+// what it would have answered.
+pub spec data Look { dates: Dates, answer: Answer, was_asked: Bool }
+
+pub spec fn Look.slot(self) -> Int { slot_of(@answer.village, @answer.now) }
+
+// These are all that the server had since it started, in order.
+pub spec fn is_history(village: Village, run: Run, looks: [Look]) -> Bool {
+  every at in 0..looks.size { is_next(village, run, looks, at) }
+}
+
+// The dates are the same as before, or they change from the next slot and keep what was promised.
+spec fn is_next(village: Village, run: Run, looks: [Look], at: Int) -> Bool {
+  look = looks[at]
+  was_given(village, run, look.answer)
+    and look.answer.village.has_dates(look.dates, look.slot())
+    and (look.dates.since else look.slot()) <= look.slot() + 1
+    and if at > 0 {
+      are_in_turn(village, run, looks[at - 1].answer, look.answer)
+        and (identical(look.dates, looks[at - 1].dates) or is_change(looks, at))
+    }
+}
+
+spec fn is_change(looks: [Look], at: Int) -> Bool {
+  (dates, slot) = (looks[at].dates, looks[at].slot())
+  looks[at - 1].slot() == slot
+    and dates.since == slot + 1
+    and every later in slot + 1..slot + 8 * 96 {
+      dates.kept.has(later) == was_promised(looks, at - 1, later)
+    }
+}
+
+// The slot was marked firm in a plan that was asked for, at this look or an earlier one.
+pub spec fn was_promised(looks: [Look], at: Int, slot: Int) -> Bool {
+  decreases max(at + 1, 0)
+
+  0 <= at < looks.size and (looks[at].promises(slot) or was_promised(looks, at - 1, slot))
+}
+
+spec fn Look.promises(self, slot: Int) -> Bool {
+  @was_asked and @answer.plan is some(made) and made.marks.get(slot - made.first_slot) == :firm
 }
 
 // There's an answer for each slot from the start of `first`, at any time in it, from a reading of

@@ -159,3 +159,73 @@ proof fn plans_match_above(village: Village, other: Village, rank: Int, slot: In
     }
   }
 }
+
+// The dates changed during `slot`, which began with `level`. That had made sure of each kept slot
+// up to `last`.
+pub spec fn kept_were_sure(
+  before: Village,
+  after: Village,
+  level: Energy,
+  slot: Int,
+  last: Int,
+) -> Bool {
+  before.agrees_with(after, slot, slot + 1)
+    and after.is_in_force(slot + 1)
+    and slot < last < after.end_of_plan(slot)
+    and every each in slot + 1..last + 1 {
+      if after.need_at(each) == kept_rank { before.is_sure_from(level, slot, each) }
+    }
+}
+
+pub proof fn kept_stay_sure(before: Village, after: Village, level: Energy, slot: Int, kept: Int) {
+  require kept_were_sure(before, after, level, slot, kept), after.need_at(kept) == kept_rank
+  claim after.is_sure_from(level, slot, kept)
+
+  change_leaves_enough(before, after, level, slot, kept, kept)
+  kept_slots_hold_nothing_back(after, kept)
+  wake_level_covers_the_reserve(before, kept)
+  prove before.is_sure_from(level, slot, kept)
+  prove plan_of(after.schedule, after.days_ahead, slot)[kept - slot..][0]
+    == demand_at(after.schedule, kept)
+}
+
+// Until the relay wakes for a need, it spends no more than it did before the change. Once it has,
+// it has left enough for the kept slots.
+proof fn change_leaves_enough(
+  before: Village,
+  after: Village,
+  level: Energy,
+  slot: Int,
+  last: Int,
+  later: Int,
+) {
+  require kept_were_sure(before, after, level, slot, last), slot < later <= last
+  claim after.worst_from(level, slot, later) >= min(
+    before.worst_from(level, slot, later),
+    priority.upkeep(
+      budget(after.battery, after.days_ahead, after.protect_days),
+      0,
+      plan_of(after.schedule, after.days_ahead, slot)[later - slot..],
+    ),
+  )
+  decreases later - slot
+
+  if later > slot + 1 {
+    change_leaves_enough(before, after, level, slot, last, later - 1)
+    rules = budget(after.battery, after.days_ahead, after.protect_days)
+    demands = plan_of(after.schedule, after.days_ahead, slot)
+    wake_levels = demands.map(demand => demand?.wake_level)
+    at = later - 1 - slot
+    prove demands[at] == demand_at(after.schedule, later - 1)
+    if after.need_at(later - 1) == kept_rank {
+      prove before.is_sure_from(level, slot, later - 1)
+      wake_level_covers_the_reserve(before, later - 1)
+    } else if demands[at] is some(demand) {
+      priority.plan_is_sound(rules, after.days_ahead, after.schedule, slot, wake_levels, 1)
+      priority.leaves_more(rules, 0, demands[at + 1..], demand.rank, demands[at + 1..])
+    }
+  } else {
+    prove after.worst_from(level, slot, slot) == level
+      and before.worst_from(level, slot, slot) == level
+  }
+}

@@ -10,7 +10,13 @@ pub spec fn match_above(rank: Int, demands: [Demand?], others: [Demand?]) -> Boo
 }
 
 // A lower need, or a longer plan, leaves at least as much.
-proof fn leaves_more(budget: Budget, rank: Int, demands: [Demand?], lower: Int, longer: [Demand?]) {
+pub proof fn leaves_more(
+  budget: Budget,
+  rank: Int,
+  demands: [Demand?],
+  lower: Int,
+  longer: [Demand?],
+) {
   require rank <= lower, demands.size <= longer.size
   require every at in 0..demands.size {
     if outranks(demands[at]?.rank, rank) { demands[at] == longer[at] }
