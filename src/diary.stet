@@ -25,6 +25,26 @@ pub fn Diary.is_due(self, slot: Int) -> Bool {
 
 // Returns the village to plan with from now on, or none if this one will still do.
 pub fn Diary.look(edit self, village: Village, slot: Slot) -> Village? {
+  claim if result is some(laid_out) {
+    laid_out.is_like(village) and laid_out.has_dates(@in_force, slot)
+  } else {
+    identical(@in_force, old @in_force) and identical(@promised, old @promised)
+  }
+
+  // A file that's refused changes nothing.
+  claim if not dates.load returned _ { identical(@in_force, old @in_force) }
+
+  // A change applies from the next slot, and keeps all that was promised from then on.
+  claim if old @looked is not none and not identical(@in_force, old @in_force) {
+    @in_force.since == slot + 1 and every each: Int {
+      @in_force.kept.has(each) == (each > slot and (old @promised).has(each))
+    }
+  }
+
+  claim every each: Int {
+    if each > slot { @promised.has(each) == (old @promised).has(each) }
+  }
+
   (_, looked_in) = replace(edit @looked, (Clock.monotonic(), slot)) else {
     // At startup, the dates apply to all times.
     @in_force = Dates { entries: try @load(village) }
@@ -62,13 +82,6 @@ fn Diary.load(edit self, village: Village) -> List<Entry>? {
 }
 
 fn Diary.change(edit self, take entries: List<Entry>, slot: Slot) {
-  claim @in_force.entries == entries and @in_force.since == slot + 1
-  claim every each: Int {
-    @in_force.kept.has(each) == (each > slot and (old @promised).has(each))
-  }
-
-  claim every each: Int { @promised.has(each) == @in_force.kept.has(each) }
-
   @promised.retain(each => each > slot)
   @in_force = Dates { entries, kept: @promised, since: slot + 1 }
 }
@@ -97,4 +110,12 @@ pub fn Diary.remember(edit self, plan: Plan) {
   }
 
   @promised.retain(each => each > plan.first_slot)
+}
+
+// ## The terms that the claims use
+
+pub spec fn Diary.remembers(self, plan: Plan) -> Bool {
+  every at in 1..plan.marks.size {
+    if plan.marks[at] is :firm { @promised.has(plan.first_slot + at) }
+  }
 }

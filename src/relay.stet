@@ -229,6 +229,35 @@ pub proof fn runs_can_happen(village: Village, answer: Answer, run: Run, left: E
   claim has_not_changed(village, answer, answer)
 }
 
+// Nor are those about changes. A history can go on to a change, with any entries.
+pub proof fn changes_can_happen(
+  village: Village,
+  run: Run,
+  first: Look,
+  next: Look,
+  slot: calendar.Slot,
+) {
+  require is_history(village, run, [first]), slot == first.slot(), next.dates.since == slot + 1
+  require every later in slot + 1..slot + 8 * 96 {
+    next.dates.kept.has(later) == first.promises(later)
+  }
+
+  require identical(next.answer.village, first.answer.village.with_dates(next.dates, slot))
+  require next.answer.now == first.answer.now, next.answer.outlook == first.answer.outlook
+  require planner.is_answer(next.answer.village, next.answer.outlook, slot, next.answer.plan)
+  claim is_history(village, run, [first, next])
+
+  prove is_next(village, run, [first], 0)
+  prove is_next(village, run, [first, next], 0)
+  prove every later in slot + 1..slot + 8 * 96 {
+    was_promised([first, next], 0, later) == first.promises(later)
+  } by {
+    prove not was_promised([first, next], -1, later)
+  }
+
+  prove is_next(village, run, [first, next], 1)
+}
+
 // ## The terms that the claims use
 
 // What the server had in hand when it replied.

@@ -18,6 +18,7 @@ pub type Snapshot {
 }
   claim if @made is some((_, slot)) { is_current(@village, @tracker.outlook, slot, @plan) }
   claim @tracker.fits(@village)
+  claim if @diary is some(known) and @plan is some(made) { known.remembers(made) }
 
 pub fn Snapshot.new(take village: Village, take dates: Path?) -> Snapshot {
   path = dates else return Snapshot { village: Frozen.of(village), diary: none }
