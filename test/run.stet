@@ -1,6 +1,6 @@
 // Tries the built server on real sockets, with the longest plan and protection, the largest
-// energies, the most ranks, a long log, a flood of junk, a fast clock, a reset one and a log that's
-// a pipe.
+// energies, the most ranks, a long log, a flood of junk, a fast clock, a reset one, a log that's a
+// pipe, and the most dates.
 import exec
 import io
 import net
@@ -26,7 +26,7 @@ fn config_with_most_ranks() -> Text {
   for day in ["sun", "mon", "tue", "wed", "thu", "fri", "sat"] {
     for slot in 0..96 {
       period = `"days": ["` + day + `"], "from": "` + clock(slot) + `", "to": "` + clock(slot + 1)
-      needs.add(`{"name": "a call", "times": [{` + period + `"}]},`)
+      needs.add(`{"name": "` + "{day} {slot}" + `", "times": [{` + period + `"}]},`)
     }
   }
 
@@ -92,20 +92,16 @@ fn main() {
   log = old_log()
   try_server(config, log)
   try_server(config_with_most_ranks(), log)
+  try_dates()
 }
 
 // Starts the server on village.json and this log, and connects to it.
-fn start_server(log: Str, error: exec.Stdio) -> (exec.Child, net.Socket) {
+fn start_server(log: Str, error: exec.Stdio, options: [Text] = []) -> (exec.Child, net.Socket) {
   program = Env.get("PROGRAM") else panic("PROGRAM isn't set")
   port = settings.port("PORT") else panic("PORT isn't set")
-  command = exec.any_program(program, [
-    "--listen",
-    "127.0.0.1:{port}",
-    "--config",
-    "village.json",
-    "--readings",
-    log,
-  ])
+  address = "127.0.0.1:{port}"
+  usual: List<Text> = ["--listen", address, "--config", "village.json", "--readings", log]
+  command = exec.any_program(program, usual + options)
   :started(server) =
     exec.start(command, exec.Start { output: :pipe, error }) else panic("the server didn't start")
   if Exec.stream(server, :output)?.next() is none { panic("the server didn't start") }
@@ -161,4 +157,55 @@ fn try_server(village: Str, log: Str) {
   ask_for_a_week(socket, 5003, 'F')
 
   if exec.stop(server, :term, 10s) is not :exited(0) { panic("the server didn't stop cleanly") }
+}
+
+// Every entry runs for as long as dates can, so the most days are laid out. They leave gaps
+// in the week, unless it's kept.
+fn most_dates() -> Text {
+  always = `"date": "0001-01-01", "until": "9999-12-31"`
+  var dates = "["
+  for at in 0..199 {
+    hours = if at % 2 == 0 { `"off": true` } else { `"from": "23:00", "to": "01:00"` }
+    name = "{["mon", "wed", "fri"][at / 96]} {at % 96}"
+    dates.add(`{"need": "` + name + `", ` + "{always}, {hours}" + `},`)
+  }
+
+  dates + `{"need": "anything else", "off": true, ` + always + `}]`
+}
+
+fn expect_report(words: Str) {
+  if not io.read("errors.txt").contains(words) { panic("the operator wasn't told: {words}") }
+}
+
+// The dates file's folder is missing at first. The file is then a pipe, and is then saved by a
+// rename, as an editor does.
+fn try_dates() {
+  io.save("village.json", at_noon(config_with_most_ranks()))
+  io.save("readings.log", "{time.format(Clock.now())} 1000000000000 0\n")
+  options: List<Text> = ["--dates", "operator/dates.json"]
+  (server, socket) = start_server("readings.log", :file("errors.txt", :truncate), options)
+  ask_for_a_week(socket, 1, 'F')
+  expect_report("no such file")
+
+  // Datagrams that are too long never reach the server's loop, but they mustn't hold it up.
+  io.make_folders("operator")
+  made = exec.run(exec.any_program("mkfifo", ["operator/dates.json"]))
+  if made.code() != 0 { panic("no pipe") }
+  for _ in 0..500 {
+    _ = Udp.write(socket, List.filled(33, u8('W')))
+    _ = tasks.sleep(10ms)
+  }
+
+  expect_report("a pipe")
+  io.save("dates.new", most_dates())
+  io.rename("dates.new", "operator/dates.json")
+  _ = tasks.sleep(5100ms)
+  ask_for_a_week(socket, 2, 'F')
+  expect_report("200 entries taken")
+  if exec.stop(server, :term, 10s) is not :exited(0) { panic("the server didn't stop cleanly") }
+
+  // A restart forgets what was kept.
+  (restarted, new_socket) = start_server("readings.log", :inherit, options)
+  if ask(new_socket, 3, 7 * 24 * 60).size != 4 { panic("the dates weren't applied") }
+  if exec.stop(restarted, :term, 10s) is not :exited(0) { panic("the server didn't stop cleanly") }
 }
