@@ -41,6 +41,39 @@ See [example/village.json](example/village.json). Energy is in whole units of an
 
 Protection costs lower needs hours, since it counts on no sun in all of those days. In the example village, Thursday's lessons take a level of 68230 with the default, and 40030 with `protect_days` at 2. At 10 or more, even a full battery won't wake the relay for "anything else". The server warns of such a need when it starts.
 
+## Visits and holidays
+
+Add `--dates FILE` to give a need extra hours, or days off. The file is a list of up to 200 entries, like [example/dates.json](example/dates.json):
+
+    [
+      { "need": "clinic calls", "date": "2027-01-09", "from": "14:00", "to": "16:00" },
+      { "need": "school lessons", "date": "2027-01-20", "until": "2027-01-31", "off": true }
+    ]
+
+| Field | Meaning |
+|-|-|
+| `need` | The name of exactly one of the config's needs |
+| `date`, `until` | The first and last dates, in the village's time. Leave out `until` for one day |
+| `from`, `to` | Extra hours that begin on each of those dates. They follow the config's rules for times |
+| `off` | `true`, in place of the times, cancels the need's weekly periods that begin on those dates. Its extra hours stand |
+
+Dated hours count just as weekly ones do. Lower needs save for a visit ahead of time, and freed hours go to the next need that wants them. The warning at startup is about the ordinary week, so a need that it names may be served in a holiday.
+
+Edit the file while the server runs, and write `[]` to clear it. A change is taken within five seconds, and applies from the next quarter hour. Every later quarter hour that has been marked firm is *kept*: it ranks above every need, even if its own is now off. The server says what it did:
+
+    dates: 1 entry taken, and 73 quarter hours kept
+
+A file that's missing or has any mistake is refused whole, and the dates in force stay. The server says so once:
+
+    dates: refused, so nothing changes: entry 2: the config has no need with that name
+
+There are two limits:
+
+- A kept promise can leave a need short, even the highest. So add a visit early, before its energy has been promised to others.
+- A restart forgets what was kept, and applies the file to all times. So it can take back a firm window. Until the next reading, it can also miss what the relay used in hours that have since been removed, and so run into the reserve.
+
+The server works the dates out at each change and each midnight, and requests wait for that. It takes a few milliseconds in the example village, and about two seconds with a need for every quarter hour of the week, the longest plan, and 200 entries that run for centuries.
+
 ## The readings
 
 The charge controller appends a line to a file, at least once a quarter hour for the best plans:
@@ -54,6 +87,7 @@ The file's own time is used to check the controller's clock, so keep the log on 
 If the controller's clock is reset, the relay keeps working, and the server warns about the clock. A last line that's dated more than 365 days before the file was written counts as taken when the file was written. That has limits:
 
 - A log that's over a year old, and is copied without its time, looks fresh. So does one from a reset clock.
+- The last good line counts even if junk follows it, and the file's time is then the junk's. So if the controller has written only junk for hours and the server restarts, an old level looks fresh, and the relay could run into the reserve.
 - The earlier lines from a reset clock add nothing to the forecast, so fewer sunshine windows are offered until the clock is set.
 
 ## The protocol
@@ -73,13 +107,20 @@ Times count from the reply, so a phone's clock can be wrong. If any firm window 
 
 ### Of each plan
 
-These hold for any village, reading and forecast.
+These hold for any village, dates, reading and forecast.
 
 - **There is one** exactly when the latest reading hasn't expired, and making it can't panic.
 - **The reserve.** Once a plan wakes the relay, its level never falls below the reserve. It never does at all, if the relay could sleep through the plan in the dark.
 - **Firm fits.** If anything is firm, the battery can pay for all of the firm quarter hours, and for sleep in the rest, with no sunshine and without using the reserve. A planned quarter hour is firm exactly when the worst case would leave enough to wake for it, with its cost in hand, and the reading will still be good. That case supposes that sun could wake the relay for any needed quarter hour, even at night or for a need that a full battery can't serve.
-- **Priority.** Each quarter hour counts as the highest need that wants it. From the same level, adding, moving or removing lower needs doesn't change which quarter hours of a plan the higher needs get. And a needed quarter hour is left off only when the rule at the top, with the cushion and the energy in hand that NOTES.md gives, calls for it. Protecting no more days than are planned holds nothing more back.
-- **Needs that can't be served.** A need counts as one exactly when a full battery wouldn't wake the relay for any of its quarter hours, and then no plan wakes for it.
+- **Priority.** Each quarter hour counts as the highest need that wants it, weekly or by date, unless it's kept. From the same level, adding, moving or removing lower needs doesn't change which quarter hours of a plan the higher needs get. That leaves out a plan made in the quarter hour of a change. And a needed quarter hour is left off only when the rule at the top, with the cushion and the energy in hand that NOTES.md gives, calls for it. Protecting no more days than are planned holds nothing more back.
+- **Needs that can't be served.** A need counts as one exactly when a full battery wouldn't wake the relay for any of its quarter hours in the ordinary week. With no dates, no plan then wakes for it.
+- **Only what's wanted or kept.** The relay wakes for nothing else. A kept quarter hour takes just its own cost, the reserve, and sleep through its planned days.
+
+### Of each look at the dates
+
+- **A file that's refused** leaves the dates as they were.
+- **A change** applies from the next quarter hour, and keeps exactly the later ones that the server remembers as firm. It remembers the firm ones of every plan that it answers from. Laying the new dates out leaves the quarter hour under way as it was, and the earlier ones that a reading can be charged for.
+- **Far-off dates.** Only so many days are laid out at a time, but laying them out again on a later day changes nothing in the days that were planned or protected.
 
 ### Of each reply
 
@@ -92,12 +133,12 @@ These hold for any village, reading and forecast.
 
 ### From one plan to the next
 
-These are in [src/relay.stet](src/relay.stet). The first five hold in any weather, however late the readings come, and even if they stop.
+These are in [src/relay.stet](src/relay.stet). The first five hold in any weather, however late the readings come, and even if they stop. The first three hold however the dates change, and the rest from one change to the next.
 
 - **An old reading is never overrated.** As a later quarter hour begins, the battery holds at least what its plan starts from.
 - **The real reserve.** A quarter hour that the relay wakes for ends with the reserve, and enough to sleep through the planned days.
 - **Firm windows come.** If a reply calls a window firm, the power switch is told to be on whenever it asks during that window.
-- **Higher needs keep their hours.** Once the relay wakes for a need, it's on all through the higher needs' hours in the days that were then planned, for as long as there's a reading that hasn't expired.
+- **Higher needs keep their hours.** Once the relay wakes for a need, it's on all through the kept quarter hours and the higher needs' hours in the days that were then planned, for as long as there's a reading that hasn't expired.
 - **The highest need keeps its protected days.** Once the relay wakes for a lower need, it's on all through the highest need's hours in the days that were then protected, whenever there's a reading that hasn't expired.
 - **Plans come true.** If the sun and the relay's use are what a plan counted on, and the battery is read as each quarter hour begins, the relay is on for exactly what was planned, and so for every window that was offered.
 
@@ -106,18 +147,20 @@ They assume these things, which the server can't check:
 - The relay is on only in a quarter hour in which it was told to be. It uses no more than its costs, and nothing else drains the battery.
 - Each reading is true, and so is the date that the server gives it. What happens over time with a wrong clock in the controller is only tested.
 - The clock doesn't go back, the config stays the same, and the server never goes back to an older reading or loses its latest, as it would if it restarted with no log.
+- The server doesn't restart after the dates have changed.
 
 ## What's only tested
 
-- Reading the config, parsing the log's lines, the forecast, and which day of the week a date is.
+- Reading the config and the dates file, parsing the log's lines, the forecast, and which day of the week a date is.
 - That the server keeps receiving datagrams, keeps its reading from one to the next, and counts a new reading within five seconds.
+- That a change of the dates is taken within five seconds, that the same entries are no change, and what the operator is told. That the server lays the dates out each day and before each change, and carries what it remembers from one look to the next, as the proofs suppose.
 - That the reserve and firm windows are kept while the controller's clock is fast, slow or reset. NOTES.md has what a restart can then lose.
 - That there's always a plan while a reset clock keeps logging, even across a restart.
 - That the operator is told of each problem with the log. A log that's a pipe is tried on the built server.
 - That the warning at startup prints the needs that can't be served.
 - That the cushion is the size that NOTES.md gives, so that lower needs don't change which of the highest need's hours are firm.
-- That the whole program, from its config and log to its datagrams, behaves as the relay in the proofs does. One test runs it for days in any time zone. Others run the planner in drawn villages of every shape, up to seven days ahead and fourteen protected.
+- That the whole program, from its config, dates and log to its datagrams, behaves as the relay in the proofs does. One test runs it for days in any time zone, and one while the dates are changed and spoiled. Others run the planner in drawn villages of every shape, up to seven days ahead and fourteen protected.
 
 ## What's checked as it runs
 
-A config or a line of the log is refused if its numbers are out of range. Working out the wake levels at startup stops the server if a sum overflows, and a test shows that none does with the most ranks and the largest costs.
+A config, a dates file or a line of the log is refused if its numbers are out of range. Working out the wake levels panics if a sum overflows, and a test shows that none does with the most ranks and the largest costs.

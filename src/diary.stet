@@ -5,7 +5,8 @@ import ./dates
 import ./planner { Dates, Plan, Village }
 import ./timetable { Entry }
 
-// A look may come up to this late too, and a change has to be taken within five seconds.
+// A change has to be taken within five seconds. The server waits this long for a datagram too, so
+// looks can be twice this far apart.
 pub const look_interval = 2s
 
 pub type Diary {

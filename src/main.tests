@@ -1107,6 +1107,14 @@ test "what any plan marked firm is kept through further changes, but sunshine is
   })
 }
 
+const example_dates: Str = embed "../example/dates.json"
+
+test "the example village takes the example dates" {
+  with_dates(example_dates, config: example, () => {
+    expect scenarios.Checkpoint {}.was_logged("2 entries taken")
+  })
+}
+
 test "a visit that's months away is saved for when its time nears" {
   with_dates(list_of([visit.replace("01-09", "07-10")]), () => {
     expect windows_for(15) == leaving_monday

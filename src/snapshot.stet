@@ -1,5 +1,5 @@
-// Keeps the plan up to date. It's remade when a phone asks, so an idle server does no work, but
-// not for every request, so a busy one does little.
+// Keeps the plan up to date. It's remade when a phone asks, so an idle server only watches the
+// dates, but not for every request, so a busy one does little.
 import ./calendar
 import ./diary { Diary }
 import ./planner { Plan, Village }
