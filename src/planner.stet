@@ -224,7 +224,6 @@ fn plan_from(village: Village, slot: Int, level: Energy, sun: [Energy], good_for
     }
   } by {
     waking_is_safe(village, slot, level, sun, result.steps, 0, at)
-    prove village.wake_levels_from(slot)[at] == village.needed_for(slot + at)
   }
 
   // In an ordinary week, a need that the operator was warned of is never planned.
@@ -233,9 +232,6 @@ fn plan_from(village: Village, slot: Int, level: Energy, sun: [Energy], good_for
       village.need_at(slot + at) is some(rank)
         and if village.is_ordinary() { village.can_ever_wake_for(rank) }
     }
-  } by {
-    weeks_repeat(village, slot + at)
-    prove result.steps[at].level <= village.battery.capacity
   }
 
   wake_levels = village.wake_levels_from(slot)
@@ -315,7 +311,6 @@ pub proof fn a_new_day_changes_nothing(
   }
 
   if village.need_at(at) is some(rank) {
-    prove rank + 1 <= village.timetable.needs.size
     prove (rank + 1) * village.days_ahead <= village.timetable.needs.size * village.days_ahead
     priority.same_demand(rules, village.days_ahead, village.schedule, renewed.schedule, rank, at)
   }

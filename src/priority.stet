@@ -116,11 +116,6 @@ pub fn dated_schedule(
   var demands =
     List.filled_by(needs.size + looked_at, at => week[(start + at).floor_mod(slots_per_week)])
   for at, need in reverse needs {
-    invariant demands.size == needs.size + looked_at
-    invariant every later in needs.size..demands.size {
-      demands[later] == week[(start + later).floor_mod(slots_per_week)]
-    }
-
     invariant every later in at..needs.size {
       demands[later]?.rank == needs[later]
         and follows_from(budget, days_ahead, demands, start, later)

@@ -89,7 +89,6 @@ pub proof fn firm_slots_outlast_changes(village: Village, run: Run, looks: [Look
   if was_promised(looks, at, looks[at].slot()) {
     best_is_true(village, run, looks, at)
     promises_stay_sure(village, run, looks, at, looks[at].slot())
-    answer_is_right(village, run, looks[at].answer)
     sure_slots_come(village, run, best_reading(village, looks, at), looks[at].answer)
   }
 }
@@ -247,15 +246,10 @@ pub proof fn changes_can_happen(
   require planner.is_answer(next.answer.village, next.answer.outlook, slot, next.answer.plan)
   claim is_history(village, run, [first, next])
 
-  prove is_next(village, run, [first], 0)
   prove is_next(village, run, [first, next], 0)
   prove every later in slot + 1..slot + 8 * 96 {
     was_promised([first, next], 0, later) == first.promises(later)
-  } by {
-    prove not was_promised([first, next], -1, later)
   }
-
-  prove is_next(village, run, [first, next], 1)
 }
 
 // ## The terms that the claims use

@@ -133,24 +133,9 @@ fn fill_day(edit slots: [Rank?], first_day: Int, periods: [Period], day: Int, ra
       }
   }
 
-  for done, period in periods {
-    invariant every at in 0..slots.size {
-      slots[at]
-        == if (old slots)[at] is none and any_reaches(periods[..done], day, first_day * 96 + at) {
-          rank
-        } else {
-          (old slots)[at]
-        }
-    }
-
-    spec earlier = slots
+  for period in periods {
     start = (day - first_day) * slots_per_day + period.from.slots
     for at in max(start, 0)..min(start + period.slot_count(), slots.size) {
-      invariant every each in 0..slots.size {
-        slots[each]
-          == if earlier[each] is none and start <= each < at { rank } else { earlier[each] }
-      }
-
       if slots[at] is none { slots[at] = rank }
     }
   }

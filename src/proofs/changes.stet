@@ -29,8 +29,6 @@ proof fn best_is_true(village: Village, run: Run, looks: [Look], at: Int) {
   claim best_reading(village, looks, at).at <= looks[at].answer.outlook.latest.at
   decreases at
 
-  prove is_next(village, run, looks, at)
-
   if at > 0 { best_is_true(village, run, looks, at - 1) }
 }
 

@@ -38,17 +38,6 @@ proof fn waking_is_safe(
   }
 }
 
-// The warning looks at one week, which stands for them all.
-proof fn weeks_repeat(village: Village, slot: Int) {
-  claim if village.wake_level(slot) is some(needed) and needed <= village.battery.capacity {
-    village.need_at(slot) is some(rank)
-      and if village.is_ordinary() { village.can_ever_wake_for(rank) }
-  }
-
-  in_week = slot.floor_mod(slots_per_week)
-  prove village.timetable.need_at(in_week) == village.schedule.week[in_week]?.rank
-}
-
 // A plan's worst case carries on from the one that led up to its first slot.
 proof fn worst_is_least(
   village: Village,
@@ -147,7 +136,6 @@ proof fn plans_match_above(village: Village, other: Village, rank: Int, slot: In
   } by {
     prove village.need_at(slot + at) == other.need_at(slot + at)
     if demands[at] is some(higher) {
-      prove (higher.rank + 1) * village.days_ahead <= rank * village.days_ahead
       priority.same_demand(
         rules,
         village.days_ahead,
@@ -218,14 +206,11 @@ proof fn change_leaves_enough(
     at = later - 1 - slot
     prove demands[at] == demand_at(after.schedule, later - 1)
     if after.need_at(later - 1) == kept_rank {
+      // It was sure, so the relay would have paid for it before the change too.
       prove before.is_sure_from(level, slot, later - 1)
-      wake_level_covers_the_reserve(before, later - 1)
     } else if demands[at] is some(demand) {
       priority.plan_is_sound(rules, after.days_ahead, after.schedule, slot, wake_levels, 1)
       priority.leaves_more(rules, 0, demands[at + 1..], demand.rank, demands[at + 1..])
     }
-  } else {
-    prove after.worst_from(level, slot, slot) == level
-      and before.worst_from(level, slot, slot) == level
   }
 }

@@ -103,7 +103,7 @@ proof fn same_wake_level(
 
     // Likewise, each keeps back at least as much for the highest need.
     protects_more(budget.battery, protected, other_protected)
-    protects_more(budget.battery, other_protected, protected)
+    protects_more(budget.battery, other_protected, protected)  // the other way round
   }
 }
 
@@ -121,12 +121,6 @@ proof fn settles(
 
   require follows_from(budget, days_ahead, demands, schedule.start, at)
   claim is_settled_at(budget, days_ahead, schedule, schedule.start + at)
-
-  slot = schedule.start + at
-  today_ends = at + 96 - slot.floor_mod(96)
-  prove plan_of(schedule, days_ahead, slot)[1..] == demands[at + 1..today_ends + days_ahead * 96]
-  prove plan_of(schedule, budget.protect_days, slot)[1..]
-    == demands[at + 1..today_ends + budget.protect_days * 96]
 }
 
 // The same later slots call for the same wake level.
@@ -145,11 +139,6 @@ pub proof fn settles_alike(
 
   claim is_settled_at(budget, days_ahead, schedule, slot)
     == is_settled_at(budget, days_ahead, other, other_slot)
-
-  prove plan_of(schedule, days_ahead, slot) == plan_of(other, days_ahead, other_slot)
-  prove plan_of(schedule, budget.protect_days, slot)
-    == plan_of(other, budget.protect_days, other_slot)
-  prove demand_at(schedule, slot + 0) == demand_at(other, other_slot + 0)
 }
 
 // Past its dated slots, a schedule is as settled as the ordinary week.
@@ -201,10 +190,7 @@ pub proof fn same_demand(
       planned[at] == other_planned[at]
     }
   } by {
-    prove planned[at]?.rank == other_planned[at]?.rank
     if planned[at] is some(higher) {
-      prove last_day_for(budget, days_ahead, higher.rank, slot + at)
-        <= last_day_for(budget, days_ahead, rank, slot)
       same_demand(budget, days_ahead, schedule, other, higher.rank, slot + at)
     }
   }
@@ -217,7 +203,6 @@ pub proof fn same_demand(
         protected[at] == other_protected[at]
       }
     } by {
-      prove protected[at]?.rank == other_protected[at]?.rank
       if protected[at] is some(higher) {
         same_demand(budget, days_ahead, schedule, other, higher.rank, slot + at)
       }

@@ -13,8 +13,6 @@ proof fn answer_is_right(village: Village, run: Run, answer: Answer) {
 
   if answer.plan is some(made) {
     same_least(answer.village, village, answer.outlook.latest, slot_of(village, answer.now))
-    prove planner.step_is_right(answer.village, answer.outlook, made, 0)
-    prove planner.mark_is_right(answer.village, answer.outlook.latest, made, 0)
   }
 }
 
