@@ -1,7 +1,7 @@
 # Notes
 
 ## Open questions
-None.
+- How many zeros does `N?` have? The ticket doesn't say. With the 26 that `W?` has, a reply of four windows would be 36 bytes to a request of 32, which rule 6 forbids. So it has exactly 30, and any other length gets no reply. Phones have to send 36 bytes.
 
 ## Rules that must always hold
 1. Waking the relay never takes the planned battery level below the emergency reserve, counted in whole units.
@@ -17,6 +17,8 @@ None.
 11. While the server runs, no change of the dates, good or bad, takes back a firm window or lets waking use the reserve.
 12. Between changes, dated hours have every promise that weekly ones have, and the relay wakes only for a quarter hour that's wanted or kept.
 13. A mistake in the dates file never turns the relay off.
+14. A window's byte of needs names every need that its quarter hours count as, and no other.
+15. A window that I get by `N?` has every promise that one from `W?` has, and my asking changes the plan no differently.
 
 ## Other rules
 - Priority reaches over the days that are planned when the relay wakes. For the highest need it also reaches over the protected days, which end at the midnight that ends `protect_days` days after today.
@@ -57,3 +59,8 @@ None.
 - A file that's missing, unreadable or partly wrong is refused whole, and the dates in force stay. The operator is told of one mistake at a time, once, and again when the file is right. Entries are numbered from 1, and broken JSON is given by its line.
 - A name that two of the config's needs share is a mistake in an entry, and so is a null. `"off": false` is the same as leaving `off` out.
 - A restart forgets what was kept, and applies the file to all times.
+
+### What a window is for
+- A quarter hour counts as the highest need that wants it, weekly or by date. Lower needs that want it too aren't named.
+- A kept quarter hour counts in the same way, under the dates in force, and not as the need that it was promised for. If no need wants it, it adds nothing.
+- The quarter hour under way counts until its last second, and as the need that it had before any changes of the dates during it. Earlier ones don't count.
