@@ -15,7 +15,8 @@ pub type Village {
   pub readonly offset: UtcOffset,
   pub readonly days_ahead: DaysAhead,
   pub readonly protect_days: Days,
-  schedule: Schedule,  // worked out from the rest, and from any dates
+  schedule: Schedule,                 // worked out from the rest, and from any dates
+  kept_for: Map<Int, Rank?> = Map(),  // the highest need that wants each kept slot
 }
   claim is_weekly(
     budget(@battery, @days_ahead, @protect_days),
@@ -97,6 +98,15 @@ pub fn Village.with_dates(self, dates: Dates, slot: Slot) -> Village {
     wake_level_covers_the_reserve(self, each)
   }
 
+  var kept_for = Map<Int, Rank?>()
+  for at, demand in schedule.past {
+    if demand?.rank == kept_rank { kept_for[first + at] = @wanted_by(first + at) }
+  }
+
+  for at, need in needs {
+    if need == kept_rank { kept_for[start + at] = wanted[start - first + at] }
+  }
+
   Village {
     battery: @battery,
     timetable: copy @timetable,
@@ -104,7 +114,14 @@ pub fn Village.with_dates(self, dates: Dates, slot: Slot) -> Village {
     days_ahead: @days_ahead,
     protect_days: @protect_days,
     schedule,
+    kept_for,
   }
+}
+
+// The highest need that wants a slot, whether or not it's kept.
+fn Village.wanted_by(self, slot: Int) -> Rank? {
+  rank = try @schedule.demand(slot)?.rank
+  if rank == kept_rank { try @kept_for.get(slot) } else { rank }
 }
 
 // These are the days of an old reading, today, and the days that today's plans make promises about.
@@ -115,8 +132,14 @@ fn Village.days_laid_out(self) -> Size {
 }
 
 // The lists have an item for each slot, beginning with the one that's under way.
-pub data Plan { first_slot: Int, steps: List<Step>, marks: List<Mark> }
-  where marks.size <= 8 * slots_per_day  // so a window's start and length fit in a reply
+pub data Plan {
+  first_slot: Int,
+  steps: List<Step>,
+  marks: List<Mark>,
+  needs: List<Rank?>,  // the highest that wants each slot, even if it's kept
+}
+  where needs.size == marks.size,
+    marks.size <= 8 * slots_per_day  // so a window's start and length fit in a reply
 
 // Returns none if the latest reading is too old to plan from.
 pub fn plan(village: Village, outlook: Outlook, now: Moment) -> Plan? {
@@ -237,7 +260,8 @@ fn plan_from(village: Village, slot: Int, level: Energy, sun: [Energy], good_for
   wake_levels = village.wake_levels_from(slot)
   steps = rationing.ration(village.battery, level, wake_levels, sun)
   marks = firmness.mark(village.battery, level, steps, wake_levels, good_for)
-  Plan { first_slot: slot, steps, marks }
+  needs = List.filled_by(marks.size, at => village.wanted_by(slot + at))
+  Plan { first_slot: slot, steps, marks, needs }
 }
 
 // Lower needs never displace higher ones: add, move or remove the needs from `rank` down as you

@@ -518,3 +518,44 @@ test "through any changes, firm slots come, and between them so do higher needs'
     level = min(level + rng.below(brightest + 1), here.battery.capacity)
   }
 }
+
+// ## The need that each slot counts as
+
+test "a kept slot counts as the need that wants it now, or as none" {
+  // Family calls have 24 to 27, lessons have 40 to 47, and the clinic has 56 to 59.
+  entries: List<Entry> = [
+    Entry { rank: 0, first_day: 0, last_day: 0, hours: daily("10:00", "10:15").times[0] },
+    Entry { rank: 2, first_day: 0, last_day: 0, hours: none },
+  ]
+
+  here = village().with_dates(Dates { entries, kept: Set.of([24, 40, 41]), since: 1 }, 0)
+  made = plan(here, outlook(0, 1000), start_of(0)) else panic("the reading is fresh")
+  expect [24, 25, 40, 41, 42, 56].map(at => made.needs[at]) == [none, none, 0, 1, 1, 0]
+}
+
+// The dates may change several times in one slot, and are laid out afresh each day.
+test "a slot counts as the first need that wants it, under the dates that it began with" (
+  seed: u32,
+) {
+  set_time_limit(120s)
+  var rng = random.new(seed)
+  (weekly, start) = (random_village(edit rng), 8 * 96 - 1 - rng.below(8))
+  var dates = Dates { entries: random_entries(edit rng, weekly, start) }
+  var here = weekly.with_dates(dates, start)
+  for slot in start..start + 12 {
+    if slot % 96 == 0 { here = here.with_dates(dates, slot) }
+    began_with = first_to_want(weekly, dates.entries, slot)
+    for _ in 0..rng.below(3) {
+      kept = Set.of(List.filled_by(rng.below(24), _ => slot + 1 + rng.below([4, 96][rng.below(2)])))
+      dates = Dates { entries: random_entries(edit rng, weekly, slot), kept, since: slot + 1 }
+      here = here.with_dates(dates, slot)
+    }
+
+    now = here.time_in(slot)
+    made = plan(here, read_at(now, 0), now) else panic("the reading is fresh")
+    for at, need in made.needs {
+      expect need
+        == if at == 0 { began_with } else { first_to_want(weekly, dates.entries, slot + at) }
+    }
+  }
+}
