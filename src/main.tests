@@ -1064,7 +1064,7 @@ test "a change is taken though nobody asks, and applies from the next quarter ho
 }
 
 test "junk doesn't keep a change from being taken" {
-  junk = List.filled(each(1, 33), u8('W'))
+  junk = List.filled(each(1, 33, 37), u8('W'))
   with_dates("[]", () => {
     since = checkpoint()
     write_file("dates.json", list_of([visit]))
@@ -1228,5 +1228,150 @@ test "no change of the dates takes back a firm window, or uses the reserve" (see
       if slot <= last_logged and rng.below(2) == 0 { log_level(level) }
       level = min(level + rng.below(4), 1000)
     }
+  })
+}
+
+// ## What each window is for, in the village with the weekly clinic
+
+type WindowsWithNeeds = List<(Int, Int, Char, Int)>
+
+fn needs_request(id: u16, minutes: u16) -> List<u8> {
+  var bytes: List<u8> = ['N', '?']
+  bytes.put_be16(id)
+  bytes.put_be16(minutes)
+  bytes.grow_to(36, 0)
+  bytes
+}
+
+// Returns each window's seconds until it starts, its minutes, its mark and its needs.
+fn needs_for(minutes: u16, phone: Str = "phone") -> WindowsWithNeeds {
+  reply = send(needs_request(7, minutes), phone)
+  expect reply.starts_with(['N', '+', 0, 7]) and reply.size <= 36
+  reply[4..].chunks(8).map(window => {
+    (some(seconds), some(length)) = (window.be32(0), window.be16(4)) else panic("it's cut short")
+    (Int(seconds), Int(length), Char(window[6]), Int(window[7]))
+  })
+}
+
+fn without_needs(windows: WindowsWithNeeds) -> Windows {
+  windows.map(((seconds, minutes, mark, _)) => (seconds, minutes, mark))
+}
+
+const for_anything: WindowsWithNeeds = [(0, 1110, 'F', 2), (66_600, 15, 'S', 2)]
+
+test "N? gets the windows that W? does, and what each is for" {
+  with_server(weekly_clinic, "00:00:00.001Z", () => {
+    log_level(10_000)
+    expect needs_for(15) == for_anything
+  })
+}
+
+test "a visit's window is for its need" {
+  (dates, expected): (Text, WindowsWithNeeds) = each(
+    ("[]", for_anything),
+    (list_of([visit]), [(0, 990, 'F', 2), (59_400, 15, 'S', 2), (223_200, 120, 'F', 1)]),
+  )
+  with_dates(dates, () => {
+    expect needs_for(15) == expected and windows_for(15) == without_needs(expected)
+  })
+}
+
+test "a window names each of its needs, until that need's last second has passed" {
+  (clock, expected): (Text, WindowsWithNeeds) = each(
+    ("08:00:00", [(0, 1065, 'F', 3), (63_900, 15, 'S', 2)]),
+    ("10:59:00", [(0, 1051, 'F', 3), (63_060, 15, 'S', 2)]),
+    ("10:59:59", [(0, 1050, 'F', 3), (63_001, 15, 'S', 2)]),
+    ("11:00:00", [(0, 1065, 'F', 2), (63_900, 15, 'S', 2)]),
+  )
+  with_dates("[]", when: "2027-01-11T{clock}Z", () => { expect needs_for(15) == expected })
+}
+
+test "only the highest need that wants a quarter hour is named" {
+  (dates, level, expected): (Text, Int, WindowsWithNeeds) = each(
+    ("[]", 2200, [(0, 120, 'F', 1)]),
+    (list_of([monday_off]), 10_000, [(0, 1065, 'F', 2), (63_900, 15, 'S', 2)]),
+  )
+  with_dates(dates, level, when: "2027-01-11T09:00:00Z", () => { expect needs_for(15) == expected })
+}
+
+test "what N? was told is kept, and counts as the needs that now want it" {
+  (date, expected): (Text, WindowsWithNeeds) = each(
+    ("2027-01-09", [(0, 1109, 'F', 2), (223_140, 120, 'F', 1)]),
+    ("2027-01-07", [(0, 1109, 'F', 3), (66_540, 15, 'S', 2)]),
+  )
+  with_dates("[]", () => {
+    expect needs_for(15) == for_anything
+    change_to(list_of([visit.replace("2027-01-09", date)]))
+    expect needs_for(15) == expected
+  })
+}
+
+test "kept hours that nobody wants are for nothing, from the next quarter hour" {
+  off = `{"need": "anything", "date": "2027-01-07", "until": "2027-01-09", "off": true}`
+  with_dates("[]", () => {
+    expect needs_for(15) == for_anything
+    change_to(list_of([off]))
+    expect needs_for(15) == [(0, 1109, 'F', 2)]
+    go_to("2027-01-07T00:15:00Z")
+    expect needs_for(15) == [(0, 1095, 'F', 0)]
+
+    // The last kept quarter hour stays as it was too, if its need comes back while it's under way.
+    go_to("2027-01-07T18:15:00Z")
+    expect needs_for(0) == [(0, 15, 'F', 0)]
+    write_file("dates.json", "[]")
+    wait(5s)
+    expect needs_for(0) == [(0, 14, 'F', 0), (895, 15, 'S', 2)]
+  })
+}
+
+// A village whose needs each have one of these hours on Thursdays.
+fn hourly_needs(hours: [Int]) -> Text {
+  needs = hours.map(hour => {
+    times = `"from": "` + hour.zero_pad(2) + `:00", "to": "` + (hour + 1).zero_pad(2) + `:00"`
+    `{"name": "` + "hour {hour}" + `", "times": [{"days": ["thu"], ` + times + `}]}`
+  })
+
+  "{weekly_clinic.cut_text(`"needs"`).0}" + `"needs": [` + needs.join(", ") + `]}`
+}
+
+test "the eighth need and all later ones share 128" {
+  (hour, minutes, needs) = each((0, 540, 255), (6, 180, 192), (7, 120, 128), (8, 60, 128))
+  config = hourly_needs([0, 1, 2, 3, 4, 5, 6, 7, 8])
+  with_dates("[]", config: config, when: "2027-01-07T0{hour}:00:00Z", () => {
+    expect needs_for(15) == [(0, minutes, 'F', needs)]
+  })
+}
+
+test "four windows with their needs are no larger than the request" {
+  with_dates("[]", config: hourly_needs([8, 6, 4, 2, 0]), () => {
+    expect send(needs_request(7, 15)).size == needs_request(7, 15).size
+    expect needs_for(15)
+      == [(0, 60, 'F', 16), (7200, 60, 'F', 8), (14_400, 60, 'F', 4), (21_600, 60, 'F', 2)]
+  })
+}
+
+test "N? is told when there's no window, or no plan" {
+  with_server(weekly_clinic, "00:00:00.001Z", () => {
+    write_file("readings.log", "")
+    expect send(needs_request(0x0102, 15)) == ['N', '-', 1, 2]
+    log_level(1000)
+    wait(5s)
+    expect send(needs_request(0x0102, 15)) == ['N', '+', 1, 2]
+  })
+}
+
+test "N? gets no reply unless it has just its 30 zeros" {
+  with_dates("[]", config: hourly_needs([0, 2, 4, 6]), () => {
+    good = needs_request(1, 15)
+    for at in 6..36 {
+      expect send(concat([good[..at], [1], good[at + 1..]])).is_empty()
+    }
+
+    for size in 1..36 { expect send(good[..size]).is_empty() }
+    expect send(concat([good, [0]])).is_empty()
+    expect send(concat(["W?", good[2..]])).is_empty()
+    expect send(concat(["N+", good[2..]])).is_empty()
+    expect send(send(good)).is_empty()
+    expect not send(good).is_empty()
   })
 }

@@ -16,7 +16,7 @@ pub type Village {
   pub readonly days_ahead: DaysAhead,
   pub readonly protect_days: Days,
   schedule: Schedule,                 // worked out from the rest, and from any dates
-  kept_for: Map<Int, Rank?> = Map(),  // the highest need that wants each kept slot
+  kept_for: Map<Int, Size?> = Map(),  // the highest need that wants each kept slot
 }
   claim is_weekly(
     budget(@battery, @days_ahead, @protect_days),
@@ -98,7 +98,7 @@ pub fn Village.with_dates(self, dates: Dates, slot: Slot) -> Village {
     wake_level_covers_the_reserve(self, each)
   }
 
-  var kept_for = Map<Int, Rank?>()
+  var kept_for = Map<Int, Size?>()
   for at, demand in schedule.past {
     if demand?.rank == kept_rank { kept_for[first + at] = @wanted_by(first + at) }
   }
@@ -119,7 +119,7 @@ pub fn Village.with_dates(self, dates: Dates, slot: Slot) -> Village {
 }
 
 // The highest need that wants a slot, whether or not it's kept.
-fn Village.wanted_by(self, slot: Int) -> Rank? {
+fn Village.wanted_by(self, slot: Int) -> Size? {
   rank = try @schedule.demand(slot)?.rank
   if rank == kept_rank { try @kept_for.get(slot) } else { rank }
 }
@@ -136,7 +136,7 @@ pub data Plan {
   first_slot: Int,
   steps: List<Step>,
   marks: List<Mark>,
-  needs: List<Rank?>,  // the highest that wants each slot, even if it's kept
+  needs: List<Size?>,  // the rank of the highest that wants each slot, even if it's kept
 }
   where needs.size == marks.size,
     marks.size <= 8 * slots_per_day  // so a window's start and length fit in a reply

@@ -3,41 +3,56 @@ import ./calendar
 import ./planner { Plan }
 import ./windows { Query, Window }
 
-// A request is padded to the size of the largest reply. A sender's address can be forged, so a
+// A request is padded to the size of its largest reply. A sender's address can be forged, so a
 // larger reply would let someone use the relay to multiply a flood.
-pub const request_size = 32
+pub table Kind | letter: u8 | request_size: Size {
+  plain        | 'W'        | 32
+  with_needs   | 'N'        | 36
+}
+
+pub const max_request_size = Kind.with_needs.request_size
 
 pub data Request {
+  kind: Kind = :plain,
   id: u16,       // repeated in the reply
   minutes: u16,  // how long a connection the phone needs
 }
 
 pub fn parse_request(datagram: [u8]) -> Request? {
   claim (result is not none)
-    == (datagram.size == 32 and datagram[..2] == "W?" and every byte in datagram[6..] { byte == 0 })
+    == (((datagram.size == 32 and datagram[..2] == "W?")
+        or (datagram.size == 36 and datagram[..2] == "N?"))
+      and every byte in datagram[6..] { byte == 0 })
   claim if result is some(request) {
-    request.id == big_endian(datagram[2..4]) and request.minutes == big_endian(datagram[4..6])
+    (request.kind is :with_needs) == (datagram[0] == 'N')
+      and request.id == big_endian(datagram[2..4])
+      and request.minutes == big_endian(datagram[4..6])
   }
 
-  if datagram.size != request_size or not datagram.starts_with("W?") { return none }
+  kind: Kind = if datagram.starts_with("N") { :with_needs } else { :plain }
+  if datagram.size != kind.request_size or not datagram.starts_with([kind.letter, '?']) {
+    return none
+  }
+
   if datagram[6..].any(byte => byte != 0) { return none }
-  Request { id: try datagram.be16(2), minutes: try datagram.be16(4) }
+  Request { kind, id: try datagram.be16(2), minutes: try datagram.be16(4) }
 }
 
 // `plan` is none if the server doesn't know the battery's level. Otherwise it begins with the slot
 // that `now` is in.
 pub fn reply(request: Request, plan: Plan?, now: Moment) -> List<u8> {
   claim never panics
-  claim result.size <= request_size
+  claim result.size <= request.kind.request_size
   claim parse_request(result) is none
-  claim result.size >= 4 and result[0] == 'W' and big_endian(result[2..4]) == request.id
+  claim result.size >= 4 and big_endian(result[2..4]) == request.id
+  claim result[0] == if request.kind is :with_needs { 'N' } else { 'W' }
   claim if plan is none { result[1] == '-' and result.size == 4 } else { result[1] == '+' }
 
   // The rest is exactly the plan's next windows.
   claim if plan is some(known) {
     elapsed = now.seconds().floor_mod(900)
     chosen = windows.next(known.marks, Query { minutes: request.minutes, elapsed })
-    result.size == 4 + 7 * chosen.size
+    result.size == start_of(result, chosen.size)
       and every at, window in chosen { describes(offer_at(result, at), window, elapsed) }
   }
 
@@ -50,13 +65,13 @@ pub fn reply(request: Request, plan: Plan?, now: Moment) -> List<u8> {
   // The power switch asks for 0 minutes, and is told to do what the plan does.
   claim if request.minutes == 0 { says_on(result) == (plan is some(known) and known.is_on()) }
 
-  var bytes: List<u8> = ['W', if plan is none { '-' } else { '+' }]
+  var bytes: List<u8> = [request.kind.letter, if plan is none { '-' } else { '+' }]
   bytes.put_be16(request.id)
   known = plan else return bytes
   query = Query { minutes: request.minutes, elapsed: calendar.seconds_into_slot(now) }
   chosen = windows.next(known.marks, query)
   for at, window in chosen {
-    invariant bytes.size == 4 + 7 * at and bytes[1] == '+'
+    invariant bytes.size == start_of(bytes, at) and bytes[1] == '+'
     invariant every done in 0..at {
       describes(offer_at(bytes, done), chosen[done], query.elapsed)
     }
@@ -64,9 +79,20 @@ pub fn reply(request: Request, plan: Plan?, now: Moment) -> List<u8> {
     bytes.put_be32(u32(window.seconds_until(query)))
     bytes.put_be16(u16(window.minutes(query)))
     bytes.push(if window.is_firm { 'F' } else { 'S' })
+    if request.kind is :with_needs { bytes.push(needs_byte(known.needs[window.from..window.to])) }
   }
 
   bytes
+}
+
+// Each of the first seven needs has a bit of its own, and the rest share the eighth.
+fn needs_byte(needs: [Size?]) -> u8 {
+  var byte: u8 = 0
+  for need in needs {
+    if need is some(rank) { byte |= 1 << min(rank, 7) }
+  }
+
+  byte
 }
 
 // ## The terms that the claims use
@@ -74,12 +100,21 @@ pub fn reply(request: Request, plan: Plan?, now: Moment) -> List<u8> {
 // A window, as a phone reads it from a reply.
 pub spec data Offer { seconds: Int, minutes: Int, mark: u8 }
 
-pub spec fn offer_count(bytes: [u8]) -> Int { max(bytes.size - 4, 0) / 7 }
+pub spec fn offer_count(bytes: [u8]) -> Int {
+  if has_needs(bytes) { max(bytes.size - 4, 0) / 8 } else { max(bytes.size - 4, 0) / 7 }
+}
+
+spec fn has_needs(bytes: [u8]) -> Bool { bytes.size > 0 and bytes[0] == 'N' }
+
+// Where a reply's window begins.
+spec fn start_of(bytes: [u8], at: Int) -> Int {
+  if has_needs(bytes) { 4 + 8 * at } else { 4 + 7 * at }
+}
 
 pub spec fn offer_at(bytes: [u8], at: Int) -> Offer {
   require 0 <= at < offer_count(bytes)
 
-  start = 4 + 7 * at
+  start = start_of(bytes, at)
   Offer {
     seconds: big_endian(bytes[start..start + 4]),
     minutes: big_endian(bytes[start + 4..start + 6]),

@@ -39,7 +39,10 @@ pub fn serve(socket: net.Socket, take first: Snapshot, log: Path) -> Bool {
 // The item is none if no datagram came in that time.
 fn next_datagram(socket: net.Socket, patience: Duration) -> tasks.Next<Datagram?> {
   var bytes = List<u8>()
-  match tasks.limit_waits(patience, () => Udp.receive(socket, edit bytes, protocol.request_size)) {
+  match tasks.limit_waits(
+    patience,
+    () => Udp.receive(socket, edit bytes, protocol.max_request_size),
+  ) {
     :ok(_, sender) => :ok(Datagram { sender, bytes })
     :refused | :timed_out => :ok(none)
     :closed | :canceled | :malformed => :done
