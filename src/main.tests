@@ -1153,9 +1153,9 @@ test "phones that ask while the file changes all keep what they're told" {
   })
 }
 
-// Returns a few entries, and the quarter hours from Thursday's start that are wanted with them.
-fn random_dates(edit rng: random.Rng) -> (Text, List<Bool>) {
-  var entries = List<Text>(), is_off = Set<(Int, Int)>(), is_wanted = List.filled(5 * 96, false)
+// Returns a few entries, and the needs that then want each quarter hour from Thursday's start.
+fn random_dates(edit rng: random.Rng) -> (Text, List<List<Int>>) {
+  var entries = List<Text>(), is_off = Set<(Int, Int)>(), ranks = List.filled(5 * 96, List<Int>())
   for _ in 0..rng.below(5) {
     (rank, day, from, hours) = (rng.below(3), rng.below(3), rng.below(24), 1 + rng.below(6))
     start =
@@ -1167,11 +1167,11 @@ fn random_dates(edit rng: random.Rng) -> (Text, List<Bool>) {
       times =
         `", "from": "` + from.zero_pad(2) + `:00", "to": "` + ((from + hours) % 24).zero_pad(2)
       entries.push(start + "{7 + day}" + times + `:00"}`)
-      for slot in from * 4..(from + hours) * 4 { is_wanted[day * 96 + slot] = true }
+      for slot in from * 4..(from + hours) * 4 { ranks[day * 96 + slot].push(rank) }
     }
   }
 
-  for slot, edit wanted in is_wanted {
+  for slot, edit wanted in ranks {
     rank = match slot % 96 / 4 {
       14 => 0
       10 | 11 => 1
@@ -1179,10 +1179,10 @@ fn random_dates(edit rng: random.Rng) -> (Text, List<Bool>) {
       else => continue
     }
 
-    if not is_off.has((rank, slot / 96)) { wanted = true }
+    if not is_off.has((rank, slot / 96)) { wanted.push(rank) }
   }
 
-  ("[{entries.join(", ")}]", is_wanted)
+  ("[{entries.join(", ")}]", ranks)
 }
 
 // The file is changed, spoiled or removed now and then. The log skips slots, and may stop for good.
@@ -1198,7 +1198,7 @@ test "no change of the dates takes back a firm window, or uses the reserve" (see
     (midnight, last_logged) = (Clock.now(), rng.below(4 * 96))
     var level = start_level
     var promised = List<(Moment, Moment)>()
-    var was_ever_wanted = copy wanted_at_first
+    var was_ever_wanted = wanted_at_first.map(ranks => not ranks.is_empty())
     for slot in 0..3 * 96 {
       move_clock(midnight + 15m * slot + 1s * (1 + rng.below(400)) - Clock.now())
       if rng.below(12) == 0 {
@@ -1209,7 +1209,7 @@ test "no change of the dates takes back a firm window, or uses the reserve" (see
           else => {
             write_file("dates.json", dates)
             for later in slot + 1..wanted.size {
-              if wanted[later] { was_ever_wanted[later] = true }
+              if not wanted[later].is_empty() { was_ever_wanted[later] = true }
             }
           }
         }
@@ -1373,5 +1373,68 @@ test "N? gets no reply unless it has just its 30 zeros" {
     expect send(concat(["N+", good[2..]])).is_empty()
     expect send(send(good)).is_empty()
     expect not send(good).is_empty()
+  })
+}
+
+// ## What each window is for, while the dates change
+
+// Runs for a day and a half, in which a phone asks now and then by one kind of request, and the
+// dates may change twice in a quarter hour. Returns the windows, and what the operator was told.
+fn asking_by(is_needs: Bool, seed: u16) -> (List<Windows>, List<Text>) {
+  var rng = random.new(seed), replies = List<Windows>(), reports = List<Text>()
+  (first, wanted_at_first) = random_dates(edit rng)
+  with_dates(first, 300 + rng.below(701), three_needs, () => {
+    (midnight, since) = (Clock.now(), checkpoint())
+    var wanted = copy wanted_at_first
+    for slot in 0..144 {
+      move_clock(midnight + 15m * slot + 1s * rng.below(800) + 500ms - Clock.now())
+      if rng.below(8) == 0 { log_level(100 + rng.below(901)) }
+      for _ in 0..[0, 0, 0, 0, 1, 2][rng.below(6)] {
+        (dates, changed) = random_dates(edit rng)
+        write_file("dates.json", dates)
+        wait(5s)
+        wanted = wanted[..slot + 1] + changed[slot + 1..]
+      }
+
+      if rng.below(2) == 0 { continue }
+      (minutes, now) = (u16(rng.below(70)), Clock.now().seconds() - midnight.seconds())
+      if not is_needs {
+        replies.push(windows_for(minutes))
+        continue
+      }
+
+      windows = needs_for(minutes)
+      replies.push(without_needs(windows))
+      for (seconds, length, _, needs) in windows {
+        // A window ends with a quarter hour, and its minutes are rounded down.
+        slots = wanted[(now + seconds) / 900..(now + seconds + 60 * length).ceil_div(900)]
+        named = Set.of(slots.filter_map(ranks => ranks.min()))
+        expect needs == named.keys().sum(rank => [1, 2, 4][rank])
+      }
+    }
+
+    reports = reports_since(since)
+  })
+
+  (replies, reports)
+}
+
+test "N? names just the needs of each window, and is promised what W? would be" (seed: u16) {
+  set_time_limit(120s)
+  expect asking_by(is_needs: true, seed) == asking_by(is_needs: false, seed)
+}
+
+test "phones that ask at once by W? and N? each get their own kind of reply" {
+  with_server(three_needs, "00:00:00.001Z", () => {
+    log_level(1000)
+    for phone in 0..4 { udp_connect_to("phone-{phone}", 8090) }
+    sim.set_max_delay(5ms)  // A phone waits only 100 ms for its reply.
+    replies = simulate(only: [], () => tasks.map_index(4, phone => {
+      send(if phone % 2 == 0 { request(7, 120) } else { needs_request(7, 120) }, "phone-{phone}")
+    }))
+
+    expect replies.map(reply => (Char(reply[0]), reply.size))
+      == [('W', 18), ('N', 20), ('W', 18), ('N', 20)]
+    expect replies[1][11] == 2 and replies[3][19] == 2
   })
 }
