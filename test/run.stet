@@ -1,6 +1,6 @@
 // Tries the built server on real sockets, with the longest plan and protection, the largest
 // energies, the most ranks, a long log, a flood of junk, a fast clock, a reset one, a log that's a
-// pipe, and the most dates.
+// pipe, and the most dates. It tries the example phone too.
 import exec
 import io
 import net
@@ -93,6 +93,7 @@ fn main() {
   try_server(config, log)
   try_server(config_with_most_ranks(), log)
   try_dates()
+  try_the_phone()
 }
 
 // Starts the server on village.json and this log, and connects to it.
@@ -208,4 +209,49 @@ fn try_dates() {
   (restarted, new_socket) = start_server("readings.log", :inherit, options)
   if ask(new_socket, 3, 7 * 24 * 60).size != 4 { panic("the dates weren't applied") }
   if exec.stop(restarted, :term, 10s) is not :exited(0) { panic("the server didn't stop cleanly") }
+}
+
+const phone: Str = embed "../example/ask.py"
+
+// Nine needs, which give two windows each afternoon. The third to the seventh have no hours.
+fn config_for_the_phone() -> Text {
+  names: List<Text> = ["clinic", "पाठ", "c", "d", "e", "f", "g", "radio", "games"]
+  hours: List<Int?> = [14, 15, none, none, none, none, none, 18, 19]
+  needs = List.filled_by(names.size, rank => {
+    times = if hours[rank] is some(hour) {
+      `{"from": "` + clock(4 * hour) + `", "to": "` + clock(4 * hour + 4) + `"}`
+    } else {
+      ""
+    }
+
+    `{"name": "` + names[rank] + `", "times": [` + times + `]}`
+  })
+
+  "{config.cut_text(`"needs"`).0}" + `"needs": [` + needs.join(", ") + `]}`
+}
+
+// Checks what the phone shows of today's two windows and tomorrow's, apart from when they start.
+fn expect_phone(options: [Text], first: Str, second: Str) {
+  port = Env.get("PORT") else panic("PORT isn't set")
+  usual: List<Text> = ["-X", "utf8", "ask.py", "127.0.0.1", "{port}", "30"]
+  shown = exec.output(exec.any_program("python3", usual + options), timeout: 20s)
+  purposes = shown.lines().map(line => line.cut_text(" for 120 minutes, firm: ").1 else line)
+  if purposes != [first, second, first, second] { panic("the phone showed: {shown}") }
+}
+
+fn try_the_phone() {
+  io.save("ask.py", phone)
+  io.save("village.json", at_noon(config_for_the_phone()))
+  io.save("readings.log", "{time.format(Clock.now())} 1000000000000 0\n")
+  io.save("dates.json", "[]")
+  (server, _) = start_server("readings.log", :inherit, ["--dates", "dates.json"])
+  expect_phone([], "need 1, need 2", "need 8 or later")
+  expect_phone(["village.json"], "clinic, पाठ", "radio or games")
+
+  // The first window is kept, though nobody wants it now.
+  off = `", "date": "0001-01-01", "until": "9999-12-31", "off": true}`
+  io.save("dates.json", `[{"need": "clinic` + off + `, {"need": "पाठ` + off + `]`)
+  _ = tasks.sleep(5100ms)
+  expect_phone(["village.json"], "no particular need", "radio or games")
+  if exec.stop(server, :term, 10s) is not :exited(0) { panic("the server didn't stop cleanly") }
 }
