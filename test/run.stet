@@ -35,18 +35,18 @@ fn config_with_most_ranks() -> Text {
 
 fn clock(slot: Int) -> Text { "{(slot / 4).zero_pad(2)}:{(slot % 4 * 15).zero_pad(2)}" }
 
-fn request(id: u16, minutes: u16) -> List<u8> {
-  var bytes: List<u8> = ['W', '?']
+fn request(letter: u8, id: u16, minutes: u16) -> List<u8> {
+  var bytes: List<u8> = [letter, '?']
   bytes.put_be16(id)
   bytes.put_be16(minutes)
-  bytes.grow_to(32, 0)
+  bytes.grow_to(if letter == 'N' { 36 } else { 32 }, 0)
   bytes
 }
 
 // Asks again if there's no reply, as a phone does, and skips late replies to earlier requests.
-fn ask(socket: net.Socket, id: u16, minutes: u16) -> List<u8> {
+fn ask(socket: net.Socket, id: u16, minutes: u16, letter: u8 = 'W') -> List<u8> {
   for _ in 0..20 {
-    _ = Udp.write(socket, request(id, minutes))
+    _ = Udp.write(socket, request(letter, id, minutes))
     loop {
       var reply = List<u8>()
       if tasks.limit_waits(500ms, () => Udp.receive(socket, edit reply, 1500)) is not :ok(_, _) {
@@ -87,11 +87,19 @@ fn ask_for_a_week(socket: net.Socket, id: u16, mark: u8) {
   }
 }
 
+// The same window has every slot of the plan, so it's the most that N? can look through.
+fn expect_needs(socket: net.Socket, id: u16, needs: u8) {
+  reply = ask(socket, id, 7 * 24 * 60, letter: 'N')
+  if not (reply.size == 12 and reply.starts_with("N+") and reply[11] == needs) {
+    panic("wrong reply: {reply}")
+  }
+}
+
 fn main() {
   try_a_pipe()
   log = old_log()
-  try_server(config, log)
-  try_server(config_with_most_ranks(), log)
+  try_server(config, log, needs: 3)
+  try_server(config_with_most_ranks(), log, needs: 255)
   try_dates()
   try_the_phone()
 }
@@ -123,13 +131,14 @@ fn try_a_pipe() {
   if not report.contains("there's no recent one") { panic("the lack of a reading wasn't reported") }
 }
 
-fn try_server(village: Str, log: Str) {
+fn try_server(village: Str, log: Str, needs: u8) {
   io.save("village.json", at_noon(village))
   io.save("readings.log", log)
   (server, socket) = start_server("readings.log", :inherit)
 
   // The last reading will have expired for the plan's last six days, so those aren't firm.
   for id in 0..5000 { ask_for_a_week(socket, u16(id), 'S') }
+  for id in 10_000..15_000 { expect_needs(socket, u16(id), needs) }
   split = ask(socket, 5000, 60)
   is_firm_now = split.size == 18 and split.be32(4) == 0 and split[10] == 'F'
   if not (is_firm_now and split.be16(15) == 6 * 24 * 60 and split[17] == 'S') {
@@ -142,7 +151,7 @@ fn try_server(village: Str, log: Str) {
 
   junk = List.filled(65_000, u8('W'))
   for count in 0..10_000 {
-    _ = Udp.write(socket, junk[..[1, 32, 33, 65_000][count % 4]])
+    _ = Udp.write(socket, junk[..[1, 32, 33, 36, 37, 65_000][count % 6]])
   }
 
   if ask(socket, 0xffff, 0xffff) != ['W', '+', 0xff, 0xff] { panic("wrong reply after the flood") }
@@ -193,7 +202,7 @@ fn try_dates() {
   made = exec.run(exec.any_program("mkfifo", ["operator/dates.json"]))
   if made.code() != 0 { panic("no pipe") }
   for _ in 0..500 {
-    _ = Udp.write(socket, List.filled(33, u8('W')))
+    _ = Udp.write(socket, List.filled(37, u8('W')))
     _ = tasks.sleep(10ms)
   }
 
@@ -202,6 +211,7 @@ fn try_dates() {
   io.rename("dates.new", "operator/dates.json")
   _ = tasks.sleep(5100ms)
   ask_for_a_week(socket, 2, 'F')
+  expect_needs(socket, 4, 255)
   expect_report("200 entries taken")
   if exec.stop(server, :term, 10s) is not :exited(0) { panic("the server didn't stop cleanly") }
 
