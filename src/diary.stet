@@ -27,7 +27,9 @@ pub fn Diary.is_due(self, slot: Int) -> Bool {
 // Returns the village to plan with from now on, or none if this one will still do.
 pub fn Diary.look(edit self, village: Village, slot: Slot) -> Village? {
   claim if result is some(laid_out) {
-    laid_out.is_like(village) and laid_out.has_dates(@in_force, slot)
+    laid_out.is_like(village)
+      and laid_out.has_dates(@in_force, slot)
+      and laid_out.counts_by(@in_force, slot)
   } else {
     identical(@in_force, old @in_force) and identical(@promised, old @promised)
   }

@@ -38,6 +38,7 @@ pub fn Village.new(
 ) -> Village {
   claim result.is_ordinary()
     and every slot: Slot { result.need_at(slot) == timetable.need_at(slot) }
+  claim every slot: Slot { result.counts_as(slot) == timetable.need_at(slot) }
 
   week = priority.weekly_demands(budget(battery, days_ahead, protect_days), timetable, days_ahead)
   Village { battery, timetable, offset, days_ahead, protect_days, schedule: Schedule { week } }
@@ -54,10 +55,15 @@ pub data Dates {
 // centuries, so only the days that matter to that day's plans are laid out.
 pub fn Village.with_dates(self, dates: Dates, slot: Slot) -> Village {
   claim result.is_like(self) and result.has_dates(dates, slot)
+  claim result.counts_by(dates, slot)
 
   // The slot that's under way and the earlier ones stay as they were.
   claim every earlier in @earliest_reading(slot)..@start_of(dates, slot) {
     result.needed_for(earlier) == @needed_for(earlier)
+  }
+
+  claim every earlier in @earliest_reading(slot)..@start_of(dates, slot) {
+    result.counts_as(earlier) == @counts_as(earlier)
   }
 
   first_day = calendar.day_of(slot) - @days_ahead  // An earlier reading would have expired.
@@ -99,12 +105,16 @@ pub fn Village.with_dates(self, dates: Dates, slot: Slot) -> Village {
   }
 
   var kept_for = Map<Int, Size?>()
-  for at, demand in schedule.past {
-    if demand?.rank == kept_rank { kept_for[first + at] = @wanted_by(first + at) }
-  }
+  for each in first..start + needs.size {
+    invariant every done in first..each {
+      if demand_at(schedule, done)?.rank == kept_rank {
+        kept_for.get(done) is some(need)
+          and need == if done < start { @counts_as(done) } else { wanted[done - first] }
+      }
+    }
 
-  for at, need in needs {
-    if need == kept_rank { kept_for[start + at] = wanted[start - first + at] }
+    if schedule.demand(each)?.rank != kept_rank { continue }
+    kept_for[each] = if each < start { @wanted_by(each) } else { wanted[each - first] }
   }
 
   Village {
@@ -120,6 +130,8 @@ pub fn Village.with_dates(self, dates: Dates, slot: Slot) -> Village {
 
 // The highest need that wants a slot, whether or not it's kept.
 fn Village.wanted_by(self, slot: Int) -> Size? {
+  claim result == @counts_as(slot)
+
   rank = try @schedule.demand(slot)?.rank
   if rank == kept_rank { try @kept_for.get(slot) } else { rank }
 }
@@ -204,6 +216,7 @@ fn plan_from(village: Village, slot: Int, level: Energy, sun: [Energy], good_for
   claim result.marks
     == firmness.mark(village.battery, level, result.steps, village.wake_levels_from(slot), good_for)
   claim result.marks.size == result.steps.size
+  claim every at, need in result.needs { need == village.counts_as(slot + at) }
   claim every at in 0..result.steps.size {
     (result.marks[at] is not :off) == result.steps[at].is_on
   }
@@ -470,6 +483,7 @@ pub spec fn is_plan_for(village: Village, outlook: Outlook, slot: Int, made: Pla
     and village.is_good_for(outlook.latest, slot)
     and made.steps.size == village.end_of_plan(slot) - slot
     and made.marks.size == made.steps.size
+    and (every at, need in made.needs { need == village.counts_as(slot + at) })
     and (every at in 0..made.steps.size { step_is_right(village, outlook, made, at) })
     and every at in 0..made.steps.size { mark_is_right(village, outlook.latest, made, at) }
 }
@@ -516,6 +530,12 @@ pub spec fn Village.is_good_for(self, reading: Reading, slot: Int) -> Bool {
 }
 
 pub spec fn Village.need_at(self, slot: Int) -> Rank? { demand_at(@schedule, slot)?.rank }
+
+// The need that a phone is told that the slot is for.
+pub spec fn Village.counts_as(self, slot: Int) -> Rank? {
+  if @need_at(slot) != kept_rank { return @need_at(slot) }
+  if @kept_for.get(slot) is some(some(rank)) { rank } else { none }
+}
 
 pub spec fn Village.needed_for(self, slot: Int) -> Int? { demand_at(@schedule, slot)?.wake_level }
 
@@ -573,6 +593,13 @@ pub spec fn Village.has_dates(self, dates: Dates, slot: Int) -> Bool {
     } else {
       timetable.is_first_dated_need(@need_at(later), @timetable.needs, dates.entries, later)
     }
+  }
+}
+
+// To the end of a plan in `slot`, each slot counts as the highest need that wants it, kept or not.
+pub spec fn Village.counts_by(self, dates: Dates, slot: Int) -> Bool {
+  every later in @start_of(dates, slot)..@end_of_plan(slot) {
+    timetable.is_first_dated_need(@counts_as(later), @timetable.needs, dates.entries, later)
   }
 }
 

@@ -56,6 +56,14 @@ pub fn reply(request: Request, plan: Plan?, now: Moment) -> List<u8> {
       and every at, window in chosen { describes(offer_at(result, at), window, elapsed) }
   }
 
+  // Each window names the needs of its slots, and no others.
+  claim if request.kind is :with_needs and plan is some(known) {
+    elapsed = now.seconds().floor_mod(900)
+    every at, window in windows.next(known.marks, Query { minutes: request.minutes, elapsed }) {
+      names_just(needs_at(result, at), known.needs[window.from..window.to])
+    }
+  }
+
   // A phone isn't misled about any second that it's offered.
   claim every at in 0..offer_count(result) {
     offer = offer_at(result, at)
@@ -76,6 +84,12 @@ pub fn reply(request: Request, plan: Plan?, now: Moment) -> List<u8> {
       describes(offer_at(bytes, done), chosen[done], query.elapsed)
     }
 
+    invariant if request.kind is :with_needs {
+      every done in 0..at {
+        names_just(needs_at(bytes, done), known.needs[chosen[done].from..chosen[done].to])
+      }
+    }
+
     bytes.put_be32(u32(window.seconds_until(query)))
     bytes.put_be16(u16(window.minutes(query)))
     bytes.push(if window.is_firm { 'F' } else { 'S' })
@@ -87,15 +101,61 @@ pub fn reply(request: Request, plan: Plan?, now: Moment) -> List<u8> {
 
 // Each of the first seven needs has a bit of its own, and the rest share the eighth.
 fn needs_byte(needs: [Size?]) -> u8 {
+  claim names_just(result, needs)
+
   var byte: u8 = 0
-  for need in needs {
+  for at, need in needs {
+    invariant names_just(byte, needs[..at])
+
     if need is some(rank) { byte |= 1 << min(rank, 7) }
   }
 
   byte
 }
 
+// Both kinds of request get the same windows from a plan.
+pub proof fn kinds_get_the_same_windows(id: u16, minutes: u16, plan: Plan?, now: Moment) {
+  claim if reply(Request { kind: :plain, id, minutes }, plan, now) returns plain
+      and reply(Request { kind: :with_needs, id, minutes }, plan, now) returns with_needs {
+    offer_count(with_needs) == offer_count(plain)
+      and every at in 0..offer_count(plain) { offer_at(with_needs, at) == offer_at(plain, at) }
+  }
+}
+
+// Nobody walks up during a window and finds the relay on for a need that they weren't told of.
+pub proof fn no_need_is_a_surprise(request: Request, plan: Plan, now: Moment, at: Size, wait: Int) {
+  spec elapsed = now.seconds().floor_mod(900)
+  spec bytes = reply(request, plan, now)
+
+  require request.kind is :with_needs, at < offer_count(bytes)
+  require 0 <= wait - offer_at(bytes, at).seconds < 60 * offer_at(bytes, at).minutes
+
+  claim if plan.needs[(elapsed + wait) / 900] is some(rank) { names(needs_at(bytes, at), rank) }
+
+  window = windows.next(plan.marks, Query { minutes: request.minutes, elapsed })[at]
+  slot = (elapsed + wait) / 900
+  if plan.needs[slot] is some(rank) {
+    prove shares_bit(plan.needs[window.from..window.to][slot - window.from], min(rank, 7))
+  }
+}
+
 // ## The terms that the claims use
+
+// The byte has the bit of each of these needs, and no other.
+spec fn names_just(byte: u8, needs: [Size?]) -> Bool {
+  every rank in 0..8 {
+    names(byte, rank) == any need in needs { shares_bit(need, rank) }
+  }
+}
+
+spec fn names(byte: u8, rank: Size) -> Bool {
+  worth: [u8; 8] = [1, 2, 4, 8, 16, 32, 64, 128]
+  (byte & worth[min(rank, 7)]) != 0
+}
+
+spec fn shares_bit(need: Size?, rank: Size) -> Bool {
+  need is some(own) and (own == rank or (own >= 7 and rank >= 7))
+}
 
 // A window, as a phone reads it from a reply.
 pub spec data Offer { seconds: Int, minutes: Int, mark: u8 }
@@ -120,6 +180,12 @@ pub spec fn offer_at(bytes: [u8], at: Int) -> Offer {
     minutes: big_endian(bytes[start + 4..start + 6]),
     mark: bytes[start + 6],
   }
+}
+
+spec fn needs_at(bytes: [u8], at: Int) -> u8 {
+  require has_needs(bytes) and 0 <= at < offer_count(bytes)
+
+  bytes[start_of(bytes, at) + 7]
 }
 
 // The offer was made at `asked`, and `moment` is in it, counting in whole seconds.

@@ -220,10 +220,10 @@ pub proof fn runs_can_happen(village: Village, answer: Answer, run: Run, left: E
   require run.first_slot == slot_of(village, answer.now), answer.outlook.latest.at == answer.now
   require planner.is_answer(village, answer.outlook, run.first_slot, answer.plan), answer.is_on()
   require left == answer.outlook.latest.level - village.battery.awake_cost
-  require run.quarters == [
+  require identical(run.quarters, [
     Quarter { levels: range_list(0, 900).map(_ => answer.outlook.latest.level), woken_by: answer },
     Quarter { levels: range_list(0, 900).map(_ => left), woken_by: none },
-  ]
+  ])
   claim could_happen(village, run) and are_in_turn(village, run, answer, answer)
   claim has_not_changed(village, answer, answer)
 }
