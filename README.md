@@ -1,6 +1,6 @@
 # Solar Relay Waking Hours
 
-A UDP server that tells villagers when a solar wireless relay expects to be on. It reads the battery's level and recent charging, and plans the coming days in quarter hours, around the village's ranked needs. A phone asks for a connection of some length, and gets the next windows, each marked as firm or as dependent on sunshine.
+A UDP server that tells villagers when a solar wireless relay expects to be on. It reads the battery's level and recent charging, and plans the coming days in quarter hours, around the village's ranked needs. A phone asks for a connection of some length, and gets the next windows, each marked as firm or as dependent on sunshine, with the needs that it's for.
 
 The relay wakes for a need only if the battery could then get through the rest of the plan with no more sun, serving every higher need and staying at the emergency reserve or above. So a lower need can use sunshine that has arrived, but never borrows against a forecast. A higher need's hour tomorrow will in turn keep energy back for the days that are planned then, so a lower need leaves enough for that too. For the highest need, it looks further: by default, a lower need leaves enough for all of its hours in the coming week.
 
@@ -12,14 +12,16 @@ The relay wakes for a need only if the battery could then get through the rest o
 
 Then, in another terminal, ask for half an hour:
 
-    python3 example/ask.py 127.0.0.1 9000 30
+    python3 example/ask.py 127.0.0.1 9000 30 example/village.json
 
 The answer depends on the time of day. It looks like this:
 
-    Thu 13:23 for 66 minutes, firm
-    Thu 14:30 for 30 minutes, if the sun shines
-    Thu 17:00 for 60 minutes, firm
-    Fri 09:00 for 120 minutes, firm
+    Thu 13:23 for 66 minutes, firm: school lessons
+    Thu 14:30 for 30 minutes, if the sun shines: school lessons
+    Thu 17:00 for 60 minutes, firm: clinic calls
+    Fri 09:00 for 120 minutes, firm: clinic calls
+
+Without the config, the phone gives each need's place in the list, as in `need 2`.
 
 The server doesn't switch the relay. Have the power switch ask for 0 minutes every few seconds, and keep the relay on while the first window starts in 0 seconds.
 
@@ -100,6 +102,12 @@ Numbers are unsigned and big-endian. A phone that gets no reply asks again. Anyt
 | Reply | `W+`, the id (2), and up to four windows in order. There are none if nothing planned is long enough |
 | A window | Seconds until it starts (4), its whole length in minutes (2), and `F` for firm or `S` for sunshine |
 | Reply if the battery's level isn't known | `W-` and the id (2) |
+| Request for the needs too | `N?`, an id (2), the minutes wanted (2), and **30** zeros |
+| Its reply | `N+` or `N-`, and the rest as for `W?`, but with a byte for its needs after each window |
+
+Each request is as long as its largest reply, so that nobody can use the relay to multiply a flood. That's 32 bytes for `W?` and 36 for `N?`, and any other length is ignored.
+
+A quarter hour counts as the highest need that wants it, weekly or by date. A window's byte is the sum of the needs that its quarter hours count as, each taken once. The config's first need is 1, the second is 2, the third is 4, and so on to 64 for the seventh. The eighth and all later ones share 128. Only what's left of a window counts. A kept quarter hour that no need wants any more adds nothing, so the byte can be 0.
 
 Times count from the reply, so a phone's clock can be wrong. If any firm window is long enough, the first one is always in the reply. There's no sign-in, and replies aren't signed.
 
@@ -113,6 +121,7 @@ These hold for any village, dates, reading and forecast.
 - **The reserve.** Once a plan wakes the relay, its level never falls below the reserve. It never does at all, if the relay could sleep through the plan in the dark.
 - **Firm fits.** If anything is firm, the battery can pay for all of the firm quarter hours, and for sleep in the rest, with no sunshine and without using the reserve. A planned quarter hour is firm exactly when the worst case would leave enough to wake for it, with its cost in hand, and the reading will still be good. That case supposes that sun could wake the relay for any needed quarter hour, even at night or for a need that a full battery can't serve.
 - **Priority.** Each quarter hour counts as the highest need that wants it, weekly or by date, unless it's kept. From the same level, adding, moving or removing lower needs doesn't change which quarter hours of a plan the higher needs get. That leaves out a plan made in the quarter hour of a change. And a needed quarter hour is left off only when the rule at the top, with the cushion and the energy in hand that NOTES.md gives, calls for it. Protecting no more days than are planned holds nothing more back.
+- **What it's for.** The plan gives each quarter hour the highest need that wants it under the dates that were laid out, even if it's kept, and none if no need does. One that was under way when they changed has the need that it had before.
 - **Needs that can't be served.** A need counts as one exactly when a full battery wouldn't wake the relay for any of its quarter hours in the ordinary week. With no dates, no plan then wakes for it.
 - **Only what's wanted or kept.** The relay wakes for nothing else. A kept quarter hour takes just its own cost, the reserve, and sleep through its planned days.
 
@@ -127,6 +136,8 @@ These hold for any village, dates, reading and forecast.
 - **It's from the right plan.** A request that the server handles is answered, to its sender, from a plan that begins with the quarter hour in which it's handled. That includes a plan that was cached.
 - **It's from the right reading.** If the log has none, the one from before stays. Otherwise, so long as the file isn't dated in the future, a new last line counts at once, and is dated no more than two seconds after the file was written, however fast the controller's clock is. One that's dated more than 365 days before the file was written counts as taken when it was, or up to two seconds later. The exception is any other line that's dated before the quarter hour in which it was written. That can't lower the level that's counted on, or bring its expiry forward, unless it shows less than the relay's costs could explain.
 - **Its bytes say what's planned.** Each window's start, length and mark are the plan's. It's at least as long as was asked, the relay is planned to be on for all of it, and a firm one is firm throughout. Times are in whole seconds, so a window's start and end can be given up to a second late.
+- **Its needs are the plan's.** A window's byte names every need that the plan gives what's left of its quarter hours, and no other, except that those from the eighth on share a bit.
+- **`N?` and `W?` get the same windows** from a plan. All that's said here of a request or a window holds for both.
 - **Nothing is missed.** The windows are in order, don't overlap and aren't cut short. Any time at which the connection would fit overlaps one of them, unless the reply is full and that time comes after them all, or after the first three if the fourth is firm. The first firm window is always there.
 - **The power switch** is told that a window starts in 0 seconds exactly when the plan has the relay on.
 - **Floods.** A datagram gets at most one reply, which is no larger than it, and isn't itself a request. Nothing else is ever sent.
@@ -154,6 +165,8 @@ They assume these things, which the server can't check:
 - Reading the config and the dates file, parsing the log's lines, the forecast, and which day of the week a date is.
 - That the server keeps receiving datagrams, keeps its reading from one to the next, and counts a new reading within five seconds.
 - That a change of the dates is taken within five seconds, that the same entries are no change, and what the operator is told. That the server lays the dates out each day and before each change, and carries what it remembers from one look to the next, as the proofs suppose.
+- That asking by `N?` leaves the same quarter hours kept, and the same later windows, as asking by `W?`.
+- What the example phone shows.
 - That the reserve and firm windows are kept while the controller's clock is fast, slow or reset. NOTES.md has what a restart can then lose.
 - That there's always a plan while a reset clock keeps logging, even across a restart.
 - That the operator is told of each problem with the log. A log that's a pipe is tried on the built server.
