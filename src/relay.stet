@@ -246,7 +246,6 @@ pub proof fn changes_can_happen(
   require planner.is_answer(next.answer.village, next.answer.outlook, slot, next.answer.plan)
   claim is_history(village, run, [first, next])
 
-  prove is_next(village, run, [first, next], 0)
   prove every later in slot + 1..slot + 8 * 96 {
     was_promised([first, next], 0, later) == first.promises(later)
   }

@@ -118,7 +118,6 @@ fn stretches(is_usable: [Bool], query: Query, is_firm: Bool) -> List<Window> {
   for at, usable in is_usable {
     invariant 0 <= from <= at and every each in from..at { is_usable[each] }
     invariant from == 0 or not is_usable[from - 1]
-    invariant are_in_order(found)
 
     invariant has_all_before(
       if is_usable.get(at) == true { from } else { at },

@@ -96,7 +96,7 @@ proof fn same_wake_level(
 
   // Each leaves at least as much as the other.
   leaves_more(budget, rank, later, rank, other_later)
-  leaves_more(budget, rank, other_later, rank, later)
+  leaves_more(budget, rank, other_later, rank, later)  // and the other way round
   if rank > 0 {
     protected = plan_of(schedule, budget.protect_days, slot)[1..]
     other_protected = plan_of(other, budget.protect_days, slot)[1..]
