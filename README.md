@@ -107,7 +107,7 @@ Numbers are unsigned and big-endian. A phone that gets no reply asks again. Anyt
 
 Each request is as long as its largest reply, so that nobody can use the relay to multiply a flood. That's 32 bytes for `W?` and 36 for `N?`, and any other length is ignored.
 
-A quarter hour counts as the highest need that wants it, weekly or by date. A window's byte is the sum of the needs that its quarter hours count as, each taken once. The config's first need is 1, the second is 2, the third is 4, and so on to 64 for the seventh. The eighth and all later ones share 128. Only what's left of a window counts. A kept quarter hour that no need wants any more adds nothing, so the byte can be 0.
+A quarter hour counts as the highest need that wants it, weekly or by date. A window's byte is the sum of the needs that its quarter hours count as, each taken once. The config's first need is 1, the second is 2, the third is 4, and so on to 64 for the seventh. The eighth and all later ones share 128. Only what's left of a window counts. A kept quarter hour that no need wants any more adds nothing, so the byte can be 0. A change of the dates can't take back a firm window, but from the next quarter hour it can change what the window is for.
 
 Times count from the reply, so a phone's clock can be wrong. If any firm window is long enough, the first one is always in the reply. There's no sign-in, and replies aren't signed.
 
