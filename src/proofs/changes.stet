@@ -70,6 +70,8 @@ proof fn promises_stay_sure(village: Village, run: Run, looks: [Look], at: Int, 
     prove then <= now and slot < village.end_of_plan(then)
     prove before.agrees_with(here, then, then + 1)
     if identical(looks[at].dates, looks[at - 1].dates) {
+      // Both had these dates for all of those slots. Saying so keeps the search short.
+      prove here.start_of(looks[at].dates, now) <= then + 1 and slot < before.end_of_promises(then)
       prove every each in then + 1..slot + 1 {
         before.needed_for(each) == here.needed_for(each)
       } by {
