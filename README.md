@@ -117,13 +117,15 @@ Times count from the reply, so a phone's clock can be wrong. If any firm window 
 
 These hold for any village, dates, reading and forecast.
 
-- **There is one** exactly when the latest reading hasn't expired, and making it can't panic.
+- **There's a plan** exactly when the latest reading hasn't expired, and making it can't panic.
 - **The reserve.** Once a plan wakes the relay, its level never falls below the reserve. It never does at all, if the relay could sleep through the plan in the dark.
-- **Firm fits.** If anything is firm, the battery can pay for all of the firm quarter hours, and for sleep in the rest, with no sunshine and without using the reserve. A planned quarter hour is firm exactly when the worst case would leave enough to wake for it, with its cost in hand, and the reading will still be good. That case supposes that sun could wake the relay for any needed quarter hour, even at night or for a need that a full battery can't serve.
-- **Priority.** Each quarter hour counts as the highest need that wants it, weekly or by date, unless it's kept. From the same level, adding, moving or removing lower needs doesn't change which quarter hours of a plan the higher needs get. That leaves out a plan made in the quarter hour of a change. And a needed quarter hour is left off only when the rule at the top, with the cushion and the energy in hand that NOTES.md gives, calls for it. Protecting no more days than are planned holds nothing more back.
-- **What it's for.** The plan gives each quarter hour the highest need that wants it under the dates that were laid out, even if it's kept, and none if no need does. One that was under way when they changed has the need that it had before.
-- **Needs that can't be served.** A need counts as one exactly when a full battery wouldn't wake the relay for any of its quarter hours in the ordinary week. With no dates, no plan then wakes for it.
-- **Only what's wanted or kept.** The relay wakes for nothing else. A kept quarter hour takes just its own cost, the reserve, and sleep through its planned days.
+- **Firm fits.** If anything is firm, the battery can pay for all of the firm quarter hours, and for sleep in the rest, with no sunshine and without using the reserve.
+- **What's called firm.** A planned quarter hour is firm exactly when the reading will still be good, and the worst case leaves enough to wake for it, with its cost to spare. In the worst case, a little sun wakes the relay for earlier quarter hours, even at night or for a need that a full battery can't serve.
+- **Priority.** From the same level, adding, moving or removing lower needs doesn't change which quarter hours of a plan the higher needs get. This isn't proved of a plan that's made in the quarter hour in which the dates changed.
+- **No needless sleep.** A needed quarter hour is left off only when the rule at the top of this page calls for it, with the cushion and the energy in hand that NOTES.md describes. The cushion's size is only tested. A `protect_days` that's no greater than `days_ahead` holds nothing more back.
+- **What it's for.** Each quarter hour counts as the highest need that wants it, weekly or by date, even if it's kept. If no need wants it, it counts as none. One that was under way when the dates changed keeps the need that it had.
+- **Needs that can't be served.** The server finds exactly the needs that a full battery would never wake the relay for in the ordinary week. With no dates, no plan wakes for them.
+- **Only what's wanted or kept.** The relay wakes for nothing else. It wakes for a kept quarter hour whenever that leaves the reserve, and enough to sleep through the planned days.
 
 ### Of each look at the dates
 
@@ -134,35 +136,37 @@ These hold for any village, dates, reading and forecast.
 ### Of each reply
 
 - **It's from the right plan.** A request that the server handles is answered, to its sender, from a plan that begins with the quarter hour in which it's handled. That includes a plan that was cached.
-- **It's from the right reading.** If the log has none, the one from before stays. Otherwise, so long as the file isn't dated in the future, a new last line counts at once, and is dated no more than two seconds after the file was written, however fast the controller's clock is. One that's dated more than 365 days before the file was written counts as taken when it was, or up to two seconds later. The exception is any other line that's dated before the quarter hour in which it was written. That can't lower the level that's counted on, or bring its expiry forward, unless it shows less than the relay's costs could explain.
+- **A new reading is used, and fairly dated.** The server plans from each new last line that it finds in the log, unless the line is late, as below. However fast the controller's clock is, the line counts as taken no more than two seconds after the file was written. A reset clock's line counts as taken when the file was written, or up to two seconds later. If the log has no readings, the one from before stays.
+- **A late reading takes nothing back.** A line is late if it's dated before the quarter hour in which it was written, but by no more than 365 days. It can't lower the level that's counted on, or make the plan expire sooner, unless it shows less than the relay's costs could explain, or the file is older than the reading in use. Neither rule about readings covers a file that's dated in the future.
 - **Its bytes say what's planned.** Each window's start, length and mark are the plan's. It's at least as long as was asked, the relay is planned to be on for all of it, and a firm one is firm throughout. Times are in whole seconds, so a window's start and end can be given up to a second late.
 - **Its needs are the plan's.** A window's byte names every need that the plan gives what's left of its quarter hours, and no other, except that those from the eighth on share a bit.
 - **`N?` and `W?` get the same windows** from a plan. All that's said here of a request or a window holds for both.
-- **Nothing is missed.** The windows are in order, don't overlap and aren't cut short. Any time at which the connection would fit overlaps one of them, unless the reply is full and that time comes after them all, or after the first three if the fourth is firm. The first firm window is always there.
+- **Nothing is missed.** The windows are in order, don't overlap and aren't cut short. Every time at which the connection would fit overlaps one of them, unless the reply is full of earlier ones. The first firm window is always there, even if it has to take the fourth place from an earlier sunshine window.
 - **The power switch** is told that a window starts in 0 seconds exactly when the plan has the relay on.
 - **Floods.** A datagram gets at most one reply, which is no larger than it, and isn't itself a request. Nothing else is ever sent.
 
 ### From one plan to the next
 
-These are in [src/relay.stet](src/relay.stet). The first five hold in any weather, however late the readings come, and even if they stop. The first three hold however the dates change, and the rest from one change to the next.
+These are in [src/relay.stet](src/relay.stet). The first five hold in any weather, however late the readings come, and even if they stop. The first three hold however the dates change. The rest are proved only from one change to the next, beginning with the quarter hour after the change.
 
 - **An old reading is never overrated.** As a later quarter hour begins, the battery holds at least what its plan starts from.
 - **The real reserve.** A quarter hour that the relay wakes for ends with the reserve, and enough to sleep through the planned days.
 - **Firm windows come.** If a reply calls a window firm, the power switch is told to be on whenever it asks during that window.
 - **Higher needs keep their hours.** Once the relay wakes for a need, it's on all through the kept quarter hours and the higher needs' hours in the days that were then planned, for as long as there's a reading that hasn't expired.
 - **The highest need keeps its protected days.** Once the relay wakes for a lower need, it's on all through the highest need's hours in the days that were then protected, whenever there's a reading that hasn't expired.
-- **Plans come true.** If the sun and the relay's use are what a plan counted on, and the battery is read as each quarter hour begins, the relay is on for exactly what was planned, and so for every window that was offered.
+- **Plans come true.** If the sun and the relay's use are what a plan counted on, and the battery is read as each quarter hour begins and at no other time, the relay is on for exactly what was planned, and so for every window that was offered. With more frequent readings, a sunshine window can be cut short even if all goes as planned.
 
 They assume these things, which the server can't check:
 
 - The relay is on only in a quarter hour in which it was told to be. It uses no more than its costs, and nothing else drains the battery.
 - Each reading is true, and so is the date that the server gives it. What happens over time with a wrong clock in the controller is only tested.
-- The clock doesn't go back, the config stays the same, and the server never goes back to an older reading or loses its latest, as it would if it restarted with no log.
-- The server doesn't restart after the dates have changed.
+- The server's clock doesn't go back, and the config stays the same.
+- The server never loses its latest reading, or goes back to an older one. It can if it restarts with no log, or reads a copy of the log that's cut short.
+- The server doesn't restart after the dates file has changed. That includes a change that was refused, since a restart then has no dates at all.
 
 ## What's only tested
 
-- Reading the config and the dates file, parsing the log's lines, the forecast, and which day of the week a date is.
+- Reading the config, the dates file and the log, and finding their mistakes. The forecast, and which day of the week a date is.
 - That the server keeps receiving datagrams, keeps its reading from one to the next, and counts a new reading within five seconds.
 - That a change of the dates is taken within five seconds, that the same entries are no change, and what the operator is told. That the server lays the dates out each day and before each change, and carries what it remembers from one look to the next, as the proofs suppose.
 - That asking by `N?` leaves the same quarter hours kept, and the same later windows, as asking by `W?`.
