@@ -1,7 +1,7 @@
 # Notes
 
 ## Open questions
-- How many zeros does `N?` have? The ticket doesn't say. With the 26 that `W?` has, a reply of four windows would be 36 bytes to a request of 32, which rule 6 forbids. So it has exactly 30, and any other length gets no reply. Phones have to send 36 bytes.
+None.
 
 ## Rules that must always hold
 1. Waking the relay never takes the planned battery level below the emergency reserve, counted in whole units.
@@ -10,7 +10,7 @@
 4. From one change of the dates to the next, and within the planned days, waking for a lower need never costs a higher need an hour, whatever the weather. Nor do lower needs change which quarter hours of a plan the higher ones get.
 5. A window that I'm offered is as long as I asked for, and the relay is planned to be on for all of it.
 6. Nobody can use the relay to flood someone else: a reply is never larger than its request, and a reply is never answered.
-7. If the sun and the relay's use are what the plan counted on, the battery is read as each quarter hour begins, and the dates don't change, the relay is on for exactly what was planned. So every window that I was offered comes, whole.
+7. If the sun and the relay's use are what the plan counted on, the battery is read as each quarter hour begins and at no other time, and the dates don't change, the relay is on for exactly what was planned. So every window that I was offered comes, whole.
 8. The warning at startup names exactly the needs that even a full battery wouldn't wake the relay for in the ordinary week. Such a need is never offered, unless the dates make room.
 9. Waking for a lower need never costs the highest need an hour in the protected days, whatever the weather, so long as readings keep coming and the dates don't change.
 10. While a controller with a reset clock keeps logging, there's a plan, and the reserve and firm windows are kept.
