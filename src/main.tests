@@ -1438,3 +1438,144 @@ test "phones that ask at once by W? and N? each get their own kind of reply" {
     expect replies[1][11] == 2 and replies[3][19] == 2
   })
 }
+
+// ## A battery that drops, in the village with the weekly clinic
+
+const june_off = `{"need": "anything", "date": "2027-06-01", "off": true}`
+
+// Gives the server its five seconds, and goes on to this time.
+fn on_thursday(clock: Str) {
+  wait(5s)
+  go_to("2027-01-07T{clock}Z")
+}
+
+fn save_dates(entries: [Str]) {
+  write_file("dates.json", list_of(entries))
+  wait(5s)
+}
+
+fn times_logged(words: Str) -> Int {
+  scenarios.Checkpoint {}.log_lines().count(line => line.contains(words))
+}
+
+// Runs a relay that obeys the server in the dark, and is read as each of Thursday's `from..to`
+// quarter hours begins. Returns those that it was on for.
+fn slots_on(start: Int, from: Int, to: Int) -> List<Int> {
+  midnight = Clock.now().round_down(24h) + 10ms
+  var level = start, slots = List<Int>()
+  for slot in from..to {
+    move_clock(midnight + 15m * slot - Clock.now())
+    log_level(level)
+    is_on = is_told_on()
+    if is_on { slots.push(slot) }
+    level = max(level - if is_on { 100 } else { 1 }, 0)
+  }
+
+  slots
+}
+
+const visit_after_a_drop: WindowsWithNeeds = [
+  (0, 223, 'F', 2),
+  (13_380, 15, 'S', 2),
+  (223_080, 120, 'F', 1),
+]
+
+test "a change after a drop keeps only what has been firm since" {
+  with_dates(list_of([visit]), () => {
+    expect windows_for(15) == leaving_the_visit
+    on_thursday("00:00:30")
+    append_level(5000)
+    on_thursday("00:01:00")
+    expect needs_for(15) == [(0, 224, 'F', 2), (13_440, 15, 'S', 2), (223_140, 120, 'F', 1)]
+    on_thursday("00:01:30")
+    save_dates([visit, june_off])
+    on_thursday("00:02:00")
+    expect needs_for(15) == visit_after_a_drop
+    expect times_logged("22 quarter hours kept") == 1 and times_logged("promises are off") == 0
+    expect slots_on(4900, 1, 3 * 96).last_items(8) == List.filled_by(8, at => 2 * 96 + 56 + at)
+  })
+}
+
+test "a drop after a change calls the promises off, and the operator is told once" {
+  (level, expected): (Int, WindowsWithNeeds) = each(
+    (5000, visit_after_a_drop),
+    (8000, [(0, 673, 'F', 2), (40_380, 15, 'S', 2), (223_080, 120, 'F', 1)]),
+  )
+  with_dates(list_of([visit]), () => {
+    expect windows_for(15) == leaving_the_visit
+    on_thursday("00:00:30")
+    save_dates([visit, june_off])
+    expect times_logged("73 quarter hours kept") == 1
+    on_thursday("00:01:30")
+    append_level(level)
+    on_thursday("00:02:00")
+    expect needs_for(15) == expected and times_logged("promises are off") == 1
+
+    // Nothing is kept by now, so there's nothing to tell of another drop.
+    append_level(3000)
+    wait(5s)
+    expect needs_for(15).last()?.1 == 120 and times_logged("promises are off") == 1
+  })
+}
+
+// The visit is added after "anything" has been promised its hours, and is then firm too.
+fn with_added_visit(scenario: fn()) {
+  with_dates("[]", () => {
+    expect needs_for(15) == for_anything
+    on_thursday("00:00:30")
+    save_dates([visit])
+    on_thursday("00:01:00")
+    expect needs_for(15) == [(0, 1109, 'F', 2), (223_140, 120, 'F', 1)]
+    on_thursday("00:01:30")
+    scenario()
+  })
+}
+
+test "a low reading calls the promises off only if one is no longer sure, kept or not" {
+  (level, expected, reports): (Int, WindowsWithNeeds, Int) = each(
+    (9700, [(0, 1108, 'F', 2), (223_080, 120, 'F', 1)], 0),
+    (9698, [(0, 1108, 'F', 2), (223_080, 120, 'F', 1)], 0),
+    (9697, [(0, 943, 'F', 2), (56_580, 15, 'S', 2), (223_080, 120, 'F', 1)], 1),
+    (9000, [(0, 838, 'F', 2), (50_280, 15, 'S', 2), (223_080, 120, 'F', 1)], 1),
+  )
+  with_added_visit(() => {
+    append_level(level)
+    on_thursday("00:02:00")
+    expect needs_for(15) == expected and times_logged("promises are off") == reports
+  })
+}
+
+test "promises are off from the quarter hour after the reading, however soon anyone asks" {
+  with_added_visit(() => {
+    append_level(3000)
+    if each(true, false) {
+      on_thursday("00:02:00")
+      expect needs_for(0) == [(0, 13, 'F', 2), (223_080, 120, 'F', 1)]
+    }
+
+    on_thursday("00:15:00")
+    expect needs_for(0) == [(222_300, 120, 'F', 1)]
+  })
+}
+
+test "a kept quarter hour stays if it was under way at the reading, or has been answered for" {
+  with_added_visit(() => {
+    on_thursday("00:15:00")
+    is_late = each(true, false)
+    if is_late { expect is_told_on() }
+    append_level(3000, skew: if is_late { -1m } else { 0s })
+    on_thursday("00:16:00")
+    expect needs_for(0) == [(0, 14, 'F', 2), (222_240, 120, 'F', 1)]
+  })
+}
+
+test "promises that are off don't come back, though the reading was wrong" {
+  with_added_visit(() => {
+    append_level(5000)
+    wait(5s)
+    expect is_told_on()
+    append_level(10_000)
+    on_thursday("00:02:00")
+    expect needs_for(15) == [(0, 988, 'F', 2), (59_280, 15, 'S', 2), (223_080, 120, 'F', 1)]
+  })
+}
