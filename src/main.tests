@@ -1579,3 +1579,59 @@ test "promises that are off don't come back, though the reading was wrong" {
     expect needs_for(15) == [(0, 988, 'F', 2), (59_280, 15, 'S', 2), (223_080, 120, 'F', 1)]
   })
 }
+
+// A visit is firm, and the battery then drops by any amount, at any second. The dates change before
+// and after, and phones don't always ask. A restart shows what the plan would be by rank alone.
+test "after any drop, a firm visit comes if the battery can still pay for it" (seed: u16) {
+  set_time_limit(120s)
+  var rng = random.new(seed)
+  (hour, is_added) = (rng.below(12), rng.below(2) == 0)
+  friday = visit
+    .replace("01-09", "01-08")
+    .replace("16:00", "{(hour + 1).zero_pad(2)}:00")
+    .replace("14:00", "{hour.zero_pad(2)}:00")
+  (opens, start) = (96 + 4 * hour, 4000 + rng.below(6001))
+  with_dates(if is_added { "[]" } else { list_of([friday]) }, start, () => {
+    (midnight, dropped_in) = (Clock.now() + 10ms, rng.below(4))
+    var level = start, changes = 0
+    _ = is_told_on()
+    for slot in 0..=dropped_in {
+      move_clock(midnight + 15m * slot + 1s * rng.below(400) - Clock.now())
+      log_level(level)
+      for step in 0..2 {
+        if rng.below(2) == 0 or (is_added and changes == 0) {
+          changes += 1
+          save_dates([friday] + List.filled(changes, june_off))
+        }
+
+        wait(5s)
+        if step == 1 { break }
+        level -= if is_told_on() { 100 } else { 1 }
+        if slot < dropped_in { continue }
+        expect is_firm_hour(midnight + 15m * opens)
+
+        // A reading can't show a drop that's no more than the relay might have used.
+        level -= 101 + rng.below(if rng.below(2) == 0 { 1000 } else { level - 101 })
+        move_clock(1s * rng.below(400))
+        log_level(level)
+        wait(5s)
+        if rng.below(2) == 0 { _ = is_told_on() }
+      }
+    }
+
+    _ = is_told_on()
+    move_clock(midnight + 15m * (dropped_in + 1) - Clock.now())
+    log_level(level)
+    is_firm = is_firm_hour(midnight + 15m * opens)
+    if is_firm {
+      expect slots_on(level, dropped_in + 1, opens + 4).count(slot => slot >= opens) == 4
+    } else {
+      restart()
+      expect not is_firm_hour(midnight + 15m * opens)
+    }
+  })
+}
+
+fn is_firm_hour(start: Moment) -> Bool {
+  firm_stretches(60).any(((from, to)) => from <= start and start + 59m <= to)
+}
