@@ -19,6 +19,8 @@ None.
 13. A mistake in the dates file never turns the relay off.
 14. A window's byte of needs names every need that its quarter hours count as, and no other.
 15. A window that I get by `N?` has every promise that one from `W?` has, and my asking changes the plan no differently.
+16. After any drop in the battery, from the next quarter hour, a lower need's promise never costs a higher need its firm window.
+17. With true readings and no other drain, promises are never called off, so every firm window still comes.
 
 ## Other rules
 - Priority reaches over the days that are planned when the relay wakes. For the highest need it also reaches over the protected days, which end at the midnight that ends `protect_days` days after today.
@@ -53,12 +55,19 @@ None.
 - Rank, the reserve, firmness and the protected days treat dated hours as weekly ones. The highest need is the first in the config, even while it's off.
 - A change is taken within five seconds, whether or not anyone asks, and applies from the quarter hour after the one in which it's taken. That one and the earlier ones stay as they were.
 - Saving the same entries again is no change, even in another order or layout.
-- At a change, each later quarter hour that any plan has marked firm is kept, through any further changes. A plan is made only when a phone or the power switch asks. Sunshine windows aren't kept.
+- At a change, each later quarter hour that a plan has marked firm is kept, through any further changes, until the promises are called off. A plan is made only when a phone or the power switch asks. Sunshine windows aren't kept.
 - Kept quarter hours rank above every need. The relay wakes for one if that leaves the reserve and sleep through its planned days. Every need leaves them firm, and the highest still leaves no cushion.
 - A lower need counts the cost of the kept quarter hours when it saves for the highest need's protected days.
 - A file that's missing, unreadable or partly wrong is refused whole, and the dates in force stay. The operator is told of one mistake at a time, once, and again when the file is right. Entries are numbered from 1, and broken JSON is given by its line.
 - A name that two of the config's needs share is a mistake in an entry, and so is a null. `"off": false` is the same as leaving `off` out.
 - A restart forgets what was kept, and applies the file to all times.
+
+### When promises are called off
+- A promised quarter hour is still sure to come if a new reading will be good for it, and the worst case from that reading would wake the relay for it.
+- If the reading leaves over one quarter hour's energy less than the one before, the battery has dropped, and the quarter hour also needs its energy in hand, as a firm one does. A smaller fall can't be told from the relay's own use, so the promises may stand though the last of them is now marked as dependent on sunshine.
+- The log is read only when a phone or the power switch asks. So a change that comes between a reading and the next request keeps the old promises, and that request decides whether they're off.
+- They're off from the quarter hour after the reading's. Earlier quarter hours stay as they were, and so does the one under way if it has had a reply or a change of the dates.
+- The operator is told only if some of the quarter hours that are called off were kept.
 
 ### What a window is for
 - A quarter hour counts as the highest need that wants it, weekly or by date. Lower needs that want it too aren't named.

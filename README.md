@@ -69,12 +69,17 @@ A file that's missing or has any mistake is refused whole, and the dates in forc
 
     dates: refused, so nothing changes: entry 2: the config has no need with that name
 
-There are two limits:
+If a new reading shows that any later quarter hour that was marked firm is no longer sure to come, as after an emergency use of the battery, all of the old promises are off. From the next quarter hour nothing is kept, and the plan goes by rank. A later change keeps only what has been marked firm since. If any were kept, the server says so:
 
-- A kept promise can leave a need short, even the highest. So add a visit early, before its energy has been promised to others.
+    dates: the battery is too low for what was firm, so the promises are off
+
+There are some limits:
+
+- A kept promise can leave a need short, even the highest, in hours that were never marked firm. So add a visit early, before its energy has been promised to others.
+- Promises that are off don't come back, even if the reading was wrong.
 - A restart forgets what was kept, and applies the file to all times. So it can take back a firm window. Until the next reading, it can also miss what the relay used in hours that have since been removed, and so run into the reserve.
 
-The server works the dates out at each change and each midnight, and requests wait for that. It takes a few milliseconds in the example village, and about two seconds with a need for every quarter hour of the week, the longest plan, and 200 entries that run for centuries.
+The server works the dates out at each change, each midnight and when kept promises are called off, and requests wait for that. It takes a few milliseconds in the example village, and about two seconds with a need for every quarter hour of the week, the longest plan, and 200 entries that run for centuries.
 
 ## The readings
 

@@ -3,6 +3,7 @@ import system
 import ./calendar { Slot }
 import ./dates
 import ./planner { Dates, Plan, Village }
+import ./readings { Reading }
 import ./timetable { Entry }
 
 // A change has to be taken within five seconds. The server waits this long for a datagram too, so
@@ -13,7 +14,8 @@ pub type Diary {
   path: Path,
   looked: (MonotonicTime, Int)? = none,  // when, and in which slot
   in_force: Dates = Dates {},
-  promised: Set<Int> = Set(),  // the slots to come that any plan has marked firm
+  promised: Set<Int> = Set(),  // the slots to come that were marked firm, and not called off
+  planned_in: Int? = none,     // the first slot of the last plan
   problem: LogLine? = none,
 }
 
@@ -113,6 +115,35 @@ pub fn Diary.remember(edit self, plan: Plan) {
   }
 
   @promised.retain(each => each > plan.first_slot)
+  @planned_in = plan.first_slot
+}
+
+// Calls all of the promises off, unless a new reading leaves each of them sure. Returns the village
+// to plan with from now on, or none if this one will still do.
+pub fn Diary.check_promises(
+  edit self,
+  village: Village,
+  earlier: Reading,
+  latest: Reading,
+  slot: Slot,
+) -> Village? {
+  since = @first_slot_after(calendar.slot_at(latest.at, village.offset), slot)
+  if @promised.all(each => each < since or village.is_still_sure(each, earlier, latest, slot)) {
+    return none
+  }
+
+  @promised.clear()
+  if @in_force.kept.all(each => each < since) { return none }
+  Log.line("dates: the battery is too low for what was firm, so the promises are off")
+  @in_force = Dates { entries: @in_force.entries, since }
+  village.with_dates(@in_force, slot)
+}
+
+// The first slot whose wake level a reading can change. The one under way stays as it is if the
+// relay may have been woken for it, or the dates have changed during it.
+fn Diary.first_slot_after(self, read_in: Int, slot: Slot) -> Int {
+  is_open = read_in < slot and @planned_in != slot and (@in_force.since else slot) <= slot
+  if is_open { slot } else { slot + 1 }
 }
 
 // ## The terms that the claims use

@@ -1228,6 +1228,8 @@ test "no change of the dates takes back a firm window, or uses the reserve" (see
       if slot <= last_logged and rng.below(2) == 0 { log_level(level) }
       level = min(level + rng.below(4), 1000)
     }
+
+    expect times_logged("promises are off") == 0
   })
 }
 

@@ -415,6 +415,30 @@ pub fn Village.better_reading(self, held: Reading, late: Reading, slot: Int) -> 
   late
 }
 
+// Whether a slot that was promised will still come, now that `latest` has followed `earlier`.
+//
+// A reading that's taken partway through a slot is charged for all of it, which is what a firm slot
+// has its cost in hand for. If the level has dropped by more than that, something else has drained
+// the battery, and the slot needs its cost in hand again, for the next such reading.
+pub fn Village.is_still_sure(
+  self,
+  promised: Int,
+  earlier: Reading,
+  latest: Reading,
+  slot: Int,
+) -> Bool {
+  level = @level_at(promised, latest) else return false
+  wake_level = @wake_level(promised)
+  if @has_dropped(earlier, latest, slot) { return firmness.is_sure(@battery, level, wake_level) }
+  wake_level is some(needed) and level >= needed
+}
+
+fn Village.has_dropped(self, earlier: Reading, latest: Reading, slot: Int) -> Bool {
+  @level_at(slot, earlier) is some(expected)
+    and @level_at(slot, latest) is some(level)
+    and level < expected - @battery.awake_cost
+}
+
 // The cushion keeps the highest need's slots firm when a lower need is served. It's the slot's cost
 // that a firm slot has in hand, and sleep on the days that later plans will add.
 fn budget(battery: Battery, days_ahead: DaysAhead, protect_days: Days) -> Budget {

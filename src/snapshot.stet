@@ -53,7 +53,11 @@ pub fn Snapshot.is_fresh(self, now: Moment) -> Bool {
 
 // If the log can't be read, the last outlook stays in use until it's too old.
 pub fn Snapshot.refreshed(self, log: Path, now: Moment) -> Snapshot {
-  claim result.is_for(now) and identical(result.village, @village)
+  claim result.is_for(now) and result.village.is_like(@village)
+  claim if @diary is none or result.tracker.outlook?.latest == @tracker.outlook?.latest {
+    identical(result.village, @village)
+  }
+
   claim readings.load(log, _) called
   claim every readings.load(_, _) returned tail {
     result.tracker == @tracker.after(@village, tail, now)
@@ -61,8 +65,8 @@ pub fn Snapshot.refreshed(self, log: Path, now: Moment) -> Snapshot {
 
   claim if not readings.load returned _ { result.tracker == @tracker }
 
-  village = @village
-  var tracked = @tracker, problems = List<Text>()
+  slot = calendar.slot_at(now, @village.offset)
+  var village = @village, tracked = @tracker, problems = List<Text>()
   {
     tail = readings.load(log, village.battery.capacity)
     tracked = tracked.after(village, tail, now)
@@ -74,9 +78,17 @@ pub fn Snapshot.refreshed(self, log: Path, now: Moment) -> Snapshot {
   }
 
   if tracked.clocks_disagree() { problems.push("the controller's clock seems to be wrong") }
+  var followed = copy @diary
+  if edit followed is some(known)
+      and @tracker.outlook?.latest is some(earlier)
+      and tracked.outlook?.latest is some(latest)
+      and latest != earlier
+      and known.check_promises(village, earlier, latest, slot) is some(by_rank) {
+    village = Frozen.of(by_rank)
+  }
+
   plan = if tracked.outlook is some(seen) { planner.plan(village, seen, now) } else { none }
   if plan is none { problems.push("there's no recent one") }
-  var followed = copy @diary
   if edit followed is some(known) and plan is some(made) { known.remember(made) }
 
   // Logging only the changes keeps callers from filling the disk.
@@ -87,7 +99,7 @@ pub fn Snapshot.refreshed(self, log: Path, now: Moment) -> Snapshot {
   Snapshot {
     village,
     diary: followed,
-    made: (Clock.monotonic(), calendar.slot_at(now, village.offset)),
+    made: (Clock.monotonic(), slot),
     tracker: tracked,
     problems,
     plan,
