@@ -551,50 +551,73 @@ test "a log that's dated in the future isn't taken for a fresh one" {
 
 // Runs a relay that obeys the server. Its controller's clock is off by one of `skews`, and is set
 // to another now and then. The log stops for good at some time, though it may still get junk.
-fn keeps_its_word(seed: u16, skews: [Duration]) {
+fn keeps_its_word(seed: u16, skews: [Duration], changes_dates: Bool = false) {
   var rng = random.new(seed)
-  with_server(always, () => {
-    (began, last_logged) = (Clock.now(), rng.below(24))
-    var level = 100 + rng.below(150), skew = 0s, promised = List<(Moment, Moment)>()
-    append_level(level)
-    for slot in 0..48 {
-      var has_paid = false
-      for half in 0..2 {
-        move_clock(began + 15m * slot + 1s * (450 * half + rng.below(440)) - Clock.now())
-        if rng.below(6) == 0 { skew = skews[rng.below(skews.size)] }
-        if rng.below(2) == 0 {
-          if slot <= last_logged { append_level(level, skew) } else { append_to_log("junk\n") }
-        }
-
-        wait(5s)
-        for stretch in firm_stretches(0) { promised.push_unique(stretch) }
-        now = Clock.now()
-        if not is_told_on() {
-          expect not promised.any(((from, to)) => from <= now < to)
-        } else if not has_paid {
-          (level, has_paid) = (level - 10, true)
-          expect level >= 100
-        }
-
-        if rng.below(8) == 0 { level += rng.below(60) }
+  (began, last_logged) = (Clock.now(), rng.below(24))
+  var level = 100 + rng.below(150), skew = 0s, promised = List<(Moment, Moment)>()
+  append_level(level)
+  for slot in 0..48 {
+    var has_paid = false
+    for half in 0..2 {
+      move_clock(began + 15m * slot + 1s * (450 * half + rng.below(440)) - Clock.now())
+      if rng.below(6) == 0 { skew = skews[rng.below(skews.size)] }
+      if rng.below(2) == 0 {
+        if slot <= last_logged { append_level(level, skew) } else { append_to_log("junk\n") }
       }
-    }
 
-    // Refusing every reading won't do.
-    append_level(1000)
-    wait(5s)
-    expect is_told_on()
-  })
+      if changes_dates and rng.below(8) == 0 {
+        write_file("dates.json", list_of(List.filled(slot, june_off.replace("anything", "calls"))))
+      }
+
+      wait(5s)
+      for stretch in firm_stretches(0) { promised.push_unique(stretch) }
+      now = Clock.now()
+      if not is_told_on() {
+        expect not promised.any(((from, to)) => from <= now < to)
+      } else if not has_paid {
+        (level, has_paid) = (level - 10, true)
+        expect level >= 100
+      }
+
+      if rng.below(8) == 0 { level += rng.below(60) }
+    }
+  }
+
+  // Refusing every reading won't do.
+  append_level(1000)
+  wait(5s)
+  expect is_told_on()
 }
 
 test "the reserve and firm windows are kept, however fast the controller's clock is" (seed: u16) {
   set_time_limit(120s)
-  keeps_its_word(seed, [0s, 1s, 20s, 10m, 1h, 345m, 24h * 365])
+  with_server(always, () => keeps_its_word(seed, [0s, 1s, 20s, 10m, 1h, 345m, 24h * 365]))
 }
+
+const mostly_slow: List<Duration> = [
+  0s,
+  10m,
+  345m,
+  -1s,
+  -20s,
+  -10m,
+  -1h,
+  -345m,
+  -24h,
+  -24h * 365 * 27,
+]
 
 test "they're also kept if its clock is slow, or is reset" (seed: u16) {
   set_time_limit(120s)
-  keeps_its_word(seed, [0s, 10m, 345m, -1s, -20s, -10m, -1h, -345m, -24h, -24h * 365 * 27])
+  with_server(always, () => keeps_its_word(seed, mostly_slow))
+}
+
+test "a wrong clock never has the promises called off" (seed: u16) {
+  set_time_limit(120s)
+  with_dates("[]", 100, always, () => {
+    keeps_its_word(seed, mostly_slow, changes_dates: true)
+    expect times_logged("promises are off") == 0
+  })
 }
 
 // ## A village with a weekly clinic, and a lower need that wants the relay all day
