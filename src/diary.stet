@@ -99,6 +99,7 @@ fn Diary.report(self) {
 
 // Every plan has to come through here before anyone is told of it.
 pub fn Diary.remember(edit self, plan: Plan) {
+  claim @planned_in == plan.first_slot
   claim every each: Int {
     @promised.has(each)
       == (each > plan.first_slot
@@ -127,6 +128,33 @@ pub fn Diary.check_promises(
   latest: Reading,
   slot: Slot,
 ) -> Village? {
+  spec are_all_sure = every each in old @promised {
+    if each >= slot { village.leaves_sure(each, earlier, latest, slot) }
+  }
+
+  spec are_later_ones_sure = every each in old @promised {
+    if each > slot { village.leaves_sure(each, earlier, latest, slot) }
+  }
+
+  claim if are_all_sure { result is none and identical(self, old self) }
+  claim if not are_later_ones_sure {
+    @promised.is_empty() and every each in @in_force.kept { each <= slot }
+  }
+
+  claim identical(@in_force.entries, (old @in_force).entries)
+  claim if result is some(by_rank) {
+    @promised.is_empty()
+      and by_rank.is_like(village)
+      and by_rank.has_dates(@in_force, slot)
+      and by_rank.counts_by(@in_force, slot)
+      and by_rank.is_in_force(slot + 1)
+      and by_rank.agrees_with(village, village.earliest_reading(slot), slot)
+      and if (old @planned_in) == slot { by_rank.agrees_with(village, slot, slot + 1) }
+  } else {
+    identical(@in_force, old @in_force)
+      and (@promised.is_empty() or identical(@promised, old @promised))
+  }
+
   since = @first_slot_after(calendar.slot_at(latest.at, village.offset), slot)
   if @promised.all(each => each < since or village.is_still_sure(each, earlier, latest, slot)) {
     return none
@@ -147,6 +175,8 @@ fn Diary.first_slot_after(self, read_in: Int, slot: Slot) -> Int {
 }
 
 // ## The terms that the claims use
+
+pub spec fn Diary.has_promised(self, slot: Int) -> Bool { @promised.has(slot) }
 
 pub spec fn Diary.remembers(self, plan: Plan) -> Bool {
   every at in 1..plan.marks.size {

@@ -427,6 +427,8 @@ pub fn Village.is_still_sure(
   latest: Reading,
   slot: Int,
 ) -> Bool {
+  claim result == @leaves_sure(promised, earlier, latest, slot)
+
   level = @level_at(promised, latest) else return false
   wake_level = @wake_level(promised)
   if @has_dropped(earlier, latest, slot) { return firmness.is_sure(@battery, level, wake_level) }
@@ -667,6 +669,30 @@ pub spec fn Village.is_consistent(self, earlier: Reading, other: Reading, slot: 
 // Even that level would wake the relay, with the slot's cost in hand.
 pub spec fn Village.is_sure_of(self, reading: Reading, slot: Int) -> Bool {
   @wakes_at(slot, @least_level(reading, slot) - @battery.awake_cost)
+}
+
+// The reading will still be good, and even the worst case from it wakes the relay.
+pub spec fn Village.is_sure_to_come(self, reading: Reading, slot: Int) -> Bool {
+  @is_good_for(reading, slot) and @wakes_at(slot, @least_level(reading, slot))
+}
+
+// As `slot` begins, the latest reading leaves less than the relay's costs could explain.
+pub spec fn Village.is_drop(self, earlier: Reading, latest: Reading, slot: Int) -> Bool {
+  @is_good_for(earlier, slot)
+    and @is_good_for(latest, slot)
+    and @least_level(latest, slot) < @least_level(earlier, slot) - @battery.awake_cost
+}
+
+// The promised slot is sure to come, and after a drop it has its cost in hand too.
+pub spec fn Village.leaves_sure(
+  self,
+  promised: Int,
+  earlier: Reading,
+  latest: Reading,
+  slot: Int,
+) -> Bool {
+  @is_sure_to_come(latest, promised)
+    and if @is_drop(earlier, latest, slot) { @is_sure_of(latest, promised) }
 }
 
 // The plan has the relay on for the slot that's under way.

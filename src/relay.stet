@@ -122,6 +122,44 @@ pub proof fn firm_windows_outlast_changes(
   firm_slots_outlast_changes(village, run, looks, at)
 }
 
+// No promise is ever called off, since each new reading leaves them all sure.
+pub proof fn true_readings_call_nothing_off(
+  village: Village,
+  run: Run,
+  looks: [Look],
+  at: Size,
+  promised: Int,
+) {
+  require could_happen(village, run), is_history(village, run, looks), 0 < at < looks.size
+  require promised >= looks[at].slot(), was_promised(looks, at - 1, promised)
+
+  spec earlier = looks[at - 1].answer.outlook.latest
+  spec latest = looks[at].answer.outlook.latest
+  claim looks[at].answer.village.leaves_sure(promised, earlier, latest, looks[at].slot())
+
+  (here, now) = (looks[at].answer.village, looks[at].slot())
+  best_is_true(village, run, looks, at)
+  promises_stay_sure(village, run, looks, at, promised)
+  same_least(here, village, latest, now)
+
+  // It loses no more than what the promises have in hand.
+  newer_loses_one_slot(village, run, best_reading(village, looks, at), latest, now)
+  loss_never_grows(
+    here,
+    here.least_level(latest, now),
+    best_level(village, looks, at),
+    now,
+    promised,
+  )
+  least_goes_on(here, latest, now, promised)
+
+  // Nor is it taken for a drop.
+  if here.is_good_for(earlier, now) {
+    same_least(here, village, earlier, now)
+    newer_loses_one_slot(village, run, earlier, latest, now)
+  }
+}
+
 // The relay wakes only for a slot that's kept, or that a need wants under the dates in force.
 pub proof fn wakes_only_if_wanted_or_kept(look: Look) {
   require look.answer.village.has_dates(look.dates, look.slot())

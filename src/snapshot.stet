@@ -65,6 +65,20 @@ pub fn Snapshot.refreshed(self, log: Path, now: Moment) -> Snapshot {
 
   claim if not readings.load returned _ { result.tracker == @tracker }
 
+  // Whatever a new reading shows, no promise stands that it doesn't make sure of. After a drop,
+  // each is still firm.
+  claim if result.diary is some(known)
+      and @tracker.outlook?.latest is some(earlier)
+      and result.tracker.outlook?.latest is some(latest)
+      and latest != earlier {
+    this_slot = calendar.slot_at(now, @village.offset)
+    every later: Int {
+      if later > this_slot and known.has_promised(later) {
+        result.village.leaves_sure(later, earlier, latest, this_slot)
+      }
+    }
+  }
+
   slot = calendar.slot_at(now, @village.offset)
   var village = @village, tracked = @tracker, problems = List<Text>()
   {

@@ -162,3 +162,12 @@ proof fn more_leaves_more(village: Village, less: Energy, more: Energy, from: In
 
   if from < to { more_leaves_more(village, less, more, from, to - 1) }
 }
+
+proof fn loss_never_grows(village: Village, less: Energy, more: Energy, from: Int, to: Int) {
+  require less >= more - village.battery.awake_cost
+  claim village.worst_from(less, from, to)
+    >= village.worst_from(more, from, to) - village.battery.awake_cost
+  decreases max(to - from, 0)
+
+  if from < to { loss_never_grows(village, less, more, from, to - 1) }
+}
