@@ -160,6 +160,39 @@ pub proof fn true_readings_call_nothing_off(
   }
 }
 
+// Even after a drop or a wrong reading, if the promises that a change keeps were all sure to come,
+// they still are, and each that was firm stays firm.
+pub proof fn changes_leave_promises_sure(
+  before: Village,
+  after: Village,
+  dates: Dates,
+  slot: calendar.Slot,
+  reading: Reading,
+  kept: Int,
+) {
+  require identical(after, before.with_dates(dates, slot)), dates.since == slot + 1
+  require before.is_good_for(reading, slot), dates.kept.has(kept)
+  require every each in dates.kept { each > slot and before.is_sure_to_come(reading, each) }
+  claim after.is_sure_to_come(reading, kept)
+  claim if before.is_sure_of(reading, kept) { after.is_sure_of(reading, kept) }
+
+  level = before.least_level(reading, slot)
+  prove slot < kept < after.end_of_plan(slot)
+  prove every each in slot + 1..kept + 1 {
+    if after.need_at(each) == timetable.kept_rank {
+      before.wakes_at(each, before.worst_from(level, slot, each))
+    }
+  } by {
+    prove dates.kept.has(each)
+    least_goes_on(before, reading, slot, each)
+  }
+
+  planner.kept_stay_sure(before, after, level, slot, kept)
+  same_least(after, before, reading, slot)
+  least_goes_on(before, reading, slot, kept)
+  least_goes_on(after, reading, slot, kept)
+}
+
 // The relay wakes only for a slot that's kept, or that a need wants under the dates in force.
 pub proof fn wakes_only_if_wanted_or_kept(look: Look) {
   require look.answer.village.has_dates(look.dates, look.slot())

@@ -148,8 +148,8 @@ proof fn plans_match_above(village: Village, other: Village, rank: Int, slot: In
   }
 }
 
-// The dates changed during `slot`, which began with `level`. That had made sure of each kept slot
-// up to `last`.
+// The dates changed during `slot`, which began with `level`. Even the worst case from that would
+// have woken the relay for each kept slot up to `last`.
 pub spec fn kept_were_sure(
   before: Village,
   after: Village,
@@ -161,18 +161,21 @@ pub spec fn kept_were_sure(
     and after.is_in_force(slot + 1)
     and slot < last < after.end_of_plan(slot)
     and every each in slot + 1..last + 1 {
-      if after.need_at(each) == kept_rank { before.is_sure_from(level, slot, each) }
+      if after.need_at(each) == kept_rank {
+        before.wakes_at(each, before.worst_from(level, slot, each))
+      }
     }
 }
 
 pub proof fn kept_stay_sure(before: Village, after: Village, level: Energy, slot: Int, kept: Int) {
   require kept_were_sure(before, after, level, slot, kept), after.need_at(kept) == kept_rank
-  claim after.is_sure_from(level, slot, kept)
+  claim after.wakes_at(kept, after.worst_from(level, slot, kept))
+  claim if before.is_sure_from(level, slot, kept) { after.is_sure_from(level, slot, kept) }
 
   change_leaves_enough(before, after, level, slot, kept, kept)
   kept_slots_hold_nothing_back(after, kept)
   wake_level_covers_the_reserve(before, kept)
-  prove before.is_sure_from(level, slot, kept)
+  prove before.wakes_at(kept, before.worst_from(level, slot, kept))
   prove plan_of(after.schedule, after.days_ahead, slot)[kept - slot..][0]
     == demand_at(after.schedule, kept)
 }
@@ -207,7 +210,7 @@ proof fn change_leaves_enough(
     prove demands[at] == demand_at(after.schedule, later - 1)
     if after.need_at(later - 1) == kept_rank {
       // It was sure, so the relay would have paid for it before the change too.
-      prove before.is_sure_from(level, slot, later - 1)
+      prove before.wakes_at(later - 1, before.worst_from(level, slot, later - 1))
     } else if demands[at] is some(demand) {
       priority.plan_is_sound(rules, after.days_ahead, after.schedule, slot, wake_levels, 1)
       priority.leaves_more(rules, 0, demands[at + 1..], demand.rank, demands[at + 1..])
