@@ -138,6 +138,14 @@ These hold for any village, dates, reading and forecast.
 - **A change** applies from the next quarter hour, and keeps exactly the later ones that the server remembers as firm. It remembers the firm ones of every plan that it answers from. Laying the new dates out leaves the quarter hour under way as it was, and the earlier ones that a reading can be charged for.
 - **Far-off dates.** Only so many days are laid out at a time, but laying them out again on a later day changes nothing in the days that were planned or protected.
 
+### Of each new reading
+
+These hold whatever the reading is, true or not. A quarter hour is *sure to come* if the worst case from the reading would wake the relay for it. A *drop* is a reading that leaves over one quarter hour's energy less than the one before.
+
+- **Promises are off if one may not come.** If any later promise isn't sure to come, or after a drop isn't firm, the server forgets them all, and keeps no later quarter hour. So every promise that's left is sure to come, and after a drop it's firm.
+- **Otherwise they stand.** If the reading leaves every promise so, including one for the quarter hour under way, nothing changes.
+- **A later change takes none back.** If the quarter hours that it keeps were all sure to come, they still are, and each that was firm stays firm. That they stay so from a drop until that change is only tested.
+
 ### Of each reply
 
 - **It's from the right plan.** A request that the server handles is answered, to its sender, from a plan that begins with the quarter hour in which it's handled. That includes a plan that was cached.
@@ -152,11 +160,12 @@ These hold for any village, dates, reading and forecast.
 
 ### From one plan to the next
 
-These are in [src/relay.stet](src/relay.stet). The first five hold in any weather, however late the readings come, and even if they stop. The first three hold however the dates change. The rest are proved only from one change to the next, beginning with the quarter hour after the change.
+These are in [src/relay.stet](src/relay.stet). The first six hold in any weather, however late the readings come, and even if they stop. The first four hold however the dates change. The rest are proved only from one change to the next, beginning with the quarter hour after the change.
 
 - **An old reading is never overrated.** As a later quarter hour begins, the battery holds at least what its plan starts from.
 - **The real reserve.** A quarter hour that the relay wakes for ends with the reserve, and enough to sleep through the planned days.
 - **Firm windows come.** If a reply calls a window firm, the power switch is told to be on whenever it asks during that window.
+- **Promises are never called off.** Each new reading leaves them all sure to come, and none is taken for a drop while there's a promise.
 - **Higher needs keep their hours.** Once the relay wakes for a need, it's on all through the kept quarter hours and the higher needs' hours in the days that were then planned, for as long as there's a reading that hasn't expired.
 - **The highest need keeps its protected days.** Once the relay wakes for a lower need, it's on all through the highest need's hours in the days that were then protected, whenever there's a reading that hasn't expired.
 - **Plans come true.** If the sun and the relay's use are what a plan counted on, and the battery is read as each quarter hour begins and at no other time, the relay is on for exactly what was planned, and so for every window that was offered. With more frequent readings, a sunshine window can be cut short even if all goes as planned.
@@ -174,9 +183,10 @@ They assume these things, which the server can't check:
 - Reading the config, the dates file and the log, and finding their mistakes. The forecast, and which day of the week a date is.
 - That the server keeps receiving datagrams, keeps its reading from one to the next, and counts a new reading within five seconds.
 - That a change of the dates is taken within five seconds, that the same entries are no change, and what the operator is told. That the server lays the dates out each day and before each change, and carries what it remembers from one look to the next, as the proofs suppose.
+- That a firm visit comes after a drop, if the battery can still pay for it. That promises can be off as the next quarter hour begins, though nobody has asked since the reading, and that the operator is told.
 - That asking by `N?` leaves the same quarter hours kept, and the same later windows, as asking by `W?`.
 - What the example phone shows.
-- That the reserve and firm windows are kept while the controller's clock is fast, slow or reset. NOTES.md has what a restart can then lose.
+- That the reserve and firm windows are kept, and no promise is called off, while the controller's clock is fast, slow or reset. NOTES.md has what a restart can then lose.
 - That there's always a plan while a reset clock keeps logging, even across a restart.
 - That the operator is told of each problem with the log. A log that's a pipe is tried on the built server.
 - That the warning at startup prints the needs that can't be served.
