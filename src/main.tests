@@ -1660,3 +1660,62 @@ test "after any drop, a firm visit comes if the battery can still pay for it" (s
 fn is_firm_hour(start: Moment) -> Bool {
   firm_stretches(60).any(((from, to)) => from <= start and start + 59m <= to)
 }
+
+// ## Mistakes in the dates at startup, in a village with only the weekly clinic
+
+const clinic_alone = `
+  {
+    "utc_offset_minutes": 0,
+    "battery": { "capacity": 10000, "reserve": 1000, "awake_cost": 100, "asleep_cost": 1 },
+    "needs": [{ "name": "clinic", "times": [{ "from": "09:00", "to": "11:00", "days": ["mon"] }] }]
+  }
+  `
+
+test "at startup, a wrong entry doesn't cost the visit, and is reported once" {
+  (good, bad) = each(
+    ("clinic", "dentist"),
+    ("01-09", "02-30"),
+    ("14:00", "14:10"),
+    (`"from"`, `"room": 3, "from"`),
+  )
+  wrong = visit.replace(good, bad)
+  (dates, mistake) =
+    each((list_of([wrong, visit]), "entry 1:"), (list_of([visit, wrong]), "entry 2:"))
+  with_dates(dates, config: clinic_alone, () => {
+    expect needs_for(15) == [(223_200, 120, 'F', 1)]
+    on_thursday("00:00:30")
+    [report] = reports_since(scenarios.Checkpoint {})[..] else panic("there's one report")
+    expect report.contains("1 entry taken") and report.contains(mistake)
+
+    // From now on, a wrong file is refused whole. That's news, even if the mistake isn't.
+    since = checkpoint()
+    change_to(list_of([wrong]))
+    on_thursday("00:01:00")
+    expect needs_for(15) == [(223_140, 120, 'F', 1)]
+    [refusal] = reports_since(since)[..] else panic("there's one report")
+    expect refusal.contains("refused, so nothing changes: entry 1:")
+
+    change_to(list_of([visit]))
+    expect since.was_logged("back to normal") and not since.was_logged("taken")
+  })
+}
+
+test "at startup, a file that isn't a list of up to 200 gives no dates, and says so" {
+  (dates, reason): (Text?, Text) = each(
+    (none, "no such file"),
+    (list_of([visit, visit])[..100], "ends too soon"),
+    (list_of([visit, visit.replace(",", "")]), "line 1"),
+    (list_of(List.filled(200, visit) + ["7"]), "more than 200"),
+    (visit, "must be a list"),
+  )
+  with_dates(dates, config: clinic_alone, () => {
+    on_thursday("00:00:30")
+    expect needs_for(15).is_empty()
+    [report] = reports_since(scenarios.Checkpoint {})[..] else panic("there's one report")
+    expect report.contains("no dates are in force") and report.contains(reason)
+
+    // Startup is over, though no dates were taken.
+    change_to(list_of([visit, "7"]))
+    expect needs_for(15).is_empty() and times_logged("refused, so nothing changes") == 1
+  })
+}
