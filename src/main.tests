@@ -1719,3 +1719,59 @@ test "at startup, a file that isn't a list of up to 200 gives no dates, and says
     expect needs_for(15).is_empty() and times_logged("refused, so nothing changes") == 1
   })
 }
+
+// Each is JSON, and none is an entry.
+fn wrong_entries(right: Str) -> List<Text> {
+  [
+    right.replace(`"need": "`, `"need": "x`),
+    right.replace(`"need": "`, `"need": "\ud83d`),
+    right.replace("01-0", "02-3"),
+    right.replace(`"date"`, `"until"`),
+    right.replace(`"date"`, `"until": "2027-01-01", "date"`),
+    right.replace(`"date"`, `"until": null, "date"`),
+    right.replace(`"date"`, `"date": "2027-01-08", "date"`),
+    right.replace(`"date"`, `"room": 1e999, "date"`),
+    "[{right}]",
+    "[".repeat(500) + "]".repeat(500),
+    `{}`,
+    `"],"`,
+    "null",
+    "7",
+  ]
+}
+
+fn offered_at_startup(dates: Str, level: Int) -> (List<WindowsWithNeeds>, Text) {
+  var replies = List<WindowsWithNeeds>(), reports = List<Text>()
+  with_dates(dates, level, three_needs, () => {
+    for day in 0..3 {
+      go_to("2027-01-0{7 + day}T00:00:00Z")
+      log_level(level)
+      replies.push(needs_for(0))
+    }
+
+    reports = reports_since(scenarios.Checkpoint {})
+  })
+
+  expect reports.size == 1
+  (replies, reports[0])
+}
+
+test "at startup, wrong entries of any kind and number cost only themselves" (seed: u16) {
+  set_time_limit(120s)
+  var rng = random.new(seed)
+  (right, _) = random_dates(edit rng)
+  var entries: List<Text> =
+    right.trim_chars(ascii_set("[]")).replace("}, ", "}\n").lines().map(line => copy line)
+  (count, level) = (entries.size, 100 + rng.below(901))
+  wrong = wrong_entries(visit.replace("clinic", "lessons"))
+  var first = count
+  for _ in 0..=rng.below(3) {
+    at = rng.below(entries.size + 1)
+    entries.insert(at, wrong[rng.below(wrong.size)])
+    first = min(first, at)
+  }
+
+  (replies, report) = offered_at_startup("[{entries.join(", ")}]", level)
+  expect replies == offered_at_startup(right, level).0
+  expect report.contains(" {count} entr") and report.contains("entry {first + 1}:")
+}
