@@ -16,7 +16,7 @@ None.
 10. While a controller with a reset clock keeps logging, there's a plan, and the reserve and firm windows are kept.
 11. While the server runs, no change of the dates, good or bad, takes back a firm window or lets waking use the reserve.
 12. Between changes, dated hours have every promise that weekly ones have, and the relay wakes only for a quarter hour that's wanted or kept.
-13. A mistake in the dates file never turns the relay off.
+13. A mistake in the dates file never turns the relay off while the server runs. At startup, a wrong entry costs only itself.
 14. A window's byte of needs names every need that its quarter hours count as, and no other.
 15. A window that I get by `N?` has every promise that one from `W?` has, and my asking changes the plan no differently.
 16. After any drop in the battery, from the next quarter hour, a lower need's promise never costs a higher need its firm window.
@@ -58,7 +58,8 @@ None.
 - At a change, each later quarter hour that a plan has marked firm is kept, through any further changes, until the promises are called off. A plan is made only when a phone or the power switch asks. Sunshine windows aren't kept.
 - Kept quarter hours rank above every need. The relay wakes for one if that leaves the reserve and sleep through its planned days. Every need leaves them firm, and the highest still leaves no cushion.
 - A lower need counts the cost of the kept quarter hours when it saves for the highest need's protected days.
-- A file that's missing, unreadable or partly wrong is refused whole, and the dates in force stay. The operator is told of one mistake at a time, once, and again when the file is right. Entries are numbered from 1, and broken JSON is given by its line.
+- While the server runs, a file that's missing, unreadable or partly wrong is refused whole, and the dates in force stay. The operator is told of its first mistake, once, and again when the file is right. Entries are numbered from 1, and broken JSON is given by its line.
+- If entries were skipped at startup, an edit that leaves one wrong is refused. The operator is told so, even if it's the same mistake.
 - A name that two of the config's needs share is a mistake in an entry, and so is a null. `"off": false` is the same as leaving `off` out.
 - A restart forgets what was kept, and applies the file to all times.
 

@@ -65,9 +65,13 @@ Edit the file while the server runs, and write `[]` to clear it. A change is tak
 
     dates: 1 entry taken, and 73 quarter hours kept
 
-A file that's missing or has any mistake is refused whole, and the dates in force stay. The server says so once:
+While the server runs, a file that's missing or has any mistake is refused whole, and the dates in force stay. The server says so once:
 
     dates: refused, so nothing changes: entry 2: the config has no need with that name
+
+At startup there are no dates to fall back on, so the right entries are taken, and the wrong ones are skipped. Mend those before you make any other change, or it will be refused.
+
+    dates: 1 entry taken, and the rest skipped, beginning with entry 2: the config has no need with that name
 
 If a new reading shows that any later quarter hour that was marked firm is no longer sure to come, as after an emergency use of the battery, all of the old promises are off. From the next quarter hour nothing is kept, and the plan goes by rank. A later change keeps only what has been marked firm since. If any were kept, the server says so:
 
@@ -77,6 +81,7 @@ There are some limits:
 
 - A kept promise can leave a need short, even the highest, in hours that were never marked firm. So add a visit early, before its energy has been promised to others.
 - Promises that are off don't come back, even if the reading was wrong.
+- If the file is missing, unreadable, broken JSON, not a list or over 200 entries at startup, no dates are in force until it's put right, and the server says so.
 - A restart forgets what was kept, and applies the file to all times. So it can take back a firm window. Until the next reading, it can also miss what the relay used in hours that have since been removed, and so run into the reserve.
 
 The server works the dates out at each change, each midnight and when kept promises are called off, and requests wait for that. It takes a few milliseconds in the example village, and about two seconds with a need for every quarter hour of the week, the longest plan, and 200 entries that run for centuries.
@@ -134,7 +139,7 @@ These hold for any village, dates, reading and forecast.
 
 ### Of each look at the dates
 
-- **A file that's refused** leaves the dates as they were.
+- **A file that's found to have a mistake** leaves the dates as they were, except that at startup, the entries that were found right are taken.
 - **A change** applies from the next quarter hour, and keeps exactly the later ones that the server remembers as firm. It remembers the firm ones of every plan that it answers from. Laying the new dates out leaves the quarter hour under way as it was, and the earlier ones that a reading can be charged for.
 - **Far-off dates.** Only so many days are laid out at a time, but laying them out again on a later day changes nothing in the days that were planned or protected.
 
@@ -176,7 +181,7 @@ They assume these things, which the server can't check:
 - Each reading is true, and so is the date that the server gives it. What happens over time with a wrong clock in the controller is only tested.
 - The server's clock doesn't go back, and the config stays the same.
 - The server never loses its latest reading, or goes back to an older one. It can if it restarts with no log, or reads a copy of the log that's cut short.
-- The server doesn't restart after the dates file has changed. That includes a change that was refused, since a restart then has no dates at all.
+- The server doesn't restart after the dates file has changed. That includes a change that was refused, since a restart then takes its right entries, or no dates at all.
 
 ## What's only tested
 

@@ -28,7 +28,12 @@ pub Mistake is Shown {
   }
 }
 
-pub fn load(path: Path, needs: [Need]) -> List<Entry> {
+// The entries that are right, and the first mistake in the others. They're sorted, so files with
+// the same ones give equal lists.
+pub data Contents { entries: List<Entry>, mistake: Mistake? }
+
+// Fails if the file as a whole is wrong.
+pub fn load(path: Path, needs: [Need]) -> Contents {
   file = io.open(path)
   _ = file.size()  // This refuses a pipe, which could keep the server waiting.
 
@@ -40,19 +45,20 @@ pub fn load(path: Path, needs: [Need]) -> List<Entry> {
   parse(file.read_all(), needs)
 }
 
-// The entries are sorted, so files with the same ones give equal lists.
-pub fn parse(text: [u8], needs: [Need]) -> List<Entry> {
-  items = json.decode_strict<List<Written>>(text) catch e { fail json_mistake(e, text) }
+pub fn parse(text: [u8], needs: [Need]) -> Contents {
+  items = json.decode<List<json.RawJson>>(text) catch e { fail file_mistake(e, text) }
   if items.size > max_entries {
     fail Mistake { entry: none, reason: "there are more than {max_entries} entries" }
   }
 
-  var entries = List<Entry>()
+  var entries = List<Entry>(), mistake: Mistake? = none
   for at, item in items {
-    entries.push(item.checked(needs) catch e { fail Mistake { entry: at + 1, reason: e.message } })
+    entries.push(parse_entry(item, at + 1, needs)) catch e {
+      if mistake is none { mistake = e }
+    }
   }
 
-  entries.sorted_by(
+  entries.sort_by(
     entry => (
       entry.rank,
       entry.first_day,
@@ -61,21 +67,26 @@ pub fn parse(text: [u8], needs: [Need]) -> List<Entry> {
       entry.hours?.to.slots else 0,
     )
   )
+  Contents { entries, mistake }
 }
 
-// An error's path is like [0].date if it's in an entry. A syntax error has only an offset.
-fn json_mistake(error: json.Error, text: [u8]) -> Mistake {
-  (index, rest) = error.path.trim_prefix("[").cut(']')
-  field = (rest else "").trim_prefix(".")
-  reason: LogLine = if not field.is_empty() {
-    "{field}: {error.reason}"
-  } else if error.cause is :not_json and error.offset is some(offset) {
+fn file_mistake(error: json.Error, text: [u8]) -> Mistake {
+  reason: LogLine = if error.cause is :not_json and error.offset is some(offset) {
     "line {text.first_items(offset).count(byte => byte == '\n') + 1}: {error.reason}"
   } else {
     error.reason
   }
 
-  Mistake { entry: index.to_int().map(at => at + 1), reason }
+  Mistake { entry: none, reason }
+}
+
+fn parse_entry(item: json.RawJson, number: Int, needs: [Need]) -> Entry {
+  written = json.decode_strict<Written>(item.text()) catch e {
+    reason: LogLine = if e.path.is_empty() { e.reason } else { "{e.path}: {e.reason}" }
+    fail Mistake { entry: number, reason }
+  }
+
+  written.checked(needs) catch e { fail Mistake { entry: number, reason: e.message } }
 }
 
 table Problem   | message: LogLine {

@@ -6,12 +6,18 @@ const holiday = `{"need": "school", "date": "2027-01-20", "until": "2027-01-31",
 fn list_of(entries: [Str]) -> Text { "[{entries.join(", ")}]" }
 
 fn mistake_in(text: Str) -> Text {
-  _ = parse(text, needs) catch e { return "{e}" }
-  "no mistake"
+  contents = parse(text, needs) catch e { return "{e}" }
+  if contents.mistake is some(mistake) { "{mistake}" } else { "no mistake" }
+}
+
+fn entries_in(text: Str) -> List<Entry> {
+  contents = parse(text, needs)
+  expect contents.mistake is none
+  contents.entries
 }
 
 test "an entry gives extra hours on a date, or a need's days off" {
-  [extra, off] = parse(list_of([visit, holiday]), needs)[..] else panic("there are two")
+  [extra, off] = entries_in(list_of([visit, holiday]))[..] else panic("there are two")
   expect (extra.rank, extra.first_day, extra.last_day) == (0, 20_827, 20_827)
   expect extra.hours?.from.slots == 56 and extra.hours?.to.slots == 64
   expect off == Entry { rank: 1, first_day: 20_838, last_day: 20_849, hours: none }
@@ -20,8 +26,8 @@ test "an entry gives extra hours on a date, or a need's days off" {
 test "the same entries are equal, however they're written" {
   later = visit.replace("16:00", "17:00")
   wordy = visit.replace(`"from"`, `"until": "2027-01-09", "off": false, "from"`)
-  expect parse(list_of([visit, later, holiday]), needs)
-    == parse(list_of([holiday, later, wordy]), needs)
+  expect entries_in(list_of([visit, later, holiday]))
+    == entries_in(list_of([holiday, later, wordy]))
 }
 
 test "a mistake is reported with its entry" {
@@ -57,16 +63,18 @@ test "a file that isn't a whole list is refused" {
 
 test "a list may have from 0 to 200 entries" {
   count = each(0, 200)
-  expect parse(list_of(List.filled(count, visit)), needs).size == count
+  expect entries_in(list_of(List.filled(count, visit))).size == count
   expect mistake_in(list_of(List.filled(201, visit))) == "there are more than 200 entries"
 }
 
 test "any date will do, however long ago or far off" {
   text = holiday.replace("2027-01-20", "0001-01-01").replace("2027-01-31", "9999-12-31")
-  expect parse(list_of([text]), needs).size == 1
+  expect entries_in(list_of([text])).size == 1
 }
 
 test "broken JSON is reported with its line" {
   expect mistake_in("[\n{visit},\n{holiday.replace(",", "")}\n]")
     .starts_with("line 3: must be JSON")
 }
+
+test "a byte-order mark is skipped" { expect entries_in("\u{feff}{list_of([visit])}").size == 1 }

@@ -10,13 +10,16 @@ import ./timetable { Entry }
 // looks can be twice this far apart.
 pub const look_interval = 2s
 
+// What the operator was last told is wrong with the file. Entries are skipped only at startup.
+type Problem = skipped(LogLine) | refused(LogLine)
+
 pub type Diary {
   path: Path,
   looked: (MonotonicTime, Int)? = none,  // when, and in which slot
   in_force: Dates = Dates {},
   promised: Set<Int> = Set(),  // the slots to come that were marked firm, and not called off
   planned_in: Int? = none,     // the first slot of the last plan
-  problem: LogLine? = none,
+  problem: Problem? = none,
 }
 
 pub fn Diary.new(take path: Path) -> Diary { Diary { path } }
@@ -36,8 +39,16 @@ pub fn Diary.look(edit self, village: Village, slot: Slot) -> Village? {
     identical(@in_force, old @in_force) and identical(@promised, old @promised)
   }
 
-  // A file that's refused changes nothing.
+  // A file that's wrong as a whole changes nothing. Nor does one with a wrong entry, except at
+  // startup, when the right ones are taken.
   claim if not dates.load returned _ { identical(@in_force, old @in_force) }
+  claim every dates.load(_, _) returned contents {
+    if old @looked is none {
+      @in_force.entries == contents.entries
+    } else if contents.mistake is not none {
+      identical(@in_force, old @in_force)
+    }
+  }
 
   // A change applies from the next slot, and keeps all that was promised from then on.
   claim if old @looked is not none and not identical(@in_force, old @in_force) {
@@ -52,8 +63,7 @@ pub fn Diary.look(edit self, village: Village, slot: Slot) -> Village? {
 
   (_, looked_in) = replace(edit @looked, (Clock.monotonic(), slot)) else {
     // At startup, the dates apply to all times.
-    @in_force = Dates { entries: try @load(village) }
-    @report()
+    @in_force = Dates { entries: try @load_at_startup(village) }
     return village.with_dates(@in_force, slot)
   }
 
@@ -61,29 +71,58 @@ pub fn Diary.look(edit self, village: Village, slot: Slot) -> Village? {
   is_new_day = calendar.day_of(slot) != calendar.day_of(looked_in)
   todays = if is_new_day { village.with_dates(@in_force, slot) } else { none }
 
-  was_refused = @problem is not none
+  was_wrong = @problem is not none
   entries = @load(village) else return todays
   if entries == @in_force.entries {
-    if was_refused { Log.line("dates: back to normal, with the same entries") }
+    if was_wrong { Log.line("dates: back to normal, with the same entries") }
     return todays
   }
 
   @change(entries, slot)
-  @report()
+  report(@in_force.entries.size, @in_force.kept.size)
   (todays else village).with_dates(@in_force, slot)
 }
 
-// Returns none if the file is refused. The operator is told unless it's for the same reason again.
+// There are no dates to fall back on yet, so a wrong entry costs only itself.
+fn Diary.load_at_startup(edit self, village: Village) -> List<Entry>? {
+  contents = dates.load(@path, village.timetable.needs) catch e {
+    Log.line("dates: refused, so no dates are in force: {e}")
+    @problem = :refused("{e}")
+    return none
+  }
+
+  if contents.mistake is some(mistake) {
+    taken = count_of(contents.entries.size, "entry", "entries")
+    Log.line("dates: {taken} taken, and the rest skipped, beginning with {mistake}")
+    @problem = :skipped("{mistake}")
+  } else {
+    report(contents.entries.size, kept: 0)
+  }
+
+  contents.entries
+}
+
+// Returns none if the file has any mistake.
 fn Diary.load(edit self, village: Village) -> List<Entry>? {
-  entries = dates.load(@path, village.timetable.needs) catch e {
-    problem: LogLine = "{e}"
-    if problem != @problem { Log.line("dates: refused, so nothing changes: {problem}") }
-    @problem = problem
+  contents = dates.load(@path, village.timetable.needs) catch e {
+    @refuse("{e}")
+    return none
+  }
+
+  if contents.mistake is some(mistake) {
+    is_as_at_startup = @problem == :skipped("{mistake}") and contents.entries == @in_force.entries
+    if not is_as_at_startup { @refuse("{mistake}") }
     return none
   }
 
   @problem = none
-  entries
+  contents.entries
+}
+
+// The operator is told unless it's for the same reason again.
+fn Diary.refuse(edit self, reason: LogLine) {
+  if @problem != :refused(reason) { Log.line("dates: refused, so nothing changes: {reason}") }
+  @problem = :refused(reason)
 }
 
 fn Diary.change(edit self, take entries: List<Entry>, slot: Slot) {
@@ -91,10 +130,13 @@ fn Diary.change(edit self, take entries: List<Entry>, slot: Slot) {
   @in_force = Dates { entries, kept: @promised, since: slot + 1 }
 }
 
-fn Diary.report(self) {
-  taken = @in_force.entries.size.with_noun("entry", "entries")
-  kept = @in_force.kept.size.with_noun("quarter hour", "quarter hours")
-  Log.line("dates: {system.unquoted_line(taken)} taken, and {system.unquoted_line(kept)} kept")
+fn report(entries: Size, kept: Size) {
+  taken = count_of(entries, "entry", "entries")
+  Log.line("dates: {taken} taken, and {count_of(kept, "quarter hour", "quarter hours")} kept")
+}
+
+fn count_of(count: Size, one: Str, many: Str) -> LogLine {
+  system.unquoted_line(count.with_noun(one, many))
 }
 
 // Every plan has to come through here before anyone is told of it.
