@@ -1775,3 +1775,39 @@ test "at startup, wrong entries of any kind and number cost only themselves" (se
   expect replies == offered_at_startup(right, level).0
   expect report.contains(" {count} entr") and report.contains("entry {first + 1}:")
 }
+
+// ## A log that has stopped, in the village with the weekly clinic
+
+const old_warning = "more than two hours old"
+
+test "the operator is told once that the reading is old, and again when that's over" {
+  is_damaged = each(false, true)
+  with_server(weekly_clinic, "00:00:00.001Z", () => {
+    if is_damaged { append_to_log("junk\n") }
+    append_level(10_000)
+    expect needs_for(15) == for_anything
+    for clock in ["01:59:00", "02:00:00"] {
+      on_thursday(clock)
+      move_clock(-1ms)
+      if is_damaged { append_to_log("{Clock.now()} 9000 -1\n") }
+      expect is_told_on() and times_logged(old_warning) == 0
+    }
+
+    for _ in 0..3 {
+      on_thursday("02:01:00")
+      expect needs_for(15) == [(0, 989, 'F', 2), (59_340, 15, 'S', 2)]
+      expect times_logged(old_warning) == 1
+    }
+
+    log_level(9000)
+    wait(5s)
+    expect is_told_on() and times_logged("readings: back to normal") == 1
+  })
+}
+
+test "the report of a missing log reads plainly" {
+  with_server(() => {
+    expect ask(15) == ["no plan"]
+    expect times_logged(`readings: "readings.log": no such file or folder; there's no recent`) == 1
+  })
+}
