@@ -1811,3 +1811,43 @@ test "the report of a missing log reads plainly" {
     expect times_logged(`readings: "readings.log": no such file or folder; there's no recent`) == 1
   })
 }
+
+type Event = line | slow_line | reset_line | junk | half_a_line | emptied | removed | nothing
+type Minutes = Int where 1 <= it <= 150
+
+test "whatever stops the readings, the latest report says if the one in use is old" (
+  events: [(Event, Minutes); 8],
+) {
+  set_time_limit(120s)
+  with_server(always, () => {
+    append_level(1000)
+    var read_at = Clock.now()
+    expect is_told_on()
+    for (event, minutes) in events {
+      is_whole = (read_file("readings.log") else "\n").last_bytes(1) != "0"
+      match event {
+        :line => append_level(1000)
+        :slow_line => append_level(0, skew: -3h)  // It's used, since it shows a drain.
+        :reset_line => append_level(1000, skew: -24h * 366)
+        :junk => append_to_log("junk\n")
+        :half_a_line => append_to_log("20")
+        :emptied => write_file("readings.log", "")
+        :removed => if read_file("readings.log") is not none { remove_file("readings.log") }
+        :nothing => {}
+      }
+
+      if is_whole and event is :line | :reset_line { read_at = Clock.now() }
+      if is_whole and event is :slow_line { read_at = Clock.now() - 3h }
+      next = Clock.now() + 1m * minutes + 7s
+      wait(5s)
+      _ = ask(0)
+      wait(5s)
+      move_clock(next - Clock.now())
+      _ = ask(0)
+      reports = scenarios.Checkpoint {}.log_lines().filter(line => line.contains("readings:"))
+      report = reports.last() else ""
+      expect report.contains(old_warning) == (Clock.now() - read_at > 2h)
+      expect not report.contains(`\x`)
+    }
+  })
+}
