@@ -46,7 +46,7 @@ None.
 - A reset clock's line is new each time that it's added to the file, even if it's just like the one before.
 - Any other line that's dated before the quarter hour in which it was written keeps its date, though it may come from a slow clock. The reading in use stays, unless it has expired, or the line leaves at least as much for at least as long, or shows a level that's lower than the relay's costs could explain. A restart forgets that reading, so a slow clock can then cut a firm window short.
 - If the file itself is dated in the future, the latest reading is the last that isn't. The lines after it can lower the level, but not raise it. The 365 days then count back from now, and a reset clock's earlier lines are treated as a slow clock's.
-- Whenever the problems with the log change, the server prints all that it then has, including that there's no plan.
+- Whenever the problems with the log change, the server prints all that it then has, including that the reading in use is more than two hours old, and that there's no plan. A reading's age goes by when it counts as taken, so a slow clock can make it old.
 - Only the last MiB of the log is read, which holds three days at one line every ten seconds. An hour with no recent readings is forecast to have no sun.
 - The time zone is a fixed offset, with no daylight saving.
 

@@ -94,6 +94,10 @@ The charge controller appends a line to a file, at least once a quarter hour for
 
 That's the time, the battery's level, and what the panel would add in a quarter hour at its present rate. The forecast for each hour of the day is its average over the last three days.
 
+If the reading in use is more than two hours old, for any reason, the server says so at the next request, once, and again when that's over:
+
+    readings: the one in use is more than two hours old
+
 The file's own time is used to check the controller's clock, so keep the log on a disk whose times come from the server's clock. If you copy it, keep its time, as `cp -p` does.
 
 If the controller's clock is reset, the relay keeps working, and the server warns about the clock. A last line that's dated more than 365 days before the file was written counts as taken when the file was written. That has limits:

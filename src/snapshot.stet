@@ -1,5 +1,6 @@
 // Keeps the plan up to date. It's remade when a phone asks, so an idle server only watches the
 // dates, but not for every request, so a busy one does little.
+import system
 import ./calendar
 import ./diary { Diary }
 import ./planner { Plan, Village }
@@ -92,6 +93,10 @@ pub fn Snapshot.refreshed(self, log: Path, now: Moment) -> Snapshot {
   }
 
   if tracked.clocks_disagree() { problems.push("the controller's clock seems to be wrong") }
+  if tracked.outlook is some(seen) and now - seen.latest.at > 2h {
+    problems.push("the one in use is more than two hours old")
+  }
+
   var followed = copy @diary
   if edit followed is some(known)
       and @tracker.outlook?.latest is some(earlier)
@@ -107,7 +112,8 @@ pub fn Snapshot.refreshed(self, log: Path, now: Moment) -> Snapshot {
 
   // Logging only the changes keeps callers from filling the disk.
   if problems != @problems {
-    Log.line("readings: {if problems.is_empty() { "back to normal" } else { problems.join("; ") }}")
+    report = if problems.is_empty() { "back to normal" } else { problems.join("; ") }
+    Log.line("readings: {system.unquoted_line(report)}")
   }
 
   Snapshot {
