@@ -1851,3 +1851,22 @@ test "whatever stops the readings, the latest report says if the one in use is o
     }
   })
 }
+
+// ## Good lines of the log that are easy to miss, in the village with the weekly clinic
+
+test "only what follows a line's last NUL is read, and the damage is reported" {
+  (nuls, line) = ("\0".repeat(40), "2027-01-07T00:00:30Z 1000 0")
+  (added, expected): (Text, WindowsWithNeeds) = each(
+    ("{nuls}{line}\n", []),
+    ("{line[..14]}{nuls}{line}\n", []),
+    ("{line}{nuls}\n", [(0, 1109, 'F', 2), (66_540, 15, 'S', 2)]),
+  )
+  with_server(weekly_clinic, "00:00:00.001Z", () => {
+    append_level(10_000)
+    expect needs_for(15) == for_anything
+    on_thursday("00:00:30")
+    append_to_log(added)
+    on_thursday("00:01:00")
+    expect needs_for(15) == expected and times_logged("damaged") == 1
+  })
+}
