@@ -89,3 +89,23 @@ test "only the end of a long log is read" with Fs, Disk, FileInfo, FileControl =
   expect history.bad_lines == 0 and history.readings.size == tail_size / line.size
   expect history.readings.last()?.level == 400 and history.end == 40_001 * line.size
 }
+
+test "whatever a power cut leaves before its NULs, the next line is read" (
+  before: List<u8>,
+  nuls: u8,
+) {
+  log = concat([before, List.filled(Int(nuls) + 1, u8(0)), "2027-01-07T06:00:00Z 400 0\n"])
+  history = parse(log, 1000)
+  expect history.readings.last()?.level == 400 and history.end == log.size
+  expect history.bad_lines > 0
+}
+
+test "that's so even if the end of the log begins among the NULs, or in the line before them"
+    with Fs, Disk, FileInfo, FileControl = FakeDisk.new() {
+  line = "2027-01-07T06:00:00Z 400 0\n"
+  nuls = tail_size - line.size + each(-5, 0, 5)
+  io.save("log", "{line}2027-01-07T06:1{"\0".repeat(nuls)}{line}")
+  history = load("log", 1000).history
+  expect history.readings.size == 1 and history.bad_lines == 1
+  expect history.end == 2 * line.size + 15 + nuls
+}
