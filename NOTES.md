@@ -40,7 +40,7 @@ None.
 - The server saves nothing across a restart. If it restarts while the log is missing or empty, the relay is off until the next line, even in a firm window.
 - A new reading counts within five seconds. The config is read only at startup.
 - An old reading is charged for all that the relay may have used since, with no credit for sun. It's good until the end of the days that were planned from it, even if the log disappears while the server runs. After that there's no plan, so nothing later is marked firm.
-- A line of the log is skipped if it's damaged, unfinished or over the capacity.
+- A line of the log is skipped if it's damaged, unfinished or over the capacity. If it has NUL bytes, only what follows the last is read, and it's reported as damaged even if that's a good reading.
 - The latest reading is the last in the file. If it's dated after the file was written, or more than 365 days before, it counts as taken when that was, give or take two seconds. It's dated when the server first sees it, so junk that's added later makes it newer only after a restart. The server warns of a date that's more than a quarter hour from the file's time.
 - A reset clock's last line counts even if junk follows it.
 - A reset clock's line is new each time that it's added to the file, even if it's just like the one before.

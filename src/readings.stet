@@ -40,15 +40,16 @@ pub fn load(path: Path, capacity: Energy) -> Tail {
   var tail = List.filled(size - start, u8(0))
   tail.truncate(file.read_at(start, edit tail))
 
-  // The tail probably begins partway through a line.
-  lines = if start > 0 { tail.cut('\n').1 else [] } else { tail[..] }
-  var history = parse(lines, capacity)
-  history.end += start + tail.size - lines.size
+  // The tail probably begins partway through a line. The next begins after a newline or a NUL.
+  skipped = if start > 0 { tail.find_where(byte => byte is '\n' | 0) else tail.size } else { 0 }
+  var history = parse(tail[skipped..], capacity)
+  history.end += start + skipped
   Tail { history, modified }
 }
 
-// A power cut can leave a damaged line anywhere, so those are counted and skipped. A last line with
-// no newline is ignored, since the controller may still be writing it.
+// A power cut can leave a damaged line anywhere, so those are counted and skipped. It can also
+// leave NULs with no newline, and the next line then follows the last of them. A last line with no
+// newline is ignored, since the controller may still be writing it.
 pub fn parse(log: [u8], capacity: Energy) -> History {
   claim every reading in result.readings { reading.level <= capacity }
 
@@ -56,9 +57,11 @@ pub fn parse(log: [u8], capacity: Energy) -> History {
   end = log.find_last('\n') else return history
   for line in log[..end].split('\n') {
     offset += line.size + 1
-    if parse_line(line) is some(reading) and reading.level <= capacity {
+    after_nuls = line.cut_last(0).1
+    if parse_line(after_nuls else line) is some(reading) and reading.level <= capacity {
       history.readings.push(reading)
       history.end = offset
+      if after_nuls is not none { history.bad_lines += 1 }
     } else if not line.trim().is_empty() {
       history.bad_lines += 1
     }

@@ -38,7 +38,10 @@ test "a line that's still being written is ignored" {
 
 test "any bytes can be parsed" (log: List<u8>) {
   history = parse(log, 1000)
-  expect history.readings.size + history.bad_lines <= log.count(byte => byte == '\n')
+  (lines, with_nuls) =
+    (log.count(byte => byte == '\n'), log.split('\n').filter(line => line.has(0)))
+  expect history.readings.size <= lines and history.bad_lines <= lines
+  expect history.readings.size + history.bad_lines <= lines + with_nuls.size
 }
 
 test "the latest reading is the last in the log that isn't from the future" {
