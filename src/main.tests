@@ -1870,3 +1870,16 @@ test "only what follows a line's last NUL is read, and the damage is reported" {
     expect needs_for(15) == expected and times_logged("damaged") == 1
   })
 }
+
+const stuck_line = "1970-01-01T00:00:00Z 10000 0\n"
+
+test "a stuck clock's line is new after the log is rotated" {
+  with_server(weekly_clinic, "00:00:00.001Z", () => {
+    write_file("readings.log", stuck_line.repeat(3))
+    expect needs_for(15) == for_anything
+    go_to("2027-01-08T00:00:00Z")
+    write_file("readings.log", stuck_line)
+    go_to("2027-01-08T00:01:00Z")
+    expect needs_for(15) == [(0, 1124, 'F', 2), (67_440, 15, 'S', 2)]
+  })
+}
