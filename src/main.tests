@@ -1883,3 +1883,36 @@ test "a stuck clock's line is new after the log is rotated" {
     expect needs_for(15) == [(0, 1124, 'F', 2), (67_440, 15, 'S', 2)]
   })
 }
+
+type Edit = add_line | add_junk | touch | empty | rotate | rotate_and_add_junk
+
+// The battery is always full, so its firm window ends 89 quarter hours after the reading's began.
+test "a stuck clock's reading dates from when its line was last written" (edits: [Edit; 8]) {
+  set_time_limit(120s)
+  line = "1970-01-01T00:00:00Z 1000 0\n"
+  with_server(always, () => {
+    var log: Text = line, read_at = Clock.now()
+    write_file("readings.log", log)
+    expect is_told_on()
+    for change in edits {
+      move_clock(15m)
+      before = log
+      log = match change {
+        :add_line => log + line
+        :add_junk => log + "junk\n"
+        :touch => log
+        :empty => ""
+        :rotate => line
+        :rotate_and_add_junk => line + "junk\n".repeat(20)
+      }
+
+      // A rotation that leaves just what adding junk would have can't be told from that.
+      is_rotated = change is :rotate | :rotate_and_add_junk
+        and not (before.starts_with(line) and log.starts_with(before))
+      if change is :add_line or is_rotated { read_at = Clock.now() }
+      write_file("readings.log", log)
+      [(_, end)] = firm_stretches(0)[..] else panic("there's one firm window")
+      expect (end + 1m).round_down(15m) == read_at.round_down(15m) + 15m * 89
+    }
+  })
+}
