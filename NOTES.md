@@ -43,7 +43,7 @@ None.
 - A line of the log is skipped if it's damaged, unfinished or over the capacity. If it has NUL bytes, only what follows the last is read, and it's reported as damaged even if that's a good reading.
 - The latest reading is the last in the file. If it's dated after the file was written, or more than 365 days before, it counts as taken when that was, give or take two seconds. It's dated when the server first sees it, so junk that's added later makes it newer only after a restart. The server warns of a date that's more than a quarter hour from the file's time.
 - A reset clock's last line counts even if junk follows it.
-- A reset clock's line is new each time that it's added to the file, even if it's just like the one before.
+- A reset clock's line is new each time that it's added to the file, even if it's just like the one before. It's also new if the log has become shorter since the last request, or the line has moved in it.
 - Any other line that's dated before the quarter hour in which it was written keeps its date, though it may come from a slow clock. The reading in use stays, unless it has expired, or the line leaves at least as much for at least as long, or shows a level that's lower than the relay's costs could explain. A restart forgets that reading, so a slow clock can then cut a firm window short.
 - If the file itself is dated in the future, the latest reading is the last that isn't. The lines after it can lower the level, but not raise it. The 365 days then count back from now, and a reset clock's earlier lines are treated as a slow clock's.
 - Whenever the problems with the log change, the server prints all that it then has, including that the reading in use is more than two hours old, and that there's no plan. A reading's age goes by when it counts as taken, so a slow clock can make it old.

@@ -104,6 +104,7 @@ If the controller's clock is reset, the relay keeps working, and the server warn
 
 - A log that's over a year old, and is copied without its time, looks fresh. So does one from a reset clock.
 - The last good line counts even if junk follows it, and the file's time is then the junk's. So if the controller has written only junk for hours and the server restarts, an old level looks fresh, and the relay could run into the reserve.
+- If the log becomes shorter, it's taken to have been rotated, and its last line is new. So trimming a log by hand makes an old level look fresh.
 - The earlier lines from a reset clock add nothing to the forecast, so fewer sunshine windows are offered until the clock is set.
 
 ## The protocol

@@ -22,8 +22,8 @@ pub data History {
   end: Int = 0,  // how many bytes into the log the last reading ends
 }
 
-// The end of the log, and when the file was last written.
-pub data Tail { history: History, modified: Moment }
+// The end of the log, how long the file is, and when it was last written.
+pub data Tail { history: History, size: Int, modified: Moment }
 
 // What the plan needs from the log.
 pub data Outlook { latest: Reading, sun_by_hour: [Energy; 24] }
@@ -44,7 +44,7 @@ pub fn load(path: Path, capacity: Energy) -> Tail {
   skipped = if start > 0 { tail.find_where(byte => byte is '\n' | 0) else tail.size } else { 0 }
   var history = parse(tail[skipped..], capacity)
   history.end += start + skipped
-  Tail { history, modified }
+  Tail { history, size, modified }
 }
 
 // A power cut can leave a damaged line anywhere, so those are counted and skipped. It can also

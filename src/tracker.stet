@@ -15,7 +15,8 @@ data Sighting { line: Reading, written: Moment, is_reset: Bool }
 
 pub type Tracker {
   last: Sighting? = none,
-  end: Int = 0,  // where that line ended in the file, at the previous look
+  end: Int = 0,   // where that line ended in the file at the previous look, or 0 if it had gone
+  size: Int = 0,  // how long the file was then
   pub readonly outlook: Outlook? = none,
 }
 
@@ -30,6 +31,7 @@ pub fn Tracker.after(self, village: Village, tail: Tail, now: Moment) -> Tracker
 
   claim result.fits(village)
   claim if tail.history.readings.is_empty() { result.outlook == @outlook }
+  claim result.end == tail.history.end and result.size == tail.size
 
   // A reset clock's new line counts at once, as taken when the file was written.
   claim if @new_line(tail) is some(line)
@@ -77,11 +79,13 @@ pub fn Tracker.after(self, village: Village, tail: Tail, now: Moment) -> Tracker
       }
   }
 
-  line = tail.history.readings.last() else return self
-  end = tail.history.end
+  (end, size) = (tail.history.end, tail.size)
+  line = tail.history.readings.last() else return Tracker { ..self, end, size }
 
-  // A reset clock may have stopped, and then only its place tells a new line from the one before.
-  last = if @last is some(known) and known.line == line and not (known.is_reset and end > @end) {
+  // A reset clock may have stopped, and then its new line is just like the one before. But it's in
+  // another place, or the log has been rotated. Junk only makes a log longer.
+  is_rewritten = end != @end or size < @size
+  last = if @last is some(known) and known.line == line and not (known.is_reset and is_rewritten) {
     known
   } else {
     sight(line, tail, now)
@@ -90,7 +94,7 @@ pub fn Tracker.after(self, village: Village, tail: Tail, now: Moment) -> Tracker
   var history: History = tail.history
   history.readings[history.readings.size - 1].at = last.taken()
   var outlook = history.outlook(now, village.offset)
-    else return Tracker { last, end, outlook: @outlook }
+    else return Tracker { last, end, size, outlook: @outlook }
 
   // Until a reset clock's last line counts, the latest would be an earlier one from that clock.
   arrived_in = calendar.slot_at(min(last.written, now), village.offset)
@@ -106,7 +110,7 @@ pub fn Tracker.after(self, village: Village, tail: Tail, now: Moment) -> Tracker
     outlook.latest = village.better_reading(held.latest, outlook.latest, arrived_in)
   }
 
-  Tracker { last, end, outlook }
+  Tracker { last, end, size, outlook }
 }
 
 // A file that's dated in the future tells us nothing of how old its last line is.
@@ -146,9 +150,9 @@ spec fn is_dated_fairly(reading: Reading, line: Reading, modified: Moment, now: 
 }
 
 // The log's last reading, unless it was also the last at the previous look. A reset clock's is new
-// if it has been added again.
+// if it has been added again, or the log has become shorter.
 spec fn Tracker.new_line(self, tail: Tail) -> Reading? {
   line = tail.history.readings.last()
-  is_added_again = @last?.is_reset == true and tail.history.end > @end
+  is_added_again = @last?.is_reset == true and (tail.history.end != @end or tail.size < @size)
   if line == @last?.line and not is_added_again { none } else { line }
 }
