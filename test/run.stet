@@ -72,8 +72,11 @@ fn old_log() -> Text {
 }
 
 // Picks a time zone in which it's about noon, so that midnight can't pass during the test.
-fn at_noon(village: Str) -> Text {
-  offset = 720 - Clock.now().seconds() % 86_400 / 900 * 15
+fn noon_offset() -> Int { 720 - Clock.now().seconds() % 86_400 / 900 * 15 }
+
+fn at_noon(village: Str) -> Text { in_zone(village, noon_offset()) }
+
+fn in_zone(village: Str, offset: Int) -> Text {
   village.replace(`"days_ahead"`, `"utc_offset_minutes": ` + "{offset}" + `, "days_ahead"`)
 }
 
@@ -102,6 +105,7 @@ fn main() {
   try_server(config_with_most_ranks(), log, needs: 255)
   try_dates()
   try_the_phone()
+  try_a_week_away()
 }
 
 // Starts the server on village.json and this log, and connects to it.
@@ -264,4 +268,34 @@ fn try_the_phone() {
   _ = tasks.sleep(5100ms)
   expect_phone(["village.json"], "no particular need", "radio or games")
   if exec.stop(server, :term, 10s) is not :exited(0) { panic("the server didn't stop cleanly") }
+}
+
+// The clinic is at 18:00 on today's day of the week, and the phone is in the village's time zone.
+fn try_a_week_away() {
+  offset = noon_offset()
+  noon = Clock.now() + 1m * offset
+  day = ["Thu", "Fri", "Sat", "Sun", "Mon", "Tue", "Wed"][noon.seconds() / 86_400 % 7]
+  dates = [noon, noon + 24h * 7].map(moment => copy time.format(moment)[..10])
+  lines = dates.map(date => "{day} {date} 18:00 for 120 minutes, firm: clinic")
+  times = `{"days": ["` + day.lower_ascii() + `"], "from": "18:00", "to": "20:00"}`
+  village =
+    "{config.cut_text(`"needs"`).0}" + `"needs": [{"name": "clinic", "times": [` + times + `]}]}`
+  io.save("village.json", in_zone(village, offset))
+  io.save("readings.log", "{time.format(Clock.now())} 1000000000000 0\n")
+
+  // TZ counts west from Greenwich.
+  zone = "TZ=VIL{if offset > 0 { "-" } else { "+" }}{clock(offset.abs() / 15)}"
+  port = Env.get("PORT") else panic("PORT isn't set")
+  command: List<Text> = [zone, "python3", "ask.py", "127.0.0.1", "{port}", "15", "village.json"]
+  for is_off in [false, true] {
+    off = `[{"need": "clinic", "off": true, "date": "` + dates[0] + `"}]`
+    io.save("dates.json", if is_off { off } else { "[]" })
+    (server, _) = start_server("readings.log", :inherit, ["--dates", "dates.json"])
+    shown = exec.output(exec.any_program("env", command), timeout: 20s)
+    if shown.trim() != lines[if is_off { 1 } else { 0 }..].join("\n") {
+      panic("the phone showed: {shown}")
+    }
+
+    if exec.stop(server, :term, 10s) is not :exited(0) { panic("the server didn't stop cleanly") }
+  }
 }
