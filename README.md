@@ -16,10 +16,10 @@ Then, in another terminal, ask for half an hour:
 
 The answer depends on the time of day. It looks like this:
 
-    Thu 13:23 for 66 minutes, firm: school lessons
-    Thu 14:30 for 30 minutes, if the sun shines: school lessons
-    Thu 17:00 for 60 minutes, firm: clinic calls
-    Fri 09:00 for 120 minutes, firm: clinic calls
+    Thu 2027-01-07 13:23 for 66 minutes, firm: school lessons
+    Thu 2027-01-07 14:30 for 30 minutes, if the sun shines: school lessons
+    Thu 2027-01-07 17:00 for 60 minutes, firm: clinic calls
+    Fri 2027-01-08 09:00 for 120 minutes, firm: clinic calls
 
 Without the config, the phone gives each need's place in the list, as in `need 2`.
 

@@ -49,4 +49,4 @@ if len(reply) == 4:
 for seconds, minutes, mark, needs in struct.iter_unpack(">IHcB", reply[4:]):
     start = now + timedelta(seconds=seconds)
     certainty = "firm" if mark == b"F" else "if the sun shines"
-    print(f"{start:%a %H:%M} for {minutes} minutes, {certainty}: {describe(needs, names)}")
+    print(f"{start:%a %Y-%m-%d %H:%M} for {minutes} minutes, {certainty}: {describe(needs, names)}")
