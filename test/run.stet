@@ -217,9 +217,16 @@ fn try_dates() {
   ask_for_a_week(socket, 2, 'F')
   expect_needs(socket, 4, 255)
   expect_report("200 entries taken")
+
+  // The battery drops while the whole plan is kept, so the dates are all laid out again.
+  io.save("readings.log", "{time.format(Clock.now())} 0 0\n")
+  _ = tasks.sleep(5100ms)
+  if ask(socket, 5, 7 * 24 * 60).size != 4 { panic("an empty battery was offered") }
+  expect_report("promises are off")
   if exec.stop(server, :term, 10s) is not :exited(0) { panic("the server didn't stop cleanly") }
 
   // A restart forgets what was kept.
+  io.save("readings.log", "{time.format(Clock.now())} 1000000000000 0\n")
   (restarted, new_socket) = start_server("readings.log", :inherit, options)
   if ask(new_socket, 3, 7 * 24 * 60).size != 4 { panic("the dates weren't applied") }
   if exec.stop(restarted, :term, 10s) is not :exited(0) { panic("the server didn't stop cleanly") }
