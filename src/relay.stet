@@ -182,14 +182,10 @@ pub proof fn changes_leave_promises_sure(
     if after.need_at(each) == timetable.kept_rank {
       before.wakes_at(each, before.worst_from(level, slot, each))
     }
-  } by {
-    prove dates.kept.has(each)
-    least_goes_on(before, reading, slot, each)
   }
 
   planner.kept_stay_sure(before, after, level, slot, kept)
   same_least(after, before, reading, slot)
-  least_goes_on(before, reading, slot, kept)
   least_goes_on(after, reading, slot, kept)
 }
 
