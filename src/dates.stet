@@ -46,13 +46,16 @@ pub fn load(path: Path, needs: [Need]) -> Contents {
 }
 
 pub fn parse(text: [u8], needs: [Need]) -> Contents {
-  items = json.decode<List<json.RawJson>>(text) catch e { fail file_mistake(e, text) }
-  if items.size > max_entries {
+  // A repeated name or deep nesting is a mistake in just its own entry.
+  options = json.Options { allow_duplicates: true, keep_deeper_raw: true }
+  doc = json.parse_with(text, options) catch e { fail syntax_mistake(e, text) }
+  items = doc.root().items() catch _ { fail Mistake { entry: none, reason: "must be a list" } }
+  if items.count() > max_entries {
     fail Mistake { entry: none, reason: "there are more than {max_entries} entries" }
   }
 
   var entries = List<Entry>(), mistake: Mistake? = none
-  for at, item in items {
+  for at, item in items.list() {
     entries.push(parse_entry(item, at + 1, needs)) catch e {
       if mistake is none { mistake = e }
     }
@@ -70,7 +73,7 @@ pub fn parse(text: [u8], needs: [Need]) -> Contents {
   Contents { entries, mistake }
 }
 
-fn file_mistake(error: json.Error, text: [u8]) -> Mistake {
+fn syntax_mistake(error: json.Error, text: [u8]) -> Mistake {
   reason: LogLine = if error.cause is :not_json and error.offset is some(offset) {
     "line {text.first_items(offset).count(byte => byte == '\n') + 1}: {error.reason}"
   } else {
@@ -80,9 +83,11 @@ fn file_mistake(error: json.Error, text: [u8]) -> Mistake {
   Mistake { entry: none, reason }
 }
 
-fn parse_entry(item: json.RawJson, number: Int, needs: [Need]) -> Entry {
-  written = json.decode_strict<Written>(item.text()) catch e {
-    reason: LogLine = if e.path.is_empty() { e.reason } else { "{e.path}: {e.reason}" }
+fn parse_entry(item: json.Node, number: Int, needs: [Need]) -> Entry {
+  written = item.decode_strict<Written>() catch e {
+    // The path is like [0].date, or just [0].
+    field = (e.path.cut(']').1 else "").trim_prefix(".")
+    reason: LogLine = if field.is_empty() { e.reason } else { "{field}: {e.reason}" }
     fail Mistake { entry: number, reason }
   }
 

@@ -77,4 +77,9 @@ test "broken JSON is reported with its line" {
     .starts_with("line 3: must be JSON")
 }
 
+test "an unknown field is given by its entry and its name" {
+  expect mistake_in("[\n{holiday},\n{visit.replace(`"from"`, `"room": 3, "from"`)}\n]")
+    == `entry 2: "room": isn't allowed here`
+}
+
 test "a byte-order mark is skipped" { expect entries_in("\u{feff}{list_of([visit])}").size == 1 }
