@@ -1,7 +1,7 @@
 # Notes
 
 ## Open questions
-None.
+- How small a drop does rule 16 cover? A fall of no more than one quarter hour's energy from one reading to the next can't be told from the relay's own use, and rule 17 forbids calling promises off for that. So after such a fall they stand while the worst case still wakes the relay for each, though a higher need's last firm quarter hour may then be marked as dependent on sunshine.
 
 ## Rules that must always hold
 1. Waking the relay never takes the planned battery level below the emergency reserve, counted in whole units.
@@ -65,7 +65,7 @@ None.
 
 ### When promises are called off
 - A promised quarter hour is still sure to come if a new reading will be good for it, and the worst case from that reading would wake the relay for it.
-- If the reading leaves over one quarter hour's energy less than the one before, the battery has dropped, and the quarter hour also needs its energy in hand, as a firm one does. A smaller fall can't be told from the relay's own use, so the promises may stand though the last of them is now marked as dependent on sunshine.
+- If the reading leaves over one quarter hour's energy less than the one before, the battery has dropped, and the quarter hour also needs its energy in hand, as a firm one does.
 - The log is read only when a phone or the power switch asks. So a change that comes between a reading and the next request keeps the old promises, and that request decides whether they're off.
 - They're off from the quarter hour after the reading's. Earlier quarter hours stay as they were, and so does the one under way if it has had a reply or a change of the dates.
 - The operator is told only if some of the quarter hours that are called off were kept.

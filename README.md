@@ -81,6 +81,7 @@ There are some limits:
 
 - A kept promise can leave a need short, even the highest, in hours that were never marked firm. So add a visit early, before its energy has been promised to others.
 - Promises that are off don't come back, even if the reading was wrong.
+- A fall of up to one quarter hour's energy looks like the relay's own use, so it can take the firm mark from a promise without calling any off.
 - If the file is missing, unreadable, broken JSON, not a list or over 200 entries at startup, no dates are in force until it's put right, and the server says so.
 - A restart forgets what was kept, and applies the file to all times. So it can take back a firm window. Until the next reading, it can also miss what the relay used in hours that have since been removed, and so run into the reserve.
 
@@ -175,7 +176,7 @@ These are in [src/relay.stet](src/relay.stet). The first six hold in any weather
 - **An old reading is never overrated.** As a later quarter hour begins, the battery holds at least what its plan starts from.
 - **The real reserve.** A quarter hour that the relay wakes for ends with the reserve, and enough to sleep through the planned days.
 - **Firm windows come.** If a reply calls a window firm, the power switch is told to be on whenever it asks during that window.
-- **Promises are never called off.** Each new reading leaves them all sure to come, and none is taken for a drop while there's a promise.
+- **Promises are never called off.** Each new reading leaves them all sure enough to stand.
 - **Higher needs keep their hours.** Once the relay wakes for a need, it's on all through the kept quarter hours and the higher needs' hours in the days that were then planned, for as long as there's a reading that hasn't expired.
 - **The highest need keeps its protected days.** Once the relay wakes for a lower need, it's on all through the highest need's hours in the days that were then protected, whenever there's a reading that hasn't expired.
 - **Plans come true.** If the sun and the relay's use are what a plan counted on, and the battery is read as each quarter hour begins and at no other time, the relay is on for exactly what was planned, and so for every window that was offered. With more frequent readings, a sunshine window can be cut short even if all goes as planned.
@@ -193,7 +194,7 @@ They assume these things, which the server can't check:
 - Reading the config, the dates file and the log, and finding their mistakes. The forecast, and which day of the week a date is.
 - That the server keeps receiving datagrams, keeps its reading from one to the next, and counts a new reading within five seconds.
 - That a change of the dates is taken within five seconds, that the same entries are no change, and what the operator is told. That the server lays the dates out each day and before each change, and carries what it remembers from one look to the next, as the proofs suppose.
-- That a firm visit comes after a drop, if the battery can still pay for it. That promises can be off as the next quarter hour begins, though nobody has asked since the reading, and that the operator is told.
+- That the server gives the check of its promises the right readings, and plans by rank once they're off. That a firm visit comes after a drop, if the battery can still pay for it. That promises can be off as the next quarter hour begins, though nobody has asked since the reading, and that the operator is told.
 - That asking by `N?` leaves the same quarter hours kept, and the same later windows, as asking by `W?`.
 - What the example phone shows.
 - That the reserve and firm windows are kept, and no promise is called off, while the controller's clock is fast, slow or reset. NOTES.md has what a restart can then lose.
