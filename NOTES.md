@@ -67,7 +67,7 @@
 - A promised quarter hour is still sure to come if a new reading will be good for it, and the worst case from that reading would wake the relay for it.
 - If the reading leaves over one quarter hour's energy less than the one before, the battery has dropped, and the quarter hour also needs its energy in hand, as a firm one does.
 - The log is read only when a phone or the power switch asks. So a change that comes between a reading and the next request keeps the old promises, and that request decides whether they're off.
-- They're off from the quarter hour after the reading's. Earlier quarter hours stay as they were, and so does the one under way if it has had a reply or a change of the dates.
+- They're off from the quarter hour after the reading's. Those that have passed by that request stay as they were, and so does the one under way if it has had a reply or a change of the dates.
 - The operator is told only if some of the quarter hours that are called off were kept.
 
 ### What a window is for
