@@ -1,26 +1,20 @@
 # Notes
 
-## Open questions
-- How small a drop does rule 16 cover? A fall of no more than one quarter hour's energy from one reading to the next can't be told from the relay's own use, and rule 17 forbids calling promises off for that. So after such a fall they stand while the worst case still wakes the relay for each, though a higher need's last firm quarter hour may then be marked as dependent on sunshine.
-
 ## Rules that must always hold
-1. Waking the relay never takes the planned battery level below the emergency reserve, counted in whole units.
+1. Waking the relay never takes the planned battery level below the emergency reserve, counted in whole units. No change of the dates while the server runs lets it use the reserve.
 2. A window that I'm told is firm fits in the battery with no further sunshine.
-3. When a firm window comes, the relay is on, whatever the weather has done since I asked.
-4. From one change of the dates to the next, and within the planned days, waking for a lower need never costs a higher need an hour, whatever the weather. Nor do lower needs change which quarter hours of a plan the higher ones get.
-5. A window that I'm offered is as long as I asked for, and the relay is planned to be on for all of it.
+3. When a firm window comes, the relay is on, whatever the weather has done since I asked, and whether I asked by `W?` or `N?`. While the server runs, no change of the dates, good or bad, takes it back. With true readings and no other drain, promises are never called off.
+4. Higher needs come first, whatever the weather.
+   - From one change of the dates to the next, waking for a lower need never costs a higher need an hour in the planned days. So long as readings keep coming, it never costs the highest need an hour in the protected days.
+   - Lower needs don't change which quarter hours of a plan the higher ones get.
+   - From the quarter hour after a drop, a lower need's promise never costs a higher need its firm window. A drop is a fall of more than one quarter hour's energy. A smaller fall may take a promise's firm mark, so long as that promise is still sure to come.
+5. A window that I'm offered is as long as I asked for, and the relay is planned to be on for all of it. Its byte of needs names every need that its quarter hours count as, and no other.
 6. Nobody can use the relay to flood someone else: a reply is never larger than its request, and a reply is never answered.
 7. If the sun and the relay's use are what the plan counted on, the battery is read as each quarter hour begins and at no other time, and the dates don't change, the relay is on for exactly what was planned. So every window that I was offered comes, whole.
-8. The warning at startup names exactly the needs that even a full battery wouldn't wake the relay for in the ordinary week. Such a need is never offered, unless the dates make room.
-9. Waking for a lower need never costs the highest need an hour in the protected days, whatever the weather, so long as readings keep coming and the dates don't change.
+8. The relay wakes only for a quarter hour that's wanted or kept.
+9. The warning at startup names exactly the needs that even a full battery wouldn't wake the relay for in the ordinary week. Such a need is never offered, unless the dates make room.
 10. While a controller with a reset clock keeps logging, there's a plan, and the reserve and firm windows are kept.
-11. While the server runs, no change of the dates, good or bad, takes back a firm window or lets waking use the reserve.
-12. Between changes, dated hours have every promise that weekly ones have, and the relay wakes only for a quarter hour that's wanted or kept.
-13. A mistake in the dates file never turns the relay off while the server runs. At startup, a wrong entry costs only itself.
-14. A window's byte of needs names every need that its quarter hours count as, and no other.
-15. A window that I get by `N?` has every promise that one from `W?` has, and my asking changes the plan no differently.
-16. After any drop in the battery, from the next quarter hour, a lower need's promise never costs a higher need its firm window.
-17. With true readings and no other drain, promises are never called off, so every firm window still comes.
+11. A mistake in the dates file never turns the relay off while the server runs. At startup, a wrong entry costs only itself.
 
 ## Other rules
 - Priority reaches over the days that are planned when the relay wakes. For the highest need it also reaches over the protected days, which end at the midnight that ends `protect_days` days after today.
