@@ -33,11 +33,12 @@ fn with_server(config: Str = village, start: Str = "09:00:00.001+05:45", scenari
   })
 }
 
-fn request(id: u16, minutes: u16) -> List<u8> {
-  var bytes: List<u8> = ['W', '?']
+// `kind` is 'W', or 'N' to ask for the needs too.
+fn request(kind: u8, id: u16, minutes: u16) -> List<u8> {
+  var bytes: List<u8> = [kind, '?']
   bytes.put_be16(id)
   bytes.put_be16(minutes)
-  bytes.grow_to(32, 0)
+  bytes.grow_to(if kind == 'N' { 36 } else { 32 }, 0)
   bytes
 }
 
@@ -46,16 +47,57 @@ fn send(datagram: [u8], phone: Str = "phone") -> List<u8> {
   write_bytes(phone, datagram, 100ms).bytes()
 }
 
-// Returns each window's local time, its minutes and its mark, as a phone would show them.
-fn ask(minutes: u16, phone: Str = "phone", offset: Duration = 345m) -> List<Text> {
-  asked_at = Clock.now()
-  reply = send(request(7, minutes), phone)
-  if reply == ['W', '-', 0, 7] { return ["no plan"] }
-  expect reply.starts_with(['W', '+', 0, 7]) and reply.size <= 32
-  reply[4..].chunks(7).map(window => {
+// Each window's seconds until it starts, its minutes and its mark.
+type Windows = List<(Int, Int, Char)>
+
+// The same, and then its byte of needs.
+type WindowsWithNeeds = List<(Int, Int, Char, Int)>
+
+// Returns none if there's no plan. A reply to W? names no needs, so they're given as 0.
+fn ask(kind: u8, minutes: u16, phone: Str = "phone") -> WindowsWithNeeds? {
+  datagram = request(kind, 7, minutes)
+  reply = send(datagram, phone)
+  if reply == [kind, '-', 0, 7] { return none }
+  expect reply.starts_with([kind, '+', 0, 7]) and reply.size <= datagram.size
+  reply[4..].chunks(if kind == 'N' { 8 } else { 7 }).map(window => {
     (some(seconds), some(length)) = (window.be32(0), window.be16(4)) else panic("it's cut short")
-    local = time.format(asked_at + Duration.from_seconds(seconds) + offset)
-    "{local[8..16]} {length} {Char(window[6])}"
+    expect length >= minutes
+    (Int(seconds), Int(length), Char(window[6]), if kind == 'N' { Int(window[7]) } else { 0 })
+  })
+}
+
+fn has_plan() -> Bool { ask('W', 0) is not none }
+
+// Asks as the power switch does.
+fn is_told_on() -> Bool { ask('W', 0)?.first() is some((0, _, _, _)) }
+
+fn windows_for(minutes: u16) -> Windows {
+  without_needs(ask('W', minutes) else panic("there's no plan"))
+}
+
+fn needs_for(minutes: u16) -> WindowsWithNeeds { ask('N', minutes) else panic("there's no plan") }
+
+fn without_needs(windows: WindowsWithNeeds) -> Windows {
+  windows.map(((seconds, minutes, mark, _)) => (seconds, minutes, mark))
+}
+
+// Each window's day and time, its minutes and its mark, as a phone in Nepal would show them.
+fn local_windows(minutes: u16, phone: Str = "phone", offset: Duration = 345m) -> List<Text> {
+  asked_at = Clock.now()
+  windows = ask('W', minutes, phone) else return ["no plan"]
+  windows.map(((seconds, length, mark, _)) => {
+    "{time.format(asked_at + 1s * seconds + offset)[8..16]} {length} {mark}"
+  })
+}
+
+fn utc_windows(minutes: u16) -> List<Text> { local_windows(minutes, offset: 0s) }
+
+// The stretches of time that a reply calls firm.
+fn firm_stretches(minutes: u16) -> List<(Moment, Moment)> {
+  asked_at = Clock.now().round_down(1s)
+  (ask('W', minutes) else []).filter_map(((seconds, length, mark, _)) => {
+    start = asked_at + 1s * seconds
+    if mark == 'F' { (start, start + 1m * length) } else { none }
   })
 }
 
@@ -66,9 +108,9 @@ fn log_level(level: Int) {
 test "a reply gives each window's start, length and mark" {
   with_server(() => {
     log_level(1000)
-    expect send(request(0x0102, 90)) == ['W', '+', 1, 2, 0, 0, 0x0e, 0x10, 0, 120, 'F']
-    expect ask(60) == ["07T10:00 120 F", "07T14:00 60 F", "08T14:00 60 F"]
-    expect ask(each(121, 65535)).is_empty()
+    expect send(request('W', 0x0102, 90)) == ['W', '+', 1, 2, 0, 0, 0x0e, 0x10, 0, 120, 'F']
+    expect local_windows(60) == ["07T10:00 120 F", "07T14:00 60 F", "08T14:00 60 F"]
+    expect local_windows(each(121, 65535)).is_empty()
   })
 }
 
@@ -78,7 +120,7 @@ test "windows that need the forecast sun are marked" {
       "readings.log",
       "2027-01-06T11:30:00+05:45 120 20\n2027-01-07T08:59:00+05:45 150 0\n",
     )
-    expect ask(15) == ["07T11:45 15 S", "07T14:00 60 F", "08T14:00 60 S"]
+    expect local_windows(15) == ["07T11:45 15 S", "07T14:00 60 F", "08T14:00 60 S"]
   })
 }
 
@@ -86,33 +128,33 @@ test "a window that's under way starts now, and is offered until too little is l
   with_server(() => {
     move_clock(2h + 30m + 30s)
     log_level(1000)
-    expect ask(29)[0] == "07T11:30 29 F"
-    expect ask(30)[0] == "07T14:00 60 F"
+    expect local_windows(29)[0] == "07T11:30 29 F"
+    expect local_windows(30)[0] == "07T14:00 60 F"
   })
 }
 
 test "a new reading counts within five seconds, and at once when a slot begins" {
   with_server(() => {
     log_level(1000)
-    expect ask(120) == ["07T10:00 120 F"]
+    expect local_windows(120) == ["07T10:00 120 F"]
     log_level(100)
     wait(5s)
-    expect ask(0).is_empty()
+    expect local_windows(0).is_empty()
     log_level(1000)
     move_clock(15m)
-    expect ask(120) == ["07T10:00 120 F"]
+    expect local_windows(120) == ["07T10:00 120 F"]
   })
 }
 
 test "firm windows outlast the log, until its last reading is too old" {
   with_server(() => {
     log_level(1000)
-    expect ask(60).has("08T14:00 60 F")
+    expect local_windows(60).has("08T14:00 60 F")
     if each(true, false) { remove_file("readings.log") } else { write_file("readings.log", "") }
     move_clock(28h)
-    expect ask(60)[0] == "08T14:00 60 F"
+    expect local_windows(60)[0] == "08T14:00 60 F"
     move_clock(11h)
-    expect ask(60) == ["no plan"]
+    expect not has_plan()
   })
 }
 
@@ -122,10 +164,10 @@ test "a window isn't firm if it would outlast the reading that it rests on" {
     move_clock(28h)
 
     // If the log stays silent, there will be no plan on the 9th, and the relay will sleep.
-    expect ask(60) == ["08T14:00 60 F", "09T14:00 60 S"]
+    expect local_windows(60) == ["08T14:00 60 F", "09T14:00 60 S"]
     log_level(920)
     wait(5s)
-    expect ask(60) == ["08T14:00 60 F", "09T14:00 60 F"]
+    expect local_windows(60) == ["08T14:00 60 F", "09T14:00 60 F"]
   })
 }
 
@@ -133,12 +175,12 @@ test "a problem with the log is reported once" {
   with_server(() => {
     since = checkpoint()
     for _ in 0..3 {
-      expect ask(15) == ["no plan"]
+      expect not has_plan()
       wait(6s)
     }
 
     log_level(1000)
-    expect ask(15).size == 3
+    expect local_windows(15).size == 3
     expect since.log_lines().count(line => line.contains("readings:")) == 2
     expect since.was_logged("no such file") and since.was_logged("back to normal")
   })
@@ -152,7 +194,7 @@ test "a damaged line is reported, and the reading before it is used" {
       "readings.log",
       "2027-01-07T08:50:00+05:45 1000 0\n2027-01-07T08:59:00+05:45 {damaged}\n",
     )
-    expect ask(120) == ["07T10:00 120 F"]
+    expect local_windows(120) == ["07T10:00 120 F"]
     expect since.was_logged("skipping lines")
   })
 }
@@ -160,10 +202,10 @@ test "a damaged line is reported, and the reading before it is used" {
 test "a damaged line doesn't hide that the log has gone silent" {
   with_server(() => {
     write_file("readings.log", "damaged\n2027-01-07T08:59:00+05:45 1000 0\n")
-    expect ask(120) == ["07T10:00 120 F"]
+    expect local_windows(120) == ["07T10:00 120 F"]
     since = checkpoint()
     move_clock(48h)
-    expect ask(0) == ["no plan"] and since.was_logged("no recent one")
+    expect not has_plan() and since.was_logged("no recent one")
   })
 }
 
@@ -184,7 +226,7 @@ test "the operator's latest report names every problem, and no others" (spells: 
         :damaged => write_file("readings.log", "damaged\n{read_file("readings.log") else ""}")
       }
 
-      has_no_plan = ask(0) == ["no plan"]
+      has_no_plan = not has_plan()
       reports = since.log_lines().filter(line => line.contains("readings:"))
       report = reports.last() else ""
       expect has_no_plan == (spell.is_silent or spell.log is :missing)
@@ -202,19 +244,19 @@ test "phones that ask at once each get their own answer" {
     for phone in 0..3 { udp_connect_to("phone-{phone}", 8090) }
     counts = simulate(
       only: [],
-      () => tasks.map_index(3, phone => ask(u16(60 * (phone + 1)), "phone-{phone}").size),
+      () => tasks.map_index(3, phone => local_windows(u16(60 * (phone + 1)), "phone-{phone}").size),
     )
     expect counts == [3, 1, 0]
   })
 }
 
 test "a phone is told when there's no plan" {
-  with_server(() => { expect send(request(0x0102, 30)) == ['W', '-', 1, 2] })
+  with_server(() => { expect send(request('W', 0x0102, 30)) == ['W', '-', 1, 2] })
 }
 
 test "a datagram that isn't a request gets no reply" {
   with_server(() => {
-    good = request(1, 30)
+    good = request('W', 1, 30)
     expect send(good[..31]).is_empty()
     expect send(concat([good, [0]])).is_empty()
     expect send(concat([good[..31], [1]])).is_empty()
@@ -281,7 +323,7 @@ test "a full battery serves all four needs of the example village" {
         (time.parse("2027-01-{start}:00.001+05:45") else panic("it's a time")) - Clock.now()
       )
       log_level(120_000)
-      expect ask(60)[0].starts_with(start)
+      expect local_windows(60)[0].starts_with(start)
     }
   })
 }
@@ -315,8 +357,6 @@ fn from_midnight(level: Int, rate: Int = 0, config: Str = three_needs, scenario:
   })
 }
 
-fn offered(minutes: u16) -> List<Text> { ask(minutes, offset: 0s) }
-
 // Runs a relay that obeys the server for two dark days, and is read as each slot begins. Returns
 // when each stretch that it was on for began, and its minutes.
 fn run_on(start: Int) -> List<Text> {
@@ -325,7 +365,7 @@ fn run_on(start: Int) -> List<Text> {
   for slot in 0..192 {
     move_clock(midnight + 15m * slot - Clock.now())
     log_level(level)
-    if send(request(7, 0)).be32(4) == 0 {
+    if is_told_on() {
       level -= 10
       slots_on += 1
     } else if slots_on > 0 {
@@ -339,15 +379,15 @@ fn run_on(start: Int) -> List<Text> {
 
 test "tomorrow's lessons are offered only for as long as they'll last" {
   from_midnight(350, () => {
-    expect offered(120) == ["07T10:00 120 F"]
-    expect offered(60) == ["07T10:00 120 F", "07T14:00 60 F", "08T10:00 60 S", "08T14:00 60 F"]
+    expect utc_windows(120) == ["07T10:00 120 F"]
+    expect utc_windows(60) == ["07T10:00 120 F", "07T14:00 60 F", "08T10:00 60 S", "08T14:00 60 F"]
     expect run_on(350) == ["07T10:00 120", "07T14:00 60", "08T10:00 60", "08T14:00 60"]
   })
 }
 
 test "family calls don't take tomorrow's lessons" {
   from_midnight(390, () => {
-    expect offered(0) == ["07T10:00 120 F", "07T14:00 60 F", "08T10:00 105 F", "08T11:45 15 S"]
+    expect utc_windows(0) == ["07T10:00 120 F", "07T14:00 60 F", "08T10:00 105 F", "08T11:45 15 S"]
     expect run_on(390) == ["07T10:00 120", "07T14:00 60", "08T10:00 120", "08T14:00 60"]
   })
 }
@@ -357,49 +397,35 @@ test "family calls begin at the level that leaves all of tomorrow's lessons firm
     (409, ["07T10:00 120 F", "07T14:00 60 F", "08T10:00 120 F", "08T14:00 60 F"]),
     (410, ["07T06:00 15 S", "07T10:00 120 F", "07T14:00 60 F", "08T10:00 120 F"]),
   )
-  from_midnight(level, () => { expect offered(0).join(", ") == expected.join(", ") })
+  from_midnight(level, () => { expect utc_windows(0).join(", ") == expected.join(", ") })
 }
 
 test "a need that a full battery can't serve isn't offered, however sunny it is" {
   from_midnight(199, rate: 50, config: three_needs.replace("1000", "199"), () => {
     log = scenarios.Checkpoint {}
     expect log.was_logged("lessons") and log.was_logged("family") and not log.was_logged("clinic")
-    expect offered(120).is_empty()
-    expect offered(60) == ["07T14:00 60 F", "08T14:00 60 F"]
+    expect utc_windows(120).is_empty()
+    expect utc_windows(60) == ["07T14:00 60 F", "08T14:00 60 F"]
   })
 }
 
 test "a full battery serves every need" {
   from_midnight(1000, () => {
-    expect offered(60) == ["07T06:00 60 F", "07T10:00 120 F", "07T14:00 60 F", "08T06:00 60 F"]
+    expect utc_windows(60) == ["07T06:00 60 F", "07T10:00 120 F", "07T14:00 60 F", "08T06:00 60 F"]
   })
 }
 
 test "a battery at its reserve offers what the forecast will pay for" {
   from_midnight(100, rate: 50, () => {
-    expect offered(120) == ["07T10:00 120 S", "08T10:00 120 S"]
+    expect utc_windows(120) == ["07T10:00 120 S", "08T10:00 120 S"]
   })
 }
 
 test "the highest need may use all that's above the reserve" {
-  from_midnight(180, () => { expect offered(60) == ["07T14:00 60 F", "08T14:00 60 S"] })
+  from_midnight(180, () => { expect utc_windows(60) == ["07T14:00 60 F", "08T14:00 60 S"] })
 }
 
 // ## The same village, in any time zone and weather
-
-// The stretches of time that a reply calls firm.
-fn firm_stretches(minutes: u16) -> List<(Moment, Moment)> {
-  asked_at = Clock.now().round_down(1s)
-  var stretches = List<(Moment, Moment)>()
-  for window in send(request(7, minutes))[4..].chunks(7) {
-    (some(seconds), some(length)) = (window.be32(0), window.be16(4)) else panic("it's cut short")
-    expect length >= minutes
-    start = asked_at + Duration.from_seconds(seconds)
-    if window[6] == 'F' { stretches.push((start, start + 1m * length)) }
-  }
-
-  stretches
-}
 
 // The log is written at some time in each slot, until it stops for good. The power switch and a
 // phone ask some time after that.
@@ -421,7 +447,7 @@ test "the power switch is on for every firm window that a phone was told of" (se
       for stretch in firm_stretches(u16(rng.below(70))) { promised.push_unique(stretch) }
 
       now = Clock.now()
-      if send(request(7, 0)).be32(4) == 0 {
+      if is_told_on() {
         level -= 10
         local_hour = (slot * 15 + offset).floor_mod(24 * 60) / 60
         expect level >= 100 and local_hour is 6 | 10 | 11 | 14
@@ -432,7 +458,7 @@ test "the power switch is on for every firm window that a phone was told of" (se
       level = min(level + rng.below(3), 1000)
     }
 
-    expect ask(0) == ["no plan"]
+    expect not has_plan()
   })
 }
 
@@ -455,13 +481,11 @@ fn append_level(level: Int, skew: Duration = 0s) {
   append_to_log("{time.format(Clock.now() + skew)} {level} 0\n")
 }
 
-fn is_told_on() -> Bool { send(request(7, 0)).be32(4) == 0 }
-
 test "a reading from a fast clock isn't taken for a new one when its date comes" {
   with_server(always, () => {
     append_level(200)
     append_level(200, skew: 2h)
-    expect ask(15)[0] == "07T09:00 135 F"
+    expect local_windows(15)[0] == "07T09:00 135 F"
 
     // The relay uses 80 while the log is silent, and that leaves two quarter hours.
     move_clock(2h)
@@ -470,14 +494,14 @@ test "a reading from a fast clock isn't taken for a new one when its date comes"
       start([])
     }
 
-    expect ask(15) == ["07T11:00 15 F", "07T11:15 15 S"]
+    expect local_windows(15) == ["07T11:00 15 F", "07T11:15 15 S"]
   })
 }
 
 test "a fast clock doesn't cut a firm window short" {
   with_server(always, () => {
     append_level(130)
-    expect ask(15)[0] == "07T09:00 30 F"
+    expect local_windows(15)[0] == "07T09:00 30 F"
     move_clock(22m)
     append_level(115, skew: each(1s, 10m, 345m))
     expect is_told_on()
@@ -487,10 +511,10 @@ test "a fast clock doesn't cut a firm window short" {
 test "a clock that's set back doesn't turn the relay off in a firm window" {
   with_server(always, () => {
     append_level(200)
-    expect ask(15)[0] == "07T09:00 135 F"
+    expect local_windows(15)[0] == "07T09:00 135 F"
     move_clock(1h)
     append_level(160, skew: each(-3h, -24h * 365 * 27))
-    expect ask(15) == ["07T10:00 75 F", "07T11:15 15 S"]
+    expect local_windows(15) == ["07T10:00 75 F", "07T11:15 15 S"]
   })
 }
 
@@ -502,7 +526,7 @@ test "a line that shows an unexpected drain counts, whatever its date" {
     expect is_told_on()
     move_clock(1h)
     append_level(149, skew)
-    expect ask(15)[0] == expected
+    expect local_windows(15)[0] == expected
   })
 }
 
@@ -512,7 +536,7 @@ test "a slow clock's reading counts if it leaves more than the one in use" {
     expect is_told_on()
     move_clock(1h)
     append_level(300, skew: -15m)
-    expect ask(15)[0] == "07T10:00 270 F"
+    expect local_windows(15)[0] == "07T10:00 270 F"
   })
 }
 
@@ -522,11 +546,11 @@ test "a slow clock's reading takes over when the one in use expires" {
     expect is_told_on()
     move_clock(38h)
     append_level(95, skew: -15m)
-    expect ask(0).is_empty()
+    expect local_windows(0).is_empty()
     move_clock(1h)
-    expect ask(0).is_empty()
+    expect local_windows(0).is_empty()
     move_clock(24h)
-    expect ask(0) == ["no plan"]
+    expect not has_plan()
   })
 }
 
@@ -543,9 +567,9 @@ test "a log that's dated in the future isn't taken for a fresh one" {
   with_server(always, () => {
     append_level(200)
     move_clock(-24h)
-    expect ask(0) == ["no plan"]
+    expect not has_plan()
     move_clock(24h)
-    expect ask(15)[0] == "07T09:00 135 F"
+    expect local_windows(15)[0] == "07T09:00 135 F"
   })
 }
 
@@ -633,16 +657,6 @@ const weekly_clinic = `
   }
   `
 
-// Returns each window's seconds until it starts, its minutes and its mark.
-fn windows_for(minutes: u16) -> List<(Int, Int, Char)> {
-  reply = send(request(7, minutes))
-  expect reply.starts_with(['W', '+', 0, 7])
-  reply[4..].chunks(7).map(window => {
-    (some(seconds), some(length)) = (window.be32(0), window.be16(4)) else panic("it's cut short")
-    (Int(seconds), Int(length), Char(window[6]))
-  })
-}
-
 test "an all-day need on Thursday leaves Monday's clinic all of its hours, if they're protected" {
   (config, expected): (Text, (Text, Int)) =
     each((weekly_clinic, ("FFFFFFFF", 75)), (protecting(2), ("", 85)))
@@ -725,9 +739,9 @@ test "a reset clock's line counts as taken when it was written" {
 
     // It lasts as long as any reading from Thursday.
     move_clock(72h - 1s)
-    expect ask(15) != ["no plan"]
+    expect has_plan()
     move_clock(1s)
-    expect ask(15) == ["no plan"]
+    expect not has_plan()
   })
 }
 
@@ -736,7 +750,7 @@ test "a clock is taken for reset only if it's over 365 days behind" {
     each((24h * 364, false), (24h * 365, false), (24h * 365 + 1s, true), (24h * 366, true))
   with_server(weekly_clinic, "00:00:00.001Z", () => {
     append_level(10_000, skew: -behind)
-    if is_reset { expect windows_for(15) == leaving_monday } else { expect ask(15) == ["no plan"] }
+    if is_reset { expect windows_for(15) == leaving_monday } else { expect not has_plan() }
   })
 }
 
@@ -745,7 +759,7 @@ test "a log that stopped two years ago isn't taken for a reset clock's" {
     move_clock(-24h * 730)
     write_file("readings.log", "2025-01-07T00:00:00Z 10000 0\n")
     move_clock(24h * 730)
-    expect ask(15) == ["no plan"]
+    expect not has_plan()
   })
 }
 
@@ -754,17 +768,17 @@ test "a reset clock's earlier lines add nothing to the forecast" {
   with_server(always, () => {
     for hours in reverse 1..24 { append_to_log("{Clock.now() + skew - 1h * hours} 100 50\n") }
     append_level(100, skew)
-    expect ask(15) != ["no plan"] and ask(15).is_empty() != expects_sun
+    expect has_plan() and local_windows(15).is_empty() != expects_sun
   })
 }
 
 test "a reset clock's line doesn't grow newer when junk is added" {
   with_server(always, () => {
     append_to_log("1970-01-01T00:05:00+05:45 200 0\n")
-    expect ask(15)[0] == "07T09:00 135 F"
+    expect local_windows(15)[0] == "07T09:00 135 F"
     move_clock(2h)
     append_to_log("junk\n")
-    expect ask(15) == ["07T11:00 15 F", "07T11:15 15 S"]
+    expect local_windows(15) == ["07T11:00 15 F", "07T11:15 15 S"]
   })
 }
 
@@ -782,11 +796,11 @@ test "a clock that's stuck in 1970 keeps the relay on, though its lines are all 
 test "a reset clock's firm window is kept while the file is dated in the future" {
   with_server(always, () => {
     append_to_log("1970-01-01T00:05:00Z 200 0\n")
-    expect ask(15)[0] == "07T09:00 135 F"
+    expect local_windows(15)[0] == "07T09:00 135 F"
     move_clock(1h + 1m)
     append_to_log("1970-01-01T01:06:00Z 160 0\n")
     move_clock(-1m)
-    expect ask(15)[0] == "07T10:00 75 F"
+    expect local_windows(15)[0] == "07T10:00 75 F"
   })
 }
 
@@ -827,7 +841,7 @@ test "while a reset clock keeps logging, there's a plan, and it's kept" (seed: u
         start([])
       }
 
-      expect ask(0) != ["no plan"]
+      expect has_plan()
       for stretch in firm_stretches(0) { promised.push_unique(stretch) }
       now = Clock.now()
       if is_told_on() {
@@ -844,8 +858,6 @@ test "while a reset clock keeps logging, there's a plan, and it's kept" (seed: u
 }
 
 // ## Dates, in the village with the weekly clinic
-
-type Windows = List<(Int, Int, Char)>
 
 const visit = `{"need": "clinic", "date": "2027-01-09", "from": "14:00", "to": "16:00"}`
 const monday_off = `{"need": "clinic", "date": "2027-01-11", "off": true}`
@@ -1166,7 +1178,7 @@ test "phones that ask while the file changes all keep what they're told" {
         if phone == 3 {
           write_file("dates.json", [off, "[", list_of([visit]), off][turn])
         } else {
-          reply = send(request(7, 15), "phone-{phone}")
+          reply = send(request('W', 7, 15), "phone-{phone}")
           expect reply.be32(4) == 0 and reply.be16(8) == 1109 and reply[10] == 'F'
         }
 
@@ -1258,30 +1270,6 @@ test "no change of the dates takes back a firm window, or uses the reserve" (see
 
 // ## What each window is for, in the village with the weekly clinic
 
-type WindowsWithNeeds = List<(Int, Int, Char, Int)>
-
-fn needs_request(id: u16, minutes: u16) -> List<u8> {
-  var bytes: List<u8> = ['N', '?']
-  bytes.put_be16(id)
-  bytes.put_be16(minutes)
-  bytes.grow_to(36, 0)
-  bytes
-}
-
-// Returns each window's seconds until it starts, its minutes, its mark and its needs.
-fn needs_for(minutes: u16, phone: Str = "phone") -> WindowsWithNeeds {
-  reply = send(needs_request(7, minutes), phone)
-  expect reply.starts_with(['N', '+', 0, 7]) and reply.size <= 36
-  reply[4..].chunks(8).map(window => {
-    (some(seconds), some(length)) = (window.be32(0), window.be16(4)) else panic("it's cut short")
-    (Int(seconds), Int(length), Char(window[6]), Int(window[7]))
-  })
-}
-
-fn without_needs(windows: WindowsWithNeeds) -> Windows {
-  windows.map(((seconds, minutes, mark, _)) => (seconds, minutes, mark))
-}
-
 const for_anything: WindowsWithNeeds = [(0, 1110, 'F', 2), (66_600, 15, 'S', 2)]
 
 test "N? gets the windows that W? does, and what each is for" {
@@ -1369,7 +1357,7 @@ test "the eighth need and all later ones share 128" {
 
 test "four windows with their needs are no larger than the request" {
   with_dates("[]", config: hourly_needs([8, 6, 4, 2, 0]), () => {
-    expect send(needs_request(7, 15)).size == needs_request(7, 15).size
+    expect send(request('N', 7, 15)).size == request('N', 7, 15).size
     expect needs_for(15)
       == [(0, 60, 'F', 16), (7200, 60, 'F', 8), (14_400, 60, 'F', 4), (21_600, 60, 'F', 2)]
   })
@@ -1378,16 +1366,16 @@ test "four windows with their needs are no larger than the request" {
 test "N? is told when there's no window, or no plan" {
   with_server(weekly_clinic, "00:00:00.001Z", () => {
     write_file("readings.log", "")
-    expect send(needs_request(0x0102, 15)) == ['N', '-', 1, 2]
+    expect send(request('N', 0x0102, 15)) == ['N', '-', 1, 2]
     log_level(1000)
     wait(5s)
-    expect send(needs_request(0x0102, 15)) == ['N', '+', 1, 2]
+    expect send(request('N', 0x0102, 15)) == ['N', '+', 1, 2]
   })
 }
 
 test "N? gets no reply unless it has just its 30 zeros" {
   with_dates("[]", config: hourly_needs([0, 2, 4, 6]), () => {
-    good = needs_request(1, 15)
+    good = request('N', 1, 15)
     for at in 6..36 {
       expect send(concat([good[..at], [1], good[at + 1..]])).is_empty()
     }
@@ -1455,7 +1443,10 @@ test "phones that ask at once by W? and N? each get their own kind of reply" {
     for phone in 0..4 { udp_connect_to("phone-{phone}", 8090) }
     sim.set_max_delay(5ms)  // A phone waits only 100 ms for its reply.
     replies = simulate(only: [], () => tasks.map_index(4, phone => {
-      send(if phone % 2 == 0 { request(7, 120) } else { needs_request(7, 120) }, "phone-{phone}")
+      send(
+        if phone % 2 == 0 { request('W', 7, 120) } else { request('N', 7, 120) },
+        "phone-{phone}",
+      )
     }))
 
     expect replies.map(reply => (Char(reply[0]), reply.size))
@@ -1807,7 +1798,7 @@ test "the operator is told once that the reading is old, and again when that's o
 
 test "the report of a missing log reads plainly" {
   with_server(() => {
-    expect ask(15) == ["no plan"]
+    expect not has_plan()
     expect times_logged(`readings: "readings.log": no such file or folder; there's no recent`) == 1
   })
 }
@@ -1840,10 +1831,10 @@ test "whatever stops the readings, the latest report says if the one in use is o
       if is_whole and event is :slow_line { read_at = Clock.now() - 3h }
       next = Clock.now() + 1m * minutes + 7s
       wait(5s)
-      _ = ask(0)
+      _ = has_plan()
       wait(5s)
       move_clock(next - Clock.now())
-      _ = ask(0)
+      _ = has_plan()
       reports = scenarios.Checkpoint {}.log_lines().filter(line => line.contains("readings:"))
       report = reports.last() else ""
       expect report.contains(old_warning) == (Clock.now() - read_at > 2h)
