@@ -357,38 +357,20 @@ fn from_midnight(level: Int, rate: Int = 0, config: Str = three_needs, scenario:
   })
 }
 
-// Runs a relay that obeys the server for two dark days, and is read as each slot begins. Returns
-// when each stretch that it was on for began, and its minutes.
-fn run_on(start: Int) -> List<Text> {
-  midnight = Clock.now()
-  var level = start, stretches = List<Text>(), slots_on = 0
-  for slot in 0..192 {
-    move_clock(midnight + 15m * slot - Clock.now())
-    log_level(level)
-    if is_told_on() {
-      level -= 10
-      slots_on += 1
-    } else if slots_on > 0 {
-      stretches.push("{time.format(midnight + 15m * (slot - slots_on))[8..16]} {15 * slots_on}")
-      slots_on = 0
-    }
-  }
-
-  stretches
-}
-
 test "tomorrow's lessons are offered only for as long as they'll last" {
   from_midnight(350, () => {
     expect utc_windows(120) == ["07T10:00 120 F"]
     expect utc_windows(60) == ["07T10:00 120 F", "07T14:00 60 F", "08T10:00 60 S", "08T14:00 60 F"]
-    expect run_on(350) == ["07T10:00 120", "07T14:00 60", "08T10:00 60", "08T14:00 60"]
+    expect stretches_of(obey(350, 0, 2 * 96, costs: (10, 0)))
+      == ["07T10:00 120", "07T14:00 60", "08T10:00 60", "08T14:00 60"]
   })
 }
 
 test "family calls don't take tomorrow's lessons" {
   from_midnight(390, () => {
     expect utc_windows(0) == ["07T10:00 120 F", "07T14:00 60 F", "08T10:00 105 F", "08T11:45 15 S"]
-    expect run_on(390) == ["07T10:00 120", "07T14:00 60", "08T10:00 120", "08T14:00 60"]
+    expect stretches_of(obey(390, 0, 2 * 96, costs: (10, 0)))
+      == ["07T10:00 120", "07T14:00 60", "08T10:00 120", "08T14:00 60"]
   })
 }
 
@@ -661,21 +643,9 @@ test "an all-day need on Thursday leaves Monday's clinic all of its hours, if th
   (config, expected): (Text, (Text, Int)) =
     each((weekly_clinic, ("FFFFFFFF", 75)), (protecting(2), ("", 85)))
   with_server(config, "00:00:00.001Z", () => {
-    // The clock moves by whole milliseconds, so aiming at a slot's very start would fall short.
-    (midnight, clinic_opens) = (Clock.now() + 10ms, 4 * 96 + 9 * 4)
-    var level = 10_000, clinic_marks = "", other_slots = 0
-    for slot in 0..5 * 96 {
-      move_clock(midnight + 15m * slot - Clock.now())
-      log_level(level)
-      if windows_for(15).first() is some((0, _, mark)) {
-        level -= 100
-        if 0 <= slot - clinic_opens < 8 { clinic_marks.push_char(mark) } else { other_slots += 1 }
-      } else {
-        level -= 1
-      }
-    }
-
-    expect (clinic_marks, other_slots) == expected
+    wakings = obey(10_000, 0, 5 * 96, minutes: 15)
+    clinic = wakings.filter(waking => 0 <= waking.slot - (4 * 96 + 9 * 4) < 8)
+    expect (clinic.map(waking => "{waking.mark}").join(""), wakings.size - clinic.size) == expected
   })
 }
 
@@ -980,18 +950,7 @@ test "a visit that's added takes back nothing firm, and then comes" {
     expect windows_for(15) == kept_and_the_visit
     [report] = reports_since(since)[..] else panic("there's one report")
     expect report.contains("1 entry taken, and 73 quarter hours kept")
-
-    midnight = Clock.now().round_down(15m) + 10ms
-    var level = 9900, slots_on: List<Int> = [0]
-    for slot in 1..3 * 96 {
-      move_clock(midnight + 15m * slot - Clock.now())
-      log_level(level)
-      is_on = is_told_on()
-      if is_on { slots_on.push(slot) }
-      level -= if is_on { 100 } else { 1 }
-    }
-
-    expect slots_on == List.filled_by(74, at => at) + List.filled_by(8, at => 2 * 96 + 56 + at)
+    expect stretches_of(obey(9900, 1, 3 * 96)) == ["07T00:15 1095", "09T14:00 120"]
   })
 }
 
@@ -1474,20 +1433,48 @@ fn times_logged(words: Str) -> Int {
   scenarios.Checkpoint {}.log_lines().count(line => line.contains(words))
 }
 
-// Runs a relay that obeys the server in the dark, and is read as each of Thursday's `from..to`
-// quarter hours begins. Returns those that it was on for.
-fn slots_on(start: Int, from: Int, to: Int) -> List<Int> {
+// A slot that the relay was on for, counted from Thursday's start, and its window's mark.
+data Waking { slot: Int, mark: Char }
+
+// Runs a relay that obeys the server in the dark, from Thursday's slot `from` until `to`. It's read
+// as each slot begins, and then asks for `minutes`. `costs` are those of being awake and asleep.
+fn obey(
+  start: Int,
+  from: Int,
+  to: Int,
+  costs: (Int, Int) = (100, 1),
+  minutes: u16 = 0,
+) -> List<Waking> {
+  // The clock moves by whole milliseconds, so aiming at a slot's very start would fall short.
   midnight = Clock.now().round_down(24h) + 10ms
-  var level = start, slots = List<Int>()
+  var level = start, wakings = List<Waking>()
   for slot in from..to {
     move_clock(midnight + 15m * slot - Clock.now())
     log_level(level)
-    is_on = is_told_on()
-    if is_on { slots.push(slot) }
-    level = max(level - if is_on { 100 } else { 1 }, 0)
+    if windows_for(minutes).first() is some((0, _, mark)) {
+      wakings.push(Waking { slot, mark })
+      level -= costs.0
+    } else {
+      level = max(level - costs.1, 0)
+    }
   }
 
-  slots
+  wakings
+}
+
+// When each stretch of these slots began, and its minutes.
+fn stretches_of(wakings: [Waking]) -> List<Text> {
+  var runs = List<(Int, Int)>()
+  for waking in wakings {
+    if edit runs.last() is some(run) and run.1 == waking.slot {
+      run.1 += 1
+    } else {
+      runs.push((waking.slot, waking.slot + 1))
+    }
+  }
+
+  thursday = time.parse("2027-01-07T00:00:00Z") else panic("it's a time")
+  runs.map(((from, to)) => "{time.format(thursday + 15m * from)[8..16]} {15 * (to - from)}")
 }
 
 const visit_after_a_drop: WindowsWithNeeds = [
@@ -1508,7 +1495,7 @@ test "a change after a drop keeps only what has been firm since" {
     on_thursday("00:02:00")
     expect needs_for(15) == visit_after_a_drop
     expect times_logged("22 quarter hours kept") == 1 and times_logged("promises are off") == 0
-    expect slots_on(4900, 1, 3 * 96).last_items(8) == List.filled_by(8, at => 2 * 96 + 56 + at)
+    expect stretches_of(obey(4900, 1, 3 * 96).last_items(8)) == ["09T14:00 120"]
   })
 }
 
@@ -1640,7 +1627,7 @@ test "after any drop, a firm visit comes if the battery can still pay for it" (s
     log_level(level)
     is_firm = is_firm_hour(midnight + 15m * opens)
     if is_firm {
-      expect slots_on(level, dropped_in + 1, opens + 4).count(slot => slot >= opens) == 4
+      expect obey(level, dropped_in + 1, opens + 4).count(waking => waking.slot >= opens) == 4
     } else {
       restart()
       expect not is_firm_hour(midnight + 15m * opens)
