@@ -4,8 +4,8 @@ import sim
 import tasks
 import time
 import server/scenarios {
-  checkpoint, kill, move_clock, read_file, remove_file, run_command, send_sigterm, start,
-  udp_connect_to, wait, write_bytes, write_file,
+  Checkpoint, checkpoint, kill, move_clock, read_file, remove_file, run_command, send_sigterm,
+  start, udp_connect_to, wait, write_bytes, write_file,
 }
 
 with scenarios
@@ -27,7 +27,7 @@ const arguments = "--listen 127.0.0.1:8090 --config village.json --readings read
 // The scenario begins on a Thursday, by default just after 09:00 in Nepal.
 fn with_server(config: Str = village, start: Str = "09:00:00.001+05:45", scenario: fn()) {
   scenarios.run(main, settings: arguments.words().list(), files: [("village.json", config)], () => {
-    move_clock((time.parse("2027-01-07T{start}") else panic("it's a time")) - Clock.now())
+    move_clock(moment("2027-01-07T{start}") - Clock.now())
     udp_connect_to("phone", 8090)
     scenario()
   })
@@ -181,7 +181,7 @@ test "a problem with the log is reported once" {
 
     log_level(1000)
     expect local_windows(15).size == 3
-    expect since.log_lines().count(line => line.contains("readings:")) == 2
+    expect reports_on("readings", since).size == 2
     expect since.was_logged("no such file") and since.was_logged("back to normal")
   })
 }
@@ -227,7 +227,7 @@ test "the operator's latest report names every problem, and no others" (spells: 
       }
 
       has_no_plan = not has_plan()
-      reports = since.log_lines().filter(line => line.contains("readings:"))
+      reports = reports_on("readings", since)
       report = reports.last() else ""
       expect has_no_plan == (spell.is_silent or spell.log is :missing)
       expect report.contains("no recent one") == has_no_plan
@@ -308,7 +308,7 @@ test "the operator is told of a need that could never be served" {
   // Lessons take the reserve, both days' clinic calls, the cushion and their own slot.
   (capacity, is_warned) = each((199, true), (200, false))
   with_server(village.replace("1000", "{capacity}"), () => {
-    log = scenarios.Checkpoint {}
+    log = Checkpoint {}
     expect log.was_logged("lessons") == is_warned and not log.was_logged("clinic")
   })
 }
@@ -317,11 +317,9 @@ const example: Str = embed "../example/village.json"
 
 test "a full battery serves all four needs of the example village" {
   with_server(example, () => {
-    expect not scenarios.Checkpoint {}.was_logged("even a full battery")
+    expect not Checkpoint {}.was_logged("even a full battery")
     for start in ["07T09:00", "07T12:00", "07T19:00", "07T22:00"] {
-      move_clock(
-        (time.parse("2027-01-{start}:00.001+05:45") else panic("it's a time")) - Clock.now()
-      )
+      move_clock(moment("2027-01-{start}:00.001+05:45") - Clock.now())
       log_level(120_000)
       expect local_windows(60)[0].starts_with(start)
     }
@@ -384,7 +382,7 @@ test "family calls begin at the level that leaves all of tomorrow's lessons firm
 
 test "a need that a full battery can't serve isn't offered, however sunny it is" {
   from_midnight(199, rate: 50, config: three_needs.replace("1000", "199"), () => {
-    log = scenarios.Checkpoint {}
+    log = Checkpoint {}
     expect log.was_logged("lessons") and log.was_logged("family") and not log.was_logged("clinic")
     expect utc_windows(120).is_empty()
     expect utc_windows(60) == ["07T14:00 60 F", "08T14:00 60 F"]
@@ -692,7 +690,7 @@ test "the operator is told of a need that the protected days shut out" {
   small = weekly_clinic.replace("10000", "2200")
   (config, is_warned) = each((small, true), (protecting(2, small), false))
   with_server(config, () => {
-    log = scenarios.Checkpoint {}
+    log = Checkpoint {}
     expect log.was_logged("anything") == is_warned and not log.was_logged("clinic")
   })
 }
@@ -836,10 +834,43 @@ const leaving_the_visit: Windows = [(0, 990, 'F'), (59_400, 15, 'S'), (223_200, 
 const a_minute_later: Windows = [(0, 989, 'F'), (59_340, 15, 'S'), (223_140, 120, 'F')]
 const kept_and_the_visit: Windows = [(0, 1109, 'F'), (223_140, 120, 'F')]
 
+// The same windows, this many minutes on. None of them has begun or ended since.
+fn after_minutes(minutes: Int, windows: Windows) -> Windows {
+  windows.map(((seconds, length, mark)) => {
+    if seconds == 0 { (0, length - minutes, mark) } else { (seconds - 60 * minutes, length, mark) }
+  })
+}
+
 fn list_of(entries: [Str]) -> Text { "[{entries.join(", ")}]" }
 
+fn moment(text: Str) -> Moment { time.parse(text) else panic("it's a time") }
+
+// Only `move_clock` turns the clock back, so that no scene does so by accident.
 fn go_to(when: Str) {
-  move_clock((time.parse(when) else panic("it's a time")) + 1ms - Clock.now())
+  step = moment(when) + 1ms - Clock.now()
+  expect step >= 0s
+  move_clock(step)
+}
+
+// Gives the server its five seconds, and goes on to this time.
+fn on_thursday(clock: Str) {
+  wait(5s)
+  go_to("2027-01-07T{clock}Z")
+}
+
+// Saves the dates file, or removes it, and gives the server its five seconds.
+fn save_dates(dates: Str?) {
+  if dates is some(text) { write_file("dates.json", text) } else { remove_file("dates.json") }
+  wait(5s)
+}
+
+// What the operator has been told about the "dates" or the "readings".
+fn reports_on(subject: Str, since: Checkpoint = Checkpoint {}) -> List<Text> {
+  since.log_lines().filter(line => line.contains("{subject}:"))
+}
+
+fn times_logged(words: Str) -> Int {
+  Checkpoint {}.log_lines().count(line => line.contains(words))
 }
 
 // The server starts at `when`, with a fresh reading. The dates file is missing if `dates` is none.
@@ -857,7 +888,7 @@ fn with_dates(
     settings: options.words().list(),
     files: [("village.json", config)],
     () => {
-      go_to(when)
+      move_clock(moment(when) + 1ms - Clock.now())
       if dates is some(text) { write_file("dates.json", text) }
       log_level(level)
       start([])
@@ -867,22 +898,12 @@ fn with_dates(
   )
 }
 
-// Saves the file, gives the server its five seconds, and goes on to 00:01.
-fn change_to(dates: Str?) {
-  if dates is some(text) { write_file("dates.json", text) } else { remove_file("dates.json") }
-  wait(5s)
-  go_to("2027-01-07T00:01:00Z")
-}
-
+// Starting takes a little time, which this gives back.
 fn restart() {
   now = Clock.now()
   kill()
   start([])
   move_clock(now - Clock.now())
-}
-
-fn reports_since(since: scenarios.Checkpoint) -> List<Text> {
-  since.log_lines().filter(line => line.contains("dates:"))
 }
 
 test "a lower need saves for a visit" {
@@ -893,7 +914,7 @@ test "a lower need saves for a visit" {
   )
   with_dates(list_of([visit]), level, () => {
     expect windows_for(15) == expected
-    expect scenarios.Checkpoint {}.was_logged("1 entry taken, and 0 quarter hours kept")
+    expect Checkpoint {}.was_logged("1 entry taken, and 0 quarter hours kept")
   })
 }
 
@@ -946,9 +967,10 @@ test "a visit that's added takes back nothing firm, and then comes" {
   with_dates(each(some("[]"), none), () => {
     expect windows_for(15) == leaving_monday
     since = checkpoint()
-    change_to(list_of([visit]))
+    save_dates(list_of([visit]))
+    on_thursday("00:01:00")
     expect windows_for(15) == kept_and_the_visit
-    [report] = reports_since(since)[..] else panic("there's one report")
+    [report] = reports_on("dates", since)[..] else panic("there's one report")
     expect report.contains("1 entry taken, and 73 quarter hours kept")
     expect stretches_of(obey(9900, 1, 3 * 96)) == ["07T00:15 1095", "09T14:00 120"]
   })
@@ -960,7 +982,8 @@ test "firm hours are kept though their need is off, until a restart" {
     each((visit, kept_and_the_visit, a_minute_later), (off, [(0, 1109, 'F')], []))
   with_dates("[]", () => {
     expect windows_for(15) == leaving_monday
-    change_to(list_of([entry]))
+    save_dates(list_of([entry]))
+    on_thursday("00:01:00")
     expect windows_for(15) == running
     restart()
     expect windows_for(15) == restarted
@@ -1008,34 +1031,36 @@ fn expect_refusal(dates: Str?, reason: Str) {
   with_dates(list_of([visit]), () => {
     expect windows_for(15) == leaving_the_visit
     since = checkpoint()
-    for _ in 0..3 {
-      change_to(dates)
-      expect windows_for(15) == a_minute_later
+    for minutes in 1..=3 {
+      save_dates(dates)
+      on_thursday("00:0{minutes}:00")
+      expect windows_for(15) == after_minutes(minutes, leaving_the_visit)
     }
 
-    [report] = reports_since(since)[..] else panic("there's one report")
+    [report] = reports_on("dates", since)[..] else panic("there's one report")
     expect report.contains(reason)
 
     // Putting it right is no change, and the same mistake is then news again.
-    change_to(list_of([visit]))
+    save_dates(list_of([visit]))
     expect since.was_logged("back to normal") and not since.was_logged("taken")
-    change_to(dates)
-    expect reports_since(since).size == 3
+    save_dates(dates)
+    expect reports_on("dates", since).size == 3
   })
 }
 
 test "a file of 200 entries is taken" {
   with_dates("[]", () => {
     expect windows_for(15) == leaving_monday
-    change_to(" ".repeat(each(0, 5000)) + list_of(List.filled(200, visit)))
+    save_dates(" ".repeat(each(0, 5000)) + list_of(List.filled(200, visit)))
+    on_thursday("00:01:00")
     expect windows_for(15) == kept_and_the_visit
-    expect scenarios.Checkpoint {}.was_logged("200 entries taken")
+    expect Checkpoint {}.was_logged("200 entries taken")
   })
 }
 
 test "a file that's missing at startup is reported, and the server runs on" {
   with_dates(none, () => {
-    [report] = reports_since(scenarios.Checkpoint {})[..] else panic("there's one report")
+    [report] = reports_on("dates")[..] else panic("there's one report")
     expect report.contains("no such file") and windows_for(15) == leaving_monday
   })
 }
@@ -1047,8 +1072,7 @@ test "a change is taken though nobody asks, and applies from the next quarter ho
   with_dates(before, level: 2200, () => {
     since = checkpoint()
     go_to("2027-01-07T00:14:50Z")
-    write_file("dates.json", after)
-    wait(5s)
+    save_dates(after)
     expect since.was_logged("taken, and 0 quarter hours kept")
     asks_now = each(true, false)
     if asks_now { expect is_told_on() == not is_added }
@@ -1072,13 +1096,15 @@ test "saving the same entries again is no change, and an empty list clears them"
   with_dates(list_of([visit, long_ago]), () => {
     expect windows_for(15) == leaving_the_visit
     since = checkpoint()
-    change_to(" " + list_of([long_ago, visit]))
-    expect windows_for(15) == a_minute_later and reports_since(since).is_empty()
+    save_dates(" " + list_of([long_ago, visit]))
+    on_thursday("00:01:00")
+    expect windows_for(15) == a_minute_later and reports_on("dates", since).is_empty()
 
     // The visit was firm, so it's kept, and other needs still save for it.
-    change_to("[]")
+    save_dates("[]")
     expect since.was_logged("0 entries taken, and 73 quarter hours kept")
-    expect windows_for(15) == a_minute_later
+    on_thursday("00:02:00")
+    expect windows_for(15) == after_minutes(2, leaving_the_visit)
   })
 }
 
@@ -1092,12 +1118,29 @@ test "what any plan marked firm is kept through further changes, but sunshine is
     wait(5s)
     expect windows_for(15).map(window => (window.1, window.2)) == [(1094, 'F'), (15, 'S')]
     since = checkpoint()
-    for entries in [list_of([off]), list_of([off, monday_off]), list_of([off])] {
-      change_to(entries)
-      expect windows_for(15) == [(0, 1109, 'F')]
+    for turn, dates in [list_of([off]), list_of([off, monday_off]), list_of([off])] {
+      save_dates(dates)
+      on_thursday("00:0{turn + 1}:00")
+      expect windows_for(15) == [(0, 1109 - turn, 'F')]
     }
 
-    expect reports_since(since).count(line => line.contains("73 quarter hours kept")) == 3
+    expect reports_on("dates", since).count(line => line.contains("73 quarter hours kept")) == 3
+  })
+}
+
+test "a clock that goes back within the quarter hour undoes no change or refusal" {
+  with_dates("[]", () => {
+    expect windows_for(15) == leaving_monday
+    on_thursday("00:01:00")
+    for dates in [list_of([visit]), "[", "[", list_of([visit, june_off])] {
+      save_dates(dates)
+      move_clock(moment("2027-01-07T00:01:00.001Z") - Clock.now())
+      expect windows_for(15) == kept_and_the_visit
+    }
+
+    // The second change keeps the visit's eight quarter hours too.
+    expect times_logged("73 quarter hours kept") == 1 and times_logged("81 quarter hours kept") == 1
+    expect times_logged("refused") == 1
   })
 }
 
@@ -1105,7 +1148,7 @@ const example_dates: Str = embed "../example/dates.json"
 
 test "the example village takes the example dates" {
   with_dates(example_dates, config: example, () => {
-    expect scenarios.Checkpoint {}.was_logged("2 entries taken")
+    expect Checkpoint {}.was_logged("2 entries taken")
   })
 }
 
@@ -1121,7 +1164,7 @@ test "a visit that's months away is saved for when its time nears" {
 test "a need that's warned of is served when the dates make room" {
   small = weekly_clinic.replace("10000", "2200")
   with_dates(list_of([monday_off]), level: 2200, config: small, () => {
-    expect scenarios.Checkpoint {}.was_logged("won't wake the relay for anything") and is_told_on()
+    expect Checkpoint {}.was_logged("won't wake the relay for anything") and is_told_on()
   })
 }
 
@@ -1273,7 +1316,8 @@ test "what N? was told is kept, and counts as the needs that now want it" {
   )
   with_dates("[]", () => {
     expect needs_for(15) == for_anything
-    change_to(list_of([visit.replace("2027-01-09", date)]))
+    save_dates(list_of([visit.replace("2027-01-09", date)]))
+    on_thursday("00:01:00")
     expect needs_for(15) == expected
   })
 }
@@ -1282,7 +1326,8 @@ test "kept hours that nobody wants are for nothing, from the next quarter hour" 
   off = `{"need": "anything", "date": "2027-01-07", "until": "2027-01-09", "off": true}`
   with_dates("[]", () => {
     expect needs_for(15) == for_anything
-    change_to(list_of([off]))
+    save_dates(list_of([off]))
+    on_thursday("00:01:00")
     expect needs_for(15) == [(0, 1109, 'F', 2)]
     go_to("2027-01-07T00:15:00Z")
     expect needs_for(15) == [(0, 1095, 'F', 0)]
@@ -1290,8 +1335,7 @@ test "kept hours that nobody wants are for nothing, from the next quarter hour" 
     // The last kept quarter hour stays as it was too, if its need comes back while it's under way.
     go_to("2027-01-07T18:15:00Z")
     expect needs_for(0) == [(0, 15, 'F', 0)]
-    write_file("dates.json", "[]")
-    wait(5s)
+    save_dates("[]")
     expect needs_for(0) == [(0, 14, 'F', 0), (895, 15, 'S', 2)]
   })
 }
@@ -1363,8 +1407,7 @@ fn asking_by(is_needs: Bool, seed: u16) -> (List<Windows>, List<Text>) {
       if rng.below(8) == 0 { log_level(100 + rng.below(901)) }
       for _ in 0..[0, 0, 0, 0, 1, 2][rng.below(6)] {
         (dates, changed) = random_dates(edit rng)
-        write_file("dates.json", dates)
-        wait(5s)
+        save_dates(dates)
         wanted = wanted[..slot + 1] + changed[slot + 1..]
       }
 
@@ -1385,7 +1428,7 @@ fn asking_by(is_needs: Bool, seed: u16) -> (List<Windows>, List<Text>) {
       }
     }
 
-    reports = reports_since(since)
+    reports = reports_on("dates", since)
   })
 
   (replies, reports)
@@ -1417,21 +1460,6 @@ test "phones that ask at once by W? and N? each get their own kind of reply" {
 // ## A battery that drops, in the village with the weekly clinic
 
 const june_off = `{"need": "anything", "date": "2027-06-01", "off": true}`
-
-// Gives the server its five seconds, and goes on to this time.
-fn on_thursday(clock: Str) {
-  wait(5s)
-  go_to("2027-01-07T{clock}Z")
-}
-
-fn save_dates(entries: [Str]) {
-  write_file("dates.json", list_of(entries))
-  wait(5s)
-}
-
-fn times_logged(words: Str) -> Int {
-  scenarios.Checkpoint {}.log_lines().count(line => line.contains(words))
-}
 
 // A slot that the relay was on for, counted from Thursday's start, and its window's mark.
 data Waking { slot: Int, mark: Char }
@@ -1473,7 +1501,7 @@ fn stretches_of(wakings: [Waking]) -> List<Text> {
     }
   }
 
-  thursday = time.parse("2027-01-07T00:00:00Z") else panic("it's a time")
+  thursday = moment("2027-01-07T00:00:00Z")
   runs.map(((from, to)) => "{time.format(thursday + 15m * from)[8..16]} {15 * (to - from)}")
 }
 
@@ -1491,7 +1519,7 @@ test "a change after a drop keeps only what has been firm since" {
     on_thursday("00:01:00")
     expect needs_for(15) == [(0, 224, 'F', 2), (13_440, 15, 'S', 2), (223_140, 120, 'F', 1)]
     on_thursday("00:01:30")
-    save_dates([visit, june_off])
+    save_dates(list_of([visit, june_off]))
     on_thursday("00:02:00")
     expect needs_for(15) == visit_after_a_drop
     expect times_logged("22 quarter hours kept") == 1 and times_logged("promises are off") == 0
@@ -1507,7 +1535,7 @@ test "a drop after a change calls the promises off, and the operator is told onc
   with_dates(list_of([visit]), () => {
     expect windows_for(15) == leaving_the_visit
     on_thursday("00:00:30")
-    save_dates([visit, june_off])
+    save_dates(list_of([visit, june_off]))
     expect times_logged("73 quarter hours kept") == 1
     on_thursday("00:01:30")
     append_level(level)
@@ -1526,7 +1554,7 @@ fn with_added_visit(scenario: fn()) {
   with_dates("[]", () => {
     expect needs_for(15) == for_anything
     on_thursday("00:00:30")
-    save_dates([visit])
+    save_dates(list_of([visit]))
     on_thursday("00:01:00")
     expect needs_for(15) == [(0, 1109, 'F', 2), (223_140, 120, 'F', 1)]
     on_thursday("00:01:30")
@@ -1604,7 +1632,7 @@ test "after any drop, a firm visit comes if the battery can still pay for it" (s
       for step in 0..2 {
         if rng.below(2) == 0 or (is_added and changes == 0) {
           changes += 1
-          save_dates([friday] + List.filled(changes, june_off))
+          save_dates(list_of([friday] + List.filled(changes, june_off)))
         }
 
         wait(5s)
@@ -1662,18 +1690,18 @@ test "at startup, a wrong entry doesn't cost the visit, and is reported once" {
   with_dates(dates, config: clinic_alone, () => {
     expect needs_for(15) == [(223_200, 120, 'F', 1)]
     on_thursday("00:00:30")
-    [report] = reports_since(scenarios.Checkpoint {})[..] else panic("there's one report")
+    [report] = reports_on("dates")[..] else panic("there's one report")
     expect report.contains("1 entry taken") and report.contains(mistake)
 
     // From now on, a wrong file is refused whole. That's news, even if the mistake isn't.
     since = checkpoint()
-    change_to(list_of([wrong]))
+    save_dates(list_of([wrong]))
     on_thursday("00:01:00")
     expect needs_for(15) == [(223_140, 120, 'F', 1)]
-    [refusal] = reports_since(since)[..] else panic("there's one report")
+    [refusal] = reports_on("dates", since)[..] else panic("there's one report")
     expect refusal.contains("refused, so nothing changes: entry 1:")
 
-    change_to(list_of([visit]))
+    save_dates(list_of([visit]))
     expect since.was_logged("back to normal") and not since.was_logged("taken")
   })
 }
@@ -1689,11 +1717,11 @@ test "at startup, a file that isn't a list of up to 200 gives no dates, and says
   with_dates(dates, config: clinic_alone, () => {
     on_thursday("00:00:30")
     expect needs_for(15).is_empty()
-    [report] = reports_since(scenarios.Checkpoint {})[..] else panic("there's one report")
+    [report] = reports_on("dates")[..] else panic("there's one report")
     expect report.contains("no dates are in force") and report.contains(reason)
 
     // Startup is over, though no dates were taken.
-    change_to(list_of([visit, "7"]))
+    save_dates(list_of([visit, "7"]))
     expect needs_for(15).is_empty() and times_logged("refused, so nothing changes") == 1
   })
 }
@@ -1722,12 +1750,12 @@ fn offered_at_startup(dates: Str, level: Int) -> (List<WindowsWithNeeds>, Text) 
   var replies = List<WindowsWithNeeds>(), reports = List<Text>()
   with_dates(dates, level, three_needs, () => {
     for day in 0..3 {
-      go_to("2027-01-0{7 + day}T00:00:00Z")
+      if day > 0 { go_to("2027-01-0{7 + day}T00:00:00Z") }
       log_level(level)
       replies.push(needs_for(0))
     }
 
-    reports = reports_since(scenarios.Checkpoint {})
+    reports = reports_on("dates")
   })
 
   expect reports.size == 1
@@ -1771,9 +1799,9 @@ test "the operator is told once that the reading is old, and again when that's o
       expect is_told_on() and times_logged(old_warning) == 0
     }
 
-    for _ in 0..3 {
-      on_thursday("02:01:00")
-      expect needs_for(15) == [(0, 989, 'F', 2), (59_340, 15, 'S', 2)]
+    for minutes in 1..=3 {
+      on_thursday("02:0{minutes}:00")
+      expect needs_for(15) == [(0, 990 - minutes, 'F', 2), (59_400 - 60 * minutes, 15, 'S', 2)]
       expect times_logged(old_warning) == 1
     }
 
@@ -1822,7 +1850,7 @@ test "whatever stops the readings, the latest report says if the one in use is o
       wait(5s)
       move_clock(next - Clock.now())
       _ = has_plan()
-      reports = scenarios.Checkpoint {}.log_lines().filter(line => line.contains("readings:"))
+      reports = reports_on("readings")
       report = reports.last() else ""
       expect report.contains(old_warning) == (Clock.now() - read_at > 2h)
       expect not report.contains(`\x`)
