@@ -7,25 +7,17 @@ import server/scenarios {
   Checkpoint, checkpoint, kill, move_clock, read_file, remove_file, run_command, send_sigterm,
   start, udp_connect_to, wait, write_bytes, write_file,
 }
+import ./scenes/helpers/villages {
+  always, anything_off, clinic_alone, example, hourly_needs, june_off, list_of, monday_off,
+  protecting, random_dates, three_needs, two_needs, visit, weekly_clinic,
+}
 
 with scenarios
-
-const village = `
-  {
-    "days_ahead": 1,
-    "protect_days": 1,
-    "battery": { "capacity": 1000, "reserve": 100, "awake_cost": 10, "asleep_cost": 0 },
-    "needs": [
-      { "name": "clinic calls", "times": [{ "from": "14:00", "to": "15:00" }] },
-      { "name": "lessons", "times": [{ "from": "10:00", "to": "12:00", "days": ["thu"] }] }
-    ]
-  }
-  `
 
 const arguments = "--listen 127.0.0.1:8090 --config village.json --readings readings.log"
 
 // The scenario begins on a Thursday, by default just after 09:00 in Nepal.
-fn with_server(config: Str = village, start: Str = "09:00:00.001+05:45", scenario: fn()) {
+fn with_server(config: Str = two_needs, start: Str = "09:00:00.001+05:45", scenario: fn()) {
   scenarios.run(main, settings: arguments.words().list(), files: [("village.json", config)], () => {
     move_clock(moment("2027-01-07T{start}") - Clock.now())
     udp_connect_to("phone", 8090)
@@ -296,7 +288,7 @@ test "a bad config stops the server from starting, and says why" {
   scenarios.run(
     main,
     autostart: false,
-    files: [("village.json", village.replace(good, bad))],
+    files: [("village.json", two_needs.replace(good, bad))],
     () => {
       outcome = run_command(arguments)
       expect outcome.exit_code == 2 and outcome.stderr.contains(reason)
@@ -307,13 +299,11 @@ test "a bad config stops the server from starting, and says why" {
 test "the operator is told of a need that could never be served" {
   // Lessons take the reserve, both days' clinic calls, the cushion and their own slot.
   (capacity, is_warned) = each((199, true), (200, false))
-  with_server(village.replace("1000", "{capacity}"), () => {
+  with_server(two_needs.replace("1000", "{capacity}"), () => {
     log = Checkpoint {}
     expect log.was_logged("lessons") == is_warned and not log.was_logged("clinic")
   })
 }
-
-const example: Str = embed "../example/village.json"
 
 test "a full battery serves all four needs of the example village" {
   with_server(example, () => {
@@ -325,22 +315,6 @@ test "a full battery serves all four needs of the example village" {
     }
   })
 }
-
-// ## A village with three daily needs, from midnight, in time zone 0
-
-const three_needs = `
-  {
-    "utc_offset_minutes": 0,
-    "days_ahead": 1,
-    "protect_days": 1,
-    "battery": { "capacity": 1000, "reserve": 100, "awake_cost": 10, "asleep_cost": 0 },
-    "needs": [
-      { "name": "clinic calls", "times": [{ "from": "14:00", "to": "15:00" }] },
-      { "name": "lessons", "times": [{ "from": "10:00", "to": "12:00" }] },
-      { "name": "family calls", "times": [{ "from": "06:00", "to": "07:00" }] }
-    ]
-  }
-  `
 
 // The log has a fresh reading of `level`, and this charging rate in each hour of three days.
 fn from_midnight(level: Int, rate: Int = 0, config: Str = three_needs, scenario: fn()) {
@@ -405,8 +379,6 @@ test "the highest need may use all that's above the reserve" {
   from_midnight(180, () => { expect utc_windows(60) == ["07T14:00 60 F", "08T14:00 60 S"] })
 }
 
-// ## The same village, in any time zone and weather
-
 // The log is written at some time in each slot, until it stops for good. The power switch and a
 // phone ask some time after that.
 test "the power switch is on for every firm window that a phone was told of" (seed: u16) {
@@ -441,16 +413,6 @@ test "the power switch is on for every firm window that a phone was told of" (se
     expect not has_plan()
   })
 }
-
-// ## A controller whose clock is wrong, in a village that always wants the relay on
-
-const always = `
-  {
-    "days_ahead": 1,
-    "battery": { "capacity": 1000, "reserve": 100, "awake_cost": 10, "asleep_cost": 0 },
-    "needs": [{ "name": "calls", "times": [{ "from": "00:00", "to": "24:00" }] }]
-  }
-  `
 
 fn append_to_log(text: Str) {
   write_file("readings.log", "{read_file("readings.log") else ""}{text}")
@@ -624,19 +586,6 @@ test "a wrong clock never has the promises called off" (seed: u16) {
   })
 }
 
-// ## A village with a weekly clinic, and a lower need that wants the relay all day
-
-const weekly_clinic = `
-  {
-    "utc_offset_minutes": 0,
-    "battery": { "capacity": 10000, "reserve": 1000, "awake_cost": 100, "asleep_cost": 1 },
-    "needs": [
-      { "name": "clinic", "times": [{ "from": "09:00", "to": "11:00", "days": ["mon"] }] },
-      { "name": "anything", "times": [{ "from": "00:00", "to": "24:00" }] }
-    ]
-  }
-  `
-
 test "an all-day need on Thursday leaves Monday's clinic all of its hours, if they're protected" {
   (config, expected): (Text, (Text, Int)) =
     each((weekly_clinic, ("FFFFFFFF", 75)), (protecting(2), ("", 85)))
@@ -645,10 +594,6 @@ test "an all-day need on Thursday leaves Monday's clinic all of its hours, if th
     clinic = wakings.filter(waking => 0 <= waking.slot - (4 * 96 + 9 * 4) < 8)
     expect (clinic.map(waking => "{waking.mark}").join(""), wakings.size - clinic.size) == expected
   })
-}
-
-fn protecting(days: Int, config: Str = weekly_clinic) -> Text {
-  config.replace(`"battery"`, `"protect_days": ` + "{days}" + `, "battery"`)
 }
 
 // Checks what a phone is offered as Thursday begins.
@@ -694,8 +639,6 @@ test "the operator is told of a need that the protected days shut out" {
     expect log.was_logged("anything") == is_warned and not log.was_logged("clinic")
   })
 }
-
-// ## A controller whose clock has been reset
 
 const reset_line = "1970-01-01T00:05:00Z 10000 0\n"
 
@@ -825,11 +768,6 @@ test "while a reset clock keeps logging, there's a plan, and it's kept" (seed: u
   })
 }
 
-// ## Dates, in the village with the weekly clinic
-
-const visit = `{"need": "clinic", "date": "2027-01-09", "from": "14:00", "to": "16:00"}`
-const monday_off = `{"need": "clinic", "date": "2027-01-11", "off": true}`
-
 const leaving_the_visit: Windows = [(0, 990, 'F'), (59_400, 15, 'S'), (223_200, 120, 'F')]
 const a_minute_later: Windows = [(0, 989, 'F'), (59_340, 15, 'S'), (223_140, 120, 'F')]
 const kept_and_the_visit: Windows = [(0, 1109, 'F'), (223_140, 120, 'F')]
@@ -840,8 +778,6 @@ fn after_minutes(minutes: Int, windows: Windows) -> Windows {
     if seconds == 0 { (0, length - minutes, mark) } else { (seconds - 60 * minutes, length, mark) }
   })
 }
-
-fn list_of(entries: [Str]) -> Text { "[{entries.join(", ")}]" }
 
 fn moment(text: Str) -> Moment { time.parse(text) else panic("it's a time") }
 
@@ -977,9 +913,8 @@ test "a visit that's added takes back nothing firm, and then comes" {
 }
 
 test "firm hours are kept though their need is off, until a restart" {
-  off = `{"need": "anything", "date": "2027-01-07", "until": "2027-01-09", "off": true}`
   (entry, running, restarted): (Text, Windows, Windows) =
-    each((visit, kept_and_the_visit, a_minute_later), (off, [(0, 1109, 'F')], []))
+    each((visit, kept_and_the_visit, a_minute_later), (anything_off, [(0, 1109, 'F')], []))
   with_dates("[]", () => {
     expect windows_for(15) == leaving_monday
     save_dates(list_of([entry]))
@@ -1109,7 +1044,6 @@ test "saving the same entries again is no change, and an empty list clears them"
 }
 
 test "what any plan marked firm is kept through further changes, but sunshine isn't" {
-  off = `{"need": "anything", "date": "2027-01-07", "until": "2027-01-09", "off": true}`
   with_dates("[]", () => {
     expect windows_for(15) == leaving_monday
 
@@ -1118,7 +1052,11 @@ test "what any plan marked firm is kept through further changes, but sunshine is
     wait(5s)
     expect windows_for(15).map(window => (window.1, window.2)) == [(1094, 'F'), (15, 'S')]
     since = checkpoint()
-    for turn, dates in [list_of([off]), list_of([off, monday_off]), list_of([off])] {
+    for turn, dates in [
+      list_of([anything_off]),
+      list_of([anything_off, monday_off]),
+      list_of([anything_off]),
+    ] {
       save_dates(dates)
       on_thursday("00:0{turn + 1}:00")
       expect windows_for(15) == [(0, 1109 - turn, 'F')]
@@ -1190,38 +1128,6 @@ test "phones that ask while the file changes all keep what they're told" {
   })
 }
 
-// Returns a few entries, and the needs that then want each quarter hour from Thursday's start.
-fn random_dates(edit rng: random.Rng) -> (Text, List<List<Int>>) {
-  var entries = List<Text>(), is_off = Set<(Int, Int)>(), ranks = List.filled(5 * 96, List<Int>())
-  for _ in 0..rng.below(5) {
-    (rank, day, from, hours) = (rng.below(3), rng.below(3), rng.below(24), 1 + rng.below(6))
-    start =
-      `{"need": "` + ["clinic calls", "lessons", "family calls"][rank] + `", "date": "2027-01-0`
-    if rng.below(2) == 0 {
-      entries.push(start + "{7 + day}" + `", "off": true}`)
-      is_off.add((rank, day))
-    } else {
-      times =
-        `", "from": "` + from.zero_pad(2) + `:00", "to": "` + ((from + hours) % 24).zero_pad(2)
-      entries.push(start + "{7 + day}" + times + `:00"}`)
-      for slot in from * 4..(from + hours) * 4 { ranks[day * 96 + slot].push(rank) }
-    }
-  }
-
-  for slot, edit wanted in ranks {
-    rank = match slot % 96 / 4 {
-      14 => 0
-      10 | 11 => 1
-      6 => 2
-      else => continue
-    }
-
-    if not is_off.has((rank, slot / 96)) { wanted.push(rank) }
-  }
-
-  ("[{entries.join(", ")}]", ranks)
-}
-
 // The file is changed, spoiled or removed now and then. The log skips slots, and may stop for good.
 test "no change of the dates takes back a firm window, or uses the reserve" (seed: u16) {
   set_time_limit(120s)
@@ -1269,8 +1175,6 @@ test "no change of the dates takes back a firm window, or uses the reserve" (see
     expect times_logged("promises are off") == 0
   })
 }
-
-// ## What each window is for, in the village with the weekly clinic
 
 const for_anything: WindowsWithNeeds = [(0, 1110, 'F', 2), (66_600, 15, 'S', 2)]
 
@@ -1323,10 +1227,9 @@ test "what N? was told is kept, and counts as the needs that now want it" {
 }
 
 test "kept hours that nobody wants are for nothing, from the next quarter hour" {
-  off = `{"need": "anything", "date": "2027-01-07", "until": "2027-01-09", "off": true}`
   with_dates("[]", () => {
     expect needs_for(15) == for_anything
-    save_dates(list_of([off]))
+    save_dates(list_of([anything_off]))
     on_thursday("00:01:00")
     expect needs_for(15) == [(0, 1109, 'F', 2)]
     go_to("2027-01-07T00:15:00Z")
@@ -1338,16 +1241,6 @@ test "kept hours that nobody wants are for nothing, from the next quarter hour" 
     save_dates("[]")
     expect needs_for(0) == [(0, 14, 'F', 0), (895, 15, 'S', 2)]
   })
-}
-
-// A village whose needs each have one of these hours on Thursdays.
-fn hourly_needs(hours: [Int]) -> Text {
-  needs = hours.map(hour => {
-    times = `"from": "` + hour.zero_pad(2) + `:00", "to": "` + (hour + 1).zero_pad(2) + `:00"`
-    `{"name": "` + "hour {hour}" + `", "times": [{"days": ["thu"], ` + times + `}]}`
-  })
-
-  "{weekly_clinic.cut_text(`"needs"`).0}" + `"needs": [` + needs.join(", ") + `]}`
 }
 
 test "the eighth need and all later ones share 128" {
@@ -1391,8 +1284,6 @@ test "N? gets no reply unless it has just its 30 zeros" {
     expect not send(good).is_empty()
   })
 }
-
-// ## What each window is for, while the dates change
 
 // Runs for a day and a half, in which a phone asks now and then by one kind of request, and the
 // dates may change twice in a quarter hour. Returns the windows, and what the operator was told.
@@ -1456,10 +1347,6 @@ test "phones that ask at once by W? and N? each get their own kind of reply" {
     expect replies[1][11] == 2 and replies[3][19] == 2
   })
 }
-
-// ## A battery that drops, in the village with the weekly clinic
-
-const june_off = `{"need": "anything", "date": "2027-06-01", "off": true}`
 
 // A slot that the relay was on for, counted from Thursday's start, and its window's mark.
 data Waking { slot: Int, mark: Char }
@@ -1667,16 +1554,6 @@ fn is_firm_hour(start: Moment) -> Bool {
   firm_stretches(60).any(((from, to)) => from <= start and start + 59m <= to)
 }
 
-// ## Mistakes in the dates at startup, in a village with only the weekly clinic
-
-const clinic_alone = `
-  {
-    "utc_offset_minutes": 0,
-    "battery": { "capacity": 10000, "reserve": 1000, "awake_cost": 100, "asleep_cost": 1 },
-    "needs": [{ "name": "clinic", "times": [{ "from": "09:00", "to": "11:00", "days": ["mon"] }] }]
-  }
-  `
-
 test "at startup, a wrong entry doesn't cost the visit, and is reported once" {
   (good, bad) = each(
     ("clinic", "dentist"),
@@ -1782,8 +1659,6 @@ test "at startup, wrong entries of any kind and number cost only themselves" (se
   expect report.contains(" {count} entr") and report.contains("entry {first + 1}:")
 }
 
-// ## A log that has stopped, in the village with the weekly clinic
-
 const old_warning = "more than two hours old"
 
 test "the operator is told once that the reading is old, and again when that's over" {
@@ -1857,8 +1732,6 @@ test "whatever stops the readings, the latest report says if the one in use is o
     }
   })
 }
-
-// ## Good lines of the log that are easy to miss, in the village with the weekly clinic
 
 test "only what follows a line's last NUL is read, and the damage is reported" {
   (nuls, line) = ("\0".repeat(40), "2027-01-07T00:00:30Z 1000 0")
