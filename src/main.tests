@@ -5,7 +5,12 @@ import tasks
 import time
 import server/scenarios {
   Checkpoint, checkpoint, kill, move_clock, read_file, remove_file, run_command, send_sigterm,
-  start, udp_connect_to, wait, write_bytes, write_file,
+  start, udp_connect_to, wait, write_file,
+}
+import ./scenes/helpers/phone {
+  Windows, WindowsWithNeeds, after_minutes, firm_stretches, for_anything, has_plan, is_told_on,
+  kept_and_the_visit, leaving_monday, leaving_the_visit, local_windows, needs_for, request, send,
+  utc_windows, windows_for, without_needs,
 }
 import ./scenes/helpers/villages {
   always, anything_off, clinic_alone, example, hourly_needs, june_off, list_of, monday_off,
@@ -22,74 +27,6 @@ fn with_server(config: Str = two_needs, start: Str = "09:00:00.001+05:45", scena
     move_clock(moment("2027-01-07T{start}") - Clock.now())
     udp_connect_to("phone", 8090)
     scenario()
-  })
-}
-
-// `kind` is 'W', or 'N' to ask for the needs too.
-fn request(kind: u8, id: u16, minutes: u16) -> List<u8> {
-  var bytes: List<u8> = [kind, '?']
-  bytes.put_be16(id)
-  bytes.put_be16(minutes)
-  bytes.grow_to(if kind == 'N' { 36 } else { 32 }, 0)
-  bytes
-}
-
-// Returns the reply, which is empty if none came.
-fn send(datagram: [u8], phone: Str = "phone") -> List<u8> {
-  write_bytes(phone, datagram, 100ms).bytes()
-}
-
-// Each window's seconds until it starts, its minutes and its mark.
-type Windows = List<(Int, Int, Char)>
-
-// The same, and then its byte of needs.
-type WindowsWithNeeds = List<(Int, Int, Char, Int)>
-
-// Returns none if there's no plan. A reply to W? names no needs, so they're given as 0.
-fn ask(kind: u8, minutes: u16, phone: Str = "phone") -> WindowsWithNeeds? {
-  datagram = request(kind, 7, minutes)
-  reply = send(datagram, phone)
-  if reply == [kind, '-', 0, 7] { return none }
-  expect reply.starts_with([kind, '+', 0, 7]) and reply.size <= datagram.size
-  reply[4..].chunks(if kind == 'N' { 8 } else { 7 }).map(window => {
-    (some(seconds), some(length)) = (window.be32(0), window.be16(4)) else panic("it's cut short")
-    expect length >= minutes
-    (Int(seconds), Int(length), Char(window[6]), if kind == 'N' { Int(window[7]) } else { 0 })
-  })
-}
-
-fn has_plan() -> Bool { ask('W', 0) is not none }
-
-// Asks as the power switch does.
-fn is_told_on() -> Bool { ask('W', 0)?.first() is some((0, _, _, _)) }
-
-fn windows_for(minutes: u16) -> Windows {
-  without_needs(ask('W', minutes) else panic("there's no plan"))
-}
-
-fn needs_for(minutes: u16) -> WindowsWithNeeds { ask('N', minutes) else panic("there's no plan") }
-
-fn without_needs(windows: WindowsWithNeeds) -> Windows {
-  windows.map(((seconds, minutes, mark, _)) => (seconds, minutes, mark))
-}
-
-// Each window's day and time, its minutes and its mark, as a phone in Nepal would show them.
-fn local_windows(minutes: u16, phone: Str = "phone", offset: Duration = 345m) -> List<Text> {
-  asked_at = Clock.now()
-  windows = ask('W', minutes, phone) else return ["no plan"]
-  windows.map(((seconds, length, mark, _)) => {
-    "{time.format(asked_at + 1s * seconds + offset)[8..16]} {length} {mark}"
-  })
-}
-
-fn utc_windows(minutes: u16) -> List<Text> { local_windows(minutes, offset: 0s) }
-
-// The stretches of time that a reply calls firm.
-fn firm_stretches(minutes: u16) -> List<(Moment, Moment)> {
-  asked_at = Clock.now().round_down(1s)
-  (ask('W', minutes) else []).filter_map(((seconds, length, mark, _)) => {
-    start = asked_at + 1s * seconds
-    if mark == 'F' { (start, start + 1m * length) } else { none }
   })
 }
 
@@ -604,8 +541,6 @@ fn expect_windows(config: Str, level: Int, expected: [(Int, Int, Char)]) {
   })
 }
 
-const leaving_monday: List<(Int, Int, Char)> = [(0, 1110, 'F'), (66_600, 15, 'S')]
-
 test "a lower need may use all that the clinic's protected hours leave" {
   config: Text = each(weekly_clinic, protecting(4), protecting(10))
   expect_windows(config, 10_000, leaving_monday)
@@ -768,17 +703,6 @@ test "while a reset clock keeps logging, there's a plan, and it's kept" (seed: u
   })
 }
 
-const leaving_the_visit: Windows = [(0, 990, 'F'), (59_400, 15, 'S'), (223_200, 120, 'F')]
-const a_minute_later: Windows = [(0, 989, 'F'), (59_340, 15, 'S'), (223_140, 120, 'F')]
-const kept_and_the_visit: Windows = [(0, 1109, 'F'), (223_140, 120, 'F')]
-
-// The same windows, this many minutes on. None of them has begun or ended since.
-fn after_minutes(minutes: Int, windows: Windows) -> Windows {
-  windows.map(((seconds, length, mark)) => {
-    if seconds == 0 { (0, length - minutes, mark) } else { (seconds - 60 * minutes, length, mark) }
-  })
-}
-
 fn moment(text: Str) -> Moment { time.parse(text) else panic("it's a time") }
 
 // Only `move_clock` turns the clock back, so that no scene does so by accident.
@@ -913,8 +837,10 @@ test "a visit that's added takes back nothing firm, and then comes" {
 }
 
 test "firm hours are kept though their need is off, until a restart" {
-  (entry, running, restarted): (Text, Windows, Windows) =
-    each((visit, kept_and_the_visit, a_minute_later), (anything_off, [(0, 1109, 'F')], []))
+  (entry, running, restarted): (Text, Windows, Windows) = each(
+    (visit, kept_and_the_visit, after_minutes(1, leaving_the_visit)),
+    (anything_off, [(0, 1109, 'F')], []),
+  )
   with_dates("[]", () => {
     expect windows_for(15) == leaving_monday
     save_dates(list_of([entry]))
@@ -1033,7 +959,8 @@ test "saving the same entries again is no change, and an empty list clears them"
     since = checkpoint()
     save_dates(" " + list_of([long_ago, visit]))
     on_thursday("00:01:00")
-    expect windows_for(15) == a_minute_later and reports_on("dates", since).is_empty()
+    expect windows_for(15) == after_minutes(1, leaving_the_visit)
+      and reports_on("dates", since).is_empty()
 
     // The visit was firm, so it's kept, and other needs still save for it.
     save_dates("[]")
@@ -1175,8 +1102,6 @@ test "no change of the dates takes back a firm window, or uses the reserve" (see
     expect times_logged("promises are off") == 0
   })
 }
-
-const for_anything: WindowsWithNeeds = [(0, 1110, 'F', 2), (66_600, 15, 'S', 2)]
 
 test "N? gets the windows that W? does, and what each is for" {
   with_server(weekly_clinic, "00:00:00.001Z", () => {
