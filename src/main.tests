@@ -16,23 +16,12 @@ import ./scenes/helpers/villages {
   always, anything_off, clinic_alone, example, hourly_needs, june_off, list_of, monday_off,
   protecting, random_dates, three_needs, two_needs, visit, weekly_clinic,
 }
+import ./scenes/helpers/world {
+  append_level, append_to_log, arguments, go_to, log_level, moment, obey, on_thursday, reports_on,
+  restart, save_dates, stretches_of, times_logged, with_dates, with_server,
+}
 
 with scenarios
-
-const arguments = "--listen 127.0.0.1:8090 --config village.json --readings readings.log"
-
-// The scenario begins on a Thursday, by default just after 09:00 in Nepal.
-fn with_server(config: Str = two_needs, start: Str = "09:00:00.001+05:45", scenario: fn()) {
-  scenarios.run(main, settings: arguments.words().list(), files: [("village.json", config)], () => {
-    move_clock(moment("2027-01-07T{start}") - Clock.now())
-    udp_connect_to("phone", 8090)
-    scenario()
-  })
-}
-
-fn log_level(level: Int) {
-  write_file("readings.log", "{time.format(Clock.now())} {level} 0\n")
-}
 
 test "a reply gives each window's start, length and mark" {
   with_server(() => {
@@ -349,15 +338,6 @@ test "the power switch is on for every firm window that a phone was told of" (se
 
     expect not has_plan()
   })
-}
-
-fn append_to_log(text: Str) {
-  write_file("readings.log", "{read_file("readings.log") else ""}{text}")
-}
-
-// `skew` is how fast the controller's clock is.
-fn append_level(level: Int, skew: Duration = 0s) {
-  append_to_log("{time.format(Clock.now() + skew)} {level} 0\n")
 }
 
 test "a reading from a fast clock isn't taken for a new one when its date comes" {
@@ -701,69 +681,6 @@ test "while a reset clock keeps logging, there's a plan, and it's kept" (seed: u
       level = min(level + if rng.below(16) == 0 { rng.below(100) } else { 10 * rng.below(2) }, 1000)
     }
   })
-}
-
-fn moment(text: Str) -> Moment { time.parse(text) else panic("it's a time") }
-
-// Only `move_clock` turns the clock back, so that no scene does so by accident.
-fn go_to(when: Str) {
-  step = moment(when) + 1ms - Clock.now()
-  expect step >= 0s
-  move_clock(step)
-}
-
-// Gives the server its five seconds, and goes on to this time.
-fn on_thursday(clock: Str) {
-  wait(5s)
-  go_to("2027-01-07T{clock}Z")
-}
-
-// Saves the dates file, or removes it, and gives the server its five seconds.
-fn save_dates(dates: Str?) {
-  if dates is some(text) { write_file("dates.json", text) } else { remove_file("dates.json") }
-  wait(5s)
-}
-
-// What the operator has been told about the "dates" or the "readings".
-fn reports_on(subject: Str, since: Checkpoint = Checkpoint {}) -> List<Text> {
-  since.log_lines().filter(line => line.contains("{subject}:"))
-}
-
-fn times_logged(words: Str) -> Int {
-  Checkpoint {}.log_lines().count(line => line.contains(words))
-}
-
-// The server starts at `when`, with a fresh reading. The dates file is missing if `dates` is none.
-fn with_dates(
-  dates: Str?,
-  level: Int = 10_000,
-  config: Str = weekly_clinic,
-  when: Str = "2027-01-07T00:00:00Z",
-  scenario: fn(),
-) {
-  options = "{arguments} --dates dates.json"
-  scenarios.run(
-    main,
-    autostart: false,
-    settings: options.words().list(),
-    files: [("village.json", config)],
-    () => {
-      move_clock(moment(when) + 1ms - Clock.now())
-      if dates is some(text) { write_file("dates.json", text) }
-      log_level(level)
-      start([])
-      udp_connect_to("phone", 8090)
-      scenario()
-    },
-  )
-}
-
-// Starting takes a little time, which this gives back.
-fn restart() {
-  now = Clock.now()
-  kill()
-  start([])
-  move_clock(now - Clock.now())
 }
 
 test "a lower need saves for a visit" {
@@ -1271,50 +1188,6 @@ test "phones that ask at once by W? and N? each get their own kind of reply" {
       == [('W', 18), ('N', 20), ('W', 18), ('N', 20)]
     expect replies[1][11] == 2 and replies[3][19] == 2
   })
-}
-
-// A slot that the relay was on for, counted from Thursday's start, and its window's mark.
-data Waking { slot: Int, mark: Char }
-
-// Runs a relay that obeys the server in the dark, from Thursday's slot `from` until `to`. It's read
-// as each slot begins, and then asks for `minutes`. `costs` are those of being awake and asleep.
-fn obey(
-  start: Int,
-  from: Int,
-  to: Int,
-  costs: (Int, Int) = (100, 1),
-  minutes: u16 = 0,
-) -> List<Waking> {
-  // The clock moves by whole milliseconds, so aiming at a slot's very start would fall short.
-  midnight = Clock.now().round_down(24h) + 10ms
-  var level = start, wakings = List<Waking>()
-  for slot in from..to {
-    move_clock(midnight + 15m * slot - Clock.now())
-    log_level(level)
-    if windows_for(minutes).first() is some((0, _, mark)) {
-      wakings.push(Waking { slot, mark })
-      level -= costs.0
-    } else {
-      level = max(level - costs.1, 0)
-    }
-  }
-
-  wakings
-}
-
-// When each stretch of these slots began, and its minutes.
-fn stretches_of(wakings: [Waking]) -> List<Text> {
-  var runs = List<(Int, Int)>()
-  for waking in wakings {
-    if edit runs.last() is some(run) and run.1 == waking.slot {
-      run.1 += 1
-    } else {
-      runs.push((waking.slot, waking.slot + 1))
-    }
-  }
-
-  thursday = moment("2027-01-07T00:00:00Z")
-  runs.map(((from, to)) => "{time.format(thursday + 15m * from)[8..16]} {15 * (to - from)}")
 }
 
 const visit_after_a_drop: WindowsWithNeeds = [
