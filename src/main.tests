@@ -1,4 +1,5 @@
-// These tests run the real main on a simulated network and clock.
+// Starting and stopping the real main, on a simulated network and clock. The scenes about what it
+// does in between are in scenes/, by subject.
 import server/scenarios { Checkpoint, checkpoint, run_command, send_sigterm }
 import ./scenes/helpers/villages { protecting, two_needs, weekly_clinic }
 import ./scenes/helpers/world { arguments, with_server }

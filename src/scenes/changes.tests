@@ -7,10 +7,10 @@ import server/scenarios {
 }
 import ./helpers/phone {
   Windows, after_minutes, firm_stretches, is_told_on, kept_and_the_visit, leaving_monday,
-  leaving_the_visit, request, send, windows_for,
+  leaving_the_visit, needs_for, request, send, windows_for,
 }
 import ./helpers/villages {
-  anything_off, june_off, list_of, monday_off, random_dates, three_needs, visit,
+  anything_off, clinic_alone, june_off, list_of, monday_off, random_dates, three_needs, visit,
 }
 import ./helpers/world {
   go_to, log_level, moment, obey, on_thursday, reports_on, restart, save_dates, stretches_of,
@@ -141,6 +141,17 @@ test "what any plan marked firm is kept through further changes, but sunshine is
     }
 
     expect reports_on("dates", since).count(line => line.contains("73 quarter hours kept")) == 3
+  })
+}
+
+test "a slip in a visit's times is kept once it has been marked firm" {
+  with_dates(list_of([visit.replace("16:00", "18:00")]), config: clinic_alone, () => {
+    expect needs_for(15) == [(223_200, 240, 'F', 1)]
+    on_thursday("00:00:30")
+    save_dates(list_of([visit]))
+    expect times_logged("1 entry taken, and 16 quarter hours kept") == 1
+    on_thursday("00:01:00")
+    expect needs_for(15) == [(223_140, 240, 'F', 1)]
   })
 }
 

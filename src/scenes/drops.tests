@@ -6,7 +6,7 @@ import ./helpers/phone {
   WindowsWithNeeds, firm_stretches, for_anything, is_told_on, leaving_the_visit, needs_for,
   windows_for,
 }
-import ./helpers/villages { june_off, list_of, visit }
+import ./helpers/villages { anything_off, june_off, list_of, visit }
 import ./helpers/world {
   append_level, log_level, obey, on_thursday, restart, save_dates, stretches_of, times_logged,
   with_dates,
@@ -33,6 +33,19 @@ test "a change after a drop keeps only what has been firm since" {
     expect needs_for(15) == visit_after_a_drop
     expect times_logged("22 quarter hours kept") == 1 and times_logged("promises are off") == 0
     expect stretches_of(obey(4900, 1, 3 * 96).last_items(8)) == ["09T14:00 120"]
+  })
+}
+
+test "a change between a drop and the next request keeps the old promises, until that request" {
+  with_dates(list_of([visit]), () => {
+    expect windows_for(15) == leaving_the_visit
+    on_thursday("00:00:30")
+    append_level(5000)
+    on_thursday("00:01:30")
+    save_dates(list_of([visit, june_off]))
+    expect times_logged("73 quarter hours kept") == 1 and times_logged("promises are off") == 0
+    on_thursday("00:02:00")
+    expect needs_for(15) == visit_after_a_drop and times_logged("promises are off") == 1
   })
 }
 
@@ -82,6 +95,39 @@ test "a low reading calls the promises off only if one no longer stands, kept or
     append_level(level)
     on_thursday("00:02:00")
     expect needs_for(15) == expected and times_logged("promises are off") == reports
+  })
+}
+
+test "small falls can take a promise's firm mark, and it stands until it's not sure to come" {
+  steps: List<(Int, WindowsWithNeeds, Int)> = [
+    (9700, [(0, 1108, 'F', 2), (223_080, 120, 'F', 1)], 0),
+    (9600, [(0, 1107, 'F', 2), (223_020, 105, 'F', 1), (229_320, 15, 'S', 1)], 0),
+    (9500, [(0, 911, 'F', 2), (54_660, 15, 'S', 2), (222_960, 120, 'F', 1)], 1),
+  ]
+
+  with_added_visit(() => {
+    for at, (level, expected, reports) in steps {
+      append_level(level)
+      on_thursday("00:0{at + 2}:00")
+      expect needs_for(15) == expected and times_logged("promises are off") == reports
+      on_thursday("00:0{at + 2}:30")
+    }
+  })
+}
+
+test "kept hours that nobody wants end with the quarter hour of a drop" {
+  with_dates("[]", () => {
+    expect needs_for(15) == for_anything
+    on_thursday("00:00:30")
+    save_dates(list_of([anything_off]))
+    on_thursday("00:01:00")
+    expect needs_for(15) == [(0, 1109, 'F', 2)]
+    on_thursday("00:01:30")
+    append_level(5000)
+    on_thursday("00:02:00")
+    expect needs_for(0) == [(0, 13, 'F', 2)]
+    on_thursday("00:15:00")
+    expect needs_for(0).is_empty()
   })
 }
 

@@ -3,9 +3,10 @@ import server/scenarios { checkpoint, move_clock, read_file, remove_file, wait, 
 import ./helpers/phone {
   WindowsWithNeeds, for_anything, has_plan, is_told_on, local_windows, needs_for,
 }
-import ./helpers/villages { always, weekly_clinic }
+import ./helpers/villages { always, clinic_alone, list_of, visit, weekly_clinic }
 import ./helpers/world {
-  append_level, append_to_log, log_level, on_thursday, reports_on, times_logged, with_server,
+  append_level, append_to_log, log_level, log_three_days, on_thursday, reports_on, restart,
+  times_logged, with_dates, with_server,
 }
 
 with scenarios
@@ -47,6 +48,18 @@ test "a window isn't firm if it would outlast the reading that it rests on" {
     log_level(920)
     wait(5s)
     expect local_windows(60) == ["08T14:00 60 F", "09T14:00 60 F"]
+  })
+}
+
+test "rotating the log loses the forecast, and nobody is told" {
+  with_dates(list_of([visit]), config: clinic_alone, () => {
+    log_three_days(1000, rate: 50)
+    restart()
+    expect needs_for(15) == [(223_200, 120, 'S', 1)]
+    on_thursday("00:00:30")
+    log_level(1000)
+    on_thursday("00:01:00")
+    expect needs_for(15).is_empty() and reports_on("readings").is_empty()
   })
 }
 

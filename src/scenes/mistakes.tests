@@ -2,7 +2,8 @@
 import random
 import server/scenarios { checkpoint }
 import ./helpers/phone {
-  WindowsWithNeeds, after_minutes, leaving_monday, leaving_the_visit, needs_for, windows_for,
+  WindowsWithNeeds, after_minutes, for_anything, leaving_monday, leaving_the_visit, needs_for,
+  windows_for,
 }
 import ./helpers/villages { clinic_alone, list_of, monday_off, random_dates, three_needs, visit }
 import ./helpers/world {
@@ -114,6 +115,22 @@ test "at startup, a wrong entry doesn't cost the visit, and is reported once" {
 
     save_dates(list_of([visit]))
     expect since.was_logged("back to normal") and not since.was_logged("taken")
+  })
+}
+
+test "at startup, every entry may be wrong, and an empty list is then no change" {
+  dates = list_of([visit.replace("clinic", "dentist"), visit.replace("14:00", "14:10")])
+  with_dates(dates, () => {
+    expect needs_for(15) == for_anything
+    on_thursday("00:00:30")
+    [report] = reports_on("dates")[..] else panic("there's one report")
+    expect report.contains("0 entries taken")
+    expect report.contains("entry 1: the config has no need with that name")
+
+    since = checkpoint()
+    save_dates("[]")
+    [mended] = reports_on("dates", since)[..] else panic("there's one report")
+    expect mended.contains("back to normal, with the same entries")
   })
 }
 

@@ -1,26 +1,19 @@
 // Which hours are offered in an ordinary week, and that they come.
 import random
-import time
 import server/scenarios { Checkpoint, move_clock, write_file }
 import ./helpers/phone {
   firm_stretches, has_plan, is_told_on, leaving_monday, local_windows, utc_windows, windows_for,
 }
 import ./helpers/villages { example, protecting, three_needs, weekly_clinic }
-import ./helpers/world { log_level, moment, obey, stretches_of, with_server }
+import ./helpers/world { log_level, log_three_days, moment, obey, stretches_of, with_server }
 
 with scenarios
 
 // ## Firm windows and sunshine
 
-// The log has a fresh reading of `level`, and this charging rate in each hour of three days.
 fn from_midnight(level: Int, rate: Int = 0, config: Str = three_needs, scenario: fn()) {
   with_server(config, "00:00:00.001Z", () => {
-    var log = ""
-    for hours in reverse 0..72 {
-      log.add("{time.format(Clock.now() - 1h * hours)} {level} {rate}\n")
-    }
-
-    write_file("readings.log", log)
+    log_three_days(level, rate)
     scenario()
   })
 }

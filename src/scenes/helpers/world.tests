@@ -93,6 +93,16 @@ pub fn log_level(level: Int) {
   write_file("readings.log", "{time.format(Clock.now())} {level} 0\n")
 }
 
+// Replaces the log with a line for each hour of the last three days, ending now.
+pub fn log_three_days(level: Int, rate: Int) {
+  var log = ""
+  for hours in reverse 0..72 {
+    log.add("{time.format(Clock.now() - 1h * hours)} {level} {rate}\n")
+  }
+
+  write_file("readings.log", log)
+}
+
 pub fn append_to_log(text: Str) {
   write_file("readings.log", "{read_file("readings.log") else ""}{text}")
 }
