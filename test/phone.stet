@@ -14,6 +14,7 @@ fn main() {
   offset = noon_offset()
   try_names_of_needs(offset)
   try_a_week_away(offset)
+  try_no_windows(offset)
 }
 
 // The phone is in the village's time zone, which is `offset` minutes ahead of UTC.
@@ -91,4 +92,34 @@ fn try_a_week_away(offset: Int) {
       if shown != lines[if is_off { 1 } else { 0 }..] { panic("the phone showed: {shown}") }
     })
   }
+}
+
+const weekly_clinic = `
+  {
+    "utc_offset_minutes": 0,
+    "battery": {"capacity": 10000, "reserve": 1000, "awake_cost": 100, "asleep_cost": 1},
+    "needs": [
+      {"name": "clinic", "times": [{"from": "09:00", "to": "11:00", "days": ["mon"]}]},
+      {"name": "anything", "times": [{"from": "00:00", "to": "24:00"}]}
+    ]
+  }
+  `
+
+// The log is empty at first, and then has the battery at its reserve.
+fn try_no_windows(offset: Int) {
+  io.save("village.json", weekly_clinic)
+  io.save("readings.log", "")
+  with_server(_ => {
+    run = run_phone(offset, ["15"])
+    said = run.error.utf8_lossy()
+    is_silent = run.code() == 1 and run.unchecked_output.is_empty()
+    if not is_silent or said != "The relay doesn't know its battery level.\n" {
+      panic("the phone exited with {run.code()}, and said: {said}")
+    }
+
+    log_level(1000)
+    let_the_server_notice()
+    shown = lines_shown(offset, ["15"])
+    if shown != ["No window is that long."] { panic("the phone showed: {shown}") }
+  })
 }
