@@ -8,21 +8,29 @@ fn daily(from: Str, to: Str) -> Need {
 }
 
 // Plans today and tomorrow. Clinic calls cost 40 a day, lessons 80 and family calls 40.
-fn village(asleep_cost: Energy = 0, days_ahead: DaysAhead = 1, protect_days: Days = 1) -> Village {
+fn three_needs(asleep_cost: Energy = 0, days_ahead: DaysAhead = 1, protect_days: Days = 1) -> Village {
   battery = Battery { capacity: 1000, reserve: 100, awake_cost: 10, asleep_cost }
   needs = [daily("14:00", "15:00"), daily("10:00", "12:00"), daily("06:00", "07:00")]
   Village(battery, Timetable(needs), 0, days_ahead, protect_days)
 }
 
-fn start_of(slot: Int) -> Moment { Moment.from_seconds(slot * 900) }
+fn time_in(here: Village, slot: Int, second: Int = 0) -> Moment {
+  Moment.from_seconds(slot * 900 + second - here.offset * 60)
+}
 
-fn outlook(slot: Int, level: Energy, sun: Energy = 0) -> Outlook {
-  Outlook { latest: Reading { at: start_of(slot), level, charging: 0 }, sun_by_hour: [sun; 24] }
+fn read_at(at: Moment, level: Energy, sun_by_hour: [Energy; 24] = [0; 24]) -> Outlook {
+  Outlook { latest: Reading { at, level, charging: 0 }, sun_by_hour }
+}
+
+// The plan as this slot begins, from a reading that's taken then.
+fn fresh_plan(here: Village, slot: Int, level: Energy, sun_by_hour: [Energy; 24] = [0; 24]) -> Plan {
+  now = time_in(here, slot)
+  plan(here, read_at(now, level, sun_by_hour), now) else panic("the reading is fresh")
 }
 
 // Draws the slots that have a need, a day at a time: F is firm, s needs sunshine, and a dot is off.
 fn drawn(level: Energy, sun: Energy) -> Text {
-  made = plan(village(), outlook(0, level, sun), start_of(0)) else panic("the reading is fresh")
+  made = fresh_plan(three_needs(), 0, level, [sun; 24])
   letters: List<Str> = made.marks.map(mark => match mark {
     :firm => "F"
     :sunshine => "s"
@@ -55,17 +63,21 @@ test "a slot is left off if a day that's planned later would take its energy" {
 }
 
 test "an old reading is charged for what may have been used since" {
-  level_at = plan(village(asleep_cost: 1), outlook(0, 1000, sun: 50), start_of(48))?.steps[0].level
-  expect level_at == 1000 - 12 * 10 - 36
+  here = three_needs(asleep_cost: 1)
+  seen = read_at(time_in(here, 0), 1000, [50; 24])
+  expect plan(here, seen, time_in(here, 48))?.steps[0].level == 1000 - 12 * 10 - 36
 }
 
 test "a reading lasts until the end of the days that were planned from it" {
-  expect plan(village(), outlook(50, 1000), start_of(191)) is not none
-  expect plan(village(), outlook(50, 1000), start_of(each(49, 192, 100_000_000))) is none
+  here = three_needs()
+  seen = read_at(time_in(here, 50), 1000)
+  expect plan(here, seen, time_in(here, 191)) is not none
+  expect plan(here, seen, time_in(here, each(49, 192, 100_000_000))) is none
 }
 
 test "a plan from yesterday's reading promises nothing on its last day" {
-  made = plan(village(), outlook(95, 1000), start_of(96)) else panic("the reading is recent")
+  here = three_needs()
+  made = plan(here, read_at(time_in(here, 95), 1000), time_in(here, 96)) else panic("the reading is recent")
   expect made.marks[56] is :firm and made.marks[96 + 56] is :sunshine
 }
 
@@ -83,8 +95,8 @@ test "a relay that obeys the plans keeps every firm promise" (
   weather: List<Weather>,
 ) {
   set_time_limit(120s)
-  here = village(asleep_cost)
-  var level: Int = start, seen = outlook(20, start, forecast), promised = Set<Int>()
+  here = three_needs(asleep_cost)
+  var level: Int = start, seen = read_at(time_in(here, 20), start, [forecast; 24]), promised = Set<Int>()
   for slot in 20..192 {
     today = if weather.is_empty() {
       Weather { sun: 0, is_logged: true }
@@ -92,8 +104,8 @@ test "a relay that obeys the plans keeps every firm promise" (
       weather[slot % weather.size]
     }
 
-    if today.is_logged { seen = outlook(slot, level, forecast) }
-    made = plan(here, seen, start_of(slot)) else panic("the reading is recent")
+    if today.is_logged { seen = read_at(time_in(here, slot), level, [forecast; 24]) }
+    made = plan(here, seen, time_in(here, slot)) else panic("the reading is recent")
     for at, mark in made.marks {
       if mark is :firm { promised.add(slot + at) }
     }
@@ -101,9 +113,9 @@ test "a relay that obeys the plans keeps every firm promise" (
     is_on = made.marks[0] is not :off
     level = max(level - if is_on { 10 } else { asleep_cost }, 0)
     if is_on { expect level >= 100 }
-    if today.is_logged { seen = outlook(slot, level, forecast) }
+    if today.is_logged { seen = read_at(time_in(here, slot), level, [forecast; 24]) }
     if promised.has(slot) {
-      expect is_on and plan(here, seen, start_of(slot) + 899s)?.steps[0].is_on == true
+      expect is_on and plan(here, seen, time_in(here, slot, 899))?.steps[0].is_on == true
     }
 
     level = min(level + today.sun, 1000)
@@ -118,11 +130,9 @@ test "lower needs don't change which of the top need's slots are firm" (
   days_ahead: DaysAhead,
   protect_days: Days,
 ) {
-  all = village(asleep_cost, days_ahead, protect_days)
+  all = three_needs(asleep_cost, days_ahead, protect_days)
   clinic = Village(all.battery, Timetable([daily("14:00", "15:00")]), 0, days_ahead, protect_days)
-  [some(shared), some(alone)] = [all, clinic].map(
-    each => plan(each, outlook(slot, level, sun), start_of(slot))
-  ) else panic("the reading is fresh")
+  [shared, alone] = [all, clinic].map(each => fresh_plan(each, slot, level, [sun; 24]))
   for at, mark in alone.marks {
     if clinic.timetable.need_at(slot + at) is not none { expect shared.marks[at] == mark }
   }
@@ -168,14 +178,6 @@ fn random_forecast(edit rng: random.Rng, brightest: Int) -> [Energy; 24] {
 
 fn Village.rank_at(self, slot: Int) -> Rank? { @schedule.demand(slot)?.rank }
 
-fn Village.time_in(self, slot: Int, second: Int = 0) -> Moment {
-  Moment.from_seconds(slot * 900 + second - @offset * 60)
-}
-
-fn read_at(at: Moment, level: Energy, sun_by_hour: [Energy; 24] = [0; 24]) -> Outlook {
-  Outlook { latest: Reading { at, level, charging: 0 }, sun_by_hour }
-}
-
 fn clock_time(slots: Int) -> ClockTime {
   ClockTime.read("{(slots / 4).zero_pad(2)}:{(slots % 4 * 15).zero_pad(2)}")
     else panic("not a time")
@@ -188,12 +190,10 @@ test "in the weather that a plan counted on, the relay does just what was planne
   (start, brightest) = (rng.below(672), rng.below(12))
   forecast = random_forecast(edit rng, brightest)
   var level = rng.below(here.battery.capacity + 1)
-  first = plan(here, read_at(here.time_in(start), level, forecast), here.time_in(start))
-    else panic("it's fresh")
+  first = fresh_plan(here, start, level, forecast)
   for at, mark in first.marks {
     slot = start + at
-    now = here.time_in(slot)
-    is_on = plan(here, read_at(now, level, forecast), now)?.marks[0] != :off
+    is_on = fresh_plan(here, slot, level, forecast).marks[0] is not :off
     expect is_on == (mark is not :off)
     if is_on {
       expect here.timetable.need_at(slot) is some(rank) and here.can_ever_wake_for(rank)
@@ -213,10 +213,10 @@ test "once the relay wakes for a need, higher ones get all their planned and pro
   here = random_village(edit rng)
   (start, forecast, brightest) = (rng.below(672), random_forecast(edit rng, 24), rng.below(4))
   var level = rng.below(here.battery.capacity + 1)
-  var seen = read_at(here.time_in(start), level, forecast), owed = Set<Int>()
+  var seen = read_at(time_in(here, start), level, forecast), owed = Set<Int>()
   for slot in start..start + (max(here.days_ahead, here.protect_days) + 3) * 96 {
-    if rng.below(2) == 0 { seen = read_at(here.time_in(slot), level, forecast) }
-    made = plan(here, seen, here.time_in(slot)) else panic("the reading is recent")
+    if rng.below(2) == 0 { seen = read_at(time_in(here, slot), level, forecast) }
+    made = plan(here, seen, time_in(here, slot)) else panic("the reading is recent")
     is_on = made.marks[0] is not :off
     if is_on and here.timetable.need_at(slot) is some(rank) {
       for later in slot..slot + made.marks.size {
@@ -229,9 +229,9 @@ test "once the relay wakes for a need, higher ones get all their planned and pro
     }
 
     level = max(level - here.battery.cost(is_on), 0)
-    if rng.below(2) == 0 { seen = read_at(here.time_in(slot, 899), level, forecast) }
+    if rng.below(2) == 0 { seen = read_at(time_in(here, slot, 899), level, forecast) }
     if owed.has(slot) {
-      expect is_on and plan(here, seen, here.time_in(slot, 899))?.steps[0].is_on == true
+      expect is_on and plan(here, seen, time_in(here, slot, 899))?.steps[0].is_on == true
     }
 
     level = min(level + rng.below(brightest + 1), here.battery.capacity)
@@ -250,12 +250,12 @@ test "in any village, a relay that obeys the plans keeps every firm promise" (se
   silent_from = start + rng.below(run_size)
   silent_to = silent_from + rng.below(2) * run_size + rng.below(96)
   var level = rng.below(battery.capacity + 1)
-  var seen = read_at(here.time_in(start), level, forecast), promised = Set<Int>()
+  var seen = read_at(time_in(here, start), level, forecast), promised = Set<Int>()
   for slot in start..start + run_size {
     begins_with = level
     var has_woken = false
     for second in [0, 1 + rng.below(899)] {
-      now = here.time_in(slot, second)
+      now = time_in(here, slot, second)
       if not silent_from <= slot < silent_to and rng.below(2) == 0 {
         seen = read_at(now, level, forecast)
       }
@@ -268,7 +268,7 @@ test "in any village, a relay that obeys the plans keeps every firm promise" (se
 
       is_on = (marks.first() else :off) is not :off
       expect is_on or not promised.has(slot)
-      if seen.latest.at < here.time_in(slot) { expect (made?.steps[0].level else 0) <= begins_with }
+      if seen.latest.at < time_in(here, slot) { expect (made?.steps[0].level else 0) <= begins_with }
 
       // The worst time to spend a slot's cost is as soon as it can be.
       if second == 0 { level = max(level - battery.asleep_cost, 0) }
@@ -310,8 +310,7 @@ test "no need is held back more than it has to be" (seed: u32) {
     rank = here.timetable.need_at(slot) else continue
     needed = here.wake_level(slot) else panic("a need has a wake level")
     expect could_afford(here, slot, rank, needed) and not could_afford(here, slot, rank, needed - 1)
-    full = plan(here, read_at(here.time_in(slot), here.battery.capacity), here.time_in(slot))
-    if full?.steps[0].is_on == true { served.add(rank) }
+    if fresh_plan(here, slot, here.battery.capacity).steps[0].is_on { served.add(rank) }
   }
 
   // The warning at startup names just the needs that a full battery never woke for.
@@ -335,7 +334,7 @@ test "the most ranks, with the largest costs and the longest plan, don't overflo
   weekly = Village(battery, Timetable(needs), 0, 7, 14)
   visit = Entry { rank: 0, first_day: 1, last_day: 30, hours: needs[95].times[0] }
   here = if each(false, true) { weekly.with_dates(Dates { entries: [visit] }, 0) } else { weekly }
-  expect plan(here, outlook(0, most), start_of(0))?.marks.all(mark => mark is :off) == true
+  expect fresh_plan(here, 0, most).marks.all(mark => mark is :off)
 }
 
 // ## Villages of every shape, with dates
@@ -423,7 +422,7 @@ test "a visit weeks away can matter today, through each rank's look ahead" {
 
 test "a kept slot needs only the reserve and sleep, and every need leaves it firm" {
   // The clinic's last slot is 59, and the plan ends with 191.
-  (kept, plain) = (Set.of([70, 71]), village(asleep_cost: 1))
+  (kept, plain) = (Set.of([70, 71]), three_needs(asleep_cost: 1))
   here = plain.with_dates(Dates { kept, since: 1 }, 0)
   expect [70, 71].map(slot => here.wake_level(slot)) == [100 + 10 + 121, 100 + 10 + 120]
   expect plain.wake_level(59) == 100 + 10 + 132
@@ -473,12 +472,12 @@ test "through any changes, firm slots come, and between them so do higher needs'
   (start, forecast, brightest) = (672 + rng.below(672), random_forecast(edit rng, 24), rng.below(4))
   var dates = Dates { entries: random_entries(edit rng, weekly, start) }
   var here = weekly.with_dates(dates, start), level = rng.below(weekly.battery.capacity + 1)
-  var seen = read_at(here.time_in(start), level, forecast), promised = Set<Int>(), owed = Set<Int>()
+  var seen = read_at(time_in(here, start), level, forecast), promised = Set<Int>(), owed = Set<Int>()
   change_every = [8, 96, 1000][rng.below(3)]
   for slot in start..start + (max(here.days_ahead, here.protect_days) + 2) * 96 {
     if slot % 96 == 0 { here = here.with_dates(dates, slot) }
-    if rng.below(2) == 0 { seen = read_at(here.time_in(slot), level, forecast) }
-    made = plan(here, seen, here.time_in(slot)) else panic("the reading is recent")
+    if rng.below(2) == 0 { seen = read_at(time_in(here, slot), level, forecast) }
+    made = plan(here, seen, time_in(here, slot)) else panic("the reading is recent")
     for at, mark in made.marks {
       if mark is :firm { promised.add(slot + at) }
     }
@@ -510,9 +509,9 @@ test "through any changes, firm slots come, and between them so do higher needs'
       owed.retain(each => each <= slot)
     }
 
-    if rng.below(2) == 0 { seen = read_at(here.time_in(slot, 899), level, forecast) }
+    if rng.below(2) == 0 { seen = read_at(time_in(here, slot, 899), level, forecast) }
     if promised.has(slot) or owed.has(slot) {
-      expect is_on and plan(here, seen, here.time_in(slot, 899))?.steps[0].is_on == true
+      expect is_on and plan(here, seen, time_in(here, slot, 899))?.steps[0].is_on == true
     }
 
     level = min(level + rng.below(brightest + 1), here.battery.capacity)
@@ -528,8 +527,8 @@ test "a kept slot counts as the need that wants it now, or as none" {
     Entry { rank: 2, first_day: 0, last_day: 0, hours: none },
   ]
 
-  here = village().with_dates(Dates { entries, kept: Set.of([24, 40, 41]), since: 1 }, 0)
-  made = plan(here, outlook(0, 1000), start_of(0)) else panic("the reading is fresh")
+  here = three_needs().with_dates(Dates { entries, kept: Set.of([24, 40, 41]), since: 1 }, 0)
+  made = fresh_plan(here, 0, 1000)
   expect [24, 25, 40, 41, 42, 56].map(at => made.needs[at]) == [none, none, 0, 1, 1, 0]
 }
 
@@ -551,9 +550,7 @@ test "a slot counts as the first need that wants it, under the dates that it beg
       here = here.with_dates(dates, slot)
     }
 
-    now = here.time_in(slot)
-    made = plan(here, read_at(now, 0), now) else panic("the reading is fresh")
-    for at, need in made.needs {
+    for at, need in fresh_plan(here, slot, 0).needs {
       expect need
         == if at == 0 { began_with } else { first_to_want(weekly, dates.entries, slot + at) }
     }
