@@ -8,7 +8,11 @@ fn daily(from: Str, to: Str) -> Need {
 }
 
 // Plans today and tomorrow. Clinic calls cost 40 a day, lessons 80 and family calls 40.
-fn three_needs(asleep_cost: Energy = 0, days_ahead: DaysAhead = 1, protect_days: Days = 1) -> Village {
+fn three_needs(
+  asleep_cost: Energy = 0,
+  days_ahead: DaysAhead = 1,
+  protect_days: Days = 1,
+) -> Village {
   battery = Battery { capacity: 1000, reserve: 100, awake_cost: 10, asleep_cost }
   needs = [daily("14:00", "15:00"), daily("10:00", "12:00"), daily("06:00", "07:00")]
   Village(battery, Timetable(needs), 0, days_ahead, protect_days)
@@ -23,7 +27,12 @@ fn read_at(at: Moment, level: Energy, sun_by_hour: [Energy; 24] = [0; 24]) -> Ou
 }
 
 // The plan as this slot begins, from a reading that's taken then.
-fn fresh_plan(here: Village, slot: Int, level: Energy, sun_by_hour: [Energy; 24] = [0; 24]) -> Plan {
+fn fresh_plan(
+  here: Village,
+  slot: Int,
+  level: Energy,
+  sun_by_hour: [Energy; 24] = [0; 24],
+) -> Plan {
   now = time_in(here, slot)
   plan(here, read_at(now, level, sun_by_hour), now) else panic("the reading is fresh")
 }
@@ -77,7 +86,8 @@ test "a reading lasts until the end of the days that were planned from it" {
 
 test "a plan from yesterday's reading promises nothing on its last day" {
   here = three_needs()
-  made = plan(here, read_at(time_in(here, 95), 1000), time_in(here, 96)) else panic("the reading is recent")
+  made = plan(here, read_at(time_in(here, 95), 1000), time_in(here, 96))
+    else panic("the reading is recent")
   expect made.marks[56] is :firm and made.marks[96 + 56] is :sunshine
 }
 
@@ -96,7 +106,9 @@ test "a relay that obeys the plans keeps every firm promise" (
 ) {
   set_time_limit(120s)
   here = three_needs(asleep_cost)
-  var level: Int = start, seen = read_at(time_in(here, 20), start, [forecast; 24]), promised = Set<Int>()
+  var level: Int = start
+  var seen = read_at(time_in(here, 20), start, [forecast; 24])
+  var promised = Set<Int>()
   for slot in 20..192 {
     today = if weather.is_empty() {
       Weather { sun: 0, is_logged: true }
@@ -132,7 +144,8 @@ test "lower needs don't change which of the top need's slots are firm" (
 ) {
   all = three_needs(asleep_cost, days_ahead, protect_days)
   clinic = Village(all.battery, Timetable([daily("14:00", "15:00")]), 0, days_ahead, protect_days)
-  [shared, alone] = [all, clinic].map(each => fresh_plan(each, slot, level, [sun; 24]))
+  shared = fresh_plan(all, slot, level, [sun; 24])
+  alone = fresh_plan(clinic, slot, level, [sun; 24])
   for at, mark in alone.marks {
     if clinic.timetable.need_at(slot + at) is not none { expect shared.marks[at] == mark }
   }
@@ -268,7 +281,9 @@ test "in any village, a relay that obeys the plans keeps every firm promise" (se
 
       is_on = (marks.first() else :off) is not :off
       expect is_on or not promised.has(slot)
-      if seen.latest.at < time_in(here, slot) { expect (made?.steps[0].level else 0) <= begins_with }
+      if seen.latest.at < time_in(here, slot) {
+        expect (made?.steps[0].level else 0) <= begins_with
+      }
 
       // The worst time to spend a slot's cost is as soon as it can be.
       if second == 0 { level = max(level - battery.asleep_cost, 0) }
@@ -472,7 +487,9 @@ test "through any changes, firm slots come, and between them so do higher needs'
   (start, forecast, brightest) = (672 + rng.below(672), random_forecast(edit rng, 24), rng.below(4))
   var dates = Dates { entries: random_entries(edit rng, weekly, start) }
   var here = weekly.with_dates(dates, start), level = rng.below(weekly.battery.capacity + 1)
-  var seen = read_at(time_in(here, start), level, forecast), promised = Set<Int>(), owed = Set<Int>()
+  var seen = read_at(time_in(here, start), level, forecast)
+  var promised = Set<Int>()
+  var owed = Set<Int>()
   change_every = [8, 96, 1000][rng.below(3)]
   for slot in start..start + (max(here.days_ahead, here.protect_days) + 2) * 96 {
     if slot % 96 == 0 { here = here.with_dates(dates, slot) }
