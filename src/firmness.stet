@@ -80,42 +80,6 @@ pub fn mark(
   marks
 }
 
-// What really happens in a slot. `spent` is what the relay uses, and any sunshine comes on top.
-pub data Outcome { level: Energy, spent: Energy }
-
-// However the weather turns out, the battery is at the wake level all through a firm slot.
-pub proof fn firm_slots_are_kept(
-  battery: Battery,
-  level: Energy,
-  steps: List<Step>,
-  wake_levels: List<Int?>,
-  good_for: Int,
-  outcomes: List<Outcome>,
-  at: Size,
-) {
-  require wake_levels.size == steps.size, leave_the_reserve(battery, wake_levels), at < steps.size
-  require could_happen(battery, level, wake_levels, outcomes)
-  claim if mark(battery, level, steps, wake_levels, good_for)[at] is :firm {
-    wake_levels[at] is some(needed) and outcomes[at].level - outcomes[at].spent >= needed
-  }
-
-  never_worse(battery, level, wake_levels, outcomes, at)
-}
-
-proof fn never_worse(
-  battery: Battery,
-  level: Energy,
-  wake_levels: [Int?],
-  outcomes: [Outcome],
-  at: Int,
-) {
-  require could_happen(battery, level, wake_levels, outcomes), 0 <= at < outcomes.size
-  claim outcomes[at].level >= worst_at(battery, level, wake_levels, at)
-  decreases at
-
-  if at > 0 { never_worse(battery, level, wake_levels, outcomes, at - 1) }
-}
-
 // ## The terms that the claims use
 
 pub spec fn firm_cost(battery: Battery, marks: [Mark]) -> Int {
@@ -131,20 +95,4 @@ spec fn left_after(battery: Battery, start: Int, wake_level: Int?) -> Int {
 pub spec fn worst_at(battery: Battery, level: Energy, wake_levels: [Int?], at: Int) -> Energy {
   if not 0 < at <= wake_levels.size { return level }
   worst_after(battery, worst_at(battery, level, wake_levels, at - 1), wake_levels[at - 1])
-}
-
-// The relay wakes only at a slot's wake level, uses no more than its costs, and nothing else drains
-// the battery.
-pub spec fn could_happen(
-  battery: Battery,
-  level: Int,
-  wake_levels: [Int?],
-  outcomes: [Outcome],
-) -> Bool {
-  outcomes.size == wake_levels.size and every at in 0..outcomes.size {
-    may_wake = wake_levels[at] is some(needed) and outcomes[at].level >= needed
-    least = if at == 0 { level } else { outcomes[at - 1].level - outcomes[at - 1].spent }
-    outcomes[at].level >= least
-      and outcomes[at].spent <= if may_wake { battery.awake_cost } else { battery.asleep_cost }
-  }
 }

@@ -46,7 +46,9 @@ pub proof fn waking_leaves_the_reserve(village: Village, run: Run, slot: Int) {
 }
 
 // If a phone is offered a firm window, then whenever the power switch asks during it, it's told to
-// have the relay on. This is while the dates don't change.
+// have the relay on. This is while the dates don't change. Unlike `firm_windows_outlast_changes`,
+// it supposes nothing of what the server did between the two answers, or that it has any dates. So
+// it also covers a restart, and a server with no dates file.
 pub proof fn firm_windows_come(
   village: Village,
   run: Run,
@@ -68,7 +70,8 @@ pub proof fn firm_windows_come(
   firm_slots_come(village, run, promise, later)
 }
 
-// The same holds for all of every firm slot, whether or not a phone was told of it.
+// The same holds for all of every firm slot, whether or not a phone was told of it. It likewise
+// covers what `firm_slots_outlast_changes` doesn't: a restart, and a server with no dates file.
 pub proof fn firm_slots_come(village: Village, run: Run, promise: Answer, later: Answer) {
   require could_happen(village, run), are_in_turn(village, run, promise, later)
   require has_not_changed(village, promise, later)
@@ -79,6 +82,20 @@ pub proof fn firm_slots_come(village: Village, run: Run, promise: Answer, later:
 
   stays_sure(village, run, promise, later)
   sure_slots_come(village, run, promise.outlook.latest, later)
+}
+
+// However the weather turns out, the battery really is at the wake level all through a firm slot,
+// from the second of the reading on, and as the slot ends.
+pub proof fn firm_slots_have_the_energy(village: Village, run: Run, reading: Reading, slot: Int) {
+  require could_happen(village, run), was_taken(village, run, reading)
+  require run.has(slot), village.is_good_for(reading, slot), village.is_sure_of(reading, slot)
+  claim every second in known_at(village, reading, slot)..900 {
+    village.wakes_at(slot, run.quarter(slot).levels[second])
+  }
+
+  claim if run.has(slot + 1) { village.wakes_at(slot, run.quarter(slot + 1).levels[0]) }
+
+  holds_the_least(village, run, reading, slot)
 }
 
 // However the dates change, the relay is on for all of each slot that any plan has marked firm.
@@ -470,6 +487,11 @@ pub spec fn Run.quarter(self, slot: Int) -> Quarter {
 
 spec fn slot_of(village: Village, moment: Moment) -> Int {
   calendar.slot_at(moment, village.offset)
+}
+
+// The first second of the slot that the reading says anything about.
+spec fn known_at(village: Village, reading: Reading, slot: Int) -> Int {
+  if slot == slot_of(village, reading.at) { second_of(reading.at) } else { 0 }
 }
 
 spec fn second_of(moment: Moment) -> Int { moment.seconds().floor_mod(900) }

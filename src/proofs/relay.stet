@@ -58,10 +58,6 @@ proof fn holds_the_least(village: Village, run: Run, reading: Reading, slot: Int
   }
 }
 
-spec fn known_at(village: Village, reading: Reading, slot: Int) -> Int {
-  if slot == slot_of(village, reading.at) { second_of(reading.at) } else { 0 }
-}
-
 // A reading that's taken late in a slot is charged for that slot again, but that's all that a newer
 // reading can lose.
 proof fn newer_loses_one_slot(
