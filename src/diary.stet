@@ -161,7 +161,7 @@ pub fn Diary.remember(edit self, plan: Plan) {
   @planned_in = plan.first_slot
 }
 
-// Calls all of the promises off, unless a new reading leaves each of them sure. Returns the village
+// Calls all of the promises off, unless a new reading lets each of them stand. Returns the village
 // to plan with from now on, or none if this one will still do.
 pub fn Diary.check_promises(
   edit self,
@@ -170,16 +170,16 @@ pub fn Diary.check_promises(
   latest: Reading,
   slot: Slot,
 ) -> Village? {
-  spec are_all_sure = every each in old @promised {
-    if each >= slot { village.leaves_sure(each, earlier, latest, slot) }
+  spec do_all_stand = every each in old @promised {
+    if each >= slot { village.lets_stand(each, earlier, latest, slot) }
   }
 
-  spec are_later_ones_sure = every each in old @promised {
-    if each > slot { village.leaves_sure(each, earlier, latest, slot) }
+  spec do_later_ones_stand = every each in old @promised {
+    if each > slot { village.lets_stand(each, earlier, latest, slot) }
   }
 
-  claim if are_all_sure { result is none and identical(self, old self) }
-  claim if not are_later_ones_sure {
+  claim if do_all_stand { result is none and identical(self, old self) }
+  claim if not do_later_ones_stand {
     @promised.is_empty() and every each in @in_force.kept { each <= slot }
   }
 
@@ -198,7 +198,7 @@ pub fn Diary.check_promises(
   }
 
   since = @first_slot_after(calendar.slot_at(latest.at, village.offset), slot)
-  if @promised.all(each => each < since or village.is_still_sure(each, earlier, latest, slot)) {
+  if @promised.all(each => each < since or village.promise_stands(each, earlier, latest, slot)) {
     return none
   }
 

@@ -1,8 +1,9 @@
 // Decides which planned slots can be promised.
 //
 // The plan is made afresh as readings arrive, and the relay wakes for a slot if the battery is then
-// at that slot's wake level. So a slot is firm if the battery is sure to be that high, whatever
-// happens first. A slot that nobody needs has no wake level.
+// at that slot's wake level. A slot is *sure to come* if the battery will be that high, whatever
+// happens first. It's *firm* if it will also have the slot's cost in hand, on top of that. A slot
+// that nobody needs has no wake level.
 import ./battery { Battery, Energy }
 import ./rationing { Step, leave_the_reserve }
 
@@ -29,7 +30,7 @@ pub fn worst_after(battery: Battery, level: Energy, wake_level: Int?) -> Energy 
 
 // A reading that's taken late in a slot is lower by up to that slot's cost. A firm slot has that
 // much in hand, so that such a reading can't cut it short.
-pub fn is_sure(battery: Battery, worst_level: Energy, wake_level: Int?) -> Bool {
+pub fn is_firm_level(battery: Battery, worst_level: Energy, wake_level: Int?) -> Bool {
   wake_level is some(needed) and worst_level - battery.awake_cost >= needed
 }
 
@@ -50,7 +51,7 @@ pub fn mark(
     (result[at] is :firm)
       == (steps[at].is_on
         and at < good_for
-        and is_sure(battery, worst_at(battery, level, wake_levels, at), wake_levels[at]))
+        and is_firm_level(battery, worst_at(battery, level, wake_levels, at), wake_levels[at]))
   }
 
   // With no further sunshine, the battery can pay for all the firm slots, and for sleep in the
@@ -68,7 +69,7 @@ pub fn mark(
     marks.push(
       if not step.is_on {
         :off
-      } else if at < good_for and is_sure(battery, worst, wake_levels[at]) {
+      } else if at < good_for and is_firm_level(battery, worst, wake_levels[at]) {
         :firm
       } else {
         :sunshine

@@ -252,7 +252,7 @@ fn plan_from(village: Village, slot: Int, level: Energy, sun: [Energy], good_for
         and village.is_in_force(slot)
         and village.need_at(slot) is some(rank)
         and outranks(village.need_at(slot + at), rank) {
-      firmness.is_sure(
+      firmness.is_firm_level(
         village.battery,
         worst_at(village.battery, level, village.wake_levels_from(slot), at),
         village.wake_level(slot + at),
@@ -415,23 +415,26 @@ pub fn Village.better_reading(self, held: Reading, late: Reading, slot: Int) -> 
   late
 }
 
-// Whether a slot that was promised will still come, now that `latest` has followed `earlier`.
+// Whether a promise stands, now that `latest` has followed `earlier`. It has to be sure to come.
 //
 // A reading that's taken partway through a slot is charged for all of it, which is what a firm slot
 // has its cost in hand for. If the level has dropped by more than that, something else has drained
-// the battery, and the slot needs its cost in hand again, for the next such reading.
-pub fn Village.is_still_sure(
+// the battery, and the slot has to be firm again, for the next such reading.
+pub fn Village.promise_stands(
   self,
   promised: Int,
   earlier: Reading,
   latest: Reading,
   slot: Int,
 ) -> Bool {
-  claim result == @leaves_sure(promised, earlier, latest, slot)
+  claim result == @lets_stand(promised, earlier, latest, slot)
 
   level = @level_at(promised, latest) else return false
   wake_level = @wake_level(promised)
-  if @has_dropped(earlier, latest, slot) { return firmness.is_sure(@battery, level, wake_level) }
+  if @has_dropped(earlier, latest, slot) {
+    return firmness.is_firm_level(@battery, level, wake_level)
+  }
+
   wake_level is some(needed) and level >= needed
 }
 
@@ -532,7 +535,7 @@ pub spec fn mark_is_right(village: Village, reading: Reading, made: Plan, at: In
     and (made.marks[at] is :firm)
       == (made.steps[at].is_on
         and village.is_good_for(reading, slot)
-        and village.is_sure_of(reading, slot))
+        and village.is_firm_by(reading, slot))
 }
 
 // The forecast for a slot's hour of the day, except in the slot that's under way.
@@ -656,7 +659,7 @@ pub spec fn Village.worst_from(self, level: Energy, from: Int, slot: Int) -> Ene
   firmness.worst_after(@battery, @worst_from(level, from, slot - 1), @needed_for(slot - 1))
 }
 
-pub spec fn Village.is_sure_from(self, level: Energy, from: Int, slot: Int) -> Bool {
+pub spec fn Village.is_firm_from(self, level: Energy, from: Int, slot: Int) -> Bool {
   @wakes_at(slot, @worst_from(level, from, slot) - @battery.awake_cost)
 }
 
@@ -666,8 +669,9 @@ pub spec fn Village.is_consistent(self, earlier: Reading, other: Reading, slot: 
   @is_good_for(earlier, slot) and other.level >= @least_level(earlier, slot) - @battery.awake_cost
 }
 
-// Even that level would wake the relay, with the slot's cost in hand.
-pub spec fn Village.is_sure_of(self, reading: Reading, slot: Int) -> Bool {
+// Even the worst case from the reading wakes the relay, with the slot's cost in hand. A plan marks
+// such a slot firm if the reading will still be good.
+pub spec fn Village.is_firm_by(self, reading: Reading, slot: Int) -> Bool {
   @wakes_at(slot, @least_level(reading, slot) - @battery.awake_cost)
 }
 
@@ -683,8 +687,8 @@ pub spec fn Village.is_drop(self, earlier: Reading, latest: Reading, slot: Int) 
     and @least_level(latest, slot) < @least_level(earlier, slot) - @battery.awake_cost
 }
 
-// The promised slot is sure to come, and after a drop it has its cost in hand too.
-pub spec fn Village.leaves_sure(
+// The promised slot is sure to come, and after a drop it's firm too.
+pub spec fn Village.lets_stand(
   self,
   promised: Int,
   earlier: Reading,
@@ -692,7 +696,7 @@ pub spec fn Village.leaves_sure(
   slot: Int,
 ) -> Bool {
   @is_sure_to_come(latest, promised)
-    and if @is_drop(earlier, latest, slot) { @is_sure_of(latest, promised) }
+    and if @is_drop(earlier, latest, slot) { @is_firm_by(latest, promised) }
 }
 
 // The plan has the relay on for the slot that's under way.

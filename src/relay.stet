@@ -80,15 +80,15 @@ pub proof fn firm_slots_come(village: Village, run: Run, promise: Answer, later:
     later.is_on()
   }
 
-  stays_sure(village, run, promise, later)
-  sure_slots_come(village, run, promise.outlook.latest, later)
+  stays_firm(village, run, promise, later)
+  firm_wakes_the_relay(village, run, promise.outlook.latest, later)
 }
 
 // However the weather turns out, the battery really is at the wake level all through a firm slot,
 // from the second of the reading on, and as the slot ends.
 pub proof fn firm_slots_have_the_energy(village: Village, run: Run, reading: Reading, slot: Int) {
   require could_happen(village, run), was_taken(village, run, reading)
-  require run.has(slot), village.is_good_for(reading, slot), village.is_sure_of(reading, slot)
+  require run.has(slot), village.is_good_for(reading, slot), village.is_firm_by(reading, slot)
   claim every second in known_at(village, reading, slot)..900 {
     village.wakes_at(slot, run.quarter(slot).levels[second])
   }
@@ -105,8 +105,8 @@ pub proof fn firm_slots_outlast_changes(village: Village, run: Run, looks: [Look
 
   if was_promised(looks, at, looks[at].slot()) {
     best_is_true(village, run, looks, at)
-    promises_stay_sure(village, run, looks, at, looks[at].slot())
-    sure_slots_come(village, run, best_reading(village, looks, at), looks[at].answer)
+    promises_stay_firm(village, run, looks, at, looks[at].slot())
+    firm_wakes_the_relay(village, run, best_reading(village, looks, at), looks[at].answer)
   }
 }
 
@@ -139,7 +139,7 @@ pub proof fn firm_windows_outlast_changes(
   firm_slots_outlast_changes(village, run, looks, at)
 }
 
-// No promise is ever called off, since each new reading leaves them all sure.
+// No promise is ever called off, since each new reading lets them all stand.
 pub proof fn true_readings_call_nothing_off(
   village: Village,
   run: Run,
@@ -152,11 +152,11 @@ pub proof fn true_readings_call_nothing_off(
 
   spec earlier = looks[at - 1].answer.outlook.latest
   spec latest = looks[at].answer.outlook.latest
-  claim looks[at].answer.village.leaves_sure(promised, earlier, latest, looks[at].slot())
+  claim looks[at].answer.village.lets_stand(promised, earlier, latest, looks[at].slot())
 
   (here, now) = (looks[at].answer.village, looks[at].slot())
   best_is_true(village, run, looks, at)
-  promises_stay_sure(village, run, looks, at, promised)
+  promises_stay_firm(village, run, looks, at, promised)
   same_least(here, village, latest, now)
 
   // It loses no more than what the promises have in hand.
@@ -179,7 +179,7 @@ pub proof fn true_readings_call_nothing_off(
 
 // Even after a drop or a wrong reading, if the promises that a change keeps were all sure to come,
 // they still are, and each that was firm stays firm.
-pub proof fn changes_leave_promises_sure(
+pub proof fn changes_weaken_no_promise(
   before: Village,
   after: Village,
   dates: Dates,
@@ -191,7 +191,7 @@ pub proof fn changes_leave_promises_sure(
   require before.is_good_for(reading, slot), dates.kept.has(kept)
   require every each in dates.kept { each > slot and before.is_sure_to_come(reading, each) }
   claim after.is_sure_to_come(reading, kept)
-  claim if before.is_sure_of(reading, kept) { after.is_sure_of(reading, kept) }
+  claim if before.is_firm_by(reading, kept) { after.is_firm_by(reading, kept) }
 
   level = before.least_level(reading, slot)
   prove slot < kept < after.end_of_plan(slot)
@@ -201,7 +201,7 @@ pub proof fn changes_leave_promises_sure(
     }
   }
 
-  planner.kept_stay_sure(before, after, level, slot, kept)
+  planner.kept_lose_nothing(before, after, level, slot, kept)
   same_least(after, before, reading, slot)
   least_goes_on(after, reading, slot, kept)
 }
@@ -238,14 +238,14 @@ pub proof fn higher_needs_keep_their_hours(
   require slot_of(village, later.now) < village.end_of_plan(slot_of(village, waking.now))
   claim if village.is_good_for(later.outlook.latest, slot_of(village, later.now)) { later.is_on() }
 
-  planner.waking_makes_sure(
+  planner.waking_makes_firm(
     waking.village,
     waking.outlook.latest,
     slot_of(village, waking.now),
     slot_of(village, later.now),
   )
-  stays_sure(village, run, waking, later)
-  sure_slots_come(village, run, waking.outlook.latest, later)
+  stays_firm(village, run, waking, later)
+  firm_wakes_the_relay(village, run, waking.outlook.latest, later)
 }
 
 // Once the relay wakes for a lower need, it's on all through each of the highest need's slots in
@@ -265,8 +265,8 @@ pub proof fn highest_need_is_protected(village: Village, run: Run, waking: Answe
     slot_of(village, waking.now),
     slot_of(village, later.now),
   )
-  stays_sure(village, run, waking, later)
-  sure_slots_come(village, run, waking.outlook.latest, later)
+  stays_firm(village, run, waking, later)
+  firm_wakes_the_relay(village, run, waking.outlook.latest, later)
 }
 
 // If all goes as a plan counted on, the relay is on for exactly the slots that were planned.

@@ -66,8 +66,8 @@ pub fn Snapshot.refreshed(self, log: Path, now: Moment) -> Snapshot {
 
   claim if not readings.load returned _ { result.tracker == @tracker }
 
-  // Whatever a new reading shows, no promise stands that it doesn't make sure of. After a drop,
-  // each is still firm.
+  // Whatever a new reading shows, every promise that's left is sure to come. After a drop, each is
+  // still firm.
   claim if result.diary is some(known)
       and @tracker.outlook?.latest is some(earlier)
       and result.tracker.outlook?.latest is some(latest)
@@ -75,7 +75,7 @@ pub fn Snapshot.refreshed(self, log: Path, now: Moment) -> Snapshot {
     this_slot = calendar.slot_at(now, @village.offset)
     every later: Int {
       if later > this_slot and known.has_promised(later) {
-        result.village.leaves_sure(later, earlier, latest, this_slot)
+        result.village.lets_stand(later, earlier, latest, this_slot)
       }
     }
   }

@@ -1,7 +1,7 @@
 part of relay
 
 // The promises were made from different readings, and a newer one may leave less. But the reading
-// that leaves the most makes sure of them all, and a change keeps it so.
+// that leaves the most makes them all firm, and a change leaves it so.
 spec fn best_reading(village: Village, looks: [Look], at: Int) -> Reading {
   require 0 <= at < looks.size
   decreases at
@@ -40,11 +40,11 @@ proof fn promises_last(looks: [Look], from: Int, to: Int, slot: Int) {
   if from < to { promises_last(looks, from, to - 1, slot) }
 }
 
-proof fn promises_stay_sure(village: Village, run: Run, looks: [Look], at: Int, slot: Int) {
+proof fn promises_stay_firm(village: Village, run: Run, looks: [Look], at: Int, slot: Int) {
   require is_history(village, run, looks), 0 <= at < looks.size
   require looks[at].slot() <= slot, was_promised(looks, at, slot)
   claim village.is_good_for(looks[at].answer.outlook.latest, slot)
-  claim looks[at].answer.village.is_sure_from(
+  claim looks[at].answer.village.is_firm_from(
     best_level(village, looks, at),
     looks[at].slot(),
     slot,
@@ -54,7 +54,7 @@ proof fn promises_stay_sure(village: Village, run: Run, looks: [Look], at: Int, 
   (here, now) = (looks[at].answer.village, looks[at].slot())
   best_is_true(village, run, looks, at)
   if looks[at].promises(slot) {
-    firm_is_sure(village, run, looks[at].answer, slot)
+    firm_mark_is_right(village, run, looks[at].answer, slot)
     more_leaves_more(
       here,
       village.least_level(looks[at].answer.outlook.latest, now),
@@ -66,7 +66,7 @@ proof fn promises_stay_sure(village: Village, run: Run, looks: [Look], at: Int, 
     (before, then) = (looks[at - 1].answer.village, looks[at - 1].slot())
     (reading, level) = (best_reading(village, looks, at - 1), best_level(village, looks, at - 1))
     best_is_true(village, run, looks, at - 1)
-    promises_stay_sure(village, run, looks, at - 1, slot)
+    promises_stay_firm(village, run, looks, at - 1, slot)
     prove then <= now and slot < village.end_of_plan(then)
     prove before.agrees_with(here, then, then + 1)
     if identical(looks[at].dates, looks[at - 1].dates) {
@@ -82,17 +82,17 @@ proof fn promises_stay_sure(village: Village, run: Run, looks: [Look], at: Int, 
     } else if slot > now {
       prove is_change(looks, at)
       prove every each in now + 1..slot + 1 {
-        if here.need_at(each) == timetable.kept_rank { before.is_sure_from(level, now, each) }
+        if here.need_at(each) == timetable.kept_rank { before.is_firm_from(level, now, each) }
       } by {
         prove looks[at].dates.kept.has(each)
-        promises_stay_sure(village, run, looks, at - 1, each)
+        promises_stay_firm(village, run, looks, at - 1, each)
       }
 
       prove looks[at].dates.kept.has(slot)
-      planner.kept_stay_sure(before, here, level, now, slot)
+      planner.kept_lose_nothing(before, here, level, now, slot)
     }
 
-    prove here.is_sure_from(level, then, slot)
+    prove here.is_firm_from(level, then, slot)
 
     // What that reading leaves by now is no more than the best does.
     worst_goes_on(here, level, then, now, slot)
@@ -108,11 +108,11 @@ proof fn promises_stay_sure(village: Village, run: Run, looks: [Look], at: Int, 
   }
 }
 
-proof fn firm_is_sure(village: Village, run: Run, answer: Answer, slot: Int) {
+proof fn firm_mark_is_right(village: Village, run: Run, answer: Answer, slot: Int) {
   require was_given(village, run, answer)
   require answer.plan is some(made) and made.marks.get(slot - made.first_slot) == :firm
   claim village.is_good_for(answer.outlook.latest, slot)
-  claim answer.village.is_sure_from(
+  claim answer.village.is_firm_from(
     village.least_level(answer.outlook.latest, slot_of(village, answer.now)),
     slot_of(village, answer.now),
     slot,

@@ -1,7 +1,7 @@
 part of planner
 
 // Once a plan wakes for a need, it serves the later slots of higher ones. If that's in its first
-// slot, the battery is sure to be high enough for them, with their cost in hand.
+// slot, it makes them firm.
 proof fn waking_is_safe(
   village: Village,
   slot: Int,
@@ -71,12 +71,12 @@ pub proof fn wake_level_covers_the_reserve(village: Village, slot: Int) {
   }
 }
 
-// A reading that wakes the relay for a need makes sure of the planned slots of higher ones.
-pub proof fn waking_makes_sure(village: Village, reading: Reading, slot: Int, later: Int) {
+// A reading that wakes the relay for a need makes the planned slots of higher ones firm.
+pub proof fn waking_makes_firm(village: Village, reading: Reading, slot: Int, later: Int) {
   require village.is_good_for(reading, slot), slot <= later < village.end_of_plan(slot)
   require village.is_in_force(slot), village.wakes_at(slot, village.least_level(reading, slot))
   require village.need_at(slot) is some(rank) and outranks(village.need_at(later), rank)
-  claim village.is_sure_of(reading, later)
+  claim village.is_firm_by(reading, later)
 
   rules = budget(village.battery, village.days_ahead, village.protect_days)
   demands = plan_of(village.schedule, village.days_ahead, slot)
@@ -89,12 +89,12 @@ pub proof fn waking_makes_sure(village: Village, reading: Reading, slot: Int, la
   }
 }
 
-// A reading that wakes the relay for a lower need makes sure of the highest need's protected slots.
+// A reading that wakes the relay for a lower need makes the highest need's protected slots firm.
 pub proof fn waking_protects(village: Village, reading: Reading, slot: Int, later: Int) {
   require village.is_good_for(reading, slot), slot <= later < village.end_of_protection(slot)
   require village.is_in_force(slot), village.wakes_at(slot, village.least_level(reading, slot))
   require village.need_at(slot) is some(rank) and rank > 0, village.need_at(later) == 0
-  claim village.is_sure_of(reading, later)
+  claim village.is_firm_by(reading, later)
 
   if slot < later { stays_protected(village, reading, slot, later - slot) }
 }
@@ -167,10 +167,16 @@ pub spec fn kept_were_sure(
     }
 }
 
-pub proof fn kept_stay_sure(before: Village, after: Village, level: Energy, slot: Int, kept: Int) {
+pub proof fn kept_lose_nothing(
+  before: Village,
+  after: Village,
+  level: Energy,
+  slot: Int,
+  kept: Int,
+) {
   require kept_were_sure(before, after, level, slot, kept), after.need_at(kept) == kept_rank
   claim after.wakes_at(kept, after.worst_from(level, slot, kept))
-  claim if before.is_sure_from(level, slot, kept) { after.is_sure_from(level, slot, kept) }
+  claim if before.is_firm_from(level, slot, kept) { after.is_firm_from(level, slot, kept) }
 
   change_leaves_enough(before, after, level, slot, kept, kept)
   kept_slots_hold_nothing_back(after, kept)
@@ -209,7 +215,7 @@ proof fn change_leaves_enough(
     at = later - 1 - slot
     prove demands[at] == demand_at(after.schedule, later - 1)
     if after.need_at(later - 1) == kept_rank {
-      // It was sure, so the relay would have paid for it before the change too.
+      // It was sure to come, so the relay would have paid for it before the change too.
       prove before.wakes_at(later - 1, before.worst_from(level, slot, later - 1))
     } else if demands[at] is some(demand) {
       priority.plan_is_sound(rules, after.days_ahead, after.schedule, slot, wake_levels, 1)

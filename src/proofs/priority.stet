@@ -285,7 +285,7 @@ spec fn is_covered(budget: Budget, rank: Int, demands: [Demand?], at: Int, level
     or (demands[at] is some(demand) and demand.rank >= rank and level >= demand.wake_level)
 }
 
-// A slot that begins covered ends covered, at worst, and is sure if its need is above `rank`.
+// A slot that begins covered ends covered, at worst, and is firm if its need is above `rank`.
 proof fn one_step(
   budget: Budget,
   demands: [Demand?],

@@ -24,12 +24,12 @@ proof fn same_least(village: Village, other: Village, reading: Reading, slot: In
   if slot > slot_of(village, reading.at) { same_least(village, other, reading, slot - 1) }
 }
 
-// While the dates don't change, what an answer made sure of stays sure.
-proof fn stays_sure(village: Village, run: Run, earlier: Answer, later: Answer) {
+// While the dates don't change, what an answer's reading made firm stays firm.
+proof fn stays_firm(village: Village, run: Run, earlier: Answer, later: Answer) {
   require are_in_turn(village, run, earlier, later), has_not_changed(village, earlier, later)
   claim if earlier.plan is not none {
-    earlier.village.is_sure_of(earlier.outlook.latest, slot_of(village, later.now))
-      == village.is_sure_of(earlier.outlook.latest, slot_of(village, later.now))
+    earlier.village.is_firm_by(earlier.outlook.latest, slot_of(village, later.now))
+      == village.is_firm_by(earlier.outlook.latest, slot_of(village, later.now))
   }
 
   if earlier.plan is not none {
@@ -80,14 +80,14 @@ proof fn newer_loses_one_slot(
   }
 }
 
-// If one reading makes sure of a slot, any newer one that's still good wakes the relay for it.
-proof fn sure_slots_come(village: Village, run: Run, earlier: Reading, later: Answer) {
+// If one reading makes a slot firm, any newer one that's still good wakes the relay for it.
+proof fn firm_wakes_the_relay(village: Village, run: Run, earlier: Reading, later: Answer) {
   require could_happen(village, run),
     was_taken(village, run, earlier),
     was_given(village, run, later)
   require earlier.at <= later.outlook.latest.at
   claim if village.is_good_for(earlier, slot_of(village, later.now)) { later.plan is not none }
-  claim if village.is_sure_of(earlier, slot_of(village, later.now)) and later.plan is not none {
+  claim if village.is_firm_by(earlier, slot_of(village, later.now)) and later.plan is not none {
     later.is_on()
   }
 
