@@ -5,7 +5,7 @@ pub type Energy = Int where 0 <= it <= 1_000_000_000_000
 
 pub data Battery {
   capacity: Energy,
-  reserve: Energy,      // kept for emergencies
+  reserve: Energy,      // set aside for emergencies
   awake_cost: Energy,   // the most that the relay uses in a slot when it's on
   asleep_cost: Energy,  // the most that it uses in a slot when it's off
 }

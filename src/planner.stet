@@ -2,7 +2,7 @@
 import ./battery { Battery, Energy }
 import ./calendar { Days, DaysAhead, Slot, UtcOffset, slots_per_day, slots_per_week }
 import ./firmness { Mark, firm_cost, worst_at }
-import ./priority { Budget, Schedule, demand_at, is_settled, is_weekly, outranks, plan_of }
+import ./priority { Budget, Schedule, demand_at, is_settled, is_weekly, outranks, demands_through }
 import ./rationing { Step, follows_rule, lowest_point }
 import ./readings { Outlook, Reading }
 import ./timetable { Entry, Rank, Timetable, kept_rank }
@@ -15,8 +15,8 @@ pub type Village {
   pub readonly offset: UtcOffset,
   pub readonly days_ahead: DaysAhead,
   pub readonly protect_days: Days,
-  schedule: Schedule,                 // worked out from the rest, and from any dates
-  kept_for: Map<Int, Size?> = Map(),  // the highest need that wants each kept slot
+  schedule: Schedule,                     // worked out from the rest, and from any dates
+  needs_of_kept: Map<Int, Size> = Map(),  // the highest need that wants each kept slot, if any does
 }
   claim is_weekly(
     budget(@battery, @days_ahead, @protect_days),
@@ -104,17 +104,19 @@ pub fn Village.with_dates(self, dates: Dates, slot: Slot) -> Village {
     wake_level_covers_the_reserve(self, each)
   }
 
-  var kept_for = Map<Int, Size?>()
+  var needs_of_kept = Map<Int, Size>()
   for each in first..start + needs.size {
+    invariant every done, _ in needs_of_kept { done < each }
     invariant every done in first..each {
       if demand_at(schedule, done)?.rank == kept_rank {
-        kept_for.get(done) is some(need)
-          and need == if done < start { @counts_as(done) } else { wanted[done - first] }
+        needs_of_kept.get(done)
+          == if done < start { @counts_as(done) } else { wanted[done - first] }
       }
     }
 
     if schedule.demand(each)?.rank != kept_rank { continue }
-    kept_for[each] = if each < start { @wanted_by(each) } else { wanted[each - first] }
+    need = if each < start { @wanted_by(each) } else { wanted[each - first] }
+    if need is some(rank) { needs_of_kept[each] = rank }
   }
 
   Village {
@@ -124,7 +126,7 @@ pub fn Village.with_dates(self, dates: Dates, slot: Slot) -> Village {
     days_ahead: @days_ahead,
     protect_days: @protect_days,
     schedule,
-    kept_for,
+    needs_of_kept,
   }
 }
 
@@ -133,7 +135,7 @@ fn Village.wanted_by(self, slot: Int) -> Size? {
   claim result == @counts_as(slot)
 
   rank = try @schedule.demand(slot)?.rank
-  if rank == kept_rank { try @kept_for.get(slot) } else { rank }
+  if rank == kept_rank { @needs_of_kept.get(slot) } else { rank }
 }
 
 // These are the days of an old reading, today, and the days that today's plans make promises about.
@@ -306,10 +308,10 @@ pub proof fn lower_needs_change_nothing(
     level,
     sun,
     rank,
-    plan_of(village.schedule, village.days_ahead, slot),
+    demands_through(village.schedule, village.days_ahead, slot),
     wake_levels,
     plan_from(village, slot, level, sun, good_for).steps,
-    plan_of(changed.schedule, village.days_ahead, slot),
+    demands_through(changed.schedule, village.days_ahead, slot),
     other_levels,
     plan_from(changed, slot, level, sun, good_for).steps,
     0,
@@ -364,10 +366,13 @@ pub proof fn kept_slots_hold_nothing_back(village: Village, slot: Int) {
 
   rules = budget(village.battery, village.days_ahead, village.protect_days)
   priority.stays_settled(rules, village.days_ahead, village.schedule, slot)
-  priority.nothing_outranks_kept(rules, plan_of(village.schedule, village.days_ahead, slot)[1..])
+  priority.nothing_outranks_kept(
+    rules,
+    demands_through(village.schedule, village.days_ahead, slot)[1..],
+  )
 }
 
-// False if, in the ordinary week, higher needs have all of this need's hours, or keep back more
+// False if, in the ordinary week, higher needs have all of this need's hours, or hold back more
 // than the battery holds.
 pub fn Village.can_ever_wake_for(self, rank: Rank) -> Bool {
   claim result == any slot in 0..slots_per_week {
@@ -470,7 +475,7 @@ fn Village.wake_level(self, slot: Int) -> Int? {
 }
 
 // The first slot that a reading is too old for. It's good for as long as the plan that was made
-// when it was taken, so firm windows are kept even if the log stops.
+// when it was taken, so firm windows come even if the log stops.
 pub fn Village.expiry(self, reading: Reading) -> Int {
   read_in = calendar.slot_at(reading.at, @offset)
   read_in + @slots_planned(read_in)
@@ -562,8 +567,7 @@ pub spec fn Village.need_at(self, slot: Int) -> Rank? { demand_at(@schedule, slo
 
 // The need that a phone is told that the slot is for.
 pub spec fn Village.counts_as(self, slot: Int) -> Rank? {
-  if @need_at(slot) != kept_rank { return @need_at(slot) }
-  if @kept_for.get(slot) is some(some(rank)) { rank } else { none }
+  if @need_at(slot) == kept_rank { @needs_of_kept.get(slot) } else { @need_at(slot) }
 }
 
 pub spec fn Village.needed_for(self, slot: Int) -> Int? { demand_at(@schedule, slot)?.wake_level }

@@ -56,8 +56,8 @@ pub fn weekly_demands(
     }
 
     next: List<Demand?> = List.filled_by(slots_per_week, slot => if needs[slot] == rank {
-      planned = demands_through(week, days_ahead, slot)[1..]
-      protected = demands_through(week, budget.protect_days, slot)[1..]
+      planned = week_through(week, days_ahead, slot)[1..]
+      protected = week_through(week, budget.protect_days, slot)[1..]
       Demand { rank, wake_level: wake_level(budget, rank, planned, protected) }
     } else {
       week[slot]
@@ -87,10 +87,10 @@ pub fn weekly_demands(
   week
 }
 
-// The demands from `slot` to the midnight that ends this many days after its own.
-fn demands_through(week: List<Demand?>, days: Days, slot: Int) -> List<Demand?> {
+// The ordinary week's demands, from `slot` to the midnight that ends this many days after its own.
+fn week_through(week: List<Demand?>, days: Days, slot: Int) -> List<Demand?> {
   require week.size == slots_per_week
-  claim result == plan_of(Schedule { week }, days, slot)
+  claim result == demands_through(Schedule { week }, days, slot)
 
   List.filled_by(slots_through(days, slot), at => week[(slot + at).floor_mod(slots_per_week)])
 }
@@ -145,45 +145,45 @@ pub fn dated_schedule(
 // The level that it takes to wake for a need of this rank, given the later slots of its planned
 // days and of its protected days.
 pub fn wake_level(budget: Budget, rank: Rank, planned: [Demand?], protected: [Demand?]) -> Int {
-  kept_back = max(
-    kept_for_plan(budget, rank, planned),
-    if rank > 0 { kept_for_highest(budget.battery, protected) } else { 0 },
+  held_back = max(
+    held_for_plan(budget, rank, planned),
+    if rank > 0 { held_for_highest(budget.battery, protected) } else { 0 },
   )
-  kept_back + budget.battery.awake_cost
+  held_back + budget.battery.awake_cost
 }
 
-fn kept_for_plan(budget: Budget, rank: Rank, later: [Demand?]) -> Int {
+fn held_for_plan(budget: Budget, rank: Rank, later: [Demand?]) -> Int {
   claim result == upkeep(budget, rank, later)
 
   battery = budget.battery
-  var kept_back: Int = battery.reserve + if rank > 0 { budget.cushion } else { 0 }
+  var held_back: Int = battery.reserve + if rank > 0 { budget.cushion } else { 0 }
   for demand in reverse later {
     if demand is some(higher) and higher.rank < rank {
       // To be firm, it needs its own cost in hand on top of its wake level.
-      kept_back = max(kept_back, higher.wake_level) + battery.awake_cost
+      held_back = max(held_back, higher.wake_level) + battery.awake_cost
     } else {
-      kept_back += battery.asleep_cost
+      held_back += battery.asleep_cost
     }
   }
 
-  kept_back
+  held_back
 }
 
-// Nothing is kept back for the time after the highest need's last slot, beyond what that slot's own
+// Nothing is held back for the time after the highest need's last slot, beyond what that slot's own
 // wake level has. Kept slots count as its own, since the relay will wake for them on the way.
-fn kept_for_highest(battery: Battery, later: [Demand?]) -> Int {
+fn held_for_highest(battery: Battery, later: [Demand?]) -> Int {
   claim result == protection(battery, later)
 
-  var kept_back = 0
+  var held_back = 0
   for demand in reverse later {
     if demand is some(highest) and highest.rank <= 0 {
-      kept_back = max(kept_back, highest.wake_level) + battery.awake_cost
-    } else if kept_back > 0 {
-      kept_back += battery.asleep_cost
+      held_back = max(held_back, highest.wake_level) + battery.awake_cost
+    } else if held_back > 0 {
+      held_back += battery.asleep_cost
     }
   }
 
-  kept_back
+  held_back
 }
 
 // Protecting no more days than are planned holds nothing more back.
@@ -196,11 +196,17 @@ pub proof fn few_protected_days_change_nothing(
 ) {
   require budget.protect_days <= days_ahead
   claim wake_level_in(budget, days_ahead, schedule, rank, slot)
-    == budget.battery.awake_cost + upkeep(budget, rank, plan_of(schedule, days_ahead, slot)[1..])
+    == budget.battery.awake_cost
+      + upkeep(budget, rank, demands_through(schedule, days_ahead, slot)[1..])
 
   if rank > 0 {
-    protected = plan_of(schedule, budget.protect_days, slot)[1..]
-    plan_covers_protection(budget, rank, protected, plan_of(schedule, days_ahead, slot)[1..])
+    protected = demands_through(schedule, budget.protect_days, slot)[1..]
+    plan_covers_protection(
+      budget,
+      rank,
+      protected,
+      demands_through(schedule, days_ahead, slot)[1..],
+    )
   }
 }
 
@@ -247,7 +253,8 @@ pub spec fn demand_at(schedule: Schedule, slot: Int) -> Demand? {
   schedule.week[slot.floor_mod(slots_per_week)]
 }
 
-pub spec fn plan_of(schedule: Schedule, days: Days, slot: Int) -> [Demand?] {
+// The demands from `slot` to the midnight that ends this many days after its own.
+pub spec fn demands_through(schedule: Schedule, days: Days, slot: Int) -> [Demand?] {
   size = (days + 1) * 96 - slot.floor_mod(96)
   range_list(0, size).map(at => demand_at(schedule, slot + at))
 }
@@ -259,8 +266,9 @@ pub spec fn wake_level_in(
   rank: Int,
   slot: Int,
 ) -> Int {
-  for_plan = upkeep(budget, rank, plan_of(schedule, days_ahead, slot)[1..])
-  for_highest = protection(budget.battery, plan_of(schedule, budget.protect_days, slot)[1..])
+  for_plan = upkeep(budget, rank, demands_through(schedule, days_ahead, slot)[1..])
+  for_highest =
+    protection(budget.battery, demands_through(schedule, budget.protect_days, slot)[1..])
   budget.battery.awake_cost + if rank > 0 { max(for_plan, for_highest) } else { for_plan }
 }
 

@@ -19,7 +19,7 @@ pub fn ration(battery: Battery, level: Energy, wake_levels: [Int?], sun: [Energy
       if result[woken].is_on { lowest_point(battery, result[at]) >= battery.reserve }
     }
   } by {
-    reserve_is_kept(battery, level, wake_levels, sun, result, woken, at)
+    reserve_holds(battery, level, wake_levels, sun, result, woken, at)
   }
 
   // It's never below the reserve at all, if the relay could sleep through the plan in the dark.
@@ -28,7 +28,7 @@ pub fn ration(battery: Battery, level: Energy, wake_levels: [Int?], sun: [Energy
       lowest_point(battery, result[at]) >= battery.reserve
     }
   } by {
-    reserve_is_kept(battery, level, wake_levels, sun, result, 0, at)
+    reserve_holds(battery, level, wake_levels, sun, result, 0, at)
   }
 
   var steps = List<Step>(), current = level

@@ -28,7 +28,7 @@ proof fn waking_is_safe(
 
   rules = budget(village.battery, village.days_ahead, village.protect_days)
   wake_levels = village.wake_levels_from(slot)
-  demands = plan_of(village.schedule, village.days_ahead, slot)
+  demands = demands_through(village.schedule, village.days_ahead, slot)
   if steps[woken].is_on and village.is_in_force(slot + woken) and demands[woken] is some(own) {
     priority.plan_is_sound(rules, village.days_ahead, village.schedule, slot, wake_levels, woken)
     priority.stays_covered(rules, demands, wake_levels, level, sun, steps, own.rank, woken, at)
@@ -79,7 +79,7 @@ pub proof fn waking_makes_firm(village: Village, reading: Reading, slot: Int, la
   claim village.is_firm_by(reading, later)
 
   rules = budget(village.battery, village.days_ahead, village.protect_days)
-  demands = plan_of(village.schedule, village.days_ahead, slot)
+  demands = demands_through(village.schedule, village.days_ahead, slot)
   wake_levels = demands.map(demand => demand?.wake_level)
   level = village.least_level(reading, slot)
   priority.plan_is_sound(rules, village.days_ahead, village.schedule, slot, wake_levels, 0)
@@ -106,12 +106,12 @@ proof fn stays_protected(village: Village, reading: Reading, slot: Int, at: Int)
   require village.need_at(slot) is some(rank) and rank > 0
   claim village.least_level(reading, slot + at) >= priority.protection(
     village.battery,
-    plan_of(village.schedule, village.protect_days, slot)[at..],
+    demands_through(village.schedule, village.protect_days, slot)[at..],
   )
   decreases at
 
   rules = budget(village.battery, village.days_ahead, village.protect_days)
-  rest = plan_of(village.schedule, village.protect_days, slot)[at..]
+  rest = demands_through(village.schedule, village.protect_days, slot)[at..]
   priority.lower_need_protects(rules, village.days_ahead, village.schedule, slot + at - 1, rest)
   if at > 1 { stays_protected(village, reading, slot, at - 1) }
 }
@@ -122,13 +122,13 @@ proof fn plans_match_above(village: Village, other: Village, rank: Int, slot: In
     other.is_in_force(slot)
   claim priority.match_above(
     rank,
-    plan_of(village.schedule, village.days_ahead, slot),
-    plan_of(other.schedule, village.days_ahead, slot),
+    demands_through(village.schedule, village.days_ahead, slot),
+    demands_through(other.schedule, village.days_ahead, slot),
   )
 
   rules = budget(village.battery, village.days_ahead, village.protect_days)
-  demands = plan_of(village.schedule, village.days_ahead, slot)
-  others = plan_of(other.schedule, village.days_ahead, slot)
+  demands = demands_through(village.schedule, village.days_ahead, slot)
+  others = demands_through(other.schedule, village.days_ahead, slot)
   prove every at in 0..demands.size {
     if outranks(demands[at]?.rank, rank) or outranks(others[at]?.rank, rank) {
       demands[at] == others[at]
@@ -182,7 +182,7 @@ pub proof fn kept_lose_nothing(
   kept_slots_hold_nothing_back(after, kept)
   wake_level_covers_the_reserve(before, kept)
   prove before.wakes_at(kept, before.worst_from(level, slot, kept))
-  prove plan_of(after.schedule, after.days_ahead, slot)[kept - slot..][0]
+  prove demands_through(after.schedule, after.days_ahead, slot)[kept - slot..][0]
     == demand_at(after.schedule, kept)
 }
 
@@ -202,7 +202,7 @@ proof fn change_leaves_enough(
     priority.upkeep(
       budget(after.battery, after.days_ahead, after.protect_days),
       0,
-      plan_of(after.schedule, after.days_ahead, slot)[later - slot..],
+      demands_through(after.schedule, after.days_ahead, slot)[later - slot..],
     ),
   )
   decreases later - slot
@@ -210,7 +210,7 @@ proof fn change_leaves_enough(
   if later > slot + 1 {
     change_leaves_enough(before, after, level, slot, last, later - 1)
     rules = budget(after.battery, after.days_ahead, after.protect_days)
-    demands = plan_of(after.schedule, after.days_ahead, slot)
+    demands = demands_through(after.schedule, after.days_ahead, slot)
     wake_levels = demands.map(demand => demand?.wake_level)
     at = later - 1 - slot
     prove demands[at] == demand_at(after.schedule, later - 1)

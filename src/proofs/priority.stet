@@ -37,7 +37,7 @@ pub proof fn nothing_outranks_kept(budget: Budget, demands: [Demand?]) {
     == budget.battery.reserve + budget.battery.asleep_cost * demands.size
 }
 
-// More days keep back at least as much for the highest need.
+// More days hold back at least as much for the highest need.
 proof fn protects_more(battery: Battery, demands: [Demand?], longer: [Demand?]) {
   require demands.size <= longer.size
   require every at in 0..demands.size {
@@ -77,31 +77,31 @@ proof fn same_wake_level(
 ) {
   require match_above(
     rank,
-    plan_of(schedule, days_ahead, slot)[1..],
-    plan_of(other, days_ahead, slot)[1..],
+    demands_through(schedule, days_ahead, slot)[1..],
+    demands_through(other, days_ahead, slot)[1..],
   )
   require if rank > 0 {
     match_above(
       1,
-      plan_of(schedule, budget.protect_days, slot)[1..],
-      plan_of(other, budget.protect_days, slot)[1..],
+      demands_through(schedule, budget.protect_days, slot)[1..],
+      demands_through(other, budget.protect_days, slot)[1..],
     )
   }
 
   claim wake_level_in(budget, days_ahead, schedule, rank, slot)
     == wake_level_in(budget, days_ahead, other, rank, slot)
 
-  later = plan_of(schedule, days_ahead, slot)[1..]
-  other_later = plan_of(other, days_ahead, slot)[1..]
+  later = demands_through(schedule, days_ahead, slot)[1..]
+  other_later = demands_through(other, days_ahead, slot)[1..]
 
   // Each leaves at least as much as the other.
   leaves_more(budget, rank, later, rank, other_later)
   leaves_more(budget, rank, other_later, rank, later)  // and the other way round
   if rank > 0 {
-    protected = plan_of(schedule, budget.protect_days, slot)[1..]
-    other_protected = plan_of(other, budget.protect_days, slot)[1..]
+    protected = demands_through(schedule, budget.protect_days, slot)[1..]
+    other_protected = demands_through(other, budget.protect_days, slot)[1..]
 
-    // Likewise, each keeps back at least as much for the highest need.
+    // Likewise, each holds back at least as much for the highest need.
     protects_more(budget.battery, protected, other_protected)
     protects_more(budget.battery, other_protected, protected)  // the other way round
   }
@@ -183,8 +183,8 @@ pub proof fn same_demand(
   claim demand_at(schedule, slot) == demand_at(other, slot)
   decreases max(rank + 1, 0)
 
-  planned = plan_of(schedule, days_ahead, slot)
-  other_planned = plan_of(other, days_ahead, slot)
+  planned = demands_through(schedule, days_ahead, slot)
+  other_planned = demands_through(other, days_ahead, slot)
   prove every at in 1..planned.size {
     if outranks(planned[at]?.rank, rank) or outranks(other_planned[at]?.rank, rank) {
       planned[at] == other_planned[at]
@@ -196,8 +196,8 @@ pub proof fn same_demand(
   }
 
   if rank > 0 {
-    protected = plan_of(schedule, budget.protect_days, slot)
-    other_protected = plan_of(other, budget.protect_days, slot)
+    protected = demands_through(schedule, budget.protect_days, slot)
+    other_protected = demands_through(other, budget.protect_days, slot)
     prove every at in 1..protected.size {
       if outranks(protected[at]?.rank, 1) or outranks(other_protected[at]?.rank, 1) {
         protected[at] == other_protected[at]
@@ -235,14 +235,14 @@ pub proof fn plan_is_sound(
   first: Int,
 ) {
   require is_settled(budget, days_ahead, schedule), schedule.applies_from(slot + first)
-  require wake_levels.size == plan_of(schedule, days_ahead, slot).size
+  require wake_levels.size == demands_through(schedule, days_ahead, slot).size
   require every at in 0..wake_levels.size {
     wake_levels[at] == demand_at(schedule, slot + at)?.wake_level
   }
 
-  claim is_sound(budget, plan_of(schedule, days_ahead, slot), wake_levels, first)
+  claim is_sound(budget, demands_through(schedule, days_ahead, slot), wake_levels, first)
 
-  demands = plan_of(schedule, days_ahead, slot)
+  demands = demands_through(schedule, days_ahead, slot)
   prove every at in 0..demands.size {
     if at >= first and demands[at] is some(demand) {
       demand.wake_level
@@ -251,7 +251,7 @@ pub proof fn plan_is_sound(
   } by {
     if demands[at] is some(demand) {
       stays_settled(budget, days_ahead, schedule, slot + at)
-      own_plan = plan_of(schedule, days_ahead, slot + at)
+      own_plan = demands_through(schedule, days_ahead, slot + at)
       leaves_more(budget, demand.rank, demands[at + 1..], demand.rank, own_plan[1..])
     }
   }
@@ -267,14 +267,14 @@ pub proof fn lower_need_protects(
   later: [Demand?],
 ) {
   require is_settled(budget, days_ahead, schedule), schedule.applies_from(slot)
-  require later.size < plan_of(schedule, budget.protect_days, slot).size
+  require later.size < demands_through(schedule, budget.protect_days, slot).size
   require every at in 0..later.size { later[at] == demand_at(schedule, slot + 1 + at) }
   claim if demand_at(schedule, slot) is some(demand) and demand.rank > 0 {
     demand.wake_level >= budget.battery.awake_cost + protection(budget.battery, later)
   }
 
   stays_settled(budget, days_ahead, schedule, slot)
-  own = plan_of(schedule, budget.protect_days, slot)
+  own = demands_through(schedule, budget.protect_days, slot)
   protects_more(budget.battery, later, own[1..])
 }
 

@@ -2,7 +2,7 @@ part of rationing
 
 // From a slot that's on, or that begins with enough to sleep through the plan, each later slot
 // leaves enough to sleep through the rest.
-proof fn reserve_is_kept(
+proof fn reserve_holds(
   battery: Battery,
   start: Int,
   wake_levels: [Int?],
@@ -22,6 +22,6 @@ proof fn reserve_is_kept(
   decreases to - from
 
   if from < to {
-    reserve_is_kept(battery, start, wake_levels, sun, steps, from, to - 1)
+    reserve_holds(battery, start, wake_levels, sun, steps, from, to - 1)
   }
 }
