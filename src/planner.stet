@@ -391,35 +391,6 @@ pub fn Village.can_ever_wake_for(self, rank: Rank) -> Bool {
   false
 }
 
-// Chooses between the reading that's in use and a newer one, which arrived in `slot` with an
-// earlier date. If its clock is slow, it would be charged for slots that it has already paid for.
-pub fn Village.better_reading(self, held: Reading, late: Reading, slot: Int) -> Reading {
-  claim result == held or result == late
-
-  // It takes back nothing that was promised, unless something else has drained the battery.
-  claim if @is_consistent(held, late, slot) {
-    every later in slot..@end_of_plan(calendar.slot_at(held.at, @offset)) {
-      @is_good_for(result, later) and @least_level(result, later) >= @least_level(held, later)
-    }
-  } else {
-    result == late
-  }
-
-  // Good news isn't ignored.
-  claim if held.at <= late.at
-      and @is_good_for(late, slot)
-      and @least_level(late, slot) >= @least_level(held, slot) {
-    result == late
-  }
-
-  least = @level_at(slot, held) else return late
-  if late.level < least - @battery.awake_cost { return late }
-  level = @level_at(slot, late) else return held
-  if level < least or @expiry(late) < @expiry(held) { return held }
-
-  late
-}
-
 // Whether a promise stands, now that `latest` has followed `earlier`. It has to be sure to come.
 //
 // A reading that's taken partway through a slot is charged for all of it, which is what a firm slot
@@ -482,7 +453,7 @@ pub fn Village.expiry(self, reading: Reading) -> Int {
 }
 
 // The least that the battery can hold at `slot`, given an earlier reading.
-fn Village.level_at(self, slot: Int, reading: Reading) -> Energy? {
+pub fn Village.level_at(self, slot: Int, reading: Reading) -> Energy? {
   claim (result is not none) == @is_good_for(reading, slot)
   claim if result is some(level) {
     level == @least_level(reading, slot) and level <= reading.level
@@ -665,12 +636,6 @@ pub spec fn Village.worst_from(self, level: Energy, from: Int, slot: Int) -> Ene
 
 pub spec fn Village.is_firm_from(self, level: Energy, from: Int, slot: Int) -> Bool {
   @wakes_at(slot, @worst_from(level, from, slot) - @battery.awake_cost)
-}
-
-// The earlier reading is still good, and the other's level could have followed from it by the end
-// of the slot.
-pub spec fn Village.is_consistent(self, earlier: Reading, other: Reading, slot: Int) -> Bool {
-  @is_good_for(earlier, slot) and other.level >= @least_level(earlier, slot) - @battery.awake_cost
 }
 
 // Even the worst case from the reading wakes the relay, with the slot's cost in hand. A plan marks

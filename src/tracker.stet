@@ -59,7 +59,7 @@ pub fn Tracker.after(self, village: Village, tail: Tail, now: Moment) -> Tracker
     slot = calendar.slot_at(min(tail.modified + 2s, now), village.offset)
     if calendar.slot_at(line.at, village.offset) < slot
         and not is_from_reset_clock(line, tail)
-        and village.is_consistent(held.latest, line, slot) {
+        and is_consistent(village, held.latest, line, slot) {
       result.outlook is some(seen)
         and every later in calendar.slot_at(now, village.offset)..village.expiry(held.latest) {
           village.is_good_for(seen.latest, later)
@@ -107,10 +107,40 @@ pub fn Tracker.after(self, village: Village, tail: Tail, now: Moment) -> Tracker
   if is_late
       and @outlook is some(held)
       and calendar.slot_at(now, village.offset) < village.expiry(held.latest) {
-    outlook.latest = village.better_reading(held.latest, outlook.latest, arrived_in)
+    outlook.latest = better_reading(village, held.latest, outlook.latest, arrived_in)
   }
 
   Tracker { last, end, size, outlook }
+}
+
+// Chooses between the reading that's in use and a newer one, which arrived in `slot` with an
+// earlier date. If its clock is slow, it would be charged for slots that it has already paid for.
+fn better_reading(village: Village, held: Reading, late: Reading, slot: Int) -> Reading {
+  claim result == held or result == late
+
+  // It takes back nothing that was promised, unless something else has drained the battery.
+  claim if is_consistent(village, held, late, slot) {
+    every later in slot..village.end_of_plan(calendar.slot_at(held.at, village.offset)) {
+      village.is_good_for(result, later)
+        and village.least_level(result, later) >= village.least_level(held, later)
+    }
+  } else {
+    result == late
+  }
+
+  // Good news isn't ignored.
+  claim if held.at <= late.at
+      and village.is_good_for(late, slot)
+      and village.least_level(late, slot) >= village.least_level(held, slot) {
+    result == late
+  }
+
+  least = village.level_at(slot, held) else return late
+  if late.level < least - village.battery.awake_cost { return late }
+  level = village.level_at(slot, late) else return held
+  if level < least or village.expiry(late) < village.expiry(held) { return held }
+
+  late
 }
 
 // A file that's dated in the future tells us nothing of how old its last line is.
@@ -137,6 +167,13 @@ pub fn Tracker.clocks_disagree(self) -> Bool {
 
 pub spec fn Tracker.fits(self, village: Village) -> Bool {
   if @outlook is some(seen) { seen.latest.level <= village.battery.capacity } else { true }
+}
+
+// The earlier reading is still good, and the other's level could have followed from it by the end
+// of the slot.
+spec fn is_consistent(village: Village, earlier: Reading, other: Reading, slot: Int) -> Bool {
+  village.is_good_for(earlier, slot)
+    and other.level >= village.least_level(earlier, slot) - village.battery.awake_cost
 }
 
 spec fn is_from_reset_clock(line: Reading, tail: Tail) -> Bool {
