@@ -3,6 +3,7 @@ import system
 import ./calendar { Slot }
 import ./dates
 import ./planner { Dates, Plan, Village }
+import ./promises
 import ./readings { Reading }
 import ./timetable { Entry }
 
@@ -171,11 +172,11 @@ pub fn Diary.check_promises(
   slot: Slot,
 ) -> Village? {
   spec do_all_stand = every each in old @promised {
-    if each >= slot { village.lets_stand(each, earlier, latest, slot) }
+    if each >= slot { promises.lets_stand(village, each, earlier, latest, slot) }
   }
 
   spec do_later_ones_stand = every each in old @promised {
-    if each > slot { village.lets_stand(each, earlier, latest, slot) }
+    if each > slot { promises.lets_stand(village, each, earlier, latest, slot) }
   }
 
   claim if do_all_stand { result is none and identical(self, old self) }
@@ -198,7 +199,7 @@ pub fn Diary.check_promises(
   }
 
   since = @first_slot_after(calendar.slot_at(latest.at, village.offset), slot)
-  if @promised.all(each => each < since or village.promise_stands(each, earlier, latest, slot)) {
+  if @promised.all(each => each < since or promises.stands(village, each, earlier, latest, slot)) {
     return none
   }
 

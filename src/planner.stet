@@ -391,35 +391,6 @@ pub fn Village.can_ever_wake_for(self, rank: Rank) -> Bool {
   false
 }
 
-// Whether a promise stands, now that `latest` has followed `earlier`. It has to be sure to come.
-//
-// A reading that's taken partway through a slot is charged for all of it, which is what a firm slot
-// has its cost in hand for. If the level has dropped by more than that, something else has drained
-// the battery, and the slot has to be firm again, for the next such reading.
-pub fn Village.promise_stands(
-  self,
-  promised: Int,
-  earlier: Reading,
-  latest: Reading,
-  slot: Int,
-) -> Bool {
-  claim result == @lets_stand(promised, earlier, latest, slot)
-
-  level = @level_at(promised, latest) else return false
-  wake_level = @wake_level(promised)
-  if @has_dropped(earlier, latest, slot) {
-    return firmness.is_firm_level(@battery, level, wake_level)
-  }
-
-  wake_level is some(needed) and level >= needed
-}
-
-fn Village.has_dropped(self, earlier: Reading, latest: Reading, slot: Int) -> Bool {
-  @level_at(slot, earlier) is some(expected)
-    and @level_at(slot, latest) is some(level)
-    and level < expected - @battery.awake_cost
-}
-
 // The cushion keeps the highest need's slots firm when a lower need is served. It's the slot's cost
 // that a firm slot has in hand, and sleep on the days that later plans will add.
 fn budget(battery: Battery, days_ahead: DaysAhead, protect_days: Days) -> Budget {
@@ -435,7 +406,7 @@ fn Village.wake_levels_from(self, slot: Int) -> List<Int?> {
 
 // The level that it will take to wake for a slot when it comes. For a slot on a later day, that
 // includes days that today's plan doesn't reach.
-fn Village.wake_level(self, slot: Int) -> Int? {
+pub fn Village.wake_level(self, slot: Int) -> Int? {
   claim if result is some(needed) {
     needed
       >= @battery.reserve + @battery.awake_cost + @battery.asleep_cost * (@slots_planned(slot) - 1)
@@ -647,25 +618,6 @@ pub spec fn Village.is_firm_by(self, reading: Reading, slot: Int) -> Bool {
 // The reading will still be good, and even the worst case from it wakes the relay.
 pub spec fn Village.is_sure_to_come(self, reading: Reading, slot: Int) -> Bool {
   @is_good_for(reading, slot) and @wakes_at(slot, @least_level(reading, slot))
-}
-
-// As `slot` begins, the latest reading leaves less than the relay's costs could explain.
-pub spec fn Village.is_drop(self, earlier: Reading, latest: Reading, slot: Int) -> Bool {
-  @is_good_for(earlier, slot)
-    and @is_good_for(latest, slot)
-    and @least_level(latest, slot) < @least_level(earlier, slot) - @battery.awake_cost
-}
-
-// The promised slot is sure to come, and after a drop it's firm too.
-pub spec fn Village.lets_stand(
-  self,
-  promised: Int,
-  earlier: Reading,
-  latest: Reading,
-  slot: Int,
-) -> Bool {
-  @is_sure_to_come(latest, promised)
-    and if @is_drop(earlier, latest, slot) { @is_firm_by(latest, promised) }
 }
 
 // The plan has the relay on for the slot that's under way.

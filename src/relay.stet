@@ -8,6 +8,7 @@ import ./battery { Energy }
 import ./calendar
 import ./planner { Dates, Plan, Village }
 import ./priority { outranks }
+import ./promises
 import ./protocol { Request, offer_at, offer_count, reply, says_on }
 import ./readings { Outlook, Reading }
 import ./timetable
@@ -152,7 +153,7 @@ pub proof fn true_readings_call_nothing_off(
 
   spec earlier = looks[at - 1].answer.outlook.latest
   spec latest = looks[at].answer.outlook.latest
-  claim looks[at].answer.village.lets_stand(promised, earlier, latest, looks[at].slot())
+  claim promises.lets_stand(looks[at].answer.village, promised, earlier, latest, looks[at].slot())
 
   (here, now) = (looks[at].answer.village, looks[at].slot())
   best_is_true(village, run, looks, at)

@@ -4,6 +4,7 @@ import system
 import ./calendar
 import ./diary { Diary }
 import ./planner { Plan, Village }
+import ./promises
 import ./readings { Outlook }
 import ./tracker { Tracker }
 
@@ -75,7 +76,7 @@ pub fn Snapshot.refreshed(self, log: Path, now: Moment) -> Snapshot {
     this_slot = calendar.slot_at(now, @village.offset)
     every later: Int {
       if later > this_slot and known.has_promised(later) {
-        result.village.lets_stand(later, earlier, latest, this_slot)
+        promises.lets_stand(result.village, later, earlier, latest, this_slot)
       }
     }
   }
