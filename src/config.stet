@@ -3,8 +3,8 @@ import json { Json }
 import settings
 import ./battery { Battery }
 import ./calendar { Days, DaysAhead, UtcOffset }
-import ./planner { Village }
 import ./timetable { Need, Timetable }
+import ./village { Village }
 
 data Config is Json {
   utc_offset_minutes: UtcOffset = 345,  // Nepal's

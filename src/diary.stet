@@ -2,10 +2,11 @@
 import system
 import ./calendar { Slot }
 import ./dates
-import ./planner { Dates, Plan, Village }
+import ./planner { Plan }
 import ./promises
 import ./readings { Reading }
 import ./timetable { Entry }
+import ./village { Dates, Village }
 
 // A change has to be taken within five seconds. The server waits this long for a datagram too, so
 // looks can be twice this far apart.

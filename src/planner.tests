@@ -1,6 +1,8 @@
 import random
-import ./calendar { ClockTime, Weekday }
-import ./timetable { Need, Period }
+import ./battery { Battery }
+import ./calendar { ClockTime, Days, DaysAhead, Weekday }
+import ./timetable { Entry, Need, Period, Timetable, kept_rank }
+import ./village { Dates }
 
 fn daily(from: Str, to: Str) -> Need {
   [some(start), some(end)] = [ClockTime.read(from), ClockTime.read(to)] else panic("not a time")

@@ -1,7 +1,7 @@
 // Judges whether the slots that were promised can still be counted on.
 import ./firmness
-import ./planner { Village }
 import ./readings { Reading }
+import ./village { Village }
 
 // Whether a promise stands, now that `latest` has followed `earlier`. It has to be sure to come.
 //

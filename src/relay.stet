@@ -6,12 +6,16 @@
 // `village` has each slot's wake level as it stood when that slot was under way.
 import ./battery { Energy }
 import ./calendar
-import ./planner { Dates, Plan, Village }
+import ./planner { Plan }
 import ./priority { outranks }
 import ./promises
 import ./protocol { Request, offer_at, offer_count, reply, says_on }
 import ./readings { Outlook, Reading }
 import ./timetable
+import ./village {
+  Dates, Village, a_new_day_changes_nothing, kept_lose_nothing, wake_level_covers_the_reserve,
+  waking_makes_firm, waking_protects,
+}
 
 part proofs/relay, proofs/changes
 
@@ -42,7 +46,7 @@ pub proof fn waking_leaves_the_reserve(village: Village, run: Run, slot: Int) {
   if run.quarter(slot).woken_by is some(answer) {
     answer_is_right(village, run, answer)
     holds_the_least(village, run, answer.outlook.latest, slot)
-    planner.wake_level_covers_the_reserve(village, slot)
+    wake_level_covers_the_reserve(village, slot)
   }
 }
 
@@ -202,7 +206,7 @@ pub proof fn changes_weaken_no_promise(
     }
   }
 
-  planner.kept_lose_nothing(before, after, level, slot, kept)
+  kept_lose_nothing(before, after, level, slot, kept)
   same_least(after, before, reading, slot)
   least_goes_on(after, reading, slot, kept)
 }
@@ -239,7 +243,7 @@ pub proof fn higher_needs_keep_their_hours(
   require slot_of(village, later.now) < village.end_of_plan(slot_of(village, waking.now))
   claim if village.is_good_for(later.outlook.latest, slot_of(village, later.now)) { later.is_on() }
 
-  planner.waking_makes_firm(
+  waking_makes_firm(
     waking.village,
     waking.outlook.latest,
     slot_of(village, waking.now),
@@ -260,7 +264,7 @@ pub proof fn highest_need_is_protected(village: Village, run: Run, waking: Answe
   require slot_of(village, later.now) < village.end_of_protection(slot_of(village, waking.now))
   claim if village.is_good_for(later.outlook.latest, slot_of(village, later.now)) { later.is_on() }
 
-  planner.waking_protects(
+  waking_protects(
     waking.village,
     waking.outlook.latest,
     slot_of(village, waking.now),

@@ -3,10 +3,11 @@
 import system
 import ./calendar
 import ./diary { Diary }
-import ./planner { Plan, Village }
+import ./planner { Plan }
 import ./promises
 import ./readings { Outlook }
 import ./tracker { Tracker }
+import ./village { Village }
 
 const max_age = 5s
 

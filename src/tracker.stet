@@ -1,8 +1,8 @@
 // Follows the log from one look to the next, and decides which reading to plan from. The
 // controller's clock may be wrong, but the file's own time comes from the server's.
 import ./calendar
-import ./planner { Village }
 import ./readings { History, Outlook, Reading, Tail }
+import ./village { Village }
 
 // A file's time can be this much earlier than its last write, as on a FAT disk.
 const disk_tick = 2s

@@ -75,7 +75,7 @@ proof fn promises_stay_firm(village: Village, run: Run, looks: [Look], at: Int, 
       prove every each in then + 1..slot + 1 {
         before.needed_for(each) == here.needed_for(each)
       } by {
-        planner.a_new_day_changes_nothing(before, here, looks[at].dates, then, now, each)
+        a_new_day_changes_nothing(before, here, looks[at].dates, then, now, each)
       }
 
       same_worst(before, here, level, then, slot)
@@ -89,7 +89,7 @@ proof fn promises_stay_firm(village: Village, run: Run, looks: [Look], at: Int, 
       }
 
       prove looks[at].dates.kept.has(slot)
-      planner.kept_lose_nothing(before, here, level, now, slot)
+      kept_lose_nothing(before, here, level, now, slot)
     }
 
     prove here.is_firm_from(level, then, slot)
