@@ -31,28 +31,14 @@ pub fn Village.with_dates(self, dates: Dates, slot: Slot) -> Village {
   start: Slot = (dates.since else first).clamp(first, slot + 1)
   past = List.filled_by(start - first, at => @schedule.demand(first + at))
 
-  wanted = timetable.lay_out(@timetable.needs, dates.entries, first_day, @days_laid_out())
-  var needs: List<Rank?> = List.filled_by(
-    wanted.size - past.size,
-    at => if dates.kept.has(start + at) { kept_rank } else { wanted[past.size + at] },
-  )
-
-  spec all_needs = needs
-
-  // After the last slot that's out of the ordinary, the week's wake levels will do.
-  while not needs.is_empty()
-      and needs[needs.size - 1] == @timetable.need_at(start + needs.size - 1) {
-    invariant needs.size <= all_needs.size and every at in 0..all_needs.size {
-      all_needs[at] == if at < needs.size { needs[at] } else { @timetable.need_at(start + at) }
-    }
-
-    _ = needs.pop()
-  }
-
-  rules = @budget()
-  schedule = priority.dated_schedule(rules, @days_ahead, copy @schedule.week, past, start, needs)
-  prove every each in start..start + all_needs.size {
-    demand_at(schedule, each)?.rank == all_needs[each - start]
+  laid_out = timetable.lay_out(@timetable.needs, dates.entries, first_day, @days_laid_out())
+  wanted = laid_out[past.size..]
+  ranks = @ranks_from(start, wanted, dates.kept)
+  schedule =
+    priority.dated_schedule(@budget(), @days_ahead, copy @schedule.week, past, start, ranks)
+  prove every each in start..start + wanted.size {
+    demand_at(schedule, each)?.rank
+      == if dates.kept.has(each) { kept_rank } else { wanted[each - start] }
   }
 
   prove every each in first..start {
@@ -61,21 +47,7 @@ pub fn Village.with_dates(self, dates: Dates, slot: Slot) -> Village {
     wake_level_covers_the_reserve(self, each)
   }
 
-  var needs_of_kept = Map<Int, Size>()
-  for each in first..start + needs.size {
-    invariant every done, _ in needs_of_kept { done < each }
-    invariant every done in first..each {
-      if demand_at(schedule, done)?.rank == kept_rank {
-        needs_of_kept.get(done)
-          == if done < start { @counts_as(done) } else { wanted[done - first] }
-      }
-    }
-
-    if schedule.demand(each)?.rank != kept_rank { continue }
-    need = if each < start { @wanted_by(each) } else { wanted[each - first] }
-    if need is some(rank) { needs_of_kept[each] = rank }
-  }
-
+  needs_of_kept = @needs_of_kept_in(schedule, wanted)
   Village {
     battery: @battery,
     timetable: copy @timetable,
@@ -85,6 +57,58 @@ pub fn Village.with_dates(self, dates: Dates, slot: Slot) -> Village {
     schedule,
     needs_of_kept,
   }
+}
+
+// Ranks each slot from `start`, given the highest need that wants it. This stops after the last
+// slot that's out of the ordinary, since the week's wake levels will do from there.
+fn Village.ranks_from(self, start: Slot, wanted: [Rank?], kept: Set<Int>) -> List<Rank?> {
+  claim result.size <= wanted.size and every at in 0..wanted.size {
+    rank = if at < result.size { result[at] } else { @timetable.need_at(start + at) }
+    rank == if kept.has(start + at) { kept_rank } else { wanted[at] }
+  }
+
+  var ranks: List<Rank?> =
+    List.filled_by(wanted.size, at => if kept.has(start + at) { kept_rank } else { wanted[at] })
+  spec all_ranks = ranks
+  while not ranks.is_empty()
+      and ranks[ranks.size - 1] == @timetable.need_at(start + ranks.size - 1) {
+    invariant ranks.size <= all_ranks.size and every at in 0..all_ranks.size {
+      all_ranks[at] == if at < ranks.size { ranks[at] } else { @timetable.need_at(start + at) }
+    }
+
+    _ = ranks.pop()
+  }
+
+  ranks
+}
+
+// The need that each of a new schedule's kept slots counts as. `wanted` begins with the schedule's
+// start, and an earlier slot counts as it did before.
+fn Village.needs_of_kept_in(self, schedule: Schedule, wanted: [Rank?]) -> Map<Int, Size> {
+  proved require schedule.dated.size <= wanted.size, every need in wanted { need != kept_rank }
+  claim every slot in schedule.start - schedule.past.size..schedule.start + schedule.dated.size {
+    if demand_at(schedule, slot)?.rank == kept_rank {
+      result.get(slot)
+        == if slot < schedule.start { @counts_as(slot) } else { wanted[slot - schedule.start] }
+    }
+  }
+
+  (first, start) = (schedule.start - schedule.past.size, schedule.start)
+  var needs = Map<Int, Size>()
+  for slot in first..start + schedule.dated.size {
+    invariant every done, _ in needs { done < slot }
+    invariant every done in first..slot {
+      if demand_at(schedule, done)?.rank == kept_rank {
+        needs.get(done) == if done < start { @counts_as(done) } else { wanted[done - start] }
+      }
+    }
+
+    if schedule.demand(slot)?.rank != kept_rank { continue }
+    need = if slot < start { @wanted_by(slot) } else { wanted[slot - start] }
+    if need is some(rank) { needs[slot] = rank }
+  }
+
+  needs
 }
 
 // These are the days of an old reading, today, and the days that today's plans make promises about.
