@@ -1,43 +1,11 @@
 import random
-import ./battery { Battery }
-import ./calendar { ClockTime, Days, DaysAhead, Weekday }
-import ./timetable { Entry, Need, Period, Timetable, kept_rank }
+import ./calendar { Days, DaysAhead }
+import ./samples {
+  daily, first_to_want, fresh_plan, random_entries, random_forecast, random_village, rank_at,
+  read_at, three_needs, time_in,
+}
+import ./timetable { Entry, Timetable, kept_rank }
 import ./village { Dates }
-
-fn daily(from: Str, to: Str) -> Need {
-  [some(start), some(end)] = [ClockTime.read(from), ClockTime.read(to)] else panic("not a time")
-  Need { name: "need", times: [Period { from: start, to: end }] }
-}
-
-// Plans today and tomorrow. Clinic calls cost 40 a day, lessons 80 and family calls 40.
-fn three_needs(
-  asleep_cost: Energy = 0,
-  days_ahead: DaysAhead = 1,
-  protect_days: Days = 1,
-) -> Village {
-  battery = Battery { capacity: 1000, reserve: 100, awake_cost: 10, asleep_cost }
-  needs = [daily("14:00", "15:00"), daily("10:00", "12:00"), daily("06:00", "07:00")]
-  Village(battery, Timetable(needs), 0, days_ahead, protect_days)
-}
-
-fn time_in(here: Village, slot: Int, second: Int = 0) -> Moment {
-  Moment.from_seconds(slot * 900 + second - here.offset * 60)
-}
-
-fn read_at(at: Moment, level: Energy, sun_by_hour: [Energy; 24] = [0; 24]) -> Outlook {
-  Outlook { latest: Reading { at, level, charging: 0 }, sun_by_hour }
-}
-
-// The plan as this slot begins, from a reading that's taken then.
-fn fresh_plan(
-  here: Village,
-  slot: Int,
-  level: Energy,
-  sun_by_hour: [Energy; 24] = [0; 24],
-) -> Plan {
-  now = time_in(here, slot)
-  plan(here, read_at(now, level, sun_by_hour), now) else panic("the reading is fresh")
-}
 
 // Draws the slots that have a need, a day at a time: F is firm, s needs sunshine, and a dot is off.
 fn drawn(level: Energy, sun: Energy) -> Text {
@@ -155,49 +123,6 @@ test "lower needs don't change which of the top need's slots are firm" (
 
 // ## Villages of every shape
 
-// Up to five needs, each with up to three periods, which may overlap, run past midnight and skip
-// days. The battery is often short.
-fn random_village(edit rng: random.Rng) -> Village {
-  var needs = List<Need>()
-  for _ in 0..=rng.below(5) {
-    var times = List<Period>()
-    for _ in 0..=rng.below(3) { times.push(random_period(edit rng)) }
-    needs.push(Need { name: "need", times })
-  }
-
-  days_ahead: DaysAhead = 1 + rng.below(if rng.below(2) == 0 { 2 } else { 7 })
-  protect_days: Days = 1 + rng.below(if rng.below(2) == 0 { 4 } else { 14 })
-  (reserve, awake_cost) = (rng.below(200), 2 + rng.below(19))
-  capacity = reserve + rng.below(150 * awake_cost * days_ahead)
-  battery = Battery { capacity, reserve, awake_cost, asleep_cost: rng.below(2 + awake_cost / 10) }
-  Village(battery, Timetable(needs), 15 * rng.below(105) - 720, days_ahead, protect_days)
-}
-
-fn random_period(edit rng: random.Rng) -> Period {
-  var days = List<Weekday>()
-  for day in Weekday.all {
-    if rng.below(4) > 0 or day is :mon { days.push(day) }
-  }
-
-  from = rng.below(96)
-  length = 1 + rng.below(if rng.below(8) == 0 { 95 } else { 8 })
-  Period { from: clock_time(from), to: clock_time((from + length) % 96), days }
-}
-
-// Each hour has its own sunshine, and about half of them have none.
-fn random_forecast(edit rng: random.Rng, brightest: Int) -> [Energy; 24] {
-  var sun_by_hour = [Energy(0); 24]
-  for edit sun in sun_by_hour { sun = rng.below(2) * rng.below(brightest + 1) }
-  sun_by_hour
-}
-
-fn Village.rank_at(self, slot: Int) -> Rank? { @schedule.demand(slot)?.rank }
-
-fn clock_time(slots: Int) -> ClockTime {
-  ClockTime.read("{(slots / 4).zero_pad(2)}:{(slots % 4 * 15).zero_pad(2)}")
-    else panic("not a time")
-}
-
 test "in the weather that a plan counted on, the relay does just what was planned" (seed: u32) {
   set_time_limit(120s)
   var rng = random.new(seed)
@@ -300,185 +225,7 @@ test "in any village, a relay that obeys the plans keeps every firm promise" (se
   }
 }
 
-// Supposes that the relay wakes for this slot, and walks through its planned and protected days in
-// the dark. After the planned days, only kept slots and the highest need are served.
-fn could_afford(here: Village, slot: Int, rank: Rank, level: Int) -> Bool {
-  Battery { reserve, awake_cost, asleep_cost, .. } = here.battery
-  cushion = if rank <= 0 { 0 } else { awake_cost + asleep_cost * 96 * here.days_ahead }
-  plan_ends = (slot / 96 + 1 + here.days_ahead) * 96
-  var left = level - awake_cost
-  for later in slot + 1..max(plan_ends, (slot / 96 + 1 + here.protect_days) * 96) {
-    need = here.rank_at(later) else rank
-    is_served = need < rank and (later < plan_ends or (need <= 0 and rank > 0))
-    left -= if is_served { awake_cost } else { asleep_cost }
-    if is_served and here.wake_level(later) is some(needed) and left < needed { return false }
-    if later == plan_ends - 1 and left < reserve + cushion { return false }
-  }
-
-  true
-}
-
-test "no need is held back more than it has to be" (seed: u32) {
-  set_time_limit(120s)
-  var rng = random.new(seed)
-  here = random_village(edit rng)
-  var served = Set<Rank>()
-  for slot in 672..2 * 672 {
-    rank = here.timetable.need_at(slot) else continue
-    needed = here.wake_level(slot) else panic("a need has a wake level")
-    expect could_afford(here, slot, rank, needed) and not could_afford(here, slot, rank, needed - 1)
-    if fresh_plan(here, slot, here.battery.capacity).steps[0].is_on { served.add(rank) }
-  }
-
-  // The warning at startup names just the needs that a full battery never woke for.
-  for rank in 0..5 { expect here.can_ever_wake_for(rank) == served.has(rank) }
-}
-
-test "the most ranks, with the largest costs and the longest plan, don't overflow" {
-  needs = List.filled_by(672, slot => Need {
-    name: "need",
-    times: [
-      Period {
-        from: clock_time(slot % 96),
-        to: clock_time(slot % 96 + 1),
-        days: [Weekday.all[slot / 96]],
-      },
-    ],
-  })
-
-  most: Energy = 1_000_000_000_000
-  battery = Battery { capacity: most, reserve: most, awake_cost: most, asleep_cost: most }
-  weekly = Village(battery, Timetable(needs), 0, 7, 14)
-  visit = Entry { rank: 0, first_day: 1, last_day: 30, hours: needs[95].times[0] }
-  here = if each(false, true) { weekly.with_dates(Dates { entries: [visit] }, 0) } else { weekly }
-  expect fresh_plan(here, 0, most).marks.all(mark => mark is :off)
-}
-
-// ## Villages of every shape, with dates
-
-// Up to five entries, from a little before this slot's day. Some run for centuries.
-fn random_entries(edit rng: random.Rng, here: Village, slot: Int) -> List<Entry> {
-  var entries = List<Entry>()
-  for _ in 0..rng.below(6) {
-    first_day = slot / 96 - 2 + rng.below(if rng.below(3) == 0 { 60 } else { 5 })
-    last_day = first_day + [0, 0, 1, rng.below(20), 100_000][rng.below(5)]
-    period = random_period(edit rng)
-    hours = if rng.below(2) == 0 { Period { from: period.from, to: period.to } } else { none }
-    entries.push(Entry { rank: rng.below(here.timetable.needs.size), first_day, last_day, hours })
-  }
-
-  entries
-}
-
-// Looks back from the slot for a period that's still running, need by need.
-fn first_to_want(here: Village, entries: [Entry], slot: Int) -> Rank? {
-  for rank, need in here.timetable.needs {
-    for day in [slot.floor_div(96), slot.floor_div(96) - 1] {
-      own = entries.filter(entry => entry.rank == rank and entry.first_day <= day <= entry.last_day)
-      weekday = Weekday.all[(day + 4).floor_mod(7)]
-      is_off = own.any(entry => entry.hours is none)
-      weekly = need.times.filter(period => period.days.has(weekday) and not is_off)
-      for period in weekly + own.filter_map(entry => entry.hours) {
-        length = (period.to.slots - period.from.slots + 95) % 96 + 1
-        if 0 <= slot - day * 96 - period.from.slots < length { return rank }
-      }
-    }
-  }
-
-  none
-}
-
-test "a dated slot goes to the first need that wants it, and holds back just enough" (seed: u32) {
-  set_time_limit(120s)
-  var rng = random.new(seed)
-  (weekly, today) = (random_village(edit rng), 672 + rng.below(672))
-  entries = random_entries(edit rng, weekly, today)
-  here = weekly.with_dates(Dates { entries }, today)
-  for slot in today - weekly.days_ahead * 96..today + here.slots_planned(today) {
-    expect here.rank_at(slot) == first_to_want(weekly, entries, slot)
-    rank = here.rank_at(slot) else continue
-    needed = here.wake_level(slot) else panic("a need has a wake level")
-    expect could_afford(here, slot, rank, needed) and not could_afford(here, slot, rank, needed - 1)
-  }
-}
-
-test "hours that are given by date wake the relay just as weekly ones do" (seed: u32) {
-  set_time_limit(120s)
-  var rng = random.new(seed)
-  (here, today) = (random_village(edit rng), rng.below(672))
-  var needs = copy here.timetable.needs, entries = List<Entry>()
-
-  // Each need's hours are cancelled for centuries, and its first period is then given every day.
-  for rank, edit need in needs {
-    need.times = [Period { from: need.times[0].from, to: need.times[0].to }]
-    off = Entry { rank, first_day: -100_000, last_day: 100_000, hours: none }
-    entries.extend([off, Entry { ..off, hours: need.times[0] }])
-  }
-
-  dated = here.with_dates(Dates { entries }, today)
-  weekly = Village(here.battery, Timetable(needs), here.offset, here.days_ahead, here.protect_days)
-  for slot in today - here.days_ahead * 96
-      ..today + calendar.slots_through(max(here.days_ahead, here.protect_days), today) {
-    expect dated.wake_level(slot) == weekly.wake_level(slot)
-  }
-}
-
-test "a visit weeks away can matter today, through each rank's look ahead" {
-  // Each need looks a week ahead, to the next need up. Only the visit's date differs.
-  battery = Battery { capacity: 1000, reserve: 100, awake_cost: 10, asleep_cost: 0 }
-  needs = List.filled(4, Need { name: "need", times: [] })
-  weekly = Village(battery, Timetable(needs), 0, days_ahead: 7, protect_days: 14)
-  (visit_on, expected) = each((28, 170), (29, 160))
-  (days, hours) = ([visit_on, 14, 7, 0], daily("09:00", "09:15").times[0])
-  entries =
-    List.filled_by(4, rank => Entry { rank, first_day: days[rank], last_day: days[rank], hours })
-  expect weekly.with_dates(Dates { entries }, 0).wake_level(36) == expected
-}
-
 // ## Changes of the dates
-
-test "a kept slot needs only the reserve and sleep, and every need leaves it firm" {
-  // The clinic's last slot is 59, and the plan ends with 191.
-  (kept, plain) = (Set.of([70, 71]), three_needs(asleep_cost: 1))
-  here = plain.with_dates(Dates { kept, since: 1 }, 0)
-  expect [70, 71].map(slot => here.wake_level(slot)) == [100 + 10 + 121, 100 + 10 + 120]
-  expect plain.wake_level(59) == 100 + 10 + 132
-  expect here.wake_level(59) == 230 + 2 * 10 + 10 + 10
-}
-
-test "a change leaves the slot that's under way, and those that an old reading is charged for" (
-  seed: u32,
-) {
-  set_time_limit(120s)
-  var rng = random.new(seed)
-  (weekly, now) = (random_village(edit rng), 672 + rng.below(672))
-  before = weekly.with_dates(Dates { entries: random_entries(edit rng, weekly, now) }, now)
-  dates = Dates {
-    entries: random_entries(edit rng, weekly, now),
-    kept: Set.of(List.filled_by(rng.below(9), _ => now + 1 + rng.below(96))),
-    since: now + 1,
-  }
-
-  changed = before.with_dates(dates, now)
-  tomorrows = changed.with_dates(dates, now + 96)
-  for slot in (now / 96 - weekly.days_ahead) * 96..now + weekly.slots_planned(now) {
-    if slot >= (now / 96 + 1 - weekly.days_ahead) * 96 {
-      expect tomorrows.wake_level(slot) == changed.wake_level(slot)
-    }
-
-    if slot <= now {
-      expect changed.wake_level(slot) == before.wake_level(slot)
-      continue
-    }
-
-    wanted = first_to_want(weekly, dates.entries, slot)
-    expect changed.rank_at(slot) == if dates.kept.has(slot) { kept_rank } else { wanted }
-    rank = changed.rank_at(slot) else continue
-    needed = changed.wake_level(slot) else panic("a need has a wake level")
-    expect could_afford(changed, slot, rank, needed)
-    expect not could_afford(changed, slot, rank, needed - 1)
-  }
-}
 
 // The dates change now and then, and are laid out afresh each day. The battery may be read as a
 // slot begins, and again as it ends. The relay obeys each new plan.
@@ -511,10 +258,10 @@ test "through any changes, firm slots come, and between them so do higher needs'
         first_to_want(weekly, dates.entries, slot)
       }
 
-      expect rank is not none and rank == here.rank_at(slot)
+      expect rank is not none and rank == rank_at(here, slot)
       for later in slot
           ..slot + calendar.slots_through(max(here.days_ahead, here.protect_days), slot) {
-        other = here.rank_at(later) else continue
+        other = rank_at(here, later) else continue
         is_planned = later < slot + made.marks.size
         is_protected = other == 0 and later / 96 <= slot / 96 + here.protect_days
         if other < (rank else other) and (is_planned or is_protected) { owed.add(later) }
