@@ -1,5 +1,4 @@
 // Follows the dates file from one look to the next, and remembers which slots have been promised.
-import system
 import ./calendar { Slot }
 import ./dates
 import ./planner { Plan }
@@ -7,29 +6,18 @@ import ./promises
 import ./readings { Reading }
 import ./timetable { Entry }
 import ./village { Dates, Village }
-
-// A change has to be taken within five seconds. The server waits this long for a datagram too, so
-// looks can be twice this far apart.
-pub const look_interval = 2s
-
-// What the operator was last told is wrong with the file. Entries are skipped only at startup.
-type Problem = skipped(LogLine) | refused(LogLine)
+import ./watcher { Watcher }
 
 pub type Diary {
-  path: Path,
-  looked: (MonotonicTime, Int)? = none,  // when, and in which slot
+  watcher: Watcher,
   in_force: Dates = Dates {},
   promised: Set<Int> = Set(),  // the slots to come that were marked firm, and not called off
   planned_in: Int? = none,     // the first slot of the last plan
-  problem: Problem? = none,
 }
 
-pub fn Diary.new(take path: Path) -> Diary { Diary { path } }
+pub fn Diary.new(take path: Path) -> Diary { Diary { watcher: Watcher(path) } }
 
-pub fn Diary.is_due(self, slot: Int) -> Bool {
-  (at, looked_in) = @looked else return true
-  slot != looked_in or Clock.monotonic() - at >= look_interval
-}
+pub fn Diary.is_due(self, slot: Int) -> Bool { @watcher.is_due(slot) }
 
 // Returns the village to plan with from now on, or none if this one will still do.
 pub fn Diary.look(edit self, village: Village, slot: Slot) -> Village? {
@@ -45,7 +33,7 @@ pub fn Diary.look(edit self, village: Village, slot: Slot) -> Village? {
   // startup, when the right ones are taken.
   claim if not dates.load returned _ { identical(@in_force, old @in_force) }
   claim every dates.load(_, _) returned contents {
-    if old @looked is none {
+    if (old @watcher).looked is none {
       @in_force.entries == contents.entries
     } else if contents.mistake is not none {
       identical(@in_force, old @in_force)
@@ -53,7 +41,7 @@ pub fn Diary.look(edit self, village: Village, slot: Slot) -> Village? {
   }
 
   // A change applies from the next slot, and keeps all that was promised from then on.
-  claim if old @looked is not none and not identical(@in_force, old @in_force) {
+  claim if (old @watcher).looked is not none and not identical(@in_force, old @in_force) {
     @in_force.since == slot + 1 and every each: Int {
       @in_force.kept.has(each) == (each > slot and (old @promised).has(each))
     }
@@ -63,82 +51,25 @@ pub fn Diary.look(edit self, village: Village, slot: Slot) -> Village? {
     if each > slot { @promised.has(each) == (old @promised).has(each) }
   }
 
-  (_, looked_in) = replace(edit @looked, (Clock.monotonic(), slot)) else {
+  last_look = @watcher.looked
+  to_take = @watcher.look(village.timetable.needs, @in_force.entries, slot)
+  (_, looked_in) = last_look else {
     // At startup, the dates apply to all times.
-    @in_force = Dates { entries: try @load_at_startup(village) }
+    @in_force = Dates { entries: try to_take }
     return village.with_dates(@in_force, slot)
   }
 
   // This comes first, so that a change finds the earlier slots laid out.
   is_new_day = calendar.day_of(slot) != calendar.day_of(looked_in)
   todays = if is_new_day { village.with_dates(@in_force, slot) } else { none }
-
-  was_wrong = @problem is not none
-  entries = @load(village) else return todays
-  if entries == @in_force.entries {
-    if was_wrong { Log.line("dates: back to normal, with the same entries") }
-    return todays
-  }
-
-  @change(entries, slot)
-  report(@in_force.entries.size, @in_force.kept.size)
+  @change(to_take else return todays, slot)
+  watcher.report_taken(@in_force.entries.size, @in_force.kept.size)
   (todays else village).with_dates(@in_force, slot)
-}
-
-// There are no dates to fall back on yet, so a wrong entry costs only itself.
-fn Diary.load_at_startup(edit self, village: Village) -> List<Entry>? {
-  contents = dates.load(@path, village.timetable.needs) catch e {
-    Log.line("dates: refused, so no dates are in force: {e}")
-    @problem = :refused("{e}")
-    return none
-  }
-
-  if contents.mistake is some(mistake) {
-    taken = count_of(contents.entries.size, "entry", "entries")
-    Log.line("dates: {taken} taken, and the rest skipped, beginning with {mistake}")
-    @problem = :skipped("{mistake}")
-  } else {
-    report(contents.entries.size, kept: 0)
-  }
-
-  contents.entries
-}
-
-// Returns none if the file has any mistake.
-fn Diary.load(edit self, village: Village) -> List<Entry>? {
-  contents = dates.load(@path, village.timetable.needs) catch e {
-    @refuse("{e}")
-    return none
-  }
-
-  if contents.mistake is some(mistake) {
-    is_as_at_startup = @problem == :skipped("{mistake}") and contents.entries == @in_force.entries
-    if not is_as_at_startup { @refuse("{mistake}") }
-    return none
-  }
-
-  @problem = none
-  contents.entries
-}
-
-// The operator is told unless it's for the same reason again.
-fn Diary.refuse(edit self, reason: LogLine) {
-  if @problem != :refused(reason) { Log.line("dates: refused, so nothing changes: {reason}") }
-  @problem = :refused(reason)
 }
 
 fn Diary.change(edit self, take entries: List<Entry>, slot: Slot) {
   @promised.retain(each => each > slot)
   @in_force = Dates { entries, kept: @promised, since: slot + 1 }
-}
-
-fn report(entries: Size, kept: Size) {
-  taken = count_of(entries, "entry", "entries")
-  Log.line("dates: {taken} taken, and {count_of(kept, "quarter hour", "quarter hours")} kept")
-}
-
-fn count_of(count: Size, one: Str, many: Str) -> LogLine {
-  system.unquoted_line(count.with_noun(one, many))
 }
 
 // Every plan has to come through here before anyone is told of it.

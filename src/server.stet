@@ -1,9 +1,9 @@
 // Receives each datagram, and replies if it's a request.
 import net
 import tasks
-import ./diary
 import ./protocol
 import ./snapshot { Snapshot }
+import ./watcher
 
 data Datagram { sender: net.Peer, bytes: List<u8> }
 
@@ -18,7 +18,7 @@ fn Holder.set(edit self, take snapshot: Frozen<Snapshot>) { @snapshot = snapshot
 // Returns true if it was canceled, and false if the socket failed.
 pub fn serve(socket: net.Socket, take first: Snapshot, log: Path) -> Bool {
   has_dates = first.has_dates()
-  patience = if has_dates { diary.look_interval } else { forever }
+  patience = if has_dates { watcher.look_interval } else { forever }
   with Latest = Holder { snapshot: Frozen.of(first) } {
     // Requests are answered one at a time, so a flood fills only the socket's buffer. The same task
     // looks at the dates, so a change can't come between a plan and its reply.
