@@ -1,8 +1,8 @@
-// Follows the dates file from one look to the next, and remembers which slots have been promised.
+// The dates in force. They change when the file does, and when the promises are called off.
 import ./calendar { Slot }
 import ./dates
 import ./planner { Plan }
-import ./promises
+import ./promises { Promises, lets_stand }
 import ./readings { Reading }
 import ./timetable { Entry }
 import ./village { Dates, Village }
@@ -11,8 +11,7 @@ import ./watcher { Watcher }
 pub type Diary {
   watcher: Watcher,
   in_force: Dates = Dates {},
-  promised: Set<Int> = Set(),  // the slots to come that were marked firm, and not called off
-  planned_in: Int? = none,     // the first slot of the last plan
+  pub readonly promised: Promises = Promises(),
 }
 
 pub fn Diary.new(take path: Path) -> Diary { Diary { watcher: Watcher(path) } }
@@ -43,12 +42,12 @@ pub fn Diary.look(edit self, village: Village, slot: Slot) -> Village? {
   // A change applies from the next slot, and keeps all that was promised from then on.
   claim if (old @watcher).looked is not none and not identical(@in_force, old @in_force) {
     @in_force.since == slot + 1 and every each: Int {
-      @in_force.kept.has(each) == (each > slot and (old @promised).has(each))
+      @in_force.kept.has(each) == (each > slot and (old @promised).slots.has(each))
     }
   }
 
   claim every each: Int {
-    if each > slot { @promised.has(each) == (old @promised).has(each) }
+    if each > slot { @promised.slots.has(each) == (old @promised).slots.has(each) }
   }
 
   last_look = @watcher.looked
@@ -68,74 +67,57 @@ pub fn Diary.look(edit self, village: Village, slot: Slot) -> Village? {
 }
 
 fn Diary.change(edit self, take entries: List<Entry>, slot: Slot) {
-  @promised.retain(each => each > slot)
-  @in_force = Dates { entries, kept: @promised, since: slot + 1 }
+  @promised.forget_through(slot)
+  @in_force = Dates { entries, kept: @promised.slots, since: slot + 1 }
 }
 
 // Every plan has to come through here before anyone is told of it.
-pub fn Diary.remember(edit self, plan: Plan) {
-  claim @planned_in == plan.first_slot
-  claim every each: Int {
-    @promised.has(each)
-      == (each > plan.first_slot
-        and ((old @promised).has(each) or plan.marks.get(each - plan.first_slot) == :firm))
-  }
-
-  for at, mark in plan.marks {
-    invariant every each: Int {
-      @promised.has(each)
-        == ((old @promised).has(each) or plan.marks[..at].get(each - plan.first_slot) == :firm)
-    }
-
-    if mark is :firm { @promised.add(plan.first_slot + at) }
-  }
-
-  @promised.retain(each => each > plan.first_slot)
-  @planned_in = plan.first_slot
-}
+pub fn Diary.remember(edit self, plan: Plan) { @promised.remember(plan) }
 
 // Calls all of the promises off, unless a new reading lets each of them stand. Returns the village
 // to plan with from now on, or none if this one will still do.
-pub fn Diary.check_promises(
+pub fn Diary.call_off_if_needed(
   edit self,
   village: Village,
   earlier: Reading,
   latest: Reading,
   slot: Slot,
 ) -> Village? {
-  spec do_all_stand = every each in old @promised {
-    if each >= slot { promises.lets_stand(village, each, earlier, latest, slot) }
+  spec do_all_stand = every each in (old @promised).slots {
+    if each >= slot { lets_stand(village, each, earlier, latest, slot) }
   }
 
-  spec do_later_ones_stand = every each in old @promised {
-    if each > slot { promises.lets_stand(village, each, earlier, latest, slot) }
+  spec do_later_ones_stand = every each in (old @promised).slots {
+    if each > slot { lets_stand(village, each, earlier, latest, slot) }
   }
 
   claim if do_all_stand { result is none and identical(self, old self) }
   claim if not do_later_ones_stand {
-    @promised.is_empty() and every each in @in_force.kept { each <= slot }
+    @promised.slots.is_empty() and every each in @in_force.kept { each <= slot }
   }
 
   claim identical(@in_force.entries, (old @in_force).entries)
   claim if result is some(by_rank) {
-    @promised.is_empty()
+    @promised.slots.is_empty()
       and by_rank.is_like(village)
       and by_rank.has_dates(@in_force, slot)
       and by_rank.counts_by(@in_force, slot)
       and by_rank.is_in_force(slot + 1)
       and by_rank.agrees_with(village, village.earliest_reading(slot), slot)
-      and if (old @planned_in) == slot { by_rank.agrees_with(village, slot, slot + 1) }
+      and if (old @promised).planned_in == slot { by_rank.agrees_with(village, slot, slot + 1) }
   } else {
     identical(@in_force, old @in_force)
-      and (@promised.is_empty() or identical(@promised, old @promised))
+      and (@promised.slots.is_empty() or identical(@promised, old @promised))
   }
 
-  since = @first_slot_after(calendar.slot_at(latest.at, village.offset), slot)
-  if @promised.all(each => each < since or promises.stands(village, each, earlier, latest, slot)) {
-    return none
-  }
+  since = @first_open_slot(calendar.slot_at(latest.at, village.offset), slot)
+  if @promised.all_stand(since, village, earlier, latest, slot) { return none }
+  @call_off(village, since, slot)
+}
 
-  @promised.clear()
+// Forgets every promise, and keeps no slot from `since` on. Returns none if none of those was kept.
+fn Diary.call_off(edit self, village: Village, since: Int, slot: Slot) -> Village? {
+  @promised.forget_all()
   if @in_force.kept.all(each => each < since) { return none }
   Log.line("dates: the battery is too low for what was firm, so the promises are off")
   @in_force = Dates { entries: @in_force.entries, since }
@@ -144,17 +126,7 @@ pub fn Diary.check_promises(
 
 // The first slot whose wake level a reading can change. The one under way stays as it is if the
 // relay may have been woken for it, or the dates have changed during it.
-fn Diary.first_slot_after(self, read_in: Int, slot: Slot) -> Int {
-  is_open = read_in < slot and @planned_in != slot and (@in_force.since else slot) <= slot
+fn Diary.first_open_slot(self, read_in: Int, slot: Slot) -> Int {
+  is_open = read_in < slot and @promised.planned_in != slot and (@in_force.since else slot) <= slot
   if is_open { slot } else { slot + 1 }
-}
-
-// ## The terms that the claims use
-
-pub spec fn Diary.has_promised(self, slot: Int) -> Bool { @promised.has(slot) }
-
-pub spec fn Diary.remembers(self, plan: Plan) -> Bool {
-  every at in 1..plan.marks.size {
-    if plan.marks[at] is :firm { @promised.has(plan.first_slot + at) }
-  }
 }

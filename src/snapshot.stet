@@ -21,7 +21,7 @@ pub type Snapshot {
 }
   claim if @made is some((_, slot)) { is_current(@village, @tracker.outlook, slot, @plan) }
   claim @tracker.fits(@village)
-  claim if @diary is some(known) and @plan is some(made) { known.remembers(made) }
+  claim if @diary is some(known) and @plan is some(made) { known.promised.remembers(made) }
 
 pub fn Snapshot.new(take village: Village, take dates: Path?) -> Snapshot {
   path = dates else return Snapshot { village: Frozen.of(village), diary: none }
@@ -76,7 +76,7 @@ pub fn Snapshot.refreshed(self, log: Path, now: Moment) -> Snapshot {
       and latest != earlier {
     this_slot = calendar.slot_at(now, @village.offset)
     every later: Int {
-      if later > this_slot and known.has_promised(later) {
+      if later > this_slot and known.promised.slots.has(later) {
         promises.lets_stand(result.village, later, earlier, latest, this_slot)
       }
     }
@@ -104,7 +104,7 @@ pub fn Snapshot.refreshed(self, log: Path, now: Moment) -> Snapshot {
       and @tracker.outlook?.latest is some(earlier)
       and tracked.outlook?.latest is some(latest)
       and latest != earlier
-      and known.check_promises(village, earlier, latest, slot) is some(by_rank) {
+      and known.call_off_if_needed(village, earlier, latest, slot) is some(by_rank) {
     village = Frozen.of(by_rank)
   }
 
