@@ -1,6 +1,5 @@
 // Keeps the plan up to date. It's remade when a phone asks, so an idle server only watches the
 // dates, but not for every request, so a busy one does little.
-import system
 import ./calendar
 import ./diary { Diary }
 import ./planner { Plan }
@@ -8,6 +7,7 @@ import ./promises
 import ./readings { Outlook }
 import ./tracker { Tracker }
 import ./village { Village }
+import ./warnings
 
 const max_age = 5s
 
@@ -16,7 +16,7 @@ pub type Snapshot {
   diary: Diary?,                       // none if there's no dates file
   made: (MonotonicTime, Int)? = none,  // when, and in which slot
   tracker: Tracker = Tracker(),
-  problems: List<Text> = [],
+  warned_of: List<Text> = [],
   pub readonly plan: Plan? = none,
 }
   claim if @made is some((_, slot)) { is_current(@village, @tracker.outlook, slot, @plan) }
@@ -82,24 +82,28 @@ pub fn Snapshot.refreshed(self, log: Path, now: Moment) -> Snapshot {
     }
   }
 
+  (tracked, damage) = @read_log(log, now)
+  var next = @with_tracker(tracked, now)
+  next.make_plan(now)
+  next.warned_of = warnings.find(damage, next.tracker, has_plan: next.plan is not none, now)
+  warnings.report_change(@warned_of, next.warned_of)
+  next
+}
+
+// Returns the tracker after a look at the log, and what was wrong with the file, if anything.
+fn Snapshot.read_log(self, log: Path, now: Moment) -> (Tracker, Text?) {
+  tail = readings.load(log, @village.battery.capacity) catch e { return (@tracker, "{e}") }
+  tracked = @tracker.after(@village, tail, now)
+  if tail.history.bad_lines == 0 { return (tracked, none) }
+  (tracked, "skipping lines that are damaged or over the capacity")
+}
+
+// The result has no plan or warnings yet. A new reading may have called its promises off.
+fn Snapshot.with_tracker(self, take tracked: Tracker, now: Moment) -> Snapshot {
+  proved require tracked.fits(@village)
+
   slot = calendar.slot_at(now, @village.offset)
-  var village = @village, tracked = @tracker, problems = List<Text>()
-  {
-    tail = readings.load(log, village.battery.capacity)
-    tracked = tracked.after(village, tail, now)
-    if tail.history.bad_lines > 0 {
-      problems.push("skipping lines that are damaged or over the capacity")
-    }
-  } catch e {
-    problems.push("{e}")
-  }
-
-  if tracked.clocks_disagree() { problems.push("the controller's clock seems to be wrong") }
-  if tracked.outlook is some(seen) and now - seen.latest.at > 2h {
-    problems.push("the one in use is more than two hours old")
-  }
-
-  var followed = copy @diary
+  var village = @village, followed = copy @diary
   if edit followed is some(known)
       and @tracker.outlook?.latest is some(earlier)
       and tracked.outlook?.latest is some(latest)
@@ -108,24 +112,14 @@ pub fn Snapshot.refreshed(self, log: Path, now: Moment) -> Snapshot {
     village = Frozen.of(by_rank)
   }
 
-  plan = if tracked.outlook is some(seen) { planner.plan(village, seen, now) } else { none }
-  if plan is none { problems.push("there's no recent one") }
-  if edit followed is some(known) and plan is some(made) { known.remember(made) }
+  Snapshot { village, diary: followed, tracker: tracked }
+}
 
-  // Logging only the changes keeps callers from filling the disk.
-  if problems != @problems {
-    report = if problems.is_empty() { "back to normal" } else { problems.join("; ") }
-    Log.line("readings: {system.unquoted_line(report)}")
-  }
-
-  Snapshot {
-    village,
-    diary: followed,
-    made: (Clock.monotonic(), slot),
-    tracker: tracked,
-    problems,
-    plan,
-  }
+// The diary remembers what the plan promises.
+fn Snapshot.make_plan(edit self, now: Moment) {
+  @plan = if @tracker.outlook is some(seen) { planner.plan(@village, seen, now) } else { none }
+  @made = (Clock.monotonic(), calendar.slot_at(now, @village.offset))
+  if edit @diary is some(known) and @plan is some(made) { known.remember(made) }
 }
 
 // ## The terms that the claims use
