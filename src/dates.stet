@@ -2,8 +2,8 @@
 import io
 import json { Json }
 import time { Date }
-import ./calendar { ClockTime, Weekday, slots_per_day }
-import ./timetable { Entry, Need, Period }
+import ./calendar { ClockTime }
+import ./timetable { Effect, Entry, Need, Period }
 
 const max_entries = 200
 
@@ -61,16 +61,18 @@ pub fn parse(text: [u8], needs: [Need]) -> Contents {
     }
   }
 
-  entries.sort_by(
-    entry => (
-      entry.rank,
-      entry.first_day,
-      entry.last_day,
-      entry.hours?.from.slots else 0,
-      entry.hours?.to.slots else 0,
-    )
-  )
+  entries.sort_by(sort_key)
   Contents { entries, mistake }
+}
+
+fn sort_key(entry: Entry) -> (Int, Int, Int, Int, Int) {
+  (from, to) = if entry.effect is :extra(hours) {
+    (hours.from.slots, hours.to.slots)
+  } else {
+    (0, 0)
+  }
+
+  (entry.rank, entry.first_day, entry.last_day, from, to)
 }
 
 fn syntax_mistake(error: json.Error, text: [u8]) -> Mistake {
@@ -91,7 +93,14 @@ fn parse_entry(item: json.Node, number: Int, needs: [Need]) -> Entry {
     fail Mistake { entry: number, reason }
   }
 
-  written.checked(needs) catch e { fail Mistake { entry: number, reason: e.message } }
+  written.checked(item, needs) catch e {
+    reason = match e {
+      Problem(problem) => problem.message
+      json.Error(error) => error.reason
+    }
+
+    fail Mistake { entry: number, reason }
+  }
 }
 
 table Problem   | message: LogLine {
@@ -100,26 +109,24 @@ table Problem   | message: LogLine {
   ends_too_soon | "until can't be before date"
   hours_and_off | "it can't have both times and off"
   no_hours      | "it needs either from and to, or off"
-  begins_at_24  | "a period can't begin at 24:00"
-  has_no_length | "a period can't end when it begins, and a whole day is 00:00 to 24:00"
 }
 
-fn Written.checked(self, needs: [Need]) -> Entry {
+fn Written.checked(self, item: json.Node, needs: [Need]) -> Entry {
   rank = needs.find_where(need => need.name == @need) else fail Problem.unknown_need
   if needs.count(need => need.name == @need) > 1 { fail Problem.shared_name }
   until = @until else @date
   if until < @date { fail Problem.ends_too_soon }
-  Entry { rank, first_day: @date.day_number(), last_day: until.day_number(), hours: @hours() }
+  Entry { rank, first_day: @date.day_number(), last_day: until.day_number(), effect: @effect(item) }
 }
 
-fn Written.hours(self) -> Period? {
+fn Written.effect(self, item: json.Node) -> Effect {
   if @off {
     if @from is not none or @to is not none { fail Problem.hours_and_off }
-    return none
+    return :off
   }
 
-  (some(from), some(to)) = (@from, @to) else fail Problem.no_hours
-  if from.slots == slots_per_day { fail Problem.begins_at_24 }
-  if from == to { fail Problem.has_no_length }
-  Period { from, to }
+  if @from is none or @to is none { fail Problem.no_hours }
+
+  // Reading the times as one of the config's periods gives them its rules, and their messages.
+  :extra(item.decode<Period>().hours())
 }

@@ -19,8 +19,8 @@ fn entries_in(text: Str) -> List<Entry> {
 test "an entry gives extra hours on a date, or a need's days off" {
   [extra, off] = entries_in(list_of([visit, holiday]))[..] else panic("there are two")
   expect (extra.rank, extra.first_day, extra.last_day) == (0, 20_827, 20_827)
-  expect extra.hours?.from.slots == 56 and extra.hours?.to.slots == 64
-  expect off == Entry { rank: 1, first_day: 20_838, last_day: 20_849, hours: none }
+  expect extra.effect is :extra(hours) and hours.from.slots == 56 and hours.to.slots == 64
+  expect off == Entry { rank: 1, first_day: 20_838, last_day: 20_849, effect: :off }
 }
 
 test "the same entries are equal, however they're written" {

@@ -289,8 +289,13 @@ test "through any changes, firm slots come, and between them so do higher needs'
 test "a kept slot counts as the need that wants it now, or as none" {
   // Family calls have 24 to 27, lessons have 40 to 47, and the clinic has 56 to 59.
   entries: List<Entry> = [
-    Entry { rank: 0, first_day: 0, last_day: 0, hours: daily("10:00", "10:15").times[0] },
-    Entry { rank: 2, first_day: 0, last_day: 0, hours: none },
+    Entry {
+      rank: 0,
+      first_day: 0,
+      last_day: 0,
+      effect: :extra(daily("10:00", "10:15").times[0].hours()),
+    },
+    Entry { rank: 2, first_day: 0, last_day: 0, effect: :off },
   ]
 
   here = three_needs().with_dates(Dates { entries, kept: Set.of([24, 40, 41]), since: 1 }, 0)

@@ -4,7 +4,7 @@ import ./battery { Battery, Energy }
 import ./calendar { ClockTime, Days, DaysAhead, Weekday }
 import ./planner { Plan, plan }
 import ./readings { Outlook, Reading }
-import ./timetable { Entry, Need, Period, Rank, Timetable }
+import ./timetable { Effect, Entry, Need, Period, Rank, Timetable }
 import ./village { Village }
 
 pub fn clock_time(slots: Int) -> ClockTime {
@@ -94,8 +94,8 @@ pub fn random_entries(edit rng: random.Rng, here: Village, slot: Int) -> List<En
     first_day = slot / 96 - 2 + rng.below(if rng.below(3) == 0 { 60 } else { 5 })
     last_day = first_day + [0, 0, 1, rng.below(20), 100_000][rng.below(5)]
     period = random_period(edit rng)
-    hours = if rng.below(2) == 0 { Period { from: period.from, to: period.to } } else { none }
-    entries.push(Entry { rank: rng.below(here.timetable.needs.size), first_day, last_day, hours })
+    effect: Effect = if rng.below(2) == 0 { :extra(period.hours()) } else { :off }
+    entries.push(Entry { rank: rng.below(here.timetable.needs.size), first_day, last_day, effect })
   }
 
   entries
@@ -108,11 +108,16 @@ pub fn first_to_want(here: Village, entries: [Entry], slot: Int) -> Rank? {
     for day in [slot.floor_div(96), slot.floor_div(96) - 1] {
       own = entries.filter(entry => entry.rank == rank and entry.first_day <= day <= entry.last_day)
       weekday = Weekday.all[(day + 4).floor_mod(7)]
-      is_off = own.any(entry => entry.hours is none)
+      is_off = own.any(entry => entry.effect is :off)
       weekly = need.times.filter(period => period.days.has(weekday) and not is_off)
-      for period in weekly + own.filter_map(entry => entry.hours) {
-        length = (period.to.slots - period.from.slots + 95) % 96 + 1
-        if 0 <= slot - day * 96 - period.from.slots < length { return rank }
+      var times = weekly.map(period => (period.from.slots, period.to.slots))
+      for entry in own {
+        if entry.effect is :extra(hours) { times.push((hours.from.slots, hours.to.slots)) }
+      }
+
+      for (from, to) in times {
+        length = (to - from + 95) % 96 + 1
+        if 0 <= slot - day * 96 - from < length { return rank }
       }
     }
   }

@@ -1,4 +1,5 @@
 // The village's ranked needs, laid out over a week, or over some dates.
+import json { Json }
 import ./calendar { ClockTime, Weekday, slots_per_day, slots_per_week }
 
 // A need's place in the village's list, where 0 matters most. A slot that nobody needs has none.
@@ -13,11 +14,19 @@ pub data Period { from: ClockTime, to: ClockTime, days: List<Weekday> = Weekday.
     from != to, "a period can't end when it begins, and a whole day is 00:00 to 24:00",
     not days.is_empty(), "a period needs at least one day"
 
+pub Period is Json
+
 pub data Need { name: Text, times: List<Period> }
 
-// Extra hours for a need, beginning on each of these days. With no hours, it cancels the need's
-// weekly periods that begin on them.
-pub data Entry { rank: Size, first_day: Int, last_day: Int, hours: Period? }
+// A period's times, without its days. They can only come from a period, so they follow its rules.
+pub type Hours { pub readonly from: ClockTime, pub readonly to: ClockTime }
+
+pub fn Period.hours(self) -> Hours { Hours { from: @from, to: @to } }
+
+// Extra hours begin on each of an entry's days. `off` cancels the weekly periods that do.
+pub type Effect = extra(Hours) | off
+
+pub data Entry { rank: Size, first_day: Int, last_day: Int, effect: Effect }
 
 pub type Timetable { pub readonly needs: List<Need>, week: List<Rank?> }
   where week.size == slots_per_week
@@ -61,7 +70,7 @@ fn Period.fill(self, edit week: [Rank?], rank: Rank) {
   for day in @days {
     spec earlier = week
     start = Int(day) * slots_per_day + @from.slots
-    for slot in start..start + @slot_count() {
+    for slot in start..start + @hours().slot_count() {
       invariant every each in 0..slots_per_week {
         week[each]
           == if earlier[each] is none and (start <= each < slot or each + 672 < slot) {
@@ -76,7 +85,7 @@ fn Period.fill(self, edit week: [Rank?], rank: Rank) {
   }
 }
 
-fn Period.slot_count(self) -> Int {
+fn Hours.slot_count(self) -> Int {
   @to.slots - @from.slots + if @to.slots < @from.slots { slots_per_day } else { 0 }
 }
 
@@ -123,7 +132,7 @@ pub fn lay_out(needs: [Need], entries: [Entry], first_day: Int, days: Size) -> L
 }
 
 // Gives `rank` each free slot of these periods, which begin on `day`.
-fn fill_day(edit slots: [Rank?], first_day: Int, periods: [Period], day: Int, rank: Rank) {
+fn fill_day(edit slots: [Rank?], first_day: Int, periods: [Hours], day: Int, rank: Rank) {
   claim every at in 0..slots.size {
     slots[at]
       == if (old slots)[at] is none and any_reaches(periods, day, first_day * 96 + at) {
@@ -141,11 +150,17 @@ fn fill_day(edit slots: [Rank?], first_day: Int, periods: [Period], day: Int, ra
   }
 }
 
-// The periods that begin on this day, given the need's own entries.
-fn Need.periods_on(self, day: Int, entries: [Entry]) -> List<Period> {
-  extra = entries.filter_map(entry => if entry.is_for(day) { entry.hours } else { none })
-  if entries.any(entry => entry.is_for(day) and entry.hours is none) { return extra }
-  extra + @times.filter(period => period.days.has(calendar.weekday_of(day)))
+// The hours of the periods that begin on this day, given the need's own entries.
+fn Need.periods_on(self, day: Int, entries: [Entry]) -> List<Hours> {
+  extra = entries.filter_map(entry => if entry.is_for(day) and entry.effect is :extra(hours) {
+    hours
+  } else {
+    none
+  })
+
+  if entries.any(entry => entry.is_for(day) and entry.effect is :off) { return extra }
+  weekday = calendar.weekday_of(day)
+  extra + @times.filter_map(period => if period.days.has(weekday) { period.hours() } else { none })
 }
 
 fn Entry.is_for(self, day: Int) -> Bool { @first_day <= day <= @last_day }
@@ -182,29 +197,32 @@ spec fn has(needs: [Need], entries: [Entry], rank: Int, slot: Int) -> Bool {
 
 spec fn has_from(need: Need, entries: [Entry], rank: Int, day: Int, slot: Int) -> Bool {
   is_extra = any entry in entries {
-    applies(entry, rank, day) and entry.hours is some(period) and period.reaches(day, slot)
+    applies(entry, rank, day)
+      and entry.effect is :extra(hours)
+      and reaches(hours.from, hours.to, day, slot)
   }
 
-  is_off = any entry in entries { applies(entry, rank, day) and entry.hours is none }
+  is_off = any entry in entries { applies(entry, rank, day) and entry.effect is :off }
   is_weekly = any period in need.times {
-    period.days.has(Weekday.all[(day + 4).floor_mod(7)]) and period.reaches(day, slot)
+    period.days.has(Weekday.all[(day + 4).floor_mod(7)])
+      and reaches(period.from, period.to, day, slot)
   }
 
   is_extra or (is_weekly and not is_off)
 }
 
-spec fn any_reaches(periods: [Period], day: Int, slot: Int) -> Bool {
-  any period in periods { period.reaches(day, slot) }
+spec fn any_reaches(periods: [Hours], day: Int, slot: Int) -> Bool {
+  any period in periods { reaches(period.from, period.to, day, slot) }
 }
 
 spec fn applies(entry: Entry, rank: Int, day: Int) -> Bool {
   entry.rank == rank and entry.first_day <= day <= entry.last_day
 }
 
-// If the period begins on this day, the slot is in it.
-spec fn Period.reaches(self, day: Int, slot: Int) -> Bool {
-  last_day = if @to.slots < @from.slots { day + 1 } else { day }
-  day * 96 + @from.slots <= slot < last_day * 96 + @to.slots
+// If a period with these times begins on this day, the slot is in it.
+spec fn reaches(from: ClockTime, to: ClockTime, day: Int, slot: Int) -> Bool {
+  last_day = if to.slots < from.slots { day + 1 } else { day }
+  day * 96 + from.slots <= slot < last_day * 96 + to.slots
 }
 
 // ## The terms that the claims about the week use

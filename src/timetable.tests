@@ -37,11 +37,11 @@ test "a slot has the first need that covers it" (needs: List<Need>, day: Weekday
 // ## Dates. Day 0 is a Thursday.
 
 fn extra(rank: Size, day: Int, from: Str, to: Str) -> Entry {
-  Entry { rank, first_day: day, last_day: day, hours: need(from, to).times[0] }
+  Entry { rank, first_day: day, last_day: day, effect: :extra(need(from, to).times[0].hours()) }
 }
 
 fn off(rank: Size, first_day: Int, last_day: Int) -> Entry {
-  Entry { rank, first_day, last_day, hours: none }
+  Entry { rank, first_day, last_day, effect: :off }
 }
 
 test "a day off frees a need's hours for the next, but its extra hours stand" {

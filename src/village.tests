@@ -55,7 +55,7 @@ test "the most ranks, with the largest costs and the longest plan, don't overflo
   most: Energy = 1_000_000_000_000
   battery = Battery { capacity: most, reserve: most, awake_cost: most, asleep_cost: most }
   weekly = Village(battery, Timetable(needs), 0, 7, 14)
-  visit = Entry { rank: 0, first_day: 1, last_day: 30, hours: needs[95].times[0] }
+  visit = Entry { rank: 0, first_day: 1, last_day: 30, effect: :extra(needs[95].times[0].hours()) }
   here = if each(false, true) { weekly.with_dates(Dates { entries: [visit] }, 0) } else { weekly }
   expect fresh_plan(here, 0, most).marks.all(mark => mark is :off)
 }
@@ -85,8 +85,8 @@ test "hours that are given by date wake the relay just as weekly ones do" (seed:
   // Each need's hours are cancelled for centuries, and its first period is then given every day.
   for rank, edit need in needs {
     need.times = [Period { from: need.times[0].from, to: need.times[0].to }]
-    off = Entry { rank, first_day: -100_000, last_day: 100_000, hours: none }
-    entries.extend([off, Entry { ..off, hours: need.times[0] }])
+    off = Entry { rank, first_day: -100_000, last_day: 100_000, effect: :off }
+    entries.extend([off, Entry { ..off, effect: :extra(need.times[0].hours()) }])
   }
 
   dated = here.with_dates(Dates { entries }, today)
@@ -103,9 +103,14 @@ test "a visit weeks away can matter today, through each rank's look ahead" {
   needs = List.filled(4, Need { name: "need", times: [] })
   weekly = Village(battery, Timetable(needs), 0, days_ahead: 7, protect_days: 14)
   (visit_on, expected) = each((28, 170), (29, 160))
-  (days, hours) = ([visit_on, 14, 7, 0], daily("09:00", "09:15").times[0])
-  entries =
-    List.filled_by(4, rank => Entry { rank, first_day: days[rank], last_day: days[rank], hours })
+  (days, hours) = ([visit_on, 14, 7, 0], daily("09:00", "09:15").times[0].hours())
+  entries = List.filled_by(4, rank => Entry {
+    rank,
+    first_day: days[rank],
+    last_day: days[rank],
+    effect: :extra(hours),
+  })
+
   expect weekly.with_dates(Dates { entries }, 0).wake_level(36) == expected
 }
 
