@@ -29,10 +29,8 @@ pub fn slot_at(moment: Moment, offset: UtcOffset) -> Int {
 
 pub fn seconds_into_slot(moment: Moment) -> Int { moment.seconds().floor_mod(seconds_per_slot) }
 
-// Counts from the start of Sunday.
-pub fn slot_of_week(slot: Int) -> Size {
-  (slot + Int(Weekday.thu) * slots_per_day).floor_mod(slots_per_week)
-}
+// A week begins with slot 0, and so on a Thursday.
+pub fn slot_of_week(slot: Int) -> Size { slot.floor_mod(slots_per_week) }
 
 // Days are numbered from 1970-01-01, as slots are.
 pub fn day_of(slot: Int) -> Int { slot.floor_div(slots_per_day) }

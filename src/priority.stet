@@ -7,7 +7,9 @@
 // The same goes for the highest need's slots in the protected days, which may reach past the plan.
 // Kept slots rank above them all, so the highest need leaves those firm.
 import ./battery { Battery, Energy }
-import ./calendar { Days, DaysAhead, Slot, slots_per_day, slots_per_week, slots_through }
+import ./calendar {
+  Days, DaysAhead, Slot, slot_of_week, slots_per_day, slots_per_week, slots_through,
+}
 import ./firmness { worst_at }
 import ./rationing { Step, follows_rule }
 import ./timetable { Rank, Timetable }
@@ -34,7 +36,7 @@ pub fn Schedule.demand(self, slot: Int) -> Demand? {
 
   if @start - @past.size <= slot < @start { return @past[@past.size + slot - @start] }
   if @start <= slot < @start + @dated.size { return @dated[slot - @start] }
-  @week[slot.floor_mod(slots_per_week)]
+  @week[slot_of_week(slot)]
 }
 
 // A demand for each slot of the ordinary week.
@@ -92,7 +94,7 @@ fn week_through(week: List<Demand?>, days: Days, slot: Int) -> List<Demand?> {
   require week.size == slots_per_week
   claim result == demands_through(Schedule { week }, days, slot)
 
-  List.filled_by(slots_through(days, slot), at => week[(slot + at).floor_mod(slots_per_week)])
+  List.filled_by(slots_through(days, slot), at => week[slot_of_week(slot + at)])
 }
 
 // The schedule for these needs, which begin with `start`. The ordinary week follows them.
@@ -113,8 +115,7 @@ pub fn dated_schedule(
   // A slot's wake level is built on later slots alone, so they're worked out from the last one
   // back.
   looked_at = (max(days_ahead, budget.protect_days) + 1) * slots_per_day
-  var demands =
-    List.filled_by(needs.size + looked_at, at => week[(start + at).floor_mod(slots_per_week)])
+  var demands = List.filled_by(needs.size + looked_at, at => week[slot_of_week(start + at)])
   for at, need in reverse needs {
     invariant every later in at..needs.size {
       demands[later]?.rank == needs[later]

@@ -28,61 +28,16 @@ pub type Effect = extra(Hours) | off
 
 pub data Entry { rank: Size, first_day: Int, last_day: Int, effect: Effect }
 
+// The week begins with slot 0, as a schedule's does.
 pub type Timetable { pub readonly needs: List<Need>, week: List<Rank?> }
   where week.size == slots_per_week
   claim every need in @week { need != kept_rank }
 
 // `needs` has the most important first. A slot that several of them want has the highest's rank.
 pub fn Timetable.new(needs: [Need]) -> Timetable {
-  claim every slot in 0..slots_per_week { is_first_need(result.week[slot], needs, slot) }
+  claim every slot in 0..slots_per_week { is_first_dated_need(result.week[slot], needs, [], slot) }
 
-  var week = List<Rank?>.filled(slots_per_week, none)
-  for rank, need in needs {
-    // The needs above this rank have all their slots, and the rest have none yet.
-    invariant every slot in 0..slots_per_week { is_first_need(week[slot], needs[..rank], slot) }
-
-    spec higher = week
-    for at, period in need.times {
-      invariant every slot in 0..slots_per_week {
-        week[slot]
-          == if higher[slot] is none and wants(need.times[..at], slot) {
-            rank
-          } else {
-            higher[slot]
-          }
-      }
-
-      period.fill(edit week, rank)
-    }
-  }
-
-  Timetable { needs, week }
-}
-
-// Gives `rank` each slot of this period that's still free.
-fn Period.fill(self, edit week: [Rank?], rank: Rank) {
-  require week.size == slots_per_week
-  claim every slot in 0..slots_per_week {
-    week[slot]
-      == if (old week)[slot] is none and @covers(@days, slot) { rank } else { (old week)[slot] }
-  }
-
-  for day in @days {
-    spec earlier = week
-    start = Int(day) * slots_per_day + @from.slots
-    for slot in start..start + @hours().slot_count() {
-      invariant every each in 0..slots_per_week {
-        week[each]
-          == if earlier[each] is none and (start <= each < slot or each + 672 < slot) {
-            rank
-          } else {
-            earlier[each]
-          }
-      }
-
-      if week[slot % slots_per_week] is none { week[slot % slots_per_week] = rank }
-    }
-  }
+  Timetable { needs, week: lay_out(needs, [], first_day: 0, days: 7) }
 }
 
 fn Hours.slot_count(self) -> Int {
@@ -223,28 +178,4 @@ spec fn applies(entry: Entry, rank: Int, day: Int) -> Bool {
 spec fn reaches(from: ClockTime, to: ClockTime, day: Int, slot: Int) -> Bool {
   last_day = if to.slots < from.slots { day + 1 } else { day }
   day * 96 + from.slots <= slot < last_day * 96 + to.slots
-}
-
-// ## The terms that the claims about the week use
-//
-// Their slots count from the start of Sunday.
-
-spec fn is_first_need(found: Rank?, needs: [Need], slot: Int) -> Bool {
-  (if found is some(rank) { rank < needs.size and wants(needs[rank].times, slot) } else { true })
-    and every higher in 0..(found else needs.size) { not wants(needs[higher].times, slot) }
-}
-
-spec fn wants(times: [Period], slot: Int) -> Bool {
-  any period in times { period.covers(period.days, slot) }
-}
-
-// If the period begins on these days, the slot is in it.
-spec fn Period.covers(self, days: [Weekday], slot: Int) -> Bool {
-  any day in days { @covers_from(day, slot) }
-}
-
-spec fn Period.covers_from(self, day: Weekday, slot: Int) -> Bool {
-  (today, time) = (slot / 96, slot % 96)
-  if @from.slots < @to.slots { return today == Int(day) and @from.slots <= time < @to.slots }
-  (today == Int(day) and time >= @from.slots) or (today == (Int(day) + 1) % 7 and time < @to.slots)
 }
