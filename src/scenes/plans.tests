@@ -1,11 +1,15 @@
 // Which hours are offered in an ordinary week, and that they come.
 import random
+import time
 import server/scenarios { Checkpoint, move_clock, write_file }
 import ./helpers/phone {
-  firm_stretches, has_plan, is_told_on, leaving_monday, local_windows, utc_windows, windows_for,
+  firm_stretches, has_plan, is_told_on, leaving_monday, local_windows, needs_for, utc_windows,
+  windows_for,
 }
 import ./helpers/villages { example, protecting, three_needs, weekly_clinic }
-import ./helpers/world { log_level, log_three_days, moment, obey, stretches_of, with_server }
+import ./helpers/world {
+  append_to_log, log_level, log_three_days, moment, obey, stretches_of, with_server,
+}
 
 with scenarios
 
@@ -25,6 +29,15 @@ test "windows that need the forecast sun are marked" {
       "2027-01-06T11:30:00+05:45 120 20\n2027-01-07T08:59:00+05:45 150 0\n",
     )
     expect local_windows(15) == ["07T11:45 15 S", "07T14:00 60 F", "08T14:00 60 S"]
+  })
+}
+
+test "the example in README.md gets the windows that it shows" {
+  with_server(example, "23:02:00.001+05:45", () => {
+    append_to_log("{time.format(Clock.now())} 72000 150\n")
+    expect local_windows(30)
+      == ["08T09:00 120 F", "08T12:00 30 S", "08T17:00 60 F", "09T09:00 120 F"]
+    expect needs_for(30).map(window => window.3) == [1, 2, 1, 1]
   })
 }
 
