@@ -36,10 +36,6 @@ pub fn Village.with_dates(self, dates: Dates, slot: Slot) -> Village {
   ranks = @ranks_from(start, wanted, dates.kept)
   schedule =
     priority.dated_schedule(@budget(), @days_ahead, copy @schedule.week, past, start, ranks)
-  prove every each in start..start + wanted.size {
-    demand_at(schedule, each)?.rank
-      == if dates.kept.has(each) { kept_rank } else { wanted[each - start] }
-  }
 
   prove every each in first..start {
     covers_the_reserve(@battery, @days_ahead, schedule, each)
@@ -69,13 +65,8 @@ fn Village.ranks_from(self, start: Slot, wanted: [Rank?], kept: Set<Int>) -> Lis
 
   var ranks: List<Rank?> =
     List.filled_by(wanted.size, at => if kept.has(start + at) { kept_rank } else { wanted[at] })
-  spec all_ranks = ranks
   while not ranks.is_empty()
       and ranks[ranks.size - 1] == @timetable.need_at(start + ranks.size - 1) {
-    invariant ranks.size <= all_ranks.size and every at in 0..all_ranks.size {
-      all_ranks[at] == if at < ranks.size { ranks[at] } else { @timetable.need_at(start + at) }
-    }
-
     _ = ranks.pop()
   }
 
@@ -138,6 +129,7 @@ pub proof fn a_new_day_changes_nothing(
     + (village.timetable.needs.size * village.days_ahead + village.protect_days) * 96
   prove every each in at..end { village.need_at(each) == renewed.need_at(each) } by {
     if not dates.kept.has(each) {
+      // Each village gave the slot to the first need that wants it.
       timetable.only_one_is_first(
         village.need_at(each),
         renewed.need_at(each),

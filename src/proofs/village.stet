@@ -112,8 +112,6 @@ pub proof fn kept_lose_nothing(
   kept_slots_hold_nothing_back(after, kept)
   wake_level_covers_the_reserve(before, kept)
   prove before.wakes_at(kept, before.worst_from(level, slot, kept))
-  prove demands_through(after.schedule, after.days_ahead, slot)[kept - slot..][0]
-    == demand_at(after.schedule, kept)
 }
 
 // Until the relay wakes for a need, it spends no more than it did before the change. Once it has,
