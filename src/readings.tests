@@ -103,7 +103,7 @@ test "whatever a power cut leaves before its NULs, the next line is read" (
   expect history.bad_lines > 0
 }
 
-test "that's so even if the end of the log begins among the NULs, or in the line before them"
+test "a line after NULs is read even if the log's last MiB begins among them, or just before"
     with Fs, Disk, FileInfo, FileControl = FakeDisk.new() {
   line = "2027-01-07T06:00:00Z 400 0\n"
   nuls = tail_size - line.size + each(-5, 0, 5)
