@@ -29,8 +29,9 @@ pub fn slot_at(moment: Moment, offset: UtcOffset) -> Int {
 
 pub fn seconds_into_slot(moment: Moment) -> Int { moment.seconds().floor_mod(seconds_per_slot) }
 
-// A week begins with slot 0, and so on a Thursday.
-pub fn slot_of_week(slot: Int) -> Size { slot.floor_mod(slots_per_week) }
+// A week begins with slot 0, and so on a Thursday. This is in the innermost loops, where a call
+// would slow the tests, which aren't optimized.
+pub inline fn slot_of_week(slot: Int) -> Size { slot.floor_mod(slots_per_week) }
 
 // Days are numbered from 1970-01-01, as slots are.
 pub fn day_of(slot: Int) -> Int { slot.floor_div(slots_per_day) }
